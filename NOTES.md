@@ -1,0 +1,49 @@
+# Notes
+
+## Open questions
+The brief leaves these open. Each says what the app does until the owner decides otherwise.
+
+- **Is asking for a document that nobody asked for before "a new objection to an unchanged document"?** Yes. It was absent then and is absent now, and it costs the same journey, so it needs consent.
+- **When is an objection new?** When the last slip didn't have it, for the same document, with the same fault and in the same words. Rewording one makes it new, and so does reviving one from an older slip.
+- **When has a document changed?** When a clerk records that a copy was handed in since the last slip. The app holds no scans, so it takes the clerk's word, and the history names the clerk.
+- **May a chief officer who sits at a desk consent to their own objection?** Yes, since a small office may have nobody else. It's still a separate step, which the history records.
+- **Should dates be in Bikram Sambat?** They're Gregorian, in Nepal's time. The other calendar needs an official table of month lengths.
+
+## Rules that always hold
+
+### Who may see and do what
+- Nobody has an account unless a chief officer invited them.
+- Only a **chief officer** changes the catalog (documents, places, services and desks), seats people at desks, manages accounts, reads the report, and gives or refuses consent. They can also do all that a clerk can.
+- A **clerk** sees every file. Only a clerk or a chief officer opens a file, records its papers, corrects the applicant's details, returns it, takes it back in, or closes it.
+- A **desk officer** sees only the files that go to a desk where they sit.
+- Nobody answers for a desk unless they sit at it, whatever their role.
+- An **applicant** has no account. The code on their receipt shows where their file stands and its slip, but not the name, address or phone number on the file.
+- Anyone may read which documents a service needs, and where to get them.
+
+### The slip
+- A slip lists each needed document once.
+- A slip never lists a document before the ones required to obtain it.
+- A slip leaves nothing out. It has every objection that stands, and whatever is required to obtain those documents, unless the file has a sound copy.
+- Nobody is sent for a document that they don't need.
+- A slip never changes once it's issued, even if the catalog does.
+- No document requires itself, directly or through others.
+
+### The file
+- A file can't be returned until every desk has answered, about the papers that are in it now.
+- A new objection to an unchanged document reaches a slip only with a chief officer's consent.
+- A file isn't returned or completed while an objection waits for that decision.
+- A file is completed only when every desk has answered and no objection stands.
+- A file is never deleted, its desks never change, and a closed file stays as it is.
+- Every change to a file is in its history, under the name of whoever made it, and the history is never rewritten.
+- Nothing is removed from the catalog while something else refers to it.
+
+## Other rules
+- A file goes to the desks that its service had when it was opened. They answer in any order.
+- A desk can change its answer until the file is returned or closed.
+- A desk has to say what's wrong with a faulty document, and can't call one faulty that isn't in the file.
+- If a clerk corrects which papers were handed in, each desk has to answer again.
+- The chief officer's decision on an objection lasts until the file is next returned. A refused objection counts as not made.
+- A file with no standing objection can't be returned.
+- A file can be withdrawn at any time before it's closed, with a reason.
+- A slip keeps one place's documents together where it can, but doesn't promise the fewest possible stops.
+- No two places, documents, services or desks have the same name, whatever their capitals.
