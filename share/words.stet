@@ -1,0 +1,8 @@
+// The kinds of text that people type. A form shows the message that follows each `where`.
+import unicode
+
+pub type Name = Text
+  where not unicode.trim(it).is_empty() and it.char_count() <= 100,
+    "Enter a name of up to 100 characters."
+
+pub type Note = Text where it.char_count() <= 300, "Keep this to 300 characters."

@@ -1,0 +1,69 @@
+// The places that issue documents.
+import calls
+import editing { Draft }
+import widgets/dialog
+import /share/entries { Entry, Place }
+import /src/catalog
+import /src/places
+import ../layout { Field, StaffLayout }
+import ./parts { RowButtons, SaveOrCancel }
+
+view PlacesScreen() at "/catalog/places" in StaffLayout {
+  live listed = await Server.catalog.all()
+  var is_adding = false
+
+  <title>"Places"</title>
+  <header>
+    <p class="muted">"The offices and shops that applicants are sent to."</p>
+    <button class="primary" on.click={@is_adding = true}>"Add a place"</button>
+  </header>
+  if @listed.places.is_empty() { <p class="empty">"No places are listed yet."</p> }
+  <ul class="list">
+    for place in @listed.places { <PlaceRow place={place}/> }
+  </ul>
+  if @is_adding { <PlaceDialog on.close={@is_adding = false}/> }
+}
+
+view PlaceRow(place: Entry<Place>) {
+  live decision = calls.deciding_on(place)
+  var is_editing = false
+
+  <li>
+    <div><strong>{place.details.name}</strong><small>{place.details.directions}</small></div>
+    <RowButtons
+      name={place.details.name}
+      on.edit={@is_editing = true}
+      on.remove={await Server.places.remove(@decision.seen)}
+    />
+    if @is_editing {
+      <PlaceDialog saved={place} on.close={@is_editing = false}/>
+    }
+  </li>
+}
+
+view PlaceDialog(saved: Entry<Place>? = none, on.close) {
+  var draft = Draft.of(saved?.details)
+
+  <dialog.AlertDialog aria-label="Place" on.close={on.close()}>
+    <h2>
+      if saved is none { "Add a place" } else { "Edit this place" }
+    </h2>
+    <form
+      edits={edit @draft}
+      key={saved?.id else ""}
+      on.submit={
+        if saved is some(place) {
+          await Server.places.update(place.id, form)
+        } else {
+          _ = await Server.places.add(form)
+        }
+        on.close()
+      }
+    >
+      <Field label="Name" value={edit @draft.name} required/>
+      <Field label="Name in Nepali" lang="ne" value={edit @draft.nepali_name}/>
+      <Field label="Where it is, and when it's open" value={edit @draft.directions}/>
+      <SaveOrCancel on.cancel={on.close()}/>
+    </form>
+  </dialog.AlertDialog>
+}

@@ -1,0 +1,40 @@
+// The places that issue documents.
+import calls { Edit, Seen }
+import server/backend { Tx, User }
+import ../share/entries { Entry, Place }
+import ./access
+import ./catalog { check_name_is_free }
+import ./state { State }
+
+// allow(mass-assignment): the chief officer sets every field.
+export mutation add(user: User, edit db: State, edit tx: Tx, place: Place) -> Text {
+  access.permit(user, :edit_catalog)
+  id = tx.new_id()
+  save(edit db, id, place)
+  id
+}
+
+// allow(mass-assignment): the chief officer sets every field.
+export mutation update(user: User, edit db: State, id: Text, change: Edit<Place>) -> Place {
+  access.permit(user, :edit_catalog)
+  place = change.over(find(db, id))
+  save(edit db, id, place)
+  place
+}
+
+// allow(mass-assignment): the chief officer sets every field.
+export mutation remove(user: User, edit db: State, seen: Seen<Entry<Place>>) {
+  access.permit(user, :edit_catalog)
+  id = seen.value.id
+  seen.check_unchanged(Entry { id, details: find(db, id) })
+  db.places.remove(id)
+}
+
+fn find(db: State, id: Str) -> Place {
+  db.places.get(id) else fail calls.not_found("That place has been removed.")
+}
+
+fn save(edit db: State, id: Str, place: Place) {
+  check_name_is_free(db.places.all().to_list(), id, place.name, other => other.name)
+  db.places.put(id, place)
+}
