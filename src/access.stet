@@ -1,14 +1,19 @@
 // Who may see and do what. Queries and mutations ask here, and don't test the user themselves.
 import calls
 import server/backend { User }
-import ./roles { Role }
+import /share/roles { Role }
 
-pub table Action | least_role: Role | refusal: Str {
-  edit_catalog   | :admin           | "Only the chief officer can change the catalog."
+pub type Action = edit_catalog | manage_people
+
+table least_role(action: Action) -> Role { :edit_catalog or :manage_people => :chief }
+
+table refusal(action: Action) -> Str {
+  :edit_catalog  => "Only the chief officer can change the catalog."
+  :manage_people => "Only the chief officer can manage accounts."
 }
 
-pub fn may(user: User, action: Action) -> Bool { user.role >= action.least_role.rank() }
+pub fn may(user: User, action: Action) -> Bool { user.role >= least_role(action).rank() }
 
 pub fn permit(user: User, action: Action) {
-  if not may(user, action) { fail calls.forbidden(action.refusal) }
+  if not may(user, action) { fail calls.forbidden(refusal(action)) }
 }

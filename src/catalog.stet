@@ -2,7 +2,7 @@
 import calls
 import unicode
 import server/backend { User }
-import ../share/entries { Entry, Place }
+import /share/entries { Entry, Place }
 import ./state { State }
 
 // Each list is in alphabetical order.

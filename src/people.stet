@@ -1,39 +1,39 @@
-// What staff and admins do to other people's accounts. Each can change those of a lower rank, and
-// admins can also demote or disable each other. Nobody can change their own, so an admin is always
-// left.
+// What a chief officer does to other people's accounts. Chief officers can demote or disable each
+// other, but not themselves, so one is always left. Only they count as `Staff`.
 //
 // Nothing here sets a password or an address, since whoever can do that can sign in as anyone, and
 // read what's private to them. People choose their own passwords, by a link that's mailed to them.
+import calls { Edit }
 import server/backend { After, Staff, Tx }
 import server/members
 import server/password_reset
 import ./account
-import ../share/words { Name }
+import /share/words { Name }
 import ./account_mail
-import ./roles
-import ./roles { Role }
+import /share/roles
+import /share/roles { Role }
 import ./state { database, State }
 
-// If the role went to whoever joined first, a stranger could take over a new server. If no admin
-// can sign in, a new ADMIN_EMAIL adds another, who can then disable the old ones.
+// If the role went to whoever joined first, a stranger could take over a new server. If no chief
+// officer can sign in, a new ADMIN_EMAIL adds another, who can then disable the old ones.
 pub fn add_first_admin() {
   members.add_admin_from_env_with(
     "ADMIN_EMAIL",
     "ADMIN_PASSWORD",
     database,
-    Role.admin.rank(),
-    (draft, admin) => { draft.state.names.insert(admin.id, "Admin") },
+    Role.chief.rank(),
+    (draft, chief) => { draft.state.names.insert(chief.id, "Chief officer") },
   )
 }
 
 pub data Person {
   key id: Text,
-  name: Text,
+  name: Name,
   email: Text,
   role: Role,
   is_invited: Bool,
   is_disabled: Bool,
-  may_change: Bool,
+  is_me: Bool,
 }
 
 export query list(staff: Staff) -> List<Person> {
@@ -44,8 +44,7 @@ export query list(staff: Staff) -> List<Person> {
     role: roles.with_rank(member.role),
     is_invited: member.invited,
     is_disabled: member.disabled,
-    may_change: member.role < staff.role
-      or (member.role == staff.role and staff.role >= Role.admin.rank() and member.id != staff.id),
+    is_me: member.id == staff.id,
   })
 }
 
@@ -61,7 +60,6 @@ data Invitation { name: Name, email: Text, role: Role }
 
 Invitation is backend.Change {
   fn save(self, staff: Staff, edit db: State, edit tx: Tx) {
-    if @role is not :member { roles.check_at_least(staff.role, :admin) }
     member = password_reset.invite(edit tx, @email, members.as_staff(staff), database)
     members.set_role(edit tx, member.id, @role.rank(), members.as_staff(staff), database)
     db.names.put(member.id, @name)
@@ -74,8 +72,13 @@ export mutation withdraw(staff: Staff, edit db: State, edit tx: Tx, id: Text) {
   db.names.remove(id)
 }
 
+export mutation rename(_: Staff, edit db: State, id: Text, change: Edit<Name>) -> Name {
+  name = change.over(db.names.get(id) else fail calls.not_found("That account has been removed."))
+  db.names.put(id, name)
+  name
+}
+
 export mutation set_role(staff: Staff, edit _db: State, edit tx: Tx, id: Text, role: Role) {
-  roles.check_at_least(staff.role, :admin)
   members.set_role(edit tx, id, role.rank(), members.as_staff(staff), database)
 }
 

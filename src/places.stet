@@ -1,7 +1,7 @@
 // The places that issue documents.
 import calls { Edit, Seen }
 import server/backend { Tx, User }
-import ../share/entries { Entry, Place }
+import /share/entries { Entry, Place }
 import ./access
 import ./catalog { check_name_is_free }
 import ./state { State }

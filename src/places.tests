@@ -1,13 +1,14 @@
 import test_tabs { css }
 import server/scenarios
-import ./account { joined, signed_in }
+import ./account { signed_in }
 import ./main { play }
+import ./people { invited }
 
 with scenarios
 
 test "the chief officer adds, edits and removes places" with test_tabs {
   play(() => {
-    tab = signed_in("admin").open_tab("/catalog/places")
+    tab = signed_in("chief").open_tab("/catalog/places")
     expect tab.is_visible("No places are listed yet.")
     for name in ["Ward office", "bank"] {
       tab.click("Add a place")
@@ -30,7 +31,7 @@ test "the chief officer adds, edits and removes places" with test_tabs {
 
 test "nobody else adds a place" {
   play(() => {
-    expect joined("bo").send(Server.places.add(Place { name: "Bank" })) fails e
+    expect invited("bo", :clerk).0.send(Server.places.add(Place { name: "Bank" })) fails e
       and e.message == "Only the chief officer can change the catalog."
   })
 }

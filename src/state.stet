@@ -3,9 +3,9 @@
 import server/members
 import server/saved_state
 import server/store
-import ../share/entries { Place, PlaceId }
-import ../share/words { Name }
-import ./roles { Role }
+import /share/entries { Place, PlaceId }
+import /share/words { Name }
+import /share/roles { Role }
 
 pub type State {
   // By user id. Show these to others, and not email addresses.
@@ -24,14 +24,14 @@ pub const store_options: saved_state.Options = saved_state.Options {
     names: :confirmed_emails,
     // So that an admin who leaves can be removed by another. Any admin can then demote or disable
     // the rest, so say that in your README.
-    top_role: Role.admin.rank(),
+    top_role: Role.chief.rank(),
   },
 }
 
 pub State is saved_state.Stored {
   keeps_members = true
   keeps_jobs = true
-  staff_role = Role.staff.rank()  // The lowest rank for an export that takes `Staff`.
+  staff_role = Role.chief.rank()  // The lowest rank for an export that takes `Staff`.
 
   // This runs after every change, whichever mutation, job or sign-up made it. If a rule is broken,
   // nothing is saved. To add a rule, copy one of these, and test it in state.tests.
@@ -41,14 +41,14 @@ pub State is saved_state.Stored {
 
     only_own_name = names.all_changes(before.names, (member_id, _, _) => member_id == tx.user_id)
     tx.guard_rule(
-      "only staff can set someone else's name",
-      only_own_name or tx.role >= Role.staff.rank(),
+      "only the chief officer can set someone else's name",
+      only_own_name or tx.role >= Role.chief.rank(),
     )
 
     is_same_catalog = places.all_changes(before.places, (_, _, _) => false)
     kept_catalog = tx.keeps_rule(
       "only the chief officer changes the catalog",
-      tx.role >= Role.admin.rank() or is_same_catalog,
+      tx.role >= Role.chief.rank() or is_same_catalog,
     )
     proved require kept_catalog
   }

@@ -10,14 +10,14 @@ fn is_allowed(user_id: Str, role: Int = 0, make_edit: fn(edit State)) -> Bool {
   tx.broken_rule is none  // It's an Error, whose text() is the rule's message, or else its name.
 }
 
-test "only staff can set someone else's name" {
+test "only the chief officer can set someone else's name" {
   expect is_allowed("ann", current => current.names.put("ann", "Ann"))
   expect not is_allowed("bo", current => current.names.put("ann", "Ann"))
-  expect is_allowed("bo", Role.staff.rank(), current => current.names.put("ann", "Ann"))
+  expect is_allowed("bo", Role.chief.rank(), current => current.names.put("ann", "Ann"))
 }
 
 test "only the chief officer changes the catalog" {
   ward = Place { name: "Ward office" }
-  expect is_allowed("ann", Role.admin.rank(), current => current.places.put("ward", ward))
-  expect not is_allowed("bo", Role.staff.rank(), current => current.places.put("ward", ward))
+  expect is_allowed("ann", Role.chief.rank(), current => current.places.put("ward", ward))
+  expect not is_allowed("bo", Role.clerk.rank(), current => current.places.put("ward", ward))
 }

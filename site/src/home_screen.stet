@@ -1,9 +1,9 @@
 // The first screen that the staff see.
-import ../../src/account
+import /src/account
 import ./layout { StaffLayout }
 
 view HomeScreen() at "/" in StaffLayout {
-  live name = await Server.account.my_name()
+  live me = await Server.account.me()
 
-  <h1>"Namaste, {@name}"</h1>
+  <h1>"Namaste, {@me.name}"</h1>
 }

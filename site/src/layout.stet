@@ -5,7 +5,7 @@ import router
 import widgets/dialog
 import widgets/menus
 import widgets/toasts
-import ../../src/account
+import /src/account
 import ./sign_in { SignInAgain }
 
 // Goes around every screen.
@@ -22,10 +22,12 @@ pub view Layout(children: view()) {
   if Server.session_ended { <title>"Sign in again"</title> }
 }
 
+// Goes around a screen that's just one form.
+pub view NarrowLayout(children: view()) in Layout { <main class="flow narrow">children()</main> }
+
 // Goes around the screens that need an account.
 pub view StaffLayout(children: view()) in Layout {
-  live name = await Server.account.my_name()
-  live section = router.segments().first() else ""
+  live me = await Server.account.me()
 
   task live { await Server.follow_changes() }
 
@@ -33,15 +35,26 @@ pub view StaffLayout(children: view()) in Layout {
     <header>
       <Brand/>
       <nav>
-        <a href="/catalog/places" aria-current={if @section == "catalog" { "page" }}>
-          <Icon name={icons.library}/>
-          "Catalog"
-        </a>
+        <NavLink href="/catalog/places" section="catalog">
+          <Icon name={icons.library}/>"Catalog"
+        </NavLink>
+        if @me.allowed.has(:manage_people) {
+          <NavLink href="/people" section="people"><Icon name={icons.users}/>"People"</NavLink>
+        }
       </nav>
-      <AccountMenu name={@name}/>
+      <AccountMenu name={@me.name}/>
     </header>
     <main class="flow">children()</main>
   </div>
+}
+
+// `section` is the first segment of the addresses at which this link is the current one.
+view NavLink(section: Str, children: view(), ...a) {
+  live is_current = (router.segments().first() else "") == section
+
+  <a aria-current={if @is_current { "page" }} ...>
+    children()
+  </a>
 }
 
 view Brand() {
@@ -58,7 +71,3 @@ view AccountMenu(name: Str) {
     <menus.MenuItem on.click={Server.sign_out("/")}>"Sign out"</menus.MenuItem>
   </menus.Menu>
 }
-
-// An input and its label. If what's typed is refused, Stet puts the reason after the label, inside
-// the div.
-pub view Field(label: Str, ...input) {<div><label>{label} <input .../></label></div>}

@@ -21,10 +21,3 @@ pub view RowButtons(name: Str, on.edit, on.remove) {
     </button>
   </div>
 }
-
-pub view SaveOrCancel(on.cancel) {
-  <footer>
-    <button type="button" on.click={on.cancel()}>"Cancel"</button>
-    <button class="primary">"Save"</button>
-  </footer>
-}

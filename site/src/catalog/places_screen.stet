@@ -5,8 +5,9 @@ import widgets/dialog
 import /share/entries { Entry, Place }
 import /src/catalog
 import /src/places
-import ../layout { Field, StaffLayout }
-import ./parts { RowButtons, SaveOrCancel }
+import ../forms { Field, FormButtons }
+import ../layout { StaffLayout }
+import ./parts { RowButtons }
 
 view PlacesScreen() at "/catalog/places" in StaffLayout {
   live listed = await Server.catalog.all()
@@ -63,7 +64,7 @@ view PlaceDialog(saved: Entry<Place>? = none, on.close) {
       <Field label="Name" value={edit @draft.name} required/>
       <Field label="Name in Nepali" lang="ne" value={edit @draft.nepali_name}/>
       <Field label="Where it is, and when it's open" value={edit @draft.directions}/>
-      <SaveOrCancel on.cancel={on.close()}/>
+      <FormButtons on.cancel={on.close()}/>
     </form>
   </dialog.AlertDialog>
 }
