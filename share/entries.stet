@@ -4,11 +4,27 @@ import json { Json }
 import ./words { Name, Note }
 
 pub type PlaceId = Text
+pub type DocumentId = Text
+
+pub type Ids = List<Text>
+  where it.size <= 100 and it.all(id => it.count(other => other == id) == 1),
+    "Choose up to 100, and each only once."
 
 // An office or a shop that issues documents.
 pub data Place { name: Name, nepali_name: Note = "", directions: Note = "" }
 
 pub Place is Json
+
+// A kind of document. To get one, an applicant goes to `place` and shows what it `requires`.
+pub data Document {
+  name: Name,
+  nepali_name: Note = "",
+  place: PlaceId,
+  requires: Ids = [],
+  advice: Note = "",
+}
+
+pub Document is Json
 
 // Something in the catalog, with the id that it's saved under.
 pub data Entry<T: Owned> { key id: Text, details: T }

@@ -2,14 +2,19 @@
 import calls
 import unicode
 import server/backend { User }
-import /share/entries { Entry, Place }
+import /share/entries { Document, Entry, Place }
+import ./access
 import ./state { State }
 
 // Each list is in alphabetical order.
-pub data Catalog { places: List<Entry<Place>> }
+pub data Catalog { may_edit: Bool, places: List<Entry<Place>>, documents: List<Entry<Document>> }
 
-export query all(_user: User, db: State) -> Catalog {
-  Catalog { places: by_name(db.places.all().to_list(), place => place.name) }
+export query all(user: User, db: State) -> Catalog {
+  Catalog {
+    may_edit: access.may(user, :edit_catalog),
+    places: by_name(db.places.all().to_list(), place => place.name),
+    documents: by_name(db.documents.all().to_list(), document => document.name),
+  }
 }
 
 fn by_name<T: Owned + Copy>(rows: [(Text, T)], name_of: fn(T) -> Text) -> List<Entry<T>> {

@@ -22,11 +22,15 @@ export mutation update(user: User, edit db: State, id: Text, change: Edit<Place>
   place
 }
 
-// allow(mass-assignment): the chief officer sets every field.
+// allow(mass-assignment): it's only compared.
 export mutation remove(user: User, edit db: State, seen: Seen<Entry<Place>>) {
   access.permit(user, :edit_catalog)
   id = seen.value.id
   seen.check_unchanged(Entry { id, details: find(db, id) })
+  if db.documents.all().values().first_where(it => it.place == id) is some(document) {
+    fail calls.invalid("It can't be removed, since it issues “{document.name}”.")
+  }
+
   db.places.remove(id)
 }
 

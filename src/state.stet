@@ -3,14 +3,16 @@
 import server/members
 import server/saved_state
 import server/store
-import /share/entries { Place, PlaceId }
+import /share/entries { Document, DocumentId, Place, PlaceId }
 import /share/words { Name }
 import /share/roles { Role }
+import ./catalog_rules
 
 pub type State {
   // By user id. Show these to others, and not email addresses.
   pub names: store.Table<Text, Name> = store.Table(),
   pub places: store.Table<PlaceId, Place> = store.Table(),
+  pub documents: store.Table<DocumentId, Document> = store.Table(),
 }
 
 pub State is store.Tables
@@ -22,8 +24,7 @@ pub const store_options: saved_state.Options = saved_state.Options {
   members: members.Options {
     token_transport: :cookie,
     names: :confirmed_emails,
-    // So that an admin who leaves can be removed by another. Any admin can then demote or disable
-    // the rest, so say that in your README.
+    // So that a chief officer who leaves can be removed by another.
     top_role: Role.chief.rank(),
   },
 }
@@ -33,11 +34,11 @@ pub State is saved_state.Stored {
   keeps_jobs = true
   staff_role = Role.chief.rank()  // The lowest rank for an export that takes `Staff`.
 
-  // This runs after every change, whichever mutation, job or sign-up made it. If a rule is broken,
-  // nothing is saved. To add a rule, copy one of these, and test it in state.tests.
+  // This runs after every change, whichever mutation made it. If a rule is broken, nothing is
+  // saved.
   fn rules(before: State, after: State, edit tx: saved_state.Tx) {
-    // A new table won't compile until it's listed here. Give it a rule, or write `name: _`.
-    State { names, places } = after
+    // A new table won't compile until it's listed here, as a reminder to give it a rule.
+    State { names, places: _, documents: _ } = after
 
     only_own_name = names.all_changes(before.names, (member_id, _, _) => member_id == tx.user_id)
     tx.guard_rule(
@@ -45,11 +46,11 @@ pub State is saved_state.Stored {
       only_own_name or tx.role >= Role.chief.rank(),
     )
 
-    is_same_catalog = places.all_changes(before.places, (_, _, _) => false)
-    kept_catalog = tx.keeps_rule(
-      "only the chief officer changes the catalog",
-      tx.role >= Role.chief.rank() or is_same_catalog,
-    )
-    proved require kept_catalog
+    catalog_rules.keep(before, after, edit tx)
+  }
+
+  // This also runs on all the rows when a new release starts.
+  fn invariants(before: State, after: State, edit checks: saved_state.Checks) {
+    catalog_rules.check_whole(before, after, edit checks)
   }
 }

@@ -1,23 +1,48 @@
 // These tests break each rule in `State.rules` on purpose. The mutations never do, so nothing else
-// would notice if a rule were weakened or removed. The same works for a rule that you add.
+// would notice if a rule were weakened or removed.
 
-// Returns whether the rules let `user_id` make this edit.
-fn is_allowed(user_id: Str, role: Int = 0, make_edit: fn(edit State)) -> Bool {
-  before = State {}
-  var after = copy before, tx = saved_state.fake_tx(user_id, Moment.epoch(), role)
+pub fn small_office() -> State {
+  var db = State {}
+  db.places.put("ward", Place { name: "Ward office" })
+  db.documents.put("birth", Document { name: "Birth", place: "ward" })
+  db.documents.put("letter", Document { name: "Letter", place: "ward", requires: ["birth"] })
+  db
+}
+
+// Returns the name of the first rule that this edit breaks. The users "chief" and "clerk" have
+// those roles, and anyone else is a desk officer.
+pub fn broken_rule(before: State, user_id: Str, make_edit: fn(edit State)) -> Text? {
+  role = Role.from_name(user_id) else Role.officer
+  var after = copy before, tx = saved_state.fake_tx(user_id, Moment.epoch(), role.rank())
   make_edit(edit after)
   saved_state.run_rules(before, after, edit tx)
-  tx.broken_rule is none  // It's an Error, whose text() is the rule's message, or else its name.
+  tx.broken_rule.map(rule => "{rule.text()}")
+}
+
+fn broken_by(user_id: Str, make_edit: fn(edit State)) -> Text? {
+  broken_rule(small_office(), user_id, make_edit)
 }
 
 test "only the chief officer can set someone else's name" {
-  expect is_allowed("ann", current => current.names.put("ann", "Ann"))
-  expect not is_allowed("bo", current => current.names.put("ann", "Ann"))
-  expect is_allowed("bo", Role.chief.rank(), current => current.names.put("ann", "Ann"))
+  expect broken_by(each("ann", "chief"), db => db.names.put("ann", "Ann")) is none
+  expect broken_by("clerk", db => db.names.put("ann", "Ann")) is not none
 }
 
 test "only the chief officer changes the catalog" {
-  ward = Place { name: "Ward office" }
-  expect is_allowed("ann", Role.chief.rank(), current => current.places.put("ward", ward))
-  expect not is_allowed("bo", Role.clerk.rank(), current => current.places.put("ward", ward))
+  bank = Place { name: "Bank" }
+  expect broken_by("chief", db => db.places.put("bank", bank)) is none
+  expect broken_by("clerk", db => db.places.put("bank", bank))
+    == "only the chief officer changes the catalog"
+}
+
+test "no document requires itself" {
+  circular = Document { name: "Birth", place: "ward", requires: [each("birth", "letter")] }
+  expect broken_by("chief", db => db.documents.put("birth", circular))
+    == "no document requires itself"
+}
+
+test "whatever the catalog refers to exists" {
+  rule = "whatever the catalog refers to exists"
+  expect broken_by("chief", db => db.places.remove("ward")) == rule
+  expect broken_by("chief", db => db.documents.remove("birth")) == rule
 }

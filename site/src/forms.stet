@@ -1,4 +1,8 @@
 // The pieces that forms share.
+import editing { Draft }
+import text_search
+import widgets/combobox { Option }
+import /share/entries { Ids }
 
 // An input and its label. If what's typed is refused, Stet puts the reason after the label, inside
 // the div.
@@ -9,4 +13,23 @@ pub view FormButtons(accept: Str = "Save", on.cancel) {
     <button type="button" on.click={on.cancel()}>"Cancel"</button>
     <button class="primary">{accept}</button>
   </footer>
+}
+
+// Picks several options by typing, for a part of a draft that lists their values.
+pub view Picker(label: Str, options: [Option], edit chosen: Draft<Ids>) {
+  var search = ""
+  live values = @chosen.value() else []
+
+  <div class="picker">
+    <span aria-hidden="true">{label}</span>
+    <combobox.MultiSelect
+      aria-label={label}
+      placeholder="Type to search"
+      form-part={edit @chosen}
+      chosen={@values.filter_map(id => options.first_where(option => option.value == id))}
+      options={options.filter(option => text_search.contains(option.label, @search))}
+      on.search={@search = value}
+      on.change={@chosen.set(value.map(option => option.value))}
+    />
+  </div>
 }

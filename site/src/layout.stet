@@ -35,7 +35,7 @@ pub view StaffLayout(children: view()) in Layout {
     <header>
       <Brand/>
       <nav>
-        <NavLink href="/catalog/places" section="catalog">
+        <NavLink href="/catalog/documents" section="catalog">
           <Icon name={icons.library}/>"Catalog"
         </NavLink>
         if @me.allowed.has(:manage_people) {

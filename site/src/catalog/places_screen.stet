@@ -6,36 +6,36 @@ import /share/entries { Entry, Place }
 import /src/catalog
 import /src/places
 import ../forms { Field, FormButtons }
-import ../layout { StaffLayout }
-import ./parts { RowButtons }
+import ./parts { CatalogLayout, ListHeader, RowButtons }
 
-view PlacesScreen() at "/catalog/places" in StaffLayout {
+view PlacesScreen() at "/catalog/places" in CatalogLayout {
   live listed = await Server.catalog.all()
   var is_adding = false
 
   <title>"Places"</title>
-  <header>
-    <p class="muted">"The offices and shops that applicants are sent to."</p>
-    <button class="primary" on.click={@is_adding = true}>"Add a place"</button>
-  </header>
+  <ListHeader add="Add a place" may_add={@listed.may_edit} on.add={@is_adding = true}>
+    "The offices and shops that applicants are sent to."
+  </ListHeader>
   if @listed.places.is_empty() { <p class="empty">"No places are listed yet."</p> }
   <ul class="list">
-    for place in @listed.places { <PlaceRow place={place}/> }
+    for place in @listed.places { <PlaceRow place={place} may_edit={@listed.may_edit}/> }
   </ul>
   if @is_adding { <PlaceDialog on.close={@is_adding = false}/> }
 }
 
-view PlaceRow(place: Entry<Place>) {
+view PlaceRow(place: Entry<Place>, may_edit: Bool) {
   live decision = calls.deciding_on(place)
   var is_editing = false
 
   <li>
     <div><strong>{place.details.name}</strong><small>{place.details.directions}</small></div>
-    <RowButtons
-      name={place.details.name}
-      on.edit={@is_editing = true}
-      on.remove={await Server.places.remove(@decision.seen)}
-    />
+    if may_edit {
+      <RowButtons
+        name={place.details.name}
+        on.edit={@is_editing = true}
+        on.remove={await Server.places.remove(@decision.seen)}
+      />
+    }
     if @is_editing {
       <PlaceDialog saved={place} on.close={@is_editing = false}/>
     }

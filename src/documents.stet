@@ -1,0 +1,74 @@
+// The kinds of document, where each is issued, and which others it takes to get it.
+import calls { Edit, Seen }
+import server/backend { Tx, User }
+import /share/entries { Document, Entry }
+import ./access
+import ./catalog { check_name_is_free }
+import ./requirements
+import ./state { State }
+
+// allow(mass-assignment): the chief officer sets every field.
+export mutation add(user: User, edit db: State, edit tx: Tx, document: Document) -> Text {
+  access.permit(user, :edit_catalog)
+  id = tx.new_id()
+  save(edit db, id, document)
+  id
+}
+
+// allow(mass-assignment): the chief officer sets every field.
+export mutation update(user: User, edit db: State, id: Text, change: Edit<Document>) -> Document {
+  access.permit(user, :edit_catalog)
+  document = change.over(find(db, id))
+  save(edit db, id, document)
+  document
+}
+
+// allow(mass-assignment): it's only compared.
+export mutation remove(user: User, edit db: State, seen: Seen<Entry<Document>>) {
+  access.permit(user, :edit_catalog)
+  id = seen.value.id
+  seen.check_unchanged(Entry { id, details: find(db, id) })
+  check_is_unused(db, id)
+  db.documents.remove(id)
+}
+
+pub fn find(db: State, id: Str) -> Document {
+  db.documents.get(id) else fail calls.not_found("That document has been removed from the catalog.")
+}
+
+pub fn check_all_exist(db: State, ids: [Text]) {
+  if not ids.all(id => db.documents.has(id)) {
+    fail calls.invalid("One of those documents has been removed from the catalog.")
+  }
+}
+
+fn save(edit db: State, id: Str, document: Document) {
+  check_name_is_free(db.documents.all().to_list(), id, document.name, other => other.name)
+  if not db.places.has(document.place) {
+    fail calls.invalid("Choose a place that's on the list.", field: "place")
+  }
+
+  check_all_exist(db, document.requires)
+  check_no_circle(db, id, document)
+  db.documents.put(id, document)
+}
+
+fn check_no_circle(db: State, id: Str, document: Document) {
+  if document.requires.has(id) {
+    fail calls.invalid("A document can't be needed to get itself.")
+  }
+
+  saved = db.documents.all().to_map()
+  for required in document.requires {
+    if requirements.all_for(saved, required).has(id) {
+      other = find(db, required).name
+      fail calls.invalid("“{other}” already needs “{document.name}”, so nobody could get either.")
+    }
+  }
+}
+
+fn check_is_unused(db: State, id: Str) {
+  if db.documents.all().values().first_where(it => it.requires.has(id)) is some(other) {
+    fail calls.invalid("It can't be removed, since it's needed to get “{other.name}”.")
+  }
+}

@@ -1,0 +1,76 @@
+import test_tabs { BrowserTab, css, role }
+import server/scenarios { TestClient }
+import /share/entries { Place }
+import ./account { signed_in }
+import ./main { play }
+import ./people { invited }
+import ./places
+
+with scenarios
+
+pub fn pick(tab: BrowserTab, field: Str, option: Str) {
+  tab.type(field, option)
+  tab.click(role(:option, option))
+  tab.press("tab")
+}
+
+test "the chief officer lists a document, its place and what's needed to get it" with test_tabs {
+  play(() => {
+    chief = signed_in("chief")
+    _ = add_chain(chief)
+    tab = chief.open_tab("/catalog/documents")
+    tab.click("Add a document")
+    tab.type("Name", "Passport")
+    tab.type("Where it's issued", "Ward office")
+    pick(tab, "Documents needed to get it", "Citizenship")
+    pick(tab, "Documents needed to get it", "Birth")
+    tab.click("Save")
+    expect tab.texts(css("tbody td:nth-child(1)")) == ["Birth", "Citizenship", "Letter", "Passport"]
+    expect tab.texts(css("tbody td:nth-child(3)"))
+      == ["Nothing", "Letter", "Birth", "Citizenship, Birth"]
+
+    reader = invited("bo").0.open_tab("/catalog/documents")
+    expect reader.is_visible("Passport") and not reader.is_visible("Edit Passport")
+  })
+}
+
+test "a circle of requirements is refused, and explained" with test_tabs {
+  play(() => {
+    chief = signed_in("chief")
+    birth = add_chain(chief)[0]
+    tab = chief.open_tab("/catalog/documents")
+    tab.click("Edit Birth")
+    pick(tab, "Documents needed to get it", "Citizenship")
+    tab.click("Save")
+    expect tab.is_visible("“Citizenship” already needs “Birth”, so nobody could get either.")
+
+    own = Edit.of(birth.details, Document { ..birth.details, requires: [birth.id] })
+    expect chief.send(Server.documents.update(birth.id, own)) fails e
+      and e.message == "A document can't be needed to get itself."
+  })
+}
+
+test "a document or a place is removed only when nothing needs it" {
+  play(() => {
+    chief = signed_in("chief")
+    [_, citizenship, letter] = add_chain(chief) else never
+    ward = chief.send(Server.catalog.all()).places[0]
+    expect chief.send(Server.places.remove(Seen.of(ward))) fails e
+      and e.message == "It can't be removed, since it issues “Birth”."
+    expect chief.send(Server.documents.remove(Seen.of(letter))) fails e
+      and e.message == "It can't be removed, since it's needed to get “Citizenship”."
+    chief.send(Server.documents.remove(Seen.of(citizenship)))
+    chief.send(Server.documents.remove(Seen.of(letter)))
+  })
+}
+
+// Lists three documents that each require the one before, and returns them in alphabetical order.
+fn add_chain(chief: TestClient) -> List<Entry<Document>> {
+  place = chief.send(Server.places.add(Place { name: "Ward office" }))
+  var requires = List<Text>()
+  for name in ["Birth", "Letter", "Citizenship"] {
+    requires = [chief.send(Server.documents.add(Document { name, place, requires }))]
+  }
+
+  chief.send(Server.catalog.all()).documents
+}

@@ -1,0 +1,29 @@
+// Each row is a document's id, which is also its name, its place, and the ids that it requires.
+pub fn documents_of(rows: [(Str, Str, Str)]) -> Documents {
+  Map.of(rows, ((id, place, requires)) => {
+    (Text(id), Document { name: id, place, requires: ids(requires) })
+  })
+}
+
+pub fn ids(words: Str) -> List<DocumentId> {
+  words.split(' ').list().filter(word => not word.is_empty()).map(word => Text(word))
+}
+
+fn chain() -> Documents {
+  documents_of([("a", "ward", "b c"), ("b", "ward", "d"), ("c", "ward", "d"), ("d", "ward", "")])
+}
+
+test "what two documents both require is needed once" {
+  expect needed(chain(), ids("a a"), []) == ids("a b c d")
+}
+
+test "a document that's in hand spares what only it requires" {
+  expect needed(chain(), ids("a"), ids("b")) == ids("a c d")
+  expect needed(chain(), ids("a"), ids("b c")) == ids("a")
+}
+
+test "only the documents on a circle require themselves" {
+  circle = documents_of([("a", "ward", "b"), ("b", "ward", "c"), ("c", "ward", "b")])
+  expect ids("a b c").filter(id => requires_itself(circle, id)) == ids("b c")
+  expect not requires_itself(chain(), each("a", "b", "c", "d"))
+}
