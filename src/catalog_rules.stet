@@ -1,16 +1,7 @@
 // The rules about the catalog, which state.stet applies to every change.
-import server/saved_state { Checks, Tx }
-import /share/roles { Role }
+import server/saved_state { Checks }
 import ./requirements
 import ./state { State }
-
-pub fn keep(before: State, after: State, edit tx: Tx) {
-  kept_catalog = tx.keeps_rule(
-    "only the chief officer changes the catalog",
-    tx.role >= Role.chief.rank() or is_unchanged(before, after),
-  )
-  proved require kept_catalog
-}
 
 // The catalog is small and seldom changes, so all of it is checked when any of it does.
 pub fn check_whole(before: State, after: State, edit checks: Checks) {
@@ -22,7 +13,7 @@ pub fn check_whole(before: State, after: State, edit checks: Checks) {
   checks.guard_rule("whatever the catalog refers to exists", references_exist(after))
 }
 
-fn is_unchanged(before: State, after: State) -> Bool {
+pub fn is_unchanged(before: State, after: State) -> Bool {
   after.places.all_changes(before.places, (_, _, _) => false)
     and after.documents.all_changes(before.documents, (_, _, _) => false)
 }

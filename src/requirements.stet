@@ -30,17 +30,14 @@ pub fn needed(
       or (not in_hand.has(id) and any other in result { direct(documents, other).has(id) })
   }
 
-  var found = List<DocumentId>(), done = 0
+  var found = List<DocumentId>()
   for id in wanted { found.push_unique(id) }
-  while done < found.size {
-    for required in direct(documents, found[done]) {
-      if not in_hand.has(required) { found.push_unique(required) }
-    }
-
-    done += 1
+  loop {
+    required = found.flat_map(id => direct(documents, id))
+    lacking =
+      required.first_where(id => not in_hand.has(id) and not found.has(id)) else return found
+    found.push(lacking)
   }
-
-  found
 }
 
 // All that it takes to obtain this document, starting with nothing.

@@ -46,7 +46,11 @@ pub State is saved_state.Stored {
       only_own_name or tx.role >= Role.chief.rank(),
     )
 
-    catalog_rules.keep(before, after, edit tx)
+    kept_catalog = tx.keeps_rule(
+      "only the chief officer changes the catalog",
+      tx.role >= Role.chief.rank() or catalog_rules.is_unchanged(before, after),
+    )
+    proved require kept_catalog
   }
 
   // This also runs on all the rows when a new release starts.

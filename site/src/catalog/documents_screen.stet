@@ -68,13 +68,13 @@ view DocumentButtons(listed: Catalog, entry: Entry<Document>) {
     on.remove={await Server.documents.remove(@decision.seen)}
   />
   if @is_editing {
-    <DocumentDialog listed={listed} saved={entry} on.close={@is_editing = false}/>
+    <DocumentDialog listed={listed} saved={copy entry} on.close={@is_editing = false}/>
   }
 }
 
 view DocumentDialog(listed: Catalog, saved: Entry<Document>? = none, on.close) {
   live others = document_options(listed).filter(option => some(option.value) != saved?.id)
-  var draft = Draft.of(saved?.details)
+  var draft = Draft.of(copy saved?.details)
 
   <dialog.AlertDialog aria-label="Document" on.close={on.close()}>
     <h2>
