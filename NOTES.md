@@ -47,3 +47,4 @@ The brief leaves these open. Each says what the app does until the owner decides
 - A file can be withdrawn at any time before it's closed, with a reason.
 - A slip keeps one place's documents together where it can, but doesn't promise the fewest possible stops.
 - No two places, documents, services or desks have the same name, whatever their capitals.
+- Someone who is disabled loses their seats at desks, and doesn't get them back by being enabled.

@@ -5,6 +5,7 @@ import ./words { Name, Note }
 
 pub type PlaceId = Text
 pub type DocumentId = Text
+pub type DeskId = Text
 
 pub type Ids = List<Text>
   where it.size <= 100 and it.all(id => it.count(other => other == id) == 1),
@@ -25,6 +26,16 @@ pub data Document {
 }
 
 pub Document is Json
+
+// `officers` has the user ids of those who may answer for it.
+pub data Desk { name: Name, officers: Ids = [] }
+
+pub Desk is Json
+
+// What people apply for, with the documents that they bring and the desks that have to answer.
+pub data Service { name: Name, nepali_name: Note = "", documents: Ids = [], desks: Ids = [] }
+
+pub Service is Json
 
 // Something in the catalog, with the id that it's saved under.
 pub data Entry<T: Owned> { key id: Text, details: T }

@@ -47,7 +47,10 @@ fn set_up_users(name: Str) -> Customer {
   Customer {
     people: [officer],
     staff: [copy chief, copy clerk],  // They may see every file.
-    staff_only: ["/_calls/people/* /_calls/places/* /_calls/documents/*"],
+    staff_only: [
+      "/_calls/people/*",
+      "/_calls/places/* /_calls/documents/* /_calls/desks/* /_calls/services/*",
+    ],
     refused: [(signed_out, "/_calls/account/me"), (clerk, not_for_clerks)],
     leavers: [(leaver, chief.new_call(Server.people.set_disabled(leaver_id, true)))],
   }

@@ -2,18 +2,29 @@
 import calls
 import unicode
 import server/backend { User }
-import /share/entries { Document, Entry, Place }
+import /share/entries { Desk, Document, Entry, Place, Service }
+import /share/words { Name }
 import ./access
 import ./state { State }
 
 // Each list is in alphabetical order.
-pub data Catalog { may_edit: Bool, places: List<Entry<Place>>, documents: List<Entry<Document>> }
+pub data Catalog {
+  may_edit: Bool,
+  places: List<Entry<Place>>,
+  documents: List<Entry<Document>>,
+  desks: List<Entry<Desk>>,
+  services: List<Entry<Service>>,
+  staff: List<Entry<Name>>,
+}
 
 export query all(user: User, db: State) -> Catalog {
   Catalog {
     may_edit: access.may(user, :edit_catalog),
     places: by_name(db.places.all().to_list(), place => place.name),
     documents: by_name(db.documents.all().to_list(), document => document.name),
+    desks: by_name(db.desks.all().to_list(), desk => desk.name),
+    services: by_name(db.services.all().to_list(), service => service.name),
+    staff: by_name(db.names.all().to_list(), name => name),
   }
 }
 

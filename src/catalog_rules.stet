@@ -5,7 +5,8 @@ import ./state { State }
 
 // The catalog is small and seldom changes, so all of it is checked when any of it does.
 pub fn check_whole(before: State, after: State, edit checks: Checks) {
-  if is_unchanged(before, after) { return }
+  has_same_staff = after.names.all_changes(before.names, (_, _, _) => false)
+  if has_same_staff and is_unchanged(before, after) { return }
 
   documents = after.documents.all().to_map()
   has_circle = documents.any((id, _) => requirements.requires_itself(documents, id))
@@ -16,10 +17,20 @@ pub fn check_whole(before: State, after: State, edit checks: Checks) {
 pub fn is_unchanged(before: State, after: State) -> Bool {
   after.places.all_changes(before.places, (_, _, _) => false)
     and after.documents.all_changes(before.documents, (_, _, _) => false)
+    and after.desks.all_changes(before.desks, (_, _, _) => false)
+    and after.services.all_changes(before.services, (_, _, _) => false)
 }
 
 fn references_exist(db: State) -> Bool {
-  db.documents.all().values().all(document => {
+  from_documents = db.documents.all().values().all(document => {
     db.places.has(document.place) and document.requires.all(id => db.documents.has(id))
   })
+
+  from_services = db.services.all().values().all(service => {
+    service.documents.all(id => db.documents.has(id)) and service.desks.all(id => db.desks.has(id))
+  })
+
+  from_desks = db.desks.all().values().all(desk => desk.officers.all(id => db.names.has(id)))
+
+  from_documents and from_services and from_desks
 }

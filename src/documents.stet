@@ -71,4 +71,8 @@ fn check_is_unused(db: State, id: Str) {
   if db.documents.all().values().first_where(it => it.requires.has(id)) is some(other) {
     fail calls.invalid("It can't be removed, since it's needed to get “{other.name}”.")
   }
+
+  if db.services.all().values().first_where(it => it.documents.has(id)) is some(service) {
+    fail calls.invalid("It can't be removed, since “{service.name}” asks for it.")
+  }
 }

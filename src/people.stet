@@ -12,6 +12,7 @@ import /share/words { Name }
 import ./account_mail
 import /share/roles
 import /share/roles { Role }
+import ./desks
 import ./state { database, State }
 
 // If the role went to whoever joined first, a stranger could take over a new server. If no chief
@@ -69,6 +70,7 @@ Invitation is backend.Change {
 // Removes someone who hasn't accepted, which ends their link and frees their address.
 export mutation withdraw(staff: Staff, edit db: State, edit tx: Tx, id: Text) {
   members.withdraw_invitation(edit tx, id, members.as_staff(staff), database)
+  desks.unseat(edit db, id)
   db.names.remove(id)
 }
 
@@ -85,13 +87,14 @@ export mutation set_role(staff: Staff, edit _db: State, edit tx: Tx, id: Text, r
 // For someone who has left. They're signed out and can't sign in, and their rows stay.
 export mutation set_disabled(
   staff: Staff,
-  edit _db: State,
+  edit db: State,
   edit tx: Tx,
   id: Text,
   is_disabled: Bool,
 ) {
   if is_disabled {
     members.disable(edit tx, id, members.as_staff(staff), database)
+    desks.unseat(edit db, id)
   } else {
     members.enable(edit tx, id, members.as_staff(staff), database)
   }

@@ -4,10 +4,12 @@ import server/http
 import ./account
 import ./account_mail
 import ./catalog
+import ./desks
 import ./documents
 import ./people
 import ./places
 import ./reset
+import ./services
 import ./state { database }
 
 // To keep one user from filling the server, add `calls_per_tenant` (`stet doc OVERLOAD`).
@@ -21,10 +23,12 @@ pub fn config() -> http.Config {
 pub fn add(edit router: backend.Router) {
   account.add_routes(edit router)
   catalog.add_routes(edit router)
+  desks.add_routes(edit router)
   documents.add_routes(edit router)
   people.add_routes(edit router)
   places.add_routes(edit router)
   reset.add_routes(edit router)
+  services.add_routes(edit router)
   backend.add_sign_out(edit router, database)
   router.background(() => account_mail.send_links(database))
 }

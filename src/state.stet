@@ -3,7 +3,7 @@
 import server/members
 import server/saved_state
 import server/store
-import /share/entries { Document, DocumentId, Place, PlaceId }
+import /share/entries { Desk, DeskId, Document, DocumentId, Place, PlaceId, Service }
 import /share/words { Name }
 import /share/roles { Role }
 import ./catalog_rules
@@ -13,6 +13,8 @@ pub type State {
   pub names: store.Table<Text, Name> = store.Table(),
   pub places: store.Table<PlaceId, Place> = store.Table(),
   pub documents: store.Table<DocumentId, Document> = store.Table(),
+  pub desks: store.Table<DeskId, Desk> = store.Table(),
+  pub services: store.Table<Text, Service> = store.Table(),
 }
 
 pub State is store.Tables
@@ -38,7 +40,7 @@ pub State is saved_state.Stored {
   // saved.
   fn rules(before: State, after: State, edit tx: saved_state.Tx) {
     // A new table won't compile until it's listed here, as a reminder to give it a rule.
-    State { names, places: _, documents: _ } = after
+    State { names, places: _, documents: _, desks: _, services: _ } = after
 
     only_own_name = names.all_changes(before.names, (member_id, _, _) => member_id == tx.user_id)
     tx.guard_rule(

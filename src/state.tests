@@ -6,6 +6,17 @@ pub fn small_office() -> State {
   db.places.put("ward", Place { name: "Ward office" })
   db.documents.put("birth", Document { name: "Birth", place: "ward" })
   db.documents.put("letter", Document { name: "Letter", place: "ward", requires: ["birth"] })
+  for (desk, officer) in [("records", "ram"), ("accounts", "anu")] {
+    db.names.put(officer, "An officer")
+    db.desks.put(desk, Desk { name: desk, officers: [officer] })
+  }
+
+  db.services.put("card", Service {
+    name: "Card",
+    documents: ["letter"],
+    desks: ["records", "accounts"],
+  })
+
   db
 }
 
@@ -35,6 +46,12 @@ test "only the chief officer changes the catalog" {
     == "only the chief officer changes the catalog"
 }
 
+test "nobody else can take a seat at a desk" {
+  seated = Desk { name: "records", officers: ["anu"] }
+  expect broken_by("anu", db => db.desks.put("records", seated))
+    == "only the chief officer changes the catalog"
+}
+
 test "no document requires itself" {
   circular = Document { name: "Birth", place: "ward", requires: [each("birth", "letter")] }
   expect broken_by("chief", db => db.documents.put("birth", circular))
@@ -44,5 +61,7 @@ test "no document requires itself" {
 test "whatever the catalog refers to exists" {
   rule = "whatever the catalog refers to exists"
   expect broken_by("chief", db => db.places.remove("ward")) == rule
-  expect broken_by("chief", db => db.documents.remove("birth")) == rule
+  expect broken_by("chief", db => db.documents.remove(each("birth", "letter"))) == rule
+  expect broken_by("chief", db => db.desks.remove("records")) == rule
+  expect broken_by("chief", db => db.names.remove("ram")) == rule
 }

@@ -2,11 +2,13 @@
 // import that file here.
 import calls { CallError }
 import site
-import ./layout { Layout }
 import ./account_screen
+import ./catalog/desks_screen
 import ./catalog/documents_screen
 import ./catalog/places_screen
+import ./catalog/services_screen
 import ./home_screen
+import ./layout { Layout }
 import ./people_screen
 import ./reset_screens
 import ./sign_in { SignInForm }

@@ -10,6 +10,8 @@ import ../layout { StaffLayout }
 table Part  | title: Str {
   documents | "Documents"
   places    | "Places"
+  services  | "Services"
+  desks     | "Desks"
 }
 
 pub view CatalogLayout(children: view()) in StaffLayout {
