@@ -1,0 +1,107 @@
+// Works out what to fetch, from where and in what order.
+import /share/entries { DocumentId, Entry, Place, PlaceId }
+import /share/steps { Step, can_be_followed, lists_each_once }
+import ./requirements { Documents, direct }
+import ./walking { Errands }
+
+// The journey that gets `wanted` for someone who holds `in_hand`. It panics on a catalog that has a
+// circle or a loose reference, which catalog_rules.stet doesn't let anyone save.
+pub fn plan(
+  documents: Documents,
+  places: Map<PlaceId, Place>,
+  wanted: [DocumentId],
+  in_hand: [DocumentId],
+) -> List<Step> {
+  claim lists_each_once(result)
+  claim every id in wanted {
+    any step in result { step.id == id }
+  }
+
+  claim every step in result {
+    documents.get(step.id) == step.document and places.get(step.document.place) == step.place
+  }
+
+  // No document comes before one that's required to obtain it.
+  claim every i in 0..result.size {
+    every j in i..result.size { not result[i].document.requires.has(result[j].id) }
+  }
+
+  // Nobody is turned away from a counter on the way, or sent for something that's of no use.
+  claim can_be_followed(result, in_hand)
+  claim every step in result {
+    wanted.has(step.id)
+      or (not in_hand.has(step.id) and any other in result { other.document.requires.has(step.id) })
+  }
+
+  ids = in_order(documents, requirements.needed(documents, wanted, in_hand))
+  steps = ids.map(id => step_for(documents, places, id))
+  prove every i in 0..ids.size {
+    steps[i].id == ids[i] and steps[i].document.requires == direct(documents, ids[i])
+  }
+
+  prove every i in 0..ids.size {
+    every required in steps[i].document.requires { in_hand.has(required) or ids.has(required) }
+  }
+
+  prove every i in 0..ids.size {
+    every required in steps[i].document.requires {
+      in_hand.has(required) or any j in 0..i { steps[j].id == required }
+    }
+  }
+
+  steps
+}
+
+// Of the documents that wait for no other, this repeatedly takes the one that costs least walking.
+// So a poor choice there can lengthen the journey, but can't put it out of order.
+fn in_order(documents: Documents, needed: [DocumentId]) -> List<DocumentId> {
+  claim every id in needed { result.has(id) }
+  claim every id in result { needed.has(id) }
+  claim every i in 0..result.size {
+    every j in 0..i { result[i] != result[j] }
+  }
+
+  claim every i in 0..result.size {
+    every j in i..result.size { not direct(documents, result[i]).has(result[j]) }
+  }
+
+  errands = Errands(documents, needed)
+  var left: List<DocumentId> = needed, ordered = List<DocumentId>()
+  while not left.is_empty() {
+    invariant every id in needed { ordered.has(id) or left.has(id) }
+    invariant every id in left { needed.has(id) }
+    invariant every id in ordered { needed.has(id) and not left.has(id) }
+    invariant every id in ordered {
+      every required in direct(documents, id) { not left.has(required) }
+    }
+
+    invariant every i in 0..ordered.size {
+      every j in 0..i { ordered[i] != ordered[j] }
+    }
+
+    invariant every i in 0..ordered.size {
+      every j in i..ordered.size { not direct(documents, ordered[i]).has(ordered[j]) }
+    }
+
+    ready = left.filter(id => not direct(documents, id).any(required => left.has(required)))
+    next =
+      ready.min_by(id => errands.cost(id, ordered, left)) else panic("the catalog has a circle")
+    left.retain(id => id != next)
+    ordered.push(next)
+  }
+
+  ordered
+}
+
+fn step_for(documents: Documents, places: Map<PlaceId, Place>, id: Str) -> Step {
+  document = documents.get(id) else panic("a document that's referred to is listed")
+  Step {
+    id,
+    document,
+    place: places.get(document.place) else panic("a document's place is listed"),
+    show: document.requires.map(required => Entry {
+      id: required,
+      details: documents.get(required) else panic("a required document is listed"),
+    }),
+  }
+}

@@ -1,0 +1,73 @@
+import /share/entries { Document }
+import ./requirements { documents_of, ids }
+
+fn planned(documents: Documents, wanted: [DocumentId], in_hand: [DocumentId]) -> List<DocumentId> {
+  var places = Map<PlaceId, Place>()
+  for _, document in documents { places[document.place] = Place { name: document.place } }
+  plan(documents, places, wanted, in_hand).map(step => step.id)
+}
+
+fn for_a_passport() -> Documents {
+  documents_of([
+    ("national-id", "district", "citizenship photo"),
+    ("citizenship", "district", "letter photo"),
+    ("letter", "ward", "birth photo"),
+    ("birth", "ward", ""),
+    ("photo", "studio", ""),
+  ])
+}
+
+test "nothing wanted is no journey" { expect planned(for_a_passport(), [], []).is_empty() }
+
+test "the photo comes first, so that the ward office is visited once" {
+  expect planned(for_a_passport(), ids("national-id letter letter"), [])
+    == ids("photo birth letter citizenship national-id")
+}
+
+test "what's in hand isn't fetched again" {
+  expect planned(for_a_passport(), ids("national-id"), ids("citizenship"))
+    == ids("photo national-id")
+}
+
+test "a document follows what it rests on, even through one that's in hand" {
+  documents = documents_of([("a", "ward", "b"), ("b", "ward", "c"), ("c", "bank", "")])
+  expect planned(documents, ids("a c"), ids("b")) == ids("c a")
+}
+
+test "one place's documents stay together" {
+  documents = documents_of([("a", "ward", ""), ("b", "bank", ""), ("c", "ward", "")])
+  expect planned(documents, ids("c b a"), []) == ids("a c b")
+}
+
+test "a place is visited twice when it has to be" {
+  documents = documents_of([("a", "ward", "b"), ("b", "bank", "c"), ("c", "ward", "")])
+  expect planned(documents, ids("a"), []) == ids("c b a")
+}
+
+type Few = Int where 0 <= it <= 7
+
+// The claims say nothing of a call that panics, so this shows that there's always an answer.
+test "any catalog without a circle has a journey, which gets all that's wanted" (
+  links: List<(Few, Few)>,
+  places: [Few; 8],
+  wanted: List<Few>,
+  in_hand: List<Few>,
+) {
+  var documents = Documents()
+  for n, place in places {
+    requires = List.filled_by(n, i => i).filter(i => links.has((n, i)) or links.has((i, n)))
+    documents["{n}"] = Document {
+      name: "{7 - n}",
+      place: "{place % 3}",
+      requires: requires.map(i => "{i}"),
+    }
+  }
+
+  var bag = in_hand.filter(n => not wanted.has(n)).map(n => "{n}")
+  for id in planned(documents, wanted.map(n => "{n}"), copy bag) {
+    expect not bag.has(id) and direct(documents, id).all(required => bag.has(required))
+    bag.push(id)
+  }
+
+  expect wanted.all(n => bag.has("{n}"))
+}

@@ -1,0 +1,52 @@
+// Chooses which document to fetch next, so that a journey has few stops.
+import /share/entries { DocumentId, PlaceId }
+import ./requirements { Documents }
+
+// `follows` has all that the document rests on, even through one that's already in hand.
+data Errand { name: Text, place: PlaceId, follows: List<DocumentId> }
+
+pub type Errands { by_id: Map<DocumentId, Errand> }
+
+pub fn Errands.new(documents: Documents, needed: [DocumentId]) -> Errands {
+  by_id = Map.of(needed, id => {
+    document = documents.get(id) else panic("a document that's referred to is listed")
+    (
+      copy id,
+      Errand {
+        name: document.name,
+        place: document.place,
+        follows: requirements.all_for(documents, id),
+      },
+    )
+  })
+
+  Errands { by_id }
+}
+
+// The reasons not to fetch a document next, with the weightiest first. The name settles a tie.
+pub data Cost { is_too_early: Bool, is_elsewhere: Bool, needs_second_visit: Bool, name: Text }
+
+pub Cost is Ordered
+
+pub fn Errands.cost(self, id: Str, done: [DocumentId], left: [DocumentId]) -> Cost {
+  errand = @get(id)
+  Cost {
+    is_too_early: errand.follows.any(earlier => left.has(earlier)),
+    is_elsewhere: done.last() is some(last) and @get(last).place != errand.place,
+    needs_second_visit: @waits_for_elsewhere(errand.place, left),
+    name: errand.name,
+  }
+}
+
+// Whether something that's left to fetch at this place has to follow something from another.
+fn Errands.waits_for_elsewhere(self, place: Str, left: [DocumentId]) -> Bool {
+  left.any(id => {
+    errand = @get(id)
+    errand.place == place
+      and errand.follows.any(earlier => left.has(earlier) and @get(earlier).place != place)
+  })
+}
+
+fn Errands.get(self, id: Str) -> read Errand {
+  @by_id.get(id) else panic("each needed document has an errand")
+}
