@@ -1,0 +1,108 @@
+// An applicant's file, and what follows from the desks' answers. A *round* lasts from when the file
+// is opened or brought back until it's brought back again.
+import /share/entries { DeskId, DocumentId, Place, PlaceId, Service }
+import /share/objections { Objection, Slip, Standing }
+import /share/stages { Stage }
+import ./itinerary
+import ./requirements { Documents }
+
+pub type Status = in_office | returned | completed | withdrawn
+
+// An answer with no objections clears the file. It's about the `new_papers` that the desk saw.
+pub data Answer { objections: List<Objection>, new_papers: List<DocumentId>, by: Text, at: Moment }
+
+// The chief officer's decision on a new objection to an unchanged document.
+pub data Ruling { objection: Objection, has_consent: Bool }
+
+pub data IssuedSlip { slip: Slip, by: Text, at: Moment }
+
+pub data CaseFile {
+  service: Service,  // as it was when the file was opened
+  status: Status = :in_office,
+  since: Moment,                         // when it got that status
+  old_papers: List<DocumentId> = [],     // handed in before this round
+  new_papers: List<DocumentId> = [],     // handed in or replaced in this round, sorted
+  answers: Map<DeskId, Answer> = Map(),  // in this round
+  rulings: List<Ruling> = [],            // in this round
+  slips: List<IssuedSlip> = [],
+}
+
+pub fn CaseFile.is_closed(self) -> Bool { @status is :completed | :withdrawn }
+
+pub fn CaseFile.holds(self, document: Str) -> Bool {
+  @old_papers.has(document) or @new_papers.has(document)
+}
+
+// An answer stops counting if a clerk corrects the papers after it's given.
+pub fn CaseFile.has_answered(self, desk: Str) -> Bool {
+  @answers.get(desk) is some(answer) and answer.new_papers == @new_papers
+}
+
+pub fn CaseFile.waiting_desks(self) -> List<DeskId> {
+  @service.desks.filter(desk => not @has_answered(desk))
+}
+
+pub fn CaseFile.objections_of(self, desk: Str) -> List<Objection> {
+  if @has_answered(desk) and @answers.get(desk) is some(answer) { answer.objections } else { [] }
+}
+
+pub fn CaseFile.objections(self) -> List<Objection> {
+  @service.desks.flat_map(desk => @objections_of(desk))
+}
+
+// Whether the applicant has been sent away once already, with this document just as it is now.
+pub fn CaseFile.is_unchanged(self, document: Str) -> Bool {
+  not @slips.is_empty() and not @new_papers.has(document)
+}
+
+pub fn CaseFile.needs_consent(self, objection: Objection) -> Bool {
+  is_repeated = @slips.last() is some(last) and last.slip.objections.has(objection)
+  @is_unchanged(objection.document) and not is_repeated
+}
+
+pub fn CaseFile.standing(self, objection: Objection) -> Standing {
+  if not @needs_consent(objection) { return :stands }
+
+  ruling = @rulings.first_where(it => it.objection == objection) else return :awaits_consent
+  if ruling.has_consent { :has_consent } else { :refused }
+}
+
+pub fn CaseFile.awaiting_consent(self) -> List<Objection> {
+  @objections().filter(objection => @standing(objection) is :awaits_consent)
+}
+
+fn CaseFile.upheld(self) -> List<Objection> {
+  @objections().filter(objection => @standing(objection) is :stands | :has_consent)
+}
+
+pub fn CaseFile.stage(self) -> Stage {
+  match @status {
+    :returned => :with_applicant
+    :completed => :completed
+    :withdrawn => :withdrawn
+    :in_office if not @waiting_desks().is_empty() => :with_desks
+    :in_office if not @awaiting_consent().is_empty() => :awaiting_consent
+    :in_office if @upheld().is_empty() => :ready_to_complete
+    :in_office => :ready_to_return
+  }
+}
+
+// The slip that the answers so far add up to.
+pub fn CaseFile.draft_slip(self, documents: Documents, places: Map<PlaceId, Place>) -> Slip {
+  claim result.objections == @upheld()
+
+  // Nobody is told to rely on a paper that they don't have, or on one that's been found faulty.
+  claim every id in result.in_hand {
+    @holds(id) and every objection in result.objections { objection.document != id }
+  }
+
+  // Nobody is sent for a paper that's in the file, unless an objection to it stands.
+  claim every step in result.steps {
+    not @holds(step.id) or any objection in result.objections { objection.document == step.id }
+  }
+
+  objections = @upheld()
+  wanted = objections.map(objection => objection.document)
+  in_hand = (@old_papers + @new_papers).filter(id => not wanted.has(id))
+  Slip { objections, in_hand, steps: itinerary.plan(documents, places, wanted, in_hand) }
+}

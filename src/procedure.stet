@@ -1,0 +1,99 @@
+// The steps that a file goes through. Each refuses, in words for the staff, if it's out of turn.
+import calls
+import /share/entries { DocumentId, Place, PlaceId }
+import /share/objections { Objection }
+import /share/stages { Stage }
+import ./case_file { Answer, CaseFile, IssuedSlip, Ruling }
+import ./requirements { Documents }
+
+table why_not(stage: Stage) -> Str {
+  :with_desks        => "Not every desk has answered yet."
+  :awaiting_consent  => "An objection is waiting for the chief officer's decision."
+  :ready_to_return   => "An objection stands, so this file has to be returned."
+  :ready_to_complete => "No objection stands, so there's nothing to fetch."
+  :with_applicant    => "This file has been returned to the applicant."
+  :completed         => "This file has been completed."
+  :withdrawn         => "This file has been withdrawn."
+}
+
+pub fn check_in_office(file: CaseFile) {
+  if file.status != :in_office { fail calls.invalid(why_not(file.stage())) }
+}
+
+pub fn check_open(file: CaseFile) {
+  if file.is_closed() { fail calls.invalid(why_not(file.stage())) }
+}
+
+pub fn check_stage(file: CaseFile, wanted: Stage) {
+  if file.stage() != wanted { fail calls.invalid(why_not(file.stage())) }
+}
+
+pub fn correct_papers(edit file: CaseFile, papers: [DocumentId]) {
+  check_in_office(file)
+  file.new_papers = papers.sorted()
+}
+
+pub fn answer(edit file: CaseFile, desk: Str, objections: [Objection], by: Str, at: Moment) {
+  check_in_office(file)
+  if objections.any(it => it.fault is :faulty and not file.holds(it.document)) {
+    fail calls.invalid("A document that isn't in the file can be missing, but not faulty.")
+  }
+
+  file.answers[desk] = Answer { objections, new_papers: file.new_papers, by, at }
+}
+
+// This replaces any earlier decision on the objection.
+pub fn decide(edit file: CaseFile, objection: Objection, has_consent: Bool) {
+  claim if succeeds {
+    file.standing(objection) == if has_consent { :has_consent } else { :refused }
+  }
+
+  check_in_office(file)
+  if not file.objections().has(objection) or not file.needs_consent(objection) {
+    fail calls.invalid("That objection has been changed, or no longer needs your consent.")
+  }
+
+  file.rulings.retain(ruling => ruling.objection != objection)
+  file.rulings.push(Ruling { objection, has_consent })
+}
+
+pub fn send_back(
+  edit file: CaseFile,
+  documents: Documents,
+  places: Map<PlaceId, Place>,
+  by: Str,
+  at: Moment,
+) {
+  check_stage(file, :ready_to_return)
+  slip = file.draft_slip(documents, places)
+  file.slips.push(IssuedSlip { slip, by, at })
+  file.status = :returned
+  file.since = at
+}
+
+// Begins a new round, with the papers that the applicant has brought.
+pub fn take_in(edit file: CaseFile, papers: [DocumentId], at: Moment) {
+  check_open(file)
+  if file.status != :returned { fail calls.invalid("This file is already in the office.") }
+
+  added = file.new_papers.filter(id => not file.old_papers.has(id))
+  file = CaseFile {
+    service: file.service,
+    since: at,
+    old_papers: file.old_papers + added,
+    new_papers: papers.sorted(),
+    slips: file.slips,
+  }
+}
+
+pub fn complete(edit file: CaseFile, at: Moment) {
+  check_stage(file, :ready_to_complete)
+  file.status = :completed
+  file.since = at
+}
+
+pub fn withdraw(edit file: CaseFile, at: Moment) {
+  check_open(file)
+  file.status = :withdrawn
+  file.since = at
+}

@@ -1,0 +1,119 @@
+import /share/entries { Service }
+import ./requirements { documents_of, ids }
+
+const at = Moment.epoch()
+
+pub fn missing(document: Str) -> Objection { Objection { document, fault: :missing } }
+
+pub fn faulty(document: Str, reason: Str = "Torn") -> Objection {
+  Objection { document, fault: :faulty, reason }
+}
+
+// A file for the desks "records" and "accounts", with a birth certificate in it.
+pub fn new_file() -> CaseFile {
+  service = Service { name: "Card", documents: ids("birth letter"), desks: ids("records accounts") }
+  CaseFile { service, since: at, new_papers: ids("birth") }
+}
+
+// Records makes these objections, and Accounts clears the file.
+pub fn answered(take file: CaseFile, objections: [Objection]) -> CaseFile {
+  answer(edit file, "records", objections, "ram", at)
+  answer(edit file, "accounts", [], "anu", at)
+  file
+}
+
+pub fn returned(take file: CaseFile) -> CaseFile {
+  documents =
+    documents_of([("birth", "ward", ""), ("letter", "ward", "birth"), ("photo", "ward", "")])
+  var places = Map<PlaceId, Place>()
+  places["ward"] = Place { name: "Ward office" }
+  send_back(edit file, documents, places, "clerk", at)
+  file
+}
+
+fn back_with(take file: CaseFile, papers: Str) -> CaseFile {
+  take_in(edit file, ids(papers), at)
+  file
+}
+
+// A file that was returned for a missing letter, and has come back with these papers.
+pub fn second_round(papers: Str) -> CaseFile {
+  back_with(returned(answered(new_file(), [missing("letter")])), papers)
+}
+
+fn to_fetch(file: CaseFile) -> List<Text> {
+  (returned(file).slips.last() else never).slip.steps.map(step => step.id)
+}
+
+test "a file is neither returned nor completed until every desk has answered" {
+  var file = if each(true, false) { new_file() } else { second_round("") }
+  answer(edit file, "records", [missing("letter")], "ram", at)
+  expect returned(file) fails e and e.message == "Not every desk has answered yet."
+  answer(edit file, "records", [], "ram", at)
+  expect complete(edit file, at) fails e and e.message == "Not every desk has answered yet."
+  answer(edit file, "accounts", [], "anu", at)
+  expect returned(file) fails e and e.message == "No objection stands, so there's nothing to fetch."
+  complete(edit file, at)
+}
+
+test "correcting the papers sends the file to every desk again, but their order doesn't matter" {
+  var file = answered(second_round("letter photo"), [])
+  correct_papers(edit file, ids("photo letter"))
+  expect file.stage() is :ready_to_complete
+  correct_papers(edit file, ids("photo"))
+  expect file.waiting_desks() == ids("records accounts")
+}
+
+test "a faulty paper is replaced before it's used to get another" {
+  expect to_fetch(answered(new_file(), [missing("letter")])) == ids("letter")
+  expect to_fetch(answered(new_file(), [missing("letter"), faulty("birth")])) == ids("birth letter")
+}
+
+test "a document that isn't in the file can't be faulty" {
+  expect answered(new_file(), [faulty("letter")]) fails e and e.message.contains("not faulty")
+}
+
+test "a repeated objection needs no consent, and nor does one to a paper that has just come" {
+  expect second_round("").standing(missing("letter")) is :stands
+  expect second_round("letter").standing(faulty("letter")) is :stands
+  expect second_round("birth").standing(faulty("birth")) is :stands
+}
+
+test "a new objection to an unchanged document waits for the chief officer" {
+  late = each(faulty("birth"), missing("birth"), missing("photo"))
+  var file = answered(second_round("letter"), [late])
+  expect returned(file) fails e and e.message.contains("waiting for the chief officer")
+  expect complete(edit file, at) fails e and e.message.contains("waiting for the chief officer")
+  decide(edit file, late, false)
+  expect file.stage() is :ready_to_complete
+  decide(edit file, late, true)
+  expect to_fetch(file) == [late.document]
+}
+
+test "consent doesn't carry over to other words, and a refusal survives answering again" {
+  var file = answered(second_round("letter"), [faulty("birth"), missing("photo")])
+  decide(edit file, faulty("birth"), true)
+  decide(edit file, missing("photo"), false)
+  expect to_fetch(answered(file, [missing("photo"), faulty("birth")])) == ids("birth")
+  expect answered(file, [faulty("birth", "No seal")]).stage() is :awaiting_consent
+}
+
+test "a second fault in the same unchanged paper is new" {
+  file = back_with(returned(answered(new_file(), [faulty("birth")])), "")
+  expect file.standing(faulty("birth")) is :stands
+  expect file.standing(faulty("birth", "No seal")) is :awaits_consent
+}
+
+test "in a third round, only the last slip and the latest papers count" {
+  file = back_with(returned(answered(second_round("birth photo"), [faulty("photo")])), "photo")
+  expect file.standing(each(missing("letter"), faulty("birth"))) is :awaits_consent
+  expect file.standing(faulty("photo", "Blurred")) is :stands
+}
+
+test "a file that's returned or closed takes no answers, and a closed one can't come back" {
+  var file = returned(answered(new_file(), [missing("letter")]))
+  expect answered(file, []) fails e and e.message == "This file has been returned to the applicant."
+  withdraw(edit file, at)
+  expect back_with(file, "") fails e and e.message == "This file has been withdrawn."
+  expect back_with(new_file(), "") fails e and e.message == "This file is already in the office."
+}
