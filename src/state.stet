@@ -1,12 +1,17 @@
 // What the server saves, and the rules that it follows. Rows are held in memory, and each change is
 // synced to a log on disk before the reply is sent.
+import sha256
 import server/members
+import server/private_rows { Private }
 import server/saved_state
 import server/store
+import /share/applicant { Applicant }
 import /share/entries { Desk, DeskId, Document, DocumentId, Place, PlaceId, Service }
 import /share/words { Name }
 import /share/roles { Role }
+import ./case_file { CaseFile }
 import ./catalog_rules
+import ./file_rules { each_change }
 
 pub type State {
   // By user id. Show these to others, and not email addresses.
@@ -15,9 +20,58 @@ pub type State {
   pub documents: store.Table<DocumentId, Document> = store.Table(),
   pub desks: store.Table<DeskId, Desk> = store.Table(),
   pub services: store.Table<Text, Service> = store.Table(),
+
+  // These are by a file's number, and its events are then numbered in order.
+  pub files: store.Table<Int, CaseFile, store.InMemory, FileIndexes> = store.Table(),
+  pub applicants: store.Table<Int, Private<Cover>, store.InMemory, CoverIndexes> = store.Table(),
+  pub history: store.Table<(Int, Int), Event> = store.Table(),
 }
 
 pub State is store.Tables
+
+// The private part of a file: who it's for, and the code with which they can follow it.
+pub data Cover { applicant: Applicant, code: Text }
+
+// The owner of every Cover. access.stet says who may read on its behalf.
+pub const the_office = "office"
+
+pub data CoverIndexes { code_hash: store.Index<[u8; 32]> }
+
+pub CoverIndexes is store.Indexes<Int, Private<Cover>> {
+  fn add_keys(edit self, _number: Int, cover: Private<Cover>) {
+    hash = sha256.sha256(cover.read_for_index(@code_hash).code)
+    @code_hash.add_unique(hash)
+  }
+}
+
+pub data FileIndexes {
+  status: store.Index<Text>,
+  desk: store.Index<DeskId>,
+  document: store.Index<DocumentId>,
+}
+
+pub FileIndexes is store.Indexes<Int, CaseFile> {
+  fn add_keys(edit self, _number: Int, file: CaseFile) {
+    @status.add(file.status.name)
+    for desk in file.service.desks { @desk.add(desk) }
+    for document in documents_named(file) { @document.add(document) }
+  }
+}
+
+// The documents whose names are looked up to show this file, with its service's first.
+pub fn documents_named(file: CaseFile) -> List<DocumentId> {
+  objections = file.slips.flat_map(it => it.slip.objections)
+    + file.answers.values().flat_map(it => it.objections)
+  var named: List<DocumentId> = file.service.documents
+  for id in file.old_papers + file.new_papers + objections.map(it => it.document) {
+    named.push_unique(id)
+  }
+
+  named
+}
+
+// A line of a file's history. It's kept as words, so that it outlasts changes to the catalog.
+pub data Event { summary: Text, details: List<Text>, by: Text, at: Moment }
 
 pub const database = saved_state.Database<State>.new()
 
@@ -37,26 +91,102 @@ pub State is saved_state.Stored {
   staff_role = Role.chief.rank()  // The lowest rank for an export that takes `Staff`.
 
   // This runs after every change, whichever mutation made it. If a rule is broken, nothing is
-  // saved.
+  // saved. Each `proved require` shows that no mutation ever breaks that rule.
   fn rules(before: State, after: State, edit tx: saved_state.Tx) {
     // A new table won't compile until it's listed here, as a reminder to give it a rule.
-    State { names, places: _, documents: _, desks: _, services: _ } = after
+    State {
+      names,
+      places: _,
+      documents: _,
+      desks: _,
+      services: _,
+      files: _,
+      applicants: _,
+      history,
+    } = after
+
+    is_chief = tx.role >= Role.chief.rank()
 
     only_own_name = names.all_changes(before.names, (member_id, _, _) => member_id == tx.user_id)
-    tx.guard_rule(
-      "only the chief officer can set someone else's name",
-      only_own_name or tx.role >= Role.chief.rank(),
-    )
+    tx.guard_rule("only the chief officer can set someone else's name", only_own_name or is_chief)
 
     kept_catalog = tx.keeps_rule(
       "only the chief officer changes the catalog",
-      tx.role >= Role.chief.rank() or catalog_rules.is_unchanged(before, after),
+      is_chief or catalog_rules.is_unchanged(before, after),
     )
     proved require kept_catalog
+
+    kept_rulings = tx.keeps_rule(
+      "only the chief officer gives or refuses consent",
+      is_chief or each_change(before, after, file_rules.has_same_rulings),
+    )
+    proved require kept_rulings
+
+    kept_counter = tx.keeps_rule(
+      "only a clerk does the counter's work",
+      tx.role >= Role.clerk.rank() or file_rules.has_no_counter_work(before, after),
+    )
+    proved require kept_counter
+
+    kept_seats = tx.keeps_rule(
+      "nobody answers for a desk unless they sit at it",
+      each_change(
+        before,
+        after,
+        (was, now) => file_rules.has_only_own_answers(before, tx.user_id, was, now),
+      ),
+    )
+    proved require kept_seats
+
+    kept_past = tx.keeps_rule(
+      "a file's desks and slips never change, and nor does a closed file",
+      each_change(before, after, file_rules.keeps_the_past),
+    )
+    proved require kept_past
+
+    kept_desks = tx.keeps_rule(
+      "a file isn't returned or completed until every desk has answered",
+      each_change(before, after, file_rules.waits_for_every_desk),
+    )
+    proved require kept_desks
+
+    kept_rounds = tx.keeps_rule(
+      "a file that comes back needs new answers and new consent",
+      each_change(before, after, file_rules.starts_each_round_afresh),
+    )
+    proved require kept_rounds
+
+    kept_consent = tx.keeps_rule(
+      "a new objection to an unchanged document needs consent",
+      each_change(before, after, file_rules.has_consent_for_new_objections),
+    )
+    proved require kept_consent
+
+    kept_objections = tx.keeps_rule(
+      "every objection reaches the slip, unless the chief officer refuses it",
+      each_change(before, after, file_rules.loses_no_objection),
+    )
+    proved require kept_objections
+
+    kept_record = tx.keeps_rule(
+      "every change to a file is in its history",
+      file_rules.is_recorded(before, after),
+    )
+    proved require kept_record
+
+    kept_history = tx.keeps_rule(
+      "the history is never rewritten, or written in another's name",
+      history.all_changes(before.history, (_, was, now) => was is none and now?.by == tx.user_id),
+    )
+    proved require kept_history
   }
 
   // This also runs on all the rows when a new release starts.
   fn invariants(before: State, after: State, edit checks: saved_state.Checks) {
     catalog_rules.check_whole(before, after, edit checks)
+    checks.guard_rule(
+      "whatever a file refers to exists",
+      file_rules.references_exist(before, after),
+    )
   }
 }

@@ -1,0 +1,120 @@
+// The rules about how a file may change, which state.stet applies to every change. They call none
+// of CaseFile's methods, so that a mistake in one of those isn't made here too.
+import /share/objections { Objection }
+import ./case_file { CaseFile }
+import ./state { State }
+
+// Tests each file that has changed. A new one is compared with an empty file.
+pub fn each_change(before: State, after: State, rule: fn(CaseFile, CaseFile) -> Bool) -> Bool {
+  after.files.all_changes(before.files, (_, old_file, new_file) => {
+    now = new_file else return false
+    rule(old_file else CaseFile { service: now.service, since: now.since }, now)
+  })
+}
+
+pub fn keeps_the_past(was: CaseFile, now: CaseFile) -> Bool {
+  was.status is :in_office | :returned
+    and now.service == was.service
+    and now.slips.size == was.slips.size + (if is_return(was, now) { 1 } else { 0 })
+    and every i in 0..was.slips.size { now.slips[i] == was.slips[i] }
+}
+
+pub fn waits_for_every_desk(was: CaseFile, now: CaseFile) -> Bool {
+  if not is_return(was, now) and now.status != :completed { return true }
+
+  was.status == :in_office and was.service.desks.all(desk => {
+    was.answers.get(desk) is some(answer) and answer.new_papers == now.new_papers
+  })
+}
+
+pub fn starts_each_round_afresh(was: CaseFile, now: CaseFile) -> Bool {
+  not is_coming_back(was, now) or (now.answers.size == 0 and now.rulings.is_empty())
+}
+
+pub fn has_consent_for_new_objections(was: CaseFile, now: CaseFile) -> Bool {
+  last = was.slips.last() else return true
+  on_new_slip(was, now).all(objection => {
+    was.new_papers.has(objection.document)
+      or last.slip.objections.has(objection)
+      or was.rulings.any(ruling => ruling.objection == objection and ruling.has_consent)
+  })
+}
+
+// An objection that's lost on the way to the slip would cost the applicant another journey.
+pub fn loses_no_objection(was: CaseFile, now: CaseFile) -> Bool {
+  if not is_return(was, now) and now.status != :completed { return true }
+
+  was.service.desks.all(desk => {
+    answer = was.answers.get(desk) else return true
+    answer.objections.all(objection => {
+      on_new_slip(was, now).has(objection)
+        or was.rulings.any(ruling => ruling.objection == objection and not ruling.has_consent)
+    })
+  })
+}
+
+pub fn has_only_own_answers(db: State, user_id: Str, was: CaseFile, now: CaseFile) -> Bool {
+  is_coming_back(was, now) or now.service.desks.all(desk => {
+    now.answers.get(desk) == was.answers.get(desk)
+      or (db.desks.get(desk) is some(seats) and seats.officers.has(user_id))
+  })
+}
+
+pub fn has_same_rulings(was: CaseFile, now: CaseFile) -> Bool {
+  is_coming_back(was, now) or now.rulings == was.rulings
+}
+
+// Opening a file, moving it on, and recording its papers or its applicant are the counter's work.
+pub fn has_no_counter_work(before: State, after: State) -> Bool {
+  after.applicants.all_changes(before.applicants, (_, _, _) => false)
+    and after.files.all_changes(before.files, (_, old_file, new_file) => {
+      (some(was), some(now)) = (old_file, new_file) else return false
+      now.status == was.status
+        and now.old_papers == was.old_papers
+        and now.new_papers == was.new_papers
+    })
+}
+
+pub fn is_recorded(before: State, after: State) -> Bool {
+  after.files.all_changes(before.files, (number, _, _) => has_new_event(before, after, number))
+    and after.applicants.all_changes(
+      before.applicants,
+      (number, _, _) => has_new_event(before, after, number),
+    )
+}
+
+// A reference can be broken by saving a file, or by removing what one refers to.
+pub fn references_exist(before: State, after: State) -> Bool {
+  State { files, documents, desks, .. } = after
+  files.all_new_values(before.files, state.documents_named, ids => ids.all(id => documents.has(id)))
+    and files.all_new_values(
+      before.files,
+      file => file.service.desks,
+      ids => ids.all(id => desks.has(id)),
+    )
+    and documents.all_changes(
+      before.documents,
+      (id, _, _) => documents.has(id) or files.count_by(it => it.document, id) == 0,
+    )
+    and desks.all_changes(
+      before.desks,
+      (id, _, _) => desks.has(id) or files.count_by(it => it.desk, id) == 0,
+    )
+}
+
+fn has_new_event(before: State, after: State, number: Int) -> Bool {
+  after.history.count_under(number) > before.history.count_under(number)
+}
+
+fn is_return(was: CaseFile, now: CaseFile) -> Bool {
+  was.status != :returned and now.status == :returned
+}
+
+fn is_coming_back(was: CaseFile, now: CaseFile) -> Bool {
+  was.status == :returned and now.status == :in_office
+}
+
+// The objections on the slip that this change issues, if it issues one.
+fn on_new_slip(was: CaseFile, now: CaseFile) -> List<Objection> {
+  now.slips.get(was.slips.size)?.slip.objections else []
+}

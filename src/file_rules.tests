@@ -1,0 +1,126 @@
+// These tests break each rule on purpose. The mutations never do, so nothing else would notice if a
+// rule were weakened.
+import ./case_file { Ruling, Status }
+import ./procedure { answered, faulty, missing, new_file, returned, second_round }
+import ./state { Event, broken_rule, small_office }
+
+const at = Moment.epoch()
+
+fn event_by(by: Str) -> Event { Event { summary: "Changed it", details: [], by, at } }
+
+fn office_with(file: CaseFile) -> State {
+  var db = small_office()
+  db.files.put(1, file)
+  db.history.put((1, 0), event_by("clerk"))
+  db
+}
+
+// Returns the name of the rule that's broken if this user replaces the file, or "" if none is.
+fn verdict(user_id: Str, was: CaseFile, now: CaseFile) -> Text {
+  broken = broken_rule(office_with(was), user_id, db => {
+    db.files.put(1, now)
+    db.history.put((1, 1), event_by(user_id))
+  })
+
+  broken else ""
+}
+
+fn objected() -> CaseFile { answered(new_file(), [missing("letter")]) }
+
+test "a file isn't returned or completed until every desk has answered" {
+  expect verdict("clerk", objected(), returned(objected())) == ""
+
+  var was = objected(), now = returned(objected())
+  _ = was.answers.swap_remove("accounts")
+  _ = now.answers.swap_remove("accounts")
+  expect verdict("clerk", was, now).contains("until every desk has answered")
+  expect verdict("clerk", new_file(), CaseFile { ..new_file(), status: :completed })
+    .contains("until every desk has answered")
+}
+
+test "answers about other papers don't count" {
+  was = CaseFile { ..objected(), new_papers: [] }
+  now = CaseFile { ..returned(objected()), new_papers: [] }
+  expect verdict("clerk", was, now).contains("until every desk has answered")
+}
+
+test "a new objection to an unchanged document needs consent, which only the chief officer gives" {
+  waiting = answered(second_round("letter"), [faulty("birth")])
+  allowed = CaseFile {
+    ..waiting,
+    rulings: [Ruling { objection: faulty("birth"), has_consent: true }],
+  }
+
+  refused = CaseFile {
+    ..waiting,
+    rulings: [Ruling { objection: faulty("birth"), has_consent: false }],
+  }
+
+  expect verdict("chief", waiting, allowed) == ""
+  expect verdict(each("clerk", "ram"), waiting, allowed).contains("only the chief officer gives")
+  expect verdict("clerk", allowed, returned(allowed)) == ""
+  for was in [copy waiting, refused] {
+    now = CaseFile { ..returned(allowed), rulings: was.rulings }
+    expect verdict("clerk", was, now) == "a new objection to an unchanged document needs consent"
+  }
+}
+
+test "every objection reaches the slip" {
+  was = answered(new_file(), [missing("letter"), faulty("birth")])
+  short_slip = CaseFile { ..returned(objected()), answers: was.answers }
+  expect verdict("clerk", was, short_slip).contains("every objection reaches the slip")
+  expect verdict("clerk", was, CaseFile { ..was, status: :completed }).contains("every objection")
+}
+
+test "nobody answers for a desk unless they sit at it" {
+  var cleared = new_file()
+  procedure.answer(edit cleared, "records", [], "ram", at)
+  expect verdict("ram", new_file(), cleared) == ""
+  other = each("anu", "clerk", "chief")
+  expect verdict(other, new_file(), cleared).contains("unless they sit at it")
+  expect verdict(other, cleared, new_file()).contains("unless they sit at it")
+}
+
+test "only a clerk does the counter's work" {
+  expect verdict("ram", objected(), returned(objected())).contains("only a clerk")
+  expect verdict("ram", new_file(), CaseFile { ..new_file(), new_papers: [] })
+    .contains("only a clerk")
+  expect broken_rule(small_office(), "ram", db => db.files.put(1, new_file()))
+    == "only a clerk does the counter's work"
+}
+
+test "a file that comes back needs new answers" {
+  was = returned(objected())
+  expect verdict("clerk", was, CaseFile { ..was, status: :in_office }).contains("needs new answers")
+}
+
+test "a file's past is kept" {
+  var fewer_desks = new_file(), other_slip = second_round("")
+  fewer_desks.service.desks = ["records"]
+  other_slip.slips[0].by = "ram"
+  closed = CaseFile { ..new_file(), status: each(Status.completed, Status.withdrawn) }
+  expect verdict("chief", new_file(), fewer_desks).contains("never change")
+  expect verdict("chief", second_round(""), other_slip).contains("never change")
+  expect verdict("chief", closed, new_file()).contains("never change")
+  expect broken_rule(office_with(closed), "chief", db => db.files.remove(1)) is not none
+}
+
+test "the history is complete and honest" {
+  db = office_with(new_file())
+  withdrawn = CaseFile { ..new_file(), status: :withdrawn }
+  expect broken_rule(db, "clerk", it => it.files.put(1, withdrawn))
+    == "every change to a file is in its history"
+  expect broken_rule(db, "chief", it => it.history.put((1, 1), event_by("chief"))) is none
+  expect broken_rule(db, "chief", it => it.history.put((1, 0), event_by("chief"))) is not none
+  expect broken_rule(db, "chief", it => it.history.put((1, 1), event_by("clerk"))) is not none
+}
+
+test "whatever a file refers to exists" {
+  removes_desk = each(true, false)
+  broken = broken_rule(office_with(new_file()), "chief", db => {
+    db.services.remove("card")
+    if removes_desk { db.desks.remove("records") } else { db.documents.remove("letter") }
+  })
+
+  expect broken == "whatever a file refers to exists"
+}
