@@ -11,6 +11,15 @@ pub type Ids = List<Text>
   where it.size <= 100 and it.all(id => it.count(other => other == id) == 1),
     "Choose up to 100, and each only once."
 
+// The district office itself, as its receipts and slips name it.
+pub data Office {
+  name: Name = "District Administration Office",
+  nepali_name: Note = "जिल्ला प्रशासन कार्यालय",
+  phone: Note = "",
+}
+
+pub Office is Json
+
 // An office or a shop that issues documents.
 pub data Place { name: Name, nepali_name: Note = "", directions: Note = "" }
 

@@ -1,8 +1,8 @@
 // The chief officer's catalog, which all the staff read.
-import calls
+import calls { Edit }
 import unicode
 import server/backend { User }
-import /share/entries { Desk, Document, Entry, Place, Service }
+import /share/entries { Desk, Document, Entry, Office, Place, Service }
 import /share/words { Name }
 import ./access
 import ./state { State }
@@ -10,6 +10,7 @@ import ./state { State }
 // Each list is in alphabetical order.
 pub data Catalog {
   may_edit: Bool,
+  office: Office,
   places: List<Entry<Place>>,
   documents: List<Entry<Document>>,
   desks: List<Entry<Desk>>,
@@ -20,12 +21,20 @@ pub data Catalog {
 export query all(user: User, db: State) -> Catalog {
   Catalog {
     may_edit: access.may(user, :edit_catalog),
+    office: db.office,
     places: by_name(db.places.all().to_list(), place => place.name),
     documents: by_name(db.documents.all().to_list(), document => document.name),
     desks: by_name(db.desks.all().to_list(), desk => desk.name),
     services: by_name(db.services.all().to_list(), service => service.name),
     staff: by_name(db.names.all().to_list(), name => name),
   }
+}
+
+// allow(mass-assignment): the chief officer sets every field.
+export mutation update_office(user: User, edit db: State, change: Edit<Office>) -> Office {
+  access.permit(user, :edit_catalog)
+  db.office = change.over(db.office)
+  db.office
 }
 
 fn by_name<T: Owned + Copy>(rows: [(Text, T)], name_of: fn(T) -> Text) -> List<Entry<T>> {

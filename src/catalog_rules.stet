@@ -15,7 +15,8 @@ pub fn check_whole(before: State, after: State, edit checks: Checks) {
 }
 
 pub fn is_unchanged(before: State, after: State) -> Bool {
-  after.places.all_changes(before.places, (_, _, _) => false)
+  after.office == before.office
+    and after.places.all_changes(before.places, (_, _, _) => false)
     and after.documents.all_changes(before.documents, (_, _, _) => false)
     and after.desks.all_changes(before.desks, (_, _, _) => false)
     and after.services.all_changes(before.services, (_, _, _) => false)

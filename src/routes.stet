@@ -9,6 +9,7 @@ import ./documents
 import ./people
 import ./places
 import ./reset
+import ./sample
 import ./services
 import ./state { database }
 
@@ -28,6 +29,7 @@ pub fn add(edit router: backend.Router) {
   people.add_routes(edit router)
   places.add_routes(edit router)
   reset.add_routes(edit router)
+  sample.add_routes(edit router)
   services.add_routes(edit router)
   backend.add_sign_out(edit router, database)
   router.background(() => account_mail.send_links(database))

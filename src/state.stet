@@ -6,7 +6,7 @@ import server/private_rows { Private }
 import server/saved_state
 import server/store
 import /share/applicant { Applicant }
-import /share/entries { Desk, DeskId, Document, DocumentId, Place, PlaceId, Service }
+import /share/entries { Desk, DeskId, Document, DocumentId, Office, Place, PlaceId, Service }
 import /share/words { Name }
 import /share/roles { Role }
 import ./case_file { CaseFile }
@@ -16,6 +16,9 @@ import ./file_rules { each_change }
 pub type State {
   // By user id. Show these to others, and not email addresses.
   pub names: store.Table<Text, Name> = store.Table(),
+
+  // The catalog.
+  pub office: Office = Office {},
   pub places: store.Table<PlaceId, Place> = store.Table(),
   pub documents: store.Table<DocumentId, Document> = store.Table(),
   pub desks: store.Table<DeskId, Desk> = store.Table(),
@@ -96,6 +99,7 @@ pub State is saved_state.Stored {
     // A new table won't compile until it's listed here, as a reminder to give it a rule.
     State {
       names,
+      office: _,
       places: _,
       documents: _,
       desks: _,

@@ -5,6 +5,7 @@ import site
 import ./account_screen
 import ./catalog/desks_screen
 import ./catalog/documents_screen
+import ./catalog/office_screen
 import ./catalog/places_screen
 import ./catalog/services_screen
 import ./home_screen

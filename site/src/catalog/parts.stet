@@ -12,6 +12,7 @@ table Part  | title: Str {
   places    | "Places"
   services  | "Services"
   desks     | "Desks"
+  office    | "Office"
 }
 
 pub view CatalogLayout(children: view()) in StaffLayout {
