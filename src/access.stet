@@ -1,13 +1,20 @@
 // Who may see and do what. Queries and mutations ask here, and don't test the user themselves.
 import calls
 import server/backend { User }
+import server/private_rows
 import /share/roles { Role }
+import ./case_file { CaseFile }
+import ./state { Cover, State, the_office }
 
-pub type Action = edit_catalog | manage_people
+pub type Action = work_counter | edit_catalog | manage_people
 
-table least_role(action: Action) -> Role { :edit_catalog or :manage_people => :chief }
+table least_role(action: Action) -> Role {
+  :work_counter => :clerk
+  else          => :chief
+}
 
 table refusal(action: Action) -> Str {
+  :work_counter  => "Only a clerk can do that."
   :edit_catalog  => "Only the chief officer can change the catalog."
   :manage_people => "Only the chief officer can manage accounts."
 }
@@ -16,4 +23,42 @@ pub fn may(user: User, action: Action) -> Bool { user.role >= least_role(action)
 
 pub fn permit(user: User, action: Action) {
   if not may(user, action) { fail calls.forbidden(refusal(action)) }
+}
+
+pub fn sits_at(db: State, user: User, desk: Str) -> Bool {
+  db.desks.get(desk) is some(found) and found.officers.has(user.id)
+}
+
+fn may_see(db: State, user: User, saved: CaseFile) -> Bool {
+  may(user, :work_counter) or saved.service.desks.any(desk => sits_at(db, user, desk))
+}
+
+// Who may read a file, stated apart from the code above.
+spec fn is_open_to(db: State, user: User, number: Int) -> Bool {
+  db.files.row(number) is some(saved)
+    and (user.role >= Role.clerk.rank() or any id in saved.service.desks {
+      db.desks.row(id) is some(desk) and desk.officers.has(user.id)
+    })
+}
+
+// A file that the user may not see is refused in the same words as one that doesn't exist.
+pub fn file(db: State, user: User, number: Int) -> CaseFile {
+  claim succeeds == is_open_to(db, user, number)
+
+  if db.files.get(number) is some(saved) and may_see(db, user, saved) { return saved }
+  fail calls.not_found("There's no such file, or it doesn't go to your desk.")
+}
+
+pub fn file_to(db: State, user: User, action: Action, number: Int) -> CaseFile {
+  permit(user, action)
+  file(db, user, number)
+}
+
+// This is the only way to an applicant's name, address, phone number or code, as main.stet claims.
+pub fn cover(db: State, user: User, number: Int) -> Cover {
+  claim if succeeds { is_open_to(db, user, number) }
+
+  _ = file(db, user, number)
+  stored = db.applicants.get(number) else panic("a file is opened with its cover")
+  stored.read(private_rows.read_as(the_office)) else panic("the office owns every cover")
 }

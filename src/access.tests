@@ -1,9 +1,16 @@
 import server/access_test { Customer }
-import server/scenarios { anonymous }
+import server/scenarios { TestClient, anonymous }
 import server/two_worlds
+import /share/applicant { Applicant }
+import /share/entries { Desk, Document, Place, Service }
 import ./account { signed_in }
 import ./main { play }
 import ./people { invited }
+import ./places
+import ./documents
+import ./desks
+import ./services
+import ./counter
 
 // This fails if a user can see or change what's another's, or use what's only for staff. It finds
 // each export by itself, so keep it when you replace the example. If the app is meant to share
@@ -35,12 +42,15 @@ test "only the chief officer can tell what someone's email address is" with scen
 // What a clerk may use comes after `except`, so that a route that's added later is refused too.
 const not_for_clerks = """
   /_calls/* except /_calls/account/* /_calls/reset/* /_calls/session /_calls/sign_out
-  /_calls/catalog/all
+  /_calls/catalog/all /_calls/counter/* /_calls/files/*
   """
 
-// This is called for each of two desk officers, on one server.
+// This is called for each of two desk officers, on one server. Each has a desk of their own, with a
+// file that goes only there.
 fn set_up_users(name: Str) -> Customer {
-  (officer, signed_out, chief) = (invited(name).0, invited("old-{name}").0, signed_in("chief"))
+  ((officer, officer_id), (signed_out, _), chief) =
+    (invited(name), invited("old-{name}"), signed_in("chief"))
+  _ = open_file(chief, add_service(chief, name, officer_id), "Sita {name}")
   expect signed_out.post("/_calls/sign_out", "").status() == 204
   ((clerk, _), (leaver, leaver_id)) =
     (invited("clerk-{name}", :clerk), invited("left-{name}", :clerk))
@@ -48,10 +58,26 @@ fn set_up_users(name: Str) -> Customer {
     people: [officer],
     staff: [copy chief, copy clerk],  // They may see every file.
     staff_only: [
-      "/_calls/people/*",
+      "/_calls/people/* /_calls/counter/* /_calls/sample/* /_calls/catalog/update_office",
       "/_calls/places/* /_calls/documents/* /_calls/desks/* /_calls/services/*",
     ],
     refused: [(signed_out, "/_calls/account/me"), (clerk, not_for_clerks)],
     leavers: [(leaver, chief.new_call(Server.people.set_disabled(leaver_id, true)))],
   }
+}
+
+// Lists a service with one document and one desk, and returns its id.
+fn add_service(chief: TestClient, name: Str, officer_id: Str) -> Text {
+  place = chief.send(Server.places.add(Place { name: "Ward {name}" }))
+  document = chief.send(Server.documents.add(Document { name: "Letter {name}", place }))
+  desk = chief.send(Server.desks.add(Desk { name: "Desk {name}", officers: [officer_id] }))
+  chief.send(Server.services.add(Service {
+    name: "Card {name}",
+    documents: [document],
+    desks: [desk],
+  }))
+}
+
+fn open_file(clerk: TestClient, service: Str, name: Str) -> Int {
+  clerk.send(Server.counter.open(Applicant { name }, service, []))
 }

@@ -53,6 +53,10 @@ fn save(edit db: State, id: Str, desk: Desk) {
 }
 
 fn check_is_unused(db: State, id: Str) {
+  if db.files.count_by(it => it.desk, id) > 0 {
+    fail calls.invalid("It can't be removed, since files have gone to it.")
+  }
+
   if db.services.all().values().first_where(it => it.desks.has(id)) is some(service) {
     fail calls.invalid("It can't be removed, since files for “{service.name}” go to it.")
   }

@@ -68,6 +68,10 @@ fn check_no_circle(db: State, id: Str, document: Document) {
 }
 
 fn check_is_unused(db: State, id: Str) {
+  if db.files.count_by(it => it.document, id) > 0 {
+    fail calls.invalid("It can't be removed, since a file names it.")
+  }
+
   if db.documents.all().values().first_where(it => it.requires.has(id)) is some(other) {
     fail calls.invalid("It can't be removed, since it's needed to get “{other.name}”.")
   }

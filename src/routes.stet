@@ -4,8 +4,10 @@ import server/http
 import ./account
 import ./account_mail
 import ./catalog
+import ./counter
 import ./desks
 import ./documents
+import ./files
 import ./people
 import ./places
 import ./reset
@@ -24,8 +26,10 @@ pub fn config() -> http.Config {
 pub fn add(edit router: backend.Router) {
   account.add_routes(edit router)
   catalog.add_routes(edit router)
+  counter.add_routes(edit router)
   desks.add_routes(edit router)
   documents.add_routes(edit router)
+  files.add_routes(edit router)
   people.add_routes(edit router)
   places.add_routes(edit router)
   reset.add_routes(edit router)

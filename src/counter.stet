@@ -1,0 +1,73 @@
+// What a clerk does to a file.
+import calls { Edit }
+import server/backend { After, Tx, User }
+import server/private_rows { Private }
+import /share/applicant { Applicant }
+import /share/entries { DocumentId, Ids }
+import ./access
+import ./case_file { CaseFile }
+import ./codes
+import ./documents
+import ./history
+import ./procedure
+import ./services
+import ./state { Cover, State, the_office }
+
+// Gives the new file's number. A transaction can't draw a random code, so this does that first,
+// and NewFile's `save` is the transaction.
+// allow(mass-assignment): the clerk types every field of the applicant.
+export mutation open(
+  user: User,
+  applicant: Applicant,
+  service: Text,
+  papers: Ids,
+) -> After<NewFile, Int> {
+  access.permit(user, :work_counter)
+  After(NewFile { cover: Cover { applicant, code: codes.new() }, service, papers })
+}
+
+data NewFile { cover: Cover, service: Text, papers: List<DocumentId> }
+
+NewFile is backend.Change {
+  fn save(self, user: User, edit db: State, edit tx: Tx) -> Int {
+    access.permit(user, :work_counter)
+    number = db.files.size() + 1
+    if db.files.has(number) { panic("files are numbered from 1, and never deleted") }
+
+    file = CaseFile {
+      service: services.find(db, @service),
+      since: tx.now,
+      new_papers: @papers.sorted(),
+    }
+
+    details = handed_in(db, @papers)
+    db.applicants.insert(number, Private(the_office, @cover))
+    history.save(edit db, tx, number, file, "Opened the file", details)
+    number
+  }
+}
+
+// allow(mass-assignment): the clerk types every field of the applicant.
+export mutation correct_applicant(
+  user: User,
+  edit db: State,
+  edit tx: Tx,
+  number: Int,
+  change: Edit<Applicant>,
+) -> Applicant {
+  procedure.check_open(access.file_to(db, user, :work_counter, number))
+  cover = access.cover(db, user, number)
+  applicant = change.over(cover.applicant)
+  if applicant != cover.applicant {
+    db.applicants.put(number, Private(the_office, Cover { ..cover, applicant }))
+    history.record(edit db, tx, number, "Corrected the applicant's details")
+  }
+
+  applicant
+}
+
+// Describes the papers for the history. It refuses any that isn't in the catalog.
+fn handed_in(db: State, papers: [DocumentId]) -> List<Text> {
+  names = papers.map(id => documents.find(db, id).name).sorted()
+  [if names.is_empty() { "Nothing was handed in." } else { "Handed in: {names.join(", ")}" }]
+}

@@ -1,0 +1,73 @@
+import calls { Seen }
+import tasks
+import server/scenarios { TestClient, anonymous, kill, start }
+import ./catalog
+import ./files
+import ./main { play }
+import ./requirements { ids }
+import ./sample { staffed_office }
+import ./desks
+
+with scenarios
+
+// "new_citizenship" goes to Vinod and Rita, "duplicate" to Rita and Anu, and "passport" to all
+// three.
+pub fn open_file(clerk: TestClient, name: Str, service: Str, papers: Str) -> Int {
+  applicant = Applicant { name, address: "Sinja 3, Jumla", phone: "9841000111" }
+  clerk.send(Server.counter.open(applicant, service, ids(papers)))
+}
+
+test "only a clerk opens a file, and only its desks can see it" {
+  play(() => {
+    team = staffed_office()
+    expect open_file(team.rita, "Sita", "passport", "") fails e
+      and e.message == "Only a clerk can do that."
+    reading = Server.files.get(open_file(team.clerk, "Sita", "new_citizenship", "birth"))
+    expect team.rita.send(reading).applicant.name == "Sita"
+    expect team.anu.send(reading) fails e and e.kind is :not_found
+    expect anonymous().send(reading) fails e and e.kind is :signed_out
+  })
+}
+
+test "a file's service and papers have to be in the catalog" {
+  play(() => {
+    clerk = staffed_office().clerk
+    expect open_file(clerk, "Sita", "visa", "") fails e and e.message.contains("no longer offered")
+    expect open_file(clerk, "Sita", "passport", "deed") fails e and e.message.contains("removed")
+  })
+}
+
+test "a file outlives its service, and keeps its desks and documents in the catalog" {
+  play(() => {
+    chief = staffed_office().chief
+    number = open_file(chief, "Sita", "passport", "")
+    listed = chief.send(Server.catalog.all())
+    for service in listed.services { chief.send(Server.services.remove(Seen.of(service))) }
+    voucher = listed.documents.first_where(it => it.id == "voucher") else never
+    expect chief.send(Server.documents.remove(Seen.of(voucher))) fails e
+      and e.message.contains("a file names it")
+    expect chief.send(Server.desks.remove(Seen.of(listed.desks[0]))) fails e
+      and e.message.contains("files have gone to it")
+    expect chief.send(Server.files.get(number)).service == "Passport"
+  })
+}
+
+test "a file is opened once, even if it's sent again after the server is killed" {
+  play(() => {
+    clerk = staffed_office().clerk
+    same_call = clerk.with_header("idempotency-key", "k1")
+    expect open_file(same_call, "Sita", "passport", "") == 1
+    kill()
+    start([])
+    expect open_file(same_call, "Sita", "passport", "") == 1
+    expect open_file(clerk, "Hari", "passport", "") == 2
+  })
+}
+
+test "files that are opened at once get different numbers" {
+  play(() => {
+    clerk = staffed_office().clerk
+    numbers = tasks.map_index(4, i => open_file(clerk, "Applicant {i}", "passport", ""))
+    expect numbers.sorted() == [1, 2, 3, 4]
+  })
+}
