@@ -1,8 +1,35 @@
 @import "stet/look";
 
-/* The build works out the page's colors from this one. `stet doc PAGE-PARTS.look` has the other settings, and the classes. */
-@palette { color: #0f766e }
+/* The blue and the crimson are those of Nepal's flag. */
+@palette { color: #1b429b; gray: warm }
 
+:root {
+  --crimson: #c8163a;
+  --radius: 8px;
+  --font-heading: Charter, Georgia, "Noto Serif", "Liberation Serif", serif;
+}
+
+/* The frame */
+.shell > header { border-top: 4px solid var(--crimson) }
+.brand svg { color: var(--crimson) }
+.with-aside { display: grid; gap: 2rem 3rem; align-items: start; grid-template-columns: minmax(0, 1fr) }
+.sections { display: grid; gap: 2rem; grid-template-columns: minmax(0, 1fr) }
+.sections > section { border: 0; padding: 0 }
+main { overflow-wrap: break-word }
+
+@media (min-width: 60rem) {
+  .with-aside { grid-template-columns: minmax(0, 1fr) 21rem }
+}
+
+/* Forms */
+.short-form { max-width: 36rem }
+.picker { display: grid; gap: .375rem }
+.picker > span { font-weight: 500 }
+.checklist { display: grid; gap: .625rem; justify-items: start }
+.row-buttons { display: flex; flex: none }
+.first-steps { display: grid; gap: .5rem }
+
+/* Signing in */
 .sign-in { width: 100%; max-width: 24rem; margin-inline: auto }
 .signed-out { visibility: hidden }
 .sign-in-again { width: 26rem; border: 0; background: none; box-shadow: none }

@@ -1,6 +1,7 @@
 import calls { Seen }
 import tasks
-import server/scenarios { TestClient, anonymous, kill, start }
+import test_tabs { css }
+import server/scenarios { TestClient, anonymous, kill, start, wait }
 import ./catalog
 import ./files
 import ./main { play }
@@ -69,5 +70,39 @@ test "files that are opened at once get different numbers" {
     clerk = staffed_office().clerk
     numbers = tasks.map_index(4, i => open_file(clerk, "Applicant {i}", "passport", ""))
     expect numbers.sorted() == [1, 2, 3, 4]
+  })
+}
+
+test "a clerk opens a file, though a reply is lost, and corrects a name" with test_tabs {
+  play(() => {
+    tab = staffed_office().clerk.open_tab("/")
+    tab.click("Open a file")
+    tab.type("Applicant's name", "Sita Budah")
+    tab.type("Phone", "9841000111")
+    tab.type("Applying for", "Passport")
+    tab.click("Fee voucher")
+    tab.click("Another document…")
+    tab.click("Birth certificate")
+    tab.set_network(:lost_reply(1), only: "/_calls/counter/open")
+    tab.click("Send to the desks")
+    wait(45s)
+
+    expect tab.is_visible("File 1 · Passport · 9841000111")
+    expect tab.texts(css(".desk h3")) == ["Verification", "Records", "Accounts"]
+    expect tab.texts(css(".papers span"))
+      == ["Citizenship certificate", "National ID card", "Fee voucher", "Birth certificate"]
+    expect tab.texts(css(".papers small"))
+      == ["Not in the file", "Not in the file", "Handed in", "Handed in"]
+
+    tab.click("More")
+    tab.click("Correct the applicant's details")
+    tab.type("Name", "Sita Budha")
+    tab.click("Save")
+    expect tab.texts(css("h1")) == ["Sita Budha"]
+    expect tab.texts(css(".history strong"))
+      == ["Corrected the applicant's details", "Opened the file"]
+
+    // The scene starts at 09:00 UTC, and Nepal is five and three quarter hours ahead.
+    expect tab.texts(css(".history small"))[1].starts_with("kamala · Mar 1, 2027, 2:45")
   })
 }

@@ -1,0 +1,81 @@
+// One file: who it's for, what each desk has said, and what happens next.
+import icons { Icon }
+import /src/files { EventView, FileView, Paper }
+import ../display { StageBadge, day_and_time }
+import ../layout { StaffLayout }
+import ./counter_menu { CounterMenu }
+import ./desk_card { DeskCard }
+
+view FileScreen(number: Int) at "/files/{number}" in StaffLayout {
+  live file = await Server.files.get(number)
+
+  <title>"File {number}"</title>
+  <header>
+    <hgroup>
+      <h1>{@file.applicant.name}</h1>
+      <p>{subtitle(@file)}</p>
+    </hgroup>
+    <StageBadge stage={@file.stage}/>
+    if @file.may_work_counter { <CounterMenu file={@file}/> }
+  </header>
+  <div class="with-aside">
+    <div class="sections">
+      <section class="stack" aria-label="Desks">
+        <h2>"Desks"</h2>
+        for desk in @file.desks { <DeskCard desk={desk}/> }
+      </section>
+    </div>
+    <aside class="sections">
+      <Papers papers={@file.papers}/>
+      <History events={@file.history}/>
+    </aside>
+  </div>
+}
+
+fn subtitle(file: FileView) -> Text {
+  parts: List<Text> = [
+    "File {file.number}",
+    file.service,
+    file.applicant.address,
+    file.applicant.phone,
+  ]
+  parts.filter(part => not part.is_blank()).join(" · ")
+}
+
+view Papers(papers: [Paper]) {
+  <section class="stack">
+    <h2>"Papers"</h2>
+    <ul class="papers">
+      for paper in papers {
+        is_held = paper.is_old or paper.is_new
+        <li class.muted={not is_held}>
+          <Icon name={if is_held { icons.file_text } else { icons.circle_dashed }}/>
+          <span>{paper.name}</span>
+          <small>{whereabouts(paper.is_old, paper.is_new)}</small>
+        </li>
+      }
+    </ul>
+  </section>
+}
+
+pub table whereabouts(is_old: Bool, is_new: Bool) -> Str {
+  false | false => "Not in the file"
+  false | true  => "Handed in"
+  true  | true  => "New copy"
+  true  | false => "Unchanged"
+}
+
+view History(events: [EventView]) {
+  <section class="stack">
+    <h2>"History"</h2>
+    <ol class="history">
+      for event in events {
+        <li>
+          <strong>{event.summary}</strong>
+          for i, detail in event.details key i { <p>{detail}</p> }
+          <small>"{event.by} · {day_and_time(event.at)}"</small>
+        </li>
+      }
+    </ol>
+  </section>
+}

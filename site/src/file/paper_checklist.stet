@@ -1,0 +1,42 @@
+// The boxes in which a clerk ticks what an applicant hands over.
+import widgets/menus
+import /share/entries { DocumentId }
+import /src/catalog
+
+// There's a box for each `expected` document, and a menu for the rest of the catalog. `held` are
+// those that the file has from an earlier visit.
+pub view PaperChecklist(
+  expected: [DocumentId],
+  held: [DocumentId] = [],
+  edit ticked: List<DocumentId>,
+) {
+  live listed = Server.catalog.all()
+  live documents = @listed?.documents else []
+  live shown = expected + @ticked.filter(id => not expected.has(id))
+  live others = @documents.filter(document => not @shown.has(document.id))
+
+  fn tick(id: Text, is_ticked: Bool) {
+    if is_ticked { @ticked.push_unique(id) } else { @ticked.retain(other => other != id) }
+  }
+
+  <fieldset class="checklist">
+    <legend>"Handed in on this visit"</legend>
+    for id in @shown {
+      document = @documents.first_where(it => it.id == id) else continue
+      <label>
+        <input type="checkbox" checked={@ticked.has(id)} on.change={tick(id, checked)}/>
+        if held.has(id) { "{document.details.name} (a new copy)" } else { {document.details.name} }
+      </label>
+    }
+    if not @others.is_empty() {
+      <menus.Menu class="link" type="button">
+        view label() { "Another document…" }
+        for document in @others {
+          <menus.MenuItem on.click={tick(document.id, true)}>
+            {document.details.name}
+          </menus.MenuItem>
+        }
+      </menus.Menu>
+    }
+  </fieldset>
+}
