@@ -54,6 +54,16 @@ pub fn file_to(db: State, user: User, action: Action, number: Int) -> CaseFile {
   file(db, user, number)
 }
 
+pub fn file_at_desk(db: State, user: User, number: Int, desk: Str) -> CaseFile {
+  saved = file(db, user, number)
+  if not saved.service.desks.has(desk) {
+    fail calls.not_found("This file doesn't go to that desk.")
+  }
+
+  if not sits_at(db, user, desk) { fail calls.forbidden("You don't sit at that desk.") }
+  saved
+}
+
 // This is the only way to an applicant's name, address, phone number or code, as main.stet claims.
 pub fn cover(db: State, user: User, number: Int) -> Cover {
   claim if succeeds { is_open_to(db, user, number) }

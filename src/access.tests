@@ -1,9 +1,13 @@
+import calls { Seen }
 import server/access_test { Customer }
 import server/scenarios { TestClient, anonymous }
 import server/two_worlds
 import /share/applicant { Applicant }
 import /share/entries { Desk, Document, Place, Service }
 import ./account { signed_in }
+import ./answers
+import ./files
+import ./procedure { missing }
 import ./main { play }
 import ./people { invited }
 import ./places
@@ -20,6 +24,7 @@ test "each route keeps users apart" with scenarios {
   access_test.run(play, set_up_users, [
     :shared("/_calls/reset/*"),
     :shared("/_calls/catalog/all"),
+    :shared_input("/_calls/answers/give", "document"),  // The catalog is common to all desks.
   ])
 }
 
@@ -50,7 +55,7 @@ const not_for_clerks = """
 fn set_up_users(name: Str) -> Customer {
   ((officer, officer_id), (signed_out, _), chief) =
     (invited(name), invited("old-{name}"), signed_in("chief"))
-  _ = open_file(chief, add_service(chief, name, officer_id), "Sita {name}")
+  object_to(officer, open_file(chief, add_service(chief, name, officer_id), "Sita {name}"))
   expect signed_out.post("/_calls/sign_out", "").status() == 204
   ((clerk, _), (leaver, leaver_id)) =
     (invited("clerk-{name}", :clerk), invited("left-{name}", :clerk))
@@ -66,10 +71,11 @@ fn set_up_users(name: Str) -> Customer {
   }
 }
 
-// Lists a service with one document and one desk, and returns its id.
+// Lists a service with one document and one desk, and returns its id. The test takes any text
+// with `name` in it for a secret, so it's left off the document, which every desk may ask for.
 fn add_service(chief: TestClient, name: Str, officer_id: Str) -> Text {
   place = chief.send(Server.places.add(Place { name: "Ward {name}" }))
-  document = chief.send(Server.documents.add(Document { name: "Letter {name}", place }))
+  document = chief.send(Server.documents.add(Document { name: "Letter {name.size}", place }))
   desk = chief.send(Server.desks.add(Desk { name: "Desk {name}", officers: [officer_id] }))
   chief.send(Server.services.add(Service {
     name: "Card {name}",
@@ -80,4 +86,10 @@ fn add_service(chief: TestClient, name: Str, officer_id: Str) -> Text {
 
 fn open_file(clerk: TestClient, service: Str, name: Str) -> Int {
   clerk.send(Server.counter.open(Applicant { name }, service, []))
+}
+
+fn object_to(officer: TestClient, number: Int) {
+  shown = officer.send(Server.files.get(number))
+  sheet = officer.send(Server.answers.sheet(number, shown.desks[0].id))
+  officer.send(Server.answers.give(Seen.of(sheet.basis), [missing(shown.papers[0].id)]))
 }

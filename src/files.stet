@@ -2,6 +2,7 @@
 import server/backend { User }
 import /share/applicant { Applicant }
 import /share/entries { DeskId, DocumentId }
+import /share/objections { Objection }
 import /share/stages { Stage }
 import ./access
 import ./account { name_of }
@@ -23,10 +24,37 @@ pub data FileView {
 }
 
 // A document that the file has or should have. One that's both old and new has been replaced.
-pub data Paper { key id: DocumentId, name: Text, is_old: Bool, is_new: Bool }
+pub data Paper { key id: DocumentId, name: Text, is_old: Bool, is_new: Bool, is_unchanged: Bool }
 
-pub data DeskView { key id: DeskId, name: Text, officers: List<Text> }
+pub fn Paper.new(db: State, file: CaseFile, id: Str) -> Paper {
+  Paper {
+    id,
+    name: documents.find(db, id).name,
+    is_old: file.old_papers.has(id),
+    is_new: file.new_papers.has(id),
+    is_unchanged: file.is_unchanged(id),
+  }
+}
 
+// Which visit, and which papers, someone was looking at when they acted.
+pub data Round { number: Int, slip_count: Int, new_papers: List<DocumentId> }
+
+pub fn Round.new(number: Int, file: CaseFile) -> Round {
+  Round { number, slip_count: file.slips.size, new_papers: file.new_papers }
+}
+
+pub data DeskView {
+  key id: DeskId,
+  name: Text,
+  officers: List<Text>,
+  answer: Signature?,
+  objections: List<ObjectionView>,
+  is_awaited: Bool,
+  may_answer: Bool,
+}
+
+pub data Signature { by: Text, at: Moment }
+pub data ObjectionView { objection: Objection, document_name: Text }
 pub data EventView { key position: Int, summary: Text, details: List<Text>, by: Text, at: Moment }
 
 export query get(user: User, db: State, number: Int) -> FileView {
@@ -37,21 +65,29 @@ export query get(user: User, db: State, number: Int) -> FileView {
     service: file.service.name,
     stage: file.stage(),
     since: file.since,
-    papers: documents_named(file).map(id => paper(db, file, id)),
-    desks: file.service.desks.map(id => desk_view(db, id)),
+    papers: documents_named(file).map(id => Paper(db, file, id)),
+    desks: file.service.desks.map(id => desk_view(db, user, file, id)),
     history: events(db, number),
     may_work_counter: access.may(user, :work_counter),
   }
 }
 
-fn paper(db: State, file: CaseFile, id: Str) -> Paper {
-  name = documents.find(db, id).name
-  Paper { id, name, is_old: file.old_papers.has(id), is_new: file.new_papers.has(id) }
-}
-
-fn desk_view(db: State, id: Str) -> DeskView {
+fn desk_view(db: State, user: User, file: CaseFile, id: Str) -> DeskView {
   desk = desks.find(db, id)
-  DeskView { id, name: desk.name, officers: desk.officers.map(officer => name_of(db, officer)) }
+  signature =
+    file.answers.get(id).map(answer => Signature { by: name_of(db, answer.by), at: answer.at })
+  DeskView {
+    id,
+    name: desk.name,
+    officers: desk.officers.map(officer => name_of(db, officer)),
+    answer: if file.has_answered(id) { signature } else { none },
+    objections: file.objections_of(id).map(objection => ObjectionView {
+      objection,
+      document_name: documents.find(db, objection.document).name,
+    }),
+    is_awaited: file.status is :in_office and not file.has_answered(id),
+    may_answer: file.status is :in_office and access.sits_at(db, user, id),
+  }
 }
 
 fn events(db: State, number: Int) -> List<EventView> {

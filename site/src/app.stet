@@ -8,6 +8,7 @@ import ./catalog/documents_screen
 import ./catalog/office_screen
 import ./catalog/places_screen
 import ./catalog/services_screen
+import ./file/answer_screen
 import ./file/file_screen
 import ./file/open_screen
 import ./home_screen

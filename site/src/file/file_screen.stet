@@ -22,7 +22,7 @@ view FileScreen(number: Int) at "/files/{number}" in StaffLayout {
     <div class="sections">
       <section class="stack" aria-label="Desks">
         <h2>"Desks"</h2>
-        for desk in @file.desks { <DeskCard desk={desk}/> }
+        for desk in @file.desks { <DeskCard number={number} desk={desk}/> }
       </section>
     </div>
     <aside class="sections">

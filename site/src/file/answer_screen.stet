@@ -1,0 +1,186 @@
+// The form in which a desk goes through a file's papers and gives its answer.
+import calls
+import router
+import unicode
+import widgets/menus
+import widgets/toasts
+import /share/entries { DocumentId }
+import /share/objections { Fault, Objection }
+import /share/words { Note }
+import /src/answers { Sheet }
+import /src/files { Paper }
+import ../forms { FormButtons }
+import ../layout { StaffLayout }
+import ./file_screen { whereabouts }
+
+// What the officer has entered for one document so far. With no fault, it isn't an objection.
+data Mark { fault: Fault? = none, reason: Text = "" }
+
+fn Mark.new(objection: Objection) -> Mark {
+  Mark { fault: objection.fault, reason: objection.reason }
+}
+
+fn objection_for(paper: Paper, mark: Mark) -> Objection? {
+  fault = try mark.fault
+  reason = Note.of(unicode.trim(mark.reason))
+    else fail calls.invalid("Keep the note on “{paper.name}” to 300 characters.")
+  if fault is :faulty and reason.is_empty() {
+    fail calls.invalid("Say what's wrong with “{paper.name}”.")
+  }
+
+  Objection { document: paper.id, fault, reason }
+}
+
+view AnswerScreen(number: Int, desk: Text) at "/files/{number}/desks/{desk}" in StaffLayout {
+  live sheet = await Server.answers.sheet(number, desk)
+
+  <title>"Answer file {number}"</title>
+  <hgroup>
+    <h1>"Answer for {@sheet.desk_name}"</h1>
+    <p><a href="/files/{number}">"File {number}"</a> " · {@sheet.applicant} · {@sheet.service}"</p>
+  </hgroup>
+  <p class="alert primary">
+    if @sheet.basis.round.slip_count == 0 {
+      "Name everything now. Once the file has been returned, a new objection to an unchanged document needs the chief officer's consent."
+    } else {
+      "This applicant has been sent back before. A new objection to an unchanged document needs the chief officer's consent."
+    }
+  </p>
+  <AnswerForm key={@sheet.basis.round.slip_count} sheet={@sheet}/>
+}
+
+view AnswerForm(sheet: Sheet) {
+  live decision = calls.deciding_on(sheet.basis)
+  var marks: Map<DocumentId, Mark> =
+    Map.of(sheet.basis.earlier else [], it => (it.document, Mark(it)))
+  live shown = sheet.papers + sheet.other_documents.filter(paper => @marks.has(paper.id))
+  live others = sheet.other_documents.filter(paper => not @marks.has(paper.id))
+  live count = @marks.count((_, mark) => mark.fault is not none)
+
+  fn send() {
+    objections = @shown.filter_map(paper => objection_for(paper, try @marks.get(paper.id)))
+    await Server.answers.give(@decision.seen, objections)
+    toasts.show("Your answer on file {sheet.basis.round.number} is saved.", kind: :success)
+    router.push("/")
+  }
+
+  <form data-never-store="" on.submit={await send()}>
+    <ul class="list">
+      for paper in @shown {
+        <MarkRow
+          paper={paper}
+          mark={@marks.get(paper.id) else Mark {}}
+          asked={sheet.on_last_slip}
+          on.mark={@marks[paper.id] = value}
+        />
+      }
+    </ul>
+    if not @others.is_empty() {
+      <menus.Menu class="link" type="button">
+        view label() { "Ask for another document…" }
+        for paper in @others {
+          <menus.MenuItem on.click={@marks[paper.id] = Mark { fault: :missing }}>
+            {paper.name}
+          </menus.MenuItem>
+        }
+      </menus.Menu>
+    }
+    <FormButtons
+      accept={
+        if @count == 0 {
+          "Clear this file"
+        } else {
+          "Send {@count.with_noun("objection", "objections")}"
+        }
+      }
+      on.cancel={router.push("/files/{sheet.basis.round.number}")}
+    />
+  </form>
+}
+
+// `asked` has the last slip's objections. The warning about consent is only a forecast of what the
+// server will decide.
+view MarkRow(paper: Paper, mark: Mark, asked: [Objection], on.mark: Mark) {
+  live is_held = paper.is_old or paper.is_new
+  live unmet =
+    asked.filter(it => it.document == paper.id and paper.is_unchanged).map(it => Mark(it))
+  live is_repeated = @unmet.has(Mark { ..mark, reason: unicode.trim(mark.reason) })
+
+  <li class="mark">
+    <div>
+      <strong>{paper.name}</strong>
+      <small class.warning={not @is_held}>{whereabouts(paper.is_old, paper.is_new)}</small>
+    </div>
+    <FaultButtons
+      name={paper.name}
+      is_held={@is_held}
+      fault={mark.fault}
+      on.choose={on.mark(Mark { ..mark, fault: value })}
+    />
+    if mark.fault is not none {
+      <input
+        class="below"
+        aria-label="Note on {paper.name}"
+        placeholder={
+          if mark.fault is some(:faulty) {
+            "What's wrong, in words for the applicant"
+          } else {
+            "A note for the applicant, if one is needed"
+          }
+        }
+        value={mark.reason}
+        on.input={on.mark(Mark { ..mark, reason: value })}
+      />
+      if paper.is_unchanged and not @is_repeated {
+        <p class="below warning">"This will need the chief officer's consent."</p>
+      }
+    }
+    for i, earlier in @unmet key i {
+      if @is_repeated or @unmet[..i].has(earlier) { continue }
+      <p class="below muted">
+        "The last slip asked for this, and it hasn't come. "
+        if not earlier.reason.is_empty() { "“{earlier.reason}” " }
+        <button
+          type="button"
+          class="link"
+          aria-label="Ask again for {paper.name}"
+          on.click={on.mark(earlier)}
+        >
+          "Ask again"
+        </button>
+      </p>
+    }
+  </li>
+}
+
+view FaultButtons(name: Str, is_held: Bool, fault: Fault?, on.choose: Fault?) {
+  <div class="segmented" role="group" aria-label={name}>
+    <button
+      type="button"
+      aria-label="{name}: no objection"
+      aria-pressed={fault is none}
+      on.click={on.choose(none)}
+    >
+      "No objection"
+    </button>
+    <button
+      type="button"
+      class="objects"
+      aria-label="{name}: missing"
+      aria-pressed={fault is some(:missing)}
+      on.click={on.choose(:missing)}
+    >
+      "Missing"
+    </button>
+    <button
+      type="button"
+      class="objects"
+      aria-label="{name}: faulty"
+      aria-pressed={fault is some(:faulty)}
+      disabled={not is_held}
+      on.click={on.choose(:faulty)}
+    >
+      "Faulty"
+    </button>
+  </div>
+}

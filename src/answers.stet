@@ -1,0 +1,90 @@
+// A desk's answer: it clears a file, or names the documents that are missing or faulty.
+import calls { Seen }
+import unicode
+import server/backend { Tx, User }
+import /share/entries { DeskId }
+import /share/objections { Objection }
+import ./access
+import ./case_file { CaseFile }
+import ./desks
+import ./documents
+import ./files { Paper, Round }
+import ./history
+import ./procedure
+import ./state { State, documents_named }
+
+// What an answer depends on. Other desks' answers aren't in it, so desks can work at the same time.
+pub data Basis { round: Round, desk: DeskId, earlier: List<Objection>? }
+
+// An earlier objection is left out if a clerk has since corrected whether its paper came.
+fn Basis.new(number: Int, file: CaseFile, desk: Str) -> Basis {
+  earlier = file.answers.get(desk).map(answer => {
+    answer.objections.filter(
+      it => answer.new_papers.has(it.document) == file.new_papers.has(it.document)
+    )
+  })
+
+  Basis { round: Round(number, file), desk, earlier }
+}
+
+// All that a desk needs in order to answer.
+pub data Sheet {
+  basis: Basis,
+  applicant: Text,
+  service: Text,
+  desk_name: Text,
+  papers: List<Paper>,
+  other_documents: List<Paper>,
+  on_last_slip: List<Objection>,
+}
+
+export query sheet(user: User, db: State, number: Int, desk: DeskId) -> Sheet {
+  file = access.file_at_desk(db, user, number, desk)
+  procedure.check_in_office(file)
+  named = documents_named(file)
+  others = db.documents.all().keys().filter(id => not named.has(id))
+  Sheet {
+    basis: Basis(number, file, desk),
+    applicant: access.cover(db, user, number).applicant.name,
+    service: file.service.name,
+    desk_name: desks.find(db, desk).name,
+    papers: named.map(id => Paper(db, file, id)),
+    other_documents: others.map(id => Paper(db, file, id)).sorted_by(paper => paper.name),
+    on_last_slip: file.slips.last()?.slip.objections else [],
+  }
+}
+
+export mutation give(
+  user: User,
+  edit db: State,
+  edit tx: Tx,
+  seen: Seen<Basis>,
+  objections: List<Objection>,
+) {
+  (number, desk) = (seen.value.round.number, seen.value.desk)
+  var file = access.file_at_desk(db, user, number, desk)
+  procedure.check_in_office(file)
+  seen.check_unchanged(Basis(number, file, desk))
+
+  tidy = tidied(objections)
+  procedure.answer(edit file, desk, tidy, user.id, tx.now)
+  verdict = if tidy.is_empty() { "cleared the file" } else { "objected" }
+  summary = "{desks.find(db, desk).name} {verdict}"
+  details = tidy.map(objection => describe(db, objection))
+  history.save(edit db, tx, number, file, summary, details)
+}
+
+// A stray space mustn't make a repeated objection count as a new one.
+fn tidied(objections: [Objection]) -> List<Objection> {
+  if Set.of(objections.map(it => it.document)).size < objections.size {
+    fail calls.invalid("Name each document only once.")
+  }
+
+  objections.map(it => Objection { ..it, reason: unicode.trim(it.reason) })
+}
+
+// Describes an objection for the history. It refuses a document that isn't in the catalog.
+pub fn describe(db: State, objection: Objection) -> Text {
+  finding = "{documents.find(db, objection.document).name}: {objection.fault.name}"
+  if objection.reason.is_empty() { finding } else { "{finding} ({objection.reason})" }
+}

@@ -1,0 +1,108 @@
+import calls { ExportCall }
+import tasks
+import test_tabs { css }
+import server/scenarios { TestClient }
+import ./counter { open_file }
+import ./main { play }
+import ./procedure { faulty, missing }
+import ./sample { seated, staffed_office }
+
+with scenarios
+
+// The call that an officer's page would make if they opened the form now.
+pub fn answering(
+  officer: TestClient,
+  number: Int,
+  desk: Str,
+  objections: [Objection],
+) -> ExportCall<()> {
+  Server.answers.give(Seen.of(officer.send(Server.answers.sheet(number, desk)).basis), objections)
+}
+
+pub fn answer(officer: TestClient, number: Int, desk: Str, objections: [Objection] = []) {
+  officer.send(answering(officer, number, desk, objections))
+}
+
+test "a desk names what's missing and faulty, and later changes its mind" with test_tabs {
+  play(() => {
+    team = staffed_office()
+    _ = open_file(team.clerk, "Sita", "passport", "citizenship")
+    tab = team.rita.open_tab("/files/1")
+    expect not tab.is_visible("Answer for Accounts") and not tab.is_visible("More")
+    tab.click("Answer for Records")
+    expect tab.is_disabled("National ID card: faulty")
+    tab.click("Citizenship certificate: faulty")
+    tab.click("Ask for another document…")
+    tab.click("Police report")
+    tab.click("Send 2 objections")
+    expect tab.is_visible("Say what's wrong with “Citizenship certificate”.")
+    tab.type("Note on Citizenship certificate", " Torn ")
+    tab.click("Send 2 objections")
+
+    tab.visit("/files/1")
+    expect tab.texts(css(".objection strong"))
+      == ["Citizenship certificate: faulty", "Police report: missing"]
+    expect tab.is_visible("Citizenship certificate: faulty (Torn)")
+      and tab.is_visible("Waiting for anu")
+
+    tab.click("Answer for Records")
+    expect tab.value("Note on Citizenship certificate") == "Torn"
+    tab.click("Citizenship certificate: no objection")
+    tab.click("Police report: no objection")
+    tab.click("Clear this file")
+    tab.visit("/files/1")
+    expect tab.texts(css(".desk small"))[1].starts_with("Cleared · rita")
+    expect tab.count(css(".objection")) == 0
+  })
+}
+
+test "nobody answers for a desk unless they sit at it now, and the file goes there" {
+  play(() => {
+    team = staffed_office()
+    number = open_file(team.clerk, "Sita", "passport", "")
+    clearing = answering(team.rita, number, "records", [])
+    _ = seated(team.chief, "ravi", "records")
+    for other in [copy team.anu, copy team.clerk, copy team.chief] {
+      expect other.send(clearing) fails e and e.message == "You don't sit at that desk."
+    }
+
+    expect team.rita.send(clearing) fails e and e.kind is :not_found
+    expect answer(team.anu, number, "nowhere") fails e and e.kind is :not_found
+  })
+}
+
+test "an answer names each document once, and only those in the catalog" {
+  play(() => {
+    team = staffed_office()
+    number = open_file(team.clerk, "Sita", "passport", "voucher")
+    expect answer(team.anu, number, "accounts", [missing("voucher"), faulty("voucher")]) fails e
+      and e.message == "Name each document only once."
+    expect answer(team.anu, number, "accounts", [missing("deed")]) fails e and e.kind is :not_found
+  })
+}
+
+test "a screen that's out of date can't clear away an objection from the same desk" {
+  play(() => {
+    team = staffed_office()
+    number = open_file(team.clerk, "Sita", "passport", "")
+    clearing = answering(team.anu, number, "accounts", [])
+    answer(team.anu, number, "accounts", [missing("voucher")])
+    expect team.anu.send(clearing) fails e and e.code == "changed_elsewhere"
+  })
+}
+
+test "three desks answer at once, and no answer is lost" {
+  play(() => {
+    team = staffed_office()
+    number = open_file(team.clerk, "Sita", "passport", "")
+    officers = [copy team.vinod, copy team.rita, copy team.anu]
+    sent = [
+      answering(team.vinod, number, "verification", [missing("citizenship")]),
+      answering(team.rita, number, "records", [missing("national_id")]),
+      answering(team.anu, number, "accounts", [missing("voucher")]),
+    ]
+    _ = simulate(only: [], () => tasks.map_index(3, i => officers[i].post_call(sent[i])))
+    raised = team.clerk.send(Server.files.get(number)).desks.flat_map(desk => desk.objections)
+    expect raised.map(it => it.objection.document) == ["citizenship", "national_id", "voucher"]
+  })
+}
