@@ -1,13 +1,15 @@
 // What a clerk does to a file.
-import calls { Edit }
+import calls { Edit, Seen }
 import server/backend { After, Tx, User }
 import server/private_rows { Private }
 import /share/applicant { Applicant }
 import /share/entries { DocumentId, Ids }
+import /share/objections { Slip }
 import ./access
 import ./case_file { CaseFile }
 import ./codes
 import ./documents
+import ./files { Round }
 import ./history
 import ./procedure
 import ./services
@@ -64,6 +66,25 @@ export mutation correct_applicant(
   }
 
   applicant
+}
+
+// What a clerk is looking at when they return a file.
+pub data Returning { round: Round, slip: Slip }
+
+// allow(mass-assignment): it's only compared.
+export mutation send_back(user: User, edit db: State, edit tx: Tx, seen: Seen<Returning>) {
+  number = seen.value.round.number
+  var file = access.file_to(db, user, :work_counter, number)
+  procedure.check_stage(file, :ready_to_return)
+  (listed, places) = (db.documents.all().to_map(), db.places.all().to_map())
+  slip = file.draft_slip(listed, places)
+  seen.check_unchanged(Returning { round: Round(number, file), slip })
+
+  procedure.send_back(edit file, listed, places, user.id, tx.now)
+  to_fetch = "To fetch: {slip.steps.map(step => step.document.name).join(", ")}"
+  history.save(edit db, tx, number, file, "Returned with slip {file.slips.size}", details: [
+    to_fetch,
+  ])
 }
 
 // Describes the papers for the history. It refuses any that isn't in the catalog.

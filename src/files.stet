@@ -2,7 +2,7 @@
 import server/backend { User }
 import /share/applicant { Applicant }
 import /share/entries { DeskId, DocumentId }
-import /share/objections { Objection }
+import /share/objections { Objection, Slip }
 import /share/stages { Stage }
 import ./access
 import ./account { name_of }
@@ -17,6 +17,8 @@ pub data FileView {
   service: Text,
   stage: Stage,
   since: Moment,
+  round: Round,
+  slip: Slip?,
   papers: List<Paper>,
   desks: List<DeskView>,
   history: List<EventView>,  // newest first
@@ -65,11 +67,22 @@ export query get(user: User, db: State, number: Int) -> FileView {
     service: file.service.name,
     stage: file.stage(),
     since: file.since,
+    round: Round(number, file),
+    slip: current_slip(db, file),
     papers: documents_named(file).map(id => Paper(db, file, id)),
     desks: file.service.desks.map(id => desk_view(db, user, file, id)),
     history: events(db, number),
     may_work_counter: access.may(user, :work_counter),
   }
+}
+
+// The slip that the applicant holds, or the one that the answers add up to so far.
+fn current_slip(db: State, file: CaseFile) -> Slip? {
+  if file.status is :returned { return file.slips.last()?.slip }
+  if file.is_closed() { return none }
+
+  draft = file.draft_slip(db.documents.all().to_map(), db.places.all().to_map())
+  if draft.steps.is_empty() { none } else { draft }
 }
 
 fn desk_view(db: State, user: User, file: CaseFile, id: Str) -> DeskView {

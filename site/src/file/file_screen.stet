@@ -1,10 +1,14 @@
 // One file: who it's for, what each desk has said, and what happens next.
 import icons { Icon }
+import /share/objections { Slip }
+import /share/stages { Stage }
 import /src/files { EventView, FileView, Paper }
 import ../display { StageBadge, day_and_time }
+import ../journey { Journey }
 import ../layout { StaffLayout }
 import ./counter_menu { CounterMenu }
 import ./desk_card { DeskCard }
+import ./next_step { NextStep }
 
 view FileScreen(number: Int) at "/files/{number}" in StaffLayout {
   live file = await Server.files.get(number)
@@ -18,12 +22,14 @@ view FileScreen(number: Int) at "/files/{number}" in StaffLayout {
     <StageBadge stage={@file.stage}/>
     if @file.may_work_counter { <CounterMenu file={@file}/> }
   </header>
+  <NextStep file={@file}/>
   <div class="with-aside">
     <div class="sections">
       <section class="stack" aria-label="Desks">
         <h2>"Desks"</h2>
         for desk in @file.desks { <DeskCard number={number} desk={desk}/> }
       </section>
+      if @file.slip is some(slip) { <SlipPreview slip={slip} stage={@file.stage}/> }
     </div>
     <aside class="sections">
       <Papers papers={@file.papers}/>
@@ -40,6 +46,17 @@ fn subtitle(file: FileView) -> Text {
     file.applicant.phone,
   ]
   parts.filter(part => not part.is_blank()).join(" · ")
+}
+
+view SlipPreview(slip: Slip, stage: Stage) {
+  <section class="stack">
+    <h2>
+      if stage is :with_desks | :awaiting_consent { "The slip so far" } else { "The slip" }
+    </h2>
+    <div class="card stack">
+      <Journey steps={slip.steps} in_hand={slip.in_hand} objections={slip.objections}/>
+    </div>
+  </section>
 }
 
 view Papers(papers: [Paper]) {

@@ -1,0 +1,55 @@
+// Says what has to happen to a file next, with the button for it if that's the user's job.
+import calls
+import locale
+import widgets/dialog
+import /share/objections { Slip }
+import /src/counter { Returning }
+import /src/files { FileView }
+import ../display { day }
+
+pub view NextStep(file: FileView) {
+  <div class="card next-step">
+    <p>{explanation(file)}</p>
+    if file.may_work_counter and file.stage is :ready_to_return and file.slip is some(slip) {
+      <ReturnButton file={file} slip={slip}/>
+    }
+  </div>
+}
+
+fn explanation(file: FileView) -> Text {
+  awaited = file.desks.filter(desk => desk.is_awaited).map(desk => desk.name)
+  match file.stage {
+    :with_desks => "Waiting for {locale.list(awaited)}. The file can't be returned until every desk has answered."
+    :awaiting_consent =>
+      "The chief officer has to decide on a new objection to an unchanged document."
+    :ready_to_return => "Every desk has answered. A clerk can now return the file, with one slip."
+    :ready_to_complete => "Every desk has answered, and no objection stands."
+    :with_applicant =>
+      "Returned on {day(file.since)}. The applicant is fetching what's on the slip."
+    :completed => "Completed on {day(file.since)}."
+    :withdrawn => "Withdrawn on {day(file.since)}."
+  }
+}
+
+// This is the last chance to notice an absent paper without its costing another journey.
+fn warning_of_absent_papers(file: FileView) -> Text {
+  on_slip = (file.slip?.steps else []).map(step => step.id)
+  absent = file.papers.filter(it => not it.is_old and not it.is_new and not on_slip.has(it.id))
+  if absent.is_empty() { return "" }
+  "Not in the file, and not being asked for: {absent.map(paper => paper.name).join(", ")}. "
+}
+
+view ReturnButton(file: FileView, slip: Slip) {
+  live decision = calls.deciding_on(Returning { round: file.round, slip })
+
+  fn send_back() {
+    detail = "{warning_of_absent_papers(file)}The slip can't be changed afterward."
+    if not await dialog.confirm("Return this file?", detail: detail, accept: "Issue the slip") {
+      return
+    }
+
+    await Server.counter.send_back(@decision.seen)
+  }
+
+  <button class="primary" on.click={await send_back()}>"Return with slip"</button>
+}

@@ -1,0 +1,87 @@
+// A journey to fetch documents, drawn as a line of stops.
+import icons { Icon }
+import /share/entries { DocumentId, Place }
+import /share/objections { Objection }
+import /share/steps { Step }
+import ./wording { say }
+
+data Stop { place: Place, steps: List<Step> }
+
+// Only neighbors share a stop, so the steps stay in their order.
+fn stops_of(steps: [Step]) -> List<Stop> {
+  var stops = List<Stop>()
+  for step in steps {
+    if stops.last()?.place != step.place { stops.push(Stop { place: step.place, steps: [] }) }
+    stops[stops.size - 1].steps.push(step)
+  }
+
+  stops
+}
+
+// The names of the papers that the applicant already has, and will be asked to show on the way.
+fn to_take_along(steps: [Step], in_hand: [DocumentId]) -> List<Text> {
+  var names = List<Text>()
+  for shown in steps.flat_map(step => step.show) {
+    if in_hand.has(shown.id) { names.push_unique(shown.details.name) }
+  }
+
+  names
+}
+
+// If several desks made the same objection, the applicant reads it once.
+fn objections_to(id: Str, objections: [Objection]) -> List<Objection> {
+  var distinct = List<Objection>()
+  for objection in objections {
+    if objection.document == id { distinct.push_unique(objection) }
+  }
+
+  distinct
+}
+
+pub view Journey(steps: [Step], in_hand: [DocumentId], objections: [Objection] = []) {
+  live take_along = to_take_along(steps, in_hand)
+
+  if not @take_along.is_empty() {
+    <p class="take-along">
+      <Icon name={icons.backpack}/><span>{say(:take_along(@take_along.join(", ")))}</span>
+    </p>
+  }
+  <ol class="stops">
+    for i, stop in stops_of(steps) key i {
+      <li class="stop">
+        <span class="marker" aria-hidden="true"><Icon name={icons.map_pin}/></span>
+        <div>
+          <h3>"{say(:stop(i + 1))}: {stop.place.name}"</h3>
+          <p class="muted">{stop.place.directions}</p>
+          <ol class="steps">
+            for step in stop.steps {
+              <StepItem step={step} steps={steps} objections={objections_to(step.id, objections)}/>
+            }
+          </ol>
+        </div>
+      </li>
+    }
+  </ol>
+}
+
+view StepItem(step: Step, steps: [Step], objections: [Objection]) {
+  live leads_to = steps.filter(it => it.document.requires.has(step.id)).map(it => it.document.name)
+  live to_show = step.show.map(it => it.details.name)
+
+  <li class="step">
+    <h4>{step.document.name}</h4>
+    for i, objection in objections key i {
+      <p class="why">
+        <strong>
+          {say(if objection.fault is :missing { :missing } else { :faulty })}
+        </strong>
+        if not objection.reason.is_empty() { ": {objection.reason}" }
+      </p>
+    }
+    if objections.is_empty() and not @leads_to.is_empty() {
+      <p class="why">{say(:needed_for(@leads_to.join(", ")))}</p>
+    }
+    if not @to_show.is_empty() { <p class="show">{say(:show(@to_show.join(", ")))}</p> }
+    if not step.document.advice.is_empty() { <p class="muted">{step.document.advice}</p> }
+  </li>
+}
