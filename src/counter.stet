@@ -1,10 +1,12 @@
 // What a clerk does to a file.
 import calls { Edit, Seen }
+import unicode
 import server/backend { After, Tx, User }
 import server/private_rows { Private }
 import /share/applicant { Applicant }
 import /share/entries { DocumentId, Ids }
 import /share/objections { Slip }
+import /share/words { Note }
 import ./access
 import ./case_file { CaseFile }
 import ./codes
@@ -68,6 +70,21 @@ export mutation correct_applicant(
   applicant
 }
 
+export mutation correct_papers(
+  user: User,
+  edit db: State,
+  edit tx: Tx,
+  seen: Seen<Round>,
+  papers: Ids,
+) {
+  var file = seen_file(db, user, seen)
+  procedure.correct_papers(edit file, papers)
+  if file.new_papers == seen.value.new_papers { return }
+
+  details = handed_in(db, papers)
+  history.save(edit db, tx, seen.value.number, file, "Corrected the papers", details)
+}
+
 // What a clerk is looking at when they return a file.
 pub data Returning { round: Round, slip: Slip }
 
@@ -85,6 +102,37 @@ export mutation send_back(user: User, edit db: State, edit tx: Tx, seen: Seen<Re
   history.save(edit db, tx, number, file, "Returned with slip {file.slips.size}", details: [
     to_fetch,
   ])
+}
+
+export mutation take_in(user: User, edit db: State, edit tx: Tx, seen: Seen<Round>, papers: Ids) {
+  var file = seen_file(db, user, seen)
+  procedure.take_in(edit file, papers, tx.now)
+  details = handed_in(db, papers)
+  history.save(edit db, tx, seen.value.number, file, "The applicant came back", details)
+}
+
+export mutation complete(user: User, edit db: State, edit tx: Tx, seen: Seen<Round>) {
+  var file = seen_file(db, user, seen)
+  procedure.complete(edit file, tx.now)
+  history.save(edit db, tx, seen.value.number, file, "Completed the file")
+}
+
+export mutation withdraw(user: User, edit db: State, edit tx: Tx, seen: Seen<Round>, reason: Note) {
+  var file = seen_file(db, user, seen)
+  if unicode.trim(reason).is_empty() {
+    fail calls.invalid("Say why it's being withdrawn.", field: "reason")
+  }
+
+  procedure.withdraw(edit file, tx.now)
+  history.save(edit db, tx, seen.value.number, file, "Withdrew the file", details: [reason])
+}
+
+// Returns an open file, if the user is a clerk whose screen wasn't out of date.
+fn seen_file(db: State, user: User, seen: Seen<Round>) -> CaseFile {
+  file = access.file_to(db, user, :work_counter, seen.value.number)
+  procedure.check_open(file)
+  seen.check_unchanged(Round(seen.value.number, file))
+  file
 }
 
 // Describes the papers for the history. It refuses any that isn't in the catalog.

@@ -9,6 +9,7 @@ import ./catalog
 import ./counter { Returning, open_file }
 import ./main { play }
 import ./procedure { faulty, missing }
+import ./requirements { ids }
 import ./sample { Team, staffed_office }
 
 with scenarios
@@ -28,6 +29,14 @@ pub fn objected_file(team: Team) -> Int {
   answer(team.rita, number, "records", [missing("police_report"), faulty("letter", "No seal")])
   answer(team.anu, number, "accounts", [missing("voucher"), missing("police_report")])
   number
+}
+
+pub fn take_in(clerk: TestClient, number: Int, papers: Str) {
+  clerk.send(Server.counter.take_in(Seen.of(viewed(clerk, number).round), ids(papers)))
+}
+
+pub fn complete(clerk: TestClient, number: Int) {
+  clerk.send(Server.counter.complete(Seen.of(viewed(clerk, number).round)))
 }
 
 pub fn move_document(chief: TestClient, id: Str, place: Str) {
@@ -124,5 +133,91 @@ test "one slip is issued, even if the server crashes or its disk fails" {
     same_call.send(call)
     file = viewed(team.clerk, 1)
     expect file.round.slip_count == 1 and file.history.size == 4
+  })
+}
+
+test "an applicant comes back, every desk answers afresh, and the file is completed"
+    with test_tabs {
+  play(() => {
+    team = staffed_office()
+    team.clerk.send(returning(team.clerk, objected_file(team)))
+    tab = team.clerk.open_tab("/files/1")
+    tab.click("The applicant is back")
+    for paper in ["Fee voucher", "Ward recommendation (a new copy)", "Police report"] {
+      tab.click(paper)
+    }
+
+    tab.click("Send to the desks")
+    expect tab.texts(css(".papers span")) == [
+      "Ward recommendation",
+      "Police report",
+      "Passport photos",
+      "Fee voucher",
+      "Birth certificate",
+    ]
+    expect tab.texts(css(".papers small"))
+      == ["New copy", "Handed in", "Not in the file", "Handed in", "Unchanged"]
+    expect tab.has_text(css(".next-step"), "Waiting for Records and Accounts.")
+    expect complete(team.clerk, 1) fails e and e.message == "Not every desk has answered yet."
+
+    answer(team.rita, 1, "records")
+    answer(team.anu, 1, "accounts")
+    expect complete(team.anu, 1) fails e and e.kind is :forbidden
+    tab.reload()
+    tab.click("Complete the file")
+    tab.click("Complete")
+    expect tab.is_visible("Completed on Mar 1, 2027.") and not tab.is_visible("More")
+    expect take_in(team.clerk, 1, "") fails e and e.message == "This file has been completed."
+  })
+}
+
+test "a paper that turns up at the counter sends the file to its desks again" with test_tabs {
+  play(() => {
+    team = staffed_office()
+    stale = answering(team.rita, objected_file(team), "records", [])
+    tab = team.clerk.open_tab("/files/1")
+    tab.click("More")
+    tab.click("Correct the papers")
+    tab.click("Fee voucher")
+    tab.click("Save")
+    expect tab.has_text(css(".next-step"), "Waiting for Records and Accounts.")
+    expect tab.count(css("dialog")) == 0 and tab.count(css(".step")) == 0
+    expect team.rita.send(stale) fails e and e.code == "changed_elsewhere"
+
+    // Anu needn't enter her other objection again.
+    expect team.anu.send(Server.answers.sheet(1, "accounts")).basis.earlier
+      == some([missing("police_report")])
+  })
+}
+
+test "an answer from an earlier visit is refused, even if the papers look the same" {
+  play(() => {
+    team = staffed_office()
+    stale = answering(team.rita, objected_file(team), "records", [])
+    team.clerk.send(returning(team.clerk, 1))
+    expect team.rita.send(stale) fails e
+      and e.message == "This file has been returned to the applicant."
+    take_in(team.clerk, 1, "birth letter")
+    expect team.rita.send(stale) fails e and e.code == "changed_elsewhere"
+  })
+}
+
+test "a clerk withdraws a file, with a reason, and nobody can change it after that" with test_tabs {
+  play(() => {
+    team = staffed_office()
+    file = viewed(team.clerk, objected_file(team))
+    expect team.clerk.send(Server.counter.withdraw(Seen.of(file.round), " ")) fails e
+      and e.message == "Say why it's being withdrawn."
+    tab = team.clerk.open_tab("/files/1")
+    tab.click("More")
+    tab.click("Withdraw the file")
+    tab.type("Reason", "She found the original.")
+    tab.click("Withdraw")
+    expect tab.is_visible("Withdrawn on Mar 1, 2027.") and tab.is_visible("She found the original.")
+
+    renaming =
+      Server.counter.correct_applicant(1, Edit.of(file.applicant, Applicant { name: "Gita" }))
+    expect team.chief.send(renaming) fails e and e.message == "This file has been withdrawn."
+    expect answer(team.rita, 1, "records") fails e and e.message == "This file has been withdrawn."
   })
 }

@@ -1,4 +1,5 @@
 // The things that a clerk only sometimes has to do to a file.
+import calls
 import editing { Draft }
 import icons { Icon }
 import widgets/dialog
@@ -6,11 +7,12 @@ import widgets/menus
 import /src/counter
 import /src/files { FileView }
 import ../forms { Field, FormButtons }
+import ./paper_checklist { PaperChecklist }
 
-type Task = | correct_applicant
+type Chore = correct_applicant | correct_papers | withdraw
 
 pub view CounterMenu(file: FileView) {
-  var chosen: Task? = none
+  var chosen: Chore? = none
 
   if file.stage is not :completed | :withdrawn {
     <menus.Menu class="icon" aria-label="More">
@@ -18,10 +20,23 @@ pub view CounterMenu(file: FileView) {
       <menus.MenuItem on.click={@chosen = :correct_applicant}>
         "Correct the applicant's details"
       </menus.MenuItem>
+      if file.stage is not :with_applicant {
+        <menus.MenuItem on.click={@chosen = :correct_papers}>"Correct the papers"</menus.MenuItem>
+      }
+      <menus.MenuItem on.click={@chosen = :withdraw}>"Withdraw the file"</menus.MenuItem>
     </menus.Menu>
   }
-  if @chosen is some(:correct_applicant) {
-    <ApplicantDialog file={file} on.close={@chosen = none}/>
+  if @chosen is some(chore) {
+    match chore {
+      :correct_applicant => <ApplicantDialog file={file} on.close={@chosen = none}/>
+      // The key starts the ticks afresh if another clerk corrects the papers meanwhile.
+      :correct_papers => <PapersDialog
+        key={file.round.new_papers.join(" ")}
+        file={file}
+        on.close={@chosen = none}
+      />
+      :withdraw => <WithdrawDialog file={file} on.close={@chosen = none}/>
+    }
   }
 }
 
@@ -43,6 +58,48 @@ view ApplicantDialog(file: FileView, on.close) {
       <Field label="Municipality and ward" value={edit @draft.address}/>
       <Field label="Phone" type="tel" value={edit @draft.phone}/>
       <FormButtons on.cancel={on.close()}/>
+    </form>
+  </dialog.AlertDialog>
+}
+
+view PapersDialog(file: FileView, on.close) {
+  live decision = calls.deciding_on(file.round)
+  live held = file.papers.filter(paper => paper.is_old).map(paper => paper.id)
+  var papers: List<Text> = file.round.new_papers
+
+  <dialog.AlertDialog aria-label="This visit's papers" on.close={on.close()}>
+    <h2>"This visit's papers"</h2>
+    <form
+      on.submit={
+        await Server.counter.correct_papers(@decision.seen, @papers)
+        await on.close()
+      }
+    >
+      <p class="muted">"If you change these, every desk has to answer again."</p>
+      <PaperChecklist
+        expected={file.papers.map(paper => paper.id)}
+        held={@held}
+        ticked={edit @papers}
+      />
+      <FormButtons on.cancel={on.close()}/>
+    </form>
+  </dialog.AlertDialog>
+}
+
+view WithdrawDialog(file: FileView, on.close) {
+  live decision = calls.deciding_on(file.round)
+
+  <dialog.AlertDialog aria-label="Withdraw this file?" on.close={on.close()}>
+    <h2>"Withdraw this file?"</h2>
+    <form
+      on.submit={
+        await Server.counter.withdraw(@decision.seen, form)
+        await on.close()
+      }
+    >
+      <p class="muted">"It's then closed for good."</p>
+      <Field label="Reason" name="reason" required autocomplete="off"/>
+      <FormButtons accept="Withdraw" on.cancel={on.close()}/>
     </form>
   </dialog.AlertDialog>
 }

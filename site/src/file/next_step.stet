@@ -6,12 +6,18 @@ import /share/objections { Slip }
 import /src/counter { Returning }
 import /src/files { FileView }
 import ../display { day }
+import ../forms { FormButtons }
+import ./paper_checklist { PaperChecklist }
 
 pub view NextStep(file: FileView) {
   <div class="card next-step">
     <p>{explanation(file)}</p>
-    if file.may_work_counter and file.stage is :ready_to_return and file.slip is some(slip) {
-      <ReturnButton file={file} slip={slip}/>
+    if file.may_work_counter {
+      if file.stage is :ready_to_return and file.slip is some(slip) {
+        <ReturnButton file={file} slip={slip}/>
+      }
+      if file.stage is :ready_to_complete { <CompleteButton file={file}/> }
+      if file.stage is :with_applicant { <TakeInButton file={file}/> }
     }
   </div>
 }
@@ -52,4 +58,39 @@ view ReturnButton(file: FileView, slip: Slip) {
   }
 
   <button class="primary" on.click={await send_back()}>"Return with slip"</button>
+}
+
+view CompleteButton(file: FileView) {
+  live decision = calls.deciding_on(file.round)
+
+  fn complete() {
+    detail = "{warning_of_absent_papers(file)}A completed file can't be reopened."
+    if await dialog.confirm("Complete this file?", detail: detail, accept: "Complete") {
+      await Server.counter.complete(@decision.seen)
+    }
+  }
+
+  <button class="primary" on.click={await complete()}>"Complete the file"</button>
+}
+
+view TakeInButton(file: FileView) {
+  live decision = calls.deciding_on(file.round)
+  live expected = (file.slip?.steps else []).map(step => step.id)
+  live held = file.papers.filter(paper => paper.is_old or paper.is_new).map(paper => paper.id)
+  var is_open = false
+  var papers = List<Text>()
+
+  <button class="primary" on.click={@is_open = true}>"The applicant is back"</button>
+  if @is_open {
+    <dialog.AlertDialog aria-label="What have they brought?" on.close={@is_open = false}>
+      <h2>"What have they brought?"</h2>
+      <form on.submit={await Server.counter.take_in(@decision.seen, @papers)}>
+        <p class="muted">
+          "Tick only what's new. The desks may object freely to whatever you tick."
+        </p>
+        <PaperChecklist expected={@expected} held={@held} ticked={edit @papers}/>
+        <FormButtons accept="Send to the desks" on.cancel={@is_open = false}/>
+      </form>
+    </dialog.AlertDialog>
+  }
 }
