@@ -6,7 +6,7 @@ import /share/roles { Role }
 import ./case_file { CaseFile }
 import ./state { Cover, State, the_office }
 
-pub type Action = work_counter | edit_catalog | manage_people
+pub type Action = work_counter | give_consent | edit_catalog | manage_people
 
 table least_role(action: Action) -> Role {
   :work_counter => :clerk
@@ -15,6 +15,7 @@ table least_role(action: Action) -> Role {
 
 table refusal(action: Action) -> Str {
   :work_counter  => "Only a clerk can do that."
+  :give_consent  => "Only the chief officer can give or refuse consent."
   :edit_catalog  => "Only the chief officer can change the catalog."
   :manage_people => "Only the chief officer can manage accounts."
 }

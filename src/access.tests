@@ -63,7 +63,8 @@ fn set_up_users(name: Str) -> Customer {
     people: [officer],
     staff: [copy chief, copy clerk],  // They may see every file.
     staff_only: [
-      "/_calls/people/* /_calls/counter/* /_calls/sample/* /_calls/catalog/update_office",
+      "/_calls/counter/* /_calls/consent/*",
+      "/_calls/people/* /_calls/sample/* /_calls/catalog/update_office",
       "/_calls/places/* /_calls/documents/* /_calls/desks/* /_calls/services/*",
     ],
     refused: [(signed_out, "/_calls/account/me"), (clerk, not_for_clerks)],

@@ -2,7 +2,7 @@
 import server/backend { User }
 import /share/applicant { Applicant }
 import /share/entries { DeskId, DocumentId }
-import /share/objections { Objection, Slip }
+import /share/objections { Objection, Slip, Standing }
 import /share/stages { Stage }
 import ./access
 import ./account { name_of }
@@ -56,7 +56,14 @@ pub data DeskView {
 }
 
 pub data Signature { by: Text, at: Moment }
-pub data ObjectionView { objection: Objection, document_name: Text }
+
+pub data ObjectionView {
+  objection: Objection,
+  document_name: Text,
+  standing: Standing,
+  may_decide: Bool,
+}
+
 pub data EventView { key position: Int, summary: Text, details: List<Text>, by: Text, at: Moment }
 
 export query get(user: User, db: State, number: Int) -> FileView {
@@ -97,6 +104,8 @@ fn desk_view(db: State, user: User, file: CaseFile, id: Str) -> DeskView {
     objections: file.objections_of(id).map(objection => ObjectionView {
       objection,
       document_name: documents.find(db, objection.document).name,
+      standing: file.standing(objection),
+      may_decide: file.status is :in_office and access.may(user, :give_consent),
     }),
     is_awaited: file.status is :in_office and not file.has_answered(id),
     may_answer: file.status is :in_office and access.sits_at(db, user, id),

@@ -5,6 +5,7 @@ import ./account
 import ./account_mail
 import ./answers
 import ./catalog
+import ./consent
 import ./counter
 import ./desks
 import ./documents
@@ -28,6 +29,7 @@ pub fn add(edit router: backend.Router) {
   account.add_routes(edit router)
   answers.add_routes(edit router)
   catalog.add_routes(edit router)
+  consent.add_routes(edit router)
   counter.add_routes(edit router)
   desks.add_routes(edit router)
   documents.add_routes(edit router)

@@ -21,3 +21,4 @@ h3, p { margin: 0 }
   border-top: 1px solid var(--border);
 }
 .objection p { display: grid; flex: 1 1 14rem; overflow-wrap: anywhere }
+.refused { color: var(--muted-foreground); text-decoration: line-through }

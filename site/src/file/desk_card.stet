@@ -1,9 +1,11 @@
 // What one desk has said about a file.
+import calls
 import icons { Icon }
-import /src/files { DeskView, ObjectionView }
+import /src/consent { Question }
+import /src/files { DeskView, ObjectionView, Round }
 import ../display { day_and_time }
 
-pub view DeskCard(number: Int, desk: DeskView) {
+pub view DeskCard(round: Round, desk: DeskView) {
   <article class="card desk" aria-label={desk.name}>
     <div class="row">
       <Verdict desk={desk}/>
@@ -15,14 +17,16 @@ pub view DeskCard(number: Int, desk: DeskView) {
         <a
           class="button"
           class.primary={desk.answer is none}
-          href="/files/{number}/desks/{desk.id}"
+          href="/files/{round.number}/desks/{desk.id}"
           aria-label="Answer for {desk.name}"
         >
           if desk.answer is none { "Answer" } else { "Change answer" }
         </a>
       }
     </div>
-    for raised in desk.objections key raised.objection.document { <ObjectionRow raised={raised}/> }
+    for raised in desk.objections key raised.objection.document {
+      <ObjectionRow round={round} raised={raised}/>
+    }
   </article>
 }
 
@@ -50,11 +54,38 @@ view Verdict(desk: DeskView) {
   }
 }
 
-view ObjectionRow(raised: ObjectionView) {
+view ObjectionRow(round: Round, raised: ObjectionView) {
   <div class="objection">
-    <p>
+    <p class.refused={raised.standing is :refused}>
       <strong>"{raised.document_name}: {raised.objection.fault.name}"</strong>
       if not raised.objection.reason.is_empty() { <span>{raised.objection.reason}</span> }
     </p>
+    match raised.standing {
+      :stands => {}
+      :awaits_consent => <span class="badge warning">"Needs consent"</span>
+      :has_consent => <span class="badge">"Consent given"</span>
+      :refused => <span class="badge">"Consent refused"</span>
+    }
+    if raised.may_decide {
+      <ConsentButtons
+        question={Question { round, objection: raised.objection, standing: raised.standing }}
+      />
+    }
   </div>
+}
+
+view ConsentButtons(question: Question) {
+  live decision = calls.deciding_on(question)
+
+  fn decide(has_consent: Bool) { await Server.consent.decide(@decision.seen, has_consent) }
+
+  match question.standing {
+    :stands => {}
+    :awaits_consent => {
+      <button on.click={await decide(false)}>"Refuse"</button>
+      <button on.click={await decide(true)}>"Consent"</button>
+    }
+    :has_consent => <button class="link" on.click={await decide(false)}>"Refuse after all"</button>
+    :refused => <button class="link" on.click={await decide(true)}>"Consent after all"</button>
+  }
 }

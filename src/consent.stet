@@ -1,0 +1,35 @@
+// The chief officer's decision on a new objection to an unchanged document.
+import calls { Seen }
+import server/backend { Tx, User }
+import /share/objections { Objection, Standing }
+import ./access
+import ./answers
+import ./files { Round }
+import ./history
+import ./procedure
+import ./state { State }
+
+// What the chief officer is looking at when they decide.
+pub data Question { round: Round, objection: Objection, standing: Standing }
+
+export mutation decide(
+  user: User,
+  edit db: State,
+  edit tx: Tx,
+  seen: Seen<Question>,
+  has_consent: Bool,
+) {
+  (number, objection) = (seen.value.round.number, seen.value.objection)
+  var file = access.file_to(db, user, :give_consent, number)
+  procedure.check_in_office(file)
+  seen.check_unchanged(Question {
+    round: Round(number, file),
+    objection,
+    standing: file.standing(objection),
+  })
+
+  procedure.decide(edit file, objection, has_consent)
+  summary = if has_consent { "Consented to a new objection" } else { "Refused a new objection" }
+  details = [answers.describe(db, objection)]
+  history.save(edit db, tx, number, file, summary, details)
+}

@@ -1,0 +1,94 @@
+import test_tabs { css }
+import server/scenarios { TestClient, kill, start }
+import ./answers { answer }
+import ./files { complete, objected_file, returning, take_in, viewed }
+import ./main { play }
+import ./procedure { faulty }
+import ./sample { Team, staffed_office }
+
+with scenarios
+
+// Sita is back with all but her voucher. Her birth certificate has been in the file all along.
+fn second_visit() -> Team {
+  team = staffed_office()
+  team.clerk.send(returning(team.clerk, objected_file(team)))
+  take_in(team.clerk, 1, "letter police_report photos")
+  team
+}
+
+fn with_late_objection() -> Team {
+  team = second_visit()
+  answer(team.rita, 1, "records", [faulty("birth")])
+  answer(team.anu, 1, "accounts")
+  team
+}
+
+pub fn first_question(chief: TestClient, number: Int) -> Seen<Question> {
+  file = viewed(chief, number)
+  raised = file.desks.flat_map(desk => desk.objections)[0]
+  Seen.of(Question { round: file.round, objection: raised.objection, standing: raised.standing })
+}
+
+test "a desk is told which objections will need consent, and can repeat one without it"
+    with test_tabs {
+  play(() => {
+    team = second_visit()
+    (tab, warning) = (team.anu.open_tab("/files/1/desks/accounts"), css("p.warning"))
+    tab.click("Ask again for Fee voucher")
+    tab.click("Police report: faulty")
+    tab.type("Note on Police report", "Unsigned")
+    expect tab.count(warning) == 0
+    tab.click("Birth certificate: faulty")
+    tab.type("Note on Birth certificate", "Torn")
+    expect tab.texts(warning) == ["This will need the chief officer's consent."]
+    tab.click("Send 3 objections")
+
+    raised = viewed(team.anu, 1).desks[1].objections
+    expect raised.map(it => it.standing) == [:stands, :stands, :awaits_consent]
+  })
+}
+
+test "a late objection reaches the slip only once the chief officer consents" with test_tabs {
+  play(() => {
+    team = with_late_objection()
+    waiting = "An objection is waiting for the chief officer's decision."
+    expect team.clerk.send(returning(team.clerk, 1)) fails e and e.message == waiting
+    expect complete(team.clerk, 1) fails e and e.message == waiting
+
+    tab = team.chief.open_tab("/files/1")
+    expect tab.count(css(".step")) == 0
+    tab.click("Refuse")
+    expect tab.count(css(".step")) == 0 and tab.is_visible("Complete the file")
+    tab.click("Consent after all")
+    expect tab.texts(css(".step h4")) == ["Birth report", "Birth certificate"]
+
+    kill()
+    start([])
+    team.clerk.send(returning(team.clerk, 1))
+  })
+}
+
+test "only the chief officer decides" with test_tabs {
+  play(() => {
+    team = with_late_objection()
+    for other in [copy team.rita, copy team.clerk] {
+      expect not other.open_tab("/files/1").is_visible("Consent")
+      expect other.send(Server.consent.decide(first_question(other, 1), true)) fails e
+        and e.message == "Only the chief officer can give or refuse consent."
+    }
+  })
+}
+
+test "a decision is refused if the objection has been reworded, or decided by someone else" {
+  play(() => {
+    team = with_late_objection()
+    stale = Server.consent.decide(first_question(team.chief, 1), true)
+    answer(team.rita, 1, "records", [faulty("birth", "Forged")])
+    expect team.chief.send(stale) fails e and e.message.contains("That objection has been changed")
+
+    question = first_question(team.chief, 1)
+    team.chief.send(Server.consent.decide(question, false))
+    expect team.chief.send(Server.consent.decide(question, true)) fails e
+      and e.code == "changed_elsewhere"
+  })
+}
