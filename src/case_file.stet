@@ -47,6 +47,12 @@ pub fn CaseFile.objections_of(self, desk: Str) -> List<Objection> {
 }
 
 pub fn CaseFile.objections(self) -> List<Objection> {
+  claim every desk in @service.desks {
+    if @has_answered(desk) and @answers.get(desk) is some(answer) {
+      every objection in answer.objections { result.has(objection) }
+    }
+  }
+
   @service.desks.flat_map(desk => @objections_of(desk))
 }
 
@@ -76,6 +82,15 @@ fn CaseFile.upheld(self) -> List<Objection> {
 }
 
 pub fn CaseFile.stage(self) -> Stage {
+  // Nothing but a desk or a decision holds a file up.
+  claim (result is :ready_to_return | :ready_to_complete)
+    == (@status is :in_office
+      and (every desk in @service.desks { @has_answered(desk) })
+      and every objection in @objections() { @standing(objection) != :awaits_consent })
+  claim if result is :ready_to_complete {
+    every objection in @objections() { @standing(objection) == :refused }
+  }
+
   match @status {
     :returned => :with_applicant
     :completed => :completed

@@ -22,6 +22,7 @@ view OpenScreen() at "/files/new" in StaffLayout {
   <h1>"Open a file"</h1>
 
   // A counter's computer is shared, so what's typed about an applicant isn't kept on it.
+  // allow(unchecked-edit): it only adds a file.
   <form class="card short-form" data-never-store="" on.submit={await open(form)}>
     <Field label="Applicant's name" name="name" required autocomplete="off" autofocus/>
     <Field label="Municipality and ward" name="address" autocomplete="off"/>
