@@ -6,12 +6,14 @@
 :root {
   --crimson: #c8163a;
   --radius: 8px;
+  --font-size: 15px;
   --font-heading: Charter, Georgia, "Noto Serif", "Liberation Serif", serif;
 }
 
 /* The frame */
 .shell > header { border-top: 4px solid var(--crimson) }
-.brand svg { color: var(--crimson) }
+.brand svg { background: var(--crimson); color: white }
+.card + .with-aside { margin-top: 1.75rem }
 .with-aside { display: grid; gap: 2rem 3rem; align-items: start; grid-template-columns: minmax(0, 1fr) }
 .sections { display: grid; gap: 2rem; grid-template-columns: minmax(0, 1fr) }
 .sections > section { border: 0; padding: 0 }
@@ -21,10 +23,10 @@ main { overflow-wrap: break-word }
   .with-aside { grid-template-columns: minmax(0, 1fr) 21rem }
 }
 
-/* Forms */
+/* Forms. A dialog may be drawn in a table's cell, whose alignment it shouldn't take. */
+dialog { text-align: start; white-space: normal }
 .short-form { max-width: 36rem }
 .picker { display: grid; gap: .375rem }
-.picker > span { font-weight: 500 }
 .checklist { display: grid; gap: .625rem; justify-items: start }
 .row-buttons { display: flex; flex: none }
 .first-steps { display: grid; gap: .5rem }

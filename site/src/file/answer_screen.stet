@@ -109,7 +109,9 @@ view MarkRow(paper: Paper, mark: Mark, asked: [Objection], on.mark: Mark) {
   <li class="mark">
     <div>
       <strong>{paper.name}</strong>
-      <small class.warning={not @is_held}>{whereabouts(paper.is_old, paper.is_new)}</small>
+      <small>
+        <span class.danger={not @is_held}>{whereabouts(paper.is_old, paper.is_new)}</span>
+      </small>
     </div>
     <FaultButtons
       name={paper.name}

@@ -1,6 +1,6 @@
 .desk { display: grid; gap: .75rem; padding: 1rem }
 .title { flex: 1; min-width: 9rem }
-h3, p { margin: 0 }
+h3, p, .desk > div { margin: 0 }
 
 .verdict {
   display: grid;
