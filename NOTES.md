@@ -48,3 +48,4 @@ The brief leaves these open. Each says what the app does until the owner decides
 - A slip keeps one place's documents together where it can, but doesn't promise the fewest possible stops.
 - No two places, documents, services or desks have the same name, whatever their capitals.
 - Someone who is disabled loses their seats at desks, and doesn't get them back by being enabled.
+- A search of the register finds a file by its whole number, by four or more digits of the phone number, or by any part of the name, address or service.

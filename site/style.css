@@ -17,6 +17,7 @@
 .with-aside { display: grid; gap: 2rem 3rem; align-items: start; grid-template-columns: minmax(0, 1fr) }
 .sections { display: grid; gap: 2rem; grid-template-columns: minmax(0, 1fr) }
 .sections > section { border: 0; padding: 0 }
+.two-lines { display: grid }
 main { overflow-wrap: break-word }
 
 @media (min-width: 60rem) {

@@ -3,7 +3,7 @@ import calls
 import server/backend { User }
 import server/private_rows
 import /share/roles { Role }
-import ./case_file { CaseFile }
+import ./case_file { CaseFile, Status }
 import ./state { Cover, State, the_office }
 
 pub type Action = work_counter | give_consent | edit_catalog | manage_people
@@ -48,6 +48,15 @@ pub fn file(db: State, user: User, number: Int) -> CaseFile {
 
   if db.files.get(number) is some(saved) and may_see(db, user, saved) { return saved }
   fail calls.not_found("There's no such file, or it doesn't go to your desk.")
+}
+
+pub fn file_numbers(db: State, user: User, status: Status) -> List<Int> {
+  var numbers = List<Int>()
+  for row in db.files.all_with_key(it => it.status, status.name) {
+    if row.read(saved => may_see(db, user, saved)) { numbers.push(row.key()) }
+  }
+
+  numbers
 }
 
 pub fn file_to(db: State, user: User, action: Action, number: Int) -> CaseFile {

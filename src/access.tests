@@ -47,7 +47,7 @@ test "only the chief officer can tell what someone's email address is" with scen
 // What a clerk may use comes after `except`, so that a route that's added later is refused too.
 const not_for_clerks = """
   /_calls/* except /_calls/account/* /_calls/reset/* /_calls/session /_calls/sign_out
-  /_calls/catalog/all /_calls/counter/* /_calls/files/*
+  /_calls/catalog/all /_calls/counter/* /_calls/files/* /_calls/register/*
   """
 
 // This is called for each of two desk officers, on one server. Each has a desk of their own, with a

@@ -12,6 +12,7 @@ import ./documents
 import ./files
 import ./people
 import ./places
+import ./register
 import ./reset
 import ./sample
 import ./services
@@ -36,6 +37,7 @@ pub fn add(edit router: backend.Router) {
   files.add_routes(edit router)
   people.add_routes(edit router)
   places.add_routes(edit router)
+  register.add_routes(edit router)
   reset.add_routes(edit router)
   sample.add_routes(edit router)
   services.add_routes(edit router)

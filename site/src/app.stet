@@ -14,6 +14,7 @@ import ./file/open_screen
 import ./home_screen
 import ./layout { Layout }
 import ./people_screen
+import ./register_screen
 import ./reset_screens
 import ./sign_in { SignInForm }
 

@@ -35,6 +35,8 @@ pub view StaffLayout(children: view()) in Layout {
     <header>
       <Brand/>
       <nav>
+        <NavLink href="/" section=""><Icon name={icons.inbox}/>"Today"</NavLink>
+        <NavLink href="/files" section="files"><Icon name={icons.folders}/>"Files"</NavLink>
         <NavLink href="/catalog/documents" section="catalog">
           <Icon name={icons.library}/>"Catalog"
         </NavLink>

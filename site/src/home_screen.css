@@ -1,0 +1,7 @@
+.queue:empty { display: none }
+.queue li { position: relative }
+.queue a { font-weight: 600; text-decoration: none }
+.queue li:hover a { text-decoration: underline }
+
+/* The link covers its whole row. */
+.queue a::after { content: ""; position: absolute; inset: 0 }

@@ -1,0 +1,98 @@
+import test_tabs { BrowserTab, css }
+import server/scenarios { wait }
+import ./answers { answer }
+import ./counter { open_file }
+import ./files { complete, objected_file, returning, take_in }
+import ./main { play }
+import ./procedure { faulty, missing }
+import ./sample { Team, staffed_office }
+
+with scenarios
+
+// 1. Sita came back last of all. Records has a late objection, and Accounts hasn't answered.
+// 2. Hari is with all three desks.
+// 3. Pema is ready to return, and hers is the only open file that doesn't go to Accounts.
+// 4. Dil has been returned.
+// 5. Maya's file is completed.
+pub fn busy_office() -> Team {
+  team = staffed_office()
+  team.clerk.send(returning(team.clerk, objected_file(team)))
+  _ = open_file(team.clerk, "Hari Prasad Neupane", "passport", "citizenship voucher")
+  for name in ["Pema Lama", "Dil Bahadur Rokaya", "Maya Shahi"] {
+    number = open_file(team.clerk, name, "new_citizenship", "schooling")
+    answer(team.vinod, number, "verification")
+    answer(
+      team.rita,
+      number,
+      "records",
+      if number < 5 { [missing("letter"), missing("kinship")] } else { [] },
+    )
+  }
+
+  team.clerk.send(returning(team.clerk, 4))
+  complete(team.clerk, 5)
+  wait(1m)
+  take_in(team.clerk, 1, "letter police_report")
+  answer(team.rita, 1, "records", [faulty("birth")])
+  team
+}
+
+fn queue(tab: BrowserTab, title: Str) -> List<Text> {
+  tab.texts(css("section[aria-label='{title}'] a"))
+}
+
+fn listed(tab: BrowserTab) -> List<Text> {
+  tab.texts(css("tbody a")).map(name => Text(name.cut(' ').0))
+}
+
+test "each person's first screen has just the files that wait for them, oldest first"
+    with test_tabs {
+  play(() => {
+    team = busy_office()
+    (chief, clerk, anu) =
+      (team.chief.open_tab("/"), team.clerk.open_tab("/"), team.anu.open_tab("/"))
+    expect chief.texts(css(".stats dd")) == ["2", "0", "1", "0"]
+    expect queue(chief, "For your consent") == ["Sita Budha"]
+    expect clerk.texts(css("h2")) == ["At the counter"]
+      and queue(clerk, "At the counter") == ["Pema Lama"]
+    expect queue(team.rita.open_tab("/"), "At your desk: Records") == ["Hari Prasad Neupane"]
+    expect queue(anu, "At your desk: Accounts") == ["Hari Prasad Neupane", "Sita Budha"]
+    expect anu.texts(css(".badge")) == ["Visit 2"] and anu.count(css("h2")) == 1
+
+    anu.click("Sita Budha")
+    anu.click("Clear this file")
+    expect queue(anu, "At your desk: Accounts") == ["Hari Prasad Neupane"]
+    clerk.click("With the desks")
+    expect listed(clerk) == ["Hari"]
+  })
+}
+
+test "the register is searched and sorted, and keeps closed files apart" with test_tabs {
+  play(() => {
+    tab = busy_office().clerk.open_tab("/files")
+    expect listed(tab) == ["Dil", "Pema", "Hari", "Sita"]
+    expect tab.texts(css("tbody .badge"))
+      == ["With the applicant", "Ready to return", "With the desks", "With the desks"]
+    expect tab.texts(css("tbody td:last-child")) == ["1", "0", "0", "1"]
+    tab.click("Closed")
+    expect listed(tab) == ["Maya"]
+
+    for (query, names) in [
+      ("sort=name", "Dil Hari Pema Sita"),
+      ("search=LAMA", "Pema"),
+      ("search=1", "Sita"),
+      ("search=9841000111+passport", "Hari"),
+      ("page_size=3&page=2", "Sita"),
+    ] {
+      tab.visit("/files?{query}")
+      expect listed(tab).join(" ") == names
+    }
+  })
+}
+
+test "a desk officer's register has only the files that go to their desk" {
+  play(() => {
+    found = busy_office().anu.send(Server.register.list(:open, Query {}))
+    expect found.total == 2 and found.rows.map(row => row.number) == [2, 1]
+  })
+}
