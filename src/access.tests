@@ -47,7 +47,7 @@ test "only the chief officer can tell what someone's email address is" with scen
 // What a clerk may use comes after `except`, so that a route that's added later is refused too.
 const not_for_clerks = """
   /_calls/* except /_calls/account/* /_calls/reset/* /_calls/session /_calls/sign_out
-  /_calls/catalog/all /_calls/counter/* /_calls/files/* /_calls/register/*
+  /_calls/catalog/all /_calls/counter/* /_calls/files/* /_calls/register/* /_calls/printouts/*
   """
 
 // This is called for each of two desk officers, on one server. Each has a desk of their own, with a
@@ -63,7 +63,7 @@ fn set_up_users(name: Str) -> Customer {
     people: [officer],
     staff: [copy chief, copy clerk],  // They may see every file.
     staff_only: [
-      "/_calls/counter/* /_calls/consent/*",
+      "/_calls/counter/* /_calls/consent/* /_calls/printouts/*",
       "/_calls/people/* /_calls/sample/* /_calls/catalog/update_office",
       "/_calls/places/* /_calls/documents/* /_calls/desks/* /_calls/services/*",
     ],

@@ -12,6 +12,7 @@ import ./documents
 import ./files
 import ./people
 import ./places
+import ./printouts
 import ./register
 import ./reset
 import ./sample
@@ -37,6 +38,7 @@ pub fn add(edit router: backend.Router) {
   files.add_routes(edit router)
   people.add_routes(edit router)
   places.add_routes(edit router)
+  printouts.add_routes(edit router)
   register.add_routes(edit router)
   reset.add_routes(edit router)
   sample.add_routes(edit router)

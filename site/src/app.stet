@@ -11,6 +11,7 @@ import ./catalog/services_screen
 import ./file/answer_screen
 import ./file/file_screen
 import ./file/open_screen
+import ./file/print_screens
 import ./home_screen
 import ./layout { Layout }
 import ./people_screen

@@ -32,6 +32,9 @@ view FileScreen(number: Int) at "/files/{number}" in StaffLayout {
       if @file.slip is some(slip) { <SlipPreview slip={slip} stage={@file.stage}/> }
     </div>
     <aside class="sections">
+      if @file.may_work_counter {
+        <Printouts number={number} slip_count={@file.round.slip_count}/>
+      }
       <Papers papers={@file.papers}/>
       <History events={@file.history}/>
     </aside>
@@ -55,6 +58,20 @@ view SlipPreview(slip: Slip, stage: Stage) {
     </h2>
     <div class="card stack">
       <Journey steps={slip.steps} in_hand={slip.in_hand} objections={slip.objections}/>
+    </div>
+  </section>
+}
+
+view Printouts(number: Int, slip_count: Int) {
+  <section class="stack">
+    <h2>"For the applicant"</h2>
+    <div class="row">
+      <a class="button" href="/files/{number}/receipt"><Icon name={icons.printer}/>"Receipt"</a>
+      for slip in 1..=slip_count {
+        <a class="button" href="/files/{number}/slips/{slip}">
+          <Icon name={icons.printer}/>"Slip {slip}"
+        </a>
+      }
     </div>
   </section>
 }

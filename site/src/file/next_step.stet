@@ -1,6 +1,7 @@
 // Says what has to happen to a file next, with the button for it if that's the user's job.
 import calls
 import locale
+import router
 import widgets/dialog
 import /share/objections { Slip }
 import /src/counter { Returning }
@@ -54,7 +55,9 @@ view ReturnButton(file: FileView, slip: Slip) {
       return
     }
 
+    slip_number = file.round.slip_count + 1
     await Server.counter.send_back(@decision.seen)
+    router.push("/files/{file.number}/slips/{slip_number}")
   }
 
   <button class="primary" on.click={await send_back()}>"Return with slip"</button>
