@@ -16,6 +16,7 @@ pub data Office {
   name: Name = "District Administration Office",
   nepali_name: Note = "जिल्ला प्रशासन कार्यालय",
   phone: Note = "",
+  website: Note = "",
 }
 
 pub Office is Json

@@ -1,9 +1,11 @@
 // Who may see and do what. Queries and mutations ask here, and don't test the user themselves.
 import calls
+import sha256
 import server/backend { User }
 import server/private_rows
 import /share/roles { Role }
 import ./case_file { CaseFile, Status }
+import ./codes
 import ./state { Cover, State, the_office }
 
 pub type Action = work_counter | give_consent | edit_catalog | manage_people
@@ -72,6 +74,14 @@ pub fn file_at_desk(db: State, user: User, number: Int, desk: Str) -> CaseFile {
 
   if not sits_at(db, user, desk) { fail calls.forbidden("You don't sit at that desk.") }
   saved
+}
+
+// An applicant has no account, so the code on their receipt is what lets them in.
+pub fn file_with_code(db: State, typed: Str) -> (Int, CaseFile) {
+  unknown = calls.invalid("No file has that code. Check all 16 digits.", field: "code")
+  code = codes.parse(typed) else fail unknown
+  (number, _) = db.applicants.find(it => it.code_hash, sha256.sha256(code)) else fail unknown
+  (number, db.files.get(number) else panic("a cover is saved with its file"))
 }
 
 // This is the only way to an applicant's name, address, phone number or code, as main.stet claims.

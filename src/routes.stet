@@ -18,6 +18,7 @@ import ./reset
 import ./sample
 import ./services
 import ./state { database }
+import ./tracking
 
 // To keep one user from filling the server, add `calls_per_tenant` (`stet doc OVERLOAD`).
 pub fn config() -> http.Config {
@@ -43,6 +44,7 @@ pub fn add(edit router: backend.Router) {
   reset.add_routes(edit router)
   sample.add_routes(edit router)
   services.add_routes(edit router)
+  tracking.add_routes(edit router)
   backend.add_sign_out(edit router, database)
   router.background(() => account_mail.send_links(database))
 }

@@ -13,11 +13,12 @@ import ./file/file_screen
 import ./file/open_screen
 import ./file/print_screens
 import ./home_screen
-import ./layout { Layout }
+import ./layout { Layout, PublicFrame }
 import ./people_screen
+import ./public/tracking_screen
+import ./public/welcome { Welcome }
 import ./register_screen
 import ./reset_screens
-import ./sign_in { SignInForm }
 
 // The page's settings, which an ordinary app leaves as they are.
 const config = site.Config {}
@@ -25,13 +26,15 @@ const config = site.Config {}
 // This takes a screen's place if there's no such address, or if a query that the screen awaits is
 // refused.
 view ErrorPage(error: CallError) at else in Layout {
-  <main class="flow narrow">
+  <PublicFrame>
     // If a session has just ended, the layout is already offering a sign-in.
     if error.kind is :signed_out and not Server.session_ended {
-      <SignInForm/>
+      <Welcome/>
     } else {
-      <h1>{error.message}</h1>
-      <a href="/">"Go to the first page"</a>
+      <main class="flow narrow">
+        <h1>{error.message}</h1>
+        <a href="/">"Go to the first page"</a>
+      </main>
     }
-  </main>
+  </PublicFrame>
 }

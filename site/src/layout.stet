@@ -22,8 +22,17 @@ pub view Layout(children: view()) {
   if Server.session_ended { <title>"Sign in again"</title> }
 }
 
-// Goes around a screen that's just one form.
-pub view NarrowLayout(children: view()) in Layout { <main class="flow narrow">children()</main> }
+// Goes around the screens that anyone can open.
+pub view PublicLayout(children: view()) in Layout {
+  <PublicFrame><main class="flow narrow">children()</main></PublicFrame>
+}
+
+pub view PublicFrame(children: view()) {
+  <div class="shell">
+    <header><Brand/></header>
+    children()
+  </div>
+}
 
 // Goes around the screens that need an account.
 pub view StaffLayout(children: view()) in Layout {

@@ -2,9 +2,9 @@
 import router
 import /src/reset
 import ./forms { Field }
-import ./layout { NarrowLayout }
+import ./layout { PublicLayout }
 
-view ForgotPassword() at "/forgot-password" in NarrowLayout {
+view ForgotPassword() at "/forgot-password" in PublicLayout {
   var is_sent = false
 
   <title>"Forgot your password?"</title>
@@ -29,7 +29,7 @@ view ForgotPassword() at "/forgot-password" in NarrowLayout {
 }
 
 // The mailed link is /reset#CODE. Opening a second one in the same tab changes only the code.
-view ChoosePassword() at "/reset" in NarrowLayout {
+view ChoosePassword() at "/reset" in PublicLayout {
   var is_set = false
 
   <title>"Choose a password"</title>

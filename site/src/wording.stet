@@ -1,24 +1,33 @@
 import messages
 
 // The words that applicants read, which can be translated.
-pub table Say              | text: Literal? {
-  stop(number: Int)        | `Stop {number}`
-  missing                  | `Missing`
-  faulty                   | `Get it corrected`
-  needed_for(names: Text)  | `Needed to get: {names}`
-  show(names: Text)        | `Show there: {names}`
-  take_along(names: Text)  | `Take these with you: {names}`
-  file(number: Text)       | `File {number}`
-  receipt                  | `Receipt`
-  received                 | `The office has received these papers`
-  received_nothing         | `The office has received no papers yet`
-  return_slip(number: Int) | `Return slip {number}`
-  old_slip                 | `This slip is no longer current.`
-  fetch(count: Int)        | `{count, plural, one {Fetch this document} other {Fetch these # documents, in this order}}`
-  promise                  | `Every desk has seen your file, and this is all that they ask for. A new objection to an unchanged document needs the consent of the chief officer.`
-  issued_by(name: Text)    | `Issued by {name}`
-  check_first              | `Before you travel, check your file on our website with this code.`
-  phone(number: Text)      | `Phone: {number}`
+pub table Say                              | text: Literal? {
+  stop(number: Int)                        | `Stop {number}`
+  missing                                  | `Missing`
+  faulty                                   | `Get it corrected`
+  needed_for(names: Text)                  | `Needed to get: {names}`
+  show(names: Text)                        | `Show there: {names}`
+  take_along(names: Text)                  | `Take these with you: {names}`
+  file(number: Text)                       | `File {number}`
+  receipt                                  | `Receipt`
+  received                                 | `The office has received these papers`
+  received_nothing                         | `The office has received no papers yet`
+  return_slip(number: Int)                 | `Return slip {number}`
+  old_slip                                 | `This slip is no longer current.`
+  fetch(count: Int)                        | `{count, plural, one {Fetch this document} other {Fetch these # documents, in this order}}`
+  promise                                  | `Every desk has seen your file, and this is all that they ask for. A new objection to an unchanged document needs the consent of the chief officer.`
+  issued_by(name: Text)                    | `Issued by {name}`
+  check_first                              | `Before you travel, check your file on our website with this code.`
+  phone(number: Text)                      | `Phone: {number}`
+  motto                                    | `One slip. Fewer journeys.`
+  introduction                             | `Every desk looks at your file before it comes back to you. You get one list of what to fetch, from where and in what order.`
+  check_file                               | `Check your file`
+  code                                     | `The code on your receipt or slip`
+  check                                    | `Check`
+  being_checked(answered: Int, desks: Int) | `Your file is being checked. Desks that have answered: {answered} of {desks}.`
+  being_decided                            | `Every desk has answered. The result will be here soon.`
+  completed                                | `Your file is complete. There's nothing more to fetch.`
+  withdrawn                                | `This file has been withdrawn.`
 }
 
 pub Say is translated

@@ -11,7 +11,7 @@ view OfficeScreen() at "/catalog/office" in CatalogLayout {
   var draft = Draft.of(@listed.office)
 
   <title>"Office"</title>
-  <p class="muted">"This is printed at the top of every receipt and slip."</p>
+  <p class="muted">"This is printed on every receipt and slip."</p>
   <form
     class="card short-form"
     edits={edit @draft}
@@ -24,6 +24,11 @@ view OfficeScreen() at "/catalog/office" in CatalogLayout {
     <Field label="Name" value={edit @draft.name} readonly={@is_locked} required/>
     <Field label="Name in Nepali" lang="ne" value={edit @draft.nepali_name} readonly={@is_locked}/>
     <Field label="Phone" type="tel" value={edit @draft.phone} readonly={@is_locked}/>
+    <Field
+      label="This app's address, for applicants"
+      value={edit @draft.website}
+      readonly={@is_locked}
+    />
     if not @is_locked { <button class="primary">"Save"</button> }
   </form>
 }

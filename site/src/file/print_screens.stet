@@ -65,6 +65,7 @@ view Printout(title: Str, heading: Heading, children: view()) {
     <div class="tracking">
       <p>{say(:check_first)}</p>
       <p class="code">{heading.code}</p>
+      if not heading.office.website.is_empty() { <p>{heading.office.website}</p> }
       if not heading.office.phone.is_empty() { <p>{say(:phone(heading.office.phone))}</p> }
     </div>
   </article>

@@ -1,0 +1,51 @@
+import test_tabs { BrowserTab, css, open_tab }
+import server/scenarios { TestClient }
+import ./main { play }
+import ./printouts
+import ./register { busy_office }
+
+with scenarios
+
+fn code_of(clerk: TestClient, number: Int) -> Text {
+  clerk.send(Server.printouts.receipt(number)).heading.code
+}
+
+fn news_for(tab: BrowserTab, code: Str) -> List<Text> {
+  tab.type("The code on your receipt or slip", code)
+  tab.click("Check")
+  tab.texts(css(".card .alert"))
+}
+
+test "an applicant's code shows where their own file stands, and nothing personal" with test_tabs {
+  play(() => {
+    (clerk, tab) = (busy_office().clerk, open_tab("/"))
+    tab.click("Check your file")
+    expect news_for(tab, code_of(clerk, 2))
+      == ["Your file is being checked. Desks that have answered: 0 of 3."]
+    expect news_for(tab, code_of(clerk, 5))
+      == ["Your file is complete. There's nothing more to fetch."]
+    expect news_for(tab, code_of(clerk, 3))
+      == ["Every desk has answered. The result will be here soon."]
+    expect tab.count(css(".step")) == 0
+
+    expect news_for(tab, code_of(clerk, 4).replace(" ", ""))
+      == ["Fetch these 5 documents, in this order"]
+    expect tab.texts(css("h3"))
+      == ["Stop 1: Health post", "Stop 2: Photo studio", "Stop 3: Ward office"]
+    expect tab.texts(css("h4")) == [
+      "Birth report",
+      "Passport photos",
+      "Birth certificate",
+      "Relationship certificate",
+      "Ward recommendation",
+    ]
+    for secret in ["Rokaya", "Sinja", "9841000111"] {
+      expect not tab.received_text().contains(secret)
+    }
+
+    for wrong in ["4", "1111 2222 3333 4444"] {
+      expect news_for(tab, wrong).is_empty()
+      expect tab.is_visible("No file has that code. Check all 16 digits.")
+    }
+  })
+}
