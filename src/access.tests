@@ -24,6 +24,7 @@ test "each route keeps users apart" with scenarios {
   access_test.run(play, set_up_users, [
     :shared("/_calls/reset/*"),
     :shared("/_calls/catalog/all"),
+    :shared("/_calls/guide/*"),
     :shared("/_calls/tracking/find"),                   // A code works for whoever has it.
     :shared_input("/_calls/answers/give", "document"),  // The catalog is common to all desks.
   ])
@@ -49,7 +50,7 @@ test "only the chief officer can tell what someone's email address is" with scen
 const not_for_clerks = """
   /_calls/* except /_calls/account/* /_calls/reset/* /_calls/session /_calls/sign_out
   /_calls/catalog/all /_calls/counter/* /_calls/files/* /_calls/register/* /_calls/printouts/*
-  /_calls/tracking/*
+  /_calls/tracking/* /_calls/guide/*
   """
 
 // This is called for each of two desk officers, on one server. Each has a desk of their own, with a

@@ -37,7 +37,7 @@ export mutation update_office(user: User, edit db: State, change: Edit<Office>) 
   db.office
 }
 
-fn by_name<T: Owned + Copy>(rows: [(Text, T)], name_of: fn(T) -> Text) -> List<Entry<T>> {
+pub fn by_name<T: Owned + Copy>(rows: [(Text, T)], name_of: fn(T) -> Text) -> List<Entry<T>> {
   entries = rows.map(((id, details)) => Entry { id, details })
   entries.sorted_by(entry => unicode.name_key(name_of(entry.details)))
 }

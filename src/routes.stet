@@ -10,6 +10,7 @@ import ./counter
 import ./desks
 import ./documents
 import ./files
+import ./guide
 import ./people
 import ./places
 import ./printouts
@@ -37,6 +38,7 @@ pub fn add(edit router: backend.Router) {
   desks.add_routes(edit router)
   documents.add_routes(edit router)
   files.add_routes(edit router)
+  guide.add_routes(edit router)
   people.add_routes(edit router)
   places.add_routes(edit router)
   printouts.add_routes(edit router)

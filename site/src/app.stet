@@ -15,6 +15,7 @@ import ./file/print_screens
 import ./home_screen
 import ./layout { Layout, PublicFrame }
 import ./people_screen
+import ./public/guide_screens
 import ./public/tracking_screen
 import ./public/welcome { Welcome }
 import ./register_screen

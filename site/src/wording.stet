@@ -28,6 +28,13 @@ pub table Say                              | text: Literal? {
   being_decided                            | `Every desk has answered. The result will be here soon.`
   completed                                | `Your file is complete. There's nothing more to fetch.`
   withdrawn                                | `This file has been withdrawn.`
+  what_to_bring                            | `What to bring`
+  which_service                            | `What are you applying for?`
+  no_services                              | `The office hasn't listed its services yet.`
+  tick_what_you_have                       | `Tick what you already have.`
+  to_bring                                 | `Bring to the office`
+  on_the_way                               | `Needed to get those`
+  have_everything                          | `You have everything that this service asks for.`
 }
 
 pub Say is translated

@@ -14,6 +14,7 @@ pub view Welcome() {
           <a class="button primary" href="/track">
             <Icon name={icons.file_search}/>{say(:check_file)}
           </a>
+          <a class="button" href="/guide"><Icon name={icons.backpack}/>{say(:what_to_bring)}</a>
         </div>
       </div>
       <SignInForm/>

@@ -1,0 +1,24 @@
+import test_tabs { css, open_tab }
+import server/scenarios
+import ./account { signed_in }
+import ./main { play }
+import ./sample
+
+test "a visitor ticks what they have, and is shown how to get the rest" with scenarios, test_tabs {
+  play(() => {
+    tab = open_tab("/")
+    tab.click("What to bring")
+    expect tab.is_visible("The office hasn't listed its services yet.")
+
+    signed_in("chief").send(Server.sample.load())
+    tab.reload()
+    tab.click("Passport")
+    expect tab.count(css(".step")) == 9
+    tab.click("Citizenship certificate")
+    expect tab.texts(css("h4")) == ["Fee voucher", "National ID card"]
+    expect tab.is_visible("Take these with you: Citizenship certificate")
+    tab.click("Fee voucher")
+    tab.click("National ID card")
+    expect tab.is_visible("You have everything that this service asks for.")
+  })
+}
