@@ -8,7 +8,7 @@ import ./case_file { CaseFile, Status }
 import ./codes
 import ./state { Cover, State, the_office }
 
-pub type Action = work_counter | give_consent | edit_catalog | manage_people
+pub type Action = work_counter | give_consent | edit_catalog | manage_people | read_report
 
 table least_role(action: Action) -> Role {
   :work_counter => :clerk
@@ -20,6 +20,7 @@ table refusal(action: Action) -> Str {
   :give_consent  => "Only the chief officer can give or refuse consent."
   :edit_catalog  => "Only the chief officer can change the catalog."
   :manage_people => "Only the chief officer can manage accounts."
+  :read_report   => "Only the chief officer can read the report."
 }
 
 pub fn may(user: User, action: Action) -> Bool { user.role >= least_role(action).rank() }

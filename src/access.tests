@@ -67,7 +67,7 @@ fn set_up_users(name: Str) -> Customer {
     staff: [copy chief, copy clerk],  // They may see every file.
     staff_only: [
       "/_calls/counter/* /_calls/consent/* /_calls/printouts/*",
-      "/_calls/people/* /_calls/sample/* /_calls/catalog/update_office",
+      "/_calls/people/* /_calls/report/* /_calls/sample/* /_calls/catalog/update_office",
       "/_calls/places/* /_calls/documents/* /_calls/desks/* /_calls/services/*",
     ],
     refused: [(signed_out, "/_calls/account/me"), (clerk, not_for_clerks)],

@@ -15,6 +15,7 @@ import ./people
 import ./places
 import ./printouts
 import ./register
+import ./report
 import ./reset
 import ./sample
 import ./services
@@ -43,6 +44,7 @@ pub fn add(edit router: backend.Router) {
   places.add_routes(edit router)
   printouts.add_routes(edit router)
   register.add_routes(edit router)
+  report.add_routes(edit router)
   reset.add_routes(edit router)
   sample.add_routes(edit router)
   services.add_routes(edit router)

@@ -51,6 +51,8 @@ pub data FileIndexes {
   status: store.Index<Text>,
   desk: store.Index<DeskId>,
   document: store.Index<DocumentId>,
+  returned_for: store.Index<DocumentId>,
+  completed_after: store.Index<Int>,  // how many returns, where 2 stands for any more too
 }
 
 pub FileIndexes is store.Indexes<Int, CaseFile> {
@@ -58,6 +60,11 @@ pub FileIndexes is store.Indexes<Int, CaseFile> {
     @status.add(file.status.name)
     for desk in file.service.desks { @desk.add(desk) }
     for document in documents_named(file) { @document.add(document) }
+    for objection in file.slips.flat_map(it => it.slip.objections) {
+      @returned_for.add(objection.document)
+    }
+
+    if file.status is :completed { @completed_after.add(min(file.slips.size, 2)) }
   }
 }
 

@@ -19,6 +19,7 @@ import ./public/guide_screens
 import ./public/tracking_screen
 import ./public/welcome { Welcome }
 import ./register_screen
+import ./report_screen
 import ./reset_screens
 
 // The page's settings, which an ordinary app leaves as they are.

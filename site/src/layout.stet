@@ -52,6 +52,9 @@ pub view StaffLayout(children: view()) in Layout {
         if @me.allowed.has(:manage_people) {
           <NavLink href="/people" section="people"><Icon name={icons.users}/>"People"</NavLink>
         }
+        if @me.allowed.has(:read_report) {
+          <NavLink href="/report" section="report"><Icon name={icons.chart_bar}/>"Report"</NavLink>
+        }
       </nav>
       <AccountMenu name={@me.name}/>
     </header>

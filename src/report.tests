@@ -1,0 +1,34 @@
+import test_tabs { css }
+import server/scenarios
+import ./answers { answer }
+import ./files { complete, returning, take_in }
+import ./main { play }
+import ./procedure { missing }
+import ./register { busy_office }
+
+test "the report counts each file once, and is only for the chief officer"
+    with scenarios, test_tabs {
+  play(() => {
+    team = busy_office()
+
+    // Dil is sent back twice more for the same letter, and then his file is completed.
+    for visit in 2..=4 {
+      take_in(team.clerk, 4, "")
+      answer(team.vinod, 4, "verification")
+      answer(team.rita, 4, "records", if visit < 4 { [missing("letter")] } else { [] })
+      if visit < 4 { team.clerk.send(returning(team.clerk, 4)) } else { complete(team.clerk, 4) }
+    }
+
+    tab = team.chief.open_tab("/")
+    tab.click("Report")
+    expect tab.texts(css(".stats dd")) == ["1", "50%", "0", "0%", "1", "50%"]
+    expect tab.texts(css("section:first-child span")).join(" ")
+      == "Ward recommendation 2 Fee voucher 1 Police report 1 Relationship certificate 1"
+    expect tab.texts(css("section:last-child span")).join(" ")
+      == "Accounts 2 Records 1 Verification 1"
+    expect tab.attribute(css("progress[aria-label=Records]"), "max") == "2"
+
+    expect not team.clerk.open_tab("/").is_visible("Report")
+    expect team.clerk.send(Server.report.get()) fails e and e.kind is :forbidden
+  })
+}
