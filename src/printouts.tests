@@ -44,3 +44,17 @@ test "an old slip is printed as it was issued, and marked as old" with test_tabs
     expect tab.is_visible("Mar 1, 2027") and tab.is_visible("This slip is no longer current.")
   })
 }
+
+test "a slip can be printed in Nepali" with test_tabs {
+  play(() => {
+    team = staffed_office()
+    team.clerk.send(returning(team.clerk, objected_file(team)))
+    tab = team.clerk.open_tab("/files/1/slips/1")
+    tab.click("Nepali")
+    expect tab.has_text(css("h1"), "फिर्ता पुर्जी")
+    expect tab.texts(css("h4"))
+      == ["राजस्व भौचर", "पासपोर्ट साइजको फोटो", "वडाको सिफारिस", "प्रहरी प्रतिवेदन"]
+    tab.click("English")
+    expect tab.texts(css("h4"))[0] == "Fee voucher"
+  })
+}

@@ -3,7 +3,7 @@ import icons { Icon }
 import /share/entries { DocumentId, Place }
 import /share/objections { Objection }
 import /share/steps { Step }
-import ./wording { say }
+import ./wording { named, say }
 
 data Stop { place: Place, steps: List<Step> }
 
@@ -22,7 +22,9 @@ fn stops_of(steps: [Step]) -> List<Stop> {
 fn to_take_along(steps: [Step], in_hand: [DocumentId]) -> List<Text> {
   var names = List<Text>()
   for shown in steps.flat_map(step => step.show) {
-    if in_hand.has(shown.id) { names.push_unique(shown.details.name) }
+    if in_hand.has(shown.id) {
+      names.push_unique(named(shown.details.name, shown.details.nepali_name))
+    }
   }
 
   names
@@ -51,7 +53,7 @@ pub view Journey(steps: [Step], in_hand: [DocumentId], objections: [Objection] =
       <li class="stop">
         <span class="marker" aria-hidden="true"><Icon name={icons.map_pin}/></span>
         <div>
-          <h3>"{say(:stop(i + 1))}: {stop.place.name}"</h3>
+          <h3>"{say(:stop(i + 1))}: {named(stop.place.name, stop.place.nepali_name)}"</h3>
           <p class="muted">{stop.place.directions}</p>
           <ol class="steps">
             for step in stop.steps {
@@ -65,11 +67,13 @@ pub view Journey(steps: [Step], in_hand: [DocumentId], objections: [Objection] =
 }
 
 view StepItem(step: Step, steps: [Step], objections: [Objection]) {
-  live leads_to = steps.filter(it => it.document.requires.has(step.id)).map(it => it.document.name)
-  live to_show = step.show.map(it => it.details.name)
+  live leads_to = steps
+    .filter(it => it.document.requires.has(step.id))
+    .map(it => named(it.document.name, it.document.nepali_name))
+  live to_show = step.show.map(it => named(it.details.name, it.details.nepali_name))
 
   <li class="step">
-    <h4>{step.document.name}</h4>
+    <h4>{named(step.document.name, step.document.nepali_name)}</h4>
     for i, objection in objections key i {
       <p class="why">
         <strong>

@@ -7,6 +7,7 @@ import widgets/menus
 import widgets/toasts
 import /src/account
 import ./sign_in { SignInAgain }
+import ./wording { LanguageLink }
 
 // Goes around every screen.
 pub view Layout(children: view()) {
@@ -29,7 +30,7 @@ pub view PublicLayout(children: view()) in Layout {
 
 pub view PublicFrame(children: view()) {
   <div class="shell">
-    <header><Brand/></header>
+    <header><Brand/><div class="row end"><LanguageLink/></div></header>
     children()
   </div>
 }

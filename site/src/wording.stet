@@ -1,6 +1,9 @@
 import messages
 
-// The words that applicants read, which can be translated.
+// The words that applicants read, which site/catalogs/ne.json has in Nepali.
+import icons { Icon }
+import locale
+
 pub table Say                              | text: Literal? {
   stop(number: Int)                        | `Stop {number}`
   missing                                  | `Missing`
@@ -38,3 +41,17 @@ pub table Say                              | text: Literal? {
 }
 
 pub Say is translated
+
+fn is_nepali() -> Bool { locale.language().starts_with("ne") }
+
+// Chooses between the two names that the chief officer gave something. The second may be blank.
+pub fn named(name: Str, nepali_name: Str) -> Text {
+  if is_nepali() and not nepali_name.is_blank() { nepali_name } else { name }
+}
+
+pub view LanguageLink() {
+  <a class="button ghost" href={if is_nepali() { "?lang=en" } else { "?lang=ne" }}>
+    <Icon name={icons.languages}/>
+    if is_nepali() { "English" } else { "Nepali" }
+  </a>
+}

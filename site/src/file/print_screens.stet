@@ -4,7 +4,7 @@ import /src/printouts { Heading }
 import ../display { day }
 import ../journey { Journey }
 import ../layout { StaffLayout }
-import ../wording { say }
+import ../wording { LanguageLink, named, say }
 
 view ReceiptScreen(number: Int) at "/files/{number}/receipt" in StaffLayout {
   live receipt = await Server.printouts.receipt(number)
@@ -15,7 +15,7 @@ view ReceiptScreen(number: Int) at "/files/{number}/receipt" in StaffLayout {
       {say(if @receipt.papers.is_empty() { :received_nothing } else { :received })}
     </h2>
     <ul>
-      for i, paper in @receipt.papers key i { <li>{paper.name}</li> }
+      for i, paper in @receipt.papers key i { <li>{named(paper.name, paper.nepali_name)}</li> }
     </ul>
   </Printout>
 }
@@ -42,7 +42,8 @@ view Toolbar(number: Int) {
     <a class="button ghost" href="/files/{number}">
       <Icon name={icons.arrow_left}/>"Back to the file"
     </a>
-    <button class="primary end" on.click={Window.print()}>
+    <span class="end"><LanguageLink/></span>
+    <button class="primary" on.click={Window.print()}>
       <Icon name={icons.printer}/>"Print"
     </button>
   </div>
@@ -54,12 +55,15 @@ view Printout(title: Str, heading: Heading, children: view()) {
   <title>"{title} · {@file}"</title>
   <article class="printout light">
     <div class="letterhead">
-      <p>{heading.office.name}</p>
+      <p>{named(heading.office.name, heading.office.nepali_name)}</p>
       <h1>{title}</h1>
     </div>
     <div class="particulars">
       <p><strong>{heading.applicant.name}</strong><span>{heading.applicant.address}</span></p>
-      <p><strong>"{@file} · {heading.service.name}"</strong><span>{day(heading.at)}</span></p>
+      <p>
+        <strong>"{@file} · {named(heading.service.name, heading.service.nepali_name)}"</strong>
+        <span>{day(heading.at)}</span>
+      </p>
     </div>
     children()
     <div class="tracking">

@@ -5,7 +5,7 @@ import /share/entries { Document, DocumentId, Entry }
 import /src/guide
 import ../journey { Journey }
 import ../layout { PublicLayout }
-import ../wording { say }
+import ../wording { named, say }
 
 view ServiceChoice() at "/guide" in PublicLayout {
   live offered = await Server.guide.offered()
@@ -16,7 +16,7 @@ view ServiceChoice() at "/guide" in PublicLayout {
   <div class="stack">
     for service in @offered {
       <a class="card choice" href="/guide/{service.id}">
-        {service.details.name}<Icon name={icons.chevron_right}/>
+        {named(service.details.name, service.details.nepali_name)}<Icon name={icons.chevron_right}/>
       </a>
     }
   </div>
@@ -32,8 +32,10 @@ view GuideScreen(id: Text) at "/guide/{id}" in PublicLayout {
 
   service = @offered.first_where(it => it.id == id)?.details else return
 
-  <title>{service.name}</title>
-  <hgroup><h1>{service.name}</h1><p>{say(:tick_what_you_have)}</p></hgroup>
+  <title>{named(service.name, service.nepali_name)}</title>
+  <hgroup>
+    <h1>{named(service.name, service.nepali_name)}</h1><p>{say(:tick_what_you_have)}</p>
+  </hgroup>
   <div class="card columns">
     <Boxes legend={say(:to_bring)} documents={@advice.to_bring} ticked={edit @in_hand}/>
     <Boxes legend={say(:on_the_way)} documents={@advice.on_the_way} ticked={edit @in_hand}/>
@@ -64,7 +66,7 @@ view Boxes(legend: Str, documents: [Entry<Document>], edit ticked: List<Document
             }
           }
         />
-        {document.details.name}
+        {named(document.details.name, document.details.nepali_name)}
       </label>
     }
   </fieldset>

@@ -4,7 +4,7 @@ import ../display { day }
 import ../forms { Field }
 import ../journey { Journey }
 import ../layout { PublicLayout }
-import ../wording { say }
+import ../wording { named, say }
 
 view TrackingScreen() at "/track" in PublicLayout {
   var found: Progress? = none
@@ -35,7 +35,9 @@ view TrackingScreen() at "/track" in PublicLayout {
 view ProgressCard(progress: Progress) {
   <div class="card stack">
     <hgroup>
-      <h2>"{say(:file("{progress.number}"))} · {progress.service.name}"</h2>
+      <h2>
+        "{say(:file("{progress.number}"))} · {named(progress.service.name, progress.service.nepali_name)}"
+      </h2>
       <p>{day(progress.since)}</p>
     </hgroup>
     match progress.news {
