@@ -24,11 +24,16 @@ main { overflow-wrap: break-word }
   .with-aside { grid-template-columns: minmax(0, 1fr) 21rem }
 }
 
+@media print {
+  .shell > header { display: none }
+}
+
 /* Forms. A dialog may be drawn in a table's cell, whose alignment it shouldn't take. */
 dialog { text-align: start; white-space: normal }
 .short-form { max-width: 36rem }
 .picker { display: grid; gap: .375rem }
-.checklist { display: grid; gap: .625rem; justify-items: start }
+.checklist { display: grid; gap: .625rem; justify-items: start; align-content: start }
+.checklist legend { font-weight: 600 }
 .row-buttons { display: flex; flex: none }
 .first-steps { display: grid; gap: .5rem }
 

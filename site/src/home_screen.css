@@ -1,5 +1,5 @@
 .queue:empty { display: none }
-.queue li { position: relative }
+.queue li { position: relative; align-items: center }
 .queue a { font-weight: 600; text-decoration: none }
 .queue li:hover a { text-decoration: underline }
 

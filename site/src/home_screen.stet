@@ -52,7 +52,7 @@ view Workload(work: Work) {
 
 // A desk's rows lead straight to its answer.
 view Queue(title: Str, rows: [Row], desk: Str? = none) {
-  <section aria-label={title}>
+  <section class="card" aria-label={title}>
     <h2>{title}</h2>
     if rows.is_empty() { <p class="muted">"Nobody is waiting."</p> }
     <ul class="list queue">
@@ -71,7 +71,7 @@ view Queue(title: Str, rows: [Row], desk: Str? = none) {
               {row.name}
             </a>
             <small>
-              "File {row.number} · {row.service} · came in "
+              "File {row.number} · {row.service} · "
               <RelativeTime at={row.since} is_past={true}/>
             </small>
           </div>

@@ -28,14 +28,18 @@ h3, h3 + p { break-after: avoid }
 .step h4 { font: inherit; font-weight: 600 }
 .why strong { color: light-dark(var(--crimson), #ff8fa3) }
 
-/* The applicant ticks this box with a pen. */
+.stops { counter-reset: step }
 .step::before {
-  content: "";
+  counter-increment: step;
+  content: counter(step) ".";
   position: absolute;
-  top: .15rem;
   left: 0;
-  width: 1.05rem;
-  height: 1.05rem;
-  border: 1.5px solid var(--muted-foreground);
-  border-radius: 3px;
+  color: var(--muted-foreground);
+  font-weight: 600;
+}
+
+/* The applicant ticks this box with a pen. */
+@media print {
+  .step { padding-right: 2rem }
+  .step::after { content: ""; position: absolute; top: 0; right: 0; width: 1.1rem; height: 1.1rem; border: 1.5px solid }
 }

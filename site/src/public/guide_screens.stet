@@ -43,8 +43,10 @@ view GuideScreen(id: Text) at "/guide/{id}" in PublicLayout {
   if @advice.steps.is_empty() {
     <p class="alert success" role="status">{say(:have_everything)}</p>
   } else {
-    <h2>{say(:fetch(@advice.steps.size))}</h2>
-    <div class="stack"><Journey steps={@advice.steps} in_hand={@in_hand}/></div>
+    <div class="card stack">
+      <h2>{say(:fetch(@advice.steps.size))}</h2>
+      <Journey steps={@advice.steps} in_hand={@in_hand}/>
+    </div>
   }
 }
 
