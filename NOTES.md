@@ -51,3 +51,4 @@ The brief leaves these open. Each says what the app does until the owner decides
 - A search of the register finds a file by its whole number, by four or more digits of the phone number, or by any part of the name, address or service.
 - An applicant's code shows a slip only while their file is returned, and never one that's still being worked out.
 - What applicants read can be shown in Nepali. Anything without a Nepali name keeps its other one, and notes, advice and directions appear as they were typed.
+- A file counts as awaiting consent as soon as one objection does, even if other desks have yet to answer.

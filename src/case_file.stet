@@ -95,8 +95,8 @@ pub fn CaseFile.stage(self) -> Stage {
     :returned => :with_applicant
     :completed => :completed
     :withdrawn => :withdrawn
-    :in_office if not @waiting_desks().is_empty() => :with_desks
     :in_office if not @awaiting_consent().is_empty() => :awaiting_consent
+    :in_office if not @waiting_desks().is_empty() => :with_desks
     :in_office if @upheld().is_empty() => :ready_to_complete
     :in_office => :ready_to_return
   }

@@ -51,7 +51,7 @@ test "each person's first screen has just the files that wait for them, oldest f
     team = busy_office()
     (chief, clerk, anu) =
       (team.chief.open_tab("/"), team.clerk.open_tab("/"), team.anu.open_tab("/"))
-    expect chief.texts(css(".stats dd")) == ["2", "0", "1", "0"]
+    expect chief.texts(css(".stats dd")) == ["1", "1", "1", "0"]
     expect queue(chief, "For your consent") == ["Sita Budha"]
     expect clerk.texts(css("h2")) == ["At the counter"]
       and queue(clerk, "At the counter") == ["Pema Lama"]
@@ -72,7 +72,7 @@ test "the register is searched and sorted, and keeps closed files apart" with te
     tab = busy_office().clerk.open_tab("/files")
     expect listed(tab) == ["Dil", "Pema", "Hari", "Sita"]
     expect tab.texts(css("tbody .badge"))
-      == ["With the applicant", "Ready to return", "With the desks", "With the desks"]
+      == ["With the applicant", "Ready to return", "With the desks", "Awaiting consent"]
     expect tab.texts(css("tbody td:last-child")) == ["1", "0", "0", "1"]
     tab.click("Closed")
     expect listed(tab) == ["Maya"]
