@@ -96,3 +96,12 @@ test "a desk officer's register has only the files that go to their desk" {
     expect found.total == 2 and found.rows.map(row => row.number) == [2, 1]
   })
 }
+
+test "a clerk finds a returned file from the first screen" with test_tabs {
+  play(() => {
+    tab = busy_office().clerk.open_tab("/")
+    tab.type("Find a file", "dil rokaya")
+    tab.press_in("Find a file", "enter")
+    expect listed(tab) == ["Dil"]
+  })
+}

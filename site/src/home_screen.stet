@@ -1,5 +1,6 @@
 // The first screen that the staff see has the files that are waiting for them.
 import icons { Icon }
+import router
 import widgets/relative_time { RelativeTime }
 import /share/stages { Stage }
 import /src/account
@@ -23,11 +24,21 @@ view HomeScreen() at "/" in StaffLayout {
   <header>
     <hgroup><h1>"Namaste, {@me.name}"</h1><p>{@listed.office.name}</p></hgroup>
     if @me.allowed.has(:work_counter) and @is_set_up {
+      <Finder/>
       <a class="button primary" href="/files/new"><Icon name={icons.folder_plus}/>"Open a file"</a>
     }
   </header>
   if not @is_set_up { <FirstSteps may_set_up={@listed.may_edit}/> }
   if @is_set_up or not @work.in_office.is_empty() { <Workload work={@work}/> }
+}
+
+// For when an applicant comes back to the counter.
+view Finder() {
+  fn find(search: Text) { router.push("/files?search={search}") }
+
+  <form role="search" data-never-store="" on.submit={find(form)}>
+    <input type="search" name="search" aria-label="Find a file" placeholder="Name, number or phone"/>
+  </form>
 }
 
 view Workload(work: Work) {
