@@ -5,8 +5,9 @@ import server/two_worlds
 import /share/applicant { Applicant }
 import /share/entries { Desk, Document, Place, Service }
 import ./account { signed_in }
-import ./answers
-import ./files
+import ./answers { answering }
+import ./sample { staffed_office }
+import ./files { returning, take_in }
 import ./procedure { missing }
 import ./main { play }
 import ./people { invited }
@@ -16,9 +17,8 @@ import ./desks
 import ./services
 import ./counter
 
-// This fails if a user can see or change what's another's, or use what's only for staff. It finds
-// each export by itself, so keep it when you replace the example. If the app is meant to share
-// something, list that here.
+// This fails if a desk officer can see or change another desk's file, or if anyone can use what's
+// for a higher role. It finds each export by itself.
 test "each route keeps users apart" with scenarios {
   set_time_limit(5m)
   access_test.run(play, set_up_users, [
@@ -30,9 +30,24 @@ test "each route keeps users apart" with scenarios {
   ])
 }
 
-// The test above lets a `:shared` route send anything. This one plays a scene twice, changing only
-// a secret, and fails if any route then sends an outsider something different. Copy it for each
-// thing that your app hides, such as a private title or a bid.
+// The test above lets a `:shared` route send anything. These play a scene twice, changing only a
+// secret, and fail if any route then sends an outsider something different.
+test "even with its code, neither another desk nor a visitor can tell who a file is for"
+    with scenarios {
+  set_time_limit(5m)
+  two_worlds.run(play, worlds => {
+    team = staffed_office()
+    sita = Applicant { name: "Sita", address: "Sinja", phone: "9841000111" }
+    hari = Applicant { name: "Hari", address: "Tila", phone: "9858000222" }
+    _ = worlds.secretly_either(
+      owner: team.clerk,
+      outsiders: [team.anu, anonymous()],
+      () => team.clerk.post_call(Server.counter.open(sita, "new_citizenship", [])),
+      () => team.clerk.post_call(Server.counter.open(hari, "new_citizenship", [])),
+    )
+  })
+}
+
 test "only the chief officer can tell what someone's email address is" with scenarios {
   set_time_limit(5m)
   two_worlds.run(play, worlds => {
@@ -58,7 +73,13 @@ const not_for_clerks = """
 fn set_up_users(name: Str) -> Customer {
   ((officer, officer_id), (signed_out, _), chief) =
     (invited(name), invited("old-{name}"), signed_in("chief"))
-  object_to(officer, open_file(chief, add_service(chief, name, officer_id), "Sita {name}"))
+  service = add_service(chief, name, officer_id)
+  number = open_file(chief, service, "Sita {name}")
+  object_to(officer, number)
+  chief.send(returning(chief, number))
+  take_in(chief, number, "")
+  object_to(officer, number)
+
   expect signed_out.post("/_calls/sign_out", "").status() == 204
   ((clerk, _), (leaver, leaver_id)) =
     (invited("clerk-{name}", :clerk), invited("left-{name}", :clerk))
@@ -94,6 +115,5 @@ fn open_file(clerk: TestClient, service: Str, name: Str) -> Int {
 
 fn object_to(officer: TestClient, number: Int) {
   shown = officer.send(Server.files.get(number))
-  sheet = officer.send(Server.answers.sheet(number, shown.desks[0].id))
-  officer.send(Server.answers.give(Seen.of(sheet.basis), [missing(shown.papers[0].id)]))
+  officer.send(answering(officer, number, shown.desks[0].id, [missing(shown.papers[0].id)]))
 }

@@ -106,6 +106,13 @@ pub fn CaseFile.stage(self) -> Stage {
 pub fn CaseFile.draft_slip(self, documents: Documents, places: Map<PlaceId, Place>) -> Slip {
   claim result.objections == @upheld()
 
+  // Every objection on it was made by one of the file's desks.
+  claim every objection in result.objections {
+    any desk in @service.desks {
+      @answers.get(desk) is some(answer) and answer.objections.has(objection)
+    }
+  }
+
   // Nobody is told to rely on a paper that they don't have, or on one that's been found faulty.
   claim every id in result.in_hand {
     @holds(id) and every objection in result.objections { objection.document != id }

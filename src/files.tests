@@ -221,3 +221,22 @@ test "a clerk withdraws a file, with a reason, and nobody can change it after th
     expect answer(team.rita, 1, "records") fails e and e.message == "This file has been withdrawn."
   })
 }
+
+test "a desk officer can do none of the counter's work, even on a file that they can see" {
+  play(() => {
+    team = staffed_office()
+    file = viewed(team.rita, objected_file(team))
+    seen = Seen.of(file.round)
+    for call in [
+      Server.counter.correct_papers(seen, ["voucher"]),
+      Server.counter.take_in(seen, []),
+      Server.counter.withdraw(seen, "Too slow"),
+    ] {
+      expect team.rita.send(call) fails e and e.message == "Only a clerk can do that."
+    }
+
+    renaming = Edit.of(file.applicant, Applicant { name: "Gita" })
+    expect team.rita.send(Server.counter.correct_applicant(1, renaming)) fails e
+      and e.kind is :forbidden
+  })
+}

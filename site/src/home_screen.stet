@@ -37,7 +37,12 @@ view Finder() {
   fn find(search: Text) { router.push("/files?search={search}") }
 
   <form role="search" data-never-store="" on.submit={find(form)}>
-    <input type="search" name="search" aria-label="Find a file" placeholder="Name, number or phone"/>
+    <input
+      type="search"
+      name="search"
+      aria-label="Find a file"
+      placeholder="Name, number or phone"
+    />
   </form>
 }
 
