@@ -3,7 +3,7 @@
 ## Open questions
 The brief leaves these open. Each says what the app does until the owner decides otherwise.
 
-- **Is asking for a document that nobody asked for before "a new objection to an unchanged document"?** Yes. It was absent then and is absent now, and it costs the same journey, so it needs consent.
+- **Is asking for a document that nobody asked for before "a new objection to an unchanged document"?** Yes. It was absent then and is absent now, and it costs the same journey, so it needs consent. That includes one which the last slip listed only as a step toward another.
 - **When is an objection new?** When the last slip didn't have it, for the same document, with the same fault and in the same words. Rewording one makes it new, and so does reviving one from an older slip.
 - **When has a document changed?** When a clerk records that a copy was handed in since the last slip. The app holds no scans, so it takes the clerk's word, and the history names the clerk.
 - **May a chief officer who sits at a desk consent to their own objection?** Yes, since a small office may have nobody else. It's still a separate step, which the history records.
