@@ -68,6 +68,16 @@ test "every desk's objections become one slip, in the order that they can be fet
   })
 }
 
+test "a place that has to be visited twice is drawn as two stops" with test_tabs {
+  play(() => {
+    team = staffed_office()
+    move_document(team.chief, "photos", "police")
+    tab = team.clerk.open_tab("/files/{objected_file(team)}")
+    expect tab.texts(css(".stop h3"))[1..]
+      == ["Stop 2: Area police office", "Stop 3: Ward office", "Stop 4: Area police office"]
+  })
+}
+
 test "a file can't be returned until the last desk has answered" with test_tabs {
   play(() => {
     team = staffed_office()

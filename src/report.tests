@@ -19,9 +19,12 @@ test "the report counts each file once, and is only for the chief officer"
       if visit < 4 { team.clerk.send(returning(team.clerk, 4)) } else { complete(team.clerk, 4) }
     }
 
+    answer(team.rita, 3, "records")
+    complete(team.clerk, 3)
+
     tab = team.chief.open_tab("/")
     tab.click("Report")
-    expect tab.texts(css(".stats dd")) == ["1", "50%", "0", "0%", "1", "50%"]
+    expect tab.texts(css(".stats dd")) == ["2", "67%", "0", "0%", "1", "33%"]
     expect tab.texts(css("section:first-child span")).join(" ")
       == "Ward recommendation 2 Fee voucher 1 Police report 1 Relationship certificate 1"
     expect tab.texts(css("section:last-child span")).join(" ")

@@ -51,3 +51,14 @@ test "a desk is removed only when no service uses it, and can't be chosen after 
       and e.message == "One of those desks has been removed."
   })
 }
+
+test "withdrawing an invitation frees that person's seat" {
+  play(() => {
+    chief = signed_in("chief")
+    chief.send(Server.people.invite("Anu", "anu@example.com", :officer))
+    anu = chief.send(Server.catalog.all()).staff[0].id
+    _ = chief.send(Server.desks.add(Desk { name: "Accounts", officers: [anu] }))
+    chief.send(Server.people.withdraw(anu))
+    expect chief.send(Server.catalog.all()).desks[0].details.officers.is_empty()
+  })
+}

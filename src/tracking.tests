@@ -1,5 +1,6 @@
 import test_tabs { BrowserTab, css, open_tab }
 import server/scenarios { TestClient }
+import ./answers { answer }
 import ./main { play }
 import ./printouts
 import ./register { busy_office }
@@ -18,10 +19,12 @@ fn news_for(tab: BrowserTab, code: Str) -> List<Text> {
 
 test "an applicant's code shows where their own file stands, and nothing personal" with test_tabs {
   play(() => {
-    (clerk, tab) = (busy_office().clerk, open_tab("/"))
+    team = busy_office()
+    answer(team.anu, 2, "accounts")
+    (clerk, tab) = (team.clerk, open_tab("/"))
     tab.click("Check your file")
     expect news_for(tab, code_of(clerk, 2))
-      == ["Your file is being checked. Desks that have answered: 0 of 3."]
+      == ["Your file is being checked. Desks that have answered: 1 of 3."]
     expect news_for(tab, code_of(clerk, 5))
       == ["Your file is complete. There's nothing more to fetch."]
     expect news_for(tab, code_of(clerk, 3))
