@@ -115,12 +115,17 @@ pub fn CaseFile.draft_slip(self, documents: Documents, places: Map<PlaceId, Plac
 
   // Nobody is told to rely on a paper that they don't have, or on one that's been found faulty.
   claim every id in result.in_hand {
-    @holds(id) and every objection in result.objections { objection.document != id }
+    (@old_papers.has(id) or @new_papers.has(id))
+      and every objection in result.objections { objection.document != id }
   }
 
-  // Nobody is sent for a paper that's in the file, unless an objection to it stands.
+  // Unless there's an objection to it, nobody is sent for a paper that they have or can't use.
   claim every step in result.steps {
-    not @holds(step.id) or any objection in result.objections { objection.document == step.id }
+    if every objection in result.objections { objection.document != step.id } {
+      not @old_papers.has(step.id)
+        and not @new_papers.has(step.id)
+        and any other in result.steps { other.document.requires.has(step.id) }
+    }
   }
 
   objections = @upheld()
