@@ -1,7 +1,7 @@
 // The rules about how a file may change, which state.stet applies to every change. They call none
 // of CaseFile's methods, so that a mistake in one of those isn't made here too.
 import /share/objections { Objection }
-import ./case_file { CaseFile }
+import ./case_file { CaseFile, Ruling }
 import ./state { State }
 
 // Tests each file that has changed. A new one is compared with an empty file.
@@ -32,11 +32,8 @@ pub fn starts_each_round_afresh(was: CaseFile, now: CaseFile) -> Bool {
 }
 
 pub fn has_consent_for_new_objections(was: CaseFile, now: CaseFile) -> Bool {
-  last = was.slips.last() else return true
   on_new_slip(was, now).all(objection => {
-    was.new_papers.has(objection.document)
-      or last.slip.objections.has(objection)
-      or was.rulings.any(ruling => ruling.objection == objection and ruling.has_consent)
+    not is_late(was, objection) or was.rulings.has(Ruling { objection, has_consent: true })
   })
 }
 
@@ -48,7 +45,7 @@ pub fn loses_no_objection(was: CaseFile, now: CaseFile) -> Bool {
     answer = was.answers.get(desk) else return true
     answer.objections.all(objection => {
       on_new_slip(was, now).has(objection)
-        or was.rulings.any(ruling => ruling.objection == objection and not ruling.has_consent)
+        or (is_late(was, objection) and was.rulings.has(Ruling { objection, has_consent: false }))
     })
   })
 }
@@ -104,6 +101,13 @@ pub fn references_exist(before: State, after: State) -> Bool {
 
 fn has_new_event(before: State, after: State, number: Int) -> Bool {
   after.history.count_under(number) > before.history.count_under(number)
+}
+
+// Whether it's a new objection to an unchanged document.
+fn is_late(file: CaseFile, objection: Objection) -> Bool {
+  file.slips.last() is some(last)
+    and not last.slip.objections.has(objection)
+    and not file.new_papers.has(objection.document)
 }
 
 fn is_return(was: CaseFile, now: CaseFile) -> Bool {

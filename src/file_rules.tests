@@ -72,6 +72,22 @@ test "every objection reaches the slip" {
   expect verdict("clerk", was, CaseFile { ..was, status: :completed }).contains("every objection")
 }
 
+test "a refusal excuses only an objection that needs consent" {
+  expect completed_despite(second_round(""), faulty("birth")) == ""
+
+  lost = "every objection reaches the slip"
+  expect completed_despite(new_file(), missing("letter")).contains(lost)
+  expect completed_despite(second_round(""), missing("letter")).contains(lost)
+  expect completed_despite(second_round("birth"), faulty("birth")).contains(lost)
+}
+
+// The verdict on completing a file whose one objection has been refused.
+fn completed_despite(file: CaseFile, objection: Objection) -> Text {
+  refusal = Ruling { objection, has_consent: false }
+  was = CaseFile { ..answered(file, [objection]), rulings: [refusal] }
+  verdict("clerk", was, CaseFile { ..was, status: :completed })
+}
+
 test "nobody answers for a desk unless they sit at it" {
   var cleared = new_file()
   procedure.answer(edit cleared, "records", [], "ram", at)

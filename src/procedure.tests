@@ -98,6 +98,13 @@ test "consent doesn't carry over to other words, and a refusal survives answerin
   expect answered(file, [faulty("birth", "No seal")]).stage() is :awaiting_consent
 }
 
+test "a refusal lapses if it turns out that a new copy was handed in" {
+  var file = answered(second_round("letter"), [faulty("birth")])
+  decide(edit file, faulty("birth"), false)
+  correct_papers(edit file, ids("birth letter"))
+  expect to_fetch(answered(file, [faulty("birth")])) == ids("birth")
+}
+
 test "a second fault in the same unchanged paper is new" {
   file = back_with(returned(answered(new_file(), [faulty("birth")])), "")
   expect file.standing(faulty("birth")) is :stands
