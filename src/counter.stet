@@ -26,6 +26,8 @@ export mutation open(
   service: Text,
   papers: Ids,
 ) -> After<NewFile, Int> {
+  claim if succeeds { result.value.papers == papers }
+
   access.permit(user, :work_counter)
   After(NewFile { cover: Cover { applicant, code: codes.new() }, service, papers })
 }
@@ -34,6 +36,8 @@ data NewFile { cover: Cover, service: Text, papers: List<DocumentId> }
 
 NewFile is backend.Change {
   fn save(self, user: User, edit db: State, edit tx: Tx) -> Int {
+    claim if succeeds { has_new_papers(db, result, @papers) }
+
     access.permit(user, :work_counter)
     number = db.files.size() + 1
     if db.files.has(number) { panic("files are numbered from 1, and never deleted") }
@@ -77,6 +81,8 @@ export mutation correct_papers(
   seen: Seen<Round>,
   papers: Ids,
 ) {
+  claim if succeeds { has_new_papers(db, seen.value.number, papers) }
+
   var file = seen_file(db, user, seen)
   procedure.correct_papers(edit file, papers)
   if file.new_papers == seen.value.new_papers { return }
@@ -105,6 +111,8 @@ export mutation send_back(user: User, edit db: State, edit tx: Tx, seen: Seen<Re
 }
 
 export mutation take_in(user: User, edit db: State, edit tx: Tx, seen: Seen<Round>, papers: Ids) {
+  claim if succeeds { has_new_papers(db, seen.value.number, papers) }
+
   var file = seen_file(db, user, seen)
   procedure.take_in(edit file, papers, tx.now)
   details = handed_in(db, papers)
@@ -125,6 +133,12 @@ export mutation withdraw(user: User, edit db: State, edit tx: Tx, seen: Seen<Rou
 
   procedure.withdraw(edit file, tx.now)
   history.save(edit db, tx, seen.value.number, file, "Withdrew the file", details: [reason])
+}
+
+// Whether just these papers are saved as handed in on this visit. Any other counts as unchanged, so
+// the rule on consent rests on this.
+spec fn has_new_papers(db: State, number: Int, papers: [DocumentId]) -> Bool {
+  db.files.row(number) is some(file) and is_permutation(file.new_papers, papers)
 }
 
 // Returns an open file, if the user is a clerk whose screen wasn't out of date.

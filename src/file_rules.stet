@@ -31,6 +31,18 @@ pub fn starts_each_round_afresh(was: CaseFile, now: CaseFile) -> Bool {
   not is_coming_back(was, now) or (now.answers.size == 0 and now.rulings.is_empty())
 }
 
+// Only this visit's papers can be corrected, and only while the file is in the office.
+pub fn keeps_its_papers(was: CaseFile, now: CaseFile) -> Bool {
+  if is_coming_back(was, now) {
+    return now.old_papers.all(id => holds(was, id))
+      and was.old_papers.all(id => now.old_papers.has(id))
+      and was.new_papers.all(id => now.old_papers.has(id))
+  }
+
+  now.old_papers == was.old_papers
+    and (now.new_papers == was.new_papers or stays_in_office(was, now))
+}
+
 pub fn has_consent_for_new_objections(was: CaseFile, now: CaseFile) -> Bool {
   on_new_slip(was, now).all(objection => {
     not is_late(was, objection) or was.rulings.has(Ruling { objection, has_consent: true })
@@ -108,6 +120,14 @@ fn is_late(file: CaseFile, objection: Objection) -> Bool {
   file.slips.last() is some(last)
     and not last.slip.objections.has(objection)
     and not file.new_papers.has(objection.document)
+}
+
+fn holds(file: CaseFile, document: Str) -> Bool {
+  file.old_papers.has(document) or file.new_papers.has(document)
+}
+
+fn stays_in_office(was: CaseFile, now: CaseFile) -> Bool {
+  was.status == :in_office and now.status == :in_office
 }
 
 fn is_return(was: CaseFile, now: CaseFile) -> Bool {

@@ -2,6 +2,7 @@
 // rule were weakened.
 import ./case_file { Ruling, Status }
 import ./procedure { answered, faulty, missing, new_file, returned, second_round }
+import ./requirements { ids }
 import ./state { Event, broken_rule, small_office }
 
 const at = Moment.epoch()
@@ -108,6 +109,20 @@ test "only a clerk does the counter's work" {
 test "a file that comes back needs new answers" {
   was = returned(objected())
   expect verdict("clerk", was, CaseFile { ..was, status: :in_office }).contains("needs new answers")
+}
+
+test "a file keeps the papers of earlier visits, and gains no others" {
+  away = returned(answered(second_round("letter"), [faulty("letter")]))
+  var back = copy away
+  procedure.take_in(edit back, [], at)
+  expect back.old_papers == ids("birth letter") and verdict("clerk", away, back) == ""
+
+  rule = "keeps the papers"
+  wrong = CaseFile { ..back, old_papers: ids(each("birth", "letter", "birth letter photo")) }
+  expect verdict("clerk", away, wrong).contains(rule)
+  expect verdict("clerk", back, wrong).contains(rule)
+  expect verdict("clerk", back, CaseFile { ..back, new_papers: ["birth"] }) == ""
+  expect verdict("clerk", away, CaseFile { ..away, new_papers: ["birth"] }).contains(rule)
 }
 
 test "a file's past is kept" {

@@ -167,6 +167,12 @@ pub State is saved_state.Stored {
     )
     proved require kept_rounds
 
+    kept_papers = tx.keeps_rule(
+      "a file keeps the papers of earlier visits, and gains no others",
+      each_change(before, after, file_rules.keeps_its_papers),
+    )
+    proved require kept_papers
+
     kept_consent = tx.keeps_rule(
       "a new objection to an unchanged document needs consent",
       each_change(before, after, file_rules.has_consent_for_new_objections),
