@@ -84,6 +84,12 @@ pub fn has_no_counter_work(before: State, after: State) -> Bool {
     })
 }
 
+pub fn keeps_applicants(before: State, after: State) -> Bool {
+  after.applicants.all_changes(before.applicants, (number, _, now) => {
+    now is not none and before.files.get(number)?.status is none | some(:in_office | :returned)
+  })
+}
+
 pub fn is_recorded(before: State, after: State) -> Bool {
   after.files.all_changes(before.files, (number, _, _) => has_new_event(before, after, number))
     and after.applicants.all_changes(

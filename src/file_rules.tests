@@ -1,17 +1,24 @@
 // These tests break each rule on purpose. The mutations never do, so nothing else would notice if a
 // rule were weakened.
+import server/private_rows { Private }
+import /share/applicant { Applicant }
 import ./case_file { Ruling, Status }
 import ./procedure { answered, faulty, missing, new_file, returned, second_round }
 import ./requirements { ids }
-import ./state { Event, broken_rule, small_office }
+import ./state { Cover, Event, broken_rule, small_office, the_office }
 
 const at = Moment.epoch()
 
 fn event_by(by: Str) -> Event { Event { summary: "Changed it", details: [], by, at } }
 
+fn cover_for(name: Str) -> Private<Cover> {
+  Private(the_office, Cover { applicant: Applicant { name }, code: "1111 2222 3333 4444" })
+}
+
 fn office_with(file: CaseFile) -> State {
   var db = small_office()
   db.files.put(1, file)
+  db.applicants.put(1, cover_for("Sita"))
   db.history.put((1, 0), event_by("clerk"))
   db
 }
@@ -136,10 +143,35 @@ test "a file's past is kept" {
   expect broken_rule(office_with(closed), "chief", db => db.files.remove(1)) is not none
 }
 
+// Like `verdict`, for replacing or removing the file's cover.
+fn cover_verdict(user_id: Str, status: Status, cover: Private<Cover>?) -> Text {
+  broken = broken_rule(office_with(CaseFile { ..new_file(), status }), user_id, db => {
+    if cover is some(row) { db.applicants.put(1, row) } else { db.applicants.remove(1) }
+    db.history.put((1, 1), event_by(user_id))
+  })
+
+  broken else ""
+}
+
+test "a clerk corrects an applicant's details until the file is closed, and nobody removes them" {
+  gita = cover_for("Gita")
+  for open in [Status.in_office, :returned] {
+    expect cover_verdict("clerk", open, gita) == ""
+    expect cover_verdict("ram", open, gita).contains("only a clerk")
+    expect cover_verdict("chief", open, none).contains("never removed")
+  }
+
+  for closed in [Status.completed, :withdrawn] {
+    expect cover_verdict("chief", closed, gita).contains("once their file is closed")
+  }
+}
+
 test "the history is complete and honest" {
   db = office_with(new_file())
   withdrawn = CaseFile { ..new_file(), status: :withdrawn }
   expect broken_rule(db, "clerk", it => it.files.put(1, withdrawn))
+    == "every change to a file is in its history"
+  expect broken_rule(db, "clerk", it => it.applicants.put(1, cover_for("Gita")))
     == "every change to a file is in its history"
   expect broken_rule(db, "chief", it => it.history.put((1, 1), event_by("chief"))) is none
   expect broken_rule(db, "chief", it => it.history.put((1, 0), event_by("chief"))) is not none

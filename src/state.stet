@@ -155,6 +155,12 @@ pub State is saved_state.Stored {
     )
     proved require kept_past
 
+    kept_applicants = tx.keeps_rule(
+      "an applicant's details are never removed, or changed once their file is closed",
+      file_rules.keeps_applicants(before, after),
+    )
+    proved require kept_applicants
+
     kept_desks = tx.keeps_rule(
       "a file isn't returned or completed until every desk has answered",
       each_change(before, after, file_rules.waits_for_every_desk),
