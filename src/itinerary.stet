@@ -1,7 +1,7 @@
 // Works out what to fetch, from where and in what order.
 import /share/entries { DocumentId, Entry, Place, PlaceId }
 import /share/steps { Step, can_be_followed, lists_each_once }
-import ./requirements { Documents, direct }
+import ./requirements { Documents, direct, rests_on }
 import ./walking { Errands }
 
 // The journey that gets `wanted` for someone who holds `in_hand`. It panics on a catalog that has a
@@ -26,6 +26,11 @@ pub fn plan(
     every j in i..result.size { not result[i].document.requires.has(result[j].id) }
   }
 
+  // Nor before one that it rests on through others, even if those are in hand.
+  claim every i in 0..result.size {
+    every j in i..result.size { not rests_on(documents, result[i].id, result[j].id) }
+  }
+
   // Nobody is turned away from a counter on the way, or sent for something that's of no use.
   claim can_be_followed(result, in_hand)
   claim every step in result {
@@ -34,6 +39,10 @@ pub fn plan(
   }
 
   ids = in_order(documents, requirements.needed(documents, wanted, in_hand))
+  prove every i in 0..ids.size {
+    every j in i..ids.size { not direct(documents, ids[i]).has(ids[j]) }
+  }
+
   steps = ids.map(id => step_for(documents, places, id))
   prove every i in 0..ids.size {
     steps[i].id == ids[i] and steps[i].document.requires == direct(documents, ids[i])
@@ -62,7 +71,7 @@ fn in_order(documents: Documents, needed: [DocumentId]) -> List<DocumentId> {
   }
 
   claim every i in 0..result.size {
-    every j in i..result.size { not direct(documents, result[i]).has(result[j]) }
+    every j in i..result.size { not rests_on(documents, result[i], result[j]) }
   }
 
   errands = Errands(documents, needed)
@@ -72,7 +81,7 @@ fn in_order(documents: Documents, needed: [DocumentId]) -> List<DocumentId> {
     invariant every id in left { needed.has(id) }
     invariant every id in ordered { needed.has(id) and not left.has(id) }
     invariant every id in ordered {
-      every required in direct(documents, id) { not left.has(required) }
+      every later in left { not rests_on(documents, id, later) }
     }
 
     invariant every i in 0..ordered.size {
@@ -80,12 +89,14 @@ fn in_order(documents: Documents, needed: [DocumentId]) -> List<DocumentId> {
     }
 
     invariant every i in 0..ordered.size {
-      every j in i..ordered.size { not direct(documents, ordered[i]).has(ordered[j]) }
+      every j in i..ordered.size { not rests_on(documents, ordered[i], ordered[j]) }
     }
 
-    ready = left.filter(id => not direct(documents, id).any(required => left.has(required)))
+    ready = left.filter(id => not errands.is_too_early(id, left))
     next =
       ready.min_by(id => errands.cost(id, ordered, left)) else panic("the catalog has a circle")
+    prove needed.has(next) and not errands.is_too_early(next, left)
+    prove every later in left { not rests_on(documents, next, later) }
     left.retain(id => id != next)
     ordered.push(next)
   }

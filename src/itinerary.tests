@@ -34,6 +34,17 @@ test "a document follows what it rests on, even through one that's in hand" {
   expect planned(documents, ids("a c"), ids("b")) == ids("c a")
 }
 
+test "that order holds along a longer chain, and even if it costs a second visit" {
+  documents = documents_of([
+    ("a", "ward", "b"),
+    ("b", "ward", "c"),
+    ("c", "ward", "d"),
+    ("d", "bank", "e"),
+    ("e", "ward", ""),
+  ])
+  expect planned(documents, ids("a d e"), ids("b c")) == ids("e d a")
+}
+
 test "one place's documents stay together" {
   documents = documents_of([("a", "ward", ""), ("b", "bank", ""), ("c", "ward", "")])
   expect planned(documents, ids("c b a"), []) == ids("a c b")

@@ -14,6 +14,31 @@ pub fn direct(documents: Documents, id: Str) -> List<DocumentId> {
   documents.get(id)?.requires else []
 }
 
+// Whether `other` has to be obtained on the way to `id`, directly or through any others. That's so
+// if nobody who starts with nothing could gather what `id` requires without it.
+pub spec fn rests_on(documents: Documents, id: Str, other: Str) -> Bool {
+  opaque
+  every gathered: List<DocumentId> {
+    if is_enough(documents, gathered, direct(documents, id)) { gathered.has(other) }
+  }
+}
+
+// Whether `gathered` has all that's wanted, and all that any of its own documents requires.
+spec fn is_enough(documents: Documents, gathered: [DocumentId], wanted: [DocumentId]) -> Bool {
+  (every id in wanted { gathered.has(id) }) and every id in gathered {
+    every required in direct(documents, id) { gathered.has(required) }
+  }
+}
+
+// A check on that definition: the first of a chain rests on the last, if each requires the next.
+pub proof fn follows_every_chain(documents: Documents, chain: [DocumentId]) {
+  require chain.size >= 2
+  require every i in 1..chain.size { direct(documents, chain[i - 1]).has(chain[i]) }
+  claim rests_on(documents, chain[0], chain[chain.size - 1])
+
+  if chain.size > 2 { follows_every_chain(documents, chain[..chain.size - 1]) }
+}
+
 // Returns `wanted`, and all that someone who holds `in_hand` has to obtain on the way to them.
 pub fn needed(
   documents: Documents,
@@ -30,6 +55,12 @@ pub fn needed(
       or (not in_hand.has(id) and any other in result { direct(documents, other).has(id) })
   }
 
+  claim every gathered: List<DocumentId> {
+    if is_enough(documents, gathered, wanted) {
+      every id in result { gathered.has(id) }
+    }
+  }
+
   var found = List<DocumentId>()
   for id in wanted { found.push_unique(id) }
   loop {
@@ -42,7 +73,11 @@ pub fn needed(
 
 // All that it takes to obtain this document, starting with nothing.
 pub fn all_for(documents: Documents, id: Str) -> List<DocumentId> {
-  needed(documents, direct(documents, id), [])
+  claim every other: DocumentId { result.has(other) == rests_on(documents, id, other) }
+
+  found = needed(documents, direct(documents, id), [])
+  prove is_enough(documents, found, direct(documents, id))
+  found
 }
 
 pub fn requires_itself(documents: Documents, id: Str) -> Bool { all_for(documents, id).has(id) }

@@ -1,6 +1,6 @@
 // Chooses which document to fetch next, so that a journey has few stops.
 import /share/entries { DocumentId, PlaceId }
-import ./requirements { Documents }
+import ./requirements { Documents, rests_on }
 
 // `follows` has all that the document rests on, even through one that's already in hand.
 data Errand { name: Text, place: PlaceId, follows: List<DocumentId> }
@@ -8,6 +8,11 @@ data Errand { name: Text, place: PlaceId, follows: List<DocumentId> }
 pub type Errands { by_id: Map<DocumentId, Errand> }
 
 pub fn Errands.new(documents: Documents, needed: [DocumentId]) -> Errands {
+  claim every id in needed {
+    result.by_id.get(id) is some(errand)
+      and every other: DocumentId { errand.follows.has(other) == rests_on(documents, id, other) }
+  }
+
   by_id = Map.of(needed, id => {
     document = documents.get(id) else panic("a document that's referred to is listed")
     (
@@ -23,15 +28,18 @@ pub fn Errands.new(documents: Documents, needed: [DocumentId]) -> Errands {
   Errands { by_id }
 }
 
+pub fn Errands.is_too_early(self, id: Str, left: [DocumentId]) -> Bool {
+  @get(id).follows.any(earlier => left.has(earlier))
+}
+
 // The reasons not to fetch a document next, with the weightiest first. The name settles a tie.
-pub data Cost { is_too_early: Bool, is_elsewhere: Bool, needs_second_visit: Bool, name: Text }
+pub data Cost { is_elsewhere: Bool, needs_second_visit: Bool, name: Text }
 
 pub Cost is Ordered
 
 pub fn Errands.cost(self, id: Str, done: [DocumentId], left: [DocumentId]) -> Cost {
   errand = @get(id)
   Cost {
-    is_too_early: errand.follows.any(earlier => left.has(earlier)),
     is_elsewhere: done.last() is some(last) and @get(last).place != errand.place,
     needs_second_visit: @waits_for_elsewhere(errand.place, left),
     name: errand.name,
