@@ -4,7 +4,7 @@ import /share/entries { DeskId, DocumentId, Place, PlaceId, Service }
 import /share/objections { Objection, Slip, Standing }
 import /share/stages { Stage }
 import ./itinerary
-import ./requirements { Documents }
+import ./requirements { Documents, rests_on }
 
 pub type Status = in_office | returned | completed | withdrawn
 
@@ -125,6 +125,13 @@ pub fn CaseFile.draft_slip(self, documents: Documents, places: Map<PlaceId, Plac
       not @old_papers.has(step.id)
         and not @new_papers.has(step.id)
         and any other in result.steps { other.document.requires.has(step.id) }
+    }
+  }
+
+  claim every step in result.steps { itinerary.is_from_catalog(documents, places, step) }
+  claim every i in 0..result.steps.size {
+    every j in i..result.steps.size {
+      not rests_on(documents, result.steps[i].id, result.steps[j].id)
     }
   }
 

@@ -128,7 +128,7 @@ fn is_late(file: CaseFile, objection: Objection) -> Bool {
     and not file.new_papers.has(objection.document)
 }
 
-fn holds(file: CaseFile, document: Str) -> Bool {
+pub fn holds(file: CaseFile, document: Str) -> Bool {
   file.old_papers.has(document) or file.new_papers.has(document)
 }
 

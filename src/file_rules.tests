@@ -24,7 +24,7 @@ fn office_with(file: CaseFile) -> State {
 }
 
 // Returns the name of the rule that's broken if this user replaces the file, or "" if none is.
-fn verdict(user_id: Str, was: CaseFile, now: CaseFile) -> Text {
+pub fn verdict(user_id: Str, was: CaseFile, now: CaseFile) -> Text {
   broken = broken_rule(office_with(was), user_id, db => {
     db.files.put(1, now)
     db.history.put((1, 1), event_by(user_id))
@@ -182,6 +182,7 @@ test "whatever a file refers to exists" {
   removes_desk = each(true, false)
   broken = broken_rule(office_with(new_file()), "chief", db => {
     db.services.remove("card")
+    db.documents.remove("permit")
     if removes_desk { db.desks.remove("records") } else { db.documents.remove("letter") }
   })
 

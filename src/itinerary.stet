@@ -17,9 +17,7 @@ pub fn plan(
     any step in result { step.id == id }
   }
 
-  claim every step in result {
-    documents.get(step.id) == step.document and places.get(step.document.place) == step.place
-  }
+  claim every step in result { is_from_catalog(documents, places, step) }
 
   // No document comes before one that's required to obtain it.
   claim every i in 0..result.size {
@@ -43,7 +41,7 @@ pub fn plan(
     every j in i..ids.size { not direct(documents, ids[i]).has(ids[j]) }
   }
 
-  steps = ids.map(id => step_for(documents, places, id))
+  steps = steps_for(documents, places, ids)
   prove every i in 0..ids.size {
     steps[i].id == ids[i] and steps[i].document.requires == direct(documents, ids[i])
   }
@@ -58,7 +56,18 @@ pub fn plan(
     }
   }
 
+  prove every i in 0..ids.size {
+    wanted.has(ids[i]) or any j in 0..ids.size { steps[j].document.requires.has(ids[i]) }
+  }
+
   steps
+}
+
+pub spec fn is_from_catalog(documents: Documents, places: Map<PlaceId, Place>, step: Step) -> Bool {
+  documents.get(step.id) == step.document
+    and places.get(step.document.place) == step.place
+    and step.show.map(shown => shown.id) == step.document.requires
+    and every shown in step.show { documents.get(shown.id) == shown.details }
 }
 
 // Of the documents that wait for no other, this repeatedly takes the one that costs least walking.
@@ -104,7 +113,20 @@ fn in_order(documents: Documents, needed: [DocumentId]) -> List<DocumentId> {
   ordered
 }
 
+fn steps_for(documents: Documents, places: Map<PlaceId, Place>, ids: [DocumentId]) -> List<Step> {
+  claim result.size == ids.size
+  claim every i in 0..ids.size {
+    result[i].id == ids[i] and is_from_catalog(documents, places, result[i])
+  }
+
+  var steps = List<Step>()
+  for id in ids { steps.push(step_for(documents, places, id)) }
+  steps
+}
+
 fn step_for(documents: Documents, places: Map<PlaceId, Place>, id: Str) -> Step {
+  claim result.id == id and is_from_catalog(documents, places, result)
+
   document = documents.get(id) else panic("a document that's referred to is listed")
   Step {
     id,

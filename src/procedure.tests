@@ -1,5 +1,6 @@
 import /share/entries { Service }
-import ./requirements { documents_of, ids }
+import ./requirements { ids }
+import ./state { small_office }
 
 const at = Moment.epoch()
 
@@ -23,11 +24,8 @@ pub fn answered(take file: CaseFile, objections: [Objection]) -> CaseFile {
 }
 
 pub fn returned(take file: CaseFile) -> CaseFile {
-  documents =
-    documents_of([("birth", "ward", ""), ("letter", "ward", "birth"), ("photo", "ward", "")])
-  var places = Map<PlaceId, Place>()
-  places["ward"] = Place { name: "Ward office" }
-  send_back(edit file, documents, places, "clerk", at)
+  db = small_office()
+  send_back(edit file, db.documents.all().to_map(), db.places.all().to_map(), "clerk", at)
   file
 }
 

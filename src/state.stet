@@ -12,6 +12,7 @@ import /share/roles { Role }
 import ./case_file { CaseFile }
 import ./catalog_rules
 import ./file_rules { each_change }
+import ./slip_rules { each_new_slip }
 
 pub type State {
   // By user id. Show these to others, and not email addresses.
@@ -190,6 +191,36 @@ pub State is saved_state.Stored {
       each_change(before, after, file_rules.loses_no_objection),
     )
     proved require kept_objections
+
+    kept_sources = tx.keeps_rule(
+      "every objection on a slip was made by one of the file's desks",
+      each_new_slip(before, after, slip_rules.invents_no_objection),
+    )
+    proved require kept_sources
+
+    kept_in_hand = tx.keeps_rule(
+      "a slip relies only on sound papers that are in the file",
+      each_new_slip(before, after, slip_rules.relies_on_sound_papers),
+    )
+    proved require kept_in_hand
+
+    kept_needs = tx.keeps_rule(
+      "nobody is sent for a document that they don't need",
+      each_new_slip(before, after, slip_rules.lists_only_what_is_needed),
+    )
+    proved require kept_needs
+
+    kept_copies = tx.keeps_rule(
+      "a slip says what the catalog does",
+      each_new_slip(before, after, (_, slip) => slip_rules.matches_catalog(before, slip)),
+    )
+    proved require kept_copies
+
+    kept_order = tx.keeps_rule(
+      "a slip lists no document before one that it takes to obtain it",
+      each_new_slip(before, after, (_, slip) => slip_rules.is_in_order(before, slip)),
+    )
+    proved require kept_order
 
     kept_record = tx.keeps_rule(
       "every change to a file is in its history",

@@ -6,6 +6,8 @@ pub fn small_office() -> State {
   db.places.put("ward", Place { name: "Ward office" })
   db.documents.put("birth", Document { name: "Birth", place: "ward" })
   db.documents.put("letter", Document { name: "Letter", place: "ward", requires: ["birth"] })
+  db.documents.put("permit", Document { name: "Permit", place: "ward", requires: ["letter"] })
+  db.documents.put("photo", Document { name: "Photo", place: "ward" })
   for (desk, officer) in [("records", "ram"), ("accounts", "anu")] {
     db.names.put(officer, "An officer")
     db.desks.put(desk, Desk { name: desk, officers: [officer] })
@@ -61,7 +63,12 @@ test "no document requires itself" {
 test "whatever the catalog refers to exists" {
   rule = "whatever the catalog refers to exists"
   expect broken_by("chief", db => db.places.remove("ward")) == rule
-  expect broken_by("chief", db => db.documents.remove(each("birth", "letter"))) == rule
+  expect broken_by("chief", db => db.documents.remove("birth")) == rule
+  expect broken_by("chief", db => db.documents.remove("permit")) is none
+  expect broken_by("chief", db => {
+    for id in ["permit", "letter"] { db.documents.remove(id) }
+  }) == rule
+
   expect broken_by("chief", db => db.desks.remove("records")) == rule
   expect broken_by("chief", db => db.names.remove("ram")) == rule
 }

@@ -1,0 +1,69 @@
+// Each slip here is one that the Slip type allows, and is wrong only for its file or the catalog.
+import /share/objections { Objection }
+import /share/steps { Step }
+import ./case_file { IssuedSlip }
+import ./file_rules { verdict }
+import ./procedure { answered, faulty, missing, new_file, returned }
+import ./requirements { ids }
+
+fn file_with(papers: Str, objections: [Objection]) -> CaseFile {
+  answered(CaseFile { ..new_file(), new_papers: ids(papers) }, objections)
+}
+
+fn slip_for(file: CaseFile) -> Slip { returned(file).slips[0].slip }
+
+fn step_for(id: Str) -> Step {
+  slip_for(file_with("", [missing(id)])).steps.last() else never
+}
+
+fn verdict_on(file: CaseFile, slip: Slip) -> Text {
+  issued = IssuedSlip { slip, by: "clerk", at: Moment.epoch() }
+  verdict("clerk", file, CaseFile { ..file, status: :returned, slips: [issued] })
+}
+
+test "every objection on a slip was made by one of the file's desks" {
+  file = file_with("birth", [faulty("birth")])
+  expect verdict_on(file, slip_for(file)) == ""
+
+  added = each(missing("photo"), faulty("birth", "Forged"))
+  slip = slip_for(file_with("birth", [faulty("birth"), added]))
+  expect verdict_on(file, slip).contains("made by one of the file's desks")
+}
+
+test "a slip can't rely on a paper that the file lacks, or on a faulty one" {
+  rule = "relies only on sound papers"
+  slip = slip_for(file_with("birth", [missing("letter")]))
+  expect verdict_on(file_with("", [missing("letter")]), slip).contains(rule)
+
+  torn = file_with("birth", [missing("letter"), faulty("birth")])
+  expect verdict_on(torn, Slip { ..slip_for(torn), in_hand: ["birth"] }).contains(rule)
+}
+
+test "nobody is sent for a paper that the file has, or for one that's of no use" {
+  file = file_with("birth", [missing("letter")])
+  slip = Slip { ..slip_for(file), steps: [step_for(each("birth", "photo")), step_for("letter")] }
+  expect verdict_on(file, slip).contains("that they don't need")
+}
+
+test "a slip can't drop a requirement, or name another place or something else to show" {
+  file = file_with("birth", [missing("letter")])
+  letter = step_for("letter")
+  var wrong = List.filled(4, letter)
+  wrong[0].document.requires = []
+  wrong[0].show = []
+  wrong[1].place.name = "Bank"
+  wrong[2].show = []
+  wrong[3].show[0].details.name = "Photo"
+  for step in wrong {
+    expect verdict_on(file, Slip { ..slip_for(file), steps: [step] })
+      == "a slip says what the catalog does"
+  }
+}
+
+test "a document can't come before one that it rests on through a paper in the file" {
+  file = file_with("letter", [missing("permit"), missing("birth")])
+  slip = slip_for(file)
+  expect verdict_on(file, slip) == ""
+  expect verdict_on(file, Slip { ..slip, steps: slip.steps.reversed() })
+    .contains("lists no document before")
+}
