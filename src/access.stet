@@ -38,7 +38,7 @@ fn may_see(db: State, user: User, saved: CaseFile) -> Bool {
 }
 
 // Who may read a file, stated apart from the code above.
-spec fn is_open_to(db: State, user: User, number: Int) -> Bool {
+pub spec fn is_open_to(db: State, user: User, number: Int) -> Bool {
   db.files.row(number) is some(saved)
     and (user.role >= Role.clerk.rank() or any id in saved.service.desks {
       db.desks.row(id) is some(desk) and desk.officers.has(user.id)
@@ -48,6 +48,7 @@ spec fn is_open_to(db: State, user: User, number: Int) -> Bool {
 // A file that the user may not see is refused in the same words as one that doesn't exist.
 pub fn file(db: State, user: User, number: Int) -> CaseFile {
   claim succeeds == is_open_to(db, user, number)
+  claim if succeeds { identical(db.files.row(number), some(result)) }
 
   if db.files.get(number) is some(saved) and may_see(db, user, saved) { return saved }
   fail calls.not_found("There's no such file, or it doesn't go to your desk.")

@@ -4,6 +4,7 @@ import /share/entries { DeskId, DocumentId, Place, PlaceId, Service }
 import /share/objections { Objection, Slip, Standing }
 import /share/stages { Stage }
 import ./itinerary
+import ./readiness
 import ./requirements { Documents, rests_on }
 
 pub type Status = in_office | returned | completed | withdrawn
@@ -53,6 +54,12 @@ pub fn CaseFile.objections(self) -> List<Objection> {
     }
   }
 
+  claim every objection in result {
+    any desk in @service.desks {
+      @answers.get(desk) is some(answer) and answer.objections.has(objection)
+    }
+  }
+
   @service.desks.flat_map(desk => @objections_of(desk))
 }
 
@@ -91,6 +98,9 @@ pub fn CaseFile.stage(self) -> Stage {
     every objection in @objections() { @standing(objection) == :refused }
   }
 
+  claim (result is :ready_to_return) == readiness.is_ready_to_return(self)
+  claim (result is :ready_to_complete) == readiness.is_ready_to_complete(self)
+
   match @status {
     :returned => :with_applicant
     :completed => :completed
@@ -128,6 +138,7 @@ pub fn CaseFile.draft_slip(self, documents: Documents, places: Map<PlaceId, Plac
     }
   }
 
+  claim if readiness.is_ready_to_return(self) { not result.steps.is_empty() }
   claim every step in result.steps { itinerary.is_from_catalog(documents, places, step) }
   claim every i in 0..result.steps.size {
     every j in i..result.steps.size {

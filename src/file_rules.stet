@@ -122,7 +122,7 @@ fn has_new_event(before: State, after: State, number: Int) -> Bool {
 }
 
 // Whether it's a new objection to an unchanged document.
-fn is_late(file: CaseFile, objection: Objection) -> Bool {
+pub fn is_late(file: CaseFile, objection: Objection) -> Bool {
   file.slips.last() is some(last)
     and not last.slip.objections.has(objection)
     and not file.new_papers.has(objection.document)

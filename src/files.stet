@@ -9,6 +9,7 @@ import ./account { name_of }
 import ./case_file { CaseFile }
 import ./desks
 import ./documents
+import ./readiness { is_ready_to_return }
 import ./state { State, documents_named }
 
 pub data FileView {
@@ -67,6 +68,17 @@ pub data ObjectionView {
 pub data EventView { key position: Int, summary: Text, details: List<Text>, by: Text, at: Moment }
 
 export query get(user: User, db: State, number: Int) -> FileView {
+  claim if access.is_open_to(db, user, number) and db.files.row(number) is some(saved) {
+    if names_only_listed(db, saved) { succeeds }
+  }
+
+  claim if succeeds and db.files.row(number) is some(saved) and is_ready_to_return(saved) {
+    result.stage is :ready_to_return
+      and result.round.number == number
+      and result.slip is some(slip)
+      and is_current(db, saved, result.round, slip)
+  }
+
   file = access.file(db, user, number)
   FileView {
     number,
@@ -83,6 +95,18 @@ export query get(user: User, db: State, number: Int) -> FileView {
   }
 }
 
+// Whether a screen that shows this round and this draft of a slip is up to date.
+pub spec fn is_current(db: State, file: CaseFile, round: Round, slip: Slip) -> Bool {
+  round == Round(round.number, file)
+    and slip == file.draft_slip(db.documents.all().to_map(), db.places.all().to_map())
+}
+
+// `State.invariants` checks this of every saved file.
+pub spec fn names_only_listed(db: State, file: CaseFile) -> Bool {
+  (every id in documents_named(file) { db.documents.row(id) is not none })
+    and every id in file.service.desks { db.desks.row(id) is not none }
+}
+
 // The slip that the applicant holds, or the one that the answers add up to so far.
 fn current_slip(db: State, file: CaseFile) -> Slip? {
   if file.status is :returned { return file.slips.last()?.slip }
@@ -93,6 +117,8 @@ fn current_slip(db: State, file: CaseFile) -> Slip? {
 }
 
 fn desk_view(db: State, user: User, file: CaseFile, id: Str) -> DeskView {
+  claim if names_only_listed(db, file) and file.service.desks.has(id) { succeeds }
+
   desk = desks.find(db, id)
   signature =
     file.answers.get(id).map(answer => Signature { by: name_of(db, answer.by), at: answer.at })

@@ -71,11 +71,20 @@ pub FileIndexes is store.Indexes<Int, CaseFile> {
 
 // The documents whose names are looked up to show this file, with its service's first.
 pub fn documents_named(file: CaseFile) -> List<DocumentId> {
+  claim every _, answer in file.answers {
+    every objection in answer.objections { result.has(objection.document) }
+  }
+
   objections = file.slips.flat_map(it => it.slip.objections)
     + file.answers.values().flat_map(it => it.objections)
   var named: List<DocumentId> = file.service.documents
   for id in file.old_papers + file.new_papers + objections.map(it => it.document) {
     named.push_unique(id)
+  }
+
+  prove every objection in objections { named.has(objection.document) }
+  prove every _, answer in file.answers {
+    every objection in answer.objections { objections.has(objection) }
   }
 
   named
