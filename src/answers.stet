@@ -61,6 +61,13 @@ export mutation give(
   seen: Seen<Basis>,
   objections: List<Objection>,
 ) {
+  // The store's rules follow an objection from the saved answer to the slip. This gets it that far.
+  claim if succeeds {
+    db.files.row(seen.value.round.number) is some(now)
+      and now.answers.get(seen.value.desk) is some(answer)
+      and says_the_same(answer.objections, objections)
+  }
+
   (number, desk) = (seen.value.round.number, seen.value.desk)
   var file = access.file_at_desk(db, user, number, desk)
   procedure.check_in_office(file)
@@ -72,6 +79,14 @@ export mutation give(
   summary = "{desks.find(db, desk).name} {verdict}"
   details = tidy.map(objection => describe(db, objection))
   history.save(edit db, tx, number, file, summary, details)
+}
+
+spec fn says_the_same(saved: [Objection], sent: [Objection]) -> Bool {
+  saved.size == sent.size and every i in 0..sent.size {
+    saved[i].document == sent[i].document
+      and saved[i].fault == sent[i].fault
+      and saved[i].reason == unicode.trim(sent[i].reason)
+  }
 }
 
 // A stray space mustn't make a repeated objection count as a new one.

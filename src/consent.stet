@@ -4,6 +4,7 @@ import server/backend { Tx, User }
 import /share/objections { Objection, Standing }
 import ./access
 import ./answers
+import ./case_file { Ruling }
 import ./files { Round }
 import ./history
 import ./procedure
@@ -19,6 +20,20 @@ export mutation decide(
   seen: Seen<Question>,
   has_consent: Bool,
 ) {
+  // What's saved is the decision that was made, and it changes none about another objection.
+  claim if succeeds {
+    (old db).files.row(seen.value.round.number) is some(was)
+      and db.files.row(seen.value.round.number) is some(now)
+      and every ruling: Ruling {
+        now.rulings.has(ruling)
+          == if ruling.objection == seen.value.objection {
+            ruling.has_consent == has_consent
+          } else {
+            was.rulings.has(ruling)
+          }
+      }
+  }
+
   (number, objection) = (seen.value.round.number, seen.value.objection)
   var file = access.file_to(db, user, :give_consent, number)
   procedure.check_in_office(file)

@@ -14,7 +14,6 @@ import ./documents
 import ./files { Round }
 import ./history
 import ./procedure
-import ./readiness { is_ready_to_return }
 import ./services
 import ./state { Cover, State, the_office }
 
@@ -97,18 +96,6 @@ pub data Returning { round: Round, slip: Slip }
 
 // allow(mass-assignment): it's only compared.
 export mutation send_back(user: User, edit db: State, edit tx: Tx, seen: Seen<Returning>) {
-  spec shown = seen.value
-  claim if access.may(user, :work_counter) and (old db).files.row(shown.round.number) is some(was) {
-    succeeds == (is_ready_to_return(was) and files.is_current(old db, was, shown.round, shown.slip))
-  }
-
-  // The slip that's saved is the one that the clerk read.
-  claim if succeeds {
-    db.files.row(shown.round.number) is some(now)
-      and now.status == :returned
-      and now.slips.last()?.slip == shown.slip
-  }
-
   number = seen.value.round.number
   var file = access.file_to(db, user, :work_counter, number)
   procedure.check_stage(file, :ready_to_return)

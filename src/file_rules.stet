@@ -12,6 +12,14 @@ pub fn each_change(before: State, after: State, rule: fn(CaseFile, CaseFile) -> 
   })
 }
 
+// Otherwise a file could skip a desk by being opened without it.
+pub fn opens_with_its_service(before: State, after: State) -> Bool {
+  after.files.all_changes(before.files, (number, old_file, new_file) => {
+    (none, some(now)) = (old_file, new_file) else return true
+    after.applicants.has(number) and before.services.all().values().has(now.service)
+  })
+}
+
 pub fn keeps_the_past(was: CaseFile, now: CaseFile) -> Bool {
   was.status is :in_office | :returned
     and now.service == was.service
@@ -66,6 +74,16 @@ pub fn has_only_own_answers(db: State, user_id: Str, was: CaseFile, now: CaseFil
   is_coming_back(was, now) or now.service.desks.all(desk => {
     now.answers.get(desk) == was.answers.get(desk)
       or (db.desks.get(desk) is some(seats) and seats.officers.has(user_id))
+  })
+}
+
+pub fn has_fresh_answers(user_id: Str, was: CaseFile, now: CaseFile) -> Bool {
+  is_coming_back(was, now) or now.service.desks.all(desk => {
+    now.answers.get(desk) == was.answers.get(desk)
+      or (stays_in_office(was, now)
+        and now.answers.get(desk) is some(answer)
+        and answer.new_papers == now.new_papers
+        and answer.by == user_id)
   })
 }
 

@@ -2,7 +2,7 @@
 // rule were weakened.
 import server/private_rows { Private }
 import /share/applicant { Applicant }
-import ./case_file { Ruling, Status }
+import ./case_file { Answer, Ruling, Status }
 import ./procedure { answered, faulty, missing, new_file, returned, second_round }
 import ./requirements { ids }
 import ./state { Cover, Event, broken_rule, small_office, the_office }
@@ -103,6 +103,43 @@ test "nobody answers for a desk unless they sit at it" {
   other = each("anu", "clerk", "chief")
   expect verdict(other, new_file(), cleared).contains("unless they sit at it")
   expect verdict(other, cleared, new_file()).contains("unless they sit at it")
+}
+
+test "a desk answers in the caller's name, about the present papers of a file in the office" {
+  fair = Answer { objections: [], new_papers: ["birth"], by: "ram", at }
+  expect answer_verdict(objected(), fair) == ""
+
+  rule = "a desk answers in the caller's name"
+  expect answer_verdict(objected(), Answer { ..fair, by: "anu" }).contains(rule)
+  expect answer_verdict(objected(), Answer { ..fair, new_papers: ["letter"] }).contains(rule)
+  expect answer_verdict(returned(objected()), fair).contains(rule)
+}
+
+fn answer_verdict(was: CaseFile, answer: Answer) -> Text {
+  var now = copy was
+  now.answers["records"] = answer
+  verdict("ram", was, now)
+}
+
+test "a file is opened for an applicant, with a listed service and all of its desks" {
+  expect opening_verdict(new_file(), cover_for("Sita")) == ""
+
+  var fewer_desks = new_file()
+  fewer_desks.service.desks = ["records"]
+  expect opening_verdict(fewer_desks, cover_for("Sita")).contains("all of its desks")
+  expect opening_verdict(new_file(), none).contains("opened for an applicant")
+}
+
+fn opening_verdict(file: CaseFile, cover: Private<Cover>?) -> Text {
+  var office = small_office()
+  office.services.put("card", new_file().service)
+  broken = broken_rule(office, "clerk", db => {
+    db.files.put(1, file)
+    if cover is some(row) { db.applicants.put(1, row) }
+    db.history.put((1, 0), event_by("clerk"))
+  })
+
+  broken else ""
 }
 
 test "only a clerk does the counter's work" {

@@ -8,6 +8,7 @@ import ./counter { Returning }
 import ./files
 import ./readiness { is_ready_to_complete, is_ready_to_return }
 import ./state { State }
+import ./access
 
 pub fn ready_file_is_returned(user: User, edit db: State, edit tx: Tx, number: Int) {
   claim if is_clerk(user) and (old db).files.row(number) is some(was) and is_ready_to_return(was) {
@@ -18,7 +19,7 @@ pub fn ready_file_is_returned(user: User, edit db: State, edit tx: Tx, number: I
 
   shown = files.get(user, db, number)
   if shown.stage is :ready_to_return and shown.slip is some(slip) {
-    counter.send_back(user, edit db, edit tx, Seen.of(Returning { round: shown.round, slip }))
+    send_back(user, edit db, edit tx, Seen.of(Returning { round: shown.round, slip }))
   }
 }
 
@@ -35,6 +36,24 @@ pub fn ready_file_is_completed(user: User, edit db: State, edit tx: Tx, number: 
   if shown.stage is :ready_to_complete {
     counter.complete(user, edit db, edit tx, Seen.of(shown.round))
   }
+}
+
+// These claims aren't on the mutation itself, since the proofs of the store's rules would then rely
+// on them in place of its code.
+fn send_back(user: User, edit db: State, edit tx: Tx, seen: Seen<Returning>) {
+  spec shown = seen.value
+  claim if access.may(user, :work_counter) and (old db).files.row(shown.round.number) is some(was) {
+    succeeds == (is_ready_to_return(was) and files.is_current(old db, was, shown.round, shown.slip))
+  }
+
+  // The slip that's saved is the one that the clerk read.
+  claim if succeeds {
+    db.files.row(shown.round.number) is some(now)
+      and now.status == :returned
+      and now.slips.last()?.slip == shown.slip
+  }
+
+  counter.send_back(user, edit db, edit tx, seen)
 }
 
 spec fn is_clerk(user: User) -> Bool { user.role >= Role.clerk.rank() }

@@ -159,6 +159,18 @@ pub State is saved_state.Stored {
     )
     proved require kept_seats
 
+    kept_answers = tx.keeps_rule(
+      "a desk answers in the caller's name, about the present papers of a file in the office",
+      each_change(before, after, (was, now) => file_rules.has_fresh_answers(tx.user_id, was, now)),
+    )
+    proved require kept_answers
+
+    kept_opening = tx.keeps_rule(
+      "a file is opened for an applicant, with a listed service and all of its desks",
+      file_rules.opens_with_its_service(before, after),
+    )
+    proved require kept_opening
+
     kept_past = tx.keeps_rule(
       "a file's desks and slips never change, and nor does a closed file",
       each_change(before, after, file_rules.keeps_the_past),
