@@ -36,7 +36,12 @@ pub fn plan(
       or (not in_hand.has(step.id) and any other in result { other.document.requires.has(step.id) })
   }
 
-  ids = in_order(documents, requirements.needed(documents, wanted, in_hand))
+  needed = requirements.needed(documents, wanted, in_hand)
+  prove if requirements.is_enough(documents, documents.keys(), wanted) {
+    every id in needed { documents.has(id) }
+  }
+
+  ids = in_order(documents, needed)
   prove every i in 0..ids.size {
     every j in i..ids.size { not direct(documents, ids[i]).has(ids[j]) }
   }
@@ -102,6 +107,10 @@ fn in_order(documents: Documents, needed: [DocumentId]) -> List<DocumentId> {
     }
 
     ready = left.filter(id => not errands.is_too_early(id, left))
+    prove if every id in needed { not rests_on(documents, id, id) } { not ready.is_empty() } by {
+      requirements.one_comes_first(documents, left)
+    }
+
     next =
       ready.min_by(id => errands.cost(id, ordered, left)) else panic("the catalog has a circle")
     prove needed.has(next) and not errands.is_too_early(next, left)
@@ -137,4 +146,27 @@ fn step_for(documents: Documents, places: Map<PlaceId, Place>, id: Str) -> Step 
       details: documents.get(required) else panic("a required document is listed"),
     }),
   }
+}
+
+// `plan`'s claims say nothing of a call that panics. This proves that none does, on a catalog that
+// has no circle and no loose reference. Nothing calls it.
+pub fn always_has_a_plan(
+  documents: Documents,
+  places: Map<PlaceId, Place>,
+  wanted: [DocumentId],
+  in_hand: [DocumentId],
+) {
+  proved require every id in wanted { documents.has(id) }
+  proved require every id: DocumentId {
+    if documents.get(id) is some(document) {
+      places.has(document.place)
+        and not rests_on(documents, id, id)
+        and every required in document.requires { documents.has(required) }
+    }
+  }
+
+  claim never panics
+
+  prove requirements.is_enough(documents, documents.keys(), wanted)
+  _ = plan(documents, places, wanted, in_hand)
 }

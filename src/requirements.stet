@@ -24,7 +24,7 @@ pub spec fn rests_on(documents: Documents, id: Str, other: Str) -> Bool {
 }
 
 // Whether `gathered` has all that's wanted, and all that any of its own documents requires.
-spec fn is_enough(documents: Documents, gathered: [DocumentId], wanted: [DocumentId]) -> Bool {
+pub spec fn is_enough(documents: Documents, gathered: [DocumentId], wanted: [DocumentId]) -> Bool {
   (every id in wanted { gathered.has(id) }) and every id in gathered {
     every required in direct(documents, id) { gathered.has(required) }
   }
@@ -81,3 +81,31 @@ pub fn all_for(documents: Documents, id: Str) -> List<DocumentId> {
 }
 
 pub fn requires_itself(documents: Documents, id: Str) -> Bool { all_for(documents, id).has(id) }
+
+// In a catalog with no circle, this finds one of `left` that rests on none of them.
+pub proof fn one_comes_first(documents: Documents, left: [DocumentId]) {
+  require not left.is_empty()
+  require every id in left { not rests_on(documents, id, id) }
+  claim any first in left {
+    every other in left { not rests_on(documents, first, other) }
+  }
+
+  if left.size > 1 {
+    one_comes_first(documents, left[1..])
+    prove every first in left[1..] {
+      every other in left {
+        if rests_on(documents, first, left[0]) and rests_on(documents, left[0], other) {
+          rests_on(documents, first, other)
+        }
+      }
+    } by {
+      is_transitive(documents, first, left[0], other)
+    }
+  }
+}
+
+proof fn is_transitive(documents: Documents, last: Str, middle: Str, first: Str) {
+  claim if rests_on(documents, last, middle) and rests_on(documents, middle, first) {
+    rests_on(documents, last, first)
+  }
+}

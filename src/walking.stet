@@ -29,6 +29,8 @@ pub fn Errands.new(documents: Documents, needed: [DocumentId]) -> Errands {
 }
 
 pub fn Errands.is_too_early(self, id: Str, left: [DocumentId]) -> Bool {
+  require @by_id.has(id)
+
   @get(id).follows.any(earlier => left.has(earlier))
 }
 
@@ -38,6 +40,9 @@ pub data Cost { is_elsewhere: Bool, needs_second_visit: Bool, name: Text }
 pub Cost is Ordered
 
 pub fn Errands.cost(self, id: Str, done: [DocumentId], left: [DocumentId]) -> Cost {
+  proved require left.has(id) and @covers(done) and @covers(left)
+  claim never panics
+
   errand = @get(id)
   Cost {
     is_elsewhere: done.last() is some(last) and @get(last).place != errand.place,
@@ -48,6 +53,9 @@ pub fn Errands.cost(self, id: Str, done: [DocumentId], left: [DocumentId]) -> Co
 
 // Whether something that's left to fetch at this place has to follow something from another.
 fn Errands.waits_for_elsewhere(self, place: Str, left: [DocumentId]) -> Bool {
+  proved require @covers(left)
+  claim never panics
+
   left.any(id => {
     errand = @get(id)
     errand.place == place
@@ -55,6 +63,13 @@ fn Errands.waits_for_elsewhere(self, place: Str, left: [DocumentId]) -> Bool {
   })
 }
 
+spec fn Errands.covers(self, ids: [DocumentId]) -> Bool {
+  every id in ids { @by_id.has(id) }
+}
+
 fn Errands.get(self, id: Str) -> read Errand {
+  proved require @by_id.has(id)
+  claim never panics
+
   @by_id.get(id) else panic("each needed document has an errand")
 }
