@@ -55,6 +55,8 @@ pub fn file(db: State, user: User, number: Int) -> CaseFile {
 }
 
 pub fn file_numbers(db: State, user: User, status: Status) -> List<Int> {
+  claim every number in result { is_open_to(db, user, number) }
+
   var numbers = List<Int>()
   for row in db.files.all_with_key(it => it.status, status.name) {
     if row.read(saved => may_see(db, user, saved)) { numbers.push(row.key()) }

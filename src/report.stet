@@ -1,5 +1,6 @@
 // The chief officer's figures: how often people are sent back, for what, and where files wait.
 import server/backend { User }
+import /share/roles { Role }
 import ./access
 import ./state { State }
 
@@ -10,6 +11,8 @@ pub data Tally { key name: Text, files: Int }
 pub data Report { completed: [Int; 3], objected: List<Tally>, waiting: List<Tally> }
 
 export query get(user: User, db: State) -> Report {
+  claim if succeeds { user.role >= Role.chief.rank() }
+
   access.permit(user, :read_report)
   Report {
     completed: [completed_after(db, 0), completed_after(db, 1), completed_after(db, 2)],

@@ -17,6 +17,15 @@ pub type News =
 pub data Progress { number: Int, service: Service, since: Moment, news: News }
 
 export query find(_user: User?, db: State, code: Text) -> Progress by anyone {
+  claim if succeeds {
+    db.files.row(result.number) is some(saved)
+      and if result.news is :returned(slip) {
+        saved.status == :returned and saved.slips.last()?.slip == slip
+      } else {
+        saved.status != :returned
+      }
+  }
+
   (number, file) = access.file_with_code(db, code)
   (desks, waiting) = (file.service.desks.size, file.waiting_desks().size)
   news: News = match file.status {
