@@ -1,21 +1,25 @@
-import calls { Seen }
+import calls { Edit, Seen }
 import server/access_test { Customer }
 import server/scenarios { TestClient, anonymous }
 import server/two_worlds
 import /share/applicant { Applicant }
-import /share/entries { Desk, Document, Place, Service }
+import /share/entries { Desk, Document, Entry, Ids, Place, Service }
+import /share/objections { Slip }
 import ./account { signed_in }
-import ./answers { answering }
-import ./sample { staffed_office }
-import ./files { returning, take_in }
-import ./procedure { missing }
+import ./answers { answer, answering }
+import ./sample { Team, staffed_office }
+import ./files { returning, take_in, viewed }
+import ./procedure { faulty, missing }
 import ./main { play }
 import ./people { invited }
 import ./places
 import ./documents
 import ./desks
 import ./services
-import ./counter
+import ./counter { Returning }
+import ./consent { Question }
+import ./tracking
+import ./printouts
 
 // This fails if a desk officer can see or change another desk's file, or if anyone can use what's
 // for a higher role. It finds each export by itself.
@@ -25,8 +29,9 @@ test "each route keeps users apart" with scenarios {
     :shared("/_calls/reset/*"),
     :shared("/_calls/catalog/all"),
     :shared("/_calls/guide/*"),
-    :shared("/_calls/tracking/find"),                   // A code works for whoever has it.
+    :shared("/_calls/tracking/find"),  // A code works for whoever has it.
     :shared_input("/_calls/answers/give", "document"),  // The catalog is common to all desks.
+    :shared_input("/_calls/account/change_password", "new_password"),  // It may be any text.
   ])
 }
 
@@ -45,6 +50,31 @@ test "even with its code, neither another desk nor a visitor can tell who a file
       () => team.clerk.post_call(Server.counter.open(sita, "new_citizenship", [])),
       () => team.clerk.post_call(Server.counter.open(hari, "new_citizenship", [])),
     )
+
+    answer(team.vinod, 1, "verification")
+    answer(team.rita, 1, "records", [missing("photos")])
+    send_hard_calls(team.chief, [copy team.anu, anonymous()])
+  })
+}
+
+// This covers the lists and the counts, which privacy.stet doesn't.
+test "until a slip is issued, neither another desk nor a visitor can tell what a desk has said"
+    with scenarios {
+  set_time_limit(5m)
+  two_worlds.run(play, worlds => {
+    team = staffed_office()
+    number = counter.open_file(team.clerk, "Sita", "new_citizenship", "")
+    answer(team.vinod, number, "verification")
+    objecting = answering(team.rita, number, "records", [missing("photos")])
+    clearing = answering(team.rita, number, "records", [])
+    _ = worlds.secretly_either(
+      owner: team.rita,
+      outsiders: [team.anu, anonymous()],
+      () => team.rita.post_call(objecting),
+      () => team.rita.post_call(clearing),
+    )
+
+    send_hard_calls(team.chief, [copy team.anu, anonymous()])
   })
 }
 
@@ -58,7 +88,33 @@ test "only the chief officer can tell what someone's email address is" with scen
       () => chief.post_call(Server.people.invite("Ann", "ann@example.com", :officer)),
       () => chief.post_call(Server.people.invite("Ann", "amy@example.com", :officer)),
     )
+
+    chief.send(Server.sample.load())
+    _ = counter.open_file(chief, "Sita", "passport", "")
+    send_hard_calls(chief, [bo, anonymous()])
   })
+}
+
+// Has each outsider send the calls whose arguments two_worlds can't make up, about the first file.
+fn send_hard_calls(chief: TestClient, outsiders: [TestClient]) {
+  round = viewed(chief, 1).round
+  code = chief.send(Server.printouts.receipt(1)).heading.code
+  slip = Slip { objections: [], in_hand: [], steps: [] }
+  question = Question { round, objection: missing("photos"), standing: :stands }
+  for outsider in outsiders {
+    _ = outsider.post_call(Server.tracking.find(code))
+    _ = outsider.post_call(Server.services.add(Service { name: "Visa", desks: ["records"] }))
+    for call in [
+      Server.sample.load(),
+      Server.counter.correct_papers(Seen.of(round), ["photos"]),
+      Server.counter.send_back(Seen.of(Returning { round, slip })),
+      Server.counter.take_in(Seen.of(round), []),
+      Server.counter.complete(Seen.of(round)),
+      Server.consent.decide(Seen.of(question), true),
+    ] {
+      _ = outsider.post_call(call)
+    }
+  }
 }
 
 // What a clerk may use comes after `except`, so that a route that's added later is refused too.
@@ -73,16 +129,20 @@ const not_for_clerks = """
 fn set_up_users(name: Str) -> Customer {
   ((officer, officer_id), (signed_out, _), chief) =
     (invited(name), invited("old-{name}"), signed_in("chief"))
-  service = add_service(chief, name, officer_id)
+  expect signed_out.post("/_calls/sign_out", "").status() == 204
+  ((clerk, _), (leaver, leaver_id)) =
+    (invited("clerk-{name}", :clerk), invited("left-{name}", :clerk))
+
+  service = add_service(chief, name, [officer_id, leaver_id])
   number = open_file(chief, service, "Sita {name}")
+  sita = Applicant { name: "Sita {name}" }
+  phoned = Edit.of(sita, Applicant { ..sita, phone: "Ask for {name}" })
+  _ = chief.send(Server.counter.correct_applicant(number, phoned))
   object_to(officer, number)
   chief.send(returning(chief, number))
   take_in(chief, number, "")
   object_to(officer, number)
 
-  expect signed_out.post("/_calls/sign_out", "").status() == 204
-  ((clerk, _), (leaver, leaver_id)) =
-    (invited("clerk-{name}", :clerk), invited("left-{name}", :clerk))
   Customer {
     people: [officer],
     staff: [copy chief, copy clerk],  // They may see every file.
@@ -96,24 +156,31 @@ fn set_up_users(name: Str) -> Customer {
   }
 }
 
-// Lists a service with one document and one desk, and returns its id. The test takes any text
-// with `name` in it for a secret, so it's left off the document, which every desk may ask for.
-fn add_service(chief: TestClient, name: Str, officer_id: Str) -> Text {
+// Lists a service with two documents and one desk. The test takes any text with `name` in it for a
+// secret, so it's left off the documents, which every desk may ask for.
+fn add_service(chief: TestClient, name: Str, officers: Ids) -> Entry<Service> {
   place = chief.send(Server.places.add(Place { name: "Ward {name}" }))
-  document = chief.send(Server.documents.add(Document { name: "Letter {name.size}", place }))
-  desk = chief.send(Server.desks.add(Desk { name: "Desk {name}", officers: [officer_id] }))
-  chief.send(Server.services.add(Service {
-    name: "Card {name}",
-    documents: [document],
-    desks: [desk],
-  }))
+  papers: Ids = ["Birth", "Photo"].map(title => {
+    chief.send(Server.documents.add(Document { name: "{title} {name.first_bytes(1)}", place }))
+  })
+
+  letter = Document { name: "Letter {name.first_bytes(1)}", place, requires: papers }
+  _ = chief.send(Server.documents.add(letter))
+
+  first = Desk { name: "Table {name}", officers }
+  desk = chief.send(Server.desks.add(first))
+  _ = chief.send(Server.desks.update(desk, Edit.of(first, Desk { ..first, name: "Desk {name}" })))
+
+  details = Service { name: "Card {name}", documents: papers, desks: [desk] }
+  Entry { id: chief.send(Server.services.add(details)), details }
 }
 
-fn open_file(clerk: TestClient, service: Str, name: Str) -> Int {
-  clerk.send(Server.counter.open(Applicant { name }, service, []))
+fn open_file(clerk: TestClient, service: Entry<Service>, name: Str) -> Int {
+  clerk.send(Server.counter.open(Applicant { name }, service.id, service.details.documents))
 }
 
 fn object_to(officer: TestClient, number: Int) {
   shown = officer.send(Server.files.get(number))
-  officer.send(answering(officer, number, shown.desks[0].id, [missing(shown.papers[0].id)]))
+  objections = [missing(shown.papers[0].id), faulty(shown.papers[1].id)]
+  officer.send(answering(officer, number, shown.desks[0].id, objections))
 }
