@@ -1,0 +1,239 @@
+// Takes a file through generated visits, on the real server and on a plain model of NOTES.md. After
+// each action it compares what isn't proved: the queues, the register, the report and the news.
+import calls { Seen }
+import extra/data_table { Query }
+import server/scenarios { TestClient, anonymous, kill, start }
+import /share/objections { Objection }
+import /share/stages { Stage }
+import ./answers { answer }
+import ./consent { Question }
+import ./counter { open_file }
+import ./files { complete, returning, take_in, viewed }
+import ./main { play }
+import ./procedure { faulty, missing }
+import ./sample { Team, staffed_office }
+
+// In the sample, each of these is required for the next, and the letter also takes photos.
+type Paper = birth_report | birth | letter
+type Finding = sound | absent | torn
+type Seat = records | accounts
+
+type Action =
+  | answer(Seat, [Finding; 3])
+  | decide(Paper, Bool)
+  | correct([Bool; 3])
+  | send_back
+  | take_in([Bool; 3])
+  | complete
+  | withdraw
+  | crash
+
+fn ticked(ticks: [Bool; 3]) -> List<Text> {
+  Paper.all.filter(paper => ticks[Int(paper)]).map(paper => Text(paper.name))
+}
+
+fn objections_for(findings: [Finding; 3]) -> List<Objection> {
+  Paper.all.filter_map(paper => match findings[Int(paper)] {
+    :sound => none
+    :absent => missing(paper.name)
+    :torn => faulty(paper.name)
+  })
+}
+
+data Model {
+  away: Stage? = none,  // This is none while the file is in the office.
+  kept: List<Text> = [],
+  brought: List<Text>,
+  said: Map<Text, (List<Text>, List<Objection>)> = Map(),  // by desk, with the papers that it saw
+  decided: List<(Objection, Bool)> = [],
+  slips: List<List<Objection>> = [],
+}
+
+fn Model.awaits(self, seat: Seat) -> Bool { @said.get(seat.name)?.0 != @brought }
+
+fn Model.raised(self) -> List<Objection> {
+  Seat.all.filter(seat => not @awaits(seat)).flat_map(seat => @said.get(seat.name)?.1 else [])
+}
+
+fn Model.is_late(self, objection: Objection) -> Bool {
+  @slips.last() is some(last) and not last.has(objection) and not @brought.has(objection.document)
+}
+
+fn Model.late_one(self, paper: Paper) -> Objection? {
+  @raised().first_where(it => it.document == paper.name and @is_late(it))
+}
+
+// This is none while the objection awaits a decision.
+fn Model.stands(self, objection: Objection) -> Bool? {
+  if @is_late(objection) { @decided.last_where(it => it.0 == objection)?.1 } else { true }
+}
+
+fn Model.standing(self) -> List<Objection> { @raised().filter(it => @stands(it) == true) }
+
+fn Model.stage(self) -> Stage {
+  if @away is some(stage) { return stage }
+  if @raised().any(it => @stands(it) is none) { return :awaiting_consent }
+  if Seat.all.any(seat => @awaits(seat)) { return :with_desks }
+  if @standing().is_empty() { :ready_to_complete } else { :ready_to_return }
+}
+
+fn Model.to_fetch(self) -> Set<Text> {
+  var needed = Set.of(@standing().map(it => it.document))
+  for (id, required) in [("letter", "photos"), ("letter", "birth"), ("birth", "birth_report")] {
+    if needed.has(id) and not (@kept + @brought).has(required) { needed.add(required) }
+  }
+
+  needed
+}
+
+fn Model.allows(self, action: Action) -> Bool {
+  match action {
+    :answer(_, findings) => @away is none
+      and objections_for(findings)
+        .all(it => it.fault is :missing or (@kept + @brought).has(it.document))
+    :decide(paper, _) => @away is none and @late_one(paper) is not none
+    :correct(_) => @away is none
+    :send_back => @stage() is :ready_to_return
+    :take_in(_) => @stage() is :with_applicant
+    :complete => @stage() is :ready_to_complete
+    :withdraw => @stage() is not :completed | :withdrawn
+    :crash => true
+  }
+}
+
+fn Model.apply(edit self, action: Action) {
+  match action {
+    :answer(seat, findings) => @said[seat.name] = (@brought, objections_for(findings))
+    :decide(paper, has_consent) => @decided.push((@late_one(paper) else never, has_consent))
+    :correct(ticks) => @brought = ticked(ticks)
+    :send_back => {
+      @slips.push(@standing())
+      @away = :with_applicant
+    }
+    :take_in(ticks) => self = Model {
+      kept: @kept + @brought,
+      brought: ticked(ticks),
+      slips: @slips,
+    }
+    :complete => @away = :completed
+    :withdraw => @away = :withdrawn
+    :crash => {}
+  }
+}
+
+fn officer_at(team: Team, seat: Seat) -> TestClient {
+  if seat is :records { team.rita } else { team.anu }
+}
+
+fn send(team: Team, model: Model, action: Action) {
+  shown = viewed(team.clerk, 1)
+  seen = Seen.of(shown.round)
+  match action {
+    :answer(seat, findings) =>
+      answer(officer_at(team, seat), 1, seat.name, objections_for(findings))
+    :decide(paper, has_consent) => {
+      objection = model.late_one(paper) else missing(paper.name)
+      raised = shown.desks.flat_map(desk => desk.objections)
+      standing = raised.first_where(it => it.objection == objection)?.standing else :awaits_consent
+      question = Question { round: shown.round, objection, standing }
+      team.chief.send(Server.consent.decide(Seen.of(question), has_consent))
+    }
+    :correct(ticks) => team.clerk.send(Server.counter.correct_papers(seen, ticked(ticks)))
+    :send_back => team.clerk.send(returning(team.clerk, 1))
+    :take_in(ticks) => take_in(team.clerk, 1, ticked(ticks).join(" "))
+    :complete => complete(team.clerk, 1)
+    :withdraw => team.clerk.send(Server.counter.withdraw(seen, "She moved away."))
+    :crash => {
+      kill()
+      start([])
+    }
+  }
+}
+
+fn expect_same_file(team: Team, code: Str, model: Model) {
+  (shown, stage) = (viewed(team.clerk, 1), model.stage())
+  expect shown.stage == stage
+  if stage is not :completed | :withdrawn {
+    expect Set.of((shown.slip?.steps else []).map(step => step.id)) == model.to_fetch()
+  }
+
+  answered = Seat.all.count(seat => not model.awaits(seat))
+  expect anonymous().send(Server.tracking.find(code)).news == match stage {
+    :with_applicant => :returned(shown.slip else never)
+    :completed => :completed
+    :withdrawn => :withdrawn
+    else => if answered < 2 { :being_checked(answered, 2) } else { :being_decided }
+  }
+}
+
+fn expect_same_lists(team: Team, model: Model) {
+  stage = model.stage()
+  work = team.chief.send(Server.register.my_work())
+  expect work.to_decide?.size == one_if(stage is :awaiting_consent)
+  expect work.at_counter?.size == one_if(stage is :ready_to_return | :ready_to_complete)
+
+  awaited = Seat.all.filter(seat => model.away is none and model.awaits(seat))
+  for seat in Seat.all {
+    queue = officer_at(team, seat).send(Server.register.my_work()).desks[0]
+    expect queue.rows.size == one_if(awaited.has(seat))
+  }
+
+  listing =
+    Server.register.list(if stage is :completed | :withdrawn { :closed } else { :open }, Query {})
+  expect team.rita.send(listing).rows.map(row => (row.stage, row.returns))
+    == [(stage, model.slips.size)]
+  expect team.vinod.send(listing).rows.is_empty()
+
+  figures = team.chief.send(Server.report.get())
+  objected = Set.of(model.slips.flat_map(slip => slip.map(it => it.document)))
+  expect figures.objected.map(tally => tally.files) == List.filled(objected.size, 1)
+  expect figures.waiting.sum(tally => tally.files) == awaited.size
+  for returns, count in figures.completed {
+    expect count == one_if(stage is :completed and returns == min(model.slips.size, 2))
+  }
+}
+
+fn one_if(condition: Bool) -> Int {
+  if condition { 1 } else { 0 }
+}
+
+// Actions in any order would seldom get a file returned, so a visit has the usual ones in their
+// order, with a few others in the middle.
+type Interruptions = List<Action> where it.size <= 3
+
+data Visit {
+  findings: [[Finding; 3]; 2],
+  consents: [Bool; 3],
+  others: Interruptions,
+  fetched: [Bool; 3],
+}
+
+type Visits = List<Visit> where 1 <= it.size <= 3
+
+fn Visit.actions(self) -> List<Action> {
+  Seat.all.map(seat => Action.answer(seat, @findings[Int(seat)]))
+    + Paper.all.map(paper => Action.decide(paper, @consents[Int(paper)]))
+    + @others
+    + [:complete, :send_back, :take_in(@fetched)]
+}
+
+test "the server agrees with a plain model of a file" (first: [Bool; 3], visits: Visits)
+    with scenarios {
+  set_time_limit(5m)
+  play(() => {
+    team = staffed_office()
+    var model = Model { brought: ticked(first) }
+    _ = open_file(team.clerk, "Sita", "duplicate", model.brought.join(" "))
+    code = team.clerk.send(Server.printouts.receipt(1)).heading.code
+    for action in visits.flat_map(visit => visit.actions()) {
+      if model.allows(action) {
+        send(team, model, action)
+        model.apply(action)
+        expect_same_file(team, code, model)
+        expect_same_lists(team, model)
+      } else {
+        expect send(team, model, action) fails e and e.kind is :invalid
+      }
+    }
+  })
+}
