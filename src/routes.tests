@@ -217,6 +217,11 @@ fn Visit.actions(self) -> List<Action> {
     + [:complete, :send_back, :take_in(@fetched)]
 }
 
+// Without this, hardly any file would be completed after being returned twice.
+fn last_visit() -> List<Action> {
+  Seat.all.map(seat => Action.answer(seat, [:sound; 3])) + [:complete]
+}
+
 test "the server agrees with a plain model of a file" (first: [Bool; 3], visits: Visits)
     with scenarios {
   set_time_limit(5m)
@@ -225,7 +230,7 @@ test "the server agrees with a plain model of a file" (first: [Bool; 3], visits:
     var model = Model { brought: ticked(first) }
     _ = open_file(team.clerk, "Sita", "duplicate", model.brought.join(" "))
     code = team.clerk.send(Server.printouts.receipt(1)).heading.code
-    for action in visits.flat_map(visit => visit.actions()) {
+    for action in visits.flat_map(visit => visit.actions()) + last_visit() {
       if model.allows(action) {
         send(team, model, action)
         model.apply(action)
