@@ -48,6 +48,16 @@ test "a desk is told which objections will need consent, and can repeat one with
   })
 }
 
+test "a stray space doesn't make a repeated objection new" {
+  play(() => {
+    team = staffed_office()
+    team.clerk.send(returning(team.clerk, objected_file(team)))
+    take_in(team.clerk, 1, "")
+    answer(team.rita, 1, "records", [faulty("letter", " No seal ")])
+    expect viewed(team.rita, 1).desks[0].objections.map(it => it.standing) == [:stands]
+  })
+}
+
 test "a late objection reaches the slip only once the chief officer consents" with test_tabs {
   play(() => {
     team = with_late_objection()

@@ -6,6 +6,7 @@ import ./desks
 import ./documents { pick }
 import ./main { play }
 import ./people { invited }
+import ./register
 
 with scenarios
 
@@ -31,6 +32,8 @@ test "the chief officer seats someone at a desk, and sends a service's files the
     chief.send(Server.people.set_disabled(ram_id, true))
     tab.visit("/catalog/desks")
     expect tab.is_visible("Nobody sits here")
+    chief.send(Server.people.set_disabled(ram_id, false))
+    expect signed_in("ram").send(Server.register.my_work()).desks.is_empty()
   })
 }
 

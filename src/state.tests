@@ -42,10 +42,22 @@ test "only the chief officer can set someone else's name" {
 }
 
 test "only the chief officer changes the catalog" {
-  bank = Place { name: "Bank" }
-  expect broken_by("chief", db => db.places.put("bank", bank)) is none
-  expect broken_by("clerk", db => db.places.put("bank", bank))
+  part = each(CatalogPart.all)
+  expect broken_by("chief", db => change_catalog(edit db, part)) is none
+  expect broken_by("clerk", db => change_catalog(edit db, part))
     == "only the chief officer changes the catalog"
+}
+
+type CatalogPart = office | places | documents | desks | services
+
+fn change_catalog(edit db: State, part: CatalogPart) {
+  match part {
+    :office => db.office.phone = "087-520012"
+    :places => db.places.put("bank", Place { name: "Bank" })
+    :documents => db.documents.remove("photo")
+    :desks => db.desks.put("legal", Desk { name: "Legal" })
+    :services => db.services.remove("card")
+  }
 }
 
 test "nobody else can take a seat at a desk" {
