@@ -4,6 +4,7 @@ import tasks
 import test_tabs { css }
 import server/scenarios { TestClient, becomes_true }
 import /share/entries { Document }
+import ./account { signed_in }
 import ./answers { answer, answering }
 import ./catalog
 import ./counter { Returning, open_file }
@@ -130,6 +131,28 @@ test "of two returns and a late objection that are sent at once, just one gets t
     expect replies.count(reply => reply.status() == 200) == 1
     expect viewed(team.clerk, number).round.slip_count
       == if replies[2].status() == 200 { 0 } else { 1 }
+  })
+}
+
+test "papers that are corrected as the file is returned are either refused or hold up the slip" {
+  play(() => {
+    chief = signed_in("chief")
+    chief.send(Server.sample.load())
+    number = open_file(chief, "Sita", "duplicate", "")
+    for desk in ["records", "accounts"] { answer(chief, number, desk, [missing("voucher")]) }
+    sent = [
+      returning(chief, number),
+      Server.counter.correct_papers(Seen.of(viewed(chief, number).round), ["voucher"]),
+    ]
+    replies = simulate(only: [], () => tasks.map_index(2, i => chief.post_call(sent[i])))
+    file = viewed(chief, number)
+    if replies[0].status() == 200 {
+      expect replies[1].status() == 400
+      expect file.stage is :with_applicant and file.round.new_papers.is_empty()
+    } else {
+      expect replies.map(reply => reply.status()) == [400, 200]
+      expect file.stage is :with_desks and file.round.new_papers == ["voucher"]
+    }
   })
 }
 
