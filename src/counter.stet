@@ -98,12 +98,11 @@ pub data Returning { round: Round, slip: Slip }
 export mutation send_back(user: User, edit db: State, edit tx: Tx, seen: Seen<Returning>) {
   number = seen.value.round.number
   var file = access.file_to(db, user, :work_counter, number)
-  procedure.check_stage(file, :ready_to_return)
+  round = Round(number, file)
   (listed, places) = (db.documents.all().to_map(), db.places.all().to_map())
-  slip = file.draft_slip(listed, places)
-  seen.check_unchanged(Returning { round: Round(number, file), slip })
+  slip = procedure.send_back(edit file, listed, places, user.id, tx.now)
+  seen.check_unchanged(Returning { round, slip })
 
-  procedure.send_back(edit file, listed, places, user.id, tx.now)
   to_fetch = "To fetch: {slip.steps.map(step => step.document.name).join(", ")}"
   history.save(edit db, tx, number, file, "Returned with slip {file.slips.size}", details: [
     to_fetch,

@@ -1,7 +1,7 @@
 // The steps that a file goes through. Each refuses, in words for the staff, if it's out of turn.
 import calls
 import /share/entries { DocumentId, Place, PlaceId }
-import /share/objections { Objection }
+import /share/objections { Objection, Slip }
 import /share/stages { Stage }
 import ./case_file { Answer, CaseFile, IssuedSlip, Ruling }
 import ./requirements { Documents }
@@ -24,7 +24,7 @@ pub fn check_open(file: CaseFile) {
   if file.is_closed() { fail calls.invalid(why_not(file.stage())) }
 }
 
-pub fn check_stage(file: CaseFile, wanted: Stage) {
+fn check_stage(file: CaseFile, wanted: Stage) {
   if file.stage() != wanted { fail calls.invalid(why_not(file.stage())) }
 }
 
@@ -63,12 +63,13 @@ pub fn send_back(
   places: Map<PlaceId, Place>,
   by: Str,
   at: Moment,
-) {
+) -> Slip {
   check_stage(file, :ready_to_return)
   slip = file.draft_slip(documents, places)
   file.slips.push(IssuedSlip { slip, by, at })
   file.status = :returned
   file.since = at
+  slip
 }
 
 // Begins a new round, with the papers that the applicant has brought.

@@ -25,7 +25,7 @@ pub fn answered(take file: CaseFile, objections: [Objection]) -> CaseFile {
 
 pub fn returned(take file: CaseFile) -> CaseFile {
   db = small_office()
-  send_back(edit file, db.documents.all().to_map(), db.places.all().to_map(), "clerk", at)
+  _ = send_back(edit file, db.documents.all().to_map(), db.places.all().to_map(), "clerk", at)
   file
 }
 
