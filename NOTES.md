@@ -6,6 +6,7 @@ The brief leaves these open. Each says what the app does until the owner decides
 - **Is asking for a document that nobody asked for before "a new objection to an unchanged document"?** Yes. It was absent then and is absent now, and it costs the same journey, so it needs consent. That includes one which the last slip listed only as a step toward another.
 - **When is an objection new?** When the last slip didn't have it, for the same document, with the same fault and in the same words. Rewording one makes it new, and so does reviving one from an older slip.
 - **When has a document changed?** When a clerk records that a copy was handed in since the last slip. The app holds no scans, so it takes the clerk's word, and the history names the clerk.
+- **If a clerk corrects the papers and then puts them back, must the desks still answer again?** No. A desk's latest answer counts whenever the file has just the papers that it saw.
 - **May a chief officer who sits at a desk consent to their own objection?** Yes, since a small office may have nobody else. It's still a separate step, which the history records.
 - **Should dates be in Bikram Sambat?** They're Gregorian, in Nepal's time. The other calendar needs an official table of month lengths.
 
@@ -22,7 +23,7 @@ The brief leaves these open. Each says what the app does until the owner decides
 
 ### The slip
 - A slip lists each needed document once.
-- A slip never lists a document before the ones required to obtain it.
+- A slip never lists a document before the ones required to obtain it, directly or through others, even if those others are in the file.
 - A slip leaves nothing out. It has every objection that stands, and whatever is required to obtain those documents, unless the file has a sound copy.
 - Nobody is sent for a document that they don't need.
 - A slip never changes once it's issued, even if the catalog does.
@@ -33,6 +34,7 @@ The brief leaves these open. Each says what the app does until the owner decides
 - A new objection to an unchanged document reaches a slip only with a chief officer's consent.
 - A file isn't returned or completed while an objection waits for that decision.
 - A file is completed only when every desk has answered and no objection stands.
+- A file keeps every paper from its earlier visits.
 - A file is never deleted, its desks never change, and a closed file stays as it is.
 - Every change to a file is in its history, under the name of whoever made it, and the history is never rewritten.
 - Nothing is removed from the catalog while something else refers to it.
@@ -42,7 +44,7 @@ The brief leaves these open. Each says what the app does until the owner decides
 - A desk can change its answer until the file is returned or closed.
 - A desk has to say what's wrong with a faulty document, and can't call one faulty that isn't in the file.
 - If a clerk corrects which papers were handed in, each desk has to answer again.
-- The chief officer's decision on an objection lasts until the file is next returned. A refused objection counts as not made.
+- The chief officer's decision on an objection lasts until the file is next returned. A refused objection counts as not made, unless a clerk then records that a new copy of its document came, so that it needs no consent.
 - A file with no standing objection can't be returned.
 - A file can be withdrawn at any time before it's closed, with a reason.
 - A slip keeps one place's documents together where it can, but doesn't promise the fewest possible stops.

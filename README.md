@@ -18,29 +18,47 @@ Sign in at http://127.0.0.1:8081 as the chief officer. "Start from a sample" loa
 To check a change, run `stet prove --thorough` and `stet test --thorough --scripts`. Running and testing need Node 22.15 or later.
 
 ## What's proved
-Of every mutation, including any that's added later (src/state.stet and src/file_rules.stet):
-- A file isn't returned or completed until every desk has answered about its current papers. One that comes back starts with no answers and no consent.
-- A new objection to an unchanged document reaches a slip only with consent, which only a chief officer can give. That the papers saved as new are the ones the clerk ticked is only tested.
-- When a file is returned or completed, each desk's objections are on the slip or have been refused.
-- Only someone seated at a desk changes its answer. Only a clerk or a chief officer opens a file, moves it on or records its papers. Only a chief officer changes the catalog.
-- A file is never deleted, and its desks and issued slips never change. Nor does a closed file, though for its applicant's details that's only tested.
+Of every mutation, including any that's added later (src/state.stet, src/file_rules.stet and src/slip_rules.stet):
+- A file is opened with all the desks of a listed service. It isn't returned or completed until each has answered about its current papers.
+- A file that comes back keeps its papers, and starts with no answers and no consent. Only this visit's papers can be corrected.
+- A new objection to an unchanged document reaches a slip only with consent, which only a chief officer can give.
+- When a file is returned or completed, each desk's objections are on the slip, except those that needed consent and were refused it. The slip has no others.
+- A slip that's saved gives each document the place and the requirements that the catalog then has. It never lists one before another that it takes to obtain it, however long the chain between them, and even if the rest of that chain is in the file.
+- A slip counts a paper as in hand only if it's in the file, with no objection on the slip. Each document that it lists is objected to, or is one that a step requires and the file lacks.
+- Only someone seated at a desk changes its answer, in their own name, and while the file is in the office. Only a clerk or a chief officer opens a file, moves it on or records its papers. Only a chief officer changes the catalog.
+- A file is never deleted, and its desks and issued slips never change. Nor does a closed file, or its applicant's details.
 - Each change to a file adds a line to its history in the caller's name, and no line is ever rewritten. What the line says is only tested.
 
-Of the code that works out a slip, whenever it returns one (src/itinerary.stet and src/case_file.stet):
-- It lists each document once, with the place that issues it, and never before one that's required to obtain it.
-- It lists every document that its objections name. Whatever a step requires is either listed earlier, or is in the file with no objection on the slip.
-- Each of its objections was made by a desk. Any other document on it is one that a step requires and the file lacks.
+Of the code that works out a slip (src/itinerary.stet):
+- It lists each document once, and leaves out none that it's asked for. Whatever a step requires is listed earlier, or is in hand.
+- It never panics, if those documents are in a catalog that has no circle and no loose reference. That it finishes is only tested.
 
-An applicant's name, address, phone number and code can be read only through one function. It's proved to refuse everyone but clerks, chief officers and those seated at one of the file's desks (src/access.stet).
+Of today's mutations (src/counter.stet, src/answers.stet, src/consent.stet and src/progress.stet):
+- The papers that are saved as new are the ones that the clerk sent. A desk's objections and a chief officer's decision are saved as they were sent too, apart from stray spaces.
+- The slip that's saved is the one that the code above works out, and the one that the clerk was shown.
+- If every desk has answered and no objection awaits a decision, a clerk who looks at the file can return it, or complete it if no objection stands. This supposes that the file's documents and desks are in the catalog. It doesn't cover a panic, the checks on each save, or the limit of 2 MB on a request, which has to carry the slip.
 
-## What's checked or only tested
-Every save checks that no document requires itself, and that nothing which is referred to has been removed.
+Of who sees what (src/access.stet, src/privacy.stet, src/tracking.stet and src/report.stet):
+- The saved name, address, phone number and code of an applicant can be read only through one function. It refuses everyone but clerks, chief officers and those seated at one of the file's desks, and nothing that it tells anyone else depends on them.
+- Anyone else who asks for the file, its answer sheet, its receipt or a slip is refused just as if it didn't exist. The proof covers those four queries, and not how long they take.
+- A code shows a slip only while its file is returned, and then shows the last one issued. That it finds the right file is only tested.
+- Only a chief officer gets the report.
 
-The rest is only tested: that a slip can always be worked out, that it keeps a place's documents together, which rows each list shows, the report's figures, what a code reveals, and everything on the page. The tests also cover screens that are out of date, people acting at once, lost replies and crashes.
+The proofs take Stet's store and sign-in on trust. They're about the changes that this build makes, and not rows that an earlier one saved. They stop at the server, so that the page sends what was ticked and draws what it's sent is only tested.
+
+## What's checked as it runs
+- On every save: that no document requires itself, that nothing which is referred to has been removed, and that only a chief officer sets someone else's name.
+- On every slip, whichever code makes it: that it lists each document once, lists every one that it objects to, and has whatever a step requires either earlier or in hand.
+
+## What's only tested
+Everything else: that a slip keeps a place's documents together, which rows each list shows, the report's figures, the rest of what a code reveals, unique names, accounts and invitations, and the page.
+
+src/routes.tests takes a file through generated visits, and compares the server with a plain model. src/access.tests tries every route for leaks, including those through a list or a count. Other tests cover screens that are out of date, lost replies, crashes and people acting at once. The gate tries each race in only a few orders, and `stet test --for 5m` tries more.
 
 ## Limits
 - No Nepali speaker has reviewed site/catalogs/ne.json or the sample's names, and the Nepali pages haven't been seen in a Devanagari font. The staff's screens are in English.
 - The register reads every file on the chosen tab. With 19,000 closed files, that took about 0.2 seconds.
+- Files are numbered in order, so a desk officer can tell how many others were opened between two of theirs.
 - Any chief officer can demote or disable another.
 
 ## Finding your way
