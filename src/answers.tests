@@ -1,7 +1,7 @@
 import calls { ExportCall }
 import tasks
 import test_tabs { css }
-import server/scenarios { TestClient }
+import server/scenarios { TestClient, wait }
 import ./counter { open_file }
 import ./main { play }
 import ./procedure { faulty, missing }
@@ -88,6 +88,25 @@ test "a screen that's out of date can't clear away an objection from the same de
     clearing = answering(team.anu, number, "accounts", [])
     answer(team.anu, number, "accounts", [missing("voucher")])
     expect team.anu.send(clearing) fails e and e.code == "changed_elsewhere"
+  })
+}
+
+test "an objection that a colleague saves while the form is open is shown, and kept"
+    with test_tabs {
+  play(() => {
+    team = staffed_office()
+    number = open_file(team.clerk, "Sita", "passport", "citizenship")
+    tab = team.rita.open_tab("/files/1/desks/records")
+    tab.click("Fee voucher: missing")
+    answer(team.rita, number, "records", [faulty("citizenship", "Forged")])
+    wait(20s)
+    tab.click(css("form button.primary"))
+    expect tab.has_text(css(".form-error"), "this has changed since you opened it")
+    expect tab.screen().contains("Forged")
+
+    tab.click("Send 2 objections")
+    expect team.rita.send(Server.answers.sheet(number, "records")).basis.earlier
+      == some([faulty("citizenship", "Forged"), missing("voucher")])
   })
 }
 

@@ -2,7 +2,7 @@
 import calls { Edit, ExportCall, Seen }
 import tasks
 import test_tabs { css }
-import server/scenarios { TestClient, becomes_true }
+import server/scenarios { TestClient, becomes_true, wait }
 import /share/entries { Document }
 import ./account { signed_in }
 import ./answers { answer, answering }
@@ -220,6 +220,25 @@ test "a paper that turns up at the counter sends the file to its desks again" wi
     // Anu needn't enter her other objection again.
     expect team.anu.send(Server.answers.sheet(1, "accounts")).basis.earlier
       == some([missing("police_report")])
+  })
+}
+
+test "a clerk's ticks are kept when another corrects the papers meanwhile" with test_tabs {
+  play(() => {
+    team = staffed_office()
+    seen = Seen.of(viewed(team.clerk, open_file(team.clerk, "Sita", "passport", "")).round)
+    tab = team.clerk.open_tab("/files/1")
+    tab.click("More")
+    tab.click("Correct the papers")
+    tab.click("Fee voucher")
+    team.chief.send(Server.counter.correct_papers(seen, ["citizenship"]))
+    wait(20s)
+    expect tab.is_checked("Fee voucher") and tab.is_checked("Citizenship certificate")
+
+    tab.click("Save")
+    expect tab.has_text(css(".form-error"), "this has changed since you opened it")
+    tab.click("Save")
+    expect viewed(team.clerk, 1).round.new_papers == ["citizenship", "voucher"]
   })
 }
 
