@@ -2,6 +2,8 @@ import calls { ExportCall }
 import tasks
 import test_tabs { css }
 import server/scenarios { TestClient, wait }
+import /share/objections { Fault }
+import ./account { signed_in }
 import ./counter { open_file }
 import ./main { play }
 import ./procedure { faulty, missing }
@@ -107,6 +109,61 @@ test "an objection that a colleague saves while the form is open is shown, and k
     tab.click("Send 2 objections")
     expect team.rita.send(Server.answers.sheet(number, "records")).basis.earlier
       == some([faulty("citizenship", "Forged"), missing("voucher")])
+  })
+}
+
+table Held    | title: Str {
+  citizenship | "Citizenship certificate"
+  voucher     | "Fee voucher"
+}
+
+// Each objection's note names its author and its paper, so that it can be told from the others.
+fn objections_by(author: Str, faults: [Fault?; 2]) -> List<Objection> {
+  Held.all.filter_map(paper => Objection {
+    document: paper.name,
+    fault: try faults[Int(paper)],
+    reason: "{author} on {paper.name}",
+  })
+}
+
+test "whatever a colleague saves meanwhile, an officer sees it, and replaces only what they mark" (
+  at_first: [Fault?; 2],
+  is_marked: [Bool; 2],
+  mine: [Fault?; 2],
+  theirs: [Fault?; 2],
+  hears_of_it: Bool,
+) with test_tabs {
+  set_time_limit(5m)
+  play(() => {
+    chief = signed_in("chief")
+    chief.send(Server.sample.load())
+    number = open_file(chief, "Sita", "passport", "citizenship voucher")
+    answer(chief, number, "records", objections_by("Earlier", at_first))
+    tab = chief.open_tab("/files/1/desks/records")
+    marked = Held.all.filter(paper => is_marked[Int(paper)])
+    for paper in marked {
+      tab.click("{paper.title}: faulty")
+      tab.type("Note on {paper.title}", "Me on {paper.name}")
+      tab.click("{paper.title}: {mine[Int(paper)]?.name else "no objection"}")
+    }
+
+    if not hears_of_it { tab.set_network(:offline) }
+    answer(chief, number, "records", objections_by("Colleague", theirs))
+    wait(20s)
+    tab.set_network(:ok)
+    tab.click(css("form button.primary"))
+    if tab.address() != "/" {
+      for it in objections_by("Colleague", theirs) { expect tab.screen().contains(it.reason) }
+      tab.click(css("form button.primary"))
+    } else {
+      expect objections_by("Colleague", theirs) == objections_by("Earlier", at_first)
+    }
+
+    marked_ids = marked.map(paper => Text(paper.name))
+    wanted = objections_by("Me", mine).filter(it => marked_ids.has(it.document))
+      + objections_by("Colleague", theirs).filter(it => not marked_ids.has(it.document))
+    expect chief.send(Server.answers.sheet(number, "records")).basis.earlier
+      == some(wanted.sorted_by(it => it.document))
   })
 }
 

@@ -242,6 +242,44 @@ test "a clerk's ticks are kept when another corrects the papers meanwhile" with 
   })
 }
 
+table Ticked  | title: Str {
+  citizenship | "Citizenship certificate"
+  voucher     | "Fee voucher"
+}
+
+fn ids_of(ticks: [Bool; 2]) -> List<Text> {
+  Ticked.all.filter(paper => ticks[Int(paper)]).map(paper => Text(paper.name))
+}
+
+test "of two corrections of the papers that overlap, neither is lost" (
+  at_first: [Bool; 2],
+  mine: [Bool; 2],
+  theirs: [Bool; 2],
+) with test_tabs {
+  set_time_limit(5m)
+  play(() => {
+    chief = signed_in("chief")
+    chief.send(Server.sample.load())
+    number = open_file(chief, "Sita", "passport", ids_of(at_first).join(" "))
+    tab = chief.open_tab("/files/1")
+    tab.click("More")
+    tab.click("Correct the papers")
+    var wanted = theirs
+    for i, paper in Ticked.all {
+      if mine[i] != at_first[i] {
+        tab.click(paper.title)
+        wanted[i] = mine[i]
+      }
+    }
+
+    chief.send(Server.counter.correct_papers(Seen.of(viewed(chief, number).round), ids_of(theirs)))
+    wait(20s)
+    tab.click("Save")
+    if tab.is_visible("Save") { tab.click("Save") }  // They were asked to look again.
+    expect viewed(chief, number).round.new_papers == ids_of(wanted)
+  })
+}
+
 test "an answer from an earlier visit is refused, even if the papers look the same" {
   play(() => {
     team = staffed_office()
