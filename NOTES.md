@@ -42,6 +42,7 @@ The brief leaves these open. Each says what the app does until the owner decides
 ## Other rules
 - A file goes to the desks that its service had when it was opened. They answer in any order.
 - A desk can change its answer until the file is returned or closed.
+- If a colleague saves a desk's answer or corrects the papers while someone has that form open, the form shows both people's changes, and the next press is stopped so that they look again.
 - A desk has to say what's wrong with a faulty document, and can't call one faulty that isn't in the file.
 - If a clerk corrects which papers were handed in, each desk has to answer again.
 - The chief officer's decision on an objection lasts until the file is next returned. A refused objection counts as not made, unless a clerk then records that a new copy of its document came, so that it needs no consent.

@@ -49,10 +49,18 @@ view AnswerScreen(number: Int, desk: Text) at "/files/{number}/desks/{desk}" in 
   <AnswerForm key={@sheet.basis.round.slip_count} sheet={@sheet}/>
 }
 
+fn laid_over(saved: Map<DocumentId, Mark>, changes: Map<DocumentId, Mark>) -> Map<DocumentId, Mark> {
+  var marks = copy saved
+  for id, mark in changes { marks[id] = mark }
+  marks
+}
+
+// This keeps only the officer's own changes, so that a colleague's answer comes in beside them.
 view AnswerForm(sheet: Sheet) {
   live decision = calls.deciding_on(sheet.basis)
-  var marks: Map<DocumentId, Mark> =
-    Map.of(sheet.basis.earlier else [], it => (it.document, Mark(it)))
+  live saved = Map.of(sheet.basis.earlier else [], it => (it.document, Mark(it)))
+  var changes = Map<DocumentId, Mark>()
+  live marks = laid_over(@saved, @changes)
   live shown = sheet.papers + sheet.other_documents.filter(paper => @marks.has(paper.id))
   live others = sheet.other_documents.filter(paper => not @marks.has(paper.id))
   live count = @marks.count((_, mark) => mark.fault is not none)
@@ -70,8 +78,9 @@ view AnswerForm(sheet: Sheet) {
         <MarkRow
           paper={paper}
           mark={@marks.get(paper.id) else Mark {}}
+          saved={@saved.get(paper.id) else Mark {}}
           asked={sheet.on_last_slip}
-          on.mark={@marks[paper.id] = value}
+          on.mark={@changes[paper.id] = value}
         />
       }
     </ul>
@@ -79,7 +88,7 @@ view AnswerForm(sheet: Sheet) {
       <menus.Menu class="link" type="button">
         view label() { "Ask for another document…" }
         for paper in @others {
-          <menus.MenuItem on.click={@marks[paper.id] = Mark { fault: :missing }}>
+          <menus.MenuItem on.click={@changes[paper.id] = Mark { fault: :missing }}>
             {paper.name}
           </menus.MenuItem>
         }
@@ -100,7 +109,7 @@ view AnswerForm(sheet: Sheet) {
 
 // `asked` has the last slip's objections. The warning about consent is only a forecast of what the
 // server will decide.
-view MarkRow(paper: Paper, mark: Mark, asked: [Objection], on.mark: Mark) {
+view MarkRow(paper: Paper, mark: Mark, saved: Mark, asked: [Objection], on.mark: Mark) {
   live is_held = paper.is_old or paper.is_new
   live unmet =
     asked.filter(it => it.document == paper.id and paper.is_unchanged).map(it => Mark(it))
@@ -136,6 +145,12 @@ view MarkRow(paper: Paper, mark: Mark, asked: [Objection], on.mark: Mark) {
       if paper.is_unchanged and not @is_repeated {
         <p class="below warning">"This will need the chief officer's consent."</p>
       }
+    }
+    if saved.fault is some(fault) and mark != saved {
+      <p class="below muted">
+        "This replaces your desk's objection that it's {fault.name}. "
+        if not saved.reason.is_empty() { "“{saved.reason}”" }
+      </p>
     }
     for i, earlier in @unmet key i {
       if @is_repeated or @unmet[..i].has(earlier) { continue }

@@ -4,10 +4,11 @@ import editing { Draft }
 import icons { Icon }
 import widgets/dialog
 import widgets/menus
+import /share/entries { DocumentId }
 import /src/counter
 import /src/files { FileView }
 import ../forms { Field, FormButtons }
-import ./paper_checklist { PaperChecklist }
+import ./paper_checklist { PaperChecklist, without }
 
 type Chore = correct_applicant | correct_papers | withdraw
 
@@ -29,12 +30,7 @@ pub view CounterMenu(file: FileView) {
   if @chosen is some(chore) {
     match chore {
       :correct_applicant => <ApplicantDialog file={file} on.close={@chosen = none}/>
-      // The key starts the ticks afresh if another clerk corrects the papers meanwhile.
-      :correct_papers => <PapersDialog
-        key={file.round.new_papers.join(" ")}
-        file={file}
-        on.close={@chosen = none}
-      />
+      :correct_papers => <PapersDialog file={file} on.close={@chosen = none}/>
       :withdraw => <WithdrawDialog file={file} on.close={@chosen = none}/>
     }
   }
@@ -62,10 +58,14 @@ view ApplicantDialog(file: FileView, on.close) {
   </dialog.AlertDialog>
 }
 
+// This keeps only the clerk's own changes, so that a colleague's correction comes in beside them.
 view PapersDialog(file: FileView, on.close) {
   live decision = calls.deciding_on(file.round)
   live held = file.papers.filter(paper => paper.is_old).map(paper => paper.id)
-  var papers: List<Text> = file.round.new_papers
+  live saved = file.round.new_papers
+  var added = List<DocumentId>()
+  var removed = List<DocumentId>()
+  live papers = without(@saved, @removed) + without(@added, @saved)
 
   <dialog.AlertDialog aria-label="This visit's papers" on.close={on.close()}>
     <h2>"This visit's papers"</h2>
@@ -79,7 +79,8 @@ view PapersDialog(file: FileView, on.close) {
       <PaperChecklist
         expected={file.papers.map(paper => paper.id)}
         held={@held}
-        ticked={edit @papers}
+        ticked={@papers}
+        on.change={(@added, @removed) = (without(value, @saved), without(@saved, value))}
       />
       <FormButtons on.cancel={on.close()}/>
     </form>

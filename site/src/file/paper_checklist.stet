@@ -8,15 +8,17 @@ import /src/catalog
 pub view PaperChecklist(
   expected: [DocumentId],
   held: [DocumentId] = [],
-  edit ticked: List<DocumentId>,
+  ticked: [DocumentId],
+  on.change: List<DocumentId>,
 ) {
   live listed = Server.catalog.all()
   live documents = @listed?.documents else []
-  live shown = expected + @ticked.filter(id => not expected.has(id))
+  live shown = expected + without(ticked, expected)
   live others = @documents.filter(document => not @shown.has(document.id))
 
   fn tick(id: Text, is_ticked: Bool) {
-    if is_ticked { @ticked.push_unique(id) } else { @ticked.retain(other => other != id) }
+    rest = without(ticked, [copy id])
+    on.change(if is_ticked { rest + [id] } else { rest })
   }
 
   <fieldset class="checklist">
@@ -24,7 +26,7 @@ pub view PaperChecklist(
     for id in @shown {
       document = @documents.first_where(it => it.id == id) else continue
       <label>
-        <input type="checkbox" checked={@ticked.has(id)} on.change={tick(id, checked)}/>
+        <input type="checkbox" checked={ticked.has(id)} on.change={tick(id, checked)}/>
         if held.has(id) { "{document.details.name} (a new copy)" } else { {document.details.name} }
       </label>
     }
@@ -39,4 +41,8 @@ pub view PaperChecklist(
       </menus.Menu>
     }
   </fieldset>
+}
+
+pub fn without(ids: [DocumentId], left_out: [DocumentId]) -> List<DocumentId> {
+  ids.filter(id => not left_out.has(id))
 }
