@@ -1,5 +1,6 @@
 import test_tabs { BrowserTab, css }
 import server/scenarios { wait }
+import /share/applicant { Applicant }
 import ./answers { answer }
 import ./counter { open_file }
 import ./files { complete, objected_file, returning, take_in }
@@ -103,5 +104,19 @@ test "a clerk finds a returned file from the first screen" with test_tabs {
     tab.type("Find a file", "dil rokaya")
     tab.press_in("Find a file", "enter")
     expect listed(tab) == ["Dil"]
+  })
+}
+
+test "a file is found by a phone number that has Devanagari digits, spaces or a hyphen" {
+  play(() => {
+    clerk = staffed_office().clerk
+    for phone in ["९८४१०००१११", "984-1000222", "9841000333"] {
+      _ = clerk.send(Server.counter.open(Applicant { name: "Sita", phone }, "passport", []))
+    }
+
+    for (search, number) in [("९८४१०००१११", 1), ("9841000222", 2), ("9841 000 333", 3)] {
+      found = clerk.send(Server.register.list(:open, Query { search }))
+      expect found.rows.map(row => row.number) == [number]
+    }
   })
 }
