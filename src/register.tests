@@ -120,3 +120,49 @@ test "a file is found by a phone number that has Devanagari digits, spaces or a 
     }
   })
 }
+
+type Digit = Int where 0 <= it <= 9
+
+table Gap | text: Str {
+  closed  | ""
+  space   | " "
+  hyphen  | "-"
+  bracket | ") "
+}
+
+data Style { is_devanagari: Bool, gaps: [Gap; 10] }
+
+fn written(digits: [Digit], style: Style) -> Text {
+  signs = if style.is_devanagari { "० १ २ ३ ४ ५ ६ ७ ८ ९" } else { "0 1 2 3 4 5 6 7 8 9" }
+  List.filled_by(digits.size, i => "{signs.words().list()[digits[i]]}{style.gaps[i].text}").join("")
+}
+
+// No digits can match its number, name, address or service.
+fn is_found(phone: Str, search: Str) -> Bool {
+  row = Row {
+    number: -1,
+    name: "Sita",
+    address: "Sinja",
+    phone,
+    service: "Passport",
+    stage: :with_desks,
+    returns: 0,
+    since: Moment.epoch(),
+  }
+
+  has_words(row, Query { search }.search_words())
+}
+
+test "four or more digits of a phone number find it however either is written, and fewer don't" (
+  digits: [Digit; 10],
+  saved: Style,
+  typed: Style,
+  ends: (Digit, Digit),
+  has_name: Bool,
+) {
+  part = digits[min(ends.0, ends.1)..max(ends.0, ends.1) + 1]
+  search = "{if has_name { "sita " } else { "" }}{written(part, typed)}"
+  expect is_found(written(digits, saved), search) == (part.size >= 4)
+  expect not is_found(written(digits, saved), "hari {search}")
+  expect not is_found(written(digits.map(digit => digit % 5), saved), written([5, 6, 7, 8], typed))
+}
