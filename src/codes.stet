@@ -1,4 +1,5 @@
 // The code on a receipt. It's all digits, so that it can be read out over a phone.
+import ./digits { digits_in }
 
 // Returns a code such as "4821 0937 5566 1204".
 pub fn new() -> Text {
@@ -7,21 +8,9 @@ pub fn new() -> Text {
 
 // Reads a code as someone typed it, in either Western or Devanagari digits, and spaced in any way.
 pub fn parse(typed: Str) -> Text? {
-  var digits = ""
-  for character in typed.chars {
-    if digit_of(character) is some(digit) { digits.add("{digit}") }
-  }
-
+  digits = digits_in(typed)
   if digits.size != 16 { return none }
   List.filled_by(4, group => Text(digits[group * 4..group * 4 + 4])).join(" ")
-}
-
-fn digit_of(character: Char) -> Int? {
-  match character {
-    '0'..='9' => Int(character) - Int('0')
-    '०'..='९' => Int(character) - Int('०')
-    else => none
-  }
 }
 
 expect parse("4821-0937 55661204 ") == "4821 0937 5566 1204"

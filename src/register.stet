@@ -9,6 +9,7 @@ import /share/stages { Stage }
 import ./access
 import ./case_file { CaseFile, Status }
 import ./desks
+import ./digits { digits_in }
 import ./state { State }
 
 pub data Row {
@@ -46,28 +47,41 @@ table statuses(shelf: Shelf) -> List<Status> {
 }
 
 export query list(user: User, db: State, shelf: Shelf, query: Query) -> ServerPage<Row> {
-  (words, stages) = (query.search_words(), query.filter_values("stage"))
+  (search, stages) = (Search(query), query.filter_values("stage"))
   var rows = List<Row>()
   for number in statuses(shelf).flat_map(status => access.file_numbers(db, user, status)) {
     row = Row(db, user, number, access.file(db, user, number))
-    if has_words(row, words) and (stages.is_empty() or stages.has(row.stage.name)) {
-      rows.push(row)
-    }
+    if search.finds(row) and (stages.is_empty() or stages.has(row.stage.name)) { rows.push(row) }
   }
 
   sort(edit rows, query.order("-number"))
   query.page_of(rows)
 }
 
+// `digits` joins up a phone number that was typed with spaces. It can't come from `words`, which
+// leaves out repeats.
+type Search { words: List<Text>, digits: Text }
+
+fn Search.new(query: Query) -> Search {
+  numbers = unicode.words(query.search).filter(has_no_letters)
+  Search { words: query.search_words(), digits: digits_in(numbers.join("")) }
+}
+
 // A file's number has to match in full, and so do four digits of a phone number at least.
 // Otherwise a search for file 1 would find nearly everyone.
-fn has_words(row: Row, words: [Text]) -> Bool {
-  words.all(word => {
+fn Search.finds(self, row: Row) -> Bool {
+  @words.all(word => {
     word == "{row.number}"
-      or (word.char_count() >= 4 and row.phone.contains(word))
+      or (has_no_letters(word) and (has_phone(row, @digits) or has_phone(row, digits_in(word))))
       or text_search.contains("{row.name} {row.address} {row.service}", word)
   })
 }
+
+fn has_phone(row: Row, digits: Str) -> Bool {
+  digits.size >= 4 and digits_in(row.phone).contains(digits)
+}
+
+fn has_no_letters(word: Str) -> Bool { not word.chars.any(unicode.is_letter) }
 
 fn sort(edit rows: List<Row>, order: data_table.Sort) {
   match order.field {

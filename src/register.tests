@@ -150,7 +150,7 @@ fn is_found(phone: Str, search: Str) -> Bool {
     since: Moment.epoch(),
   }
 
-  has_words(row, Query { search }.search_words())
+  Search(Query { search }).finds(row)
 }
 
 test "four or more digits of a phone number find it however either is written, and fewer don't" (
