@@ -1,5 +1,7 @@
+import tasks
 import server/scenarios
 import ./account { signed_in }
+import ./catalog
 import ./main { play }
 import ./people { invited }
 
@@ -11,5 +13,56 @@ test "someone who is disabled can't be seated" {
     chief.send(Server.people.set_disabled(anu, true))
     expect chief.send(Server.desks.add(Desk { name: "Accounts", officers: [anu] })) fails e
       and e.message == "anu is disabled, and can't sit at a desk."
+  })
+}
+
+type Person = anu | ram
+type Action = seat([Bool; 2]) | disable(Person) | enable(Person)
+type Actions = List<Action> where it.size <= 8
+
+test "a desk has those who were last seated and haven't been disabled since" (actions: Actions) {
+  set_time_limit(5m)
+  play(() => {
+    (chief, ids) = (signed_in("chief"), Person.all.map(person => invited(person.name).1))
+    var desk = Desk { name: "Accounts" }, disabled = List<Text>()
+    desk_id = chief.send(Server.desks.add(desk))
+    for action in actions {
+      match action {
+        :seat(is_chosen) => {
+          officers = Person.all.filter(it => is_chosen[Int(it)]).map(it => copy ids[Int(it)])
+          seating = Server.desks.update(desk_id, Edit.of(desk, Desk { ..desk, officers }))
+          if officers.any(id => disabled.has(id)) {
+            expect chief.send(seating) fails e and e.kind is :invalid
+          } else {
+            _ = chief.send(seating)
+            desk.officers = officers
+          }
+        }
+        :disable(person) => {
+          chief.send(Server.people.set_disabled(ids[Int(person)], true))
+          disabled.push(ids[Int(person)])
+          desk.officers = desk.officers.filter(id => id != ids[Int(person)])
+        }
+        :enable(person) => {
+          chief.send(Server.people.set_disabled(ids[Int(person)], false))
+          disabled.retain(id => id != ids[Int(person)])
+        }
+      }
+
+      expect chief.send(Server.catalog.all()).desks[0].details == desk
+    }
+  })
+}
+
+test "someone who is seated and disabled at once is left with no seat" {
+  play(() => {
+    (chief, (_, anu)) = (signed_in("chief"), invited("anu"))
+    _ = simulate(only: [], () => tasks.map_index(2, i => if i == 0 {
+      chief.post_call(Server.people.set_disabled(anu, true))
+    } else {
+      chief.post_call(Server.desks.add(Desk { name: "Accounts", officers: [anu] }))
+    }))
+
+    expect chief.send(Server.catalog.all()).desks.all(desk => desk.details.officers.is_empty())
   })
 }
