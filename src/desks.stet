@@ -3,6 +3,7 @@ import calls { Edit, Seen }
 import server/backend { Tx, User }
 import /share/entries { Desk, Entry }
 import ./access
+import ./account { name_of }
 import ./catalog { check_name_is_free }
 import ./state { State }
 
@@ -10,15 +11,21 @@ import ./state { State }
 export mutation add(user: User, edit db: State, edit tx: Tx, desk: Desk) -> Text {
   access.permit(user, :edit_catalog)
   id = tx.new_id()
-  save(edit db, id, desk)
+  save(edit db, tx, id, desk)
   id
 }
 
 // allow(mass-assignment): the chief officer sets every field.
-export mutation update(user: User, edit db: State, id: Text, change: Edit<Desk>) -> Desk {
+export mutation update(
+  user: User,
+  edit db: State,
+  edit tx: Tx,
+  id: Text,
+  change: Edit<Desk>,
+) -> Desk {
   access.permit(user, :edit_catalog)
   desk = change.over(find(db, id))
-  save(edit db, id, desk)
+  save(edit db, tx, id, desk)
   desk
 }
 
@@ -43,10 +50,14 @@ pub fn unseat(edit db: State, user_id: Str) {
   }
 }
 
-fn save(edit db: State, id: Str, desk: Desk) {
+fn save(edit db: State, tx: Tx, id: Str, desk: Desk) {
   check_name_is_free(db.desks.all().to_list(), id, desk.name, other => other.name)
   if not desk.officers.all(officer => db.names.has(officer)) {
     fail calls.invalid("One of those people no longer has an account.")
+  }
+
+  if desk.officers.first_where(officer => tx.members.get(officer)?.disabled == true) is some(left) {
+    fail calls.invalid("{name_of(db, left)} is disabled, and can't sit at a desk.")
   }
 
   db.desks.put(id, desk)
