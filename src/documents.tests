@@ -1,10 +1,11 @@
 import test_tabs { BrowserTab, css, role }
-import server/scenarios { TestClient }
+import server/scenarios { TestClient, wait }
 import /share/entries { Place }
 import ./account { signed_in }
 import ./main { play }
 import ./people { invited }
 import ./places
+import ./sample
 
 with scenarios
 
@@ -73,4 +74,36 @@ fn add_chain(chief: TestClient) -> List<Entry<Document>> {
   }
 
   chief.send(Server.catalog.all()).documents
+}
+
+// Runs `choose`, in which someone picks a document called Deed, and then removes that document.
+fn choose_and_remove(chief: TestClient, choose: fn()) {
+  details = Document { name: "Deed", place: "ward" }
+  id = chief.send(Server.documents.add(details))
+  wait(20s)
+  choose()
+  chief.send(Server.documents.remove(Seen.of(Entry { id, details })))
+  wait(20s)
+}
+
+test "a clerk can untick a paper that's been removed from the catalog, and open the file"
+    with test_tabs {
+  play(() => {
+    chief = signed_in("chief")
+    chief.send(Server.sample.load())
+    tab = chief.open_tab("/files/new")
+    tab.type("Applicant's name", "Sita")
+    tab.type("Applying for", "Passport")
+    choose_and_remove(chief, () => {
+      tab.click("Another document…")
+      tab.click("Deed")
+    })
+
+    tab.click("Send to the desks")
+    expect tab.is_visible("That document has been removed from the catalog.")
+    expect tab.is_visible("No longer listed")
+    tab.click("No longer listed")
+    tab.click("Send to the desks")
+    expect tab.address() == "/files/1"
+  })
 }
