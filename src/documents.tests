@@ -2,10 +2,12 @@ import test_tabs { BrowserTab, css, role }
 import server/scenarios { TestClient, wait }
 import /share/entries { Place }
 import ./account { signed_in }
+import ./counter { open_file }
+import ./files { objected_file, returning }
 import ./main { play }
 import ./people { invited }
 import ./places
-import ./sample
+import ./sample { staffed_office }
 
 with scenarios
 
@@ -105,5 +107,54 @@ test "a clerk can untick a paper that's been removed from the catalog, and open 
     tab.click("No longer listed")
     tab.click("Send to the desks")
     expect tab.address() == "/files/1"
+  })
+}
+
+// The other forms in which documents are chosen, with the clicks that open each.
+table Form   | address: Str         | clicks: List<Text>             | picker: Str? {
+  take_in    | "/files/1"           | ["The applicant is back"]      | none
+  correction | "/files/1"           | ["More", "Correct the papers"] | none
+  document   | "/catalog/documents" | ["Edit Fee voucher"]           | "Documents needed to get it"
+  service    | "/catalog/services"  | ["Edit Passport"]              | "Documents to bring"
+}
+
+test "each form shows a choice that's no longer listed, and is saved once that's taken off"
+    with test_tabs {
+  form = each(Form.all)
+  play(() => {
+    team = staffed_office()
+    number = objected_file(team)
+    if form is :take_in { team.clerk.send(returning(team.clerk, number)) }
+    tab = team.chief.open_tab(form.address)
+    choose_and_remove(team.chief, () => {
+      for target in form.clicks { tab.click(target) }
+      if form.picker is some(field) {
+        pick(tab, field, "Deed")
+      } else {
+        tab.click("Another document…")
+        tab.click("Deed")
+      }
+    })
+
+    expect tab.has_text(css("dialog"), "No longer listed")
+    tab.click(if form.picker is none { "No longer listed" } else { "Remove No longer listed" })
+    tab.click(css("dialog button.primary"))
+    expect tab.count(css("dialog")) == 0
+  })
+}
+
+test "a desk's button doesn't count an objection to a document that's no longer listed"
+    with test_tabs {
+  play(() => {
+    team = staffed_office()
+    tab = team.vinod.open_tab(
+      "/files/{open_file(team.clerk, "Sita", "passport", "")}/desks/verification"
+    )
+    choose_and_remove(team.chief, () => {
+      tab.click("Ask for another document…")
+      tab.click("Deed")
+    })
+
+    expect tab.texts(css("form button.primary")) == ["Clear this file"]
   })
 }
