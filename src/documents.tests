@@ -137,7 +137,7 @@ test "each form shows a choice that's no longer listed, and is saved once that's
     })
 
     expect tab.has_text(css("dialog"), "No longer listed")
-    tab.click(if form.picker is none { "No longer listed" } else { "Remove No longer listed" })
+    tab.click(if form.picker is none { "No longer listed" } else { "Remove: No longer listed" })
     tab.click(css("dialog button.primary"))
     expect tab.count(css("dialog")) == 0
   })

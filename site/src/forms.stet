@@ -15,6 +15,13 @@ pub view FormButtons(accept: Str = "Save", on.cancel) {
   </footer>
 }
 
+// What a form calls a choice that has since been removed. It's still shown, so that it can be undone.
+pub const no_longer_listed = "No longer listed"
+
+fn option_for(options: [Option], value: Str) -> Option {
+  options.first_where(it => it.value == value) else Option { value, label: no_longer_listed }
+}
+
 // Picks several options by typing, for a part of a draft that lists their values.
 pub view Picker(label: Str, options: [Option], edit chosen: Draft<Ids>) {
   var search = ""
@@ -26,7 +33,7 @@ pub view Picker(label: Str, options: [Option], edit chosen: Draft<Ids>) {
       aria-label={label}
       placeholder="Type to search"
       form-part={edit @chosen}
-      chosen={@values.filter_map(id => options.first_where(option => option.value == id))}
+      chosen={@values.map(value => option_for(options, value))}
       options={options.filter(option => text_search.contains(option.label, @search))}
       on.search={@search = value}
       on.change={@chosen.set(value.map(option => option.value))}

@@ -63,7 +63,7 @@ view AnswerForm(sheet: Sheet) {
   live marks = laid_over(@saved, @changes)
   live shown = sheet.papers + sheet.other_documents.filter(paper => @marks.has(paper.id))
   live others = sheet.other_documents.filter(paper => not @marks.has(paper.id))
-  live count = @marks.count((_, mark) => mark.fault is not none)
+  live count = @shown.count(paper => @marks.get(paper.id)?.fault is not none)
 
   fn send() {
     objections = @shown.filter_map(paper => objection_for(paper, try @marks.get(paper.id)))

@@ -2,6 +2,7 @@
 import widgets/menus
 import /share/entries { DocumentId }
 import /src/catalog
+import ../forms { no_longer_listed }
 
 // There's a box for each `expected` document, and a menu for the rest of the catalog. `held` are
 // those that the file has from an earlier visit.
@@ -24,10 +25,12 @@ pub view PaperChecklist(
   <fieldset class="checklist">
     <legend>"Handed in on this visit"</legend>
     for id in @shown {
-      document = @documents.first_where(it => it.id == id) else continue
+      found = @documents.first_where(it => it.id == id)
+      if @listed is none or (found is none and not ticked.has(id)) { continue }
+      name = found?.details.name else no_longer_listed
       <label>
         <input type="checkbox" checked={ticked.has(id)} on.change={tick(id, checked)}/>
-        if held.has(id) { "{document.details.name} (a new copy)" } else { {document.details.name} }
+        if held.has(id) { "{name} (a new copy)" } else { {name} }
       </label>
     }
     if not @others.is_empty() {
