@@ -25,3 +25,12 @@ test "no two documents, desks or services have the same name, whatever their cap
       and e.message == "That name is already on the list."
   })
 }
+
+test "a second space in a name doesn't make it another document" with scenarios {
+  play(() => {
+    chief = signed_in("chief")
+    chief.send(Server.sample.load())
+    adding = Server.documents.add(Document { name: "Fee  voucher", place: "bank" })
+    expect chief.send(adding) fails e and e.message == "That name is already on the list."
+  })
+}
