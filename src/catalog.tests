@@ -34,3 +34,36 @@ test "a second space in a name doesn't make it another document" with scenarios 
     expect chief.send(adding) fails e and e.message == "That name is already on the list."
   })
 }
+
+table Space | text: Str {
+  plain     | " "
+  double    | "  "
+  tab       | "\t"
+  no_break  | "\u{a0}"
+}
+
+table Word | text: Str | capitals: Str {
+  ward     | "ward"    | "WARD"
+  office   | "office"  | "Office"
+  nepali   | "वडा"     | "वडा"
+}
+
+// Each word comes with whether it's in capitals, and the space after it.
+type Typed = List<(Word, Bool, Space)> where 1 <= it.size <= 3
+
+fn text_of(typed: Typed) -> Text {
+  typed
+    .map(
+      ((word, is_loud, space)) => "{if is_loud { word.capitals } else { word.text }}{space.text}"
+    )
+    .join("")
+}
+
+test "two names clash just when they have the same words" (first: Typed, second: Typed) {
+  rows: List<(Text, Text)> = [("first", text_of(first))]
+  if first.map(it => it.0) == second.map(it => it.0) {
+    expect check_name_is_free(rows, "second", text_of(second), name => name) fails _
+  } else {
+    expect check_name_is_free(rows, "second", text_of(second), name => name) succeeds
+  }
+}
