@@ -49,7 +49,7 @@ The brief leaves these open. Each says what the app does until the owner decides
 - A file with no standing objection can't be returned.
 - A file can be withdrawn at any time before it's closed, with a reason.
 - A slip keeps one place's documents together where it can, but doesn't promise the fewest possible stops.
-- No two places, documents, services or desks have the same name, whatever their capitals.
+- No two places, documents, services or desks have the same name, whatever their capitals and spacing.
 - Someone who is disabled loses their seats at desks, and can't be given one. Being enabled doesn't bring them back.
 - A search of the register finds a file by its whole number, by four or more digits of the phone number, or by any part of the name, address or service. Digits may be Western or Devanagari, and the spaces and signs in a phone number don't count.
 - An applicant's code shows a slip only while their file is returned, and never one that's still being worked out.

@@ -39,13 +39,16 @@ export mutation update_office(user: User, edit db: State, change: Edit<Office>) 
 
 pub fn by_name<T: Owned + Copy>(rows: [(Text, T)], name_of: fn(T) -> Text) -> List<Entry<T>> {
   entries = rows.map(((id, details)) => Entry { id, details })
-  entries.sorted_by(entry => unicode.name_key(name_of(entry.details)))
+  entries.sorted_by(entry => key_of(name_of(entry.details)))
 }
 
 // Refuses a name that differs only in its capitals or its spacing from that of another row.
 pub fn check_name_is_free<T>(rows: [(Text, T)], id: Str, name: Str, name_of: fn(T) -> Text) {
-  key = unicode.name_key(name)
-  if rows.any(((other_id, other)) => other_id != id and unicode.name_key(name_of(other)) == key) {
+  key = key_of(name)
+  if rows.any(((other_id, other)) => other_id != id and key_of(name_of(other)) == key) {
     fail calls.invalid("That name is already on the list.", field: "name")
   }
 }
+
+// A browser draws any run of spaces as one.
+fn key_of(name: Str) -> Text { unicode.name_key(unicode.words(name).join(" ")) }
