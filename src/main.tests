@@ -1,6 +1,7 @@
 // Scenes run the real main on a simulated network, disk and clock.
+import test_tabs { css }
 import server/scenarios
-import ./account { signed_in }  // so that stet eval has it
+import ./account { signed_in }
 
 // Starts the server and runs a scene. Put any settings that the server needs here, as in "LIMIT=5".
 pub fn play(scene: fn()) {
@@ -13,4 +14,12 @@ pub fn play(scene: fn()) {
   ]
 
   scenarios.run(main, settings: settings, scene)
+}
+
+test "a file that can't be shown leaves one header on the screen" with scenarios, test_tabs {
+  play(() => {
+    tab = signed_in("chief").open_tab("/files/9")
+    expect tab.texts(css("h1")) == ["There's no such file, or it doesn't go to your desk."]
+    expect tab.count(css(".brand")) == 1
+  })
 }
