@@ -13,7 +13,7 @@ import ./file/file_screen
 import ./file/open_screen
 import ./file/print_screens
 import ./home_screen
-import ./layout { Layout, PublicFrame }
+import ./layout { PublicFrame, PublicLayout }
 import ./people_screen
 import ./public/guide_screens
 import ./public/tracking_screen
@@ -26,17 +26,13 @@ import ./reset_screens
 const config = site.Config {}
 
 // This takes a screen's place if there's no such address, or if a query that the screen awaits is
-// refused.
-view ErrorPage(error: CallError) at else in Layout {
-  <PublicFrame>
-    // If a session has just ended, the layout is already offering a sign-in.
-    if error.kind is :signed_out and not Server.session_ended {
-      <Welcome/>
-    } else {
-      <main class="flow narrow">
-        <h1>{error.message}</h1>
-        <a href="/">"Go to the first page"</a>
-      </main>
-    }
-  </PublicFrame>
+// refused. A refused screen's layouts stay, unless they're refused too, as a visitor's StaffLayout is.
+view ErrorPage(error: CallError) at else in PublicLayout {
+  // If a session has just ended, the layout is already offering a sign-in.
+  if error.kind is :signed_out and not Server.session_ended {
+    <PublicFrame><Welcome/></PublicFrame>
+  } else {
+    <h1>{error.message}</h1>
+    <a href="/">"Go to the first page"</a>
+  }
 }
