@@ -6,7 +6,10 @@ The brief leaves these open. Each says what the app does until the owner decides
 - **Is asking for a document that nobody asked for before "a new objection to an unchanged document"?** Yes. It was absent then and is absent now, and it costs the same journey, so it needs consent. That includes one which the last slip listed only as a step toward another.
 - **When is an objection new?** When the last slip didn't have it, for the same document, with the same fault and in the same words. Rewording one makes it new, and so does reviving one from an older slip.
 - **When has a document changed?** When a clerk records that a copy was handed in since the last slip. The app holds no scans, so it takes the clerk's word, and the history names the clerk.
-- **If a clerk corrects the papers and then puts them back, must the desks still answer again?** No. A desk's latest answer counts whenever the file has just the papers that it saw.
+- **If a clerk corrects the papers and then puts them back, must the desks still answer again?** No. A desk's latest answer counts whenever the file has just the papers that it saw. So if a clerk unticks a paper and then ticks a different copy of it, the file can be completed on a copy that no desk has seen.
+- **Does an objection lapse if the applicant comes back without meeting it?** Yes, unless a desk repeats it. Its form points the objection out, but starts at "No objection". The paper then counts as sound, so a later slip may say to take a faulty one along, and the clerk who completes the file isn't warned. That goes for a paper that was ticked by mistake on an earlier visit too. The alternative is to start the form with the objection repeated.
+- **Should the history and the slips keep names as they were at the time?** They show today's. If a chief officer renames Kamala to Rita, all that Kamala did reads as Rita's. Two of the staff may have one name, and look alike when they're seated. A correction of an applicant's details changes the heading of their old slips, and the history doesn't keep what it replaced.
+- **Which date belongs on a receipt?** It has the day that the file was last opened, returned, taken back in or closed. So a copy that's printed later may not show when the papers were handed in.
 - **May a chief officer who sits at a desk consent to their own objection?** Yes, since a small office may have nobody else. It's still a separate step, which the history records.
 - **Should dates be in Bikram Sambat?** They're Gregorian, in Nepal's time. The other calendar needs an official table of month lengths.
 

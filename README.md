@@ -24,10 +24,10 @@ Of every mutation, including any that's added later (src/state.stet, src/file_ru
 - A new objection to an unchanged document reaches a slip only with consent, which only a chief officer can give.
 - When a file is returned or completed, each desk's objections are on the slip, except those that needed consent and were refused it. The slip has no others.
 - A slip that's saved gives each document the place and the requirements that the catalog then has. It never lists one before another that it takes to obtain it, however long the chain between them, and even if the rest of that chain is in the file.
-- A slip counts a paper as in hand only if it's in the file, with no objection on the slip. Each document that it lists is objected to, or is one that a step requires and the file lacks.
+- A slip counts a paper as in hand only if it's in the file, with no objection on that slip, though an earlier one may have had one. Each document that it lists is objected to, or is one that a step requires and the file lacks.
 - Only someone seated at a desk changes its answer, in their own name, and while the file is in the office. Only a clerk or a chief officer opens a file, moves it on or records its papers. Only a chief officer changes the catalog.
-- A file is never deleted, and its desks and issued slips never change. Nor does a closed file, or its applicant's details.
-- Each change to a file adds a line to its history in the caller's name, and no line is ever rewritten. What the line says is only tested.
+- A file is never deleted, and its desks and issued slips never change. Nor does a closed file, or its applicant's details. A printed slip's heading and its issuer's name aren't part of it, and are looked up each time.
+- Each change to a file adds a line to its history under the caller's account, and no line is ever rewritten. What the line says is only tested, and it's shown with the name that the account has today.
 
 Of the code that works out a slip (src/itinerary.stet):
 - It lists each document once, and leaves out none that it's asked for. Whatever a step requires is listed earlier, or is in hand.
@@ -51,13 +51,14 @@ The proofs take Stet's store and sign-in on trust. They're about the changes tha
 - On every slip, whichever code makes it: that it lists each document once, lists every one that it objects to, and has whatever a step requires either earlier or in hand.
 
 ## What's only tested
-Everything else: that a slip keeps a place's documents together, which rows each list shows, the report's figures, the rest of what a code reveals, unique names, accounts and invitations, and the page.
+Everything else: that a slip keeps a place's documents together, which rows each list shows, the report's figures, the rest of what a code reveals, unique names, that a service has at least one desk, that nobody who is disabled has a seat, accounts and invitations, and the page.
 
-src/routes.tests takes a file through generated visits, and compares the server with a plain model. src/access.tests tries every route for leaks, including those through a list or a count. Other tests cover screens that are out of date, lost replies, crashes and people acting at once. The gate tries each race in only a few orders, and `stet test --for 5m` tries more.
+src/routes.tests takes a file through generated visits, and compares the server with a plain model. src/access.tests tries every route for leaks, including those through a list or a count. Other tests cover screens that are out of date, forms that are open while a colleague saves, lost replies, crashes and people acting at once. The gate tries each race in only a few orders, and `stet test --for 5m` tries more.
 
 ## Limits
 - No Nepali speaker has reviewed site/catalogs/ne.json or the sample's names, and the Nepali pages haven't been seen in a Devanagari font. The staff's screens are in English.
 - The register reads every file on the chosen tab. With 19,000 closed files, that took about 0.2 seconds.
+- Returning a file sends its whole slip, and a request is limited to 2 MB. With the longest advice in Nepali, a slip of 100 documents that each require 10 others fits, and one where each requires all before it doesn't. Any of the staff can also send a made-up slip that takes the server's limit of 10 seconds to check.
 - Files are numbered in order, so a desk officer can tell how many others were opened between two of theirs.
 - Any chief officer can demote or disable another.
 
