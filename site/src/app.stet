@@ -26,7 +26,8 @@ import ./reset_screens
 const config = site.Config {}
 
 // This takes a screen's place if there's no such address, or if a query that the screen awaits is
-// refused. A refused screen's layouts stay, unless they're refused too, as a visitor's StaffLayout is.
+// refused. A refused screen keeps its layouts, but a visitor is refused StaffLayout too, so the
+// welcome needs a frame of its own.
 view ErrorPage(error: CallError) at else in PublicLayout {
   // If a session has just ended, the layout is already offering a sign-in.
   if error.kind is :signed_out and not Server.session_ended {

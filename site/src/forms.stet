@@ -15,7 +15,7 @@ pub view FormButtons(accept: Str = "Save", on.cancel) {
   </footer>
 }
 
-// What a form calls a choice that has since been removed. It's still shown, so that it can be undone.
+// A choice that has since been removed is still shown, so that it can be taken off.
 pub const no_longer_listed = "No longer listed"
 
 fn option_for(options: [Option], value: Str) -> Option {

@@ -49,7 +49,10 @@ view AnswerScreen(number: Int, desk: Text) at "/files/{number}/desks/{desk}" in 
   <AnswerForm key={@sheet.basis.round.slip_count} sheet={@sheet}/>
 }
 
-fn laid_over(saved: Map<DocumentId, Mark>, changes: Map<DocumentId, Mark>) -> Map<DocumentId, Mark> {
+fn laid_over(
+  saved: Map<DocumentId, Mark>,
+  changes: Map<DocumentId, Mark>,
+) -> Map<DocumentId, Mark> {
   var marks = copy saved
   for id, mark in changes { marks[id] = mark }
   marks

@@ -91,7 +91,12 @@ view TakeInButton(file: FileView) {
         <p class="muted">
           "Tick only what's new. The desks may object freely to whatever you tick."
         </p>
-        <PaperChecklist expected={@expected} held={@held} ticked={@papers} on.change={@papers = value}/>
+        <PaperChecklist
+          expected={@expected}
+          held={@held}
+          ticked={@papers}
+          on.change={@papers = value}
+        />
         <FormButtons accept="Send to the desks" on.cancel={@is_open = false}/>
       </form>
     </dialog.AlertDialog>

@@ -37,7 +37,11 @@ view OpenScreen() at "/files/new" in StaffLayout {
       </select>
     </label>
     if @listed.services.first_where(it => it.id == @service_id) is some(service) {
-      <PaperChecklist expected={service.details.documents} ticked={@papers} on.change={@papers = value}/>
+      <PaperChecklist
+        expected={service.details.documents}
+        ticked={@papers}
+        on.change={@papers = value}
+      />
     }
     <FormButtons accept="Send to the desks" on.cancel={router.push("/")}/>
   </form>

@@ -25,9 +25,9 @@ pub view PaperChecklist(
   <fieldset class="checklist">
     <legend>"Handed in on this visit"</legend>
     for id in @shown {
-      found = @documents.first_where(it => it.id == id)
-      if @listed is none or (found is none and not ticked.has(id)) { continue }
-      name = found?.details.name else no_longer_listed
+      is_listed = @documents.any(it => it.id == id)
+      if @listed is none or not (is_listed or ticked.has(id)) { continue }
+      name = @documents.first_where(it => it.id == id)?.details.name else no_longer_listed
       <label>
         <input type="checkbox" checked={ticked.has(id)} on.change={tick(id, checked)}/>
         if held.has(id) { "{name} (a new copy)" } else { {name} }
