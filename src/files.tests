@@ -15,6 +15,9 @@ import ./sample { Team, staffed_office }
 
 with scenarios
 
+// The papers that a duplicate takes.
+pub const all_four = "letter police_report photos voucher"
+
 pub fn viewed(client: TestClient, number: Int) -> FileView { client.send(Server.files.get(number)) }
 
 // The call that a clerk's page would make if they looked at the file now.
@@ -34,6 +37,10 @@ pub fn objected_file(team: Team) -> Int {
 
 pub fn take_in(clerk: TestClient, number: Int, papers: Str) {
   clerk.send(Server.counter.take_in(Seen.of(viewed(clerk, number).round), ids(papers)))
+}
+
+pub fn correct_papers(clerk: TestClient, number: Int, papers: Str) {
+  clerk.send(Server.counter.correct_papers(Seen.of(viewed(clerk, number).round), ids(papers)))
 }
 
 pub fn complete(clerk: TestClient, number: Int) {
