@@ -1,7 +1,7 @@
 import test_tabs { css }
 import server/scenarios { TestClient, kill, start }
 import ./answers { answer }
-import ./files { complete, objected_file, returning, take_in, viewed }
+import ./files { FileView, ObjectionView, complete, objected_file, returning, take_in, viewed }
 import ./main { play }
 import ./procedure { faulty }
 import ./sample { Team, staffed_office }
@@ -23,10 +23,13 @@ fn with_late_objection() -> Team {
   team
 }
 
+pub fn question_about(file: FileView, raised: ObjectionView) -> Seen<Question> {
+  Seen.of(Question { round: file.round, objection: raised.objection, standing: raised.standing })
+}
+
 pub fn first_question(chief: TestClient, number: Int) -> Seen<Question> {
   file = viewed(chief, number)
-  raised = file.desks.flat_map(desk => desk.objections)[0]
-  Seen.of(Question { round: file.round, objection: raised.objection, standing: raised.standing })
+  question_about(file, file.desks.flat_map(desk => desk.objections)[0])
 }
 
 test "a desk is told which objections will need consent, and can repeat one without it"

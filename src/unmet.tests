@@ -1,7 +1,10 @@
 // An objection on the last slip is unmet while its document hasn't been handed in on this visit.
+import calls { Seen }
 import test_tabs { BrowserTab, css }
-import server/scenarios
+import server/scenarios { TestClient }
+import /share/objections { Objection }
 import ./answers { answer }
+import ./consent { question_about }
 import ./counter { open_file }
 import ./files { all_four, correct_papers, returning, take_in, viewed }
 import ./main { play }
@@ -106,5 +109,112 @@ test "the chief officer sees what a reworded objection replaces, and what refusi
       "Ward recommendation: faulty (Still no seal)",
       "This ends the objection that Records had on the last slip. {no_seal}",
     ]
+  })
+}
+
+table Seat | title: Str | officer: Str {
+  records  | "Records"  | "rita"
+  accounts | "Accounts" | "anu"
+}
+
+// With so few, a desk often picks the other's words, or some that have been refused.
+type Words = unsealed | unsigned | torn
+
+type Step = send_untouched(Seat) | say(Seat, Words?) | tick([Bool; 2]) | decide(Seat, Bool)
+type Steps = List<Step> where it.size <= 8
+type Visits = List<Steps> where 1 <= it.size <= 3
+
+fn officer_at(team: Team, seat: Seat) -> TestClient {
+  if seat is :records { team.rita } else { team.anu }
+}
+
+fn form_starts_with(team: Team, seat: Seat) -> List<Objection> {
+  basis = officer_at(team, seat).send(Server.answers.sheet(1, seat.name)).basis
+  basis.earlier else []
+}
+
+fn perform(team: Team, step: Step) {
+  match step {
+    :send_untouched(seat) =>
+      answer(officer_at(team, seat), 1, seat.name, form_starts_with(team, seat))
+    :say(seat, none) => answer(officer_at(team, seat), 1, seat.name)
+    :say(seat, some(words)) =>
+      answer(officer_at(team, seat), 1, seat.name, [faulty("letter", words.name)])
+    :tick([letter, voucher]) => correct_papers(
+      team.clerk,
+      1,
+      "{if letter { "letter" } else { "" }} {if voucher { "voucher" } else { "" }}",
+    )
+    :decide(seat, has_consent) => {
+      file = viewed(team.chief, 1)
+      for raised in file.desks[Int(seat)].objections {
+        if raised.standing is :stands { continue }
+        team.chief.send(Server.consent.decide(question_about(file, raised), has_consent))
+      }
+    }
+  }
+}
+
+// The objection that this desk would now have on a slip.
+fn upheld_for(team: Team, seat: Seat) -> Objection? {
+  viewed(team.clerk, 1).desks[Int(seat)].objections
+    .first_where(it => it.standing != :refused)?.objection
+}
+
+// What the history has said about the last slip's objections, newest first, and who said it.
+fn remarks(team: Team) -> List<(Text, Text)> {
+  history = viewed(team.clerk, 1).history
+  came_back = history.find_where(line => line.summary == "The applicant came back") else never
+  history[..came_back].flat_map(line => {
+    line.details.filter(it => it.contains("last slip")).map(it => (line.by, it))
+  })
+}
+
+fn expect_accounted_for(team: Team, seat: Seat, asked: Objection) {
+  upheld = upheld_for(team, seat)
+  if upheld == asked or viewed(team.clerk, 1).round.new_papers.has("letter") { return }
+
+  last_word = remarks(team).first_where(it => it.1.contains(seat.title))
+  (by, remark) = last_word else ("nobody", "nothing")
+  expect remark.ends_with("({asked.reason})")
+  if upheld is none {
+    expect (by == seat.officer and remark.contains("dropped"))
+      or (by == "Chief officer" and remark.contains("ends"))
+  }
+}
+
+test "an objection on the last slip ends only with a new copy, or a choice that's in the history" (
+  at_first: (Words, Words?),
+  visits: Visits,
+) {
+  set_time_limit(5m)
+  play(() => {
+    team = staffed_office()
+    _ = open_file(team.clerk, "Sita", "duplicate", all_four)
+    perform(team, :say(:records, at_first.0))
+    perform(team, :say(:accounts, at_first.1))
+    for steps in visits {
+      if viewed(team.clerk, 1).stage is :ready_to_complete { return }
+      asked = Seat.all.map(seat => upheld_for(team, seat))
+      team.clerk.send(returning(team.clerk, 1))
+      take_in(team.clerk, 1, "")
+      for step in steps + Seat.all.map(seat => Step.send_untouched(seat)) {
+        before = remarks(team)
+        perform(team, step)
+
+        // Nobody is said to have made a choice that they didn't.
+        if step is :send_untouched(_) | :tick(_) | :decide(_, true) {
+          expect remarks(team) == before
+        }
+      }
+
+      for seat in Seat.all {
+        if upheld_for(team, seat) is not none { perform(team, :decide(seat, true)) }
+      }
+
+      for seat in Seat.all {
+        if asked[Int(seat)] is some(objection) { expect_accounted_for(team, seat, objection) }
+      }
+    }
   })
 }
