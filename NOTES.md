@@ -7,7 +7,6 @@ The brief leaves these open. Each says what the app does until the owner decides
 - **When is an objection new?** When the last slip didn't have it, for the same document, with the same fault and in the same words. Rewording one makes it new, and so does reviving one from an older slip.
 - **When has a document changed?** When a clerk records that a copy was handed in since the last slip. The app holds no scans, so it takes the clerk's word, and the history names the clerk.
 - **If a clerk corrects the papers and then puts them back, must the desks still answer again?** No. A desk's latest answer counts whenever the file has just the papers that it saw. So if a clerk unticks a paper and then ticks a different copy of it, the file can be completed on a copy that no desk has seen.
-- **Does an objection lapse if the applicant comes back without meeting it?** Yes, unless a desk repeats it. Its form points the objection out, but starts at "No objection". The paper then counts as sound, so a later slip may say to take a faulty one along, and the clerk who completes the file isn't warned. That goes for a paper that was ticked by mistake on an earlier visit too. The alternative is to start the form with the objection repeated.
 - **Should the history and the slips keep names as they were at the time?** They show today's. If a chief officer renames Kamala to Rita, all that Kamala did reads as Rita's. Two of the staff may have one name, and look alike when they're seated. A correction of an applicant's details changes the heading of their old slips, and the history doesn't keep what it replaced.
 - **Which date belongs on a receipt?** It has the day that the file was last opened, returned, taken back in or closed. So a copy that's printed later may not show when the papers were handed in.
 - **May a chief officer who sits at a desk consent to their own objection?** Yes, since a small office may have nobody else. It's still a separate step, which the history records.
@@ -37,6 +36,7 @@ The brief leaves these open. Each says what the app does until the owner decides
 - A new objection to an unchanged document reaches a slip only with a chief officer's consent.
 - A file isn't returned or completed while an objection waits for that decision.
 - A file is completed only when every desk has answered and no objection stands.
+- An objection on the last slip ends only because its document was handed in, or because someone chose to end it and the history says who.
 - A file keeps every paper from its earlier visits.
 - A file is never deleted, its desks never change, and a closed file stays as it is.
 - Every change to a file is in its history, under the name of whoever made it, and the history is never rewritten.
@@ -48,6 +48,10 @@ The brief leaves these open. Each says what the app does until the owner decides
 - If a colleague saves a desk's answer or corrects the papers while someone has that form open, the form shows both people's changes, and the next press is stopped so that they look again.
 - A desk has to say what's wrong with a faulty document, and can't call one faulty that isn't in the file.
 - If a clerk corrects which papers were handed in, each desk has to answer again.
+- An objection on the last slip is **unmet** while its document hasn't been handed in on this visit. The form of each desk that made it starts with it repeated, and other desks' forms point it out. Every desk still has to answer.
+- A desk drops its unmet objection by choosing "No objection". That answer's line in the history says so and quotes it, and the form then starts from the saved answer.
+- Rewording an unmet objection, or changing its fault, needs consent, unless the new words are on the last slip too. The chief officer sees both wordings, and is told that refusing ends that desk's objection altogether. The history quotes the old words at the rewording and at a refusal.
+- A desk that rewords its unmet objection in words that were already refused on this visit drops it. Its form warns of that, and the history says so.
 - The chief officer's decision on an objection lasts until the file is next returned. A refused objection counts as not made, unless a clerk then records that a new copy of its document came, so that it needs no consent.
 - A file with no standing objection can't be returned.
 - A file can be withdrawn at any time before it's closed, with a reason.

@@ -12,9 +12,17 @@ import ./files { Paper, Round }
 import ./history
 import ./procedure
 import ./state { State, documents_named }
+import ./unmet
 
 // What an answer depends on. Other desks' answers aren't in it, so desks can work at the same time.
-pub data Basis { round: Round, desk: DeskId, earlier: List<Objection>? }
+// The form starts with the objections in `earlier` and `carried`.
+pub data Basis {
+  round: Round,
+  desk: DeskId,
+  earlier: List<Objection>?,
+  carried: List<Objection>,
+  refused: List<Objection>,  // words that would end an unmet objection, if they took its place
+}
 
 // An earlier objection is left out if a clerk has since corrected whether its paper came.
 fn Basis.new(number: Int, file: CaseFile, desk: Str) -> Basis {
@@ -24,7 +32,11 @@ fn Basis.new(number: Int, file: CaseFile, desk: Str) -> Basis {
     )
   })
 
-  Basis { round: Round(number, file), desk, earlier }
+  unmet_documents = unmet.of_desk(file, desk).map(it => it.document)
+  refused = file.rulings
+    .filter(ruling => not ruling.has_consent and unmet_documents.has(ruling.objection.document))
+    .map(ruling => ruling.objection)
+  Basis { round: Round(number, file), desk, earlier, carried: unmet.carried(file, desk), refused }
 }
 
 // All that a desk needs in order to answer.
@@ -74,10 +86,11 @@ export mutation give(
   seen.check_unchanged(Basis(number, file, desk))
 
   tidy = tidied(objections)
+  changes = changes_to_unmet(db, file, desk, tidy)
   procedure.answer(edit file, desk, tidy, user.id, tx.now)
   verdict = if tidy.is_empty() { "cleared the file" } else { "objected" }
   summary = "{desks.find(db, desk).name} {verdict}"
-  details = tidy.map(objection => describe(db, objection))
+  details = tidy.map(objection => describe(db, objection)) + changes
   history.save(edit db, tx, number, file, summary, details)
 }
 
@@ -96,6 +109,22 @@ fn tidied(objections: [Objection]) -> List<Objection> {
   }
 
   objections.map(it => Objection { ..it, reason: unicode.trim(it.reason) })
+}
+
+// Says which of its unmet objections a desk drops or rewords by giving this answer.
+fn changes_to_unmet(db: State, file: CaseFile, desk: Str, answer: [Objection]) -> List<Text> {
+  unmet.of_desk(file, desk).filter_map(asked => {
+    given = answer.first_where(it => it.document == asked.document)
+    if given == asked or given == unmet.as_it_is_now(file, desk, asked) { return none }
+
+    change = match given.map(it => file.standing(it)) {
+      none => "dropped its objection on the last slip"
+      some(:refused) => "dropped its objection on the last slip, for words that had been refused"
+      some(_) => "reworded its objection on the last slip"
+    }
+
+    "{desks.find(db, desk).name} {change}. {describe(db, asked)}"
+  })
 }
 
 // Describes an objection for the history. It refuses a document that isn't in the catalog.

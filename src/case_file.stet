@@ -26,6 +26,9 @@ pub data CaseFile {
   answers: Map<DeskId, Answer> = Map(),  // in this round
   rulings: List<Ruling> = [],            // in this round
   slips: List<IssuedSlip> = [],
+
+  // Each desk's objections on the slip that the applicant took away before this round.
+  last_asked: Map<DeskId, List<Objection>> = Map(),
 }
 
 pub fn CaseFile.is_closed(self) -> Bool { @status is :completed | :withdrawn }

@@ -5,13 +5,18 @@ import /share/objections { Objection, Standing }
 import ./access
 import ./answers
 import ./case_file { Ruling }
-import ./files { Round }
+import ./files { Replaced, Round }
 import ./history
 import ./procedure
 import ./state { State }
 
 // What the chief officer is looking at when they decide.
-pub data Question { round: Round, objection: Objection, standing: Standing }
+pub data Question {
+  round: Round,
+  objection: Objection,
+  standing: Standing,
+  replaces: List<Replaced>,
+}
 
 export mutation decide(
   user: User,
@@ -37,14 +42,23 @@ export mutation decide(
   (number, objection) = (seen.value.round.number, seen.value.objection)
   var file = access.file_to(db, user, :give_consent, number)
   procedure.check_in_office(file)
+  replaces = files.replaced_by(db, file, objection)
   seen.check_unchanged(Question {
     round: Round(number, file),
     objection,
     standing: file.standing(objection),
+    replaces,
   })
 
   procedure.decide(edit file, objection, has_consent)
   summary = if has_consent { "Consented to a new objection" } else { "Refused a new objection" }
-  details = [answers.describe(db, objection)]
+  var details: List<Text> = [answers.describe(db, objection)]
+  if not has_consent {
+    for ended in replaces {
+      words = answers.describe(db, ended.objection)
+      details.push("This ends the objection that {ended.desk_name} had on the last slip. {words}")
+    }
+  }
+
   history.save(edit db, tx, number, file, summary, details)
 }

@@ -24,7 +24,12 @@ fn with_late_objection() -> Team {
 }
 
 pub fn question_about(file: FileView, raised: ObjectionView) -> Seen<Question> {
-  Seen.of(Question { round: file.round, objection: raised.objection, standing: raised.standing })
+  Seen.of(Question {
+    round: file.round,
+    objection: raised.objection,
+    standing: raised.standing,
+    replaces: raised.replaces,
+  })
 }
 
 pub fn first_question(chief: TestClient, number: Int) -> Seen<Question> {
@@ -37,6 +42,7 @@ test "a desk is told which objections will need consent, and can repeat one with
   play(() => {
     team = second_visit()
     (tab, warning) = (team.anu.open_tab("/files/1/desks/accounts"), css("p.warning"))
+    tab.click("Fee voucher: no objection")
     tab.click("Ask again for Fee voucher")
     tab.click("Police report: faulty")
     tab.type("Note on Police report", "Unsigned")

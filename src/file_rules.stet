@@ -70,6 +70,19 @@ pub fn loses_no_objection(was: CaseFile, now: CaseFile) -> Bool {
   })
 }
 
+// Otherwise a desk's form could start without an objection that the applicant hasn't met.
+pub fn remembers_who_asked(was: CaseFile, now: CaseFile) -> Bool {
+  if not is_coming_back(was, now) { return now.last_asked == was.last_asked }
+
+  last = was.slips.last() else return true
+  was.service.desks.all(desk => {
+    answer = was.answers.get(desk) else return true
+    now.last_asked.get(desk) is some(asked)
+      and answer.objections.all(it => asked.has(it) == last.slip.objections.has(it))
+      and asked.all(it => answer.objections.has(it))
+  })
+}
+
 pub fn has_only_own_answers(db: State, user_id: Str, was: CaseFile, now: CaseFile) -> Bool {
   is_coming_back(was, now) or now.service.desks.all(desk => {
     now.answers.get(desk) == was.answers.get(desk)

@@ -155,6 +155,24 @@ test "a file that comes back needs new answers" {
   expect verdict("clerk", was, CaseFile { ..was, status: :in_office }).contains("needs new answers")
 }
 
+test "a file that comes back keeps each desk's objections on its last slip, and no others" {
+  var away = answered(second_round(""), [missing("letter"), missing("photo")])
+  procedure.decide(edit away, missing("photo"), false)
+  away = returned(away)
+  var back = copy away
+  procedure.take_in(edit back, [], at)
+  expect verdict("clerk", away, back) == ""
+
+  var wrong = List.filled(3, back)
+  wrong[0].last_asked["records"] = []
+  wrong[1].last_asked["records"] = [missing("letter"), missing("photo")]
+  wrong[2].last_asked["accounts"] = [missing("letter")]
+  for now in wrong {
+    expect verdict("clerk", away, now).contains("keeps each desk's objections")
+    expect verdict("clerk", back, now).contains("keeps each desk's objections")
+  }
+}
+
 test "a file keeps the papers of earlier visits, and gains no others" {
   away = returned(answered(second_round("letter"), [faulty("letter")]))
   var back = copy away

@@ -11,6 +11,7 @@ import ./desks
 import ./documents
 import ./readiness { is_ready_to_return }
 import ./state { State, documents_named }
+import ./unmet
 
 pub data FileView {
   number: Int,
@@ -62,7 +63,16 @@ pub data ObjectionView {
   objection: Objection,
   document_name: Text,
   standing: Standing,
+  replaces: List<Replaced>,
   may_decide: Bool,
+}
+
+// A desk's unmet objection, which has been reworded and ends if the new words are refused.
+pub data Replaced { desk_name: Text, objection: Objection }
+
+pub fn replaced_by(db: State, file: CaseFile, rewording: Objection) -> List<Replaced> {
+  unmet.reworded_as(file, rewording)
+    .map(((desk, objection)) => Replaced { desk_name: desks.find(db, desk).name, objection })
 }
 
 pub data EventView { key position: Int, summary: Text, details: List<Text>, by: Text, at: Moment }
@@ -131,6 +141,7 @@ fn desk_view(db: State, user: User, file: CaseFile, id: Str) -> DeskView {
       objection,
       document_name: documents.find(db, objection.document).name,
       standing: file.standing(objection),
+      replaces: replaced_by(db, file, objection),
       may_decide: file.status is :in_office and access.may(user, :give_consent),
     }),
     is_awaited: file.status is :in_office and not file.has_answered(id),

@@ -78,12 +78,18 @@ pub fn take_in(edit file: CaseFile, papers: [DocumentId], at: Moment) {
   if file.status != :returned { fail calls.invalid("This file is already in the office.") }
 
   added = file.new_papers.filter(id => not file.old_papers.has(id))
+  on_slip = file.slips.last()?.slip.objections else []
+  last_asked = Map.of(file.service.desks, desk => {
+    (desk, (file.answers.get(desk)?.objections else []).filter(it => on_slip.has(it)))
+  })
+
   file = CaseFile {
     service: file.service,
     since: at,
     old_papers: file.old_papers + added,
     new_papers: papers.sorted(),
     slips: file.slips,
+    last_asked,
   }
 }
 

@@ -61,7 +61,7 @@ test "each person's first screen has just the files that wait for them, oldest f
     expect anu.texts(css(".badge")) == ["Visit 2"] and anu.count(css("h2")) == 1
 
     anu.click("Sita Budha")
-    anu.click("Clear this file")
+    anu.click("Send 1 objection")  // Her voucher still hasn't come.
     expect queue(anu, "At your desk: Accounts") == ["Hari Prasad Neupane"]
     clerk.click("With the desks")
     expect listed(clerk) == ["Hari"]

@@ -213,6 +213,12 @@ pub State is saved_state.Stored {
     )
     proved require kept_objections
 
+    kept_askers = tx.keeps_rule(
+      "a file that comes back keeps each desk's objections on its last slip",
+      each_change(before, after, file_rules.remembers_who_asked),
+    )
+    proved require kept_askers
+
     kept_sources = tx.keeps_rule(
       "every objection on a slip was made by one of the file's desks",
       each_new_slip(before, after, slip_rules.invents_no_objection),

@@ -4,7 +4,7 @@ import test_tabs { BrowserTab, css }
 import server/scenarios { TestClient }
 import /share/objections { Objection }
 import ./answers { answer }
-import ./consent { question_about }
+import ./consent { first_question, question_about }
 import ./counter { open_file }
 import ./files { all_four, correct_papers, returning, take_in, viewed }
 import ./main { play }
@@ -112,6 +112,44 @@ test "the chief officer sees what a reworded objection replaces, and what refusi
   })
 }
 
+// Both desks use the same new words, though only Records had an objection on the last slip.
+fn still_no_seal() -> List<Objection> { [faulty("letter", "Still no seal")] }
+
+test "a desk is warned off words that were refused to another, and the history says if it goes on"
+    with test_tabs {
+  play(() => {
+    team = back_with("")
+    answer(team.anu, 1, "accounts", still_no_seal())
+    team.chief.send(Server.consent.decide(first_question(team.chief, 1), false))
+    form = team.rita.open_tab(records_form)
+    form.type("Note on Ward recommendation", "Still no seal")
+    expect form.has_text(css("p.warning"), "sending them ends your desk's objection")
+    form.click("Send 1 objection")
+    expect viewed(team.clerk, 1).history[0].details[1]
+      == "Records dropped its objection on the last slip, for words that had been refused. {no_seal}"
+  })
+}
+
+test "a refusal can't end another desk's objection without the chief officer's being told" {
+  play(() => {
+    team = back_with("")
+    answer(team.anu, 1, "accounts", still_no_seal())
+    stale = Server.consent.decide(first_question(team.chief, 1), false)
+    answer(team.rita, 1, "records", still_no_seal())
+    expect team.chief.send(stale) fails e and e.code == "changed_elsewhere"
+    expect viewed(team.clerk, 1).history[0].details[1]
+      == "Records reworded its objection on the last slip. {no_seal}"
+
+    // Records has yet to answer again, but its form would start from the refused words.
+    correct_papers(team.clerk, 1, "voucher")
+    answer(team.anu, 1, "accounts", still_no_seal())
+    question = first_question(team.chief, 1)
+    expect question.value.replaces.map(it => it.desk_name) == ["Records"]
+    team.chief.send(Server.consent.decide(question, false))
+    expect viewed(team.clerk, 1).history[0].details[1].ends_with(no_seal)
+  })
+}
+
 table Seat | title: Str | officer: Str {
   records  | "Records"  | "rita"
   accounts | "Accounts" | "anu"
@@ -130,7 +168,7 @@ fn officer_at(team: Team, seat: Seat) -> TestClient {
 
 fn form_starts_with(team: Team, seat: Seat) -> List<Objection> {
   basis = officer_at(team, seat).send(Server.answers.sheet(1, seat.name)).basis
-  basis.earlier else []
+  (basis.earlier else []) + basis.carried
 }
 
 fn perform(team: Team, step: Step) {

@@ -61,7 +61,8 @@ fn laid_over(
 // This keeps only the officer's own changes, so that a colleague's answer comes in beside them.
 view AnswerForm(sheet: Sheet) {
   live decision = calls.deciding_on(sheet.basis)
-  live saved = Map.of(sheet.basis.earlier else [], it => (it.document, Mark(it)))
+  live saved =
+    Map.of((sheet.basis.earlier else []) + sheet.basis.carried, it => (it.document, Mark(it)))
   var changes = Map<DocumentId, Mark>()
   live marks = laid_over(@saved, @changes)
   live shown = sheet.papers + sheet.other_documents.filter(paper => @marks.has(paper.id))
@@ -83,6 +84,7 @@ view AnswerForm(sheet: Sheet) {
           mark={@marks.get(paper.id) else Mark {}}
           saved={@saved.get(paper.id) else Mark {}}
           asked={sheet.on_last_slip}
+          refused={sheet.basis.refused}
           on.mark={@changes[paper.id] = value}
         />
       }
@@ -112,11 +114,20 @@ view AnswerForm(sheet: Sheet) {
 
 // `asked` has the last slip's objections. The warning about consent is only a forecast of what the
 // server will decide.
-view MarkRow(paper: Paper, mark: Mark, saved: Mark, asked: [Objection], on.mark: Mark) {
+view MarkRow(
+  paper: Paper,
+  mark: Mark,
+  saved: Mark,
+  asked: [Objection],
+  refused: [Objection],
+  on.mark: Mark,
+) {
   live is_held = paper.is_old or paper.is_new
   live unmet =
     asked.filter(it => it.document == paper.id and paper.is_unchanged).map(it => Mark(it))
-  live is_repeated = @unmet.has(Mark { ..mark, reason: unicode.trim(mark.reason) })
+  live tidy = Mark { ..mark, reason: unicode.trim(mark.reason) }
+  live is_repeated = @unmet.has(@tidy)
+  live is_refused = refused.any(it => it.document == paper.id and Mark(it) == @tidy)
 
   <li class="mark">
     <div>
@@ -145,7 +156,13 @@ view MarkRow(paper: Paper, mark: Mark, saved: Mark, asked: [Objection], on.mark:
         value={mark.reason}
         on.input={on.mark(Mark { ..mark, reason: value })}
       />
-      if paper.is_unchanged and not @is_repeated {
+      if @is_repeated {
+        <p class="below muted">"This repeats the last slip, since it hasn't come."</p>
+      } else if @is_refused {
+        <p class="below warning">
+          "The chief officer has refused these words, so sending them ends your desk's objection altogether."
+        </p>
+      } else if paper.is_unchanged {
         <p class="below warning">"This will need the chief officer's consent."</p>
       }
     }

@@ -68,8 +68,24 @@ view ObjectionRow(round: Round, raised: ObjectionView) {
     }
     if raised.may_decide {
       <ConsentButtons
-        question={Question { round, objection: raised.objection, standing: raised.standing }}
+        question={Question {
+          round,
+          objection: raised.objection,
+          standing: raised.standing,
+          replaces: raised.replaces,
+        }}
       />
+    }
+    for i, replaced in raised.replaces key i {
+      <small class="replaced">
+        "On the last slip, {replaced.desk_name} said that it's {replaced.objection.fault.name}. "
+        if not replaced.objection.reason.is_empty() { "“{replaced.objection.reason}” " }
+        if raised.standing is :refused {
+          "The refusal ended that desk's objection altogether."
+        } else if raised.may_decide {
+          <span class="warning">"Refusing ends that desk's objection altogether."</span>
+        }
+      </small>
     }
   </div>
 }
