@@ -230,6 +230,30 @@ test "a paper that turns up at the counter sends the file to its desks again" wi
   })
 }
 
+test "every desk answers again after a correction, even if the next one puts the papers back" {
+  play(() => {
+    team = staffed_office()
+    number = open_file(team.clerk, "Sita", "duplicate", all_four)
+    answer(team.rita, number, "records")
+    answer(team.anu, number, "accounts")
+    stale_completion = Server.counter.complete(Seen.of(viewed(team.clerk, number).round))
+    stale_answer = answering(team.rita, number, "records", [])
+    correct_papers(team.clerk, number, all_four)
+    expect viewed(team.clerk, number).stage is :ready_to_complete
+
+    correct_papers(team.clerk, number, "police_report photos voucher")
+    correct_papers(team.clerk, number, all_four)
+    expect viewed(team.clerk, number).desks.all(desk => desk.is_awaited)
+    expect complete(team.clerk, number) fails e and e.message == "Not every desk has answered yet."
+    expect team.clerk.send(stale_completion) fails e and e.code == "changed_elsewhere"
+    expect team.rita.send(stale_answer) fails e and e.code == "changed_elsewhere"
+
+    answer(team.rita, number, "records")
+    answer(team.anu, number, "accounts")
+    complete(team.clerk, number)
+  })
+}
+
 test "a clerk's ticks are kept when another corrects the papers meanwhile" with test_tabs {
   play(() => {
     team = staffed_office()
