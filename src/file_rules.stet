@@ -1,7 +1,7 @@
 // The rules about how a file may change, which state.stet applies to every change. They call none
 // of CaseFile's methods, so that a mistake in one of those isn't made here too.
 import /share/objections { Objection }
-import ./case_file { CaseFile, Ruling }
+import ./case_file { Answer, CaseFile, Ruling }
 import ./state { State }
 
 // Tests each file that has changed. A new one is compared with an empty file.
@@ -31,7 +31,17 @@ pub fn waits_for_every_desk(was: CaseFile, now: CaseFile) -> Bool {
   if not is_return(was, now) and now.status != :completed { return true }
 
   was.status == :in_office and was.service.desks.all(desk => {
-    was.answers.get(desk) is some(answer) and answer.new_papers == now.new_papers
+    was.answers.get(desk) is some(answer) and is_current(answer, now)
+  })
+}
+
+// A change of papers ends every answer, and nothing but a new one makes a desk count again.
+pub fn revives_no_answer(was: CaseFile, now: CaseFile) -> Bool {
+  now.service.desks.all(desk => {
+    answer = now.answers.get(desk) else return true
+    not is_current(answer, now)
+      or (now.new_papers == was.new_papers
+        and (was.answers.get(desk) != answer or is_current(answer, was)))
   })
 }
 
@@ -95,7 +105,7 @@ pub fn has_fresh_answers(user_id: Str, was: CaseFile, now: CaseFile) -> Bool {
     now.answers.get(desk) == was.answers.get(desk)
       or (stays_in_office(was, now)
         and now.answers.get(desk) is some(answer)
-        and answer.new_papers == now.new_papers
+        and is_current(answer, now)
         and answer.by == user_id)
   })
 }
@@ -162,6 +172,8 @@ pub fn is_late(file: CaseFile, objection: Objection) -> Bool {
 pub fn holds(file: CaseFile, document: Str) -> Bool {
   file.old_papers.has(document) or file.new_papers.has(document)
 }
+
+pub fn is_current(answer: Answer, file: CaseFile) -> Bool { answer.new_papers == file.new_papers }
 
 fn stays_in_office(was: CaseFile, now: CaseFile) -> Bool {
   was.status == :in_office and now.status == :in_office

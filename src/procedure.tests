@@ -62,6 +62,30 @@ test "correcting the papers sends the file to every desk again, but their order 
   expect file.waiting_desks() == ids("records accounts")
 }
 
+type Move = records_answers | accounts_answers | correct(Bool, Bool)
+
+test "a desk is awaited just when it hasn't answered since the papers last changed" (
+  moves: List<Move>,
+) {
+  var file = CaseFile { ..new_file(), new_papers: [] }
+  var papers = (false, false), awaited = ids("records accounts")
+  for move in moves {
+    if move is :correct(birth, letter) {
+      correct_papers(edit file, ids("birth letter")
+        .filter(id => if id == "birth" { birth } else { letter }))
+      if (birth, letter) != papers { awaited = ids("records accounts") }
+      papers = (birth, letter)
+    } else {
+      desk = if move is :records_answers { "records" } else { "accounts" }
+      answer(edit file, desk, [], "ram", at)
+      awaited.retain(other => other != desk)
+    }
+
+    expect file.waiting_desks() == awaited
+    expect (file.stage() is :ready_to_complete) == awaited.is_empty()
+  }
+}
+
 test "a faulty paper is replaced before it's used to get another" {
   expect to_fetch(answered(new_file(), [missing("letter")])) == ids("letter")
   expect to_fetch(answered(new_file(), [missing("letter"), faulty("birth")])) == ids("birth letter")

@@ -44,15 +44,15 @@ data Model {
   away: Stage? = none,  // This is none while the file is in the office.
   kept: List<Text> = [],
   brought: List<Text>,
-  said: Map<Text, (List<Text>, List<Objection>)> = Map(),  // by desk, with the papers that it saw
+  said: Map<Text, List<Objection>> = Map(),  // by desk, since the papers last changed
   decided: List<(Objection, Bool)> = [],
   slips: List<List<Objection>> = [],
 }
 
-fn Model.awaits(self, seat: Seat) -> Bool { @said.get(seat.name)?.0 != @brought }
+fn Model.awaits(self, seat: Seat) -> Bool { not @said.has(seat.name) }
 
 fn Model.raised(self) -> List<Objection> {
-  Seat.all.filter(seat => not @awaits(seat)).flat_map(seat => @said.get(seat.name)?.1 else [])
+  Seat.all.flat_map(seat => @said.get(seat.name) else [])
 }
 
 fn Model.is_late(self, objection: Objection) -> Bool {
@@ -103,9 +103,12 @@ fn Model.allows(self, action: Action) -> Bool {
 
 fn Model.apply(edit self, action: Action) {
   match action {
-    :answer(seat, findings) => @said[seat.name] = (@brought, objections_for(findings))
+    :answer(seat, findings) => @said[seat.name] = objections_for(findings)
     :decide(paper, has_consent) => @decided.push((@late_one(paper) else never, has_consent))
-    :correct(ticks) => @brought = ticked(ticks)
+    :correct(ticks) => if ticked(ticks) != @brought {
+      @brought = ticked(ticks)
+      @said = Map()
+    }
     :send_back => {
       @slips.push(@standing())
       @away = :with_applicant

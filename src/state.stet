@@ -189,6 +189,12 @@ pub State is saved_state.Stored {
     )
     proved require kept_desks
 
+    kept_corrections = tx.keeps_rule(
+      "every desk answers again once the papers have changed",
+      each_change(before, after, file_rules.revives_no_answer),
+    )
+    proved require kept_corrections
+
     kept_rounds = tx.keeps_rule(
       "a file that comes back needs new answers and new consent",
       each_change(before, after, file_rules.starts_each_round_afresh),
