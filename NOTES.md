@@ -6,7 +6,6 @@ The brief leaves these open. Each says what the app does until the owner decides
 - **Is asking for a document that nobody asked for before "a new objection to an unchanged document"?** Yes. It was absent then and is absent now, and it costs the same journey, so it needs consent. That includes one which the last slip listed only as a step toward another.
 - **When is an objection new?** When the last slip didn't have it, for the same document, with the same fault and in the same words. Rewording one makes it new, and so does reviving one from an older slip.
 - **When has a document changed?** When a clerk records that a copy was handed in since the last slip. The app holds no scans, so it takes the clerk's word, and the history names the clerk.
-- **If a clerk corrects the papers and then puts them back, must the desks still answer again?** No. A desk's latest answer counts whenever the file has just the papers that it saw. So if a clerk unticks a paper and then ticks a different copy of it, the file can be completed on a copy that no desk has seen.
 - **Should the history and the slips keep names as they were at the time?** They show today's. If a chief officer renames Kamala to Rita, all that Kamala did reads as Rita's. Two of the staff may have one name, and look alike when they're seated. A correction of an applicant's details changes the heading of their old slips, and the history doesn't keep what it replaced.
 - **Which date belongs on a receipt?** It has the day that the file was last opened, returned, taken back in or closed. So a copy that's printed later may not show when the papers were handed in.
 - **May a chief officer who sits at a desk consent to their own objection?** Yes, since a small office may have nobody else. It's still a separate step, which the history records.
@@ -32,7 +31,7 @@ The brief leaves these open. Each says what the app does until the owner decides
 - No document requires itself, directly or through others.
 
 ### The file
-- A file can't be returned until every desk has answered, about the papers that are in it now.
+- A file is returned or completed only if every desk has answered since its papers last changed.
 - A new objection to an unchanged document reaches a slip only with a chief officer's consent.
 - A file isn't returned or completed while an objection waits for that decision.
 - A file is completed only when every desk has answered and no objection stands.
@@ -47,7 +46,7 @@ The brief leaves these open. Each says what the app does until the owner decides
 - A desk can change its answer until the file is returned or closed.
 - If a colleague saves a desk's answer or corrects the papers while someone has that form open, the form shows both people's changes, and the next press is stopped so that they look again.
 - A desk has to say what's wrong with a faulty document, and can't call one faulty that isn't in the file.
-- If a clerk corrects which papers were handed in, each desk has to answer again.
+- If a clerk corrects which papers were handed in, each desk has to answer again, even if a later correction puts them back. Its form starts from its earlier answer, except for a paper that has since been ticked or unticked. Saving the same papers changes nothing.
 - An objection on the last slip is **unmet** while its document hasn't been handed in on this visit. The form of each desk that made it starts with it repeated, and other desks' forms point it out. Every desk still has to answer.
 - A desk drops its unmet objection by choosing "No objection". That answer's line in the history says so and quotes it, and the form then starts from the saved answer.
 - Rewording an unmet objection, or changing its fault, needs consent, unless the new words are on the last slip too. The chief officer sees both wordings, and is told that refusing ends that desk's objection altogether. The history quotes the old words at the rewording and at a refusal.

@@ -9,8 +9,15 @@ import ./requirements { Documents, rests_on }
 
 pub type Status = in_office | returned | completed | withdrawn
 
-// An answer with no objections clears the file. It's about the `new_papers` that the desk saw.
-pub data Answer { objections: List<Objection>, new_papers: List<DocumentId>, by: Text, at: Moment }
+// An answer with no objections clears the file. It's about the `new_papers` that the desk saw,
+// after that many `corrections` of them.
+pub data Answer {
+  objections: List<Objection>,
+  new_papers: List<DocumentId>,
+  corrections: Int = 0,
+  by: Text,
+  at: Moment,
+}
 
 // The chief officer's decision on a new objection to an unchanged document.
 pub data Ruling { objection: Objection, has_consent: Bool }
@@ -23,13 +30,14 @@ pub data CaseFile {
   since: Moment,                         // when it got that status
   old_papers: List<DocumentId> = [],     // handed in before this round
   new_papers: List<DocumentId> = [],     // handed in or replaced in this round, sorted
+  corrections: Int = 0,                  // how often `new_papers` has changed in this round
   answers: Map<DeskId, Answer> = Map(),  // in this round
   rulings: List<Ruling> = [],            // in this round
   slips: List<IssuedSlip> = [],
 
   // Each desk's objections on the slip that the applicant took away before this round.
   last_asked: Map<DeskId, List<Objection>> = Map(),
-}
+} where answers.all((_, answer) => answer.corrections <= corrections)
 
 pub fn CaseFile.is_closed(self) -> Bool { @status is :completed | :withdrawn }
 
@@ -37,9 +45,13 @@ pub fn CaseFile.holds(self, document: Str) -> Bool {
   @old_papers.has(document) or @new_papers.has(document)
 }
 
-// An answer stops counting if a clerk corrects the papers after it's given.
+// An answer stops counting if a clerk corrects the papers after it's given, even if they're then
+// put back. The papers are compared too, for answers that were saved before corrections were
+// counted.
 pub fn CaseFile.has_answered(self, desk: Str) -> Bool {
-  @answers.get(desk) is some(answer) and answer.new_papers == @new_papers
+  @answers.get(desk) is some(answer)
+    and answer.corrections == @corrections
+    and answer.new_papers == @new_papers
 }
 
 pub fn CaseFile.waiting_desks(self) -> List<DeskId> {

@@ -173,7 +173,9 @@ pub fn holds(file: CaseFile, document: Str) -> Bool {
   file.old_papers.has(document) or file.new_papers.has(document)
 }
 
-pub fn is_current(answer: Answer, file: CaseFile) -> Bool { answer.new_papers == file.new_papers }
+pub fn is_current(answer: Answer, file: CaseFile) -> Bool {
+  answer.new_papers == file.new_papers and answer.corrections == file.corrections
+}
 
 fn stays_in_office(was: CaseFile, now: CaseFile) -> Bool {
   was.status == :in_office and now.status == :in_office

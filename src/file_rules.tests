@@ -52,6 +52,18 @@ test "answers about other papers don't count" {
   expect verdict("clerk", was, now).contains("until every desk has answered")
 }
 
+test "no answer outlives a change of papers, or counts again when they're put back" {
+  var unticked = objected()
+  procedure.correct_papers(edit unticked, [])
+  var put_back = copy unticked
+  procedure.correct_papers(edit put_back, ["birth"])
+  expect verdict("clerk", objected(), unticked) == "" and verdict("clerk", unticked, put_back) == ""
+
+  expect verdict("clerk", each(copy unticked, copy put_back), objected()).contains("answers again")
+  expect verdict("clerk", put_back, CaseFile { ..returned(objected()), corrections: 2 })
+    .contains("until every desk has answered")
+}
+
 test "a new objection to an unchanged document needs consent, which only the chief officer gives" {
   waiting = answered(second_round("letter"), [faulty("birth")])
   allowed = CaseFile {

@@ -41,10 +41,15 @@ pub fn Paper.new(db: State, file: CaseFile, id: Str) -> Paper {
 }
 
 // Which visit, and which papers, someone was looking at when they acted.
-pub data Round { number: Int, slip_count: Int, new_papers: List<DocumentId> }
+pub data Round { number: Int, slip_count: Int, new_papers: List<DocumentId>, corrections: Int }
 
 pub fn Round.new(number: Int, file: CaseFile) -> Round {
-  Round { number, slip_count: file.slips.size, new_papers: file.new_papers }
+  Round {
+    number,
+    slip_count: file.slips.size,
+    new_papers: file.new_papers,
+    corrections: file.corrections,
+  }
 }
 
 pub data DeskView {

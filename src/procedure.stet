@@ -30,7 +30,10 @@ fn check_stage(file: CaseFile, wanted: Stage) {
 
 pub fn correct_papers(edit file: CaseFile, papers: [DocumentId]) {
   check_in_office(file)
+  if papers.sorted() == file.new_papers { return }
+
   file.new_papers = papers.sorted()
+  file.corrections += 1
 }
 
 pub fn answer(edit file: CaseFile, desk: Str, objections: [Objection], by: Str, at: Moment) {
@@ -39,7 +42,13 @@ pub fn answer(edit file: CaseFile, desk: Str, objections: [Objection], by: Str, 
     fail calls.invalid("A document that isn't in the file can be missing, but not faulty.")
   }
 
-  file.answers[desk] = Answer { objections, new_papers: file.new_papers, by, at }
+  file.answers[desk] = Answer {
+    objections,
+    new_papers: file.new_papers,
+    corrections: file.corrections,
+    by,
+    at,
+  }
 }
 
 // This replaces any earlier decision on the objection.

@@ -51,9 +51,7 @@ data Model {
 
 fn Model.awaits(self, seat: Seat) -> Bool { not @said.has(seat.name) }
 
-fn Model.raised(self) -> List<Objection> {
-  Seat.all.flat_map(seat => @said.get(seat.name) else [])
-}
+fn Model.raised(self) -> List<Objection> { Seat.all.flat_map(seat => @said.get(seat.name) else []) }
 
 fn Model.is_late(self, objection: Objection) -> Bool {
   @slips.last() is some(last) and not last.has(objection) and not @brought.has(objection.document)
