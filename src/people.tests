@@ -14,6 +14,13 @@ pub fn invited(name: Str, role: Role = :officer) -> (TestClient, Text) {
   (signed_in(name), id_of(chief, name))
 }
 
+// Renames whoever signs in as `login`.
+pub fn set_name(chief: TestClient, login: Str, name: Str) {
+  everyone = chief.send(Server.people.list())
+  person = everyone.first_where(it => it.email == "{login}@example.com") else panic("not listed")
+  _ = chief.send(Server.people.rename(person.id, Edit.of(person.name, name)))
+}
+
 fn id_of(staff: TestClient, name: Str) -> Text {
   everyone = staff.send(Server.people.list())
   copy (everyone.first_where(it => it.email == "{name}@example.com") else panic("not listed")).id

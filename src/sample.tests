@@ -32,10 +32,14 @@ pub fn staffed_office() -> Team {
 // Invites a desk officer, who replaces whoever sat at that desk.
 pub fn seated(chief: TestClient, name: Str, desk_id: Str) -> TestClient {
   (officer, id) = invited(name)
+  seat(chief, id, desk_id)
+  officer
+}
+
+pub fn seat(chief: TestClient, id: Str, desk_id: Str) {
   desk =
     (chief.send(Server.catalog.all()).desks.first_where(it => it.id == desk_id) else never).details
   _ = chief.send(Server.desks.update(desk_id, Edit.of(desk, Desk { ..desk, officers: [id] })))
-  officer
 }
 
 test "the chief officer of a new office loads the sample, once, and names the office"
