@@ -1,5 +1,6 @@
 // Takes a file through generated visits, on the real server and on a plain model of NOTES.md. After
-// each action it compares what isn't proved: the queues, the register, the report and the news.
+// each action it compares what isn't proved: the queues, the register, the report, the news
+// and the record.
 import calls { Seen }
 import extra/data_table { Query }
 import server/scenarios { TestClient, anonymous, kill, start }
@@ -8,8 +9,9 @@ import /share/stages { Stage }
 import ./answers { answer }
 import ./consent { Question }
 import ./counter { open_file }
-import ./files { complete, returning, take_in, viewed }
+import ./files { EventView, complete, returning, take_in, viewed }
 import ./main { play }
+import ./people { set_name }
 import ./procedure { faulty, missing }
 import ./sample { Team, staffed_office }
 
@@ -27,6 +29,7 @@ type Action =
   | complete
   | withdraw
   | crash
+  | rename_everyone
 
 fn ticked(ticks: [Bool; 3]) -> List<Text> {
   Paper.all.filter(paper => ticks[Int(paper)]).map(paper => Text(paper.name))
@@ -95,7 +98,7 @@ fn Model.allows(self, action: Action) -> Bool {
     :take_in(_) => @stage() is :with_applicant
     :complete => @stage() is :ready_to_complete
     :withdraw => @stage() is not :completed | :withdrawn
-    :crash => true
+    :crash | :rename_everyone => true
   }
 }
 
@@ -118,7 +121,7 @@ fn Model.apply(edit self, action: Action) {
     }
     :complete => @away = :completed
     :withdraw => @away = :withdrawn
-    :crash => {}
+    :crash | :rename_everyone => {}
   }
 }
 
@@ -153,6 +156,9 @@ fn send(team: Team, model: Model, action: Action) {
     :crash => {
       kill()
       start([])
+    }
+    :rename_everyone => for login in ["chief", "kamala", "rita", "anu"] {
+      set_name(team.chief, login, "{login} {shown.history.size}")
     }
   }
 }
@@ -200,6 +206,43 @@ fn expect_same_lists(team: Team, model: Model) {
   }
 }
 
+// What has been written about the file, and in whose name.
+data Record { lines: List<EventView>, answered_by: List<Text?>, issued_by: List<Text> }
+
+fn record_of(team: Team) -> Record {
+  shown = viewed(team.clerk, 1)
+  Record {
+    lines: shown.history.reversed(),
+    answered_by: shown.desks.map(desk => desk.answer?.by),
+    issued_by: List.filled_by(
+      shown.round.slip_count,
+      i => team.clerk.send(Server.printouts.slip(1, u32(i + 1))).issued_by,
+    ),
+  }
+}
+
+// An action only adds to the record, under the name that its author has now.
+fn expect_record_kept(team: Team, action: Action, before: Record) {
+  author = match action {
+    :answer(seat, _) => officer_at(team, seat)
+    :decide(_, _) => team.chief
+    else => team.clerk
+  }
+
+  (name, after) = (author.send(Server.account.me()).name, record_of(team))
+  expect after.lines[..before.lines.size] == before.lines
+  expect after.lines[before.lines.size..].all(line => line.by == name)
+  expect after.issued_by
+    == if action is :send_back { before.issued_by + [name] } else { before.issued_by }
+  for i, by in after.answered_by {
+    if action is :answer(seat, _) and Int(seat) == i {
+      expect by == name
+    } else {
+      expect by is none or by == before.answered_by[i]
+    }
+  }
+}
+
 fn one_if(condition: Bool) -> Int {
   if condition { 1 } else { 0 }
 }
@@ -221,7 +264,7 @@ fn Visit.actions(self) -> List<Action> {
   Seat.all.map(seat => Action.answer(seat, @findings[Int(seat)]))
     + Paper.all.map(paper => Action.decide(paper, @consents[Int(paper)]))
     + @others
-    + [:complete, :send_back, :take_in(@fetched)]
+    + [:complete, :send_back, :rename_everyone, :take_in(@fetched)]
 }
 
 // Without this, hardly any file would be completed after being returned twice.
@@ -239,8 +282,10 @@ test "the server agrees with a plain model of a file" (first: [Bool; 3], visits:
     code = team.clerk.send(Server.printouts.receipt(1)).heading.code
     for action in visits.flat_map(visit => visit.actions()) + last_visit() {
       if model.allows(action) {
+        before = record_of(team)
         send(team, model, action)
         model.apply(action)
+        expect_record_kept(team, action, before)
         expect_same_file(team, code, model)
         expect_same_lists(team, model)
       } else {
