@@ -38,7 +38,7 @@ The brief leaves these open. Each says what the app does until the owner decides
 - An objection on the last slip ends only because its document was handed in, or because someone chose to end it and the history says who.
 - A file keeps every paper from its earlier visits.
 - A file is never deleted, its desks never change, and a closed file stays as it is.
-- Every change to a file is in its history, under the name of whoever made it, and the history is never rewritten.
+- Every change to a file is in its history, under the name of whoever made it. What the history says, and whose name it gives, never changes.
 - Nothing is removed from the catalog while something else refers to it.
 
 ## Other rules
@@ -56,6 +56,7 @@ The brief leaves these open. Each says what the app does until the owner decides
 - A file can be withdrawn at any time before it's closed, with a reason.
 - A slip keeps one place's documents together where it can, but doesn't promise the fewest possible stops.
 - No two places, documents, services or desks have the same name, whatever their capitals and spacing.
+- A line of history, a desk's answer and a slip's "Issued by" keep the name that the person had at the time. Lists of staff and seats show today's.
 - Someone who is disabled loses their seats at desks, and can't be given one. Being enabled doesn't bring them back.
 - A search of the register finds a file by its whole number, by four or more digits of the phone number, or by any part of the name, address or service. Digits may be Western or Devanagari, and the spaces and signs in a phone number don't count.
 - An applicant's code shows a slip only while their file is returned, and never one that's still being worked out.

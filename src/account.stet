@@ -8,6 +8,10 @@ pub fn name_of(db: State, user_id: Str) -> Name {
   db.names.get(user_id) else "Someone who has left"
 }
 
+// Whatever someone writes is saved with their id as `by`, and the name that they had as `by_name`.
+// Older rows have only the id, and get today's name.
+pub fn name_at_the_time(db: State, by: Str, by_name: Text?) -> Text { by_name else name_of(db, by) }
+
 pub data Me { name: Text, allowed: List<Action> }
 
 export query me(user: User, db: State) -> Me {

@@ -5,6 +5,7 @@ import server/backend { Tx, User }
 import /share/entries { DeskId }
 import /share/objections { Objection }
 import ./access
+import ./account { name_of }
 import ./case_file { CaseFile }
 import ./desks
 import ./documents
@@ -87,7 +88,7 @@ export mutation give(
 
   tidy = tidied(objections)
   changes = changes_to_unmet(db, file, desk, tidy)
-  procedure.answer(edit file, desk, tidy, user.id, tx.now)
+  procedure.answer(edit file, desk, tidy, user.id, name_of(db, user.id), tx.now)
   verdict = if tidy.is_empty() { "cleared the file" } else { "objected" }
   summary = "{desks.find(db, desk).name} {verdict}"
   details = tidy.map(objection => describe(db, objection)) + changes

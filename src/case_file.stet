@@ -16,13 +16,14 @@ pub data Answer {
   new_papers: List<DocumentId>,
   corrections: Int = 0,
   by: Text,
+  by_name: Text? = none,
   at: Moment,
 }
 
 // The chief officer's decision on a new objection to an unchanged document.
 pub data Ruling { objection: Objection, has_consent: Bool }
 
-pub data IssuedSlip { slip: Slip, by: Text, at: Moment }
+pub data IssuedSlip { slip: Slip, by: Text, by_name: Text? = none, at: Moment }
 
 pub data CaseFile {
   service: Service,  // as it was when the file was opened

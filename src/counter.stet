@@ -8,6 +8,7 @@ import /share/entries { DocumentId, Ids }
 import /share/objections { Slip }
 import /share/words { Note }
 import ./access
+import ./account { name_of }
 import ./case_file { CaseFile }
 import ./codes
 import ./documents
@@ -100,7 +101,7 @@ export mutation send_back(user: User, edit db: State, edit tx: Tx, seen: Seen<Re
   var file = access.file_to(db, user, :work_counter, number)
   round = Round(number, file)
   (listed, places) = (db.documents.all().to_map(), db.places.all().to_map())
-  slip = procedure.send_back(edit file, listed, places, user.id, tx.now)
+  slip = procedure.send_back(edit file, listed, places, user.id, name_of(db, user.id), tx.now)
   seen.check_unchanged(Returning { round, slip })
 
   to_fetch = "To fetch: {slip.steps.map(step => step.document.name).join(", ")}"

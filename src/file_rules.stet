@@ -100,14 +100,20 @@ pub fn has_only_own_answers(db: State, user_id: Str, was: CaseFile, now: CaseFil
   })
 }
 
-pub fn has_fresh_answers(user_id: Str, was: CaseFile, now: CaseFile) -> Bool {
+pub fn has_fresh_answers(user_id: Str, name: Str, was: CaseFile, now: CaseFile) -> Bool {
   is_coming_back(was, now) or now.service.desks.all(desk => {
     now.answers.get(desk) == was.answers.get(desk)
       or (stays_in_office(was, now)
         and now.answers.get(desk) is some(answer)
         and is_current(answer, now)
-        and answer.by == user_id)
+        and answer.by == user_id
+        and answer.by_name == name)
   })
+}
+
+pub fn has_own_slip(user_id: Str, name: Str, was: CaseFile, now: CaseFile) -> Bool {
+  issued = now.slips.get(was.slips.size) else return true
+  issued.by == user_id and issued.by_name == name
 }
 
 pub fn has_same_rulings(was: CaseFile, now: CaseFile) -> Bool {

@@ -9,7 +9,9 @@ import ./state { Cover, Event, broken_rule, small_office, the_office }
 
 const at = Moment.epoch()
 
-fn event_by(by: Str) -> Event { Event { summary: "Changed it", details: [], by, at } }
+fn event_by(by: Str) -> Event {
+  Event { summary: "Changed it", details: [], by, by_name: small_office().names.get(by), at }
+}
 
 fn cover_for(name: Str) -> Private<Cover> {
   Private(the_office, Cover { applicant: Applicant { name }, code: "1111 2222 3333 4444" })
@@ -110,7 +112,7 @@ fn completed_despite(file: CaseFile, objection: Objection) -> Text {
 
 test "nobody answers for a desk unless they sit at it" {
   var cleared = new_file()
-  procedure.answer(edit cleared, "records", [], "ram", at)
+  procedure.answer(edit cleared, "records", [], "ram", "Ram", at)
   expect verdict("ram", new_file(), cleared) == ""
   other = each("anu", "clerk", "chief")
   expect verdict(other, new_file(), cleared).contains("unless they sit at it")
@@ -118,11 +120,13 @@ test "nobody answers for a desk unless they sit at it" {
 }
 
 test "a desk answers in the caller's name, about the present papers of a file in the office" {
-  fair = Answer { objections: [], new_papers: ["birth"], by: "ram", at }
+  fair = Answer { objections: [], new_papers: ["birth"], by: "ram", by_name: "Ram", at }
   expect answer_verdict(objected(), fair) == ""
 
   rule = "a desk answers in the caller's name"
   expect answer_verdict(objected(), Answer { ..fair, by: "anu" }).contains(rule)
+  expect answer_verdict(objected(), Answer { ..fair, by_name: each(none, some("Anu")) })
+    .contains(rule)
   expect answer_verdict(objected(), Answer { ..fair, new_papers: ["letter"] }).contains(rule)
   expect answer_verdict(returned(objected()), fair).contains(rule)
 }
@@ -131,6 +135,16 @@ fn answer_verdict(was: CaseFile, answer: Answer) -> Text {
   var now = copy was
   now.answers["records"] = answer
   verdict("ram", was, now)
+}
+
+test "a slip is issued in the caller's name" {
+  var wrong = List.filled(3, returned(objected()))
+  wrong[0].slips[0].by = "chief"
+  wrong[1].slips[0].by_name = "Chief"
+  wrong[2].slips[0].by_name = none
+  for now in wrong {
+    expect verdict("clerk", objected(), now) == "a slip is issued in the caller's name"
+  }
 }
 
 test "a file is opened for an applicant, with a listed service and all of its desks" {
@@ -243,6 +257,8 @@ test "the history is complete and honest" {
   expect broken_rule(db, "chief", it => it.history.put((1, 1), event_by("chief"))) is none
   expect broken_rule(db, "chief", it => it.history.put((1, 0), event_by("chief"))) is not none
   expect broken_rule(db, "chief", it => it.history.put((1, 1), event_by("clerk"))) is not none
+  misnamed = Event { ..event_by("chief"), by_name: each(none, some("Clerk")) }
+  expect broken_rule(db, "chief", it => it.history.put((1, 1), misnamed)) is not none
 }
 
 test "whatever a file refers to exists" {

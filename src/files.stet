@@ -5,7 +5,7 @@ import /share/entries { DeskId, DocumentId }
 import /share/objections { Objection, Slip, Standing }
 import /share/stages { Stage }
 import ./access
-import ./account { name_of }
+import ./account { name_at_the_time, name_of }
 import ./case_file { CaseFile }
 import ./desks
 import ./documents
@@ -135,8 +135,8 @@ fn desk_view(db: State, user: User, file: CaseFile, id: Str) -> DeskView {
   claim if names_only_listed(db, file) and file.service.desks.has(id) { succeeds }
 
   desk = desks.find(db, id)
-  signature =
-    file.answers.get(id).map(answer => Signature { by: name_of(db, answer.by), at: answer.at })
+  signature = file.answers.get(id)
+    .map(answer => Signature { by: name_at_the_time(db, answer.by, answer.by_name), at: answer.at })
   DeskView {
     id,
     name: desk.name,
@@ -156,7 +156,7 @@ fn desk_view(db: State, user: User, file: CaseFile, id: Str) -> DeskView {
 
 fn events(db: State, number: Int) -> List<EventView> {
   db.history.all().under(number).reversed().map(row => {
-    state.Event { summary, details, by, at } = row.value()
-    EventView { position: row.key().1, summary, details, by: name_of(db, by), at }
+    state.Event { summary, details, by, by_name, at } = row.value()
+    EventView { position: row.key().1, summary, details, by: name_at_the_time(db, by, by_name), at }
   })
 }

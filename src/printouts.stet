@@ -5,7 +5,7 @@ import /share/applicant { Applicant }
 import /share/entries { Document, Office, Service }
 import /share/objections { Slip }
 import ./access
-import ./account { name_of }
+import ./account { name_at_the_time }
 import ./case_file { CaseFile }
 import ./documents
 import ./state { State, documents_named }
@@ -52,7 +52,7 @@ export query slip(user: User, db: State, number: Int, slip_number: u32) -> Print
   PrintedSlip {
     heading: Heading(db, user, number, file, issued.at),
     slip: issued.slip,
-    issued_by: name_of(db, issued.by),
+    issued_by: name_at_the_time(db, issued.by, issued.by_name),
     is_current: file.status is :returned and Int(slip_number) == file.slips.size,
   }
 }

@@ -36,7 +36,14 @@ pub fn correct_papers(edit file: CaseFile, papers: [DocumentId]) {
   file.corrections += 1
 }
 
-pub fn answer(edit file: CaseFile, desk: Str, objections: [Objection], by: Str, at: Moment) {
+pub fn answer(
+  edit file: CaseFile,
+  desk: Str,
+  objections: [Objection],
+  by: Str,
+  by_name: Str,
+  at: Moment,
+) {
   check_in_office(file)
   if objections.any(it => it.fault is :faulty and not file.holds(it.document)) {
     fail calls.invalid("A document that isn't in the file can be missing, but not faulty.")
@@ -47,6 +54,7 @@ pub fn answer(edit file: CaseFile, desk: Str, objections: [Objection], by: Str, 
     new_papers: file.new_papers,
     corrections: file.corrections,
     by,
+    by_name,
     at,
   }
 }
@@ -71,11 +79,12 @@ pub fn send_back(
   documents: Documents,
   places: Map<PlaceId, Place>,
   by: Str,
+  by_name: Str,
   at: Moment,
 ) -> Slip {
   check_stage(file, :ready_to_return)
   slip = file.draft_slip(documents, places)
-  file.slips.push(IssuedSlip { slip, by, at })
+  file.slips.push(IssuedSlip { slip, by, by_name, at })
   file.status = :returned
   file.since = at
   slip

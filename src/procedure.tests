@@ -18,14 +18,21 @@ pub fn new_file() -> CaseFile {
 
 // Records makes these objections, and Accounts clears the file.
 pub fn answered(take file: CaseFile, objections: [Objection]) -> CaseFile {
-  answer(edit file, "records", objections, "ram", at)
-  answer(edit file, "accounts", [], "anu", at)
+  answer(edit file, "records", objections, "ram", "Ram", at)
+  answer(edit file, "accounts", [], "anu", "Anu", at)
   file
 }
 
 pub fn returned(take file: CaseFile) -> CaseFile {
   db = small_office()
-  _ = send_back(edit file, db.documents.all().to_map(), db.places.all().to_map(), "clerk", at)
+  _ = send_back(
+    edit file,
+    db.documents.all().to_map(),
+    db.places.all().to_map(),
+    "clerk",
+    "Clerk",
+    at,
+  )
   file
 }
 
@@ -45,11 +52,11 @@ fn to_fetch(file: CaseFile) -> List<Text> {
 
 test "a file is neither returned nor completed until every desk has answered" {
   var file = if each(true, false) { new_file() } else { second_round("") }
-  answer(edit file, "records", [missing("letter")], "ram", at)
+  answer(edit file, "records", [missing("letter")], "ram", "Ram", at)
   expect returned(file) fails e and e.message == "Not every desk has answered yet."
-  answer(edit file, "records", [], "ram", at)
+  answer(edit file, "records", [], "ram", "Ram", at)
   expect complete(edit file, at) fails e and e.message == "Not every desk has answered yet."
-  answer(edit file, "accounts", [], "anu", at)
+  answer(edit file, "accounts", [], "anu", "Anu", at)
   expect returned(file) fails e and e.message == "No objection stands, so there's nothing to fetch."
   complete(edit file, at)
 }
@@ -77,7 +84,7 @@ test "a desk is awaited just when it hasn't answered since the papers last chang
       papers = (birth, letter)
     } else {
       desk = if move is :records_answers { "records" } else { "accounts" }
-      answer(edit file, desk, [], "ram", at)
+      answer(edit file, desk, [], "ram", "Ram", at)
       awaited.retain(other => other != desk)
     }
 

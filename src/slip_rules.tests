@@ -17,7 +17,7 @@ fn step_for(id: Str) -> Step {
 }
 
 fn verdict_on(file: CaseFile, slip: Slip) -> Text {
-  issued = IssuedSlip { slip, by: "clerk", at: Moment.epoch() }
+  issued = IssuedSlip { slip, by: "clerk", by_name: "Clerk", at: Moment.epoch() }
   verdict("clerk", file, CaseFile { ..file, status: :returned, slips: [issued] })
 }
 

@@ -9,6 +9,7 @@ import /share/applicant { Applicant }
 import /share/entries { Desk, DeskId, Document, DocumentId, Office, Place, PlaceId, Service }
 import /share/words { Name }
 import /share/roles { Role }
+import ./account { name_of }
 import ./case_file { CaseFile }
 import ./catalog_rules
 import ./file_rules { each_change }
@@ -91,7 +92,7 @@ pub fn documents_named(file: CaseFile) -> List<DocumentId> {
 }
 
 // A line of a file's history. It's kept as words, so that it outlasts changes to the catalog.
-pub data Event { summary: Text, details: List<Text>, by: Text, at: Moment }
+pub data Event { summary: Text, details: List<Text>, by: Text, by_name: Text? = none, at: Moment }
 
 pub const database = saved_state.Database<State>.new()
 
@@ -127,6 +128,7 @@ pub State is saved_state.Stored {
     } = after
 
     is_chief = tx.role >= Role.chief.rank()
+    name = name_of(before, tx.user_id)
 
     only_own_name = names.all_changes(before.names, (member_id, _, _) => member_id == tx.user_id)
     tx.guard_rule("only the chief officer can set someone else's name", only_own_name or is_chief)
@@ -161,7 +163,11 @@ pub State is saved_state.Stored {
 
     kept_answers = tx.keeps_rule(
       "a desk answers in the caller's name, about the present papers of a file in the office",
-      each_change(before, after, (was, now) => file_rules.has_fresh_answers(tx.user_id, was, now)),
+      each_change(
+        before,
+        after,
+        (was, now) => file_rules.has_fresh_answers(tx.user_id, name, was, now),
+      ),
     )
     proved require kept_answers
 
@@ -255,6 +261,12 @@ pub State is saved_state.Stored {
     )
     proved require kept_order
 
+    kept_issuers = tx.keeps_rule(
+      "a slip is issued in the caller's name",
+      each_change(before, after, (was, now) => file_rules.has_own_slip(tx.user_id, name, was, now)),
+    )
+    proved require kept_issuers
+
     kept_record = tx.keeps_rule(
       "every change to a file is in its history",
       file_rules.is_recorded(before, after),
@@ -263,7 +275,13 @@ pub State is saved_state.Stored {
 
     kept_history = tx.keeps_rule(
       "the history is never rewritten, or written in another's name",
-      history.all_changes(before.history, (_, was, now) => was is none and now?.by == tx.user_id),
+      history.all_changes(
+        before.history,
+        (_, was, now) => was is none
+          and now is some(line)
+          and line.by == tx.user_id
+          and line.by_name == name,
+      ),
     )
     proved require kept_history
   }

@@ -8,8 +8,8 @@ pub fn small_office() -> State {
   db.documents.put("letter", Document { name: "Letter", place: "ward", requires: ["birth"] })
   db.documents.put("permit", Document { name: "Permit", place: "ward", requires: ["letter"] })
   db.documents.put("photo", Document { name: "Photo", place: "ward" })
+  for name in ["Ram", "Anu", "Clerk", "Chief"] { db.names.put(name.lower_ascii(), name) }
   for (desk, officer) in [("records", "ram"), ("accounts", "anu")] {
-    db.names.put(officer, "An officer")
     db.desks.put(desk, Desk { name: desk, officers: [officer] })
   }
 
