@@ -1,14 +1,17 @@
 // What a file's record says stays as it was written.
-import test_tabs { css }
-import server/scenarios
+import calls { Edit }
+import test_tabs { css, open_tab }
+import server/scenarios { TestClient }
+import /share/applicant { Applicant }
 import ./account { signed_in }
 import ./answers { answer }
 import ./counter { open_file }
-import ./files { returning, take_in, viewed }
+import ./files { all_four, returning, take_in, viewed }
 import ./main { play }
 import ./people { invited, set_name }
-import ./procedure { missing }
-import ./sample { seat }
+import ./procedure { faulty, missing }
+import ./sample { seat, staffed_office }
+import ./printouts
 
 with scenarios
 
@@ -35,5 +38,36 @@ test "the history, an answer and a slip keep the name that someone had at the ti
     expect viewed(chief, number).history[0].by == "Rita"
     tab.visit("/files/1")
     expect tab.is_visible("Waiting for Rita")
+  })
+}
+
+fn correct_applicant(clerk: TestClient, number: Int, applicant: Applicant) {
+  change = Edit.of(viewed(clerk, number).applicant, applicant)
+  _ = clerk.send(Server.counter.correct_applicant(number, change))
+}
+
+test "the history shows whose a file was, but only to those who may see the file" with test_tabs {
+  play(() => {
+    team = staffed_office()
+    number = open_file(team.clerk, "Sita", "duplicate", all_four)
+    answer(team.rita, number, "records", [faulty("letter")])
+    answer(team.anu, number, "accounts")
+    team.clerk.send(returning(team.clerk, number))
+    gita = Applicant { ..viewed(team.clerk, number).applicant, name: "Gita" }
+    correct_applicant(team.clerk, number, gita)
+
+    expect team.rita.open_tab("/files/1").texts(css(".history li:first-child p"))
+      == ["Name changed from “Sita” to “Gita”"]
+    expect team.clerk.open_tab("/files/1/slips/1").texts(css(".particulars strong"))[0] == "Gita"
+
+    (visitor, vinod) = (open_tab("/track", browser: "phone"), team.vinod.open_tab("/files"))
+    code = team.clerk.send(Server.printouts.receipt(number)).heading.code
+    visitor.type("The code on your receipt or slip", code)
+    visitor.click("Check")
+    expect visitor.is_visible("Ward recommendation")
+    vinod.visit("/files/1")
+    for name in ["Sita", "Gita"] {
+      expect not visitor.received_text().contains(name) and not vinod.received_text().contains(name)
+    }
   })
 }
