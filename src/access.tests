@@ -9,6 +9,7 @@ import ./account { signed_in }
 import ./answers { answer, answering }
 import ./sample { Team, staffed_office }
 import ./files { returning, take_in, viewed }
+import ./history { correct_applicant }
 import ./procedure { faulty, missing }
 import ./main { play }
 import ./people { invited }
@@ -37,7 +38,7 @@ test "each route keeps users apart" with scenarios {
 
 // The test above lets a `:shared` route send anything. These play a scene twice, changing only a
 // secret, and fail if any route then sends an outsider something different.
-test "even with its code, neither another desk nor a visitor can tell who a file is for"
+test "even with its code, neither another desk nor a visitor can tell who a file is or was for"
     with scenarios {
   set_time_limit(5m)
   two_worlds.run(play, worlds => {
@@ -50,6 +51,14 @@ test "even with its code, neither another desk nor a visitor can tell who a file
       () => team.clerk.post_call(Server.counter.open(sita, "new_citizenship", [])),
       () => team.clerk.post_call(Server.counter.open(hari, "new_citizenship", [])),
     )
+
+    // This puts secrets in the history too, and leaves each detail different in the two worlds.
+    was = viewed(team.clerk, 1).applicant
+    correct_applicant(team.clerk, 1, Applicant {
+      ..was,
+      name: "{was.name} Rai",
+      phone: "+977 {was.phone}",
+    })
 
     answer(team.vinod, 1, "verification")
     answer(team.rita, 1, "records", [missing("photos")])

@@ -41,7 +41,7 @@ test "the history, an answer and a slip keep the name that someone had at the ti
   })
 }
 
-fn correct_applicant(clerk: TestClient, number: Int, applicant: Applicant) {
+pub fn correct_applicant(clerk: TestClient, number: Int, applicant: Applicant) {
   change = Edit.of(viewed(clerk, number).applicant, applicant)
   _ = clerk.send(Server.counter.correct_applicant(number, change))
 }
@@ -68,6 +68,52 @@ test "the history shows whose a file was, but only to those who may see the file
     vinod.visit("/files/1")
     for name in ["Sita", "Gita"] {
       expect not visitor.received_text().contains(name) and not vinod.received_text().contains(name)
+    }
+  })
+}
+
+// Each detail takes one of two values, so that a correction often leaves some of them alone.
+fn applicant_for(picks: [Bool; 3]) -> Applicant {
+  Applicant {
+    name: if picks[0] { "Sita" } else { "Gita" },
+    address: if picks[1] { "Sinja 3" } else { "Tila 1" },
+    phone: if picks[2] { "9841000111" } else { "" },
+  }
+}
+
+fn quoted_details(applicant: Applicant) -> List<Text> {
+  [copy applicant.name, copy applicant.address, copy applicant.phone].map(it => if it == "" {
+    "nothing"
+  } else {
+    "“{it}”"
+  })
+}
+
+type Corrections = List<[Bool; 3]> where 1 <= it.size <= 6
+
+test "the history gives each detail that a correction changed, before and after, and no other" (
+  at_first: [Bool; 3],
+  corrections: Corrections,
+) {
+  set_time_limit(5m)
+  play(() => {
+    chief = signed_in("chief")
+    chief.send(Server.sample.load())
+    number = chief.send(Server.counter.open(applicant_for(at_first), "duplicate", []))
+    var wanted: List<List<Text>> = [["Nothing was handed in."]]
+    for picks in corrections {
+      before = quoted_details(viewed(chief, number).applicant)
+      after = quoted_details(applicant_for(picks))
+      correct_applicant(chief, number, applicant_for(picks))
+      var changes = List<Text>()
+      for i, label in ["Name", "Address", "Phone"] {
+        if before[i] != after[i] {
+          changes.push("{label} changed from {before[i]} to {after[i]}")
+        }
+      }
+
+      if not changes.is_empty() { wanted.insert(0, changes) }
+      expect viewed(chief, number).history.map(line => line.details) == wanted
     }
   })
 }
