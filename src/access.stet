@@ -88,11 +88,21 @@ pub fn file_with_code(db: State, typed: Str) -> (Int, CaseFile) {
   (number, db.files.get(number) else panic("a cover is saved with its file"))
 }
 
-// This is the only way to an applicant's name, address, phone number or code, as main.stet claims.
+// This and `private_details` are the only ways to an applicant's name, address, phone number or
+// code, as main.stet claims.
 pub fn cover(db: State, user: User, number: Int) -> Cover {
   claim if succeeds { is_open_to(db, user, number) }
 
   _ = file(db, user, number)
   stored = db.applicants.get(number) else panic("a file is opened with its cover")
   stored.read(private_rows.read_as(the_office)) else panic("the office owns every cover")
+}
+
+// What one line of a file's history quotes of its applicant's details.
+pub fn private_details(db: State, user: User, number: Int, position: Int) -> List<Text> {
+  claim succeeds == is_open_to(db, user, number)
+
+  _ = file(db, user, number)
+  stored = db.history.get((number, position))?.private_details else return []
+  stored.read(private_rows.read_as(the_office)) else panic("the office owns every history")
 }

@@ -69,10 +69,33 @@ export mutation correct_applicant(
   applicant = change.over(cover.applicant)
   if applicant != cover.applicant {
     db.applicants.put(number, Private(the_office, Cover { ..cover, applicant }))
-    history.record(edit db, tx, number, "Corrected the applicant's details")
+    changes = Private(the_office, changes_between(cover.applicant, applicant))
+    history.record(
+      edit db,
+      tx,
+      number,
+      "Corrected the applicant's details",
+      private_details: changes,
+    )
   }
 
   applicant
+}
+
+fn changes_between(before: Applicant, after: Applicant) -> List<Text> {
+  Applicant { name, address, phone } = before  // A new detail won't compile until it's listed here.
+  details: List<(Text, Text, Text)> = [
+    ("Name", name, after.name),
+    ("Address", address, after.address),
+    ("Phone", phone, after.phone),
+  ]
+  details
+    .filter(((_, was, now)) => was != now)
+    .map(((label, was, now)) => "{label} changed from {quoted(was)} to {quoted(now)}")
+}
+
+fn quoted(detail: Str) -> Text {
+  if detail.is_empty() { "nothing" } else { "“{detail}”" }
 }
 
 export mutation correct_papers(

@@ -105,7 +105,7 @@ export query get(user: User, db: State, number: Int) -> FileView {
     slip: current_slip(db, file),
     papers: documents_named(file).map(id => Paper(db, file, id)),
     desks: file.service.desks.map(id => desk_view(db, user, file, id)),
-    history: events(db, number),
+    history: events(db, user, number),
     may_work_counter: access.may(user, :work_counter),
   }
 }
@@ -154,9 +154,23 @@ fn desk_view(db: State, user: User, file: CaseFile, id: Str) -> DeskView {
   }
 }
 
-fn events(db: State, number: Int) -> List<EventView> {
-  db.history.all().under(number).reversed().map(row => {
-    state.Event { summary, details, by, by_name, at } = row.value()
-    EventView { position: row.key().1, summary, details, by: name_at_the_time(db, by, by_name), at }
+fn events(db: State, user: User, number: Int) -> List<EventView> {
+  claim if access.is_open_to(db, user, number) { succeeds }
+
+  db.history.all().under(number).reversed().to_list().map((((_, position), event)) => {
+    state.Event { summary, details, private_details, by, by_name, at } = event
+    quoted = if private_details is none {
+      []
+    } else {
+      access.private_details(db, user, number, position)
+    }
+
+    EventView {
+      position,
+      summary,
+      details: details + quoted,
+      by: name_at_the_time(db, by, by_name),
+      at,
+    }
   })
 }

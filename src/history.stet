@@ -1,5 +1,6 @@
 // Saving a file together with the line of history that says what was done.
 import server/backend { Tx }
+import server/private_rows { Private }
 import ./account { name_of }
 import ./case_file { CaseFile }
 import ./state { Event, State }
@@ -16,7 +17,22 @@ pub fn save(
   record(edit db, tx, number, summary, details)
 }
 
-pub fn record(edit db: State, tx: Tx, number: Int, summary: Str, details: [Text] = []) {
-  event = Event { summary, details, by: tx.user_id, by_name: name_of(db, tx.user_id), at: tx.now }
+pub fn record(
+  edit db: State,
+  tx: Tx,
+  number: Int,
+  summary: Str,
+  details: [Text] = [],
+  private_details: Private<List<Text>>? = none,
+) {
+  event = Event {
+    summary,
+    details,
+    private_details,
+    by: tx.user_id,
+    by_name: name_of(db, tx.user_id),
+    at: tx.now,
+  }
+
   db.history.insert((number, db.history.count_under(number)), event)
 }

@@ -19,8 +19,8 @@ import ./progress
 import ./routes
 import ./state { database }
 
-// Only access.cover can look at who a file is for.
-claim never uses private_rows.read_as except [access.cover]
+// Only these two can look at who a file is for, or was for before a correction.
+claim never uses private_rows.read_as except [access.cover, access.private_details]
 
 fn main() {
   system.private_file_modes()  // so that this machine's other users can't read what it saves

@@ -9,10 +9,11 @@ import ./access
 import ./answers { Sheet }
 import ./files { FileView }
 import ./printouts { PrintedSlip, Receipt }
-import ./state { Cover, State }
+import ./state { Cover, Event, State }
 
-// Every query that takes a file's number, and the function that all others get its cover from.
-pub type Request = view | sheet(DeskId) | receipt | slip(u32) | cover
+// Every query that takes a file's number, and the functions that all others get its applicant's
+// details from.
+pub type Request = view | sheet(DeskId) | receipt | slip(u32) | cover | private_details(Int)
 
 type Reply =
   | view(FileView)
@@ -20,6 +21,7 @@ type Reply =
   | receipt(Receipt)
   | slip(PrintedSlip)
   | cover(Cover)
+  | private_details(List<Text>)
   | refused(CallError)
   | failed(error.Error)
 
@@ -39,11 +41,13 @@ fn granted(user: User, db: State, number: Int, request: Request) -> Reply {
     :receipt => :receipt(printouts.receipt(user, db, number))
     :slip(slip_number) => :slip(printouts.slip(user, db, number, slip_number))
     :cover => :cover(access.cover(db, user, number))
+    :private_details(position) =>
+      :private_details(access.private_details(db, user, number, position))
   }
 }
 
-// `access.cover` is the only way to an applicant's details. Whichever file it's asked for, it makes
-// no difference who a hidden one is for.
+// `access.cover` is the only way to an applicant's present details. Whichever file it's asked for,
+// it makes no difference who a hidden one is for.
 pub fn hides_the_applicant(
   user: User,
   edit db: State,
@@ -57,6 +61,23 @@ pub fn hides_the_applicant(
   before = reply_to(user, db, asked, :cover)
   db.applicants.put(hidden, other)
   after = reply_to(user, db, asked, :cover)
+  proof_only(is_theirs or identical(before, after))
+}
+
+// The same goes for `access.private_details`, and the earlier details in a hidden file's history.
+pub fn hides_the_corrections(
+  user: User,
+  edit db: State,
+  hidden: (Int, Int),
+  other: Event,
+  asked: (Int, Int),
+) -> ProofOnly<Bool> fails nothing {
+  claim result
+
+  spec is_theirs = access.is_open_to(db, user, hidden.0)
+  before = reply_to(user, db, asked.0, :private_details(asked.1))
+  db.history.put(hidden, other)
+  after = reply_to(user, db, asked.0, :private_details(asked.1))
   proof_only(is_theirs or identical(before, after))
 }
 

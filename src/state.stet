@@ -37,7 +37,7 @@ pub State is store.Tables
 // The private part of a file: who it's for, and the code with which they can follow it.
 pub data Cover { applicant: Applicant, code: Text }
 
-// The owner of every Cover. access.stet says who may read on its behalf.
+// The owner of everything private. access.stet says who may read on its behalf.
 pub const the_office = "office"
 
 pub data CoverIndexes { code_hash: store.Index<[u8; 32]> }
@@ -92,7 +92,14 @@ pub fn documents_named(file: CaseFile) -> List<DocumentId> {
 }
 
 // A line of a file's history. It's kept as words, so that it outlasts changes to the catalog.
-pub data Event { summary: Text, details: List<Text>, by: Text, by_name: Text? = none, at: Moment }
+pub data Event {
+  summary: Text,
+  details: List<Text>,
+  private_details: Private<List<Text>>? = none,  // any that quote the applicant's own
+  by: Text,
+  by_name: Text? = none,
+  at: Moment,
+}
 
 pub const database = saved_state.Database<State>.new()
 
