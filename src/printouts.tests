@@ -1,6 +1,7 @@
 import test_tabs { css }
-import server/scenarios { wait }
-import ./files { move_document, objected_file, returning, take_in }
+import server/scenarios { TestClient, move_clock, wait }
+import ./answers { answer }
+import ./files { complete, correct_papers, move_document, objected_file, returning, take_in }
 import ./main { play }
 import ./sample { staffed_office }
 
@@ -14,6 +15,41 @@ test "a receipt lists only what was handed in, and only a clerk can print it" wi
     expect tab.texts(css(".printout li")) == ["Ward recommendation", "Birth certificate"]
     expect tab.texts(css(".code"))[0].size == 19
     expect team.rita.send(Server.printouts.receipt(1)) fails e and e.kind is :forbidden
+  })
+}
+
+// The dates on the receipt and on the first slip, if they're printed now.
+fn printed_dates(clerk: TestClient) -> List<Text> {
+  ["/files/1/receipt", "/files/1/slips/1"].map(address => {
+    tab = clerk.open_tab(address)
+    date = copy tab.texts(css(".particulars span"))[1]
+    tab.close()
+    date
+  })
+}
+
+test "a receipt has the day that the papers came, whenever it's printed" with test_tabs {
+  play(() => {
+    move_clock(-24h * 50)  // from 1 March to 10 January
+    team = staffed_office()
+    number = objected_file(team)
+    move_clock(48h)
+    team.clerk.send(returning(team.clerk, number))
+    move_clock(24h)
+    expect printed_dates(team.clerk) == ["Jan 10, 2027", "Jan 12, 2027"]
+
+    move_clock(24h * 7)
+    take_in(team.clerk, number, "letter police_report")
+    move_clock(24h)
+    correct_papers(team.clerk, number, "letter police_report voucher")
+    expect printed_dates(team.clerk) == ["Jan 20, 2027", "Jan 12, 2027"]
+
+    move_clock(24h)
+    answer(team.rita, number, "records")
+    answer(team.anu, number, "accounts")
+    complete(team.clerk, number)
+    move_clock(24h)
+    expect printed_dates(team.clerk) == ["Jan 20, 2027", "Jan 12, 2027"]
   })
 }
 
