@@ -207,7 +207,12 @@ fn expect_same_lists(team: Team, model: Model) {
 }
 
 // What has been written about the file, and in whose name.
-data Record { lines: List<EventView>, answered_by: List<Text?>, issued_by: List<Text> }
+data Record {
+  lines: List<EventView>,
+  answered_by: List<Text?>,
+  issued_by: List<Text>,
+  receipt_date: Moment,
+}
 
 fn record_of(team: Team) -> Record {
   shown = viewed(team.clerk, 1)
@@ -218,10 +223,12 @@ fn record_of(team: Team) -> Record {
       shown.round.slip_count,
       i => team.clerk.send(Server.printouts.slip(1, u32(i + 1))).issued_by,
     ),
+    receipt_date: team.clerk.send(Server.printouts.receipt(1)).heading.at,
   }
 }
 
-// An action only adds to the record, under the name that its author has now.
+// An action only adds to the record, under the name that its author has now. Only taking the
+// file back in moves its receipt's date.
 fn expect_record_kept(team: Team, action: Action, before: Record) {
   author = match action {
     :answer(seat, _) => officer_at(team, seat)
@@ -234,6 +241,8 @@ fn expect_record_kept(team: Team, action: Action, before: Record) {
   expect after.lines[before.lines.size..].all(line => line.by == name)
   expect after.issued_by
     == if action is :send_back { before.issued_by + [name] } else { before.issued_by }
+  expect after.receipt_date
+    == if action is :take_in(_) { viewed(team.clerk, 1).since } else { before.receipt_date }
   for i, by in after.answered_by {
     if action is :answer(seat, _) and Int(seat) == i {
       expect by == name
