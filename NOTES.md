@@ -6,7 +6,6 @@ The brief leaves these open. Each says what the app does until the owner decides
 - **Is asking for a document that nobody asked for before "a new objection to an unchanged document"?** Yes. It was absent then and is absent now, and it costs the same journey, so it needs consent. That includes one which the last slip listed only as a step toward another.
 - **When is an objection new?** When the last slip didn't have it, for the same document, with the same fault and in the same words. Rewording one makes it new, and so does reviving one from an older slip.
 - **When has a document changed?** When a clerk records that a copy was handed in since the last slip. The app holds no scans, so it takes the clerk's word, and the history names the clerk.
-- **Which date belongs on a receipt?** It has the day that the file was last opened, returned, taken back in or closed. So a copy that's printed later may not show when the papers were handed in.
 - **May a chief officer who sits at a desk consent to their own objection?** Yes, since a small office may have nobody else. It's still a separate step, which the history records.
 - **Should dates be in Bikram Sambat?** They're Gregorian, in Nepal's time. The other calendar needs an official table of month lengths.
 
@@ -57,6 +56,7 @@ The brief leaves these open. Each says what the app does until the owner decides
 - No two places, documents, services or desks have the same name, whatever their capitals and spacing.
 - A line of history, a desk's answer and a slip's "Issued by" keep the name that the person had at the time. Lists of staff and seats show today's.
 - The history of a correction to an applicant gives each changed detail, before and after. Only those who may see the applicant's details see these. A reprinted slip or receipt has the corrected details in its heading.
+- A receipt has the day that the file was opened or last taken back in, and nothing else moves that date. A slip has the day that it was issued.
 - Someone who is disabled loses their seats at desks, and can't be given one. Being enabled doesn't bring them back.
 - A search of the register finds a file by its whole number, by four or more digits of the phone number, or by any part of the name, address or service. Digits may be Western or Devanagari, and the spaces and signs in a phone number don't count.
 - An applicant's code shows a slip only while their file is returned, and never one that's still being worked out.

@@ -51,7 +51,7 @@ NewFile is backend.Change {
 
     details = handed_in(db, @papers)
     db.applicants.insert(number, Private(the_office, @cover))
-    history.save(edit db, tx, number, file, "Opened the file", details)
+    history.save(edit db, tx, number, file, history.opened, details)
     number
   }
 }
@@ -139,7 +139,7 @@ export mutation take_in(user: User, edit db: State, edit tx: Tx, seen: Seen<Roun
   var file = seen_file(db, user, seen)
   procedure.take_in(edit file, papers, tx.now)
   details = handed_in(db, papers)
-  history.save(edit db, tx, seen.value.number, file, "The applicant came back", details)
+  history.save(edit db, tx, seen.value.number, file, history.came_back, details)
 }
 
 export mutation complete(user: User, edit db: State, edit tx: Tx, seen: Seen<Round>) {

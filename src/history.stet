@@ -5,6 +5,21 @@ import ./account { name_of }
 import ./case_file { CaseFile }
 import ./state { Event, State }
 
+// The summaries of the lines that bring a file's papers in. Saved lines are found by these words,
+// so they can't be changed.
+pub const opened = "Opened the file"
+pub const came_back = "The applicant came back"
+
+// When the file was opened, or last taken back in.
+pub fn last_arrival(db: State, number: Int) -> Moment {
+  for row in db.history.all().under(number).reversed() {
+    line = row.value()
+    if line.summary == opened or line.summary == came_back { return line.at }
+  }
+
+  panic("a file's history begins with its opening")
+}
+
 pub fn save(
   edit db: State,
   tx: Tx,

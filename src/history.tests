@@ -117,3 +117,17 @@ test "the history gives each detail that a correction changed, before and after,
     }
   })
 }
+
+test "a receipt's date is found in lines that an earlier build saved" {
+  var db = State {}
+  for hours, summary in [
+    "Opened the file",
+    "Returned with slip 1",
+    "The applicant came back",
+    "Completed the file",
+  ] {
+    at = Moment.epoch() + 1h * hours
+    db.history.put((1, hours), Event { summary, details: [], by: "clerk", at })
+    expect last_arrival(db, 1) == Moment.epoch() + if hours < 2 { 0h } else { 2h }
+  }
+}

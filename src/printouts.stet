@@ -8,6 +8,7 @@ import ./access
 import ./account { name_at_the_time }
 import ./case_file { CaseFile }
 import ./documents
+import ./history
 import ./state { State, documents_named }
 
 pub data Heading {
@@ -37,7 +38,7 @@ export query receipt(user: User, db: State, number: Int) -> Receipt {
   file = access.file_to(db, user, :work_counter, number)
   held = documents_named(file).filter(id => file.holds(id))
   Receipt {
-    heading: Heading(db, user, number, file, file.since),
+    heading: Heading(db, user, number, file, history.last_arrival(db, number)),
     papers: held.map(id => documents.find(db, id)),
   }
 }
