@@ -5,12 +5,14 @@ import server/scenarios { TestClient }
 import /share/applicant { Applicant }
 import ./account { signed_in }
 import ./answers { answer }
+import ./case_file { Answer }
 import ./counter { open_file }
 import ./files { all_four, returning, take_in, viewed }
 import ./main { play }
 import ./people { invited, set_name }
-import ./procedure { faulty, missing }
+import ./procedure { faulty, missing, second_round }
 import ./sample { seat, staffed_office }
+import ./state { Cover, small_office, the_office }
 import ./printouts
 
 with scenarios
@@ -130,4 +132,25 @@ test "a receipt's date is found in lines that an earlier build saved" {
     db.history.put((1, hours), Event { summary, details: [], by: "clerk", at })
     expect last_arrival(db, 1) == Moment.epoch() + if hours < 2 { 0h } else { 2h }
   }
+}
+
+// An earlier build's rows are read with each newer field at its default, as these have them.
+test "a file that an earlier build took back in keeps its answers, and shows today's names" {
+  var db = small_office(), file = CaseFile { ..second_round(""), last_asked: Map() }
+  at = Moment.epoch()
+  file.answers["accounts"] = Answer { objections: [], new_papers: [], by: "anu", at }
+  db.files.put(1, file)
+  db.applicants.put(1, Private(the_office, Cover {
+    applicant: Applicant { name: "Sita" },
+    code: "",
+  }))
+
+  db.history.put((1, 0), Event { summary: "Opened the file", details: [], by: "clerk", at })
+  db.names.put("anu", "Anju")
+
+  shown = files.get(backend.fake_user("ram"), db, 1)
+  expect shown.desks.map(desk => desk.answer?.by) == [none, some("Anju")]
+  expect shown.history.map(line => line.by) == ["Clerk"]
+  sheet = answers.sheet(backend.fake_user("ram"), db, 1, "records")
+  expect sheet.basis.carried.is_empty() and sheet.on_last_slip == [missing("letter")]
 }
