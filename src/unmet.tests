@@ -41,6 +41,7 @@ test "an unmet objection is repeated by a form that's sent untouched" with test_
     records = team.rita.open_tab(records_form)
     accounts = team.anu.open_tab("/files/1/desks/accounts")
     expect_no_seal(records)
+    expect records.is_visible("Repeated from the last slip, since the document hasn't come.")
     expect chosen(accounts).is_empty() and accounts.is_visible("Ask again for Ward recommendation")
 
     accounts.click("Clear this file")
@@ -103,6 +104,7 @@ test "the chief officer sees what a reworded objection replaces, and what refusi
     }
 
     tab.click("Refuse")
+    expect tab.has_text(css(".objection"), "That desk's objection has ended altogether.")
     file = viewed(team.clerk, 1)
     expect file.stage is :ready_to_complete and file.history[0].by == "Chief officer"
     expect file.history[0].details == [

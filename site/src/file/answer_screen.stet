@@ -157,7 +157,7 @@ view MarkRow(
         on.input={on.mark(Mark { ..mark, reason: value })}
       />
       if @is_repeated {
-        <p class="below muted">"This repeats the last slip, since it hasn't come."</p>
+        <p class="below muted">"Repeated from the last slip, since the document hasn't come."</p>
       } else if @is_refused {
         <p class="below warning">
           "The chief officer has refused these words, so sending them ends your desk's objection altogether."

@@ -81,7 +81,7 @@ view ObjectionRow(round: Round, raised: ObjectionView) {
         "On the last slip, {replaced.desk_name} said that it's {replaced.objection.fault.name}. "
         if not replaced.objection.reason.is_empty() { "“{replaced.objection.reason}” " }
         if raised.standing is :refused {
-          "The refusal ended that desk's objection altogether."
+          "That desk's objection has ended altogether."
         } else if raised.may_decide {
           <span class="warning">"Refusing ends that desk's objection altogether."</span>
         }
