@@ -109,7 +109,7 @@ fn send_hard_calls(chief: TestClient, outsiders: [TestClient]) {
   round = viewed(chief, 1).round
   code = chief.send(Server.printouts.receipt(1)).heading.code
   slip = Slip { objections: [], in_hand: [], steps: [] }
-  question = Question { round, objection: missing("photos"), standing: :stands, replaces: [] }
+  question = Question { round, objection: missing("photos"), standing: :stands, rewordings: [] }
   for outsider in outsiders {
     _ = outsider.post_call(Server.tracking.find(code))
     _ = outsider.post_call(Server.services.add(Service { name: "Visa", desks: ["records"] }))

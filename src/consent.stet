@@ -5,7 +5,7 @@ import /share/objections { Objection, Standing }
 import ./access
 import ./answers
 import ./case_file { Ruling }
-import ./files { Replaced, Round }
+import ./files { Rewording, Round }
 import ./history
 import ./procedure
 import ./state { State }
@@ -15,7 +15,7 @@ pub data Question {
   round: Round,
   objection: Objection,
   standing: Standing,
-  replaces: List<Replaced>,
+  rewordings: List<Rewording>,
 }
 
 export mutation decide(
@@ -42,20 +42,20 @@ export mutation decide(
   (number, objection) = (seen.value.round.number, seen.value.objection)
   var file = access.file_to(db, user, :give_consent, number)
   procedure.check_in_office(file)
-  replaces = files.replaced_by(db, file, objection)
+  rewordings = files.rewordings(db, file).filter(it => it.now == objection)
   seen.check_unchanged(Question {
     round: Round(number, file),
     objection,
     standing: file.standing(objection),
-    replaces,
+    rewordings,
   })
 
   procedure.decide(edit file, objection, has_consent)
   summary = if has_consent { "Consented to a new objection" } else { "Refused a new objection" }
   var details: List<Text> = [answers.describe(db, objection)]
   if not has_consent {
-    for ended in replaces {
-      words = answers.describe(db, ended.objection)
+    for ended in rewordings {
+      words = answers.describe(db, ended.was)
       details.push("This ends the objection that {ended.desk_name} had on the last slip. {words}")
     }
   }

@@ -28,7 +28,7 @@ pub fn question_about(file: FileView, raised: ObjectionView) -> Seen<Question> {
     round: file.round,
     objection: raised.objection,
     standing: raised.standing,
-    replaces: raised.replaces,
+    rewordings: file.rewordings.filter(it => it.now == raised.objection),
   })
 }
 

@@ -23,6 +23,7 @@ pub data FileView {
   slip: Slip?,
   papers: List<Paper>,
   desks: List<DeskView>,
+  rewordings: List<Rewording>,
   history: List<EventView>,  // newest first
   may_work_counter: Bool,
 }
@@ -68,16 +69,21 @@ pub data ObjectionView {
   objection: Objection,
   document_name: Text,
   standing: Standing,
-  replaces: List<Replaced>,
   may_decide: Bool,
 }
 
-// A desk's unmet objection, which has been reworded and ends if the new words are refused.
-pub data Replaced { desk_name: Text, objection: Objection }
+// A desk's unmet objection, which ends if the chief officer refuses its new words.
+pub data Rewording { desk_name: Text, was: Objection, now: Objection }
 
-pub fn replaced_by(db: State, file: CaseFile, rewording: Objection) -> List<Replaced> {
-  unmet.reworded_as(file, rewording)
-    .map(((desk, objection)) => Replaced { desk_name: desks.find(db, desk).name, objection })
+pub fn rewordings(db: State, file: CaseFile) -> List<Rewording> {
+  claim if names_only_listed(db, file) { succeeds }
+
+  if file.status != :in_office { return [] }
+
+  file.service.desks.flat_map(desk => {
+    desk_name = desks.find(db, desk).name
+    unmet.reworded(file, desk).map(((was, now)) => Rewording { desk_name, was, now })
+  })
 }
 
 pub data EventView { key position: Int, summary: Text, details: List<Text>, by: Text, at: Moment }
@@ -105,6 +111,7 @@ export query get(user: User, db: State, number: Int) -> FileView {
     slip: current_slip(db, file),
     papers: documents_named(file).map(id => Paper(db, file, id)),
     desks: file.service.desks.map(id => desk_view(db, user, file, id)),
+    rewordings: rewordings(db, file),
     history: events(db, user, number),
     may_work_counter: access.may(user, :work_counter),
   }
@@ -146,7 +153,6 @@ fn desk_view(db: State, user: User, file: CaseFile, id: Str) -> DeskView {
       objection,
       document_name: documents.find(db, objection.document).name,
       standing: file.standing(objection),
-      replaces: replaced_by(db, file, objection),
       may_decide: file.status is :in_office and access.may(user, :give_consent),
     }),
     is_awaited: file.status is :in_office and not file.has_answered(id),

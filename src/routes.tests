@@ -137,15 +137,10 @@ fn send(team: Team, model: Model, action: Action) {
       answer(officer_at(team, seat), 1, seat.name, objections_for(findings))
     :decide(paper, has_consent) => {
       objection = model.late_one(paper) else missing(paper.name)
-      raised =
-        shown.desks.flat_map(desk => desk.objections).first_where(it => it.objection == objection)
-      question = Question {
-        round: shown.round,
-        objection,
-        standing: raised?.standing else :awaits_consent,
-        replaces: raised?.replaces else [],
-      }
-
+      raised = shown.desks.flat_map(desk => desk.objections)
+      standing = raised.first_where(it => it.objection == objection)?.standing else :awaits_consent
+      rewordings = shown.rewordings.filter(it => it.now == objection)
+      question = Question { round: shown.round, objection, standing, rewordings }
       team.chief.send(Server.consent.decide(Seen.of(question), has_consent))
     }
     :correct(ticks) => team.clerk.send(Server.counter.correct_papers(seen, ticked(ticks)))

@@ -1,6 +1,5 @@
 // An objection on the last slip is *unmet* while its document hasn't been handed in on this visit.
 // It stays with the desk that made it, until someone chooses to end it.
-import /share/entries { DeskId }
 import /share/objections { Objection }
 import ./case_file { CaseFile }
 
@@ -26,16 +25,12 @@ pub fn as_it_is_now(file: CaseFile, desk: Str, asked: Objection) -> Objection? {
   }
 }
 
-// The unmet objections that have been reworded as this one, and so end if it's refused. A desk
-// counts even while it has to answer again, since its form starts from the new words.
-pub fn reworded_as(file: CaseFile, objection: Objection) -> List<(DeskId, Objection)> {
-  claim every pair in result { file.service.desks.has(pair.0) }
-
-  if file.status != :in_office or not file.needs_consent(objection) { return [] }
-
-  file.service.desks.filter_map(desk => {
-    asked = try (try file.last_asked.get(desk)).first_where(it => it.document == objection.document)
-    if as_it_is_now(file, desk, asked) == objection { (desk, asked) } else { none }
+// A desk's unmet objections that it has put in words which need consent, with those words. They
+// count even while it has to answer again, since its form starts from them.
+pub fn reworded(file: CaseFile, desk: Str) -> List<(Objection, Objection)> {
+  of_desk(file, desk).filter_map(asked => {
+    now = try as_it_is_now(file, desk, asked)
+    if now != asked and file.needs_consent(now) { (asked, now) } else { none }
   })
 }
 

@@ -146,7 +146,7 @@ test "a refusal can't end another desk's objection without the chief officer's b
     correct_papers(team.clerk, 1, "voucher")
     answer(team.anu, 1, "accounts", still_no_seal())
     question = first_question(team.chief, 1)
-    expect question.value.replaces.map(it => it.desk_name) == ["Records"]
+    expect question.value.rewordings.map(it => it.desk_name) == ["Records"]
     team.chief.send(Server.consent.decide(question, false))
     expect viewed(team.clerk, 1).history[0].details[1].ends_with(no_seal)
   })

@@ -21,5 +21,5 @@ h3, p, .desk > div { margin: 0 }
   border-top: 1px solid var(--border);
 }
 .objection p { display: grid; flex: 1 1 14rem; overflow-wrap: anywhere }
-.replaced { flex: 1 0 100%; overflow-wrap: anywhere }
+.rewording { flex: 1 0 100%; overflow-wrap: anywhere }
 .refused { color: var(--muted-foreground); text-decoration: line-through }

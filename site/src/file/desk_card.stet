@@ -2,10 +2,10 @@
 import calls
 import icons { Icon }
 import /src/consent { Question }
-import /src/files { DeskView, ObjectionView, Round }
+import /src/files { DeskView, ObjectionView, Rewording, Round }
 import ../display { day_and_time }
 
-pub view DeskCard(round: Round, desk: DeskView) {
+pub view DeskCard(round: Round, desk: DeskView, rewordings: [Rewording]) {
   <article class="card desk" aria-label={desk.name}>
     <div class="row">
       <Verdict desk={desk}/>
@@ -25,7 +25,11 @@ pub view DeskCard(round: Round, desk: DeskView) {
       }
     </div>
     for raised in desk.objections key raised.objection.document {
-      <ObjectionRow round={round} raised={raised}/>
+      <ObjectionRow
+        round={round}
+        raised={raised}
+        rewordings={rewordings.filter(it => it.now == raised.objection)}
+      />
     }
   </article>
 }
@@ -54,7 +58,8 @@ view Verdict(desk: DeskView) {
   }
 }
 
-view ObjectionRow(round: Round, raised: ObjectionView) {
+// A decision covers every desk that uses these words, so `rewordings` may be another desk's.
+view ObjectionRow(round: Round, raised: ObjectionView, rewordings: [Rewording]) {
   <div class="objection">
     <p class.refused={raised.standing is :refused}>
       <strong>"{raised.document_name}: {raised.objection.fault.name}"</strong>
@@ -72,14 +77,14 @@ view ObjectionRow(round: Round, raised: ObjectionView) {
           round,
           objection: raised.objection,
           standing: raised.standing,
-          replaces: raised.replaces,
+          rewordings,
         }}
       />
     }
-    for i, replaced in raised.replaces key i {
-      <small class="replaced">
-        "On the last slip, {replaced.desk_name} said that it's {replaced.objection.fault.name}. "
-        if not replaced.objection.reason.is_empty() { "“{replaced.objection.reason}” " }
+    for i, rewording in rewordings key i {
+      <small class="rewording">
+        "On the last slip, {rewording.desk_name} said that it's {rewording.was.fault.name}. "
+        if not rewording.was.reason.is_empty() { "“{rewording.was.reason}” " }
         if raised.standing is :refused {
           "That desk's objection has ended altogether."
         } else if raised.may_decide {

@@ -27,7 +27,9 @@ view FileScreen(number: Int) at "/files/{number}" in StaffLayout {
     <div class="sections">
       <section class="stack" aria-label="Desks">
         <h2>"Desks"</h2>
-        for desk in @file.desks { <DeskCard round={@file.round} desk={desk}/> }
+        for desk in @file.desks {
+          <DeskCard round={@file.round} desk={desk} rewordings={@file.rewordings}/>
+        }
       </section>
       if @file.slip is some(slip) { <SlipPreview slip={slip} stage={@file.stage}/> }
     </div>
