@@ -1,13 +1,7 @@
 # Notes
 
 ## Open questions
-The brief leaves these open. Each says what the app does until the owner decides otherwise.
-
-- **Is asking for a document that nobody asked for before "a new objection to an unchanged document"?** Yes. It was absent then and is absent now, and it costs the same journey, so it needs consent. That includes one which the last slip listed only as a step toward another.
-- **When is an objection new?** When the last slip didn't have it, for the same document, with the same fault and in the same words. Rewording one makes it new, and so does reviving one from an older slip.
-- **When has a document changed?** When a clerk records that a copy was handed in since the last slip. The app holds no scans, so it takes the clerk's word, and the history names the clerk.
-- **May a chief officer who sits at a desk consent to their own objection?** Yes, since a small office may have nobody else. It's still a separate step, which the history records.
-- **Should dates be in Bikram Sambat?** They're Gregorian, in Nepal's time. The other calendar needs an official table of month lengths.
+There are none.
 
 ## Rules that always hold
 
@@ -45,6 +39,10 @@ The brief leaves these open. Each says what the app does until the owner decides
 - If a colleague saves a desk's answer or corrects the papers while someone has that form open, the form shows both people's changes, and the next press is stopped so that they look again.
 - A desk has to say what's wrong with a faulty document, and can't call one faulty that isn't in the file.
 - If a clerk corrects which papers were handed in, each desk has to answer again, even if a later correction puts them back. Its form starts from its earlier answer, except for a paper that has since been ticked or unticked. Saving the same papers changes nothing.
+- An objection is **new** if the last slip didn't have it, for the same document, with the same fault and in the same words. So a reworded one is new, and so is one that's revived from an older slip.
+- A document has **changed** when a clerk records that a copy was handed in since the last slip. The app takes the clerk's word, and the history names the clerk.
+- Asking for a document that nobody asked for needs consent, even if the last slip listed it as a step toward another.
+- A chief officer may consent to their own objection. It's still a separate step, which the history records.
 - An objection on the last slip is **unmet** while its document hasn't been handed in on this visit. The form of each desk that made it starts with it repeated, and other desks' forms point it out. Every desk still has to answer.
 - A desk drops its unmet objection by choosing "No objection". That answer's line in the history says so and quotes it, and the form then starts from the saved answer.
 - Rewording an unmet objection, or changing its fault, needs consent, unless the new words are on the last slip too. The chief officer sees both wordings, and is told that refusing ends that desk's objection altogether. The history quotes the old words at the rewording and at a refusal.
@@ -57,6 +55,7 @@ The brief leaves these open. Each says what the app does until the owner decides
 - A line of history, a desk's answer and a slip's "Issued by" keep the name that the person had at the time. Lists of staff and seats show today's.
 - The history of a correction to an applicant gives each changed detail, before and after. Only those who may see the applicant's details see these. A reprinted slip or receipt has the corrected details in its heading.
 - A receipt has the day that the file was opened or last taken back in, and nothing else moves that date. A slip has the day that it was issued.
+- Dates are Gregorian, in Nepal's time.
 - Someone who is disabled loses their seats at desks, and can't be given one. Being enabled doesn't bring them back.
 - A search of the register finds a file by its whole number, by four or more digits of the phone number, or by any part of the name, address or service. Digits may be Western or Devanagari, and the spaces and signs in a phone number don't count.
 - An applicant's code shows a slip only while their file is returned, and never one that's still being worked out.
