@@ -7,7 +7,7 @@ Reaching a district office in Nepal can take a day, so being sent back twice is 
 - **Desk officers** clear the files in their queue, or name what's missing or faulty.
 - **Applicants** need no account. They can look up what to bring, and check their file with the code on their receipt, in English or Nepali.
 
-NOTES.md has the rules, and the questions that the brief leaves open.
+NOTES.md has the rules.
 
 ## Starting it
 
@@ -19,15 +19,15 @@ To check a change, run `stet prove --thorough` and `stet test --thorough --scrip
 
 ## What's proved
 Of every mutation, including any that's added later (src/state.stet, src/file_rules.stet and src/slip_rules.stet):
-- A file is opened with all the desks of a listed service. It isn't returned or completed until each has answered about its current papers.
-- A file that comes back keeps its papers, and starts with no answers and no consent. Only this visit's papers can be corrected.
+- A file is opened with all the desks of a listed service. It isn't returned or completed until each has answered since its papers last changed, even if they were then put back.
+- A file that comes back keeps its papers, and each desk's objections on its last slip. It starts with no answers and no consent. Only this visit's papers can be corrected. That a form starts with the unmet objections, and that the history says who ended one, is only tested.
 - A new objection to an unchanged document reaches a slip only with consent, which only a chief officer can give.
 - When a file is returned or completed, each desk's objections are on the slip, except those that needed consent and were refused it. The slip has no others.
 - A slip that's saved gives each document the place and the requirements that the catalog then has. It never lists one before another that it takes to obtain it, however long the chain between them, and even if the rest of that chain is in the file.
 - A slip counts a paper as in hand only if it's in the file, with no objection on that slip, though an earlier one may have had one. Each document that it lists is objected to, or is one that a step requires and the file lacks.
 - Only someone seated at a desk changes its answer, in their own name, and while the file is in the office. Only a clerk or a chief officer opens a file, moves it on or records its papers. Only a chief officer changes the catalog.
-- A file is never deleted, and its desks and issued slips never change. Nor does a closed file, or its applicant's details. A printed slip's heading and its issuer's name aren't part of it, and are looked up each time.
-- Each change to a file adds a line to its history under the caller's account, and no line is ever rewritten. What the line says is only tested, and it's shown with the name that the account has today.
+- A file is never deleted, and its desks and issued slips never change. Nor does a closed file, or its applicant's details. A printed slip's heading isn't part of it, and is looked up each time.
+- Each change to a file adds a line to its history, and no line is ever rewritten. A line, a desk's answer and a slip are saved with the caller's account, and the name that it has at the time. What a line says, and that the saved name is the one shown, is only tested.
 
 Of the code that works out a slip (src/itinerary.stet):
 - It lists each document once, and leaves out none that it's asked for. Whatever a step requires is listed earlier, or is in hand.
@@ -39,7 +39,7 @@ Of today's mutations (src/counter.stet, src/answers.stet, src/consent.stet and s
 - If every desk has answered and no objection awaits a decision, a clerk who looks at the file can return it, or complete it if no objection stands. This supposes that the file's documents and desks are in the catalog. It doesn't cover a panic, the checks on each save, or the limit of 2 MB on a request, which has to carry the slip.
 
 Of who sees what (src/access.stet, src/privacy.stet, src/tracking.stet and src/report.stet):
-- The saved name, address, phone number and code of an applicant can be read only through one function. It refuses everyone but clerks, chief officers and those seated at one of the file's desks, and nothing that it tells anyone else depends on them.
+- The saved name, address, phone number and code of an applicant can be read only through one function, and what a correction's line of history quotes of them through one other. Both refuse everyone but clerks, chief officers and those seated at one of the file's desks, and nothing that they tell anyone else depends on those details. That a correction puts them nowhere else is only tested.
 - Anyone else who asks for the file, its answer sheet, its receipt or a slip is refused just as if it didn't exist. The proof covers those four queries, and not how long they take.
 - A code shows a slip only while its file is returned, and then shows the last one issued. That it finds the right file is only tested.
 - Only a chief officer gets the report.
@@ -51,9 +51,9 @@ The proofs take Stet's store and sign-in on trust. They're about the changes tha
 - On every slip, whichever code makes it: that it lists each document once, lists every one that it objects to, and has whatever a step requires either earlier or in hand.
 
 ## What's only tested
-Everything else: that a slip keeps a place's documents together, which rows each list shows, the report's figures, the rest of what a code reveals, unique names, that a service has at least one desk, that nobody who is disabled has a seat, accounts and invitations, and the page.
+Everything else: a receipt's date, that a slip keeps a place's documents together, which rows each list shows, the report's figures, the rest of what a code reveals, unique names, that a service has at least one desk, that nobody who is disabled has a seat, accounts and invitations, and the page.
 
-src/routes.tests takes a file through generated visits, and compares the server with a plain model. src/access.tests tries every route for leaks, including those through a list or a count. Other tests cover screens that are out of date, forms that are open while a colleague saves, lost replies, crashes and people acting at once. The gate tries each race in only a few orders, and `stet test --for 5m` tries more.
+src/routes.tests takes a file through generated visits, and compares the server with a plain model. src/unmet.tests follows a slip's objections through generated answers, corrections and decisions. src/access.tests tries every route for leaks, including those through a list or a count. Other tests cover screens that are out of date, forms that are open while a colleague saves, lost replies, crashes and people acting at once. The gate tries each race in only a few orders, and `stet test --for 5m` tries more.
 
 ## Limits
 - No Nepali speaker has reviewed site/catalogs/ne.json or the sample's names, and the Nepali pages haven't been seen in a Devanagari font. The staff's screens are in English.
@@ -62,8 +62,16 @@ src/routes.tests takes a file through generated visits, and compares the server 
 - Files are numbered in order, so a desk officer can tell how many others were opened between two of theirs.
 - Any chief officer can demote or disable another.
 
+## Files that an earlier build saved
+They still open, and their receipts have the right date. Where they lack what a rule needs, they behave as they did:
+- A file that was already back in the office doesn't say which desk made each objection on its last slip. For that visit, forms point out an unmet objection but start at "No objection", and neither the history nor the chief officer is told that one ends. A file that was still with the applicant follows the rules in full.
+- An answer that had come to count again, because the papers were put back, counts until they next change.
+- Older lines of history, answers and slips show today's names, and older corrections to an applicant don't say what changed.
+
+An earlier build won't start on data that this one has added to, so back it up before you upgrade.
+
 ## Finding your way
-- src/ is the server. Start with case_file.stet and procedure.stet, which have a file and its steps.
+- src/ is the server. Start with case_file.stet and procedure.stet, which have a file and its steps. unmet.stet follows an objection from one visit to the next.
 - share/ has the types that the server and the page both use.
 - site/ is the page, which starts in site/src/app.stet.
 
