@@ -1,14 +1,14 @@
 # Notes
 
 ## Open questions
-There are none.
+- A correction comes after every listed document that it needs "through others". If one of those others is sound and in the file, does what *its* correction would need count too? We took it that it does, as it does for a circle. That never puts a step too early, but with an unusual catalog it can cost a second visit to a place. It makes no difference in the sample.
 
 ## Rules that always hold
 
 ### Who may see and do what
 - Nobody has an account unless a chief officer invited them.
 - Only a **chief officer** changes the catalog (documents, places, services and desks), seats people at desks, manages accounts, reads the report, and gives or refuses consent. They can also do all that a clerk can.
-- A **clerk** sees every file. Only a clerk or a chief officer opens a file, records its papers, corrects the applicant's details, returns it, takes it back in, or closes it.
+- A **clerk** sees every file. Only a clerk or a chief officer opens a file, records its papers, marks what's at home, corrects the applicant's details, returns it, takes it back in, or closes it.
 - A **desk officer** sees only the files that go to a desk where they sit.
 - Nobody answers for a desk unless they sit at it, whatever their role.
 - An **applicant** has no account. The code on their receipt shows where their file stands and its slip, but not the name, address or phone number that the file has or has had.
@@ -16,11 +16,12 @@ There are none.
 
 ### The slip
 - A slip lists each needed document once.
-- A slip never lists a document before the ones required to obtain it, directly or through others, even if those others are in the file.
-- A slip leaves nothing out. It has every objection that stands, and whatever is required to obtain those documents, unless the file has a sound copy.
-- Nobody is sent for a document that they don't need.
+- A slip never lists a document before the ones required to obtain it, directly or through others, even if those others are in the file or at home. That goes for a document that's corrected too, which also comes after every listed one that its correction needs.
+- A slip leaves nothing out. It has every objection that stands, and whatever its steps show, unless the file has a sound copy or it's at home.
+- Someone who follows a slip has all that the catalog asks for at each counter, and ends with every document objected to. A faulty copy serves only for its own correction.
+- Nobody is sent for a document that they don't need, or that they have at home.
 - A slip never changes once it's issued, even if the catalog does.
-- No document requires itself, directly or through others.
+- No document needs itself, through any mix of issuing and correcting.
 
 ### The file
 - A file is returned or completed only if every desk has answered since its papers last changed.
@@ -29,6 +30,7 @@ There are none.
 - A file is completed only when every desk has answered and no objection stands.
 - An objection on the last slip ends only because its document was handed in, or because someone chose to end it and the history says who.
 - A file keeps every paper from its earlier visits.
+- What's said to be at home never counts as handed in. A mark meets no objection, changes no answer, consent or stage, and isn't on the receipt.
 - A file is never deleted, its desks never change, and a closed file stays as it is.
 - Every change to a file is in its history, under the name of whoever made it. What the history says, and whose name it gives, never changes.
 - Nothing is removed from the catalog while something else refers to it.
@@ -38,18 +40,28 @@ There are none.
 - A desk can change its answer until the file is returned or closed.
 - If a colleague saves a desk's answer or corrects the papers while someone has that form open, the form shows both people's changes, and the next press is stopped so that they look again.
 - A desk has to say what's wrong with a faulty document, and can't call one faulty that isn't in the file.
+- A desk that calls a paper faulty may tick that it **needs a new one**. The tick is part of the objection, and is shown and repeated with it. A missing document can't have one.
 - If a clerk corrects which papers were handed in, each desk has to answer again, even if a later correction puts them back. Its form starts from its earlier answer, except for a paper that has since been ticked or unticked. Saving the same papers changes nothing.
-- An objection is **new** if the last slip didn't have it, for the same document, with the same fault and in the same words. So a reworded one is new, and so is one that's revived from an older slip.
+- An objection is **new** if the last slip didn't have it, for the same document, with the same fault and tick, and in the same words. So a reworded one is new, and so is one that's revived from an older slip.
 - A document has **changed** when a clerk records that a copy was handed in since the last slip. The app takes the clerk's word, and the history names the clerk.
 - Asking for a document that nobody asked for needs consent, even if the last slip listed it as a step toward another.
 - A chief officer may consent to their own objection. It's still a separate step, which the history records.
 - An objection on the last slip is **unmet** while its document hasn't been handed in on this visit. The form of each desk that made it starts with it repeated, and other desks' forms point it out. Every desk still has to answer.
 - A desk drops its unmet objection by choosing "No objection". That answer's line in the history says so and quotes it, and the form then starts from the saved answer.
-- Rewording an unmet objection, or changing its fault, needs consent, unless the new words are on the last slip too. The chief officer sees both wordings, and is told that refusing ends that desk's objection altogether. The history quotes the old words at the rewording and at a refusal.
+- Rewording an unmet objection, or changing its fault or its tick, needs consent, unless the new words are on the last slip too. The chief officer sees both wordings, and is told that refusing ends that desk's objection altogether. The history quotes the old words at the rewording and at a refusal.
 - A desk that rewords its unmet objection in words that were already refused on this visit drops it. Its form warns of that, and the history says so.
 - The chief officer's decision on an objection lasts until the file is next returned. A refused objection counts as not made, unless a clerk then records that a new copy of its document came, so that it needs no consent.
 - A file with no standing objection can't be returned.
 - A file can be withdrawn at any time before it's closed, with a reason.
+- The chief officer may give a document a **correction**: a place, other documents to show there, and advice. Its advice replaces the usual even if it's blank.
+- A document is **corrected** if the catalog has a correction for it, and every standing objection to it is "faulty" with no tick. Its step says "Get it corrected", and shows the faulty copy and the correction's documents. What it takes to issue it isn't fetched for its sake.
+- Any other document is issued afresh, and a faulty objection to it reads "Get a new one". On a slip from before there were corrections, it still reads "Get it corrected". Objections that would read the same are printed once.
+- While a file is in the office, a clerk can **mark** any document that isn't in it as at home, or unmark it. Each change is saved at once, with a line of history. Marks last from visit to visit.
+- Handing a paper in removes its mark, and that line of history says so. Unticking the paper later doesn't bring the mark back.
+- A marked document gets no step. If an objection to it stands, it's listed under "Bring from home", after the stops. A slip may have no stops.
+- A mark keeps its document in the catalog, even once the file is closed. It doesn't add a row to the file's papers or to a desk's form.
+- "Take these with you" names, once, each paper that a step shows and that the applicant starts out with. It says which are faulty copies, and which are at home.
+- The public guide only issues documents, so corrections make no difference to it.
 - A slip keeps one place's documents together where it can, but doesn't promise the fewest possible stops.
 - No two places, documents, services or desks have the same name, whatever their capitals and spacing.
 - A line of history, a desk's answer and a slip's "Issued by" keep the name that the person had at the time. Lists of staff and seats show today's.
