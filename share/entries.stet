@@ -26,6 +26,11 @@ pub data Place { name: Name, nepali_name: Note = "", directions: Note = "" }
 
 pub Place is Json
 
+// To have a faulty copy put right, an applicant takes it to `place` with what this `requires`.
+pub data Correction { place: PlaceId, requires: Ids = [], advice: Note = "" }
+
+pub Correction is Json
+
 // A kind of document. To get one, an applicant goes to `place` and shows what it `requires`.
 pub data Document {
   name: Name,
@@ -33,6 +38,7 @@ pub data Document {
   place: PlaceId,
   requires: Ids = [],
   advice: Note = "",
+  correction: Correction? = none,
 }
 
 pub Document is Json

@@ -158,7 +158,7 @@ pub fn CaseFile.draft_slip(self, documents: Documents, places: Map<PlaceId, Plac
   claim every step in result.steps { itinerary.is_from_catalog(documents, places, step) }
   claim every i in 0..result.steps.size {
     every j in i..result.steps.size {
-      not rests_on(documents, result.steps[i].id, result.steps[j].id)
+      not rests_on(documents, :issuing, result.steps[i].id, result.steps[j].id)
     }
   }
 

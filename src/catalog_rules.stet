@@ -24,7 +24,8 @@ pub fn is_unchanged(before: State, after: State) -> Bool {
 
 fn references_exist(db: State) -> Bool {
   from_documents = db.documents.all().values().all(document => {
-    db.places.has(document.place) and document.requires.all(id => db.documents.has(id))
+    is_listed(db, document.place, document.requires)
+      and (document.correction.map(it => is_listed(db, it.place, it.requires)) else true)
   })
 
   from_services = db.services.all().values().all(service => {
@@ -34,4 +35,8 @@ fn references_exist(db: State) -> Bool {
   from_desks = db.desks.all().values().all(desk => desk.officers.all(id => db.names.has(id)))
 
   from_documents and from_services and from_desks
+}
+
+fn is_listed(db: State, place: Str, documents: [Text]) -> Bool {
+  db.places.has(place) and documents.all(id => db.documents.has(id))
 }

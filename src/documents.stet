@@ -1,4 +1,4 @@
-// The kinds of document, where each is issued, and which others it takes to get it.
+// The kinds of document, where each is issued or corrected, and which others that takes.
 import calls { Edit, Seen }
 import server/backend { Tx, User }
 import /share/entries { Document, Entry }
@@ -49,6 +49,14 @@ fn save(edit db: State, id: Str, document: Document) {
   }
 
   check_all_exist(db, document.requires)
+  if document.correction is some(correction) {
+    if not db.places.has(correction.place) {
+      fail calls.invalid("Choose a place that's on the list.", field: "correction.place")
+    }
+
+    check_all_exist(db, correction.requires)
+  }
+
   check_no_circle(db, id, document)
   db.documents.put(id, document)
 }
@@ -58,12 +66,23 @@ fn check_no_circle(db: State, id: Str, document: Document) {
     fail calls.invalid("A document can't be needed to get itself.")
   }
 
+  to_correct = document.correction?.requires else []
+  if to_correct.has(id) {
+    fail calls.invalid(
+      "A document can't be listed for its own correction. The faulty copy is always shown."
+    )
+  }
+
   saved = db.documents.all().to_map()
-  for required in document.requires {
-    if requirements.all_for(saved, required).has(id) {
-      other = find(db, required).name
-      fail calls.invalid("“{other}” already needs “{document.name}”, so nobody could get either.")
+  for required in document.requires + to_correct {
+    if not requirements.all_for(saved, :either, required).has(id) { continue }
+
+    already = "“{find(db, required).name}” already needs “{document.name}”"
+    if document.requires.has(required) and requirements.all_for(saved, :issuing, required).has(id) {
+      fail calls.invalid("{already}, so nobody could get either.")
     }
+
+    fail calls.invalid("{already}, to be issued or corrected, so that would make a circle.")
   }
 }
 
@@ -74,6 +93,11 @@ fn check_is_unused(db: State, id: Str) {
 
   if db.documents.all().values().first_where(it => it.requires.has(id)) is some(other) {
     fail calls.invalid("It can't be removed, since it's needed to get “{other.name}”.")
+  }
+
+  if db.documents.all().values().first_where(it => it.correction?.requires.has(id) == true)
+      is some(other) {
+    fail calls.invalid("It can't be removed, since it's needed to correct “{other.name}”.")
   }
 
   if db.services.all().values().first_where(it => it.documents.has(id)) is some(service) {

@@ -1,6 +1,6 @@
 import test_tabs { BrowserTab, css, role }
 import server/scenarios { TestClient, wait }
-import /share/entries { Place }
+import /share/entries { Correction, Place }
 import ./account { signed_in }
 import ./counter { open_file }
 import ./files { objected_file, returning }
@@ -64,6 +64,102 @@ test "a document or a place is removed only when nothing needs it" {
       and e.message == "It can't be removed, since it's needed to get “Citizenship”."
     chief.send(Server.documents.remove(Seen.of(citizenship)))
     chief.send(Server.documents.remove(Seen.of(letter)))
+  })
+}
+
+pub fn entry_for(chief: TestClient, id: Str) -> Entry<Document> {
+  chief.send(Server.catalog.all()).documents.first_where(it => it.id == id) else never
+}
+
+pub fn set_correction(chief: TestClient, id: Str, correction: Correction?) {
+  was = entry_for(chief, id).details
+  _ = chief.send(Server.documents.update(id, Edit.of(was, Document { ..was, correction })))
+}
+
+// What the list says about correcting the birth certificate, the birth report and citizenship.
+fn first_corrections(tab: BrowserTab) -> List<Text> { tab.texts(css("tbody td:nth-child(4)"))[..3] }
+
+test "the chief officer gives a document a correction, changes it and removes it" with test_tabs {
+  play(() => {
+    chief = signed_in("chief")
+    chief.send(Server.sample.load())
+    tab = chief.open_tab("/catalog/documents")
+    expect first_corrections(tab) == [
+      "Ward office, showing School certificate",
+      "No correction",
+      "District office, showing Ward recommendation, School certificate",
+    ]
+
+    tab.click("Edit Birth report")
+    tab.click("A faulty copy can be corrected")
+    tab.type("Where it's corrected", "Health post")
+    tab.click("Save")
+    expect first_corrections(tab)[1] == "Health post"
+
+    tab.click("Edit Birth report")
+    pick(tab, "Other documents to show there", "Passport photos")
+    tab.type("Advice to print for a correction", "Ask for the register.")
+    tab.click("Save")
+    expect entry_for(chief, "birth_report").details.correction
+      == Correction { place: "health_post", requires: ["photos"], advice: "Ask for the register." }
+    expect tab.is_visible("Ask for the register.")
+
+    tab.click("Edit Birth report")
+    tab.click("A faulty copy can be corrected")
+    tab.click("Save")
+    expect first_corrections(tab)[1] == "No correction"
+  })
+}
+
+test "no document may need itself, through any mix of issuing and correcting" {
+  play(() => {
+    chief = signed_in("chief")
+    chief.send(Server.sample.load())
+    expect set_correction(chief, "birth", Correction { place: "ward", requires: ["birth"] }) fails e
+      and e.message.contains("its own correction")
+    expect set_correction(chief, "birth", Correction {
+      place: "ward",
+      requires: ["citizenship"],
+    }) fails e
+      and e.message.starts_with("“Citizenship certificate” already needs “Birth certificate”")
+    expect set_correction(chief, "schooling", Correction {
+      place: "school",
+      requires: ["birth"],
+    }) fails e and e.message.ends_with("would make a circle.")
+
+    was = entry_for(chief, "schooling").details
+    issuing =
+      Server.documents.update("schooling", Edit.of(was, Document { ..was, requires: ["birth"] }))
+    expect chief.send(issuing) fails e
+      and e.message
+        == "“Birth certificate” already needs “School certificate”, to be issued or corrected, so that would make a circle."
+    set_correction(chief, "birth", none)
+    _ = chief.send(issuing)
+  })
+}
+
+test "a correction names only what's listed, which then can't be removed" {
+  play(() => {
+    chief = signed_in("chief")
+    chief.send(Server.sample.load())
+    (town, deed) = (Place { name: "Municipality" }, Document { name: "Deed", place: "ward" })
+    place = Entry { id: chief.send(Server.places.add(town)), details: town }
+    document = Entry { id: chief.send(Server.documents.add(deed)), details: deed }
+    set_correction(chief, "letter", Correction { place: place.id, requires: [document.id] })
+    expect chief.send(Server.places.remove(Seen.of(place))) fails e
+      and e.message == "It can't be removed, since it corrects “Ward recommendation”."
+    expect chief.send(Server.documents.remove(Seen.of(document))) fails e
+      and e.message == "It can't be removed, since it's needed to correct “Ward recommendation”."
+
+    set_correction(chief, "letter", none)
+    chief.send(Server.places.remove(Seen.of(place)))
+    chief.send(Server.documents.remove(Seen.of(document)))
+    expect set_correction(chief, "letter", Correction { place: place.id }) fails e
+      and e.message == "Choose a place that's on the list."
+    expect set_correction(chief, "letter", Correction {
+      place: "ward",
+      requires: [document.id],
+    }) fails e and e.message == "One of those documents has been removed from the catalog."
   })
 }
 

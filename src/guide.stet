@@ -23,8 +23,8 @@ pub data Advice {
 export query advice(_user: User?, db: State, service: Text, in_hand: Ids) -> Advice by anyone {
   asked = services.find(db, service).documents
   (listed, places) = (db.documents.all().to_map(), db.places.all().to_map())
-  involved =
-    requirements.needed(listed, asked, []).map(id => Entry { id, details: documents.find(db, id) })
+  involved = requirements.needed(listed, :issuing, asked, [])
+    .map(id => Entry { id, details: documents.find(db, id) })
   Advice {
     to_bring: involved.filter(entry => asked.has(entry.id)),
     on_the_way: involved.filter(entry => not asked.has(entry.id)),

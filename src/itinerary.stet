@@ -26,7 +26,9 @@ pub fn plan(
 
   // Nor before one that it rests on through others, even if those are in hand.
   claim every i in 0..result.size {
-    every j in i..result.size { not rests_on(documents, result[i].id, result[j].id) }
+    every j in i..result.size {
+      not rests_on(documents, :issuing, result[i].id, result[j].id)
+    }
   }
 
   // Nobody is turned away from a counter on the way, or sent for something that's of no use.
@@ -36,19 +38,19 @@ pub fn plan(
       or (not in_hand.has(step.id) and any other in result { other.document.requires.has(step.id) })
   }
 
-  needed = requirements.needed(documents, wanted, in_hand)
-  prove if requirements.is_enough(documents, documents.keys(), wanted) {
+  needed = requirements.needed(documents, :issuing, wanted, in_hand)
+  prove if requirements.is_enough(documents, :issuing, documents.keys(), wanted) {
     every id in needed { documents.has(id) }
   }
 
   ids = in_order(documents, needed)
   prove every i in 0..ids.size {
-    every j in i..ids.size { not direct(documents, ids[i]).has(ids[j]) }
+    every j in i..ids.size { not direct(documents, :issuing, ids[i]).has(ids[j]) }
   }
 
   steps = steps_for(documents, places, ids)
   prove every i in 0..ids.size {
-    steps[i].id == ids[i] and steps[i].document.requires == direct(documents, ids[i])
+    steps[i].id == ids[i] and steps[i].document.requires == direct(documents, :issuing, ids[i])
   }
 
   prove every i in 0..ids.size {
@@ -85,7 +87,7 @@ fn in_order(documents: Documents, needed: [DocumentId]) -> List<DocumentId> {
   }
 
   claim every i in 0..result.size {
-    every j in i..result.size { not rests_on(documents, result[i], result[j]) }
+    every j in i..result.size { not rests_on(documents, :issuing, result[i], result[j]) }
   }
 
   errands = Errands(documents, needed)
@@ -95,7 +97,7 @@ fn in_order(documents: Documents, needed: [DocumentId]) -> List<DocumentId> {
     invariant every id in left { needed.has(id) }
     invariant every id in ordered { needed.has(id) and not left.has(id) }
     invariant every id in ordered {
-      every later in left { not rests_on(documents, id, later) }
+      every later in left { not rests_on(documents, :issuing, id, later) }
     }
 
     invariant every i in 0..ordered.size {
@@ -103,18 +105,20 @@ fn in_order(documents: Documents, needed: [DocumentId]) -> List<DocumentId> {
     }
 
     invariant every i in 0..ordered.size {
-      every j in i..ordered.size { not rests_on(documents, ordered[i], ordered[j]) }
+      every j in i..ordered.size { not rests_on(documents, :issuing, ordered[i], ordered[j]) }
     }
 
     ready = left.filter(id => not errands.is_too_early(id, left))
-    prove if every id in needed { not rests_on(documents, id, id) } { not ready.is_empty() } by {
-      requirements.one_comes_first(documents, left)
+    prove if every id in needed { not rests_on(documents, :issuing, id, id) } {
+      not ready.is_empty()
+    } by {
+      requirements.one_comes_first(documents, :issuing, left)
     }
 
     next =
       ready.min_by(id => errands.cost(id, ordered, left)) else panic("the catalog has a circle")
     prove needed.has(next) and not errands.is_too_early(next, left)
-    prove every later in left { not rests_on(documents, next, later) }
+    prove every later in left { not rests_on(documents, :issuing, next, later) }
     left.retain(id => id != next)
     ordered.push(next)
   }
@@ -160,13 +164,13 @@ pub fn always_has_a_plan(
   proved require every id: DocumentId {
     if documents.get(id) is some(document) {
       places.has(document.place)
-        and not rests_on(documents, id, id)
+        and not rests_on(documents, :issuing, id, id)
         and every required in document.requires { documents.has(required) }
     }
   }
 
   claim never panics
 
-  prove requirements.is_enough(documents, documents.keys(), wanted)
+  prove requirements.is_enough(documents, :issuing, documents.keys(), wanted)
   _ = plan(documents, places, wanted, in_hand)
 }

@@ -76,7 +76,7 @@ test "any catalog without a circle has a journey, which gets all that's wanted" 
 
   var bag = in_hand.filter(n => not wanted.has(n)).map(n => "{n}")
   for id in planned(documents, wanted.map(n => "{n}"), copy bag) {
-    expect not bag.has(id) and direct(documents, id).all(required => bag.has(required))
+    expect not bag.has(id) and direct(documents, :issuing, id).all(required => bag.has(required))
     bag.push(id)
   }
 

@@ -1,4 +1,4 @@
-// The places that issue documents.
+// The places that issue and correct documents.
 import calls { Edit, Seen }
 import server/backend { Tx, User }
 import /share/entries { Entry, Place }
@@ -29,6 +29,10 @@ export mutation remove(user: User, edit db: State, seen: Seen<Entry<Place>>) {
   seen.check_unchanged(Entry { id, details: find(db, id) })
   if db.documents.all().values().first_where(it => it.place == id) is some(document) {
     fail calls.invalid("It can't be removed, since it issues “{document.name}”.")
+  }
+
+  if db.documents.all().values().first_where(it => it.correction?.place == id) is some(document) {
+    fail calls.invalid("It can't be removed, since it corrects “{document.name}”.")
   }
 
   db.places.remove(id)

@@ -3,60 +3,73 @@ import /share/entries { Document, DocumentId }
 
 pub type Documents = Map<DocumentId, Document>
 
+// Whose requirements count: those for issuing a document, or those for correcting it as well.
+pub type Way = issuing | either
+
 // The documents that have to be shown to obtain this one.
-pub fn direct(documents: Documents, id: Str) -> List<DocumentId> {
+pub fn direct(documents: Documents, way: Way, id: Str) -> List<DocumentId> {
   claim if documents.get(id) is some(document) {
-    result == document.requires
+    if way is :issuing { result == document.requires }
   } else {
     result.is_empty()
   }
 
-  documents.get(id)?.requires else []
+  document = documents.get(id) else return []
+  match way {
+    :issuing => document.requires
+    :either => document.requires + (document.correction?.requires else [])
+  }
 }
 
 // Whether `other` has to be obtained on the way to `id`, directly or through any others. That's so
 // if nobody who starts with nothing could gather what `id` requires without it.
-pub spec fn rests_on(documents: Documents, id: Str, other: Str) -> Bool {
+pub spec fn rests_on(documents: Documents, way: Way, id: Str, other: Str) -> Bool {
   opaque
   every gathered: List<DocumentId> {
-    if is_enough(documents, gathered, direct(documents, id)) { gathered.has(other) }
+    if is_enough(documents, way, gathered, direct(documents, way, id)) { gathered.has(other) }
   }
 }
 
 // Whether `gathered` has all that's wanted, and all that any of its own documents requires.
-pub spec fn is_enough(documents: Documents, gathered: [DocumentId], wanted: [DocumentId]) -> Bool {
+pub spec fn is_enough(
+  documents: Documents,
+  way: Way,
+  gathered: [DocumentId],
+  wanted: [DocumentId],
+) -> Bool {
   (every id in wanted { gathered.has(id) }) and every id in gathered {
-    every required in direct(documents, id) { gathered.has(required) }
+    every required in direct(documents, way, id) { gathered.has(required) }
   }
 }
 
 // A check on that definition: the first of a chain rests on the last, if each requires the next.
-pub proof fn follows_every_chain(documents: Documents, chain: [DocumentId]) {
+pub proof fn follows_every_chain(documents: Documents, way: Way, chain: [DocumentId]) {
   require chain.size >= 2
-  require every i in 1..chain.size { direct(documents, chain[i - 1]).has(chain[i]) }
-  claim rests_on(documents, chain[0], chain[chain.size - 1])
+  require every i in 1..chain.size { direct(documents, way, chain[i - 1]).has(chain[i]) }
+  claim rests_on(documents, way, chain[0], chain[chain.size - 1])
 
-  if chain.size > 2 { follows_every_chain(documents, chain[..chain.size - 1]) }
+  if chain.size > 2 { follows_every_chain(documents, way, chain[..chain.size - 1]) }
 }
 
 // Returns `wanted`, and all that someone who holds `in_hand` has to obtain on the way to them.
 pub fn needed(
   documents: Documents,
+  way: Way,
   wanted: [DocumentId],
   in_hand: [DocumentId],
 ) -> List<DocumentId> {
   claim every id in wanted { result.has(id) }
   claim every id in result {
-    every required in direct(documents, id) { in_hand.has(required) or result.has(required) }
+    every required in direct(documents, way, id) { in_hand.has(required) or result.has(required) }
   }
 
   claim every id in result {
     wanted.has(id)
-      or (not in_hand.has(id) and any other in result { direct(documents, other).has(id) })
+      or (not in_hand.has(id) and any other in result { direct(documents, way, other).has(id) })
   }
 
   claim every gathered: List<DocumentId> {
-    if is_enough(documents, gathered, wanted) {
+    if is_enough(documents, way, gathered, wanted) {
       every id in result { gathered.has(id) }
     }
   }
@@ -64,7 +77,7 @@ pub fn needed(
   var found = List<DocumentId>()
   for id in wanted { found.push_unique(id) }
   loop {
-    required = found.flat_map(id => direct(documents, id))
+    required = found.flat_map(id => direct(documents, way, id))
     lacking =
       required.first_where(id => not in_hand.has(id) and not found.has(id)) else return found
     found.push(lacking)
@@ -72,40 +85,42 @@ pub fn needed(
 }
 
 // All that it takes to obtain this document, starting with nothing.
-pub fn all_for(documents: Documents, id: Str) -> List<DocumentId> {
-  claim every other: DocumentId { result.has(other) == rests_on(documents, id, other) }
+pub fn all_for(documents: Documents, way: Way, id: Str) -> List<DocumentId> {
+  claim every other: DocumentId { result.has(other) == rests_on(documents, way, id, other) }
 
-  found = needed(documents, direct(documents, id), [])
-  prove is_enough(documents, found, direct(documents, id))
+  found = needed(documents, way, direct(documents, way, id), [])
+  prove is_enough(documents, way, found, direct(documents, way, id))
   found
 }
 
-pub fn requires_itself(documents: Documents, id: Str) -> Bool { all_for(documents, id).has(id) }
+pub fn requires_itself(documents: Documents, id: Str) -> Bool {
+  all_for(documents, :either, id).has(id)
+}
 
 // In a catalog with no circle, this finds one of `left` that rests on none of them.
-pub proof fn one_comes_first(documents: Documents, left: [DocumentId]) {
+pub proof fn one_comes_first(documents: Documents, way: Way, left: [DocumentId]) {
   require not left.is_empty()
-  require every id in left { not rests_on(documents, id, id) }
+  require every id in left { not rests_on(documents, way, id, id) }
   claim any first in left {
-    every other in left { not rests_on(documents, first, other) }
+    every other in left { not rests_on(documents, way, first, other) }
   }
 
   if left.size > 1 {
-    one_comes_first(documents, left[1..])
+    one_comes_first(documents, way, left[1..])
     prove every first in left[1..] {
       every other in left {
-        if rests_on(documents, first, left[0]) and rests_on(documents, left[0], other) {
-          rests_on(documents, first, other)
+        if rests_on(documents, way, first, left[0]) and rests_on(documents, way, left[0], other) {
+          rests_on(documents, way, first, other)
         }
       }
     } by {
-      is_transitive(documents, first, left[0], other)
+      is_transitive(documents, way, first, left[0], other)
     }
   }
 }
 
-proof fn is_transitive(documents: Documents, last: Str, middle: Str, first: Str) {
-  claim if rests_on(documents, last, middle) and rests_on(documents, middle, first) {
-    rests_on(documents, last, first)
+proof fn is_transitive(documents: Documents, way: Way, last: Str, middle: Str, first: Str) {
+  claim if rests_on(documents, way, last, middle) and rests_on(documents, way, middle, first) {
+    rests_on(documents, way, last, first)
   }
 }

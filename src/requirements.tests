@@ -14,12 +14,12 @@ fn chain() -> Documents {
 }
 
 test "what two documents both require is needed once" {
-  expect needed(chain(), ids("a a"), []) == ids("a b c d")
+  expect needed(chain(), :issuing, ids("a a"), []) == ids("a b c d")
 }
 
 test "a document that's in hand spares what only it requires" {
-  expect needed(chain(), ids("a"), ids("b")) == ids("a c d")
-  expect needed(chain(), ids("a"), ids("b c")) == ids("a")
+  expect needed(chain(), :issuing, ids("a"), ids("b")) == ids("a c d")
+  expect needed(chain(), :issuing, ids("a"), ids("b c")) == ids("a")
 }
 
 test "only the documents on a circle require themselves" {

@@ -1,7 +1,7 @@
 // A catalog to start from. It's an illustration, and not a statement of the law.
 import calls
 import server/backend { User }
-import /share/entries { Desk, Document, Ids, Place, Service }
+import /share/entries { Correction, Desk, Document, Ids, Place, Service }
 import ./access
 import ./state { State }
 
@@ -42,6 +42,17 @@ table advice(document: SampleDocument) -> Str {
   :letter  => "Check that the ward chair has signed and sealed it."
   :voucher => "Keep the bank's stamped copy."
   else     => ""
+}
+
+table correction(document: SampleDocument) -> Correction? {
+  :letter      => corrected_at(:ward, [])
+  :birth       => corrected_at(:ward, [:schooling])
+  :citizenship => corrected_at(:district, [:letter, :schooling])
+  else         => none
+}
+
+fn corrected_at(place: SamplePlace, showing: [SampleDocument]) -> Correction {
+  Correction { place: place.name, requires: ids(showing) }
 }
 
 table SampleDesk | title: Str {
@@ -114,5 +125,6 @@ fn document_for(sample: SampleDocument) -> Document {
     place: sample.place.name,
     requires: ids(requires(sample)),
     advice: advice(sample),
+    correction: correction(sample),
   }
 }

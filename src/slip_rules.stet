@@ -45,7 +45,7 @@ pub fn matches_catalog(db: State, slip: Slip) -> Bool {
 pub fn is_in_order(db: State, slip: Slip) -> Bool {
   documents = db.documents.all().to_map()
   every i in 0..slip.steps.size {
-    earlier = requirements.all_for(documents, slip.steps[i].id)
+    earlier = requirements.all_for(documents, :issuing, slip.steps[i].id)
     every j in i..slip.steps.size { not earlier.has(slip.steps[j].id) }
   }
 }

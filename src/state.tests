@@ -1,5 +1,6 @@
 // These tests break each rule in `State.rules` on purpose. The mutations never do, so nothing else
 // would notice if a rule were weakened or removed.
+import /share/entries { Correction }
 
 pub fn small_office() -> State {
   var db = State {}
@@ -70,6 +71,23 @@ test "no document requires itself" {
   circular = Document { name: "Birth", place: "ward", requires: [each("birth", "letter")] }
   expect broken_by("chief", db => db.documents.put("birth", circular))
     == "no document requires itself"
+}
+
+fn broken_by_correcting_birth(correction: Correction) -> Text? {
+  birth = Document { name: "Birth", place: "ward", correction }
+  broken_by("chief", db => db.documents.put("birth", birth))
+}
+
+test "a correction makes no circle, and refers only to what exists" {
+  expect broken_by_correcting_birth(Correction { place: "ward", requires: ["photo"] }) is none
+  expect broken_by_correcting_birth(Correction {
+    place: "ward",
+    requires: [each("birth", "permit")],
+  }) == "no document requires itself"
+
+  for loose in [Correction { place: "bank" }, Correction { place: "ward", requires: ["deed"] }] {
+    expect broken_by_correcting_birth(loose) == "whatever the catalog refers to exists"
+  }
 }
 
 test "whatever the catalog refers to exists" {

@@ -9,8 +9,9 @@ pub type Errands { by_id: Map<DocumentId, Errand> }
 
 pub fn Errands.new(documents: Documents, needed: [DocumentId]) -> Errands {
   claim every id in needed {
-    result.by_id.get(id) is some(errand)
-      and every other: DocumentId { errand.follows.has(other) == rests_on(documents, id, other) }
+    result.by_id.get(id) is some(errand) and every other: DocumentId {
+      errand.follows.has(other) == rests_on(documents, :issuing, id, other)
+    }
   }
 
   by_id = Map.of(needed, id => {
@@ -20,7 +21,7 @@ pub fn Errands.new(documents: Documents, needed: [DocumentId]) -> Errands {
       Errand {
         name: document.name,
         place: document.place,
-        follows: requirements.all_for(documents, id),
+        follows: requirements.all_for(documents, :issuing, id),
       },
     )
   })

@@ -1,25 +1,40 @@
-// The kinds of document, where each is issued, and which others it takes to get it.
+// The kinds of document, where each is issued or corrected, and which others that takes.
 import calls
 import editing { Draft }
 import fields
 import extra/data_table
 import widgets/dialog
-import /share/entries { Document, Entry }
+import /share/entries { Correction, Document, Entry, PlaceId }
 import /src/account
 import /src/catalog { Catalog }
 import /src/documents
 import ../forms { Field, FormButtons, Picker }
 import ./parts { CatalogLayout, ListHeader, RowButtons, document_options, labels }
 
-data Row { id: Text, name: Text, place: Text, requires: Text }
+data Row { id: Text, name: Text, place: Text, requires: Text, correction: Text, advice: Text }
 
 Row is fields.Fields
 
 fn row_for(listed: Catalog, entry: Entry<Document>) -> Row {
   document = entry.details
-  place = listed.places.first_where(it => it.id == document.place)?.details.name else "Unknown"
-  requires = labels(document_options(listed), document.requires).join(", ")
-  Row { id: entry.id, name: document.name, place, requires }
+  Row {
+    id: entry.id,
+    name: document.name,
+    place: place_name(listed, document.place),
+    requires: labels(document_options(listed), document.requires).join(", "),
+    correction: document.correction.map(it => describe(listed, it)) else "",
+    advice: document.correction?.advice else "",
+  }
+}
+
+fn place_name(listed: Catalog, id: Str) -> Text {
+  listed.places.first_where(it => it.id == id)?.details.name else "Unknown"
+}
+
+fn describe(listed: Catalog, correction: Correction) -> Text {
+  place = place_name(listed, correction.place)
+  to_show = labels(document_options(listed), correction.requires)
+  if to_show.is_empty() { place } else { "{place}, showing {to_show.join(", ")}" }
 }
 
 view DocumentsScreen() at "/catalog/documents" in CatalogLayout {
@@ -28,6 +43,7 @@ view DocumentsScreen() at "/catalog/documents" in CatalogLayout {
     data_table.column("name", "Document", cell_class: "wrap"),
     data_table.column("place", "Issued at", filter: true, cell_class: "wrap"),
     data_table.column("requires", "Needed to get it", sortable: false, cell_class: "wrap"),
+    data_table.column("correction", "Corrected at", sortable: false, cell_class: "wrap"),
     data_table.actions_column("Actions", width: 104),
   ]
   live rows = @listed.documents.map(entry => row_for(@listed, entry))
@@ -43,6 +59,11 @@ view DocumentsScreen() at "/catalog/documents" in CatalogLayout {
       match field {
         "name" => <strong>{row.name}</strong>
         "requires" if row.requires.is_empty() => <span class="muted">"Nothing"</span>
+        "correction" if row.correction.is_empty() => <span class="muted">"No correction"</span>
+        "correction" => <span class="two-lines">
+          <span>{row.correction}</span>
+          if not row.advice.is_empty() { <small class="muted">{row.advice}</small> }
+        </span>
         "actions" => {
           if @listed.may_edit
               and @listed.documents.first_where(it => it.id == row.id) is some(entry) {
@@ -94,18 +115,39 @@ view DocumentDialog(listed: Catalog, saved: Entry<Document>? = none, on.close) {
     >
       <Field label="Name" value={edit @draft.name} required/>
       <Field label="Name in Nepali" lang="ne" value={edit @draft.nepali_name}/>
-      <label>
-        "Where it's issued"
-        <select value={edit @draft.place} required>
-          <option value="">
-            if listed.places.is_empty() { "Add a place first" } else { "Choose a place" }
-          </option>
-          for place in listed.places { <option value={place.id}>{place.details.name}</option> }
-        </select>
-      </label>
+      <PlaceChoice label="Where it's issued" listed={listed} chosen={edit @draft.place}/>
       <Picker label="Documents needed to get it" options={@others} chosen={edit @draft.requires}/>
       <Field label="Advice to print on the slip" value={edit @draft.advice}/>
+      <label>
+        <input type="checkbox" checked={edit @draft.correction}/>
+        "A faulty copy can be corrected"
+      </label>
+      if @draft.correction.is_on() {
+        <PlaceChoice
+          label="Where it's corrected"
+          listed={listed}
+          chosen={edit @draft.correction.place}
+        />
+        <Picker
+          label="Other documents to show there"
+          options={@others}
+          chosen={edit @draft.correction.requires}
+        />
+        <Field label="Advice to print for a correction" value={edit @draft.correction.advice}/>
+      }
       <FormButtons on.cancel={on.close()}/>
     </form>
   </dialog.AlertDialog>
+}
+
+view PlaceChoice(label: Str, listed: Catalog, edit chosen: Draft<PlaceId>) {
+  <label>
+    {label}
+    <select value={edit @chosen} required>
+      <option value="">
+        if listed.places.is_empty() { "Add a place first" } else { "Choose a place" }
+      </option>
+      for place in listed.places { <option value={place.id}>{place.details.name}</option> }
+    </select>
+  </label>
 }
