@@ -6,9 +6,20 @@ import ./words { Note }
 
 pub type Fault = missing | faulty
 
-pub data Objection { document: DocumentId, fault: Fault, reason: Note = "" }
-  where fault is :missing or not unicode.trim(reason).is_empty(),
-    "Say what's wrong with a faulty document."
+// A desk ticks `needs_new` if correcting a faulty paper won't do.
+pub data Objection {
+  document: DocumentId,
+  fault: Fault,
+  reason: Note = "",
+  needs_new: Bool = false,
+}
+  where if fault is :missing { not needs_new } else { not unicode.trim(reason).is_empty() },
+    "Say what's wrong with a faulty document. A missing one can't need a new copy."
+
+// What's wrong, in words for the staff.
+pub fn finding(fault: Fault, needs_new: Bool) -> Text {
+  if needs_new { "{fault.name} and needs a new one" } else { fault.name }
+}
 
 // `stands` is for an objection that needs no consent.
 pub type Standing = stands | awaits_consent | has_consent | refused

@@ -3,7 +3,7 @@ import calls { Seen }
 import unicode
 import server/backend { Tx, User }
 import /share/entries { DeskId }
-import /share/objections { Objection }
+import /share/objections { Objection, finding }
 import ./access
 import ./account { name_of }
 import ./case_file { CaseFile }
@@ -99,6 +99,7 @@ spec fn says_the_same(saved: [Objection], sent: [Objection]) -> Bool {
   saved.size == sent.size and every i in 0..sent.size {
     saved[i].document == sent[i].document
       and saved[i].fault == sent[i].fault
+      and saved[i].needs_new == sent[i].needs_new
       and saved[i].reason == unicode.trim(sent[i].reason)
   }
 }
@@ -130,6 +131,7 @@ fn changes_to_unmet(db: State, file: CaseFile, desk: Str, answer: [Objection]) -
 
 // Describes an objection for the history. It refuses a document that isn't in the catalog.
 pub fn describe(db: State, objection: Objection) -> Text {
-  finding = "{documents.find(db, objection.document).name}: {objection.fault.name}"
-  if objection.reason.is_empty() { finding } else { "{finding} ({objection.reason})" }
+  name = documents.find(db, objection.document).name
+  words = "{name}: {finding(objection.fault, objection.needs_new)}"
+  if objection.reason.is_empty() { words } else { "{words} ({objection.reason})" }
 }

@@ -10,6 +10,10 @@ pub fn faulty(document: Str, reason: Str = "Torn") -> Objection {
   Objection { document, fault: :faulty, reason }
 }
 
+pub fn needs_new(document: Str, reason: Str = "Torn") -> Objection {
+  Objection { ..faulty(document, reason), needs_new: true }
+}
+
 // A file for the desks "records" and "accounts", with a birth certificate in it.
 pub fn new_file() -> CaseFile {
   service = Service { name: "Card", documents: ids("birth letter"), desks: ids("records accounts") }
@@ -138,6 +142,12 @@ test "a second fault in the same unchanged paper is new" {
   file = back_with(returned(answered(new_file(), [faulty("birth")])), "")
   expect file.standing(faulty("birth")) is :stands
   expect file.standing(faulty("birth", "No seal")) is :awaits_consent
+}
+
+test "putting the tick on or taking it off makes an objection new" {
+  (was, now) = each((faulty("birth"), needs_new("birth")), (needs_new("birth"), faulty("birth")))
+  file = back_with(returned(answered(new_file(), [was])), "")
+  expect file.standing(was) is :stands and file.standing(now) is :awaits_consent
 }
 
 test "in a third round, only the last slip and the latest papers count" {

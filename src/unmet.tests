@@ -8,7 +8,7 @@ import ./consent { first_question, question_about }
 import ./counter { open_file }
 import ./files { all_four, correct_papers, returning, take_in, viewed }
 import ./main { play }
-import ./procedure { faulty }
+import ./procedure { faulty, missing, needs_new }
 import ./sample { Team, staffed_office }
 import ./printouts
 
@@ -114,6 +114,60 @@ test "the chief officer sees what a reworded objection replaces, and what refusi
   })
 }
 
+const tick = "Ward recommendation: needs a new one"
+
+test "ticking that a paper needs a new one is a rewording, which is then repeated" with test_tabs {
+  play(() => {
+    team = back_with("")
+    form = team.rita.open_tab(records_form)
+    expect not form.is_checked(tick) and form.count(css("p.warning")) == 0
+    form.click(tick)
+    expect form.is_visible("This will need the chief officer's consent.")
+    form.click("Send 1 objection")
+    answer(team.anu, 1, "accounts")
+    file = viewed(team.clerk, 1)
+    expect file.stage is :awaiting_consent
+      and file.history[1].details == [
+        "Ward recommendation: faulty and needs a new one (No seal)",
+        "Records reworded its objection on the last slip. {no_seal}",
+      ]
+
+    tab = team.chief.open_tab("/files/1")
+    expect tab.texts(css(".objection strong"))
+      == ["Ward recommendation: faulty and needs a new one"]
+    expect tab.has_text(css(".rewording"), "Records said that it's faulty. “No seal”")
+    tab.click("Consent")
+    team.clerk.send(returning(team.clerk, 1))
+    take_in(team.clerk, 1, "")
+    form.visit(records_form)
+    expect_no_seal(form)
+    expect form.is_checked(tick) and form.count(css("p.warning")) == 0
+
+    accounts = team.anu.open_tab("/files/1/desks/accounts")
+    expect accounts.has_text(css("p.below"), "“No seal” It needs a new one.")
+    accounts.click("Ask again for Ward recommendation")
+    accounts.click("Send 1 objection")
+    form.click(tick)
+    form.click("Send 1 objection")
+    tab.reload()
+    expect tab.has_text(css(".rewording"), "said that it's faulty and needs a new one. “No seal”")
+    expect upheld_for(team, :accounts) == needs_new("letter", "No seal")
+  })
+}
+
+test "a tick isn't sent with a document that's then called missing" with test_tabs {
+  play(() => {
+    team = back_with("letter")
+    form = team.rita.open_tab(records_form)
+    form.click("Ward recommendation: faulty")
+    form.click(tick)
+    form.click("Ward recommendation: missing")
+    expect not form.is_visible(tick)
+    form.click("Send 1 objection")
+    expect upheld_for(team, :records) == missing("letter")
+  })
+}
+
 // Both desks use the same new words, though only Records had an objection on the last slip.
 fn still_no_seal() -> List<Objection> { [faulty("letter", "Still no seal")] }
 
@@ -158,7 +212,11 @@ table Seat | title: Str | officer: Str {
 }
 
 // With so few, a desk often picks the other's words, or some that have been refused.
-type Words = unsealed | unsigned | torn
+type Words = unsealed | unsigned | torn | torn_and_ticked
+
+fn objection_in(words: Words) -> Objection {
+  if words is :torn_and_ticked { needs_new("letter", "torn") } else { faulty("letter", words.name) }
+}
 
 type Step = send_untouched(Seat) | say(Seat, Words?) | tick([Bool; 2]) | decide(Seat, Bool)
 type Steps = List<Step> where it.size <= 8
@@ -178,8 +236,7 @@ fn perform(team: Team, step: Step) {
     :send_untouched(seat) =>
       answer(officer_at(team, seat), 1, seat.name, form_starts_with(team, seat))
     :say(seat, none) => answer(officer_at(team, seat), 1, seat.name)
-    :say(seat, some(words)) =>
-      answer(officer_at(team, seat), 1, seat.name, [faulty("letter", words.name)])
+    :say(seat, some(words)) => answer(officer_at(team, seat), 1, seat.name, [objection_in(words)])
     :tick([letter, voucher]) => correct_papers(
       team.clerk,
       1,

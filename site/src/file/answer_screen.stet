@@ -5,7 +5,7 @@ import unicode
 import widgets/menus
 import widgets/toasts
 import /share/entries { DocumentId }
-import /share/objections { Fault, Objection }
+import /share/objections { Fault, Objection, finding }
 import /share/words { Note }
 import /src/answers { Sheet }
 import /src/files { Paper }
@@ -14,10 +14,15 @@ import ../layout { StaffLayout }
 import ./file_screen { whereabouts }
 
 // What the officer has entered for one document so far. With no fault, it isn't an objection.
-data Mark { fault: Fault? = none, reason: Text = "" }
+data Mark { fault: Fault? = none, reason: Text = "", needs_new: Bool = false }
 
 fn Mark.new(objection: Objection) -> Mark {
-  Mark { fault: objection.fault, reason: objection.reason }
+  Mark { fault: objection.fault, reason: objection.reason, needs_new: objection.needs_new }
+}
+
+// The tick is kept while it's hidden, in case the officer goes back to Faulty.
+fn Mark.without_hidden_tick(self) -> Mark {
+  Mark { ..self, needs_new: @needs_new and @fault is some(:faulty) }
 }
 
 fn objection_for(paper: Paper, mark: Mark) -> Objection? {
@@ -28,7 +33,7 @@ fn objection_for(paper: Paper, mark: Mark) -> Objection? {
     fail calls.invalid("Say what's wrong with “{paper.name}”.")
   }
 
-  Objection { document: paper.id, fault, reason }
+  Objection { document: paper.id, fault, reason, needs_new: mark.without_hidden_tick().needs_new }
 }
 
 view AnswerScreen(number: Int, desk: Text) at "/files/{number}/desks/{desk}" in StaffLayout {
@@ -125,7 +130,7 @@ view MarkRow(
   live is_held = paper.is_old or paper.is_new
   live unmet =
     asked.filter(it => it.document == paper.id and paper.is_unchanged).map(it => Mark(it))
-  live tidy = Mark { ..mark, reason: unicode.trim(mark.reason) }
+  live tidy = Mark { ..mark.without_hidden_tick(), reason: unicode.trim(mark.reason) }
   live is_repeated = @unmet.has(@tidy)
   live is_refused = refused.any(it => it.document == paper.id and Mark(it) == @tidy)
 
@@ -156,6 +161,17 @@ view MarkRow(
         value={mark.reason}
         on.input={on.mark(Mark { ..mark, reason: value })}
       />
+      if mark.fault is some(:faulty) {
+        <label class="below">
+          <input
+            type="checkbox"
+            aria-label="{paper.name}: needs a new one"
+            checked={mark.needs_new}
+            on.change={on.mark(Mark { ..mark, needs_new: checked })}
+          />
+          "It needs a new one, and correcting it won't do"
+        </label>
+      }
       if @is_repeated {
         <p class="below muted">"Repeated from the last slip, since the document hasn't come."</p>
       } else if @is_refused {
@@ -166,9 +182,9 @@ view MarkRow(
         <p class="below warning">"This will need the chief officer's consent."</p>
       }
     }
-    if saved.fault is some(fault) and mark != saved {
+    if saved.fault is some(fault) and mark.without_hidden_tick() != saved {
       <p class="below muted">
-        "This replaces your desk's objection that it's {fault.name}. "
+        "This replaces your desk's objection that it's {finding(fault, saved.needs_new)}. "
         if not saved.reason.is_empty() { "“{saved.reason}”" }
       </p>
     }
@@ -177,6 +193,7 @@ view MarkRow(
       <p class="below muted">
         "The last slip asked for this, and it hasn't come. "
         if not earlier.reason.is_empty() { "“{earlier.reason}” " }
+        if earlier.needs_new { "It needs a new one. " }
         <button
           type="button"
           class="link"

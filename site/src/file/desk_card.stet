@@ -1,6 +1,7 @@
 // What one desk has said about a file.
 import calls
 import icons { Icon }
+import /share/objections { finding }
 import /src/consent { Question }
 import /src/files { DeskView, ObjectionView, Rewording, Round }
 import ../display { day_and_time }
@@ -62,7 +63,9 @@ view Verdict(desk: DeskView) {
 view ObjectionRow(round: Round, raised: ObjectionView, rewordings: [Rewording]) {
   <div class="objection">
     <p class.refused={raised.standing is :refused}>
-      <strong>"{raised.document_name}: {raised.objection.fault.name}"</strong>
+      <strong>
+        "{raised.document_name}: {finding(raised.objection.fault, raised.objection.needs_new)}"
+      </strong>
       if not raised.objection.reason.is_empty() { <span>{raised.objection.reason}</span> }
     </p>
     match raised.standing {
@@ -83,7 +86,7 @@ view ObjectionRow(round: Round, raised: ObjectionView, rewordings: [Rewording]) 
     }
     for i, rewording in rewordings key i {
       <small class="rewording">
-        "On the last slip, {rewording.desk_name} said that it's {rewording.was.fault.name}. "
+        "On the last slip, {rewording.desk_name} said that it's {finding(rewording.was.fault, rewording.was.needs_new)}. "
         if not rewording.was.reason.is_empty() { "“{rewording.was.reason}” " }
         if raised.standing is :refused {
           "That desk's objection has ended altogether."
