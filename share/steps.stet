@@ -1,9 +1,17 @@
 // The steps of a journey to fetch documents, and what makes a list of them right.
 import ./entries { Document, DocumentId, Entry, Place }
 
-// One document to fetch, and those to `show` for it. A step has its own copy of what the catalog
-// says, so that a slip stays as it was issued.
-pub data Step { key id: DocumentId, document: Document, place: Place, show: List<Entry<Document>> }
+pub type Method = issue | correct
+
+// One document to fetch, and the others to `show` for it. A step has its own copy of what the
+// catalog says, so that a slip stays as it was issued.
+pub data Step {
+  key id: DocumentId,
+  document: Document,  // To correct it, this has its correction's place, requirements and advice.
+  place: Place,
+  show: List<Entry<Document>>,
+  method: Method? = none,  // This is none on a slip from before there were corrections.
+}
 
 pub fn lists_each_once(steps: [Step]) -> Bool {
   every i in 0..steps.size {

@@ -5,7 +5,7 @@ import /share/objections { Objection, Slip, Standing }
 import /share/stages { Stage }
 import ./itinerary
 import ./readiness
-import ./requirements { Documents, rests_on }
+import ./requirements { Documents, follows }
 
 pub type Status = in_office | returned | completed | withdrawn
 
@@ -128,6 +128,14 @@ pub fn CaseFile.stage(self) -> Stage {
   }
 }
 
+// The papers in the file that every desk with an objection to them would accept corrected.
+pub fn CaseFile.correctable(self, objections: [Objection]) -> List<DocumentId> {
+  objections.map(it => it.document).filter(id => {
+    @holds(id)
+      and not objections.any(it => it.document == id and (it.fault is :missing or it.needs_new))
+  })
+}
+
 // The slip that the answers so far add up to.
 pub fn CaseFile.draft_slip(self, documents: Documents, places: Map<PlaceId, Place>) -> Slip {
   claim result.objections == @upheld()
@@ -155,15 +163,24 @@ pub fn CaseFile.draft_slip(self, documents: Documents, places: Map<PlaceId, Plac
   }
 
   claim if readiness.is_ready_to_return(self) { not result.steps.is_empty() }
-  claim every step in result.steps { itinerary.is_from_catalog(documents, places, step) }
+  claim every step in result.steps {
+    itinerary.is_from_catalog(documents, places, @correctable(result.objections), step)
+  }
+
   claim every i in 0..result.steps.size {
     every j in i..result.steps.size {
-      not rests_on(documents, :issuing, result.steps[i].id, result.steps[j].id)
+      not follows(
+        documents,
+        @correctable(result.objections),
+        result.steps[i].id,
+        result.steps[j].id,
+      )
     }
   }
 
   objections = @upheld()
   wanted = objections.map(objection => objection.document)
   in_hand = (@old_papers + @new_papers).filter(id => not wanted.has(id))
-  Slip { objections, in_hand, steps: itinerary.plan(documents, places, wanted, in_hand) }
+  steps = itinerary.plan(documents, places, wanted, in_hand, correctable: @correctable(objections))
+  Slip { objections, in_hand, steps }
 }

@@ -3,7 +3,7 @@ import server/scenarios { TestClient, kill, start }
 import ./answers { answer }
 import ./files { FileView, ObjectionView, complete, objected_file, returning, take_in, viewed }
 import ./main { play }
-import ./procedure { faulty }
+import ./procedure { faulty, needs_new }
 import ./sample { Team, staffed_office }
 
 with scenarios
@@ -62,7 +62,7 @@ test "a stray space doesn't make a repeated objection new" {
     team = staffed_office()
     team.clerk.send(returning(team.clerk, objected_file(team)))
     take_in(team.clerk, 1, "")
-    answer(team.rita, 1, "records", [faulty("letter", " No seal ")])
+    answer(team.rita, 1, "records", [needs_new("letter", " No seal ")])
     expect viewed(team.rita, 1).desks[0].objections.map(it => it.standing) == [:stands]
   })
 }
@@ -79,7 +79,7 @@ test "a late objection reaches the slip only once the chief officer consents" wi
     tab.click("Refuse")
     expect tab.count(css(".step")) == 0 and tab.is_visible("Complete the file")
     tab.click("Consent after all")
-    expect tab.texts(css(".step h4")) == ["Birth report", "Birth certificate"]
+    expect tab.texts(css(".step h4")) == ["School certificate", "Birth certificate"]
 
     kill()
     start([])

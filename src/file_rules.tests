@@ -265,7 +265,7 @@ test "whatever a file refers to exists" {
   removes_desk = each(true, false)
   broken = broken_rule(office_with(new_file()), "chief", db => {
     db.services.remove("card")
-    db.documents.remove("permit")
+    for id in ["permit", "visa"] { db.documents.remove(id) }
     if removes_desk { db.desks.remove("records") } else { db.documents.remove("letter") }
   })
 

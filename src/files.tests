@@ -9,7 +9,7 @@ import ./answers { answer, answering }
 import ./catalog
 import ./counter { Returning, open_file }
 import ./main { play }
-import ./procedure { faulty, missing }
+import ./procedure { faulty, missing, needs_new }
 import ./requirements { ids }
 import ./sample { Team, staffed_office }
 
@@ -30,7 +30,7 @@ pub fn returning(clerk: TestClient, number: Int) -> ExportCall<()> {
 // Sita wants a duplicate. Both desks miss her police report, and each has one other objection.
 pub fn objected_file(team: Team) -> Int {
   number = open_file(team.clerk, "Sita Budha", "duplicate", "birth letter")
-  answer(team.rita, number, "records", [missing("police_report"), faulty("letter", "No seal")])
+  answer(team.rita, number, "records", [missing("police_report"), needs_new("letter", "No seal")])
   answer(team.anu, number, "accounts", [missing("voucher"), missing("police_report")])
   number
 }
@@ -67,7 +67,7 @@ test "every desk's objections become one slip, in the order that they can be fet
     expect tab.texts(css(".step h4"))
       == ["Fee voucher", "Passport photos", "Ward recommendation", "Police report"]
     expect tab.texts(css(".why"))
-      == ["Missing", "Needed to get: Ward recommendation", "Get it corrected: No seal", "Missing"]
+      == ["Missing", "Needed to get: Ward recommendation", "Get a new one: No seal", "Missing"]
     expect tab.texts(css(".show"))
       == ["Show there: Birth certificate, Passport photos", "Show there: Ward recommendation"]
     expect tab.is_visible("Take these with you: Birth certificate")

@@ -1,33 +1,35 @@
 // Works out what to fetch, from where and in what order.
-import /share/entries { DocumentId, Entry, Place, PlaceId }
+import /share/entries { Document, DocumentId, Entry, Place, PlaceId }
 import /share/steps { Step, can_be_followed, lists_each_once }
-import ./requirements { Documents, direct, rests_on }
+import ./requirements { Documents, Way, correction_for, direct, follows, rests_on }
 import ./walking { Errands }
 
-// The journey that gets `wanted` for someone who holds `in_hand`. It panics on a catalog that has a
-// circle or a loose reference, which catalog_rules.stet doesn't let anyone save.
+// The journey that gets `wanted` for someone who holds `in_hand`, and faulty copies of those that
+// are `correctable`. It panics on a catalog that has a circle or a loose reference, which
+// catalog_rules.stet doesn't let anyone save.
 pub fn plan(
   documents: Documents,
   places: Map<PlaceId, Place>,
   wanted: [DocumentId],
   in_hand: [DocumentId],
+  correctable: [DocumentId] = [],
 ) -> List<Step> {
   claim lists_each_once(result)
   claim every id in wanted {
     any step in result { step.id == id }
   }
 
-  claim every step in result { is_from_catalog(documents, places, step) }
+  claim every step in result { is_from_catalog(documents, places, correctable, step) }
 
   // No document comes before one that's required to obtain it.
   claim every i in 0..result.size {
     every j in i..result.size { not result[i].document.requires.has(result[j].id) }
   }
 
-  // Nor before one that it rests on through others, even if those are in hand.
+  // Nor before one that it or its correction rests on through others, even if those are in hand.
   claim every i in 0..result.size {
     every j in i..result.size {
-      not rests_on(documents, :issuing, result[i].id, result[j].id)
+      not follows(documents, correctable, result[i].id, result[j].id)
     }
   }
 
@@ -38,19 +40,20 @@ pub fn plan(
       or (not in_hand.has(step.id) and any other in result { other.document.requires.has(step.id) })
   }
 
-  needed = requirements.needed(documents, :issuing, wanted, in_hand)
-  prove if requirements.is_enough(documents, :issuing, documents.keys(), wanted) {
+  way = Way.correcting(correctable)
+  needed = requirements.needed(documents, way, wanted, in_hand)
+  prove if requirements.is_enough(documents, way, documents.keys(), wanted) {
     every id in needed { documents.has(id) }
   }
 
-  ids = in_order(documents, needed)
+  ids = in_order(documents, correctable, needed)
   prove every i in 0..ids.size {
-    every j in i..ids.size { not direct(documents, :issuing, ids[i]).has(ids[j]) }
+    every j in i..ids.size { not direct(documents, way, ids[i]).has(ids[j]) }
   }
 
-  steps = steps_for(documents, places, ids)
+  steps = steps_for(documents, places, correctable, ids)
   prove every i in 0..ids.size {
-    steps[i].id == ids[i] and steps[i].document.requires == direct(documents, :issuing, ids[i])
+    steps[i].id == ids[i] and steps[i].document.requires == direct(documents, way, ids[i])
   }
 
   prove every i in 0..ids.size {
@@ -70,16 +73,40 @@ pub fn plan(
   steps
 }
 
-pub spec fn is_from_catalog(documents: Documents, places: Map<PlaceId, Place>, step: Step) -> Bool {
-  documents.get(step.id) == step.document
+pub spec fn is_from_catalog(
+  documents: Documents,
+  places: Map<PlaceId, Place>,
+  correctable: [DocumentId],
+  step: Step,
+) -> Bool {
+  documents.get(step.id) is some(listed)
+    and (if correctable.has(step.id) and listed.correction is some(correction) {
+      step.method == :correct
+        and step.document == Document {
+          ..listed,
+          place: correction.place,
+          requires: correction.requires,
+          advice: correction.advice,
+          correction: none,
+        }
+    } else {
+      step.method == :issue and step.document == Document { ..listed, correction: none }
+    })
     and places.get(step.document.place) == step.place
     and step.show.map(shown => shown.id) == step.document.requires
-    and every shown in step.show { documents.get(shown.id) == shown.details }
+    and every shown in step.show {
+      documents.get(shown.id) is some(other)
+        and shown.details == Document { ..other, correction: none }
+    }
 }
 
 // Of the documents that wait for no other, this repeatedly takes the one that costs least walking.
 // So a poor choice there can lengthen the journey, but can't put it out of order.
-fn in_order(documents: Documents, needed: [DocumentId]) -> List<DocumentId> {
+fn in_order(
+  documents: Documents,
+  correctable: [DocumentId],
+  needed: [DocumentId],
+) -> List<DocumentId> {
   claim every id in needed { result.has(id) }
   claim every id in result { needed.has(id) }
   claim every i in 0..result.size {
@@ -87,17 +114,17 @@ fn in_order(documents: Documents, needed: [DocumentId]) -> List<DocumentId> {
   }
 
   claim every i in 0..result.size {
-    every j in i..result.size { not rests_on(documents, :issuing, result[i], result[j]) }
+    every j in i..result.size { not follows(documents, correctable, result[i], result[j]) }
   }
 
-  errands = Errands(documents, needed)
+  errands = Errands(documents, correctable, needed)
   var left: List<DocumentId> = needed, ordered = List<DocumentId>()
   while not left.is_empty() {
     invariant every id in needed { ordered.has(id) or left.has(id) }
     invariant every id in left { needed.has(id) }
     invariant every id in ordered { needed.has(id) and not left.has(id) }
     invariant every id in ordered {
-      every later in left { not rests_on(documents, :issuing, id, later) }
+      every later in left { not follows(documents, correctable, id, later) }
     }
 
     invariant every i in 0..ordered.size {
@@ -105,20 +132,20 @@ fn in_order(documents: Documents, needed: [DocumentId]) -> List<DocumentId> {
     }
 
     invariant every i in 0..ordered.size {
-      every j in i..ordered.size { not rests_on(documents, :issuing, ordered[i], ordered[j]) }
+      every j in i..ordered.size { not follows(documents, correctable, ordered[i], ordered[j]) }
     }
 
     ready = left.filter(id => not errands.is_too_early(id, left))
-    prove if every id in needed { not rests_on(documents, :issuing, id, id) } {
+    prove if every id in needed { not rests_on(documents, :either, id, id) } {
       not ready.is_empty()
     } by {
-      requirements.one_comes_first(documents, :issuing, left)
+      requirements.one_comes_first(documents, :either, left)
     }
 
     next =
       ready.min_by(id => errands.cost(id, ordered, left)) else panic("the catalog has a circle")
     prove needed.has(next) and not errands.is_too_early(next, left)
-    prove every later in left { not rests_on(documents, :issuing, next, later) }
+    prove every later in left { not follows(documents, correctable, next, later) }
     left.retain(id => id != next)
     ordered.push(next)
   }
@@ -126,30 +153,53 @@ fn in_order(documents: Documents, needed: [DocumentId]) -> List<DocumentId> {
   ordered
 }
 
-fn steps_for(documents: Documents, places: Map<PlaceId, Place>, ids: [DocumentId]) -> List<Step> {
+fn steps_for(
+  documents: Documents,
+  places: Map<PlaceId, Place>,
+  correctable: [DocumentId],
+  ids: [DocumentId],
+) -> List<Step> {
   claim result.size == ids.size
   claim every i in 0..ids.size {
-    result[i].id == ids[i] and is_from_catalog(documents, places, result[i])
+    result[i].id == ids[i] and is_from_catalog(documents, places, correctable, result[i])
   }
 
   var steps = List<Step>()
-  for id in ids { steps.push(step_for(documents, places, id)) }
+  for id in ids { steps.push(step_for(documents, places, correctable, id)) }
   steps
 }
 
-fn step_for(documents: Documents, places: Map<PlaceId, Place>, id: Str) -> Step {
-  claim result.id == id and is_from_catalog(documents, places, result)
+fn step_for(
+  documents: Documents,
+  places: Map<PlaceId, Place>,
+  correctable: [DocumentId],
+  id: Str,
+) -> Step {
+  claim result.id == id and is_from_catalog(documents, places, correctable, result)
 
-  document = documents.get(id) else panic("a document that's referred to is listed")
+  correction = correction_for(documents, correctable, id)
+  document = if correction is some(it) {
+    Document { ..copy_of(documents, id), place: it.place, requires: it.requires, advice: it.advice }
+  } else {
+    copy_of(documents, id)
+  }
+
   Step {
     id,
     document,
     place: places.get(document.place) else panic("a document's place is listed"),
     show: document.requires.map(required => Entry {
       id: required,
-      details: documents.get(required) else panic("a required document is listed"),
+      details: copy_of(documents, required),
     }),
+    method: if correction is none { :issue } else { :correct },
   }
+}
+
+// A slip has many of these copies and has to fit in a request, so they leave out the correction.
+pub fn copy_of(documents: Documents, id: Str) -> Document {
+  listed = documents.get(id) else panic("a document that's referred to is listed")
+  Document { ..listed, correction: none }
 }
 
 // `plan`'s claims say nothing of a call that panics. This proves that none does, on a catalog that
@@ -159,18 +209,20 @@ pub fn always_has_a_plan(
   places: Map<PlaceId, Place>,
   wanted: [DocumentId],
   in_hand: [DocumentId],
+  correctable: [DocumentId],
 ) {
   proved require every id in wanted { documents.has(id) }
   proved require every id: DocumentId {
     if documents.get(id) is some(document) {
       places.has(document.place)
-        and not rests_on(documents, :issuing, id, id)
-        and every required in document.requires { documents.has(required) }
+        and not rests_on(documents, :either, id, id)
+        and (every required in direct(documents, :either, id) { documents.has(required) })
+        and if document.correction is some(correction) { places.has(correction.place) }
     }
   }
 
   claim never panics
 
-  prove requirements.is_enough(documents, :issuing, documents.keys(), wanted)
-  _ = plan(documents, places, wanted, in_hand)
+  prove requirements.is_enough(documents, :correcting(correctable), documents.keys(), wanted)
+  _ = plan(documents, places, wanted, in_hand, correctable: correctable)
 }

@@ -1,10 +1,15 @@
-import /share/entries { Document }
+import /share/entries { Correction, Document }
 import ./requirements { documents_of, ids }
 
-fn planned(documents: Documents, wanted: [DocumentId], in_hand: [DocumentId]) -> List<DocumentId> {
+fn planned(
+  documents: Documents,
+  wanted: [DocumentId],
+  in_hand: [DocumentId],
+  correctable: [DocumentId] = [],
+) -> List<DocumentId> {
   var places = Map<PlaceId, Place>()
   for _, document in documents { places[document.place] = Place { name: document.place } }
-  plan(documents, places, wanted, in_hand).map(step => step.id)
+  plan(documents, places, wanted, in_hand, correctable: correctable).map(step => step.id)
 }
 
 fn for_a_passport() -> Documents {
@@ -53,6 +58,36 @@ test "one place's documents stay together" {
 test "a place is visited twice when it has to be" {
   documents = documents_of([("a", "ward", "b"), ("b", "bank", "c"), ("c", "ward", "")])
   expect planned(documents, ids("a"), []) == ids("c b a")
+}
+
+fn with_correction(take documents: Documents, id: Str, place: Str, requires: Str) -> Documents {
+  if edit documents.get(id) is some(document) {
+    document.correction = Correction { place, requires: ids(requires) }
+  }
+
+  documents
+}
+
+test "a correction makes no difference to a document that's issued afresh" {
+  documents =
+    with_correction(documents_of([("a", "ward", ""), ("b", "bank", "")]), "a", "bank", "b")
+  expect planned(documents, ids("a"), []) == ids("a")
+  expect planned(documents, ids("a b"), []) == ids("a b")
+  expect planned(documents, ids("a"), [], correctable: ids("a")) == ids("b a")
+}
+
+test "a correction follows what it needs through one that's in hand, whichever way that needs it" {
+  plain = documents_of([("a", "ward", ""), ("b", "ward", ""), ("c", "bank", "")])
+  issued = documents_of([("a", "ward", ""), ("b", "ward", "c"), ("c", "bank", "")])
+  documents =
+    with_correction(each(issued, with_correction(plain, "b", "ward", "c")), "a", "ward", "b")
+  expect planned(documents, ids("a c"), ids("b"), correctable: ids("a")) == ids("c a")
+}
+
+test "a correction stays with the other documents of the place that makes it" {
+  plain = documents_of([("a", "ward", ""), ("b", "bank", ""), ("c", "bank", "")])
+  expect planned(with_correction(plain, "c", "ward", ""), ids("a b c"), [], correctable: ids("c"))
+    == ids("a c b")
 }
 
 type Few = Int where 0 <= it <= 7

@@ -1,10 +1,16 @@
 // Which documents it takes to obtain others.
-import /share/entries { Document, DocumentId }
+import /share/entries { Correction, Document, DocumentId }
 
 pub type Documents = Map<DocumentId, Document>
 
-// Whose requirements count: those for issuing a document, or those for correcting it as well.
-pub type Way = issuing | either
+// Whose requirements count: those for issuing each document, those for correcting some of them
+// instead, or both kinds together.
+pub type Way = issuing | correcting(List<DocumentId>) | either
+
+// A document is corrected if the catalog says how, and the desks would accept that.
+pub fn correction_for(documents: Documents, correctable: [DocumentId], id: Str) -> Correction? {
+  if correctable.has(id) { documents.get(id)?.correction } else { none }
+}
 
 // The documents that have to be shown to obtain this one.
 pub fn direct(documents: Documents, way: Way, id: Str) -> List<DocumentId> {
@@ -17,6 +23,8 @@ pub fn direct(documents: Documents, way: Way, id: Str) -> List<DocumentId> {
   document = documents.get(id) else return []
   match way {
     :issuing => document.requires
+    :correcting(correctable) =>
+      correction_for(documents, correctable, id)?.requires else document.requires
     :either => document.requires + (document.correction?.requires else [])
   }
 }
@@ -91,6 +99,41 @@ pub fn all_for(documents: Documents, way: Way, id: Str) -> List<DocumentId> {
   found = needed(documents, way, direct(documents, way, id), [])
   prove is_enough(documents, way, found, direct(documents, way, id))
   found
+}
+
+// Whether a step for `id` has to come after one for `other`. It does if issuing it rests on
+// `other`, even when it's corrected, and if its correction needs `other`, in any way and through
+// any others.
+pub spec fn follows(documents: Documents, correctable: [DocumentId], id: Str, other: Str) -> Bool {
+  rests_on(documents, :issuing, id, other)
+    or (correction_for(documents, correctable, id) is some(correction)
+      and leads_to(documents, correction.requires, other))
+}
+
+pub spec fn leads_to(documents: Documents, wanted: [DocumentId], other: Str) -> Bool {
+  opaque
+  every gathered: List<DocumentId> {
+    if is_enough(documents, :either, gathered, wanted) { gathered.has(other) }
+  }
+}
+
+// The documents that a correction shows, and all that they need in any way.
+pub fn all_to_correct(documents: Documents, to_show: [DocumentId]) -> List<DocumentId> {
+  claim every other: DocumentId { result.has(other) == leads_to(documents, to_show, other) }
+
+  found = needed(documents, :either, to_show, [])
+  prove is_enough(documents, :either, found, to_show)
+  found
+}
+
+// So a catalog with no circle can always be put in order.
+pub proof fn follows_only_what_it_rests_on(
+  documents: Documents,
+  correctable: [DocumentId],
+  id: Str,
+  other: Str,
+) {
+  claim if follows(documents, correctable, id, other) { rests_on(documents, :either, id, other) }
 }
 
 pub fn requires_itself(documents: Documents, id: Str) -> Bool {

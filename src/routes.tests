@@ -12,12 +12,13 @@ import ./counter { open_file }
 import ./files { EventView, complete, returning, take_in, viewed }
 import ./main { play }
 import ./people { set_name }
-import ./procedure { faulty, missing }
+import ./procedure { faulty, missing, needs_new }
 import ./sample { Team, staffed_office }
 
-// In the sample, each of these is required for the next, and the letter also takes photos.
+// In the sample, each of these is required for the next, and the letter also takes photos. The last
+// two can be corrected, and that takes a school certificate for the birth certificate.
 type Paper = birth_report | birth | letter
-type Finding = sound | absent | torn
+type Finding = sound | absent | torn | ruined
 type Seat = records | accounts
 
 type Action =
@@ -40,6 +41,7 @@ fn objections_for(findings: [Finding; 3]) -> List<Objection> {
     :sound => none
     :absent => missing(paper.name)
     :torn => faulty(paper.name)
+    :ruined => needs_new(paper.name)
   })
 }
 
@@ -78,12 +80,19 @@ fn Model.stage(self) -> Stage {
   if @standing().is_empty() { :ready_to_complete } else { :ready_to_return }
 }
 
+fn Model.is_corrected(self, id: Str) -> Bool {
+  objections = @standing().filter(it => it.document == id)
+  id is "letter" | "birth" and not objections.is_empty() and objections.all(it => it == faulty(id))
+}
+
 fn Model.to_fetch(self) -> Set<Text> {
   var needed = Set.of(@standing().map(it => it.document))
   for (id, required) in [("letter", "photos"), ("letter", "birth"), ("birth", "birth_report")] {
+    if @is_corrected(id) { continue }
     if needed.has(id) and not (@kept + @brought).has(required) { needed.add(required) }
   }
 
+  if @is_corrected("birth") { needed.add("schooling") }
   needed
 }
 
@@ -163,6 +172,9 @@ fn expect_same_file(team: Team, code: Str, model: Model) {
   expect shown.stage == stage
   if stage is not :completed | :withdrawn {
     expect Set.of((shown.slip?.steps else []).map(step => step.id)) == model.to_fetch()
+    for step in shown.slip?.steps else [] {
+      expect (step.method == :correct) == model.is_corrected(step.id)
+    }
   }
 
   answered = Seat.all.count(seat => not model.awaits(seat))

@@ -1,6 +1,8 @@
 // The rules that tie a slip to its file and to the catalog, as they were when it was issued. The
 // Slip type's own rules trust its `in_hand` and its copies of the catalog, so they rest on these.
+import /share/entries { Document }
 import /share/objections { Slip }
+import /share/steps { Step }
 import ./case_file { CaseFile }
 import ./file_rules { each_change, holds }
 import ./requirements
@@ -33,13 +35,56 @@ pub fn lists_only_what_is_needed(file: CaseFile, slip: Slip) -> Bool {
   })
 }
 
+// A document is corrected just when the catalog and every objection allow it. The applicant then
+// has the faulty copy to show.
+pub fn corrects_what_it_may(db: State, file: CaseFile, slip: Slip) -> Bool {
+  slip.steps.all(step => {
+    may_be_corrected = db.documents.get(step.id)?.correction is not none
+      and holds(file, step.id)
+      and is_objected_to(slip, step.id)
+      and slip.objections.all(
+        it => it.document != step.id or (it.fault is :faulty and not it.needs_new)
+      )
+    step.method == if may_be_corrected { :correct } else { :issue }
+  })
+}
+
 pub fn matches_catalog(db: State, slip: Slip) -> Bool {
   slip.steps.all(step => {
-    db.documents.get(step.id) == step.document
+    listed_for(db, step) == step.document
       and db.places.get(step.document.place) == step.place
       and step.show.map(shown => shown.id) == step.document.requires
-      and step.show.all(shown => db.documents.get(shown.id) == shown.details)
+      and step.show.all(shown => as_issued(db, shown.id) == shown.details)
   })
+}
+
+fn listed_for(db: State, step: Step) -> Document? {
+  issued = try as_issued(db, step.id)
+  if step.method != :correct { return issued }
+
+  correction = try db.documents.get(step.id)?.correction
+  Document {
+    ..issued,
+    place: correction.place,
+    requires: correction.requires,
+    advice: correction.advice,
+  }
+}
+
+fn as_issued(db: State, id: Str) -> Document? {
+  db.documents.get(id).map(listed => Document { ..listed, correction: none })
+}
+
+pub fn has_corrections_in_order(db: State, slip: Slip) -> Bool {
+  documents = db.documents.all().to_map()
+  every i in 0..slip.steps.size {
+    step = slip.steps[i]
+    earlier = requirements.all_to_correct(
+      documents,
+      if step.method == :correct { step.document.requires } else { [] },
+    )
+    every j in i..slip.steps.size { not earlier.has(slip.steps[j].id) }
+  }
 }
 
 pub fn is_in_order(db: State, slip: Slip) -> Bool {

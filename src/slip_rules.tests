@@ -3,7 +3,7 @@ import /share/objections { Objection }
 import /share/steps { Step }
 import ./case_file { IssuedSlip }
 import ./file_rules { verdict }
-import ./procedure { answered, faulty, missing, new_file, returned }
+import ./procedure { answered, faulty, missing, needs_new, new_file, returned }
 import ./requirements { ids }
 
 fn file_with(papers: Str, objections: [Objection]) -> CaseFile {
@@ -66,4 +66,40 @@ test "a document can't come before one that it rests on through a paper in the f
   expect verdict_on(file, slip) == ""
   expect verdict_on(file, Slip { ..slip, steps: slip.steps.reversed() })
     .contains("lists no document before")
+}
+
+test "a paper is corrected just when the catalog and every objection to it allow that" {
+  rule = "is corrected just when"
+  torn = file_with("letter visa", [faulty("visa")])
+  corrected = slip_for(torn)
+  expect verdict_on(torn, corrected) == ""
+  expect verdict_on(torn, Slip { ..corrected, steps: [step_for("visa")] }).contains(rule)
+
+  other = file_with("letter visa", [faulty("visa"), each(needs_new("visa"), missing("visa"))])
+  expect verdict_on(other, Slip { ..slip_for(other), steps: corrected.steps }).contains(rule)
+
+  // Nor can it be corrected without the faulty copy.
+  var lacking = file_with("letter", [])
+  if edit lacking.answers.get("records") is some(answer) { answer.objections = [faulty("visa")] }
+  expect verdict_on(lacking, corrected).contains(rule)
+}
+
+test "a correction's step has what the catalog says of the correction" {
+  file = file_with("letter visa", [faulty("visa")])
+  var wrong = List.filled(2, slip_for(file).steps[0])
+  wrong[0].document.advice = ""
+  wrong[1].document.requires = []
+  wrong[1].show = []
+  for step in wrong {
+    expect verdict_on(file, Slip { ..slip_for(file), steps: [step] })
+      == "a slip says what the catalog does"
+  }
+}
+
+test "a correction can't come before a document that it needs through a paper in the file" {
+  file = file_with("letter visa", [faulty("visa"), missing("birth")])
+  slip = slip_for(file)
+  expect verdict_on(file, slip) == ""
+  expect verdict_on(file, Slip { ..slip, steps: slip.steps.reversed() })
+    .contains("lists no correction before")
 }

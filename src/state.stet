@@ -256,6 +256,16 @@ pub State is saved_state.Stored {
     )
     proved require kept_needs
 
+    kept_methods = tx.keeps_rule(
+      "a paper is corrected just when the catalog and every objection to it allow that",
+      each_new_slip(
+        before,
+        after,
+        (file, slip) => slip_rules.corrects_what_it_may(before, file, slip),
+      ),
+    )
+    proved require kept_methods
+
     kept_copies = tx.keeps_rule(
       "a slip says what the catalog does",
       each_new_slip(before, after, (_, slip) => slip_rules.matches_catalog(before, slip)),
@@ -267,6 +277,12 @@ pub State is saved_state.Stored {
       each_new_slip(before, after, (_, slip) => slip_rules.is_in_order(before, slip)),
     )
     proved require kept_order
+
+    kept_correction_order = tx.keeps_rule(
+      "a slip lists no correction before a document that it needs",
+      each_new_slip(before, after, (_, slip) => slip_rules.has_corrections_in_order(before, slip)),
+    )
+    proved require kept_correction_order
 
     kept_issuers = tx.keeps_rule(
       "a slip is issued in the caller's name",

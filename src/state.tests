@@ -9,6 +9,8 @@ pub fn small_office() -> State {
   db.documents.put("letter", Document { name: "Letter", place: "ward", requires: ["birth"] })
   db.documents.put("permit", Document { name: "Permit", place: "ward", requires: ["letter"] })
   db.documents.put("photo", Document { name: "Photo", place: "ward" })
+  correction = Correction { place: "ward", requires: ["letter"], advice: "Ask for the clerk." }
+  db.documents.put("visa", Document { name: "Visa", place: "ward", correction })
   for name in ["Ram", "Anu", "Clerk", "Chief"] { db.names.put(name.lower_ascii(), name) }
   for (desk, officer) in [("records", "ram"), ("accounts", "anu")] {
     db.desks.put(desk, Desk { name: desk, officers: [officer] })
@@ -96,7 +98,7 @@ test "whatever the catalog refers to exists" {
   expect broken_by("chief", db => db.documents.remove("birth")) == rule
   expect broken_by("chief", db => db.documents.remove("permit")) is none
   expect broken_by("chief", db => {
-    for id in ["permit", "letter"] { db.documents.remove(id) }
+    for id in ["permit", "visa", "letter"] { db.documents.remove(id) }
   }) == rule
 
   expect broken_by("chief", db => db.desks.remove("records")) == rule

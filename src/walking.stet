@@ -1,27 +1,33 @@
 // Chooses which document to fetch next, so that a journey has few stops.
 import /share/entries { DocumentId, PlaceId }
-import ./requirements { Documents, rests_on }
+import ./requirements { Documents, correction_for, follows }
 
-// `follows` has all that the document rests on, even through one that's already in hand.
+// `follows` has all that the document has to come after, even through one that's already in hand.
 data Errand { name: Text, place: PlaceId, follows: List<DocumentId> }
 
 pub type Errands { by_id: Map<DocumentId, Errand> }
 
-pub fn Errands.new(documents: Documents, needed: [DocumentId]) -> Errands {
+pub fn Errands.new(
+  documents: Documents,
+  correctable: [DocumentId],
+  needed: [DocumentId],
+) -> Errands {
   claim every id in needed {
     result.by_id.get(id) is some(errand) and every other: DocumentId {
-      errand.follows.has(other) == rests_on(documents, :issuing, id, other)
+      errand.follows.has(other) == follows(documents, correctable, id, other)
     }
   }
 
   by_id = Map.of(needed, id => {
     document = documents.get(id) else panic("a document that's referred to is listed")
+    correction = correction_for(documents, correctable, id)
     (
       copy id,
       Errand {
         name: document.name,
-        place: document.place,
-        follows: requirements.all_for(documents, :issuing, id),
+        place: correction?.place else document.place,
+        follows: requirements.all_for(documents, :issuing, id)
+          + requirements.all_to_correct(documents, correction?.requires else []),
       },
     )
   })

@@ -2,6 +2,8 @@
   "site/src/wording.Say.stop: Stop {number}": "ठाउँ {number}",
   "site/src/wording.Say.missing: Missing": "छुटेको",
   "site/src/wording.Say.faulty: Get it corrected": "सच्याएर ल्याउनुहोस्",
+  "site/src/wording.Say.get_new: Get a new one": "नयाँ बनाएर ल्याउनुहोस्",
+  "site/src/wording.Say.faulty_copy: {name} (faulty copy)": "{name} (त्रुटि भएको प्रति)",
   "site/src/wording.Say.needed_for: Needed to get: {names}": "यी कागजात बनाउन चाहिन्छ: {names}",
   "site/src/wording.Say.show: Show there: {names}": "त्यहाँ देखाउनुहोस्: {names}",
   "site/src/wording.Say.take_along: Take these with you: {names}": "साथमा लैजानुहोस्: {names}",

@@ -1,9 +1,9 @@
 // A journey to fetch documents, drawn as a line of stops.
 import icons { Icon }
-import /share/entries { DocumentId, Place }
+import /share/entries { Document, DocumentId, Place }
 import /share/objections { Objection }
 import /share/steps { Step }
-import ./wording { named, say }
+import ./wording { Say, named, say }
 
 data Stop { place: Place, steps: List<Step> }
 
@@ -18,23 +18,33 @@ fn stops_of(steps: [Step]) -> List<Stop> {
   stops
 }
 
+fn name_of(document: Document) -> Text { named(document.name, document.nepali_name) }
+
+// A correction shows the faulty copy, as well as what the catalog lists for it.
+fn faulty_copy(step: Step) -> List<Text> {
+  if step.method == :correct { [say(:faulty_copy(name_of(step.document)))] } else { [] }
+}
+
 // The names of the papers that the applicant already has, and will be asked to show on the way.
 fn to_take_along(steps: [Step], in_hand: [DocumentId]) -> List<Text> {
   var names = List<Text>()
-  for shown in steps.flat_map(step => step.show) {
-    if in_hand.has(shown.id) {
-      names.push_unique(named(shown.details.name, shown.details.nepali_name))
+  for step in steps {
+    names += faulty_copy(step)
+    for shown in step.show {
+      if in_hand.has(shown.id) { names.push_unique(name_of(shown.details)) }
     }
   }
 
   names
 }
 
-// If several desks made the same objection, the applicant reads it once.
+// If several desks made the same objection, with or without a tick, the applicant reads it once.
 fn objections_to(id: Str, objections: [Objection]) -> List<Objection> {
   var distinct = List<Objection>()
   for objection in objections {
-    if objection.document == id { distinct.push_unique(objection) }
+    if objection.document == id {
+      distinct.push_unique(Objection { ..objection, needs_new: false })
+    }
   }
 
   distinct
@@ -67,17 +77,19 @@ pub view Journey(steps: [Step], in_hand: [DocumentId], objections: [Objection] =
 }
 
 view StepItem(step: Step, steps: [Step], objections: [Objection]) {
-  live leads_to = steps
-    .filter(it => it.document.requires.has(step.id))
-    .map(it => named(it.document.name, it.document.nepali_name))
-  live to_show = step.show.map(it => named(it.details.name, it.details.nepali_name))
+  live leads_to =
+    steps.filter(it => it.document.requires.has(step.id)).map(it => name_of(it.document))
+  live to_show = faulty_copy(step) + step.show.map(it => name_of(it.details))
+
+  // A slip from before there were corrections has no method, and keeps its words.
+  live if_faulty = if step.method == :issue { Say.get_new } else { Say.faulty }
 
   <li class="step">
-    <h4>{named(step.document.name, step.document.nepali_name)}</h4>
+    <h4>{name_of(step.document)}</h4>
     for i, objection in objections key i {
       <p class="why">
         <strong>
-          {say(if objection.fault is :missing { :missing } else { :faulty })}
+          {say(if objection.fault is :missing { :missing } else { @if_faulty })}
         </strong>
         if not objection.reason.is_empty() { ": {objection.reason}" }
       </p>

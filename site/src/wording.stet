@@ -8,6 +8,8 @@ pub table Say                              | text: Literal? {
   stop(number: Int)                        | `Stop {number}`
   missing                                  | `Missing`
   faulty                                   | `Get it corrected`
+  get_new                                  | `Get a new one`
+  faulty_copy(name: Text)                  | `{name} (faulty copy)`
   needed_for(names: Text)                  | `Needed to get: {names}`
   show(names: Text)                        | `Show there: {names}`
   take_along(names: Text)                  | `Take these with you: {names}`
