@@ -38,7 +38,12 @@ pub data CaseFile {
 
   // Each desk's objections on the slip that the applicant took away before this round.
   last_asked: Map<DeskId, List<Objection>> = Map(),
-} where answers.all((_, answer) => answer.corrections <= corrections)
+
+  // What the applicant is said to have at home. A mark isn't a paper, so only a slip uses these.
+  at_home: List<DocumentId> = [],
+}
+  where answers.all((_, answer) => answer.corrections <= corrections)
+    and at_home.all(id => not old_papers.has(id) and not new_papers.has(id))
 
 pub fn CaseFile.is_closed(self) -> Bool { @status is :completed | :withdrawn }
 

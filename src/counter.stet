@@ -108,11 +108,38 @@ export mutation correct_papers(
   claim if succeeds { has_new_papers(db, seen.value.number, papers) }
 
   var file = seen_file(db, user, seen)
+  unmarked = no_longer_at_home(db, file, papers)
   procedure.correct_papers(edit file, papers)
   if file.new_papers == seen.value.new_papers { return }
 
-  details = handed_in(db, papers)
+  details = handed_in(db, papers) + unmarked
   history.save(edit db, tx, seen.value.number, file, "Corrected the papers", details)
+}
+
+// This changes one mark, so clerks who work at the same time don't undo each other's.
+export mutation set_at_home(
+  user: User,
+  edit db: State,
+  edit tx: Tx,
+  number: Int,
+  document: DocumentId,
+  is_at_home: Bool,
+) {
+  claim if succeeds {
+    (old db).files.row(number) is some(was)
+      and db.files.row(number) is some(now)
+      and every id: DocumentId {
+        now.at_home.has(id) == if id == document { is_at_home } else { was.at_home.has(id) }
+      }
+  }
+
+  var file = access.file_to(db, user, :work_counter, number)
+  was_at_home = file.at_home.has(document)
+  procedure.mark(edit file, document, is_at_home)
+  if is_at_home == was_at_home { return }
+
+  summary = if is_at_home { "Marked as at home" } else { "No longer marked as at home" }
+  history.save(edit db, tx, number, file, summary, details: [documents.find(db, document).name])
 }
 
 // What a clerk is looking at when they return a file.
@@ -137,8 +164,9 @@ export mutation take_in(user: User, edit db: State, edit tx: Tx, seen: Seen<Roun
   claim if succeeds { has_new_papers(db, seen.value.number, papers) }
 
   var file = seen_file(db, user, seen)
+  unmarked = no_longer_at_home(db, file, papers)
   procedure.take_in(edit file, papers, tx.now)
-  details = handed_in(db, papers)
+  details = handed_in(db, papers) + unmarked
   history.save(edit db, tx, seen.value.number, file, history.came_back, details)
 }
 
@@ -176,4 +204,10 @@ fn seen_file(db: State, user: User, seen: Seen<Round>) -> CaseFile {
 fn handed_in(db: State, papers: [DocumentId]) -> List<Text> {
   names = papers.map(id => documents.find(db, id).name).sorted()
   [if names.is_empty() { "Nothing was handed in." } else { "Handed in: {names.join(", ")}" }]
+}
+
+// Says, for the history, which marks go when these papers are handed in.
+fn no_longer_at_home(db: State, file: CaseFile, papers: [DocumentId]) -> List<Text> {
+  names = file.at_home.filter(id => papers.has(id)).map(id => documents.find(db, id).name).sorted()
+  if names.is_empty() { [] } else { ["No longer marked as at home: {names.join(", ")}"] }
 }

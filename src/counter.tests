@@ -1,9 +1,13 @@
 import tasks
 import test_tabs { css }
 import server/scenarios { TestClient, anonymous, kill, start, wait }
+import /share/entries { Document, Entry }
+import ./answers { answer }
 import ./catalog
-import ./files
+import ./files { correct_papers, objected_file, returning, take_in, viewed }
 import ./main { play }
+import ./printouts
+import ./procedure { faulty }
 import ./requirements { ids }
 import ./sample { staffed_office }
 import ./desks
@@ -103,5 +107,132 @@ test "a clerk opens a file, though a reply is lost, and corrects a name" with te
 
     // The scene starts at 09:00 UTC, and Nepal is five and three quarter hours ahead.
     expect tab.texts(css(".history small"))[1].starts_with("kamala · Mar 1, 2027, 2:45")
+  })
+}
+
+pub fn mark(clerk: TestClient, number: Int, document: Str, is_at_home: Bool = true) {
+  clerk.send(Server.counter.set_at_home(number, document, is_at_home))
+}
+
+pub fn marks_on(clerk: TestClient, number: Int) -> List<Text> {
+  viewed(clerk, number).at_home.map(paper => paper.id).sorted()
+}
+
+test "a clerk marks and unmarks what's at home, and the history has each change" with test_tabs {
+  play(() => {
+    team = staffed_office()
+    tab = team.clerk.open_tab("/files/{objected_file(team)}")
+    expect tab.texts(css(".at-home label")) == ["Fee voucher", "Passport photos", "Police report"]
+    tab.click("Passport photos: at home")
+    tab.click("Mark a document…")
+    tab.click("School certificate")
+    tab.click("Fee voucher: at home")
+    tab.click("Passport photos: at home")
+    mark(team.clerk, 1, "voucher")  // It's marked already, so this adds no line.
+
+    expect tab.is_checked("School certificate: at home")
+      and not tab.is_checked("Passport photos: at home")
+    expect viewed(team.clerk, 1).history[..4]
+        .map(it => "{it.by}. {it.summary}: {it.details.join("")}")
+      == [
+        "kamala. No longer marked as at home: Passport photos",
+        "kamala. Marked as at home: Fee voucher",
+        "kamala. Marked as at home: School certificate",
+        "kamala. Marked as at home: Passport photos",
+      ]
+
+    officer = team.rita.open_tab("/files/1")
+    expect officer.texts(css(".at-home li")) == ["Fee voucher", "School certificate"]
+    expect officer.count(css(".at-home input")) == 0
+  })
+}
+
+test "a mark isn't a paper, and doesn't disturb a desk that's answering" {
+  play(() => {
+    team = staffed_office()
+    before = viewed(team.clerk, objected_file(team))
+    sheet = team.anu.send(Server.answers.sheet(1, "accounts"))
+    receipt = team.clerk.send(Server.printouts.receipt(1))
+    for document in ids("voucher police_report schooling") { mark(team.clerk, 1, document) }
+
+    after = viewed(team.clerk, 1)
+    expect after.stage is :ready_to_return
+      and after.desks == before.desks
+      and after.papers == before.papers
+    expect team.anu.send(Server.answers.sheet(1, "accounts")) == sheet
+    expect team.clerk.send(Server.printouts.receipt(1)) == receipt
+    expect answer(team.anu, 1, "accounts", [faulty("voucher")]) fails e
+      and e.message.contains("not faulty")
+  })
+}
+
+test "marks last from visit to visit, until their papers are handed in" {
+  play(() => {
+    team = staffed_office()
+    number = objected_file(team)
+    for document in ids("photos voucher schooling") { mark(team.clerk, number, document) }
+    team.clerk.send(returning(team.clerk, number))
+    take_in(team.clerk, number, "voucher")
+    expect marks_on(team.clerk, number) == ids("photos schooling")
+    expect viewed(team.clerk, number).history[0].details[1]
+      == "No longer marked as at home: Fee voucher"
+
+    correct_papers(team.clerk, number, "photos")
+    expect marks_on(team.clerk, number) == ids("schooling")
+    expect viewed(team.clerk, number).history[0].details[1]
+      == "No longer marked as at home: Passport photos"
+    for held in ids("photos birth") {
+      expect mark(team.clerk, number, held) fails e
+        and e.message.contains("in the file can't be marked")
+    }
+  })
+}
+
+test "only a clerk changes a mark, and only while the file is in the office" with test_tabs {
+  (document, is_at_home) = each(("photos", false), ("voucher", true))
+  play(() => {
+    team = staffed_office()
+    mark(team.clerk, objected_file(team), "photos")
+    expect mark(team.rita, 1, document, is_at_home) fails e and e.kind is :forbidden
+
+    team.clerk.send(returning(team.clerk, 1))
+    expect mark(team.chief, 1, document, is_at_home) fails e and e.message.contains("been returned")
+    expect team.clerk.open_tab("/files/1").texts(css(".at-home li")) == ["Passport photos"]
+
+    team.clerk.send(Server.counter.withdraw(Seen.of(viewed(team.clerk, 1).round), "Moved away"))
+    expect mark(team.chief, 1, document, is_at_home) fails e
+      and e.message.contains("been withdrawn")
+  })
+}
+
+test "a marked document can't be removed from the catalog, or a removed one marked" {
+  play(() => {
+    team = staffed_office()
+    number = objected_file(team)
+    details = Document { name: "Deed", place: "ward" }
+    id = team.chief.send(Server.documents.add(details))
+    removal = Server.documents.remove(Seen.of(Entry { id, details }))
+    mark(team.clerk, number, id)
+    expect team.chief.send(removal) fails e and e.message.contains("since a file names it")
+    mark(team.clerk, number, id, false)
+    team.chief.send(removal)
+    expect mark(team.clerk, number, id) fails e and e.kind is :not_found
+  })
+}
+
+test "when two clerks mark documents as one of them is handed in, only the other stays marked" {
+  play(() => {
+    team = staffed_office()
+    seen = Seen.of(viewed(team.clerk, objected_file(team)).round)
+    senders = [copy team.clerk, copy team.chief, copy team.clerk]
+    sent = [
+      Server.counter.set_at_home(1, "photos", true),
+      Server.counter.set_at_home(1, "voucher", true),
+      Server.counter.correct_papers(seen, ids("birth letter voucher")),
+    ]
+    replies = simulate(only: [], () => tasks.map_index(3, i => senders[i].post_call(sent[i])))
+    was_marked = viewed(team.clerk, 1).history.any(line => line.details == ["Fee voucher"])
+    expect replies.map(reply => reply.status()) == [200, if was_marked { 200 } else { 400 }, 200]
+    expect marks_on(team.clerk, 1) == ["photos"]
   })
 }

@@ -61,6 +61,18 @@ pub fn keeps_its_papers(was: CaseFile, now: CaseFile) -> Bool {
     and (now.new_papers == was.new_papers or stays_in_office(was, now))
 }
 
+// A change to the marks leaves all else alone, so it can't hand in a paper, or end an answer or a
+// consent. Any other change keeps each mark whose paper isn't handed in.
+pub fn keeps_marks_apart(was: CaseFile, now: CaseFile) -> Bool {
+  if stays_in_office(was, now)
+      and CaseFile { ..now, at_home: [] } == CaseFile { ..was, at_home: [] } {
+    return true
+  }
+
+  now.at_home.all(id => was.at_home.has(id))
+    and was.at_home.all(id => now.at_home.has(id) or now.new_papers.has(id))
+}
+
 pub fn has_consent_for_new_objections(was: CaseFile, now: CaseFile) -> Bool {
   on_new_slip(was, now).all(objection => {
     not is_late(was, objection) or was.rulings.has(Ruling { objection, has_consent: true })
@@ -120,7 +132,8 @@ pub fn has_same_rulings(was: CaseFile, now: CaseFile) -> Bool {
   is_coming_back(was, now) or now.rulings == was.rulings
 }
 
-// Opening a file, moving it on, and recording its papers or its applicant are the counter's work.
+// Opening a file, moving it on, and recording its papers, marks or applicant are the counter's
+// work.
 pub fn has_no_counter_work(before: State, after: State) -> Bool {
   after.applicants.all_changes(before.applicants, (_, _, _) => false)
     and after.files.all_changes(before.files, (_, old_file, new_file) => {
@@ -128,6 +141,7 @@ pub fn has_no_counter_work(before: State, after: State) -> Bool {
       now.status == was.status
         and now.old_papers == was.old_papers
         and now.new_papers == was.new_papers
+        and now.at_home == was.at_home
     })
 }
 
@@ -149,6 +163,11 @@ pub fn is_recorded(before: State, after: State) -> Bool {
 pub fn references_exist(before: State, after: State) -> Bool {
   State { files, documents, desks, .. } = after
   files.all_new_values(before.files, state.documents_named, ids => ids.all(id => documents.has(id)))
+    and files.all_new_values(
+      before.files,
+      file => file.at_home,
+      ids => ids.all(id => documents.has(id)),
+    )
     and files.all_new_values(
       before.files,
       file => file.service.desks,

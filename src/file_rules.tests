@@ -213,6 +213,33 @@ test "a file keeps the papers of earlier visits, and gains no others" {
   expect verdict("clerk", away, CaseFile { ..away, new_papers: ["birth"] }).contains(rule)
 }
 
+test "a mark changes only by itself in the office, or when its paper is handed in" {
+  marked = CaseFile { ..objected(), at_home: ["photo"] }
+  expect verdict("clerk", objected(), marked) == "" and verdict("clerk", marked, objected()) == ""
+  expect verdict("ram", objected(), marked).contains("only a clerk")
+
+  away = returned(marked)
+  var back = copy away, handed_in = copy objected()
+  procedure.take_in(edit back, [], at)
+  procedure.correct_papers(edit handed_in, ["birth", "letter"])
+  expect verdict("clerk", away, back) == ""
+
+  rule = "a mark changes only by itself"
+  for at_home in [ids(""), ids("photo permit")] {
+    expect verdict("clerk", away, CaseFile { ..away, at_home }).contains(rule)
+    expect verdict("clerk", away, CaseFile { ..back, at_home }).contains(rule)
+    expect verdict("clerk", marked, CaseFile { ..handed_in, at_home }).contains(rule)
+    expect verdict("clerk", marked, CaseFile { ..marked, at_home, corrections: 1 }).contains(rule)
+  }
+}
+
+test "a mark refers to a document that exists" {
+  rule = "whatever a file refers to exists"
+  expect verdict("clerk", new_file(), CaseFile { ..new_file(), at_home: ["deed"] }) == rule
+  db = office_with(CaseFile { ..new_file(), at_home: ["photo"] })
+  expect broken_rule(db, "chief", it => it.documents.remove("photo")) == rule
+}
+
 test "a file's past is kept" {
   var fewer_desks = new_file(), other_slip = second_round("")
   fewer_desks.service.desks = ["records"]

@@ -22,6 +22,7 @@ pub data FileView {
   round: Round,
   slip: Slip?,
   papers: List<Paper>,
+  at_home: List<Paper>,
   desks: List<DeskView>,
   rewordings: List<Rewording>,
   history: List<EventView>,  // newest first
@@ -110,6 +111,7 @@ export query get(user: User, db: State, number: Int) -> FileView {
     round: Round(number, file),
     slip: current_slip(db, file),
     papers: documents_named(file).map(id => Paper(db, file, id)),
+    at_home: file.at_home.map(id => Paper(db, file, id)),
     desks: file.service.desks.map(id => desk_view(db, user, file, id)),
     rewordings: rewordings(db, file),
     history: events(db, user, number),
@@ -126,6 +128,7 @@ pub spec fn is_current(db: State, file: CaseFile, round: Round, slip: Slip) -> B
 // `State.invariants` checks this of every saved file.
 pub spec fn names_only_listed(db: State, file: CaseFile) -> Bool {
   (every id in documents_named(file) { db.documents.row(id) is not none })
+    and (every id in file.at_home { db.documents.row(id) is not none })
     and every id in file.service.desks { db.desks.row(id) is not none }
 }
 

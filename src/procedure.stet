@@ -32,8 +32,20 @@ pub fn correct_papers(edit file: CaseFile, papers: [DocumentId]) {
   check_in_office(file)
   if papers.sorted() == file.new_papers { return }
 
+  file.at_home.retain(id => not papers.has(id))
   file.new_papers = papers.sorted()
   file.corrections += 1
+}
+
+pub fn mark(edit file: CaseFile, document: DocumentId, is_at_home: Bool) {
+  check_in_office(file)
+  if not is_at_home {
+    file.at_home.retain(id => id != document)
+  } else if file.holds(document) {
+    fail calls.invalid("A paper that's in the file can't be marked as at home.")
+  } else {
+    file.at_home.push_unique(document)
+  }
 }
 
 pub fn answer(
@@ -108,6 +120,7 @@ pub fn take_in(edit file: CaseFile, papers: [DocumentId], at: Moment) {
     new_papers: papers.sorted(),
     slips: file.slips,
     last_asked,
+    at_home: file.at_home.filter(id => not papers.has(id)),
   }
 }
 

@@ -61,7 +61,7 @@ pub FileIndexes is store.Indexes<Int, CaseFile> {
   fn add_keys(edit self, _number: Int, file: CaseFile) {
     @status.add(file.status.name)
     for desk in file.service.desks { @desk.add(desk) }
-    for document in documents_named(file) { @document.add(document) }
+    for document in documents_named(file) + file.at_home { @document.add(document) }
     for objection in file.slips.flat_map(it => it.slip.objections) {
       @returned_for.add(objection.document)
     }
@@ -219,6 +219,12 @@ pub State is saved_state.Stored {
       each_change(before, after, file_rules.keeps_its_papers),
     )
     proved require kept_papers
+
+    kept_marks = tx.keeps_rule(
+      "a mark changes only by itself in the office, or when its paper is handed in",
+      each_change(before, after, file_rules.keeps_marks_apart),
+    )
+    proved require kept_marks
 
     kept_consent = tx.keeps_rule(
       "a new objection to an unchanged document needs consent",

@@ -6,6 +6,7 @@ import /src/files { EventView, FileView, Paper }
 import ../display { StageBadge, day_and_time }
 import ../journey { Journey }
 import ../layout { StaffLayout }
+import ./at_home { AtHome }
 import ./counter_menu { CounterMenu }
 import ./desk_card { DeskCard }
 import ./next_step { NextStep }
@@ -31,7 +32,10 @@ view FileScreen(number: Int) at "/files/{number}" in StaffLayout {
           <DeskCard round={@file.round} desk={desk} rewordings={@file.rewordings}/>
         }
       </section>
-      if @file.slip is some(slip) { <SlipPreview slip={slip} stage={@file.stage}/> }
+      <div class="columns">
+        <AtHome file={@file}/>
+        if @file.slip is some(slip) { <SlipPreview slip={slip} stage={@file.stage}/> }
+      </div>
     </div>
     <aside class="sections">
       if @file.may_work_counter {
@@ -54,7 +58,7 @@ fn subtitle(file: FileView) -> Text {
 }
 
 view SlipPreview(slip: Slip, stage: Stage) {
-  <section class="stack">
+  <section class="stack wide">
     <h2>
       if stage is :with_desks | :awaiting_consent { "The slip so far" } else { "The slip" }
     </h2>

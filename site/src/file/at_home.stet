@@ -1,0 +1,66 @@
+// The documents that an applicant is said to have at home.
+import widgets/menus
+import /share/entries { DocumentId }
+import /src/catalog
+import /src/counter
+import /src/files { FileView }
+
+pub view AtHome(file: FileView) {
+  live may_mark =
+    file.may_work_counter and file.stage is not :with_applicant | :completed | :withdrawn
+
+  if not @may_mark and file.at_home.is_empty() { return }
+
+  <section class="stack at-home">
+    <h2>"At home"</h2>
+    if @may_mark {
+      <Boxes file={file}/>
+    } else {
+      <ul>
+        for paper in file.at_home.sorted_by(it => it.name) { <li>{paper.name}</li> }
+      </ul>
+    }
+  </section>
+}
+
+// There's a box for each mark and each step, and a menu for the rest of the catalog. A paper that's
+// in the file has neither. Each tick is saved at once, so that the slip follows.
+view Boxes(file: FileView) {
+  live listed = Server.catalog.all()
+  live held = file.papers.filter(it => it.is_old or it.is_new).map(it => it.id)
+  live absent = (@listed?.documents else []).filter(it => not @held.has(it.id))
+  live boxed = file.at_home.map(it => it.id) + (file.slip?.steps else []).map(it => it.id)
+  live others = @absent.filter(it => not @boxed.has(it.id))
+  live unsaved = Server.counter.set_at_home.pending.filter(it => it.args.number == file.number)
+
+  fn mark(id: DocumentId, is_at_home: Bool) {
+    Server.counter.set_at_home(file.number, id, is_at_home)
+  }
+
+  <fieldset class="checklist">
+    <legend class="sr-only">"At home"</legend>
+    for document in @absent if @boxed.has(document.id) {
+      is_marked = @unsaved.last_where(it => it.args.document == document.id)?.args.is_at_home
+        else file.at_home.any(it => it.id == document.id)
+      <label>
+        <input
+          type="checkbox"
+          aria-label="{document.details.name}: at home"
+          checked={is_marked}
+          on.change={mark(document.id, checked)}
+        />
+        {document.details.name}
+      </label>
+    }
+    if not @others.is_empty() {
+      <menus.Menu class="link" type="button">
+        view label() { "Mark a document…" }
+        for document in @others {
+          <menus.MenuItem on.click={mark(document.id, true)}>
+            {document.details.name}
+          </menus.MenuItem>
+        }
+      </menus.Menu>
+    }
+  </fieldset>
+}
