@@ -1,6 +1,6 @@
 // What a desk can find wrong with a file, and the slip that gathers it.
 import unicode
-import ./entries { DocumentId }
+import ./entries { Document, DocumentId, Entry }
 import ./steps { Step, can_be_followed, lists_each_once }
 import ./words { Note }
 
@@ -24,10 +24,26 @@ pub fn finding(fault: Fault, needs_new: Bool) -> Text {
 // `stands` is for an objection that needs no consent.
 pub type Standing = stands | awaits_consent | has_consent | refused
 
-// `in_hand` has the sound papers that the file held, which the applicant needn't fetch.
-pub data Slip { objections: List<Objection>, in_hand: List<DocumentId>, steps: List<Step> }
-  where lists_each_once(steps) and can_be_followed(steps, in_hand) and meets_all(steps, objections)
+pub data Slip {
+  objections: List<Objection>,
+  in_hand: List<DocumentId>,  // the sound papers that the file held
+  steps: List<Step>,
+  at_home: List<DocumentId> = [],         // those that were marked, which needn't be fetched either
+  from_home: List<Entry<Document>> = [],  // those of them that are objected to
+}
+  where lists_each_once(steps)
+    and can_be_followed(steps, in_hand + at_home)
+    and meets_all(steps, from_home, objections)
+    and from_home.all(entry => from_home.count(it => it.id == entry.id) == 1)
 
-fn meets_all(steps: [Step], objections: [Objection]) -> Bool {
-  objections.all(objection => steps.any(step => step.id == objection.document))
+// The documents that the applicant is told to fetch, or to bring from home.
+pub fn Slip.listed(self) -> List<DocumentId> {
+  @steps.map(step => step.id) + @from_home.map(entry => entry.id)
+}
+
+fn meets_all(steps: [Step], from_home: [Entry<Document>], objections: [Objection]) -> Bool {
+  objections.all(objection => {
+    steps.any(step => step.id == objection.document)
+      or from_home.any(entry => entry.id == objection.document)
+  })
 }

@@ -1,6 +1,6 @@
 // An applicant's file, and what follows from the desks' answers. A *round* lasts from when the file
 // is opened or brought back until it's brought back again.
-import /share/entries { DeskId, DocumentId, Place, PlaceId, Service }
+import /share/entries { DeskId, Document, DocumentId, Entry, Place, PlaceId, Service }
 import /share/objections { Objection, Slip, Standing }
 import /share/stages { Stage }
 import ./itinerary
@@ -167,7 +167,17 @@ pub fn CaseFile.draft_slip(self, documents: Documents, places: Map<PlaceId, Plac
     }
   }
 
-  claim if readiness.is_ready_to_return(self) { not result.steps.is_empty() }
+  // What's at home is never fetched, and is to be brought if there's an objection to it.
+  claim result.at_home == @at_home
+  claim every step in result.steps { not @at_home.has(step.id) }
+  claim every entry in result.from_home {
+    @at_home.has(entry.id)
+      and (any objection in result.objections { objection.document == entry.id })
+      and documents.get(entry.id) is some(listed)
+      and entry.details == Document { ..listed, correction: none }
+  }
+
+  claim if readiness.is_ready_to_return(self) { not result.objections.is_empty() }
   claim every step in result.steps {
     itinerary.is_from_catalog(documents, places, @correctable(result.objections), step)
   }
@@ -184,8 +194,22 @@ pub fn CaseFile.draft_slip(self, documents: Documents, places: Map<PlaceId, Plac
   }
 
   objections = @upheld()
-  wanted = objections.map(objection => objection.document)
-  in_hand = (@old_papers + @new_papers).filter(id => not wanted.has(id))
-  steps = itinerary.plan(documents, places, wanted, in_hand, correctable: @correctable(objections))
-  Slip { objections, in_hand, steps }
+  objected = objections.map(objection => objection.document)
+  wanted = objected.filter(id => not @at_home.has(id))
+  in_hand = (@old_papers + @new_papers).filter(id => not objected.has(id))
+  Slip {
+    objections,
+    in_hand,
+    steps: itinerary.plan(
+      documents,
+      places,
+      wanted,
+      in_hand + @at_home,
+      correctable: @correctable(objections),
+    ),
+    at_home: @at_home,
+    from_home: @at_home
+      .filter(id => objected.has(id))
+      .map(id => Entry { id, details: itinerary.copy_of(documents, id) }),
+  }
 }

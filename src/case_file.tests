@@ -1,13 +1,14 @@
 // Scenes that read the slip which a file's answers add up to.
-import test_tabs { BrowserTab, css }
+import test_tabs { BrowserTab, css, open_tab }
 import server/scenarios
 import /share/entries { Correction }
 import ./answers { answer }
-import ./counter { open_file }
+import ./counter { mark, marks_on, open_file }
 import ./documents { set_correction }
-import ./files { all_four, returning, viewed }
+import ./files { all_four, complete, returning, viewed }
 import ./main { play }
 import ./places
+import ./printouts
 import ./procedure { faulty, missing, needs_new }
 import ./sample { Team, staffed_office }
 
@@ -30,7 +31,7 @@ pub fn answered_file(
 
 // All that a slip tells the applicant, apart from the places' directions.
 pub fn slip_lines(tab: BrowserTab) -> List<Text> {
-  tab.texts(css(".take-along, .stop h3, .step h4, .step p"))
+  tab.texts(css(".take-along, .stop h3, .from-home h3, .step h4, .step p"))
 }
 
 fn draft_lines(team: Team, number: Int) -> List<Text> {
@@ -140,5 +141,135 @@ test "a draft follows a correction that's moved, and an issued slip doesn't" {
     ]
     expect team.clerk.send(stale) fails e and e.code == "changed_elsewhere"
     expect slip_lines(team.clerk.open_tab("/files/1/slips/1"))[1] == "Stop 1: Ward office"
+  })
+}
+
+// The page on which the applicant has typed their code.
+fn tracked(team: Team, number: Int, address: Str = "/track") -> BrowserTab {
+  tab = open_tab(address, browser: "phone")
+  tab.type(css("input"), team.clerk.send(Server.printouts.receipt(number)).heading.code)
+  tab.click(css("form button"))
+  tab
+}
+
+test "nothing is fetched for what's at home, and the applicant is told to take it along" {
+  play(() => {
+    team = staffed_office()
+    number = answered_file(team, "passport", "citizenship national_id voucher", [
+      faulty("citizenship", "Name misspelt"),
+    ])
+    stale = returning(team.clerk, number)
+    tab = team.clerk.open_tab("/files/1")
+    for name in ["Birth certificate", "Passport photos", "School certificate"] {
+      tab.click("{name}: at home")
+    }
+
+    lines: List<Text> = [
+      "Take these with you: Birth certificate (at home), Passport photos (at home), Citizenship certificate (faulty copy), School certificate (at home)",
+      "Stop 1: Ward office",
+      "Ward recommendation",
+      "Needed to get: Citizenship certificate",
+      "Show there: Birth certificate, Passport photos",
+      "Check that the ward chair has signed and sealed it.",
+      "Stop 2: District office",
+      "Citizenship certificate",
+      "Get it corrected: Name misspelt",
+      "Show there: Citizenship certificate (faulty copy), Ward recommendation, School certificate",
+    ]
+    expect slip_lines(tab) == lines
+    expect tab.texts(css(".history p"))[..3]
+      == ["School certificate", "Passport photos", "Birth certificate"]
+    expect tab.texts(css(".history small"))[..3].all(it => it.starts_with("kamala"))
+    expect team.clerk.send(stale) fails e and e.code == "changed_elsewhere"
+
+    tab.click("Return with slip")
+    expect not tab.has_text(css("dialog"), "not being asked for")
+    tab.click("Issue the slip")
+    expect tab.address() == "/files/1/slips/1" and slip_lines(tab) == lines
+    expect slip_lines(tracked(team, number)) == lines
+    expect tracked(team, number, "/track?lang=ne")
+      .has_text(css(".take-along"), "शैक्षिक प्रमाणपत्र (घरमा भएको)")
+  })
+}
+
+fn without_two_papers(team: Team) -> Int {
+  answered_file(team, "duplicate", "photos voucher", [missing("letter"), missing("police_report")])
+}
+
+test "what's objected to and at home is to be brought from there, and a slip may have no stops" {
+  play(() => {
+    team = staffed_office()
+    tab = team.clerk.open_tab("/files/{without_two_papers(team)}")
+    tab.click("Ward recommendation: at home")
+    expect slip_lines(tab) == [
+      "Take these with you: Ward recommendation (at home)",
+      "Stop 1: Area police office",
+      "Police report",
+      "Missing",
+      "Show there: Ward recommendation",
+      "Bring from home",
+      "Ward recommendation",
+      "Missing",
+    ]
+
+    tab.click("Police report: at home")
+    lines: List<Text> = [
+      "Bring from home",
+      "Ward recommendation",
+      "Missing",
+      "Police report",
+      "Missing",
+    ]
+    expect slip_lines(tab) == lines
+    expect complete(team.clerk, 1) fails e and e.message.contains("has to be returned")
+    tab.click("Return with slip")
+    expect not tab.has_text(css("dialog"), "not being asked for")
+    tab.click("Issue the slip")
+
+    heading = "There's nothing to fetch, only papers to bring from home"
+    expect slip_lines(tab) == lines and tab.texts(css("h2")) == [heading]
+    expect slip_lines(tracked(team, 1)) == lines and tracked(team, 1).is_visible(heading)
+    expect tracked(team, 1, "/track?lang=ne").texts(css("h3")) == ["घरबाट ल्याउनुहोस्"]
+    expect viewed(team.clerk, 1).history[0].details
+      == ["To bring from home: Ward recommendation, Police report"]
+    tab.visit("/files/1/receipt")
+    expect tab.texts(css(".printout li")) == ["Passport photos", "Fee voucher"]
+  })
+}
+
+test "a paper that doesn't come from home is still missing, and gets a step once it's unmarked" {
+  play(() => {
+    team = staffed_office()
+    number = without_two_papers(team)
+    for document in ["letter", "police_report"] { mark(team.clerk, number, document) }
+    team.clerk.send(returning(team.clerk, number))
+    first_slip = slip_lines(team.clerk.open_tab("/files/1/slips/1"))
+
+    tab = team.clerk.open_tab("/files/1")
+    tab.click("The applicant is back")
+    expect tab.texts(css("dialog label")) == ["Ward recommendation", "Police report"]
+    tab.click(css("dialog label", text: "Ward recommendation"))
+    tab.click("Send to the desks")
+    expect marks_on(team.clerk, number) == ["police_report"]
+    expect answer(team.rita, number, "records", [faulty("police_report")]) fails e
+      and e.message.contains("not faulty")
+    expect mark(team.clerk, number, "letter") fails e and e.message.contains("can't be marked")
+
+    records = team.rita.open_tab("/files/1/desks/records")
+    expect records.attribute("Police report: missing", "aria-pressed") == "true"
+    records.click("Send 1 objection")
+    team.anu.open_tab("/files/1/desks/accounts").click("Clear this file")
+    tab.click("Police report: at home")
+    expect viewed(team.clerk, number).stage is :ready_to_return
+
+    team.clerk.send(returning(team.clerk, number))
+    expect slip_lines(team.clerk.open_tab("/files/1/slips/2")) == [
+      "Take these with you: Ward recommendation",
+      "Stop 1: Area police office",
+      "Police report",
+      "Missing",
+      "Show there: Ward recommendation",
+    ]
+    expect slip_lines(team.clerk.open_tab("/files/1/slips/1")) == first_slip
   })
 }

@@ -154,10 +154,9 @@ export mutation send_back(user: User, edit db: State, edit tx: Tx, seen: Seen<Re
   slip = procedure.send_back(edit file, listed, places, user.id, name_of(db, user.id), tx.now)
   seen.check_unchanged(Returning { round, slip })
 
-  to_fetch = "To fetch: {slip.steps.map(step => step.document.name).join(", ")}"
-  history.save(edit db, tx, number, file, "Returned with slip {file.slips.size}", details: [
-    to_fetch,
-  ])
+  details = line_of("To fetch", slip.steps.map(step => step.document.name))
+    + line_of("To bring from home", slip.from_home.map(entry => entry.details.name))
+  history.save(edit db, tx, number, file, "Returned with slip {file.slips.size}", details)
 }
 
 export mutation take_in(user: User, edit db: State, edit tx: Tx, seen: Seen<Round>, papers: Ids) {
@@ -209,5 +208,9 @@ fn handed_in(db: State, papers: [DocumentId]) -> List<Text> {
 // Says, for the history, which marks go when these papers are handed in.
 fn no_longer_at_home(db: State, file: CaseFile, papers: [DocumentId]) -> List<Text> {
   names = file.at_home.filter(id => papers.has(id)).map(id => documents.find(db, id).name).sorted()
-  if names.is_empty() { [] } else { ["No longer marked as at home: {names.join(", ")}"] }
+  line_of("No longer marked as at home", names)
+}
+
+fn line_of(label: Str, names: [Text]) -> List<Text> {
+  if names.is_empty() { [] } else { ["{label}: {names.join(", ")}"] }
 }

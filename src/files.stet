@@ -138,7 +138,7 @@ fn current_slip(db: State, file: CaseFile) -> Slip? {
   if file.is_closed() { return none }
 
   draft = file.draft_slip(db.documents.all().to_map(), db.places.all().to_map())
-  if draft.steps.is_empty() { none } else { draft }
+  if draft.objections.is_empty() { none } else { draft }
 }
 
 fn desk_view(db: State, user: User, file: CaseFile, id: Str) -> DeskView {

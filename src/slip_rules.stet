@@ -35,6 +35,16 @@ pub fn lists_only_what_is_needed(file: CaseFile, slip: Slip) -> Bool {
   })
 }
 
+pub fn follows_the_marks(db: State, file: CaseFile, slip: Slip) -> Bool {
+  slip.at_home == file.at_home
+    and slip.steps.all(step => not file.at_home.has(step.id))
+    and slip.from_home.all(entry => {
+      file.at_home.has(entry.id)
+        and is_objected_to(slip, entry.id)
+        and as_issued(db, entry.id) == entry.details
+    })
+}
+
 // A document is corrected just when the catalog and every objection allow it. The applicant then
 // has the faulty copy to show.
 pub fn corrects_what_it_may(db: State, file: CaseFile, slip: Slip) -> Bool {
@@ -93,6 +103,35 @@ pub fn is_in_order(db: State, slip: Slip) -> Bool {
     earlier = requirements.all_for(documents, :issuing, slip.steps[i].id)
     every j in i..slip.steps.size { not earlier.has(slip.steps[j].id) }
   }
+}
+
+// What the other rules are for, from the applicant's side. This goes by the catalog and the file,
+// and not by the slip's copies of them.
+pub fn wastes_no_journey(db: State, file: CaseFile, slip: Slip) -> Bool {
+  (every i in 0..slip.steps.size { is_served(db, file, slip, i) })
+    and slip.objections.all(objection => {
+      slip.steps.any(step => step.id == objection.document)
+        or (file.at_home.has(objection.document)
+          and slip.from_home.any(it => it.id == objection.document))
+    })
+}
+
+// Whether the applicant has all that's asked for at the counter of this step.
+fn is_served(db: State, file: CaseFile, slip: Slip, position: Int) -> Bool {
+  step = slip.steps[position]
+  listed = db.documents.get(step.id) else return false
+  if step.method != :correct {
+    return listed.requires.all(id => has_by_then(file, slip, position, id))
+  }
+
+  correction = listed.correction else return false
+  holds(file, step.id) and correction.requires.all(id => has_by_then(file, slip, position, id))
+}
+
+fn has_by_then(file: CaseFile, slip: Slip, position: Int, id: Str) -> Bool {
+  (holds(file, id) and not is_objected_to(slip, id))
+    or file.at_home.has(id)
+    or any j in 0..position { slip.steps[j].id == id }
 }
 
 fn is_objected_to(slip: Slip, document: Str) -> Bool {

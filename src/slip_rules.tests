@@ -5,6 +5,7 @@ import ./case_file { IssuedSlip }
 import ./file_rules { verdict }
 import ./procedure { answered, faulty, missing, needs_new, new_file, returned }
 import ./requirements { ids }
+import ./state { small_office }
 
 fn file_with(papers: Str, objections: [Objection]) -> CaseFile {
   answered(CaseFile { ..new_file(), new_papers: ids(papers) }, objections)
@@ -102,4 +103,51 @@ test "a correction can't come before a document that it needs through a paper in
   expect verdict_on(file, slip) == ""
   expect verdict_on(file, Slip { ..slip, steps: slip.steps.reversed() })
     .contains("lists no correction before")
+}
+
+fn marked(file: CaseFile, at_home: Str) -> CaseFile { CaseFile { ..file, at_home: ids(at_home) } }
+
+test "a slip sends nobody for what's at home, and relies on nothing else being there" {
+  rule = "sends nobody for what's at home"
+  plain = file_with("", [missing("letter")])
+  file = marked(plain, each("birth", "letter"))
+  expect verdict_on(file, slip_for(file)) == ""
+  expect verdict_on(plain, slip_for(file)).contains(rule)
+  expect verdict_on(file, Slip { ..slip_for(plain), at_home: file.at_home }).contains(rule)
+}
+
+test "only what's marked and objected to is to be brought from home, under its own name" {
+  plain = file_with("", [missing("letter")])
+  file = marked(plain, "letter photo")
+  var misnamed = slip_for(file)
+  misnamed.from_home[0].details.name = "Photo"
+  extra = slip_for(marked(file_with("", [missing("letter"), missing("photo")]), "letter photo"))
+  for slip in [misnamed, Slip { ..extra, objections: [missing("letter")] }] {
+    expect verdict_on(file, slip).contains("for what's at home")
+  }
+
+  expect verdict_on(plain, Slip { ..slip_for(file), at_home: [] }).contains("for what's at home")
+}
+
+// Another rule refuses each of these first, so this one is called by itself.
+test "a slip wastes a journey if a paper that it counts on is absent or faulty" {
+  (db, asked) = (small_office(), [faulty("visa"), missing("photo")])
+  file = marked(file_with("letter visa", asked), "photo")
+  slip = slip_for(file)
+  expect wastes_no_journey(db, file, slip)
+  expect not wastes_no_journey(
+    db,
+    CaseFile { ..file, new_papers: ids(each("letter", "visa")) },
+    slip,
+  )
+  expect not wastes_no_journey(db, marked(file, ""), slip)
+
+  torn = file_with("birth letter visa", [faulty("visa"), faulty("letter")])
+  backward = Slip {
+    ..slip_for(torn),
+    in_hand: ids("birth letter"),
+    steps: slip_for(torn).steps.reversed(),
+  }
+
+  expect wastes_no_journey(db, torn, slip_for(torn)) and not wastes_no_journey(db, torn, backward)
 }

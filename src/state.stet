@@ -262,6 +262,16 @@ pub State is saved_state.Stored {
     )
     proved require kept_needs
 
+    kept_at_home = tx.keeps_rule(
+      "a slip sends nobody for what's at home, and relies on nothing else being there",
+      each_new_slip(
+        before,
+        after,
+        (file, slip) => slip_rules.follows_the_marks(before, file, slip),
+      ),
+    )
+    proved require kept_at_home
+
     kept_methods = tx.keeps_rule(
       "a paper is corrected just when the catalog and every objection to it allow that",
       each_new_slip(
@@ -289,6 +299,16 @@ pub State is saved_state.Stored {
       each_new_slip(before, after, (_, slip) => slip_rules.has_corrections_in_order(before, slip)),
     )
     proved require kept_correction_order
+
+    kept_journeys = tx.keeps_rule(
+      "whoever follows a slip is served at each counter, and ends with all that's objected to",
+      each_new_slip(
+        before,
+        after,
+        (file, slip) => slip_rules.wastes_no_journey(before, file, slip),
+      ),
+    )
+    proved require kept_journeys
 
     kept_issuers = tx.keeps_rule(
       "a slip is issued in the caller's name",

@@ -4,6 +4,9 @@
   "site/src/wording.Say.faulty: Get it corrected": "सच्याएर ल्याउनुहोस्",
   "site/src/wording.Say.get_new: Get a new one": "नयाँ बनाएर ल्याउनुहोस्",
   "site/src/wording.Say.faulty_copy: {name} (faulty copy)": "{name} (त्रुटि भएको प्रति)",
+  "site/src/wording.Say.at_home: {name} (at home)": "{name} (घरमा भएको)",
+  "site/src/wording.Say.from_home: Bring from home": "घरबाट ल्याउनुहोस्",
+  "site/src/wording.Say.only_from_home: There's nothing to fetch, only papers to bring from home": "अन्त कतै जानु पर्दैन, घरमा भएका कागजात मात्र ल्याउनुहोस्",
   "site/src/wording.Say.needed_for: Needed to get: {names}": "यी कागजात बनाउन चाहिन्छ: {names}",
   "site/src/wording.Say.show: Show there: {names}": "त्यहाँ देखाउनुहोस्: {names}",
   "site/src/wording.Say.take_along: Take these with you: {names}": "साथमा लैजानुहोस्: {names}",

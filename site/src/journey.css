@@ -1,11 +1,11 @@
-ol { display: grid; margin: 0; padding: 0; list-style: none }
+ol, ul { display: grid; margin: 0; padding: 0; list-style: none }
 li, h3, h4, p { margin: 0; overflow-wrap: anywhere }
 h3, h3 + p { break-after: avoid }
 
 .take-along { display: grid; grid-template-columns: 2rem 1fr; gap: .75rem; place-items: center start }
 .take-along :global(svg) { justify-self: center }
 
-.stop { position: relative; display: grid; grid-template-columns: 2rem 1fr; gap: .75rem }
+.stop, .from-home { position: relative; display: grid; grid-template-columns: 2rem 1fr; gap: .75rem }
 .stop:not(:last-child) { padding-bottom: 1.25rem }
 .stop:not(:last-child)::before {
   content: "";
@@ -37,6 +37,9 @@ h3, h3 + p { break-after: avoid }
   color: var(--muted-foreground);
   font-weight: 600;
 }
+
+.from-home .step { padding-left: 0 }
+.from-home .step::before { content: none }
 
 /* The applicant ticks this box with a pen. */
 @media print {

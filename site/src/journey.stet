@@ -1,7 +1,7 @@
 // A journey to fetch documents, drawn as a line of stops.
 import icons { Icon }
 import /share/entries { Document, DocumentId, Place }
-import /share/objections { Objection }
+import /share/objections { Objection, Slip }
 import /share/steps { Step }
 import ./wording { Say, named, say }
 
@@ -26,12 +26,13 @@ fn faulty_copy(step: Step) -> List<Text> {
 }
 
 // The names of the papers that the applicant already has, and will be asked to show on the way.
-fn to_take_along(steps: [Step], in_hand: [DocumentId]) -> List<Text> {
+fn to_take_along(steps: [Step], in_hand: [DocumentId], at_home: [DocumentId]) -> List<Text> {
   var names = List<Text>()
   for step in steps {
     names += faulty_copy(step)
     for shown in step.show {
       if in_hand.has(shown.id) { names.push_unique(name_of(shown.details)) }
+      if at_home.has(shown.id) { names.push_unique(say(:at_home(name_of(shown.details)))) }
     }
   }
 
@@ -50,8 +51,44 @@ fn objections_to(id: Str, objections: [Objection]) -> List<Objection> {
   distinct
 }
 
-pub view Journey(steps: [Step], in_hand: [DocumentId], objections: [Objection] = []) {
-  live take_along = to_take_along(steps, in_hand)
+// What's to be brought from home has no place in the order, so it's apart from the stops.
+pub view SlipContents(slip: Slip) {
+  if not slip.steps.is_empty() {
+    <Journey
+      steps={slip.steps}
+      in_hand={slip.in_hand}
+      at_home={slip.at_home}
+      objections={slip.objections}
+    />
+  }
+  if not slip.from_home.is_empty() {
+    <div class="from-home">
+      <span class="marker" aria-hidden="true"><Icon name={icons.house}/></span>
+      <div>
+        <h3>{say(:from_home)}</h3>
+        <ul class="steps">
+          for entry in slip.from_home {
+            <li class="step">
+              <h4>{name_of(entry.details)}</h4>
+              <Reasons
+                objections={objections_to(entry.id, slip.objections)}
+                if_faulty={Say.get_new}
+              />
+            </li>
+          }
+        </ul>
+      </div>
+    </div>
+  }
+}
+
+pub view Journey(
+  steps: [Step],
+  in_hand: [DocumentId],
+  at_home: [DocumentId] = [],
+  objections: [Objection] = [],
+) {
+  live take_along = to_take_along(steps, in_hand, at_home)
 
   if not @take_along.is_empty() {
     <p class="take-along">
@@ -86,18 +123,22 @@ view StepItem(step: Step, steps: [Step], objections: [Objection]) {
 
   <li class="step">
     <h4>{name_of(step.document)}</h4>
-    for i, objection in objections key i {
-      <p class="why">
-        <strong>
-          {say(if objection.fault is :missing { :missing } else { @if_faulty })}
-        </strong>
-        if not objection.reason.is_empty() { ": {objection.reason}" }
-      </p>
-    }
+    <Reasons objections={objections} if_faulty={@if_faulty}/>
     if objections.is_empty() and not @leads_to.is_empty() {
       <p class="why">{say(:needed_for(@leads_to.join(", ")))}</p>
     }
     if not @to_show.is_empty() { <p class="show">{say(:show(@to_show.join(", ")))}</p> }
     if not step.document.advice.is_empty() { <p class="muted">{step.document.advice}</p> }
   </li>
+}
+
+view Reasons(objections: [Objection], if_faulty: Say) {
+  for i, objection in objections key i {
+    <p class="why">
+      <strong>
+        {say(if objection.fault is :missing { :missing } else { if_faulty })}
+      </strong>
+      if not objection.reason.is_empty() { ": {objection.reason}" }
+    </p>
+  }
 }

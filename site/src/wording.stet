@@ -10,6 +10,9 @@ pub table Say                              | text: Literal? {
   faulty                                   | `Get it corrected`
   get_new                                  | `Get a new one`
   faulty_copy(name: Text)                  | `{name} (faulty copy)`
+  at_home(name: Text)                      | `{name} (at home)`
+  from_home                                | `Bring from home`
+  only_from_home                           | `There's nothing to fetch, only papers to bring from home`
   needed_for(names: Text)                  | `Needed to get: {names}`
   show(names: Text)                        | `Show there: {names}`
   take_along(names: Text)                  | `Take these with you: {names}`
@@ -49,6 +52,11 @@ fn is_nepali() -> Bool { locale.language().starts_with("ne") }
 // Chooses between the two names that the chief officer gave something. The second may be blank.
 pub fn named(name: Str, nepali_name: Str) -> Text {
   if is_nepali() and not nepali_name.is_blank() { nepali_name } else { name }
+}
+
+// The heading of a slip, which may have no steps.
+pub fn errand(step_count: Int) -> Text {
+  say(if step_count == 0 { :only_from_home } else { :fetch(step_count) })
 }
 
 pub view LanguageLink() {

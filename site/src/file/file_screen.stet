@@ -4,7 +4,7 @@ import /share/objections { Slip }
 import /share/stages { Stage }
 import /src/files { EventView, FileView, Paper }
 import ../display { StageBadge, day_and_time }
-import ../journey { Journey }
+import ../journey { SlipContents }
 import ../layout { StaffLayout }
 import ./at_home { AtHome }
 import ./counter_menu { CounterMenu }
@@ -63,7 +63,7 @@ view SlipPreview(slip: Slip, stage: Stage) {
       if stage is :with_desks | :awaiting_consent { "The slip so far" } else { "The slip" }
     </h2>
     <div class="card stack">
-      <Journey steps={slip.steps} in_hand={slip.in_hand} objections={slip.objections}/>
+      <SlipContents slip={slip}/>
     </div>
   </section>
 }

@@ -40,7 +40,7 @@ fn explanation(file: FileView) -> Text {
 
 // This is the last chance to notice an absent paper without its costing another journey.
 fn warning_of_absent_papers(file: FileView) -> Text {
-  on_slip = (file.slip?.steps else []).map(step => step.id)
+  on_slip = file.slip?.listed() else []
   absent = file.papers.filter(it => not it.is_old and not it.is_new and not on_slip.has(it.id))
   if absent.is_empty() { return "" }
   "Not in the file, and not being asked for: {absent.map(paper => paper.name).join(", ")}. "
@@ -78,7 +78,7 @@ view CompleteButton(file: FileView) {
 
 view TakeInButton(file: FileView) {
   live decision = calls.deciding_on(file.round)
-  live expected = (file.slip?.steps else []).map(step => step.id)
+  live expected = file.slip?.listed() else []
   live held = file.papers.filter(paper => paper.is_old or paper.is_new).map(paper => paper.id)
   var is_open = false
   var papers = List<Text>()

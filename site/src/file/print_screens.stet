@@ -2,9 +2,9 @@
 import icons { Icon }
 import /src/printouts { Heading }
 import ../display { day }
-import ../journey { Journey }
+import ../journey { SlipContents }
 import ../layout { StaffLayout }
-import ../wording { LanguageLink, named, say }
+import ../wording { LanguageLink, errand, named, say }
 
 view ReceiptScreen(number: Int) at "/files/{number}/receipt" in StaffLayout {
   live receipt = await Server.printouts.receipt(number)
@@ -30,8 +30,8 @@ view SlipScreen(
   <Toolbar number={number}/>
   <Printout title={say(:return_slip(slip_number))} heading={@printed.heading}>
     if not @printed.is_current { <p class="alert warning">{say(:old_slip)}</p> }
-    <h2>{say(:fetch(@slip.steps.size))}</h2>
-    <Journey steps={@slip.steps} in_hand={@slip.in_hand} objections={@slip.objections}/>
+    <h2>{errand(@slip.steps.size)}</h2>
+    <SlipContents slip={@slip}/>
     <p>{say(:promise)}</p>
     <p class="muted">{say(:issued_by(@printed.issued_by))}</p>
   </Printout>

@@ -2,9 +2,9 @@
 import /src/tracking { Progress }
 import ../display { day }
 import ../forms { Field }
-import ../journey { Journey }
+import ../journey { SlipContents }
 import ../layout { PublicLayout }
-import ../wording { named, say }
+import ../wording { errand, named, say }
 
 view TrackingScreen() at "/track" in PublicLayout {
   var found: Progress? = none
@@ -48,8 +48,8 @@ view ProgressCard(progress: Progress) {
       :completed => <p class="alert success" role="status">{say(:completed)}</p>
       :withdrawn => <p class="alert" role="status">{say(:withdrawn)}</p>
       :returned(slip) => {
-        <p class="alert warning" role="status">{say(:fetch(slip.steps.size))}</p>
-        <Journey steps={slip.steps} in_hand={slip.in_hand} objections={slip.objections}/>
+        <p class="alert warning" role="status">{errand(slip.steps.size)}</p>
+        <SlipContents slip={slip}/>
       }
     }
   </div>
