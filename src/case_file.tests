@@ -1,15 +1,17 @@
 // Scenes that read the slip which a file's answers add up to.
 import test_tabs { BrowserTab, css, open_tab }
-import server/scenarios
+import server/scenarios { anonymous, checkpoint }
 import /share/entries { Correction }
+import ./account { mailed_code, signed_in }
 import ./answers { answer }
 import ./counter { mark, marks_on, open_file }
 import ./documents { set_correction }
-import ./files { all_four, complete, returning, viewed }
-import ./main { play }
+import ./files { all_four, complete, returning, take_in, viewed }
+import ./main { play, play_on }
 import ./places
 import ./printouts
 import ./procedure { faulty, missing, needs_new }
+import ./reset
 import ./sample { Team, staffed_office }
 
 with scenarios, test_tabs
@@ -271,5 +273,43 @@ test "a paper that doesn't come from home is still missing, and gets a step once
       "Show there: Ward recommendation",
     ]
     expect slip_lines(team.clerk.open_tab("/files/1/slips/1")) == first_slip
+  })
+}
+
+// The last build without corrections saved these. Its chief officer loaded the sample, opened a
+// file for a duplicate with all four papers, found no seal on the recommendation, and returned it.
+const earlier_data = embed "fixtures/before_corrections/"
+
+test "a slip from before there were corrections reads as it did, and its objection is repeated" {
+  play_on(earlier_data, () => {
+    // A scene can't check a password that was hashed outside it.
+    since = checkpoint()
+    anonymous().send(Server.reset.send_link("chief@example.com"))
+    anonymous().send(Server.reset.set_password(mailed_code("chief", since), "a-password"))
+    chief = signed_in("chief")
+
+    lines: List<Text> = [
+      "Take these with you: Passport photos",
+      "Stop 1: Health post",
+      "Birth report",
+      "Needed to get: Birth certificate",
+      "Stop 2: Ward office",
+      "Birth certificate",
+      "Needed to get: Ward recommendation",
+      "Show there: Birth report",
+      "Ward recommendation",
+      "Get it corrected: No seal",
+      "Show there: Birth certificate, Passport photos",
+      "Check that the ward chair has signed and sealed it.",
+    ]
+    expect slip_lines(chief.open_tab("/files/1")) == lines
+
+    take_in(chief, 1, "")
+    chief.open_tab("/files/1/desks/records").click("Send 1 objection")
+    answer(chief, 1, "accounts")
+    chief.send(returning(chief, 1))
+    expect slip_lines(chief.open_tab("/files/1/slips/1")) == lines
+    expect slip_lines(chief.open_tab("/files/1/slips/2"))
+      == lines.map(line => line.replace("Get it corrected", "Get a new one"))
   })
 }
