@@ -1,4 +1,4 @@
-import /share/entries { Service }
+import /share/entries { Correction, Document, Service }
 import ./requirements { ids }
 import ./state { small_office }
 
@@ -162,4 +162,100 @@ test "a file that's returned or closed takes no answers, and a closed one can't 
   withdraw(edit file, at)
   expect back_with(file, "") fails e and e.message == "This file has been withdrawn."
   expect back_with(new_file(), "") fails e and e.message == "This file is already in the office."
+}
+
+type Few = Int where 0 <= it <= 5
+type Whereabouts = nowhere | at_home | in_file
+type Finding = sound | absent | torn | ruined
+
+// One of six documents. It needs only those before it, so there's never a circle.
+data Drawn {
+  place: Few,
+  to_issue: [Bool; 5],
+  correction: (Few, [Bool; 5])?,
+  whereabouts: Whereabouts,
+  findings: [Finding; 2],
+}
+
+fn earlier_ids(n: Int, picks: [Bool; 5]) -> List<Text> {
+  List.filled_by(n, i => i).filter(i => picks[i]).map(i => "{i}")
+}
+
+fn catalog_of(drawn: [Drawn; 6]) -> Documents {
+  var documents = Documents()
+  for n, it in drawn {
+    documents["{n}"] = Document {
+      name: "{5 - n}",  // so that the order of names is the wrong one
+      place: "{it.place % 3}",
+      requires: earlier_ids(n, it.to_issue),
+      correction: it.correction.map(((place, picks)) => Correction {
+        place: "{place % 3}",
+        requires: earlier_ids(n, picks),
+      }),
+    }
+  }
+
+  documents
+}
+
+fn file_of(drawn: [Drawn; 6]) -> CaseFile {
+  var file = CaseFile { ..new_file(), new_papers: [] }
+  var said = [List<Objection>(), List<Objection>()]
+  for n, it in drawn {
+    if it.whereabouts is :in_file { file.new_papers.push("{n}") }
+    if it.whereabouts is :at_home { mark(edit file, "{n}", true) }
+    for desk, finding in it.findings {
+      match (finding, it.whereabouts) {
+        (:absent, _) => said[desk].push(missing("{n}"))
+        (:torn, :in_file) => said[desk].push(faulty("{n}"))
+        (:ruined, :in_file) => said[desk].push(needs_new("{n}"))
+        else => {}
+      }
+    }
+  }
+
+  answer(edit file, "records", said[0], "ram", "Ram", at)
+  answer(edit file, "accounts", said[1], "anu", "Anu", at)
+  file
+}
+
+// These documents, and all that they need in turn.
+fn all_behind(documents: Documents, shown: [Text], with_corrections: Bool) -> List<Text> {
+  shown.flat_map(id => {
+    document = documents.get(id) else never
+    to_correct = if with_corrections { document.correction?.requires else [] } else { [] }
+    all_behind(documents, document.requires + to_correct, with_corrections) + [copy id]
+  })
+}
+
+test "whoever follows a slip is served at each counter, and ends with all that's objected to" (
+  drawn: [Drawn; 6],
+) {
+  (documents, file) = (catalog_of(drawn), file_of(drawn))
+  places = Map.of(ids("0 1 2"), id => (copy id, Place { name: id }))
+  slip = file.draft_slip(documents, places)
+  objected = file.objections().map(it => it.document)
+
+  var bag = file.new_papers.filter(id => not objected.has(id)) + file.at_home
+  var of_use = copy objected
+  for i, step in slip.steps {
+    document = documents.get(step.id) else never
+    objections = file.objections().filter(it => it.document == step.id)
+    is_only_torn = not objections.is_empty() and objections.all(it => it == faulty(step.id))
+    correction = if is_only_torn { document.correction } else { none }
+    asked = correction?.requires else document.requires
+    expect (step.method == :correct) == (correction is not none)
+    expect step.place.name == (correction?.place else document.place)
+    expect step.show.map(it => it.id) == asked and asked.all(id => bag.has(id))
+    expect not bag.has(step.id)
+
+    earlier = all_behind(documents, document.requires, false)
+      + all_behind(documents, correction?.requires else [], true)
+    expect slip.steps[i..].all(later => not earlier.has(later.id))
+    bag.push(step.id)
+    of_use += asked
+  }
+
+  expect objected.all(id => bag.has(id)) and slip.steps.all(step => of_use.has(step.id))
+  expect slip.from_home.map(it => it.id) == file.at_home.filter(id => objected.has(id))
 }

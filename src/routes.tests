@@ -8,7 +8,7 @@ import /share/objections { Objection }
 import /share/stages { Stage }
 import ./answers { answer }
 import ./consent { Question }
-import ./counter { open_file }
+import ./counter { mark, open_file }
 import ./files { EventView, complete, returning, take_in, viewed }
 import ./main { play }
 import ./people { set_name }
@@ -25,6 +25,7 @@ type Action =
   | answer(Seat, [Finding; 3])
   | decide(Paper, Bool)
   | correct([Bool; 3])
+  | mark(Paper, Bool)
   | send_back
   | take_in([Bool; 3])
   | complete
@@ -49,6 +50,7 @@ data Model {
   away: Stage? = none,  // This is none while the file is in the office.
   kept: List<Text> = [],
   brought: List<Text>,
+  at_home: List<Text> = [],
   said: Map<Text, List<Objection>> = Map(),  // by desk, since the papers last changed
   decided: List<(Objection, Bool)> = [],
   slips: List<List<Objection>> = [],
@@ -86,10 +88,10 @@ fn Model.is_corrected(self, id: Str) -> Bool {
 }
 
 fn Model.to_fetch(self) -> Set<Text> {
-  var needed = Set.of(@standing().map(it => it.document))
+  var needed = Set.of(@standing().map(it => it.document).filter(id => not @at_home.has(id)))
   for (id, required) in [("letter", "photos"), ("letter", "birth"), ("birth", "birth_report")] {
     if @is_corrected(id) { continue }
-    if needed.has(id) and not (@kept + @brought).has(required) { needed.add(required) }
+    if needed.has(id) and not (@kept + @brought + @at_home).has(required) { needed.add(required) }
   }
 
   if @is_corrected("birth") { needed.add("schooling") }
@@ -103,6 +105,8 @@ fn Model.allows(self, action: Action) -> Bool {
         .all(it => it.fault is :missing or (@kept + @brought).has(it.document))
     :decide(paper, _) => @away is none and @late_one(paper) is not none
     :correct(_) => @away is none
+    :mark(paper, is_at_home) =>
+      @away is none and not (is_at_home and (@kept + @brought).has(paper.name))
     :send_back => @stage() is :ready_to_return
     :take_in(_) => @stage() is :with_applicant
     :complete => @stage() is :ready_to_complete
@@ -119,6 +123,8 @@ fn Model.apply(edit self, action: Action) {
       @brought = ticked(ticks)
       @said = Map()
     }
+    :mark(paper, true) => @at_home.push_unique(paper.name)
+    :mark(paper, false) => @at_home.retain(id => id != paper.name)
     :send_back => {
       @slips.push(@standing())
       @away = :with_applicant
@@ -126,12 +132,15 @@ fn Model.apply(edit self, action: Action) {
     :take_in(ticks) => self = Model {
       kept: @kept + @brought,
       brought: ticked(ticks),
+      at_home: @at_home,
       slips: @slips,
     }
     :complete => @away = :completed
     :withdraw => @away = :withdrawn
     :crash | :rename_everyone => {}
   }
+
+  @at_home = @at_home.filter(id => not @brought.has(id))
 }
 
 fn officer_at(team: Team, seat: Seat) -> TestClient {
@@ -153,6 +162,7 @@ fn send(team: Team, model: Model, action: Action) {
       team.chief.send(Server.consent.decide(Seen.of(question), has_consent))
     }
     :correct(ticks) => team.clerk.send(Server.counter.correct_papers(seen, ticked(ticks)))
+    :mark(paper, is_at_home) => mark(team.clerk, 1, paper.name, is_at_home)
     :send_back => team.clerk.send(returning(team.clerk, 1))
     :take_in(ticks) => take_in(team.clerk, 1, ticked(ticks).join(" "))
     :complete => complete(team.clerk, 1)
@@ -170,8 +180,13 @@ fn send(team: Team, model: Model, action: Action) {
 fn expect_same_file(team: Team, code: Str, model: Model) {
   (shown, stage) = (viewed(team.clerk, 1), model.stage())
   expect shown.stage == stage
+  expect Set.of(shown.at_home.map(paper => paper.id)) == Set.of(model.at_home)
+  expect team.clerk.send(Server.printouts.receipt(1)).papers.size
+    == Set.of(model.kept + model.brought).size
   if stage is not :completed | :withdrawn {
     expect Set.of((shown.slip?.steps else []).map(step => step.id)) == model.to_fetch()
+    expect Set.of((shown.slip?.from_home else []).map(entry => entry.id))
+      == Set.of(model.standing().map(it => it.document).filter(id => model.at_home.has(id)))
     for step in shown.slip?.steps else [] {
       expect (step.method == :correct) == model.is_corrected(step.id)
     }
@@ -270,6 +285,7 @@ type Interruptions = List<Action> where it.size <= 3
 data Visit {
   findings: [[Finding; 3]; 2],
   consents: [Bool; 3],
+  mark: (Paper, Bool),
   others: Interruptions,
   fetched: [Bool; 3],
 }
@@ -279,6 +295,7 @@ type Visits = List<Visit> where 1 <= it.size <= 3
 fn Visit.actions(self) -> List<Action> {
   Seat.all.map(seat => Action.answer(seat, @findings[Int(seat)]))
     + Paper.all.map(paper => Action.decide(paper, @consents[Int(paper)]))
+    + [:mark(@mark.0, @mark.1)]
     + @others
     + [:complete, :send_back, :rename_everyone, :take_in(@fetched)]
 }
