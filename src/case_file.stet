@@ -5,7 +5,7 @@ import /share/objections { Objection, Slip, Standing }
 import /share/stages { Stage }
 import ./itinerary
 import ./readiness
-import ./requirements { Documents, follows }
+import ./requirements { Documents, follows, leads_to }
 
 pub type Status = in_office | returned | completed | withdrawn
 
@@ -135,6 +135,15 @@ pub fn CaseFile.stage(self) -> Stage {
 
 // The papers in the file that every desk with an objection to them would accept corrected.
 pub fn CaseFile.correctable(self, objections: [Objection]) -> List<DocumentId> {
+  claim every id: DocumentId {
+    result.has(id)
+      == (@holds(id)
+        and (any objection in objections { objection.document == id })
+        and every objection in objections {
+          if objection.document == id { objection.fault is :faulty and not objection.needs_new }
+        })
+  }
+
   objections.map(it => it.document).filter(id => {
     @holds(id)
       and not objections.any(it => it.document == id and (it.fault is :missing or it.needs_new))
@@ -190,6 +199,14 @@ pub fn CaseFile.draft_slip(self, documents: Documents, places: Map<PlaceId, Plac
         result.steps[i].id,
         result.steps[j].id,
       )
+    }
+  }
+
+  claim every i in 0..result.steps.size {
+    if result.steps[i].method == :correct {
+      every j in i..result.steps.size {
+        not leads_to(documents, result.steps[i].document.requires, result.steps[j].id)
+      }
     }
   }
 

@@ -51,6 +51,12 @@ pub fn plan(
     every j in i..ids.size { not direct(documents, way, ids[i]).has(ids[j]) }
   }
 
+  prove if requirements.is_enough(documents, way, documents.keys(), wanted) {
+    every id in ids {
+      documents.has(id) and every required in direct(documents, way, id) { documents.has(required) }
+    }
+  }
+
   steps = steps_for(documents, places, correctable, ids)
   prove every i in 0..ids.size {
     steps[i].id == ids[i] and steps[i].document.requires == direct(documents, way, ids[i])
@@ -139,7 +145,7 @@ fn in_order(
     prove if every id in needed { not rests_on(documents, :either, id, id) } {
       not ready.is_empty()
     } by {
-      requirements.one_comes_first(documents, :either, left)
+      requirements.one_is_ready(documents, correctable, left)
     }
 
     next =

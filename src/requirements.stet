@@ -15,7 +15,13 @@ pub fn correction_for(documents: Documents, correctable: [DocumentId], id: Str) 
 // The documents that have to be shown to obtain this one.
 pub fn direct(documents: Documents, way: Way, id: Str) -> List<DocumentId> {
   claim if documents.get(id) is some(document) {
-    if way is :issuing { result == document.requires }
+    match (way, document.correction) {
+      (:correcting(correctable), some(it)) if correctable.has(id) => result == it.requires
+      (:either, some(it)) => every other: DocumentId {
+        result.has(other) == (document.requires.has(other) or it.requires.has(other))
+      }
+      else => result == document.requires
+    }
   } else {
     result.is_empty()
   }
@@ -126,8 +132,38 @@ pub fn all_to_correct(documents: Documents, to_show: [DocumentId]) -> List<Docum
   found
 }
 
-// So a catalog with no circle can always be put in order.
-pub proof fn follows_only_what_it_rests_on(
+// All that a step for this document has to come after.
+pub fn all_before(documents: Documents, correctable: [DocumentId], id: Str) -> List<DocumentId> {
+  claim every other: DocumentId {
+    result.has(other) == follows(documents, correctable, id, other)
+  }
+
+  to_issue = all_for(documents, :issuing, id)
+  correction = correction_for(documents, correctable, id) else return to_issue
+  to_issue + all_to_correct(documents, correction.requires)
+}
+
+// A catalog with no circle can always be put in order.
+pub proof fn one_is_ready(documents: Documents, correctable: [DocumentId], left: [DocumentId]) {
+  require not left.is_empty()
+  require every id in left { not rests_on(documents, :either, id, id) }
+  claim any first in left {
+    every other in left { not follows(documents, correctable, first, other) }
+  }
+
+  one_comes_first(documents, :either, left)
+  prove every first in left {
+    every other in left {
+      if follows(documents, correctable, first, other) {
+        rests_on(documents, :either, first, other)
+      }
+    }
+  } by {
+    follows_only_what_it_rests_on(documents, correctable, first, other)
+  }
+}
+
+proof fn follows_only_what_it_rests_on(
   documents: Documents,
   correctable: [DocumentId],
   id: Str,
@@ -141,7 +177,7 @@ pub fn requires_itself(documents: Documents, id: Str) -> Bool {
 }
 
 // In a catalog with no circle, this finds one of `left` that rests on none of them.
-pub proof fn one_comes_first(documents: Documents, way: Way, left: [DocumentId]) {
+proof fn one_comes_first(documents: Documents, way: Way, left: [DocumentId]) {
   require not left.is_empty()
   require every id in left { not rests_on(documents, way, id, id) }
   claim any first in left {

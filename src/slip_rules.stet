@@ -5,7 +5,7 @@ import /share/objections { Slip }
 import /share/steps { Step }
 import ./case_file { CaseFile }
 import ./file_rules { each_change, holds }
-import ./requirements
+import ./requirements { Documents }
 import ./state { State }
 
 // Tests each slip that a change issues, with its file as it was just before.
@@ -88,13 +88,13 @@ fn as_issued(db: State, id: Str) -> Document? {
 pub fn has_corrections_in_order(db: State, slip: Slip) -> Bool {
   documents = db.documents.all().to_map()
   every i in 0..slip.steps.size {
-    step = slip.steps[i]
-    earlier = requirements.all_to_correct(
-      documents,
-      if step.method == :correct { step.document.requires } else { [] },
-    )
-    every j in i..slip.steps.size { not earlier.has(slip.steps[j].id) }
+    slip.steps[i].method != :correct or is_after_all_it_needs(documents, slip.steps, i)
   }
+}
+
+fn is_after_all_it_needs(documents: Documents, steps: [Step], position: Int) -> Bool {
+  earlier = requirements.all_to_correct(documents, steps[position].document.requires)
+  every j in position..steps.size { not earlier.has(steps[j].id) }
 }
 
 pub fn is_in_order(db: State, slip: Slip) -> Bool {
@@ -105,10 +105,20 @@ pub fn is_in_order(db: State, slip: Slip) -> Bool {
   }
 }
 
-// What the other rules are for, from the applicant's side. This goes by the catalog and the file,
-// and not by the slip's copies of them.
+// What the rules are for: whoever follows a slip is served at each counter, and ends with all
+// that's objected to. This goes by the catalog and the file, and not by the slip's copies of them.
+// Its claim proves it of any slip that passes those rules, so the server needn't call it.
 pub fn wastes_no_journey(db: State, file: CaseFile, slip: Slip) -> Bool {
-  (every i in 0..slip.steps.size { is_served(db, file, slip, i) })
+  claim if relies_on_sound_papers(file, slip)
+      and follows_the_marks(db, file, slip)
+      and corrects_what_it_may(db, file, slip)
+      and matches_catalog(db, slip) {
+    result
+  }
+
+  (every i in 0..slip.steps.size {
+    db.documents.get(slip.steps[i].id) is some(listed) and is_served(listed, file, slip, i)
+  })
     and slip.objections.all(objection => {
       slip.steps.any(step => step.id == objection.document)
         or (file.at_home.has(objection.document)
@@ -117,9 +127,8 @@ pub fn wastes_no_journey(db: State, file: CaseFile, slip: Slip) -> Bool {
 }
 
 // Whether the applicant has all that's asked for at the counter of this step.
-fn is_served(db: State, file: CaseFile, slip: Slip, position: Int) -> Bool {
+fn is_served(listed: Document, file: CaseFile, slip: Slip, position: Int) -> Bool {
   step = slip.steps[position]
-  listed = db.documents.get(step.id) else return false
   if step.method != :correct {
     return listed.requires.all(id => has_by_then(file, slip, position, id))
   }

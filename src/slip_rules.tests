@@ -129,7 +129,7 @@ test "only what's marked and objected to is to be brought from home, under its o
   expect verdict_on(plain, Slip { ..slip_for(file), at_home: [] }).contains("for what's at home")
 }
 
-// Another rule refuses each of these first, so this one is called by itself.
+// Its claim would hold of a function that accepted every slip.
 test "a slip wastes a journey if a paper that it counts on is absent or faulty" {
   (db, asked) = (small_office(), [faulty("visa"), missing("photo")])
   file = marked(file_with("letter visa", asked), "photo")

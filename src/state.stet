@@ -300,16 +300,6 @@ pub State is saved_state.Stored {
     )
     proved require kept_correction_order
 
-    kept_journeys = tx.keeps_rule(
-      "whoever follows a slip is served at each counter, and ends with all that's objected to",
-      each_new_slip(
-        before,
-        after,
-        (file, slip) => slip_rules.wastes_no_journey(before, file, slip),
-      ),
-    )
-    proved require kept_journeys
-
     kept_issuers = tx.keeps_rule(
       "a slip is issued in the caller's name",
       each_change(before, after, (was, now) => file_rules.has_own_slip(tx.user_id, name, was, now)),

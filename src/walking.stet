@@ -20,14 +20,12 @@ pub fn Errands.new(
 
   by_id = Map.of(needed, id => {
     document = documents.get(id) else panic("a document that's referred to is listed")
-    correction = correction_for(documents, correctable, id)
     (
       copy id,
       Errand {
         name: document.name,
-        place: correction?.place else document.place,
-        follows: requirements.all_for(documents, :issuing, id)
-          + requirements.all_to_correct(documents, correction?.requires else []),
+        place: correction_for(documents, correctable, id)?.place else document.place,
+        follows: requirements.all_before(documents, correctable, id),
       },
     )
   })
