@@ -3,7 +3,6 @@ import server/backend { User }
 import /share/entries { Document, Entry, Ids, Service }
 import /share/steps { Step }
 import ./catalog
-import ./documents
 import ./itinerary
 import ./requirements
 import ./services
@@ -24,7 +23,7 @@ export query advice(_user: User?, db: State, service: Text, in_hand: Ids) -> Adv
   asked = services.find(db, service).documents
   (listed, places) = (db.documents.all().to_map(), db.places.all().to_map())
   involved = requirements.needed(listed, :issuing, asked, [])
-    .map(id => Entry { id, details: documents.find(db, id) })
+    .map(id => Entry { id, details: itinerary.copy_of(listed, id) })
   Advice {
     to_bring: involved.filter(entry => asked.has(entry.id)),
     on_the_way: involved.filter(entry => not asked.has(entry.id)),

@@ -1,6 +1,7 @@
 import test_tabs { css, open_tab }
 import server/scenarios
 import ./account { signed_in }
+import ./documents { set_correction }
 import ./main { play }
 import ./sample
 
@@ -20,5 +21,15 @@ test "a visitor ticks what they have, and is shown how to get the rest" with sce
     tab.click("Fee voucher")
     tab.click("National ID card")
     expect tab.is_visible("You have everything that this service asks for.")
+  })
+}
+
+test "corrections make no difference to the guide" with scenarios {
+  play(() => {
+    chief = signed_in("chief")
+    chief.send(Server.sample.load())
+    with_corrections = chief.send(Server.guide.advice("passport", []))
+    for id in ["letter", "birth", "citizenship"] { set_correction(chief, id, none) }
+    expect chief.send(Server.guide.advice("passport", [])) == with_corrections
   })
 }
