@@ -1,13 +1,13 @@
 # Notes
 
 ## Open questions
-- A correction comes after every listed document that it needs "through others". If one of those others is sound and in the file, does what *its* correction would need count too? We took it that it does, as it does for a circle. That never puts a step too early, but with an unusual catalog it can cost a second visit to a place. It makes no difference in the sample.
+- What if something that's got elsewhere needs a document from this office, as when a bank asks to see the citizenship certificate? The office can't then be only the last stop, and we kept the rule of order. Just the documents that have to come earlier do, and the rest still go at the end, so the office may be two stops or more. Would you prefer the rest to be got on the earlier visit too? It never happens in the sample.
 
 ## Rules that always hold
 
 ### Who may see and do what
 - Nobody has an account unless a chief officer invited them.
-- Only a **chief officer** changes the catalog (documents, places, services and desks), seats people at desks, manages accounts, reads the report, and gives or refuses consent. They can also do all that a clerk can.
+- Only a **chief officer** changes the catalog (documents, places, services, desks, and which place is this office), seats people at desks, manages accounts, reads the report, and gives or refuses consent. They can also do all that a clerk can.
 - A **clerk** sees every file. Only a clerk or a chief officer opens a file, records its papers, marks what's at home, corrects the applicant's details, returns it, takes it back in, or closes it.
 - A **desk officer** sees only the files that go to a desk where they sit.
 - Nobody answers for a desk unless they sit at it, whatever their role.
@@ -17,10 +17,12 @@
 ### The slip
 - A slip lists each needed document once.
 - A slip never lists a document before the ones required to obtain it, directly or through others, even if those others are in the file or at home. That goes for a document that's corrected too, which also comes after every listed one that its correction needs.
+- What a correction needs through others includes what it takes to issue them and what *their* corrections need, even if they're sound and in the file.
 - A slip leaves nothing out. It has every objection that stands, and whatever its steps show, unless the file has a sound copy or it's at home.
 - Someone who follows a slip has all that the catalog asks for at each counter, and ends with every document objected to. A faulty copy serves only for its own correction.
 - Nobody is sent for a document that they don't need, or that they have at home.
-- A slip never changes once it's issued, even if the catalog does.
+- The choice of which place is this office never adds a document to a journey, drops one from it, or changes where one is got.
+- A slip never changes once it's issued, even if the catalog or that choice does.
 - No document needs itself, through any mix of issuing and correcting.
 
 ### The file
@@ -62,7 +64,10 @@
 - A mark keeps its document in the catalog, even once the file is closed. It doesn't add a row to the file's papers or to a desk's form.
 - "Take these with you" names, once, each paper that a step shows and that the applicant starts out with. It says which are faulty copies, and which are at home.
 - The public guide only issues documents, so corrections make no difference to it.
-- A slip keeps one place's documents together where it can, but doesn't promise the fewest possible stops.
+- The chief officer may choose one of the places as **this office**, and change or clear that. The other staff can see it, and the list of places shows it. It stays chosen if it's renamed, and can't be removed while it's chosen. The sample chooses "District office".
+- What's issued or corrected at this office goes at the end of a journey, together, as the last stop. A correction goes by where it's corrected. That holds for a draft, which follows the choice at once, for a slip as it's issued, and for the public guide. No stop is added just for handing the papers in.
+- A document from this office comes before the last stop only if a step elsewhere has to follow it, directly or through other steps.
+- Otherwise a journey keeps one place's documents together where it can, but doesn't promise the fewest possible stops.
 - No two places, documents, services or desks have the same name, whatever their capitals and spacing.
 - A line of history, a desk's answer and a slip's "Issued by" keep the name that the person had at the time. Lists of staff and seats show today's.
 - The history of a correction to an applicant gives each changed detail, before and after. Only those who may see the applicant's details see these. A reprinted slip or receipt has the corrected details in its heading.
