@@ -17,6 +17,7 @@ pub data Office {
   nepali_name: Note = "जिल्ला प्रशासन कार्यालय",
   phone: Note = "",
   website: Note = "",
+  place: PlaceId? = none,  // which of the catalog's places it is
 }
 
 pub Office is Json

@@ -33,7 +33,12 @@ export query all(user: User, db: State) -> Catalog {
 // allow(mass-assignment): the chief officer sets every field.
 export mutation update_office(user: User, edit db: State, change: Edit<Office>) -> Office {
   access.permit(user, :edit_catalog)
-  db.office = change.over(db.office)
+  office = change.over(db.office)
+  if office.place is some(id) and not db.places.has(id) {
+    fail calls.invalid("Choose a place that's on the list.", field: "place")
+  }
+
+  db.office = office
   db.office
 }
 

@@ -34,7 +34,9 @@ fn references_exist(db: State) -> Bool {
 
   from_desks = db.desks.all().values().all(desk => desk.officers.all(id => db.names.has(id)))
 
-  from_documents and from_services and from_desks
+  from_office = db.office.place.map(id => db.places.has(id)) else true
+
+  from_documents and from_services and from_desks and from_office
 }
 
 fn is_listed(db: State, place: Str, documents: [Text]) -> Bool {

@@ -35,6 +35,10 @@ export mutation remove(user: User, edit db: State, seen: Seen<Entry<Place>>) {
     fail calls.invalid("It can't be removed, since it corrects “{document.name}”.")
   }
 
+  if db.office.place == id {
+    fail calls.invalid("It can't be removed, since it's chosen as this office.")
+  }
+
   db.places.remove(id)
 }
 

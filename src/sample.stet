@@ -110,6 +110,7 @@ export mutation load(user: User, edit db: State) {
     })
   }
 
+  db.office.place = SamplePlace.district.name
   for it in SampleDocument.all { db.documents.put(it.name, document_for(it)) }
   for it in SampleDesk.all {
     db.desks.put(it.name, Desk { name: it.title, officers: [user.id] })

@@ -2,6 +2,7 @@
 import calls { Edit }
 import test_tabs { css }
 import server/scenarios { TestClient }
+import /share/entries { Office }
 import ./account { signed_in }
 import ./catalog
 import ./desks
@@ -58,5 +59,16 @@ test "the chief officer of a new office loads the sample, once, and names the of
     tab.type("Name", "District Administration Office, Jumla")
     tab.click("Save")
     expect clerk.send(Server.catalog.all()).office.name == "District Administration Office, Jumla"
+  })
+}
+
+test "loading the sample chooses its district office, and keeps the office's other details"
+    with scenarios {
+  play(() => {
+    chief = signed_in("chief")
+    office = Office { name: "Jumla", phone: "087-520012" }
+    _ = chief.send(Server.catalog.update_office(Edit.of(Office {}, office)))
+    chief.send(Server.sample.load())
+    expect chief.send(Server.catalog.all()).office == Office { ..office, place: "district" }
   })
 }

@@ -51,11 +51,12 @@ test "only the chief officer changes the catalog" {
     == "only the chief officer changes the catalog"
 }
 
-type CatalogPart = office | places | documents | desks | services
+type CatalogPart = office | office_place | places | documents | desks | services
 
 fn change_catalog(edit db: State, part: CatalogPart) {
   match part {
     :office => db.office.phone = "087-520012"
+    :office_place => db.office.place = "ward"
     :places => db.places.put("bank", Place { name: "Bank" })
     :documents => db.documents.remove("photo")
     :desks => db.desks.put("legal", Desk { name: "Legal" })
@@ -103,4 +104,5 @@ test "whatever the catalog refers to exists" {
 
   expect broken_by("chief", db => db.desks.remove("records")) == rule
   expect broken_by("chief", db => db.names.remove("ram")) == rule
+  expect broken_by("chief", db => { db.office.place = "bank" }) == rule
 }

@@ -1,8 +1,8 @@
-// The office's own name and number.
+// The office's own name and number, and which of the places it is.
 import editing { Draft }
 import widgets/toasts
 import /src/catalog
-import ../forms { Field }
+import ../forms { Field, no_longer_listed }
 import ./parts { CatalogLayout }
 
 view OfficeScreen() at "/catalog/office" in CatalogLayout {
@@ -11,7 +11,7 @@ view OfficeScreen() at "/catalog/office" in CatalogLayout {
   var draft = Draft.of(@listed.office)
 
   <title>"Office"</title>
-  <p class="muted">"This is printed on every receipt and slip."</p>
+  <p class="muted">"The name, phone and address are printed on every receipt and slip."</p>
   <form
     class="card short-form"
     edits={edit @draft}
@@ -29,6 +29,21 @@ view OfficeScreen() at "/catalog/office" in CatalogLayout {
       value={edit @draft.website}
       readonly={@is_locked}
     />
+    <div>
+      <label>
+        "Which place is this office"
+        <select value={edit @draft.place} disabled={@is_locked}>
+          <option value="">"None"</option>
+          for place in @listed.places { <option value={place.id}>{place.details.name}</option> }
+          if @draft.place.value() is some(id) and not @listed.places.any(it => it.id == id) {
+            <option value={id}>{no_longer_listed}</option>
+          }
+        </select>
+      </label>
+      <small class="muted">
+        "What's issued or corrected there goes at the end of a journey, if it can."
+      </small>
+    </div>
     if not @is_locked { <button class="primary">"Save"</button> }
   </form>
 }

@@ -18,17 +18,24 @@ view PlacesScreen() at "/catalog/places" in CatalogLayout {
   </ListHeader>
   if @listed.places.is_empty() { <p class="empty">"No places are listed yet."</p> }
   <ul class="list">
-    for place in @listed.places { <PlaceRow place={place} may_edit={@listed.may_edit}/> }
+    for place in @listed.places {
+      <PlaceRow
+        place={place}
+        is_office={@listed.office.place == place.id}
+        may_edit={@listed.may_edit}
+      />
+    }
   </ul>
   if @is_adding { <PlaceDialog on.close={@is_adding = false}/> }
 }
 
-view PlaceRow(place: Entry<Place>, may_edit: Bool) {
+view PlaceRow(place: Entry<Place>, is_office: Bool, may_edit: Bool) {
   live decision = calls.deciding_on(place)
   var is_editing = false
 
   <li>
     <div><strong>{place.details.name}</strong><small>{place.details.directions}</small></div>
+    if is_office { <span class="badge">"This office"</span> }
     if may_edit {
       <RowButtons
         name={place.details.name}
