@@ -151,7 +151,12 @@ pub fn CaseFile.correctable(self, objections: [Objection]) -> List<DocumentId> {
 }
 
 // The slip that the answers so far add up to.
-pub fn CaseFile.draft_slip(self, documents: Documents, places: Map<PlaceId, Place>) -> Slip {
+pub fn CaseFile.draft_slip(
+  self,
+  documents: Documents,
+  places: Map<PlaceId, Place>,
+  office: PlaceId?,
+) -> Slip {
   claim result.objections == @upheld()
 
   // Every objection on it was made by one of the file's desks.
@@ -220,6 +225,7 @@ pub fn CaseFile.draft_slip(self, documents: Documents, places: Map<PlaceId, Plac
     steps: itinerary.plan(
       documents,
       places,
+      office,
       wanted,
       in_hand + @at_home,
       correctable: @correctable(objections),

@@ -122,7 +122,8 @@ export query get(user: User, db: State, number: Int) -> FileView {
 // Whether a screen that shows this round and this draft of a slip is up to date.
 pub spec fn is_current(db: State, file: CaseFile, round: Round, slip: Slip) -> Bool {
   round == Round(round.number, file)
-    and slip == file.draft_slip(db.documents.all().to_map(), db.places.all().to_map())
+    and slip
+      == file.draft_slip(db.documents.all().to_map(), db.places.all().to_map(), db.office.place)
 }
 
 // `State.invariants` checks this of every saved file.
@@ -137,7 +138,7 @@ fn current_slip(db: State, file: CaseFile) -> Slip? {
   if file.status is :returned { return file.slips.last()?.slip }
   if file.is_closed() { return none }
 
-  draft = file.draft_slip(db.documents.all().to_map(), db.places.all().to_map())
+  draft = file.draft_slip(db.documents.all().to_map(), db.places.all().to_map(), db.office.place)
   if draft.objections.is_empty() { none } else { draft }
 }
 

@@ -24,9 +24,10 @@ export query advice(_user: User?, db: State, service: Text, in_hand: Ids) -> Adv
   (listed, places) = (db.documents.all().to_map(), db.places.all().to_map())
   involved = requirements.needed(listed, :issuing, asked, [])
     .map(id => Entry { id, details: itinerary.copy_of(listed, id) })
+  lacking = asked.filter(id => not in_hand.has(id))
   Advice {
     to_bring: involved.filter(entry => asked.has(entry.id)),
     on_the_way: involved.filter(entry => not asked.has(entry.id)),
-    steps: itinerary.plan(listed, places, asked.filter(id => not in_hand.has(id)), in_hand),
+    steps: itinerary.plan(listed, places, db.office.place, lacking, in_hand),
   }
 }

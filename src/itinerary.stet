@@ -5,11 +5,12 @@ import ./requirements { Documents, Way, correction_for, direct, follows, rests_o
 import ./walking { Errands }
 
 // The journey that gets `wanted` for someone who holds `in_hand`, and faulty copies of those that
-// are `correctable`. It panics on a catalog that has a circle or a loose reference, which
-// catalog_rules.stet doesn't let anyone save.
+// are `correctable`. What's got at `office` is saved for the end. It panics on a catalog that has a
+// circle or a loose reference, which catalog_rules.stet doesn't let anyone save.
 pub fn plan(
   documents: Documents,
   places: Map<PlaceId, Place>,
+  office: PlaceId?,
   wanted: [DocumentId],
   in_hand: [DocumentId],
   correctable: [DocumentId] = [],
@@ -46,7 +47,7 @@ pub fn plan(
     every id in needed { documents.has(id) }
   }
 
-  ids = in_order(documents, correctable, needed)
+  ids = in_order(documents, office, correctable, needed)
   prove every i in 0..ids.size {
     every j in i..ids.size { not direct(documents, way, ids[i]).has(ids[j]) }
   }
@@ -107,9 +108,11 @@ pub spec fn is_from_catalog(
 }
 
 // Of the documents that wait for no other, this repeatedly takes the one that costs least walking.
-// So a poor choice there can lengthen the journey, but can't put it out of order.
+// So a poor choice there can lengthen the journey, but can't put it out of order. The last stop's
+// documents aren't considered until the rest are done, so they can't split another place's.
 fn in_order(
   documents: Documents,
+  office: PlaceId?,
   correctable: [DocumentId],
   needed: [DocumentId],
 ) -> List<DocumentId> {
@@ -124,6 +127,7 @@ fn in_order(
   }
 
   errands = Errands(documents, correctable, needed)
+  last = errands.for_last_stop(needed, office)
   var left: List<DocumentId> = needed, ordered = List<DocumentId>()
   while not left.is_empty() {
     invariant every id in needed { ordered.has(id) or left.has(id) }
@@ -141,15 +145,15 @@ fn in_order(
       every j in i..ordered.size { not follows(documents, correctable, ordered[i], ordered[j]) }
     }
 
-    ready = left.filter(id => not errands.is_too_early(id, left))
+    due = if left.all(id => last.has(id)) { copy left } else { left.filter(id => not last.has(id)) }
+    ready = due.filter(id => not errands.is_too_early(id, left))
     prove if every id in needed { not rests_on(documents, :either, id, id) } {
       not ready.is_empty()
     } by {
-      requirements.one_is_ready(documents, correctable, left)
+      requirements.one_is_ready(documents, correctable, due)
     }
 
-    next =
-      ready.min_by(id => errands.cost(id, ordered, left)) else panic("the catalog has a circle")
+    next = ready.min_by(id => errands.cost(id, ordered, due)) else panic("the catalog has a circle")
     prove needed.has(next) and not errands.is_too_early(next, left)
     prove every later in left { not follows(documents, correctable, next, later) }
     left.retain(id => id != next)
@@ -213,6 +217,7 @@ pub fn copy_of(documents: Documents, id: Str) -> Document {
 pub fn always_has_a_plan(
   documents: Documents,
   places: Map<PlaceId, Place>,
+  office: PlaceId?,
   wanted: [DocumentId],
   in_hand: [DocumentId],
   correctable: [DocumentId],
@@ -230,5 +235,5 @@ pub fn always_has_a_plan(
   claim never panics
 
   prove requirements.is_enough(documents, :correcting(correctable), documents.keys(), wanted)
-  _ = plan(documents, places, wanted, in_hand, correctable: correctable)
+  _ = plan(documents, places, office, wanted, in_hand, correctable: correctable)
 }

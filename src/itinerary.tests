@@ -6,10 +6,11 @@ fn planned(
   wanted: [DocumentId],
   in_hand: [DocumentId],
   correctable: [DocumentId] = [],
+  office: PlaceId? = none,
 ) -> List<DocumentId> {
   var places = Map<PlaceId, Place>()
   for _, document in documents { places[document.place] = Place { name: document.place } }
-  plan(documents, places, wanted, in_hand, correctable: correctable).map(step => step.id)
+  plan(documents, places, office, wanted, in_hand, correctable: correctable).map(step => step.id)
 }
 
 fn for_a_passport() -> Documents {
@@ -88,6 +89,43 @@ test "a correction stays with the other documents of the place that makes it" {
   plain = documents_of([("a", "ward", ""), ("b", "bank", ""), ("c", "bank", "")])
   expect planned(with_correction(plain, "c", "ward", ""), ids("a b c"), [], correctable: ids("c"))
     == ids("a c b")
+}
+
+test "what's got at this office goes at the end, together" {
+  documents =
+    documents_of([("a", "here", ""), ("b", "bank", ""), ("c", "here", "a"), ("d", "ward", "")])
+  expect planned(documents, ids("a b c d"), []) == ids("a c b d")
+  expect planned(documents, ids("a b c d"), [], office: "here") == ids("b d a c")
+}
+
+test "a correction goes by where it's corrected, and not by where it's issued" {
+  plain = documents_of([("a", "ward", ""), ("b", "here", ""), ("c", "bank", "")])
+  documents = with_correction(with_correction(plain, "a", "here", ""), "b", "ward", "")
+  expect planned(documents, ids("a b c"), [], office: "here") == ids("a c b")
+  expect planned(documents, ids("a b c"), [], correctable: ids("a b"), office: "here")
+    == ids("b c a")
+}
+
+test "what a step elsewhere rests on still comes first, and the rest waits for the end" {
+  documents =
+    documents_of([("a", "here", ""), ("b", "here", ""), ("c", "ward", "b"), ("d", "bank", "c")])
+  expect planned(documents, ids("a d"), [], office: "here") == ids("b c d a")
+  expect planned(documents, ids("a b d"), ids("c"), office: "here") == ids("b d a")
+  expect planned(documents, ids("d"), [], office: "here") == ids("b c d")
+}
+
+test "a correction that has to come early brings along what it needs from this office" {
+  plain =
+    documents_of([("a", "bank", "b"), ("b", "ward", ""), ("c", "here", ""), ("d", "here", "")])
+  documents = with_correction(plain, "b", "here", "c")
+  expect planned(documents, ids("a b d"), [], correctable: ids("b"), office: "here")
+    == ids("c b a d")
+}
+
+test "what waits for the end doesn't split another place's documents" {
+  documents =
+    documents_of([("a", "ward", ""), ("b", "here", ""), ("c", "ward", "b"), ("d", "here", "a")])
+  expect planned(documents, ids("c d"), [], office: "here") == ids("b a c d")
 }
 
 type Few = Int where 0 <= it <= 7

@@ -90,12 +90,13 @@ pub fn send_back(
   edit file: CaseFile,
   documents: Documents,
   places: Map<PlaceId, Place>,
+  office: PlaceId?,
   by: Str,
   by_name: Str,
   at: Moment,
 ) -> Slip {
   check_stage(file, :ready_to_return)
-  slip = file.draft_slip(documents, places)
+  slip = file.draft_slip(documents, places, office)
   file.slips.push(IssuedSlip { slip, by, by_name, at })
   file.status = :returned
   file.since = at

@@ -33,6 +33,7 @@ pub fn returned(take file: CaseFile) -> CaseFile {
     edit file,
     db.documents.all().to_map(),
     db.places.all().to_map(),
+    db.office.place,
     "clerk",
     "Clerk",
     at,
@@ -230,10 +231,11 @@ fn all_behind(documents: Documents, shown: [Text], with_corrections: Bool) -> Li
 
 test "whoever follows a slip is served at each counter, and ends with all that's objected to" (
   drawn: [Drawn; 6],
+  office: Few?,
 ) {
   (documents, file) = (catalog_of(drawn), file_of(drawn))
   places = Map.of(ids("0 1 2"), id => (copy id, Place { name: id }))
-  slip = file.draft_slip(documents, places)
+  slip = file.draft_slip(documents, places, office.map(n => "{n % 3}"))
   objected = file.objections().map(it => it.document)
 
   var bag = file.new_papers.filter(id => not objected.has(id)) + file.at_home

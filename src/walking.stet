@@ -39,6 +39,19 @@ pub fn Errands.is_too_early(self, id: Str, left: [DocumentId]) -> Bool {
   @get(id).follows.any(earlier => left.has(earlier))
 }
 
+// The documents to get at `office` at the end. That's all of those got there, except any that an
+// earlier stop has to follow. A correction that's brought forward can bring others with it.
+pub fn Errands.for_last_stop(self, needed: [DocumentId], office: PlaceId?) -> List<DocumentId> {
+  var last = needed.filter(id => @get(id).place == office)
+  while not last.is_empty() {
+    awaited = needed.filter(id => not last.has(id)).flat_map(id => @get(id).follows)
+    if not last.any(id => awaited.has(id)) { break }
+    last.retain(id => not awaited.has(id))
+  }
+
+  last
+}
+
 // The reasons not to fetch a document next, with the weightiest first. The name settles a tie.
 pub data Cost { is_elsewhere: Bool, needs_second_visit: Bool, name: Text }
 
