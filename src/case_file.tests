@@ -1,6 +1,6 @@
 // Scenes that read the slip which a file's answers add up to.
 import test_tabs { BrowserTab, css, open_tab }
-import server/scenarios { anonymous, checkpoint }
+import server/scenarios { TestClient, anonymous, checkpoint }
 import /share/entries { Correction }
 import ./account { mailed_code, signed_in }
 import ./answers { answer }
@@ -278,16 +278,19 @@ test "a paper that doesn't come from home is still missing, and gets a step once
 
 // The last build without corrections saved these. Its chief officer loaded the sample, opened a
 // file for a duplicate with all four papers, found no seal on the recommendation, and returned it.
-const earlier_data = embed "fixtures/before_corrections/"
+pub const earlier_data = embed "fixtures/before_corrections/"
+
+// A scene can't check a password that was hashed outside it, so this resets it first.
+pub fn earlier_chief() -> TestClient {
+  since = checkpoint()
+  anonymous().send(Server.reset.send_link("chief@example.com"))
+  anonymous().send(Server.reset.set_password(mailed_code("chief", since), "a-password"))
+  signed_in("chief")
+}
 
 test "a slip from before there were corrections reads as it did, and its objection is repeated" {
   play_on(earlier_data, () => {
-    // A scene can't check a password that was hashed outside it.
-    since = checkpoint()
-    anonymous().send(Server.reset.send_link("chief@example.com"))
-    anonymous().send(Server.reset.set_password(mailed_code("chief", since), "a-password"))
-    chief = signed_in("chief")
-
+    chief = earlier_chief()
     lines: List<Text> = [
       "Take these with you: Passport photos",
       "Stop 1: Health post",

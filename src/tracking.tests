@@ -7,11 +7,11 @@ import ./register { busy_office }
 
 with scenarios
 
-fn code_of(clerk: TestClient, number: Int) -> Text {
+pub fn code_of(clerk: TestClient, number: Int) -> Text {
   clerk.send(Server.printouts.receipt(number)).heading.code
 }
 
-fn news_for(tab: BrowserTab, code: Str) -> List<Text> {
+pub fn news_for(tab: BrowserTab, code: Str) -> List<Text> {
   tab.type("The code on your receipt or slip", code)
   tab.click("Check")
   tab.texts(css(".card .alert"))
