@@ -1,4 +1,5 @@
 import /share/entries { Correction, Document, Service }
+import /share/steps { Step }
 import ./requirements { ids }
 import ./state { small_office }
 
@@ -199,6 +200,10 @@ fn catalog_of(drawn: [Drawn; 6]) -> Documents {
   documents
 }
 
+fn three_places() -> Map<PlaceId, Place> {
+  Map.of(ids("0 1 2"), id => (copy id, Place { name: id }))
+}
+
 fn file_of(drawn: [Drawn; 6]) -> CaseFile {
   var file = CaseFile { ..new_file(), new_papers: [] }
   var said = [List<Objection>(), List<Objection>()]
@@ -234,8 +239,7 @@ test "whoever follows a slip is served at each counter, and ends with all that's
   office: Few?,
 ) {
   (documents, file) = (catalog_of(drawn), file_of(drawn))
-  places = Map.of(ids("0 1 2"), id => (copy id, Place { name: id }))
-  slip = file.draft_slip(documents, places, office.map(n => "{n % 3}"))
+  slip = file.draft_slip(documents, three_places(), office.map(n => "{n % 3}"))
   objected = file.objections().map(it => it.document)
 
   var bag = file.new_papers.filter(id => not objected.has(id)) + file.at_home
@@ -260,4 +264,55 @@ test "whoever follows a slip is served at each counter, and ends with all that's
 
   expect objected.all(id => bag.has(id)) and slip.steps.all(step => of_use.has(step.id))
   expect slip.from_home.map(it => it.id) == file.at_home.filter(id => objected.has(id))
+}
+
+fn must_follow(documents: Documents, step: Step, other: Step) -> Bool {
+  to_issue = all_behind(documents, (documents.get(step.id) else never).requires, false)
+  to_correct = if step.method == :correct {
+    all_behind(documents, step.document.requires, true)
+  } else {
+    []
+  }
+
+  to_issue.has(other.id) or to_correct.has(other.id)
+}
+
+fn by_id(steps: [Step]) -> List<Step> { steps.sorted_by(step => step.id) }
+
+// Whether one stop at each place would do, in some order.
+fn fits_one_round(documents: Documents, steps: [Step]) -> Bool {
+  ["012", "021", "102", "120", "201", "210"].any(round => {
+    ordered = steps.sorted_by(step => round.find_bytes(step.place.name) else never)
+    every i in 0..ordered.size {
+      ordered[i..].all(
+        later => later.place == ordered[i].place or not must_follow(documents, ordered[i], later)
+      )
+    }
+  })
+}
+
+test "choosing this office changes only the order, and leaves for the end all that can wait" (
+  drawn: [Drawn; 6],
+) {
+  (documents, file, office) = (catalog_of(drawn), file_of(drawn), each(ids("0 1 2")))
+  plain = file.draft_slip(documents, three_places(), none)
+  slip = file.draft_slip(documents, three_places(), office)
+  expect by_id(slip.steps) == by_id(plain.steps) and Slip { ..slip, steps: plain.steps } == plain
+
+  var early = List<Step>()
+  for step in reverse plain.steps {
+    if step.place.name != office or early.any(later => must_follow(documents, later, step)) {
+      early.push(step)
+    }
+  }
+
+  on_the_way = slip.steps[..early.size]
+  expect by_id(on_the_way) == by_id(early)
+  if early.size == plain.steps.size { expect slip == plain }
+  if fits_one_round(documents, early) {
+    for i in 1..on_the_way.size {
+      place = on_the_way[i].place
+      expect place == on_the_way[i - 1].place or on_the_way[..i].all(step => step.place != place)
+    }
+  }
 }
