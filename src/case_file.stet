@@ -215,6 +215,13 @@ pub fn CaseFile.draft_slip(
     }
   }
 
+  claim itinerary.ends_at_office(
+    documents,
+    office,
+    @correctable(result.objections),
+    result.steps.map(step => step.id),
+  )
+
   objections = @upheld()
   objected = objections.map(objection => objection.document)
   wanted = objected.filter(id => not @at_home.has(id))

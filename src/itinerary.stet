@@ -2,7 +2,7 @@
 import /share/entries { Document, DocumentId, Entry, Place, PlaceId }
 import /share/steps { Step, can_be_followed, lists_each_once }
 import ./requirements { Documents, Way, correction_for, direct, follows, rests_on }
-import ./walking { Errands }
+import ./walking { Errands, where_got }
 
 // The journey that gets `wanted` for someone who holds `in_hand`, and faulty copies of those that
 // are `correctable`. What's got at `office` is saved for the end. It panics on a catalog that has a
@@ -41,6 +41,18 @@ pub fn plan(
       or (not in_hand.has(step.id) and any other in result { other.document.requires.has(step.id) })
   }
 
+  claim ends_at_office(documents, office, correctable, result.map(step => step.id))
+  claim every step in result {
+    where_got(documents, correctable, step.id) == step.document.place
+  }
+
+  // The choice of office adds no document and drops none. Nor does it move one, as each step is
+  // from the catalog.
+  claim every id: DocumentId {
+    (any step in result { step.id == id })
+      == requirements.needed(documents, :correcting(correctable), wanted, in_hand).has(id)
+  }
+
   way = Way.correcting(correctable)
   needed = requirements.needed(documents, way, wanted, in_hand)
   prove if requirements.is_enough(documents, way, documents.keys(), wanted) {
@@ -59,6 +71,7 @@ pub fn plan(
   }
 
   steps = steps_for(documents, places, correctable, ids)
+  prove steps.map(step => step.id) == ids
   prove every i in 0..ids.size {
     steps[i].id == ids[i] and steps[i].document.requires == direct(documents, way, ids[i])
   }
@@ -107,6 +120,25 @@ pub spec fn is_from_catalog(
     }
 }
 
+// The steps from some point on are all at this office. Any earlier one there has to be followed by
+// another before that point, and so in the end by one elsewhere.
+pub spec fn ends_at_office(
+  documents: Documents,
+  office: PlaceId?,
+  correctable: [DocumentId],
+  ids: [DocumentId],
+) -> Bool {
+  opaque
+  any last_stop in 0..=ids.size {
+    (every i in last_stop..ids.size { where_got(documents, correctable, ids[i]) == office })
+      and every i in 0..last_stop {
+        if where_got(documents, correctable, ids[i]) == office {
+          any j in i + 1..last_stop { follows(documents, correctable, ids[j], ids[i]) }
+        }
+      }
+  }
+}
+
 // Of the documents that wait for no other, this repeatedly takes the one that costs least walking.
 // So a poor choice there can lengthen the journey, but can't put it out of order. The last stop's
 // documents aren't considered until the rest are done, so they can't split another place's.
@@ -126,9 +158,12 @@ fn in_order(
     every j in i..result.size { not follows(documents, correctable, result[i], result[j]) }
   }
 
+  claim ends_at_office(documents, office, correctable, result)
+
   errands = Errands(documents, correctable, needed)
   last = errands.for_last_stop(needed, office)
   var left: List<DocumentId> = needed, ordered = List<DocumentId>()
+  spec var last_stop: Size = 0
   while not left.is_empty() {
     invariant every id in needed { ordered.has(id) or left.has(id) }
     invariant every id in left { needed.has(id) }
@@ -145,22 +180,44 @@ fn in_order(
       every j in i..ordered.size { not follows(documents, correctable, ordered[i], ordered[j]) }
     }
 
-    due = if left.all(id => last.has(id)) { copy left } else { left.filter(id => not last.has(id)) }
-    ready = due.filter(id => not errands.is_too_early(id, left))
-    prove if every id in needed { not rests_on(documents, :either, id, id) } {
-      not ready.is_empty()
-    } by {
+    invariant last_stop <= ordered.size
+    invariant every i in 0..ordered.size { last.has(ordered[i]) == (i >= last_stop) }
+    invariant last_stop == ordered.size or every id in left { last.has(id) }
+
+    due = due_next(left, last)
+    prove not due.is_empty() and every id in due { left.has(id) and needed.has(id) }
+    prove every id in due {
+      every other in left {
+        due.has(other) or not follows(documents, correctable, id, other)
+      }
+    }
+
+    nearest = errands.nearest(due, ordered)
+    prove if has_no_circle(documents) { nearest is not none } by {
       requirements.one_is_ready(documents, correctable, due)
     }
 
-    next = ready.min_by(id => errands.cost(id, ordered, due)) else panic("the catalog has a circle")
-    prove needed.has(next) and not errands.is_too_early(next, left)
+    next = nearest else panic("the catalog has a circle")
+    prove due.has(next) and not errands.is_too_early(next, due)
     prove every later in left { not follows(documents, correctable, next, later) }
     left.retain(id => id != next)
     ordered.push(next)
+    spec last_stop = if last.has(next) { last_stop } else { ordered.size }
   }
 
   ordered
+}
+
+// Those to choose from: the last stop's documents only if no others are left.
+fn due_next(left: [DocumentId], last: [DocumentId]) -> List<DocumentId> {
+  claim never panics
+  claim every id: DocumentId {
+    result.has(id)
+      == (left.has(id) and (not last.has(id) or every other in left { last.has(other) }))
+  }
+
+  earlier = left.filter(id => not last.has(id))
+  if earlier.is_empty() { left } else { earlier }
 }
 
 fn steps_for(
@@ -212,6 +269,11 @@ pub fn copy_of(documents: Documents, id: Str) -> Document {
   Document { ..listed, correction: none }
 }
 
+spec fn has_no_circle(documents: Documents) -> Bool {
+  opaque
+  every id: DocumentId { not rests_on(documents, :either, id, id) }
+}
+
 // `plan`'s claims say nothing of a call that panics. This proves that none does, on a catalog that
 // has no circle and no loose reference. Nothing calls it.
 pub fn always_has_a_plan(
@@ -235,5 +297,6 @@ pub fn always_has_a_plan(
   claim never panics
 
   prove requirements.is_enough(documents, :correcting(correctable), documents.keys(), wanted)
+  prove has_no_circle(documents)
   _ = plan(documents, places, office, wanted, in_hand, correctable: correctable)
 }

@@ -4,6 +4,7 @@ import /share/entries { DocumentId, Place, PlaceId }
 import /share/objections { Objection, Slip }
 import /share/stages { Stage }
 import ./case_file { Answer, CaseFile, IssuedSlip, Ruling }
+import ./file_rules { is_late }
 import ./requirements { Documents }
 
 table why_not(stage: Stage) -> Str {
@@ -97,6 +98,15 @@ pub fn send_back(
 ) -> Slip {
   check_stage(file, :ready_to_return)
   slip = file.draft_slip(documents, places, office)
+  prove every objection in slip.objections {
+    not is_late(file, objection) or file.rulings.has(Ruling { objection, has_consent: true })
+  }
+
+  prove every objection in file.objections() {
+    slip.objections.has(objection)
+      or (is_late(file, objection) and file.rulings.has(Ruling { objection, has_consent: false }))
+  }
+
   file.slips.push(IssuedSlip { slip, by, by_name, at })
   file.status = :returned
   file.since = at

@@ -13,9 +13,11 @@ pub fn Errands.new(
   needed: [DocumentId],
 ) -> Errands {
   claim every id in needed {
-    result.by_id.get(id) is some(errand) and every other: DocumentId {
-      errand.follows.has(other) == follows(documents, correctable, id, other)
-    }
+    result.by_id.get(id) is some(errand)
+      and where_got(documents, correctable, id) == errand.place
+      and every other: DocumentId {
+        errand.follows.has(other) == follows(documents, correctable, id, other)
+      }
   }
 
   by_id = Map.of(needed, id => {
@@ -33,31 +35,71 @@ pub fn Errands.new(
   Errands { by_id }
 }
 
+pub spec fn where_got(documents: Documents, correctable: [DocumentId], id: Str) -> PlaceId? {
+  document = try documents.get(id)
+  if correctable.has(id) and document.correction is some(it) { it.place } else { document.place }
+}
+
 pub fn Errands.is_too_early(self, id: Str, left: [DocumentId]) -> Bool {
   require @by_id.has(id)
 
   @get(id).follows.any(earlier => left.has(earlier))
 }
 
+// Of those `left` that wait for no other, the one that costs least walking.
+pub fn Errands.nearest(self, left: [DocumentId], done: [DocumentId]) -> DocumentId? {
+  proved require @covers(done) and @covers(left)
+  claim never panics
+  claim if result is some(next) {
+    left.has(next) and not @is_too_early(next, left)
+  } else {
+    every id in left { @is_too_early(id, left) }
+  }
+
+  left.filter(id => not @is_too_early(id, left)).min_by(id => @cost(id, done, left))
+}
+
 // The documents to get at `office` at the end. That's all of those got there, except any that an
 // earlier stop has to follow. A correction that's brought forward can bring others with it.
 pub fn Errands.for_last_stop(self, needed: [DocumentId], office: PlaceId?) -> List<DocumentId> {
-  var last = needed.filter(id => @get(id).place == office)
-  while not last.is_empty() {
-    awaited = needed.filter(id => not last.has(id)).flat_map(id => @get(id).follows)
-    if not last.any(id => awaited.has(id)) { break }
-    last.retain(id => not awaited.has(id))
+  claim never panics
+  claim every id: DocumentId {
+    result.has(id)
+      == (needed.has(id)
+        and @is_at(id, office)
+        and every other in needed { result.has(other) or not @comes_after(other, id) })
   }
 
-  last
+  var last = needed.filter(id => @is_at(id, office))
+  loop {
+    invariant every id in last { needed.has(id) and @is_at(id, office) }
+    invariant every id in needed {
+      if @is_at(id, office) and not last.has(id) {
+        any other in needed { not last.has(other) and @comes_after(other, id) }
+      }
+    }
+
+    earlier = needed.filter(id => not last.has(id))
+    awaited = last.filter(id => earlier.any(other => @comes_after(other, id)))
+    if awaited.is_empty() { return last }
+    last.retain(id => not awaited.has(id))
+  }
+}
+
+fn Errands.is_at(self, id: Str, place: PlaceId?) -> Bool {
+  @by_id.get(id) is some(errand) and errand.place == place
+}
+
+fn Errands.comes_after(self, id: Str, other: Str) -> Bool {
+  @by_id.get(id) is some(errand) and errand.follows.has(other)
 }
 
 // The reasons not to fetch a document next, with the weightiest first. The name settles a tie.
-pub data Cost { is_elsewhere: Bool, needs_second_visit: Bool, name: Text }
+data Cost { is_elsewhere: Bool, needs_second_visit: Bool, name: Text }
 
-pub Cost is Ordered
+Cost is Ordered
 
-pub fn Errands.cost(self, id: Str, done: [DocumentId], left: [DocumentId]) -> Cost {
+fn Errands.cost(self, id: Str, done: [DocumentId], left: [DocumentId]) -> Cost {
   proved require left.has(id) and @covers(done) and @covers(left)
   claim never panics
 
