@@ -2,7 +2,7 @@
 
 Reaching a district office in Nepal can take a day, so being sent back twice is costly. This app gathers every desk's objections into one return slip, which says what to fetch, from where and in what order.
 
-- **The chief officer** lists the documents and how each is issued or corrected, and the places, services and desks. They also invite the staff, decide on late objections, and see why people are sent back.
+- **The chief officer** lists the documents and how each is issued or corrected, and the places, services and desks. They say which place is this office, so that journeys end there. They also invite the staff, decide on late objections, and see why people are sent back.
 - **Clerks** open files, mark what an applicant has at home, print receipts and slips, and take files back in.
 - **Desk officers** clear the files in their queue, or name what's missing or faulty, and whether it needs a new one.
 - **Applicants** need no account. They can look up what to bring, and check their file with the code on their receipt, in English or Nepali.
@@ -29,17 +29,19 @@ Of every mutation, including any that's added later (src/state.stet, src/file_ru
 - A slip has no step for a marked document, and counts on nothing else being at home. What it says to bring from home is marked and objected to.
 - So whoever follows a slip has all that the catalog asks for at each counter, including the faulty copy for a correction, and ends with every document objected to. This takes the marks on trust, and rests on the checks on every slip, below. What "Take these with you" names is only tested.
 - A mark may go when its paper is handed in. Otherwise marks change only while the file is in the office, and no paper, answer or consent changes with them. They make no difference to whether a file is ready to return or complete. That the receipt leaves marks out is only tested.
-- Only someone seated at a desk changes its answer, in their own name, and while the file is in the office. Only a clerk or a chief officer opens a file, moves it on, or records its papers or marks. Only a chief officer changes the catalog.
+- Only someone seated at a desk changes its answer, in their own name, and while the file is in the office. Only a clerk or a chief officer opens a file, moves it on, or records its papers or marks. Only a chief officer changes the catalog, or which place is this office.
 - A file is never deleted, and its desks and issued slips never change. Nor does a closed file, or its applicant's details. A printed slip's heading isn't part of it, and is looked up each time.
 - Each change to a file adds a line to its history, and no line is ever rewritten. A line, a desk's answer and a slip are saved with the caller's account, and the name that it has at the time. What a line says, and that the saved name is the one shown, is only tested.
 
 Of the code that works out a slip (src/itinerary.stet):
 - It lists each document once, and leaves out none that it's asked for. Whatever a step requires is listed earlier, or is something that the applicant starts out with.
+- What's issued or corrected at the place that's chosen as this office comes last, together. A step there comes sooner only if one elsewhere has to follow it, directly or through other steps.
+- That choice makes no difference to which documents get a step, or to where each is got. That the order is as it was with no place chosen, or with nothing to get there, is only tested.
 - It never panics, if those documents are in a catalog that has no circle and no loose reference. That it finishes is only tested.
 
 Of today's mutations (src/counter.stet, src/answers.stet, src/consent.stet and src/progress.stet):
 - The papers that are saved as new are the ones that the clerk sent. A mark, a desk's objections with their ticks, and a chief officer's decision are saved as they were sent too, apart from stray spaces.
-- The slip that's saved is the one that the code above works out, and the one that the clerk was shown.
+- The slip that's saved is the one that the code above works out, with the place that's then chosen as this office, and the one that the clerk was shown.
 - If every desk has answered and no objection awaits a decision, a clerk who looks at the file can return it, or complete it if no objection stands. This supposes that the file's documents and desks are in the catalog. It doesn't cover a panic, the checks on each save, or the limit of 2 MB on a request, which has to carry the slip.
 
 Of who sees what (src/access.stet, src/privacy.stet, src/tracking.stet and src/report.stet):
@@ -55,9 +57,9 @@ The proofs take Stet's store and sign-in on trust. They're about the changes tha
 - On every slip, whichever code makes it: that it lists each document once, lists every one that it objects to, and has whatever a step requires earlier, in hand or at home.
 
 ## What's only tested
-Everything else: a receipt's date, that a slip keeps a place's documents together, which rows each list shows, the report's figures, the rest of what a code reveals, unique names, that a service has at least one desk, that nobody who is disabled has a seat, accounts and invitations, and the page.
+Everything else: a receipt's date, that a slip keeps the other places' documents together, that the public guide follows the choice of this office, which rows each list shows, the report's figures, the rest of what a code reveals, unique names, that a service has at least one desk, that nobody who is disabled has a seat, accounts and invitations, and the page.
 
-src/routes.tests takes a file through generated visits, and compares the server with a plain model. src/procedure.tests follows slips through generated catalogs, with corrections and marks. src/unmet.tests follows a slip's objections through generated answers, corrections and decisions. src/access.tests tries every route for leaks, including those through a list or a count. Other tests cover screens that are out of date, forms that are open while a colleague saves, lost replies, crashes and people acting at once. The gate tries each race in only a few orders, and `stet test --for 5m` tries more.
+src/routes.tests takes a file through generated visits, and compares the server with a plain model. src/procedure.tests follows slips through generated catalogs, with corrections and marks, and compares their last stop with a plain model. src/unmet.tests follows a slip's objections through generated answers, corrections and decisions. src/access.tests tries every route for leaks, including those through a list or a count. Other tests cover screens that are out of date, forms that are open while a colleague saves, lost replies, crashes and people acting at once. The gate tries each race in only a few orders, and `stet test --for 5m` tries more.
 
 ## Limits
 - No Nepali speaker has reviewed site/catalogs/ne.json or the sample's names, and the Nepali pages haven't been seen in a Devanagari font. The staff's screens are in English.
@@ -73,6 +75,8 @@ They still open, and their receipts have the right date. Where they lack what a 
 - Older lines of history, answers and slips show today's names, and older corrections to an applicant don't say what changed.
 
 A catalog from before there were corrections has none, even if it came from the sample, so the chief officer has to add them. Until then a faulty paper reads "Get a new one". Slips that were already issued read as they did. src/fixtures/ has data that such a build saved, which a scene starts on.
+
+Data from before this office could be chosen has no place chosen, even if it came from the sample. Journeys stay as they were until the chief officer chooses one, under Catalog and then Office.
 
 An earlier build won't start on data that this one has added to, so back it up before you upgrade.
 
