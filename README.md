@@ -18,46 +18,68 @@ Sign in at http://127.0.0.1:8081 as the chief officer. "Start from a sample" loa
 To check a change, run `stet prove --thorough` and `stet test --thorough --scripts`. Running and testing need Node 22.15 or later.
 
 ## What's proved
-Of every mutation, including any that's added later (src/state.stet, src/file_rules.stet and src/slip_rules.stet):
-- A file is opened with all the desks of a listed service. It isn't returned or completed until each has answered since its papers last changed, even if they were then put back.
-- A file that comes back keeps its papers, and each desk's objections on its last slip. It starts with no answers and no consent. Only this visit's papers can be corrected. That a form starts with the unmet objections, and that the history says who ended one, is only tested.
-- A new objection to an unchanged document reaches a slip only with consent, which only a chief officer can give.
-- When a file is returned or completed, each desk's objections are on the slip, except those that needed consent and were refused it. The slip has no others.
-- A slip that's saved has a document corrected just when the catalog has a correction for it, the file has a copy, and it's objected to only as faulty, with no tick. Each step has the place, the requirements and the advice that the catalog then has for issuing or correcting it.
-- A slip never lists a document before another that it takes to issue it, or a correction before a document that it needs. That holds however long the chain between them, and even if the rest of that chain is in the file or at home.
-- A slip counts a paper as in hand only if it's in the file, with no objection on that slip, though an earlier one may have had one. Each document that it lists is objected to, or is one that a step requires and the file lacks.
-- A slip has no step for a marked document, and counts on nothing else being at home. What it says to bring from home is marked and objected to.
-- So whoever follows a slip has all that the catalog asks for at each counter, including the faulty copy for a correction, and ends with every document objected to. This takes the marks on trust, and rests on the checks on every slip, below. What "Take these with you" names is only tested.
-- A mark may go when its paper is handed in. Otherwise marks change only while the file is in the office, and no paper, answer or consent changes with them. They make no difference to whether a file is ready to return or complete. That the receipt leaves marks out is only tested.
-- Only someone seated at a desk changes its answer, in their own name, and while the file is in the office. Only a clerk or a chief officer opens a file, moves it on, or records its papers or marks. Only a chief officer changes the catalog, or which place is this office.
-- A file is never deleted, and its desks and issued slips never change. Nor does a closed file, or its applicant's details. A printed slip's heading isn't part of it, and is looked up each time.
-- Each change to a file adds a line to its history, and no line is ever rewritten. A line, a desk's answer and a slip are saved with the caller's account, and the name that it has at the time. What a line says, and that the saved name is the one shown, is only tested.
+These rules are proved of the server. A *step* is a document that a slip says to get, and a *mark* is a clerk's note that a document is at home.
 
-Of the code that works out a slip (src/itinerary.stet):
-- It lists each document once, and leaves out none that it's asked for. Whatever a step requires is listed earlier, or is something that the applicant starts out with.
-- What's issued or corrected at the place that's chosen as this office comes last, together. A step there comes sooner only if one elsewhere has to follow it, directly or through other steps.
-- That choice makes no difference to which documents get a step, or to where each is got. That the order is as it was with no place chosen, or with nothing to get there, is only tested.
-- It never panics, if those documents are in a catalog that has no circle and no loose reference. That it finishes is only tested.
+### A file
+These hold for every change that the server saves, even by code that's added later (src/state.stet and src/file_rules.stet).
+- A file is opened with all the desks of a listed service. That it's the service the clerk chose is only tested.
+- It isn't returned or completed until every desk has answered since its papers last changed, even if they were then put back.
+- A new objection to an unchanged document reaches a slip only with a chief officer's consent.
+- A slip has every desk's objections and no others, leaving out only those that needed consent and were refused it. A file is completed only if that leaves none.
+- A file that comes back starts with no answers and no consent. It keeps each desk's objections on its last slip. That the desk's form starts with the unmet ones is only tested.
+- A file keeps the papers of earlier visits. Only this visit's can be changed.
+- Marks change only while the file is in the office, or when a marked paper is handed in. Marking changes no paper, answer or consent.
+- Only someone seated at a desk changes its answer, and only while the file is in the office.
+- Only a clerk or a chief officer opens a file, records its papers or marks, returns it, takes it back in or closes it.
+- Only a chief officer changes the catalog, or which place is this office.
+- A file is never deleted, and its desks and issued slips never change. A printed slip's heading isn't part of the slip, and has today's details of the applicant and the office.
+- Once a file is closed, neither it nor its applicant's details change.
+- Each change to a file adds a line to its history, and no line is ever rewritten. Each line, answer and slip is saved under the name that its author had at the time. What a line says, such as who ended an objection, and that the saved name is the one shown, are only tested.
 
-Of today's mutations (src/counter.stet, src/answers.stet, src/consent.stet and src/progress.stet):
-- The papers that are saved as new are the ones that the clerk sent. A mark, a desk's objections with their ticks, and a chief officer's decision are saved as they were sent too, apart from stray spaces.
-- The slip that's saved is the one that the code above works out, with the place that's then chosen as this office, and the one that the clerk was shown.
-- If every desk has answered and no objection awaits a decision, a clerk who looks at the file can return it, or complete it if no objection stands. This supposes that the file's documents and desks are in the catalog. It doesn't cover a panic, the checks on each save, or the limit of 2 MB on a request, which has to carry the slip.
+### An issued slip
+These too hold for code that's added later (src/slip_rules.stet).
+- It never lists a document before another that's needed to issue it, or a correction before a document that it needs. That holds through any chain of documents, even if the rest of the chain is in the file or at home.
+- It says to get a paper corrected when the catalog has a correction for it, the file has a copy, and every objection to it is "faulty" without "needs a new one". Any other step is for a new copy.
+- Each step has the place, the requirements and the advice that the catalog had when the slip was issued.
+- It lists only what's objected to, and what a step requires and the file lacks.
+- It counts on a paper only if it's marked, or is in the file with no objection on this slip. So a paper that an earlier slip called faulty counts as sound once that objection has ended.
+- It has no step for a marked document. What it says to bring from home is marked and objected to.
+- So whoever follows it has all that the catalog asks for at each counter, including the faulty copy for a correction, and ends with every document objected to. This also rests on the checks on every slip, below.
 
-Of who sees what (src/access.stet, src/privacy.stet, src/tracking.stet and src/report.stet):
-- The saved name, address, phone number and code of an applicant can be read only through one function, and what a correction's line of history quotes of them through one other. Both refuse everyone but clerks, chief officers and those seated at one of the file's desks, and nothing that they tell anyone else depends on those details. That a correction puts them nowhere else is only tested.
-- Anyone else who asks for the file, its answer sheet, its receipt or a slip is refused just as if it didn't exist. The proof covers those four queries, and not how long they take.
+### Working out a journey
+These hold for today's code (src/itinerary.stet).
+- A journey lists each document once, and leaves out none that was asked for. Whatever a step requires comes earlier, or is something that the applicant starts out with.
+- What's issued or corrected at this office comes last, together. A step here comes sooner only if one elsewhere has to follow it, directly or through other steps.
+- Which place is this office makes no difference to which documents are listed, or to where each is got. That the order is as before when no place is chosen, or there's nothing to get here, is only tested.
+- Working it out never crashes, if the catalog has every document and place that it refers to, and no document needs itself. That it finishes is only tested.
+
+Nothing is proved about the number of stops, and a journey can visit a place twice where once would do.
+
+### Saving what the staff do
+These hold for today's code (src/counter.stet, src/answers.stet, src/consent.stet and src/progress.stet).
+- The papers handed in, a mark, a desk's objections and a chief officer's decision are saved as they were sent, apart from stray spaces.
+- The slip that's saved is the one that the clerk was shown. It's worked out as above, with the place that's then chosen as this office.
+- Once every desk has answered and no objection awaits a decision, a clerk can return the file, or complete it if no objection stands. Marks make no difference to that. The proof supposes that the file's documents and desks are in the catalog. It doesn't rule out a crash, a failure of the checks below, or a slip that's too large to send (see Limits).
+
+### Who sees what
+These hold for today's code (src/access.stet, src/privacy.stet, src/tracking.stet and src/report.stet).
+- An applicant's saved name, address, phone number and code can be read only by clerks, chief officers and those seated at one of the file's desks. So can the earlier details that the history keeps. That opening a file or correcting those details copies them nowhere else is only tested.
+- Anyone else who asks for the file, its answer form, its receipt or a slip is refused just as if it didn't exist. The proof covers those four requests, and not how long they take.
 - A code shows a slip only while its file is returned, and then shows the last one issued. That it finds the right file is only tested.
 - Only a chief officer gets the report.
 
-The proofs take Stet's store and sign-in on trust. They're about the changes that this build makes, and not rows that an earlier one saved. They stop at the server, so that the page sends what was ticked and draws what it's sent is only tested.
+### What all of these leave out
+- They take a clerk's word for what was handed in and what's at home. A document that's ticked as a new copy isn't "unchanged", so an objection to it needs no consent.
+- They trust Stet's store and sign-in. That only a chief officer gives someone an account or a role is only tested.
+- They stop at the server. That the page sends what was ticked and draws what it's sent is only tested. So is "Take these with you", which the page works out.
+- They're about the changes that this build makes, and not what an earlier one saved.
 
 ## What's checked as it runs
 - On every save: that no document needs itself through any mix of issuing and correcting, that nothing which is referred to has been removed, that no paper is both in a file and marked, and that only a chief officer sets someone else's name.
 - On every slip, whichever code makes it: that it lists each document once, lists every one that it objects to, and has whatever a step requires earlier, in hand or at home.
 
 ## What's only tested
-Everything else: a receipt's date, that a slip keeps the other places' documents together, that the public guide follows the choice of this office, which rows each list shows, the report's figures, the rest of what a code reveals, unique names, that a service has at least one desk, that nobody who is disabled has a seat, accounts and invitations, and the page.
+Everything else: what a receipt says, including its date and that it leaves marks out, that a journey keeps the other places' documents together, that the public guide asks for the right journey and follows the choice of this office, which rows each list shows, the report's figures, the rest of what a code reveals, unique names, that a service has at least one desk, that nobody who is disabled has a seat, accounts and invitations, and the page.
 
 src/routes.tests takes a file through generated visits, and compares the server with a plain model. src/procedure.tests follows slips through generated catalogs, with corrections and marks, and compares their last stop with a plain model. src/unmet.tests follows a slip's objections through generated answers, corrections and decisions. src/access.tests tries every route for leaks, including those through a list or a count. Other tests cover screens that are out of date, forms that are open while a colleague saves, lost replies, crashes and people acting at once. The gate tries each race in only a few orders, and `stet test --for 5m` tries more.
 
