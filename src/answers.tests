@@ -182,3 +182,28 @@ test "three desks answer at once, and no answer is lost" {
     expect raised.map(it => it.objection.document) == ["citizenship", "national_id", "voucher"]
   })
 }
+
+const question = "Leave without sending your answer?"
+
+test "an officer is asked before a link loses their objections, and not after sending them"
+    with test_tabs {
+  play(() => {
+    team = staffed_office()
+    _ = open_file(team.clerk, "Sita", "passport", "citizenship")
+    records = team.rita.open_tab("/files/1/desks/records")
+    records.click("National ID card: missing")
+    records.click("Fee voucher: missing")
+    records.click("File 1")
+    expect records.browser_messages() == [question]
+    expect records.address() == "/files/1/desks/records"
+
+    records.click("Send 2 objections")
+    expect records.address() == "/" and records.browser_messages() == [question]
+    expect team.rita.send(Server.answers.sheet(1, "records")).basis.earlier
+      == some([missing("national_id"), missing("voucher")])
+
+    accounts = team.anu.open_tab("/files/1/desks/accounts")
+    accounts.click("File 1")
+    expect accounts.address() == "/files/1" and accounts.browser_messages().is_empty()
+  })
+}
