@@ -1,6 +1,6 @@
 import calls { ExportCall }
 import tasks
-import test_tabs { css }
+import test_tabs { BrowserTab, css }
 import server/scenarios { TestClient, wait }
 import /share/objections { Fault }
 import ./account { signed_in }
@@ -205,5 +205,88 @@ test "an officer is asked before a link loses their objections, and not after se
     accounts = team.anu.open_tab("/files/1/desks/accounts")
     accounts.click("File 1")
     expect accounts.address() == "/files/1" and accounts.browser_messages().is_empty()
+  })
+}
+
+type Entering = choose(Held, Fault?) | tick(Held) | write(Held, Bool) | ask_for_another
+type Entries = List<Entering> where it.size <= 4
+type Exit = file_link | register_link | back | reload | cancel
+
+// What's been entered for each document, even if it's hidden now.
+data Entered { fault: Fault? = none, note: Text = "", is_ticked: Bool = false }
+
+fn enter(tab: BrowserTab, edit rows: [Entered; 3], entering: Entering) {
+  match entering {
+    :choose(paper, fault) => {
+      tab.click("{paper.title}: {fault?.name else "no objection"}")
+      rows[Int(paper)].fault = fault
+    }
+    :tick(paper) => if rows[Int(paper)].fault is some(:faulty) {
+      tab.click("{paper.title}: needs a new one")
+      rows[Int(paper)].is_ticked = not rows[Int(paper)].is_ticked
+    }
+    :write(paper, is_blank) => if rows[Int(paper)].fault is not none {
+      rows[Int(paper)].note = if is_blank { "" } else { "Smudged" }
+      tab.type("Note on {paper.title}", rows[Int(paper)].note)
+    }
+    :ask_for_another => if rows[2].fault is none {
+      tab.click("Ask for another document…")
+      tab.click("Police report")
+      rows[2].fault = :missing
+    }
+  }
+}
+
+fn contents_of(form: BrowserTab) -> (List<Text>, List<Text>, List<Bool>) {
+  notes = Held.all.map(paper => "Note on {paper.title}").filter(it => form.is_visible(it))
+  ticks = Held.all.map(paper => "{paper.title}: needs a new one").filter(it => form.is_visible(it))
+  (
+    form.texts(css(".mark strong, [aria-pressed=true], form button.primary")),
+    notes.map(it => form.value(it)),
+    ticks.map(it => form.is_checked(it)),
+  )
+}
+
+test "leaving a desk's form asks just when something would be lost, and staying keeps it all" (
+  at_first: [Fault?; 2],
+  entries: Entries,
+  exit: Exit,
+) with test_tabs {
+  set_time_limit(5m)
+  play(() => {
+    chief = signed_in("chief")
+    chief.send(Server.sample.load())
+    number = open_file(chief, "Sita", "passport", "citizenship voucher")
+    saved = objections_by("Earlier", at_first)
+    answer(chief, number, "records", saved)
+    tab = chief.open_tab("/files/1")
+    tab.click("Answer for Records")
+
+    var rows = [Entered {}, Entered {}, Entered {}]
+    for i, paper in Held.all {
+      if saved.first_where(it => it.document == paper.name) is some(it) {
+        rows[i] = Entered { fault: it.fault, note: it.reason }
+      }
+    }
+
+    untouched = copy rows
+    for entering in entries { enter(tab, edit rows, entering) }
+    before = contents_of(tab)
+    match exit {
+      :file_link => tab.click("File 1")
+      :register_link => tab.click("Files")
+      :back => tab.back()
+      :reload => tab.reload()
+      :cancel => tab.click("Cancel")
+    }
+
+    must_ask = rows != untouched and exit != :cancel
+    expect tab.browser_messages().size == if must_ask { 1 } else { 0 }
+
+    // A test's tab agrees to a reload, and otherwise stays.
+    if exit != :reload {
+      expect (tab.address() == "/files/1/desks/records") == must_ask
+      if must_ask { expect contents_of(tab) == before }
+    }
   })
 }
