@@ -40,6 +40,7 @@
 ## Other rules
 - A file goes to the desks that its service had when it was opened. They answer in any order.
 - A desk can change its answer until the file is returned or closed.
+- Leaving a desk's form by a link, Back or reload asks first if it has an unsent choice, tick or note, even one that's hidden for now. Staying keeps all of it. Cancel and sending don't ask, and nor does a form that's as it started.
 - If a colleague saves a desk's answer or corrects the papers while someone has that form open, the form shows both people's changes, and the next press is stopped so that they look again.
 - A desk has to say what's wrong with a faulty document, and can't call one faulty that isn't in the file.
 - A desk that calls a paper faulty may tick that it **needs a new one**. The tick is part of the objection, and is shown and repeated with it. A missing document can't have one.

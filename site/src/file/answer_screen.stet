@@ -73,6 +73,15 @@ view AnswerForm(sheet: Sheet) {
   live shown = sheet.papers + sheet.other_documents.filter(paper => @marks.has(paper.id))
   live others = sheet.other_documents.filter(paper => not @marks.has(paper.id))
   live count = @shown.count(paper => @marks.get(paper.id)?.fault is not none)
+  live has_unsent =
+    @shown.any(paper => (@marks.get(paper.id) else Mark {}) != (@saved.get(paper.id) else Mark {}))
+
+  // Cancel and sending leave by code, so they aren't asked about.
+  task guard_unsent {
+    run while @has_unsent
+
+    await router.ask_before_leaving("Leave without sending your answer?")
+  }
 
   fn send() {
     objections = @shown.filter_map(paper => objection_for(paper, try @marks.get(paper.id)))
