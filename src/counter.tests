@@ -3,13 +3,14 @@ import test_tabs { css }
 import server/scenarios { TestClient, anonymous, kill, start, wait }
 import /share/entries { Document, Entry }
 import ./answers { answer }
+import ./case_file { answered_file }
 import ./catalog
 import ./files { correct_papers, objected_file, returning, take_in, viewed }
 import ./main { play }
 import ./printouts
 import ./procedure { faulty }
 import ./requirements { ids }
-import ./sample { staffed_office }
+import ./sample { Team, staffed_office }
 import ./desks
 
 with scenarios
@@ -234,5 +235,37 @@ test "when two clerks mark documents as one of them is handed in, only the other
     was_marked = viewed(team.clerk, 1).history.any(line => line.details == ["Fee voucher"])
     expect replies.map(reply => reply.status()) == [200, if was_marked { 200 } else { 400 }, 200]
     expect marks_on(team.clerk, 1) == ["photos"]
+  })
+}
+
+// Its draft has the birth report, the photos, the birth certificate, the recommendation, the school
+// certificate and the correction.
+fn misspelt_citizenship(team: Team) -> Int {
+  answered_file(team, "passport", "citizenship national_id voucher", [
+    faulty("citizenship", "Name misspelt"),
+  ])
+}
+
+test "a click that's aimed at the photos marks them, though a slow reply comes first"
+    with test_tabs {
+  play(() => {
+    team = staffed_office()
+    tab = team.clerk.open_tab("/files/{misspelt_citizenship(team)}")
+    tab.resize(1280, 1600)
+    places = tab.bounding_boxes(css(".at-home input"))
+    tab.set_network(:late_reply(400ms), only: "set_at_home")
+    tab.click("Birth certificate: at home")
+    tab.point_at("Passport photos: at home", 5.0, 5.0)
+    wait(1s)
+    expect not tab.texts(css(".step h4")).has("Birth report")
+    expect tab.bounding_boxes(css(".at-home input")) == places
+    tab.pointer_down()
+    tab.pointer_up()
+    wait(1s)
+
+    expect marks_on(team.clerk, 1) == ids("birth photos")
+    stops = tab.texts(css(".stop h3")).map(it => it.cut_text(": ").1 else never)
+    expect stops[..2].sorted() == ["Ward office", "Your school"]
+      and stops[2..] == ["District office"]
   })
 }
