@@ -1,5 +1,5 @@
 import tasks
-import test_tabs { css }
+import test_tabs { BrowserTab, css, role }
 import server/scenarios { TestClient, anonymous, kill, start, wait }
 import /share/entries { Document, Entry }
 import ./answers { answer }
@@ -267,5 +267,89 @@ test "a click that's aimed at the photos marks them, though a slow reply comes f
     stops = tab.texts(css(".stop h3")).map(it => it.cut_text(": ").1 else never)
     expect stops[..2].sorted() == ["Ward office", "Your school"]
       and stops[2..] == ["District office"]
+  })
+}
+
+table Marked   | title: Str {
+  birth        | "Birth certificate"
+  birth_report | "Birth report"
+  letter       | "Ward recommendation"
+  photos       | "Passport photos"
+  kinship      | "Relationship certificate"
+}
+
+// Each turns a document's mark on or off, on the clerk's screen or on a colleague's.
+data Flip { document: Marked, is_colleagues: Bool }
+type Flips = List<Flip> where it.size <= 5
+
+// All that can be clicked to mark something, from top to bottom.
+fn controls(tab: BrowserTab) -> List<Text> { tab.texts(css(".at-home label, .at-home button")) }
+
+fn menu_items(tab: BrowserTab) -> List<Text> {
+  tab.click("Mark a document…")
+  items = tab.texts(role(:menuitem))
+  tab.press("escape")
+  items
+}
+
+test "a change of marks only adds boxes after the rest, and each box goes on working" (
+  at_first: Marked?,
+  flips: Flips,
+) with test_tabs {
+  set_time_limit(5m)
+  play(() => {
+    team = staffed_office()
+    number = misspelt_citizenship(team)
+    var marks = List<Text>()
+    if at_first is some(document) {
+      mark(team.chief, number, document.name)
+      marks.push(document.name)
+    }
+
+    tab = team.clerk.open_tab("/files/1")
+    items = menu_items(tab)
+    for flip in flips {
+      (id, title, before) = (flip.document.name, flip.document.title, controls(tab))
+      if marks.has(id) { marks.retain(other => other != id) } else { marks.push(id) }
+      if flip.is_colleagues {
+        mark(team.chief, number, id, marks.has(id))
+        wait(20s)
+      } else if before.has(title) {
+        tab.click("{title}: at home")
+      } else {
+        tab.click("Mark a document…")
+        tab.click(role(:menuitem, title))
+      }
+
+      after = controls(tab)
+      expect after.size >= before.size and after[..before.size] == before
+      expect menu_items(tab) == items
+      expect marks_on(team.clerk, number) == marks.sorted()
+      expect tab.is_checked("{title}: at home") == marks.has(id)
+      expect tab.texts(css(".step h4")).all(step => after.any(label => label.starts_with(step)))
+    }
+  })
+}
+
+// A page that gets shorter can be scrolled back by the browser, which moves all that's on it.
+test "the boxes stay where they are in the window, as the draft shrinks and grows" with test_tabs {
+  (width, height) = each((1280, 720), (390, 800))
+  scrolled = each(0.0, 500.0, 720.0)
+  play(() => {
+    team = staffed_office()
+    tab = team.clerk.open_tab("/files/{misspelt_citizenship(team)}")
+    tab.resize(width, height)
+    tab.scroll_by(css("h1"), 0.0, scrolled)
+    wait(1s)
+    places = tab.bounding_boxes(css(".at-home input"))
+    for is_at_home in [true, false] {
+      for document in ids("birth photos kinship schooling letter") {
+        mark(team.chief, 1, document, is_at_home)
+        wait(2s)
+        expect tab.count(css(".at-home input:checked")) == marks_on(team.chief, 1).size
+        after = tab.bounding_boxes(css(".at-home input"))
+        expect after.size >= places.size and after[..places.size] == places
+      }
+    }
   })
 }
