@@ -60,6 +60,7 @@
 - A document is **corrected** if the catalog has a correction for it, and every standing objection to it is "faulty" with no tick. Its step says "Get it corrected", and shows the faulty copy and the correction's documents. What it takes to issue it isn't fetched for its sake.
 - Any other document is issued afresh, and a faulty objection to it reads "Get a new one". On a slip from before there were corrections, it still reads "Get it corrected". Objections that would read the same are printed once.
 - While a file is in the office, a clerk can **mark** any document that isn't in it as at home, or unmark it. Each change is saved at once, with a line of history. Marks last from visit to visit.
+- A file's screen has an "At home" box for each mark and each step. While it's open, a change of marks never moves or removes a box. One whose step has left the draft stays and still works, and a new one goes after the rest. The menu above them always lists the same documents.
 - Handing a paper in removes its mark, and that line of history says so. Unticking the paper later doesn't bring the mark back.
 - A marked document gets no step. If an objection to it stands, it's listed under "Bring from home", after the stops. A slip may have no stops.
 - A mark keeps its document in the catalog, even once the file is closed. It doesn't add a row to the file's papers or to a desk's form.

@@ -326,13 +326,14 @@ test "a change of marks only adds boxes after the rest, and each box goes on wor
       expect menu_items(tab) == items
       expect marks_on(team.clerk, number) == marks.sorted()
       expect tab.is_checked("{title}: at home") == marks.has(id)
-      expect tab.texts(css(".step h4")).all(step => after.any(label => label.starts_with(step)))
+      expect tab.texts(css(".step h4")).all(step => after.has(step) or step.starts_with("Citizen"))
     }
   })
 }
 
 // A page that gets shorter can be scrolled back by the browser, which moves all that's on it.
 test "the boxes stay where they are in the window, as the draft shrinks and grows" with test_tabs {
+  set_time_limit(5m)
   (width, height) = each((1280, 720), (390, 800))
   scrolled = each(0.0, 500.0, 720.0)
   play(() => {

@@ -23,15 +23,24 @@ pub view AtHome(file: FileView) {
   </section>
 }
 
-// There's a box for each mark and each step, and a menu for the rest of the catalog. A paper that's
-// in the file has neither. Each tick is saved at once, so that the slip follows.
+// There's a box for each mark and each step, and a menu for the whole catalog. A paper that's in
+// the file has neither. Each tick is saved at once, so that the slip follows. The reply may come as
+// the clerk aims the next click, so a box keeps its place, and new ones only go at the end.
 view Boxes(file: FileView) {
   live listed = Server.catalog.all()
   live held = file.papers.filter(it => it.is_old or it.is_new).map(it => it.id)
   live absent = (@listed?.documents else []).filter(it => not @held.has(it.id))
-  live boxed = file.at_home.map(it => it.id) + (file.slip?.steps else []).map(it => it.id)
-  live others = @absent.filter(it => not @boxed.has(it.id))
+  live wanted = file.at_home.map(it => it.id) + (file.slip?.steps else []).map(it => it.id)
+  var placed = List<DocumentId>()
+  live boxed =
+    @placed + @absent.map(it => it.id).filter(id => @wanted.has(id) and not @placed.has(id))
   live unsaved = Server.counter.set_at_home.pending.filter(it => it.args.number == file.number)
+
+  task keep_places {
+    restart on @boxed
+
+    @placed = @boxed
+  }
 
   fn mark(id: DocumentId, is_at_home: Bool) {
     Server.counter.set_at_home(file.number, id, is_at_home)
@@ -39,28 +48,29 @@ view Boxes(file: FileView) {
 
   <fieldset class="checklist">
     <legend class="sr-only">"At home"</legend>
-    for document in @absent if @boxed.has(document.id) {
-      is_marked = @unsaved.last_where(it => it.args.document == document.id)?.args.is_at_home
-        else file.at_home.any(it => it.id == document.id)
-      <label>
-        <input
-          type="checkbox"
-          aria-label="{document.details.name}: at home"
-          checked={is_marked}
-          on.change={mark(document.id, checked)}
-        />
-        {document.details.name}
-      </label>
-    }
-    if not @others.is_empty() {
+    if not @absent.is_empty() {
       <menus.Menu class="link" type="button">
         view label() { "Mark a document…" }
-        for document in @others {
+        for document in @absent {
           <menus.MenuItem on.click={mark(document.id, true)}>
             {document.details.name}
           </menus.MenuItem>
         }
       </menus.Menu>
+    }
+    for id in @boxed {
+      document = @absent.first_where(it => it.id == id) else continue
+      is_marked = @unsaved.last_where(it => it.args.document == id)?.args.is_at_home
+        else file.at_home.any(it => it.id == id)
+      <label>
+        <input
+          type="checkbox"
+          aria-label="{document.details.name}: at home"
+          checked={is_marked}
+          on.change={mark(id, checked)}
+        />
+        {document.details.name}
+      </label>
     }
   </fieldset>
 }
