@@ -276,6 +276,93 @@ test "a paper that doesn't come from home is still missing, and gets a step once
   })
 }
 
+const all_five = "letter birth kinship schooling photos"
+
+test "a new copy that was left at home is to be brought from there, and nobody is sent for it" {
+  play(() => {
+    team = staffed_office()
+    number = answered_file(team, "new_citizenship", all_five, [needs_new("birth")])
+    team.clerk.send(returning(team.clerk, number))
+    take_in(team.clerk, number, "")
+    tab = team.clerk.open_tab("/files/1")
+    tab.click("Mark a document…")
+    tab.click("Birth certificate (another, good copy)")
+    expect tab.is_checked("Birth certificate (another, good copy): at home")
+    expect team.rita.open_tab("/files/1").texts(css(".at-home li"))
+      == ["Birth certificate (another, good copy)"]
+
+    team.rita.open_tab("/files/1/desks/records").click("Send 1 objection")
+    answer(team.vinod, number, "verification")
+    expect viewed(team.clerk, number).stage is :ready_to_return
+    expect complete(team.clerk, number) fails e and e.message.contains("has to be returned")
+    team.clerk.send(returning(team.clerk, number))
+    expect slip_lines(team.clerk.open_tab("/files/1/slips/2"))
+      == ["Bring from home", "Birth certificate", "The copy in your file is faulty: Torn"]
+    expect slip_lines(tracked(team, number, "/track?lang=ne"))
+      == ["घरबाट ल्याउनुहोस्", "जन्म दर्ता प्रमाणपत्र", "तपाईंको फाइलमा भएको प्रतिमा त्रुटि छ: Torn"]
+
+    take_in(team.clerk, number, "birth")
+    expect marks_on(team.clerk, number).is_empty()
+    expect viewed(team.clerk, number).history[0].details
+      == ["Handed in: Birth certificate", "No longer marked as at home: Birth certificate"]
+  })
+}
+
+// The file's birth certificate has the wrong date, and a good one is at home.
+fn with_good_copy_at_home(team: Team) -> Int {
+  number = answered_file(team, "new_citizenship", "birth kinship schooling photos", [
+    missing("letter"),
+    faulty("birth", "Wrong date"),
+  ])
+  mark(team.clerk, number, "birth")
+  number
+}
+
+test "a step counts on the copy at home, until the objection to the file's own is taken back" {
+  play(() => {
+    team = staffed_office()
+    number = with_good_copy_at_home(team)
+    stop: List<Text> = [
+      "Stop 1: Ward office",
+      "Ward recommendation",
+      "Missing",
+      "Show there: Birth certificate, Passport photos",
+      "Check that the ward chair has signed and sealed it.",
+    ]
+    expect draft_lines(team, number)
+      == ["Take these with you: Birth certificate (at home), Passport photos"]
+        + stop
+        + ["Bring from home", "Birth certificate", "The copy in your file is faulty: Wrong date"]
+
+    answer(team.rita, number, "records", [missing("letter")])
+    expect marks_on(team.clerk, number) == ["birth"]
+    expect draft_lines(team, number)
+      == ["Take these with you: Birth certificate, Passport photos"] + stop
+  })
+}
+
+test "a mark outlasts corrections of the papers, until one records that its own was handed in" {
+  play(() => {
+    team = staffed_office()
+    number = with_good_copy_at_home(team)
+    tab = team.clerk.open_tab("/files/1")
+    for (paper, is_unmarked) in [
+      ("School certificate", false),
+      ("Birth certificate", false),
+      ("Birth certificate", true),
+    ] {
+      tab.click("More")
+      tab.click("Correct the papers")
+      tab.click(css("dialog label", text: paper))
+      tab.click("Save")
+      line = viewed(team.clerk, number).history[0]
+      expect line.summary == "Corrected the papers"
+      expect line.details.has("No longer marked as at home: Birth certificate") == is_unmarked
+      expect marks_on(team.clerk, number).is_empty() == is_unmarked
+    }
+  })
+}
+
 // The last build without corrections saved these. Its chief officer loaded the sample, opened a
 // file for a duplicate with all four papers, found no seal on the recommendation, and returned it.
 pub const earlier_data = embed "fixtures/before_corrections/"
