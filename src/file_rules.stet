@@ -62,7 +62,7 @@ pub fn keeps_its_papers(was: CaseFile, now: CaseFile) -> Bool {
 }
 
 // A change to the marks leaves all else alone, so it can't hand in a paper, or end an answer or a
-// consent. Any other change keeps each mark whose paper isn't handed in.
+// consent. Any other change keeps just the marks whose papers it doesn't hand in.
 pub fn keeps_marks_apart(was: CaseFile, now: CaseFile) -> Bool {
   if stays_in_office(was, now)
       and CaseFile { ..now, at_home: [] } == CaseFile { ..was, at_home: [] } {
@@ -70,7 +70,12 @@ pub fn keeps_marks_apart(was: CaseFile, now: CaseFile) -> Bool {
   }
 
   now.at_home.all(id => was.at_home.has(id))
-    and was.at_home.all(id => now.at_home.has(id) or now.new_papers.has(id))
+    and was.at_home.all(id => now.at_home.has(id) != hands_in(was, now, id))
+}
+
+// A paper that was ticked already on this visit isn't handed in again by a correction.
+fn hands_in(was: CaseFile, now: CaseFile, document: Str) -> Bool {
+  now.new_papers.has(document) and (is_coming_back(was, now) or not was.new_papers.has(document))
 }
 
 pub fn has_consent_for_new_objections(was: CaseFile, now: CaseFile) -> Bool {

@@ -39,6 +39,9 @@ pub fn correct_papers(edit file: CaseFile, papers: [DocumentId]) {
 }
 
 pub fn mark(edit file: CaseFile, document: DocumentId, is_at_home: Bool) {
+  // Whatever the file holds, a clerk can say what's at home.
+  claim succeeds == (old file.status == :in_office)
+
   check_in_office(file)
   if not is_at_home {
     file.at_home.retain(id => id != document)

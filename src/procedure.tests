@@ -167,7 +167,7 @@ test "a file that's returned or closed takes no answers, and a closed one can't 
 }
 
 type Few = Int where 0 <= it <= 5
-type Whereabouts = nowhere | at_home | in_file
+type Whereabouts = nowhere | at_home | in_file | both
 type Finding = sound | absent | torn | ruined
 
 // One of six documents. It needs only those before it, so there's never a circle.
@@ -208,13 +208,13 @@ fn file_of(drawn: [Drawn; 6]) -> CaseFile {
   var file = CaseFile { ..new_file(), new_papers: [] }
   var said = [List<Objection>(), List<Objection>()]
   for n, it in drawn {
-    if it.whereabouts is :in_file { file.new_papers.push("{n}") }
-    if it.whereabouts is :at_home { mark(edit file, "{n}", true) }
+    if it.whereabouts is :in_file | :both { file.new_papers.push("{n}") }
+    if it.whereabouts is :at_home | :both { mark(edit file, "{n}", true) }
     for desk, finding in it.findings {
       match (finding, it.whereabouts) {
         (:absent, _) => said[desk].push(missing("{n}"))
-        (:torn, :in_file) => said[desk].push(faulty("{n}"))
-        (:ruined, :in_file) => said[desk].push(needs_new("{n}"))
+        (:torn, :in_file | :both) => said[desk].push(faulty("{n}"))
+        (:ruined, :in_file | :both) => said[desk].push(needs_new("{n}"))
         else => {}
       }
     }
@@ -264,6 +264,27 @@ test "whoever follows a slip is served at each counter, and ends with all that's
 
   expect objected.all(id => bag.has(id)) and slip.steps.all(step => of_use.has(step.id))
   expect slip.from_home.map(it => it.id) == file.at_home.filter(id => objected.has(id))
+}
+
+test "a marked paper counts as the file's own until it's objected to, and then as one at home" (
+  drawn: [Drawn; 6],
+) {
+  var plain = copy drawn
+  for edit it in plain {
+    if it.whereabouts != :both { continue }
+    if it.findings == [:sound, :sound] {
+      it.whereabouts = :in_file
+    } else {
+      it.whereabouts = :at_home
+      it.findings = [:absent, :absent]
+    }
+  }
+
+  slip = file_of(drawn).draft_slip(catalog_of(drawn), three_places(), none)
+  wanted = file_of(plain).draft_slip(catalog_of(drawn), three_places(), none)
+  expect by_id(slip.steps) == by_id(wanted.steps)
+  expect (slip.in_hand, slip.at_home, slip.from_home)
+    == (wanted.in_hand, wanted.at_home, wanted.from_home)
 }
 
 fn must_follow(documents: Documents, step: Step, other: Step) -> Bool {

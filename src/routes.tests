@@ -94,7 +94,7 @@ fn Model.to_fetch(self) -> Set<Text> {
     if needed.has(id) and not (@kept + @brought + @at_home).has(required) { needed.add(required) }
   }
 
-  if @is_corrected("birth") { needed.add("schooling") }
+  if needed.has("birth") and @is_corrected("birth") { needed.add("schooling") }
   needed
 }
 
@@ -104,9 +104,7 @@ fn Model.allows(self, action: Action) -> Bool {
       and objections_for(findings)
         .all(it => it.fault is :missing or (@kept + @brought).has(it.document))
     :decide(paper, _) => @away is none and @late_one(paper) is not none
-    :correct(_) => @away is none
-    :mark(paper, is_at_home) =>
-      @away is none and not (is_at_home and (@kept + @brought).has(paper.name))
+    :correct(_) | :mark(_, _) => @away is none
     :send_back => @stage() is :ready_to_return
     :take_in(_) => @stage() is :with_applicant
     :complete => @stage() is :ready_to_complete
@@ -120,6 +118,7 @@ fn Model.apply(edit self, action: Action) {
     :answer(seat, findings) => @said[seat.name] = objections_for(findings)
     :decide(paper, has_consent) => @decided.push((@late_one(paper) else never, has_consent))
     :correct(ticks) => if ticked(ticks) != @brought {
+      @at_home = @at_home.filter(id => @brought.has(id) or not ticked(ticks).has(id))
       @brought = ticked(ticks)
       @said = Map()
     }
@@ -132,15 +131,13 @@ fn Model.apply(edit self, action: Action) {
     :take_in(ticks) => self = Model {
       kept: @kept + @brought,
       brought: ticked(ticks),
-      at_home: @at_home,
+      at_home: @at_home.filter(id => not ticked(ticks).has(id)),
       slips: @slips,
     }
     :complete => @away = :completed
     :withdraw => @away = :withdrawn
     :crash | :rename_everyone => {}
   }
-
-  @at_home = @at_home.filter(id => not @brought.has(id))
 }
 
 fn officer_at(team: Team, seat: Seat) -> TestClient {
