@@ -58,11 +58,12 @@
 - A file can be withdrawn at any time before it's closed, with a reason.
 - The chief officer may give a document a **correction**: a place, other documents to show there, and advice. Its advice replaces the usual even if it's blank.
 - A document is **corrected** if the catalog has a correction for it, and every standing objection to it is "faulty" with no tick. Its step says "Get it corrected", and shows the faulty copy and the correction's documents. What it takes to issue it isn't fetched for its sake.
-- Any other document is issued afresh, and a faulty objection to it reads "Get a new one". On a slip from before there were corrections, it still reads "Get it corrected". Objections that would read the same are printed once.
-- While a file is in the office, a clerk can **mark** any document that isn't in it as at home, or unmark it. Each change is saved at once, with a line of history. Marks last from visit to visit.
+- Any other document that gets a step is issued afresh, and a faulty objection to it reads "Get a new one". On a slip from before there were corrections, it still reads "Get it corrected". Objections that would read the same are printed once.
+- While a file is in the office, a clerk can **mark** any document as at home, or unmark it. Each change is saved at once, with a line of history. Marks last from visit to visit.
+- A mark on a paper that's in the file means that another, good copy is at home, and its box and the list of marks say so. While no objection to it stands, the file's copy serves, and the slip reads as if there were no mark. A mark that arrives just after a colleague records the paper counts as one of these.
 - A file's screen has an "At home" box for each mark and each step. While it's open, a change of marks never moves or removes a box. One whose step has left the draft stays and still works, and a new one goes after the rest. The menu above them always lists the same documents.
-- Handing a paper in removes its mark, and that line of history says so. Unticking the paper later doesn't bring the mark back.
-- A marked document gets no step. If an objection to it stands, it's listed under "Bring from home", after the stops. A slip may have no stops.
+- Recording that a copy was handed in removes its mark, and that line of history says so. A correction does that only for the papers that it newly ticks. Unticking a paper neither removes a mark nor brings one back.
+- A marked document gets no step. If an objection to it stands, it's listed under "Bring from home", after the stops, and a step that shows it counts on the copy at home. There a faulty objection reads "The copy in your file is faulty". A slip may have no stops.
 - A mark keeps its document in the catalog, even once the file is closed. It doesn't add a row to the file's papers or to a desk's form.
 - "Take these with you" names, once, each paper that a step shows and that the applicant starts out with. It says which are faulty copies, and which are at home.
 - The public guide only issues documents, so corrections make no difference to it.

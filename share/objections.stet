@@ -28,7 +28,7 @@ pub data Slip {
   objections: List<Objection>,
   in_hand: List<DocumentId>,  // the sound papers that the file held
   steps: List<Step>,
-  at_home: List<DocumentId> = [],         // those that were marked, which needn't be fetched either
+  at_home: List<DocumentId> = [],         // those that were marked, and aren't in hand
   from_home: List<Entry<Document>> = [],  // those of them that are objected to
 }
   where lists_each_once(steps)

@@ -40,10 +40,9 @@ pub data CaseFile {
   last_asked: Map<DeskId, List<Objection>> = Map(),
 
   // What the applicant is said to have at home. A mark isn't a paper, so only a slip uses these.
+  // If the file holds the paper too, what's at home is another, good copy.
   at_home: List<DocumentId> = [],
-}
-  where answers.all((_, answer) => answer.corrections <= corrections)
-    and at_home.all(id => not old_papers.has(id) and not new_papers.has(id))
+} where answers.all((_, answer) => answer.corrections <= corrections)
 
 pub fn CaseFile.is_closed(self) -> Bool { @status is :completed | :withdrawn }
 
@@ -182,7 +181,12 @@ pub fn CaseFile.draft_slip(
   }
 
   // What's at home is never fetched, and is to be brought if there's an objection to it.
-  claim result.at_home == @at_home
+  claim every id: DocumentId {
+    result.at_home.has(id)
+      == (@at_home.has(id)
+        and (not @holds(id) or any objection in result.objections { objection.document == id }))
+  }
+
   claim every step in result.steps { not @at_home.has(step.id) }
   claim every entry in result.from_home {
     @at_home.has(entry.id)
@@ -226,6 +230,7 @@ pub fn CaseFile.draft_slip(
   objected = objections.map(objection => objection.document)
   wanted = objected.filter(id => not @at_home.has(id))
   in_hand = (@old_papers + @new_papers).filter(id => not objected.has(id))
+  at_home = @at_home.filter(id => not in_hand.has(id))
   Slip {
     objections,
     in_hand,
@@ -234,11 +239,11 @@ pub fn CaseFile.draft_slip(
       places,
       office,
       wanted,
-      in_hand + @at_home,
+      in_hand + at_home,
       correctable: @correctable(objections),
     ),
-    at_home: @at_home,
-    from_home: @at_home
+    at_home,
+    from_home: at_home
       .filter(id => objected.has(id))
       .map(id => Entry { id, details: itinerary.copy_of(documents, id) }),
   }

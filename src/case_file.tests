@@ -255,7 +255,6 @@ test "a paper that doesn't come from home is still missing, and gets a step once
     expect marks_on(team.clerk, number) == ["police_report"]
     expect answer(team.rita, number, "records", [faulty("police_report")]) fails e
       and e.message.contains("not faulty")
-    expect mark(team.clerk, number, "letter") fails e and e.message.contains("can't be marked")
 
     records = team.rita.open_tab("/files/1/desks/records")
     expect records.attribute("Police report: missing", "aria-pressed") == "true"

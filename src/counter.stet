@@ -108,11 +108,11 @@ export mutation correct_papers(
   claim if succeeds { has_new_papers(db, seen.value.number, papers) }
 
   var file = seen_file(db, user, seen)
-  unmarked = no_longer_at_home(db, file, papers)
+  was_at_home = file.at_home
   procedure.correct_papers(edit file, papers)
   if file.new_papers == seen.value.new_papers { return }
 
-  details = handed_in(db, papers) + unmarked
+  details = handed_in(db, papers) + no_longer_at_home(db, was_at_home, file)
   history.save(edit db, tx, seen.value.number, file, "Corrected the papers", details)
 }
 
@@ -171,9 +171,9 @@ export mutation take_in(user: User, edit db: State, edit tx: Tx, seen: Seen<Roun
   claim if succeeds { has_new_papers(db, seen.value.number, papers) }
 
   var file = seen_file(db, user, seen)
-  unmarked = no_longer_at_home(db, file, papers)
+  was_at_home = file.at_home
   procedure.take_in(edit file, papers, tx.now)
-  details = handed_in(db, papers) + unmarked
+  details = handed_in(db, papers) + no_longer_at_home(db, was_at_home, file)
   history.save(edit db, tx, seen.value.number, file, history.came_back, details)
 }
 
@@ -213,10 +213,10 @@ fn handed_in(db: State, papers: [DocumentId]) -> List<Text> {
   [if names.is_empty() { "Nothing was handed in." } else { "Handed in: {names.join(", ")}" }]
 }
 
-// Says, for the history, which marks go when these papers are handed in.
-fn no_longer_at_home(db: State, file: CaseFile, papers: [DocumentId]) -> List<Text> {
-  names = file.at_home.filter(id => papers.has(id)).map(id => documents.find(db, id).name).sorted()
-  line_of("No longer marked as at home", names)
+// Says, for the history, which of these marks the file has lost.
+fn no_longer_at_home(db: State, marks: [DocumentId], file: CaseFile) -> List<Text> {
+  lost = marks.filter(id => not file.at_home.has(id))
+  line_of("No longer marked as at home", lost.map(id => documents.find(db, id).name).sorted())
 }
 
 fn line_of(label: Str, names: [Text]) -> List<Text> {

@@ -123,7 +123,12 @@ test "a clerk marks and unmarks what's at home, and the history has each change"
   play(() => {
     team = staffed_office()
     tab = team.clerk.open_tab("/files/{objected_file(team)}")
-    expect tab.texts(css(".at-home label")) == ["Fee voucher", "Passport photos", "Police report"]
+    expect tab.texts(css(".at-home label")) == [
+      "Fee voucher",
+      "Passport photos",
+      "Police report",
+      "Ward recommendation (another, good copy)",
+    ]
     tab.click("Passport photos: at home")
     tab.click("Mark a document…")
     tab.click("School certificate")
@@ -182,10 +187,8 @@ test "marks last from visit to visit, until their papers are handed in" {
     expect marks_on(team.clerk, number) == ids("schooling")
     expect viewed(team.clerk, number).history[0].details[1]
       == "No longer marked as at home: Passport photos"
-    for held in ids("photos birth") {
-      expect mark(team.clerk, number, held) fails e
-        and e.message.contains("in the file can't be marked")
-    }
+    for held in ids("photos birth") { mark(team.clerk, number, held) }
+    expect marks_on(team.clerk, number) == ids("birth photos schooling")
   })
 }
 
@@ -221,7 +224,7 @@ test "a marked document can't be removed from the catalog, or a removed one mark
   })
 }
 
-test "when two clerks mark documents as one of them is handed in, only the other stays marked" {
+test "when two clerks mark documents as one is handed in, its mark stays only if it came later" {
   play(() => {
     team = staffed_office()
     seen = Seen.of(viewed(team.clerk, objected_file(team)).round)
@@ -232,9 +235,12 @@ test "when two clerks mark documents as one of them is handed in, only the other
       Server.counter.correct_papers(seen, ids("birth letter voucher")),
     ]
     replies = simulate(only: [], () => tasks.map_index(3, i => senders[i].post_call(sent[i])))
-    was_marked = viewed(team.clerk, 1).history.any(line => line.details == ["Fee voucher"])
-    expect replies.map(reply => reply.status()) == [200, if was_marked { 200 } else { 400 }, 200]
-    expect marks_on(team.clerk, 1) == ["photos"]
+    expect replies.map(reply => reply.status()) == [200, 200, 200]
+    lines = viewed(team.clerk, 1).history.reversed()
+    marked_at = lines.find_where(line => line.details == ["Fee voucher"]) else never
+    handed_in_at = lines.find_where(line => line.summary == "Corrected the papers") else never
+    expect marks_on(team.clerk, 1)
+      == ids(if marked_at > handed_in_at { "photos voucher" } else { "photos" })
   })
 }
 
@@ -326,7 +332,7 @@ test "a change of marks only adds boxes after the rest, and each box goes on wor
       expect menu_items(tab) == items
       expect marks_on(team.clerk, number) == marks.sorted()
       expect tab.is_checked("{title}: at home") == marks.has(id)
-      expect tab.texts(css(".step h4")).all(step => after.has(step) or step.starts_with("Citizen"))
+      expect tab.texts(css(".step h4")).all(step => after.any(it => it.starts_with(step)))
     }
   })
 }

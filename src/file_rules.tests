@@ -233,6 +233,30 @@ test "a mark changes only by itself in the office, or when its paper is handed i
   }
 }
 
+test "a mark on a paper in the file goes just when a copy is handed in" {
+  marked = CaseFile { ..objected(), at_home: ["birth"] }
+  expect verdict("clerk", objected(), marked) == ""
+
+  away = returned(marked)
+  var corrected = copy marked, unticked = copy marked, back = copy away
+  procedure.correct_papers(edit corrected, ["birth", "letter"])
+  procedure.correct_papers(edit unticked, [])
+  var ticked_again = copy unticked
+  procedure.correct_papers(edit ticked_again, ["birth"])
+  procedure.take_in(edit back, ["birth"], at)
+
+  rule = "a mark changes only by itself"
+  for (was, now) in [(copy marked, corrected), (marked, copy unticked)] {
+    expect verdict("clerk", was, now) == ""
+    expect verdict("clerk", was, CaseFile { ..now, at_home: [] }).contains(rule)
+  }
+
+  for (was, now) in [(unticked, ticked_again), (away, back)] {
+    expect verdict("clerk", was, now) == ""
+    expect verdict("clerk", was, CaseFile { ..now, at_home: ["birth"] }).contains(rule)
+  }
+}
+
 test "a mark refers to a document that exists" {
   rule = "whatever a file refers to exists"
   expect verdict("clerk", new_file(), CaseFile { ..new_file(), at_home: ["deed"] }) == rule

@@ -33,7 +33,8 @@ pub fn correct_papers(edit file: CaseFile, papers: [DocumentId]) {
   check_in_office(file)
   if papers.sorted() == file.new_papers { return }
 
-  file.at_home.retain(id => not papers.has(id))
+  // Only a paper that's newly ticked is being handed in.
+  file.at_home = file.at_home.filter(id => not papers.has(id) or file.new_papers.has(id))
   file.new_papers = papers.sorted()
   file.corrections += 1
 }
@@ -43,12 +44,10 @@ pub fn mark(edit file: CaseFile, document: DocumentId, is_at_home: Bool) {
   claim succeeds == (old file.status == :in_office)
 
   check_in_office(file)
-  if not is_at_home {
-    file.at_home.retain(id => id != document)
-  } else if file.holds(document) {
-    fail calls.invalid("A paper that's in the file can't be marked as at home.")
-  } else {
+  if is_at_home {
     file.at_home.push_unique(document)
+  } else {
+    file.at_home.retain(id => id != document)
   }
 }
 

@@ -38,7 +38,9 @@ pub fn lists_only_what_is_needed(file: CaseFile, slip: Slip) -> Bool {
 // A slip counts on the copy at home, unless the file's own is sound.
 pub fn follows_the_marks(db: State, file: CaseFile, slip: Slip) -> Bool {
   slip.at_home.all(id => file.at_home.has(id))
-    and file.at_home.all(id => slip.at_home.has(id) == (not holds(file, id) or is_objected_to(slip, id)))
+    and file.at_home.all(
+      id => slip.at_home.has(id) == (not holds(file, id) or is_objected_to(slip, id))
+    )
     and slip.steps.all(step => not file.at_home.has(step.id))
     and slip.from_home.all(entry => {
       file.at_home.has(entry.id)

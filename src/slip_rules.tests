@@ -116,6 +116,20 @@ test "a slip sends nobody for what's at home, and relies on nothing else being t
   expect verdict_on(file, Slip { ..slip_for(plain), at_home: file.at_home }).contains(rule)
 }
 
+test "a slip counts on the copy at home just when the file's own is objected to" {
+  rule = "sends nobody for what's at home"
+  sound = marked(file_with("birth", [missing("letter")]), "birth")
+  expect verdict_on(sound, slip_for(sound)) == ""
+  expect verdict_on(sound, Slip { ..slip_for(sound), at_home: ["birth"] }).contains(rule)
+
+  unmarked = file_with("birth", [missing("letter"), faulty("birth")])
+  torn = marked(unmarked, "birth")
+  expect verdict_on(torn, slip_for(torn)) == ""
+  expect verdict_on(torn, Slip { ..slip_for(unmarked), at_home: ["birth"] }).contains(rule)
+  expect verdict_on(torn, Slip { ..slip_for(torn), in_hand: ["birth"] })
+    .contains("relies only on sound papers")
+}
+
 test "only what's marked and objected to is to be brought from home, under its own name" {
   plain = file_with("", [missing("letter")])
   file = marked(plain, "letter photo")

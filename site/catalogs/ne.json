@@ -3,6 +3,7 @@
   "site/src/wording.Say.missing: Missing": "छुटेको",
   "site/src/wording.Say.faulty: Get it corrected": "सच्याएर ल्याउनुहोस्",
   "site/src/wording.Say.get_new: Get a new one": "नयाँ बनाएर ल्याउनुहोस्",
+  "site/src/wording.Say.faulty_in_file: The copy in your file is faulty": "तपाईंको फाइलमा भएको प्रतिमा त्रुटि छ",
   "site/src/wording.Say.faulty_copy: {name} (faulty copy)": "{name} (त्रुटि भएको प्रति)",
   "site/src/wording.Say.at_home: {name} (at home)": "{name} (घरमा भएको)",
   "site/src/wording.Say.from_home: Bring from home": "घरबाट ल्याउनुहोस्",

@@ -72,7 +72,7 @@ pub view SlipContents(slip: Slip) {
               <h4>{name_of(entry.details)}</h4>
               <Reasons
                 objections={objections_to(entry.id, slip.objections)}
-                if_faulty={Say.get_new}
+                if_faulty={Say.faulty_in_file}
               />
             </li>
           }

@@ -9,6 +9,7 @@ pub table Say                              | text: Literal? {
   missing                                  | `Missing`
   faulty                                   | `Get it corrected`
   get_new                                  | `Get a new one`
+  faulty_in_file                           | `The copy in your file is faulty`
   faulty_copy(name: Text)                  | `{name} (faulty copy)`
   at_home(name: Text)                      | `{name} (at home)`
   from_home                                | `Bring from home`

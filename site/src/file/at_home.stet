@@ -17,23 +17,29 @@ pub view AtHome(file: FileView) {
       <Boxes file={file}/>
     } else {
       <ul>
-        for paper in file.at_home.sorted_by(it => it.name) { <li>{paper.name}</li> }
+        for paper in file.at_home.sorted_by(it => it.name) {
+          <li>{label_for(file, paper.id, paper.name)}</li>
+        }
       </ul>
     }
   </section>
 }
 
-// There's a box for each mark and each step, and a menu for the whole catalog. A paper that's in
-// the file has neither. Each tick is saved at once, so that the slip follows. The reply may come as
-// the clerk aims the next click, so a box keeps its place, and new ones only go at the end.
+fn label_for(file: FileView, id: Str, name: Str) -> Text {
+  is_held = file.papers.any(it => it.id == id and (it.is_old or it.is_new))
+  if is_held { "{name} (another, good copy)" } else { name }
+}
+
+// There's a box for each mark and each step, and a menu for the whole catalog. Each tick is saved
+// at once, so that the slip follows. The reply may come as the clerk aims the next click, so a box
+// keeps its place, and new ones only go at the end.
 view Boxes(file: FileView) {
   live listed = Server.catalog.all()
-  live held = file.papers.filter(it => it.is_old or it.is_new).map(it => it.id)
-  live absent = (@listed?.documents else []).filter(it => not @held.has(it.id))
+  live documents = @listed?.documents else []
   live wanted = file.at_home.map(it => it.id) + (file.slip?.steps else []).map(it => it.id)
   var placed = List<DocumentId>()
   live boxed =
-    @placed + @absent.map(it => it.id).filter(id => @wanted.has(id) and not @placed.has(id))
+    @placed + @documents.map(it => it.id).filter(id => @wanted.has(id) and not @placed.has(id))
   live unsaved = Server.counter.set_at_home.pending.filter(it => it.args.number == file.number)
 
   task keep_places {
@@ -48,28 +54,29 @@ view Boxes(file: FileView) {
 
   <fieldset class="checklist">
     <legend class="sr-only">"At home"</legend>
-    if not @absent.is_empty() {
+    if not @documents.is_empty() {
       <menus.Menu class="link" type="button">
         view label() { "Mark a document…" }
-        for document in @absent {
+        for document in @documents {
           <menus.MenuItem on.click={mark(document.id, true)}>
-            {document.details.name}
+            {label_for(file, document.id, document.details.name)}
           </menus.MenuItem>
         }
       </menus.Menu>
     }
     for id in @boxed {
-      document = @absent.first_where(it => it.id == id) else continue
+      document = @documents.first_where(it => it.id == id) else continue
+      words = label_for(file, id, document.details.name)
       is_marked = @unsaved.last_where(it => it.args.document == id)?.args.is_at_home
         else file.at_home.any(it => it.id == id)
       <label>
         <input
           type="checkbox"
-          aria-label="{document.details.name}: at home"
+          aria-label="{words}: at home"
           checked={is_marked}
           on.change={mark(id, checked)}
         />
-        {document.details.name}
+        {words}
       </label>
     }
   </fieldset>
