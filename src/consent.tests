@@ -1,9 +1,10 @@
 import test_tabs { css }
-import server/scenarios { TestClient, kill, start }
+import server/scenarios { TestClient, becomes_true, kill, start }
 import ./answers { answer }
+import ./case_file { answered_file }
 import ./files { FileView, ObjectionView, complete, objected_file, returning, take_in, viewed }
 import ./main { play }
-import ./procedure { faulty, needs_new }
+import ./procedure { faulty, missing, needs_new }
 import ./sample { Team, staffed_office }
 
 with scenarios
@@ -109,5 +110,50 @@ test "a decision is refused if the objection has been reworded, or decided by so
     team.chief.send(Server.consent.decide(question, false))
     expect team.chief.send(Server.consent.decide(question, true)) fails e
       and e.code == "changed_elsewhere"
+  })
+}
+
+const consent_needed = "This will need the chief officer's consent."
+const consent_given = "This already has the chief officer's consent."
+const consent_refused = "The chief officer has already refused this objection, so it won't count."
+
+// Sita is back with new photos. Nobody asked for her voucher, until Records now does.
+fn with_late_voucher(team: Team) -> Int {
+  number =
+    answered_file(team, "duplicate", "letter police_report photos", [faulty("photos", "Blurred")])
+  team.clerk.send(returning(team.clerk, number))
+  take_in(team.clerk, number, "photos")
+  answer(team.rita, number, "records", [missing("voucher")])
+  number
+}
+
+test "a desk is told that another's objection was refused, and that other words need consent"
+    with test_tabs {
+  play(() => {
+    team = staffed_office()
+    team.chief.send(
+      Server.consent.decide(first_question(team.chief, with_late_voucher(team)), false)
+    )
+    form = team.anu.open_tab("/files/1/desks/accounts")
+    form.click("Fee voucher: missing")
+    expect form.texts(css("p.below")) == [consent_refused]
+    form.type("Note on Fee voucher", "Not paid")
+    expect form.texts(css("p.below")) == [consent_needed]
+    form.click("Send 1 objection")
+    expect viewed(team.clerk, 1).stage is :awaiting_consent
+  })
+}
+
+test "an open form shows consent as it comes" with test_tabs {
+  play(() => {
+    team = staffed_office()
+    question = first_question(team.chief, with_late_voucher(team))
+    form = team.anu.open_tab("/files/1/desks/accounts")
+    form.click("Fee voucher: missing")
+    expect form.texts(css("p.below")) == [consent_needed]
+    team.chief.send(Server.consent.decide(question, true))
+    expect becomes_true(15s, () => form.texts(css("p.below")) == [consent_given])
+    form.click("Send 1 objection")
+    expect viewed(team.clerk, 1).stage is :ready_to_return
   })
 }
