@@ -1,8 +1,11 @@
-import test_tabs { css }
-import server/scenarios { TestClient, becomes_true, kill, start }
+import test_tabs { BrowserTab, css }
+import server/scenarios { TestClient, becomes_true, kill, start, wait }
 import ./answers { answer }
 import ./case_file { answered_file }
-import ./files { FileView, ObjectionView, complete, objected_file, returning, take_in, viewed }
+import ./files {
+  FileView, ObjectionView, all_four, complete, correct_papers, objected_file, returning, take_in,
+  viewed,
+}
 import ./main { play }
 import ./procedure { faulty, missing, needs_new }
 import ./sample { Team, staffed_office }
@@ -155,5 +158,80 @@ test "an open form shows consent as it comes" with test_tabs {
     expect becomes_true(15s, () => form.texts(css("p.below")) == [consent_given])
     form.click("Send 1 objection")
     expect viewed(team.clerk, 1).stage is :ready_to_return
+  })
+}
+
+// With so few, one desk often picks the other's words.
+type Words = absent | torn | torn_and_ticked
+
+fn objection_in(words: Words) -> Objection {
+  match words {
+    :absent => missing("letter")
+    :torn => faulty("letter")
+    :torn_and_ticked => needs_new("letter")
+  }
+}
+
+type Decisions = List<(Words, Bool)> where it.size <= 3
+
+// Records objects in these words, and the chief officer decides, if that's called for.
+fn put_to_chief(team: Team, words: Words, has_consent: Bool) {
+  answer(team.rita, 1, "records", [objection_in(words)])
+  question = first_question(team.chief, 1)
+  if question.value.standing != :stands {
+    team.chief.send(Server.consent.decide(question, has_consent))
+  }
+}
+
+fn forecast_on(form: BrowserTab) -> Standing {
+  said = form.texts(css("p.below")).join(" ")
+  if said.contains("already refused") and said.contains("won't count") { return :refused }
+  if said.contains(consent_given) { return :has_consent }
+  if said.contains(consent_needed) { return :awaits_consent }
+  expect not said.contains("chief officer")
+  :stands
+}
+
+test "what a desk's form says about consent is what happens when it's sent" (
+  on_slip: [Words?; 2],
+  earlier: Decisions,
+  is_corrected: Bool,
+  mine: Words,
+  meanwhile: Decisions,
+  hears_of_it: Bool,
+) with test_tabs {
+  set_time_limit(5m)
+  play(() => {
+    team = staffed_office()
+    asked = on_slip.map(words => [words].filter_map(it => it.map(objection_in)))
+    _ = answered_file(team, "duplicate", all_four, asked[0] + [faulty("photos")], asked[1])
+    team.clerk.send(returning(team.clerk, 1))
+    take_in(team.clerk, 1, "photos")
+    for (words, has_consent) in earlier { put_to_chief(team, words, has_consent) }
+    if is_corrected { correct_papers(team.clerk, 1, "letter photos") }
+
+    form = team.anu.open_tab("/files/1/desks/accounts")
+    objection = objection_in(mine)
+    form.click("Ward recommendation: {objection.fault.name}")
+    form.type("Note on Ward recommendation", " {objection.reason} ")
+    tick = "Ward recommendation: needs a new one"
+    if mine != :absent and form.is_checked(tick) != objection.needs_new { form.click(tick) }
+
+    if not hears_of_it { form.set_network(:offline) }
+    for (words, has_consent) in meanwhile { put_to_chief(team, words, has_consent) }
+    wait(20s)
+    form.set_network(:ok)
+    var told = forecast_on(form)
+    form.click("Send 1 objection")
+    if form.address() != "/" {
+      // Only a decision on these words, or on a paper that this desk has asked for, stops a press.
+      expect meanwhile.any(it => it.0 == mine or on_slip[1] is not none)
+      told = forecast_on(form)
+      form.click("Send 1 objection")
+    }
+
+    expect form.address() == "/"
+    expect viewed(team.anu, 1).desks[1].objections.map(it => (it.objection, it.standing))
+      == [(objection, told)]
   })
 }
