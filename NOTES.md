@@ -28,6 +28,7 @@
 ### The file
 - A file is returned or completed only if every desk has answered since its papers last changed.
 - A new objection to an unchanged document reaches a slip only with a chief officer's consent.
+- What a desk's form says about consent is what happens when it's sent.
 - A file isn't returned or completed while an objection waits for that decision.
 - A file is completed only when every desk has answered and no objection stands.
 - An objection on the last slip ends only because its document was handed in, or because someone chose to end it and the history says who.
@@ -54,6 +55,7 @@
 - Rewording an unmet objection, or changing its fault or its tick, needs consent, unless the new words are on the last slip too. The chief officer sees both wordings, and is told that refusing ends that desk's objection altogether. The history quotes the old words at the rewording and at a refusal.
 - A desk that rewords its unmet objection in words that were already refused on this visit drops it. Its form warns of that, and the history says so.
 - The chief officer's decision on an objection lasts until the file is next returned. A refused objection counts as not made, unless a clerk then records that a new copy of its document came, so that it needs no consent.
+- A desk's form says of each new objection to an unchanged document that it will need consent, has it, or has been refused and won't count, whichever desk first made it. An open form shows a decision as it comes. If the form has missed one on an objection that it's sending, that press is stopped so that the officer looks again.
 - A file with no standing objection can't be returned.
 - A file can be withdrawn at any time before it's closed, with a reason.
 - The chief officer may give a document a **correction**: a place, other documents to show there, and advice. Its advice replaces the usual even if it's blank.

@@ -3,10 +3,10 @@ import calls { Seen }
 import unicode
 import server/backend { Tx, User }
 import /share/entries { DeskId }
-import /share/objections { Objection, finding }
+import /share/objections { Objection, Standing, finding }
 import ./access
 import ./account { name_of }
-import ./case_file { CaseFile }
+import ./case_file { CaseFile, Ruling }
 import ./desks
 import ./documents
 import ./files { Paper, Round }
@@ -49,6 +49,7 @@ pub data Sheet {
   papers: List<Paper>,
   other_documents: List<Paper>,
   on_last_slip: List<Objection>,
+  rulings: List<Ruling>,  // on any desk's objections
 }
 
 export query sheet(user: User, db: State, number: Int, desk: DeskId) -> Sheet {
@@ -64,21 +65,32 @@ export query sheet(user: User, db: State, number: Int, desk: DeskId) -> Sheet {
     papers: named.map(id => Paper(db, file, id)),
     other_documents: others.map(id => Paper(db, file, id)).sorted_by(paper => paper.name),
     on_last_slip: file.slips.last()?.slip.objections else [],
+    rulings: file.rulings,
   }
 }
 
+// `told` is what the form said about consent for each objection. It isn't in the basis, where a
+// decision on some other objection would stop the desk too.
 export mutation give(
   user: User,
   edit db: State,
   edit tx: Tx,
   seen: Seen<Basis>,
   objections: List<Objection>,
+  told: List<Standing>? = none,
 ) {
   // The store's rules follow an objection from the saved answer to the slip. This gets it that far.
   claim if succeeds {
     db.files.row(seen.value.round.number) is some(now)
       and now.answers.get(seen.value.desk) is some(answer)
       and says_the_same(answer.objections, objections)
+  }
+
+  // What the form said about consent is what happens.
+  claim if succeeds and told is some(standings) {
+    db.files.row(seen.value.round.number) is some(now)
+      and now.answers.get(seen.value.desk) is some(answer)
+      and answer.objections.map(it => now.standing(it)) == standings
   }
 
   (number, desk) = (seen.value.round.number, seen.value.desk)
@@ -89,6 +101,10 @@ export mutation give(
   tidy = tidied(objections)
   changes = changes_to_unmet(db, file, desk, tidy)
   procedure.answer(edit file, desk, tidy, user.id, name_of(db, user.id), tx.now)
+  if told is some(standings) {
+    Seen.of(standings).check_unchanged(tidy.map(it => file.standing(it)))
+  }
+
   verdict = if tidy.is_empty() { "cleared the file" } else { "objected" }
   summary = "{desks.find(db, desk).name} {verdict}"
   details = tidy.map(objection => describe(db, objection)) + changes

@@ -5,7 +5,7 @@ import unicode
 import widgets/menus
 import widgets/toasts
 import /share/entries { DocumentId }
-import /share/objections { Fault, Objection, finding }
+import /share/objections { Fault, Objection, Standing, finding }
 import /share/words { Note }
 import /src/answers { Sheet }
 import /src/files { Paper }
@@ -23,6 +23,23 @@ fn Mark.new(objection: Objection) -> Mark {
 // The tick is kept while it's hidden, in case the officer goes back to Faulty.
 fn Mark.without_hidden_tick(self) -> Mark {
   Mark { ..self, needs_new: @needs_new and @fault is some(:faulty) }
+}
+
+// As it would be sent.
+fn Mark.tidied(self) -> Mark {
+  Mark { ..@without_hidden_tick(), reason: unicode.trim(@reason) }
+}
+
+// What will become of this objection. The server refuses an answer for which that's no longer so.
+fn forecast(sheet: Sheet, paper: Paper, mark: Mark) -> Standing {
+  tidy = mark.tidied()
+  is_repeated = sheet.on_last_slip.any(it => it.document == paper.id and Mark(it) == tidy)
+  if is_repeated or not paper.is_unchanged { return :stands }
+
+  ruling = sheet.rulings.first_where(
+    it => it.objection.document == paper.id and Mark(it.objection) == tidy
+  ) else return :awaits_consent
+  if ruling.has_consent { :has_consent } else { :refused }
 }
 
 fn objection_for(paper: Paper, mark: Mark) -> Objection? {
@@ -72,7 +89,7 @@ view AnswerForm(sheet: Sheet) {
   live marks = laid_over(@saved, @changes)
   live shown = sheet.papers + sheet.other_documents.filter(paper => @marks.has(paper.id))
   live others = sheet.other_documents.filter(paper => not @marks.has(paper.id))
-  live count = @shown.count(paper => @marks.get(paper.id)?.fault is not none)
+  live objected = @shown.filter(paper => @marks.get(paper.id)?.fault is not none)
   live has_unsent =
     @shown.any(paper => (@marks.get(paper.id) else Mark {}) != (@saved.get(paper.id) else Mark {}))
 
@@ -85,7 +102,8 @@ view AnswerForm(sheet: Sheet) {
 
   fn send() {
     objections = @shown.filter_map(paper => objection_for(paper, try @marks.get(paper.id)))
-    await Server.answers.give(@decision.seen, objections)
+    told = @objected.filter_map(paper => forecast(sheet, paper, try @marks.get(paper.id)))
+    await Server.answers.give(@decision.seen, objections, told: told)
     toasts.show("Your answer on file {sheet.basis.round.number} is saved.", kind: :success)
     router.push("/")
   }
@@ -93,9 +111,11 @@ view AnswerForm(sheet: Sheet) {
   <form data-never-store="" on.submit={await send()}>
     <ul class="list">
       for paper in @shown {
+        mark = @marks.get(paper.id) else Mark {}
         <MarkRow
           paper={paper}
-          mark={@marks.get(paper.id) else Mark {}}
+          mark={mark}
+          standing={forecast(sheet, paper, mark)}
           saved={@saved.get(paper.id) else Mark {}}
           asked={sheet.on_last_slip}
           refused={sheet.basis.refused}
@@ -115,10 +135,10 @@ view AnswerForm(sheet: Sheet) {
     }
     <FormButtons
       accept={
-        if @count == 0 {
+        if @objected.is_empty() {
           "Clear this file"
         } else {
-          "Send {@count.with_noun("objection", "objections")}"
+          "Send {@objected.size.with_noun("objection", "objections")}"
         }
       }
       on.cancel={router.push("/files/{sheet.basis.round.number}")}
@@ -126,11 +146,11 @@ view AnswerForm(sheet: Sheet) {
   </form>
 }
 
-// `asked` has the last slip's objections. The warning about consent is only a forecast of what the
-// server will decide.
+// `asked` has the last slip's objections, and `refused` the words that would end an unmet one.
 view MarkRow(
   paper: Paper,
   mark: Mark,
+  standing: Standing,
   saved: Mark,
   asked: [Objection],
   refused: [Objection],
@@ -139,9 +159,9 @@ view MarkRow(
   live is_held = paper.is_old or paper.is_new
   live unmet =
     asked.filter(it => it.document == paper.id and paper.is_unchanged).map(it => Mark(it))
-  live tidy = Mark { ..mark.without_hidden_tick(), reason: unicode.trim(mark.reason) }
+  live tidy = mark.tidied()
   live is_repeated = @unmet.has(@tidy)
-  live is_refused = refused.any(it => it.document == paper.id and Mark(it) == @tidy)
+  live ends_unmet = refused.any(it => it.document == paper.id and Mark(it) == @tidy)
 
   <li class="mark">
     <div>
@@ -181,14 +201,21 @@ view MarkRow(
           "It needs a new one, and correcting it won't do"
         </label>
       }
-      if @is_repeated {
-        <p class="below muted">"Repeated from the last slip, since the document hasn't come."</p>
-      } else if @is_refused {
-        <p class="below warning">
-          "The chief officer has refused these words, so sending them ends your desk's objection altogether."
+      match standing {
+        :stands => if @is_repeated {
+          <p class="below muted">"Repeated from the last slip, since the document hasn't come."</p>
+        }
+        :awaits_consent => <p class="below warning">
+          "This will need the chief officer's consent."
         </p>
-      } else if paper.is_unchanged {
-        <p class="below warning">"This will need the chief officer's consent."</p>
+        :has_consent => <p class="below muted">"This already has the chief officer's consent."</p>
+        :refused => <p class="below warning">
+          if @ends_unmet {
+            "The chief officer has already refused these words, so they won't count, and sending them ends your desk's objection altogether."
+          } else {
+            "The chief officer has already refused this objection, so it won't count."
+          }
+        </p>
       }
     }
     if saved.fault is some(fault) and mark.without_hidden_tick() != saved {
