@@ -1,8 +1,11 @@
-import server/scenarios
+import test_tabs { css }
+import server/scenarios { TestClient }
 import ./account { signed_in }
-import ./main { play }
+import ./case_file { earlier_chief }
+import ./main { play, play_on }
+import ./places
 import ./sample
-import ./documents
+import ./documents { entry_for }
 import ./desks
 import ./services
 
@@ -66,4 +69,52 @@ test "two names clash just when they have the same words" (first: Typed, second:
   } else {
     expect check_name_is_free(rows, "second", text_of(second), name => name) succeeds
   }
+}
+
+fn rename(chief: TestClient, id: Str, name: Str, nepali_name: Str) {
+  was = entry_for(chief, id).details
+  _ = chief.send(Server.documents.update(id, Edit.of(was, Document { ..was, name, nepali_name })))
+}
+
+test "a name that a Nepali page gives to another of its kind is refused, and explained"
+    with scenarios, test_tabs {
+  play(() => {
+    chief = signed_in("chief")
+    chief.send(Server.sample.load())
+    rename(chief, "letter", "Ward recommendation", "सिफारिस")
+    tab = chief.open_tab("/catalog/documents")
+    tab.click("Edit School certificate")
+    tab.type("Name in Nepali", " सिफारिस ")
+    tab.click("Save")
+    expect tab.is_visible(
+      "A Nepali page would name this the same as “Ward recommendation”. Give it a Nepali name of its own."
+    )
+
+    _ = chief.send(Server.places.add(Place { name: "Notary", nepali_name: "सिफारिस" }))
+    expect chief.send(Server.places.add(Place { name: "Court", nepali_name: "सिफारिस" })) fails e
+      and e.message.contains("the same as “Notary”")
+
+    rename(chief, "photos", "Passport photos", "")
+    rename(chief, "voucher", "Tax receipt", "")
+    expect rename(chief, "kinship", "Relationship certificate", "tax receipt") fails e
+      and e.message.contains("the same as “Tax receipt”")
+  })
+}
+
+// The last build that allowed it saved these. Its chief officer loaded the sample, and gave the
+// recommendation and the school certificate one Nepali name. A file for a passport, with its three
+// papers and those two, was then returned for a misspelt citizenship certificate.
+const same_nepali_name = embed "fixtures/same_nepali_name/"
+
+test "saved data with one Nepali name for two papers opens, and its slip lists both"
+    with scenarios, test_tabs {
+  play_on(same_nepali_name, () => {
+    chief = earlier_chief()
+    expect chief.open_tab("/files/1/slips/1?lang=ne").texts(css(".take-along"))
+      == ["साथमा लैजानुहोस्: नागरिकताको प्रमाणपत्र (त्रुटि भएको प्रति), सिफारिस, सिफारिस"]
+
+    // The pair doesn't hold up the rest of the catalog, and either can be renamed.
+    rename(chief, "voucher", "Tax receipt", "")
+    rename(chief, "schooling", "School certificate", "शैक्षिक प्रमाणपत्र")
+  })
 }
