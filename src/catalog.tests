@@ -118,3 +118,42 @@ test "saved data with one Nepali name for two papers opens, and its slip lists b
     rename(chief, "schooling", "School certificate", "शैक्षिक प्रमाणपत्र")
   })
 }
+
+type Kind = document | place | service
+
+// With no Nepali name, it has a blank one.
+data Naming { name: (Word, Bool, Space), nepali_name: (Word, Bool, Space)?, blank: Space? }
+type Namings = List<Naming> where 2 <= it.size <= 4
+
+fn add_named(chief: TestClient, kind: Kind, naming: Naming) {
+  name = text_of([naming.name])
+  nepali_name = naming.nepali_name.map(it => text_of([it])) else Text(naming.blank?.text else "")
+  _ = match kind {
+    :document => chief.send(Server.documents.add(Document { name, nepali_name, place: "bank" }))
+    :place => chief.send(Server.places.add(Place { name, nepali_name }))
+    :service => chief.send(Server.services.add(Service { name, nepali_name, desks: ["records"] }))
+  }
+}
+
+test "something is refused just when a page in either language has one of its kind by that name" (
+  namings: Namings,
+) with scenarios {
+  set_time_limit(5m)
+  play(() => {
+    chief = signed_in("chief")
+    chief.send(Server.sample.load())
+    for kind in Kind.all {
+      var in_english = List<Word>(), in_nepali = List<Word>()
+      for naming in namings {
+        (english, nepali) = (naming.name.0, (naming.nepali_name else naming.name).0)
+        if in_english.has(english) or in_nepali.has(nepali) {
+          expect add_named(chief, kind, naming) fails e and e.kind is :invalid
+        } else {
+          add_named(chief, kind, naming)
+          in_english.push(english)
+          in_nepali.push(nepali)
+        }
+      }
+    }
+  })
+}
