@@ -20,7 +20,8 @@
 - What a correction needs through others includes what it takes to issue them and what *their* corrections need, even if they're sound and in the file.
 - A slip leaves nothing out. It has every objection that stands, and whatever its steps show, unless the file has a sound copy or it's at home.
 - Someone who follows a slip has all that the catalog asks for at each counter, and ends with every document objected to. A faulty copy serves only for its own correction.
-- Nobody is sent for a document that they don't need, or that they have at home.
+- Nobody is sent for a document that they don't need, or that's marked as at home.
+- "Take these with you" has one entry for each paper, in either language, even if two have the same name.
 - The choice of which place is this office never adds a document to a journey, drops one from it, or changes where one is got.
 - A slip never changes once it's issued, even if the catalog or that choice does.
 - No document needs itself, through any mix of issuing and correcting.
@@ -67,13 +68,14 @@
 - Recording that a copy was handed in removes its mark, and that line of history says so. A correction does that only for the papers that it newly ticks. Unticking a paper neither removes a mark nor brings one back.
 - A marked document gets no step. If an objection to it stands, it's listed under "Bring from home", after the stops, and a step that shows it counts on the copy at home. There a faulty objection reads "The copy in your file is faulty". A slip may have no stops.
 - A mark keeps its document in the catalog, even once the file is closed. It doesn't add a row to the file's papers or to a desk's form.
-- "Take these with you" names, once, each paper that a step shows and that the applicant starts out with. It says which are faulty copies, and which are at home.
+- "Take these with you" names each paper that a step shows and that the applicant starts out with. It says which are faulty copies, and which are at home.
 - The public guide only issues documents, so corrections make no difference to it.
 - The chief officer may choose one of the places as **this office**, and change or clear that. The other staff can see it, and the list of places shows it. It stays chosen if it's renamed, and can't be removed while it's chosen. The sample chooses "District office".
 - What's issued or corrected at this office goes at the end of a journey, together, as the last stop. A correction goes by where it's corrected. That holds for a draft, which follows the choice at once, for a slip as it's issued, and for the public guide. No stop is added just for handing the papers in.
 - A document from this office comes before the last stop only if a step elsewhere has to follow it, directly or through other steps.
 - Otherwise a journey keeps one place's documents together where it can, but doesn't promise the fewest possible stops.
 - No two places, documents, services or desks have the same name, whatever their capitals and spacing.
+- A document, place or service isn't saved if a Nepali page would name it the same as another of its kind, whatever the capitals and spacing. One with no Nepali name goes by its other name there. A pair that an earlier build saved stays, but neither can be saved again until they differ.
 - A line of history, a desk's answer and a slip's "Issued by" keep the name that the person had at the time. Lists of staff and seats show today's.
 - The history of a correction to an applicant gives each changed detail, before and after. Only those who may see the applicant's details see these. A reprinted slip or receipt has the corrected details in its heading.
 - A receipt has the day that the file was opened or last taken back in, and nothing else moves that date. A slip has the day that it was issued.

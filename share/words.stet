@@ -6,3 +6,8 @@ pub type Name = Text
     "Enter a name of up to 100 characters."
 
 pub type Note = Text where it.char_count() <= 300, "Keep this to 300 characters."
+
+// What a Nepali page calls something. The chief officer may have left its Nepali name blank.
+pub fn in_nepali(name: Str, nepali_name: Str) -> Text {
+  if nepali_name.is_blank() { name } else { nepali_name }
+}

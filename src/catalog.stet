@@ -3,7 +3,7 @@ import calls { Edit }
 import unicode
 import server/backend { User }
 import /share/entries { Desk, Document, Entry, Office, Place, Service }
-import /share/words { Name }
+import /share/words { Name, in_nepali }
 import ./access
 import ./state { State }
 
@@ -52,6 +52,29 @@ pub fn check_name_is_free<T>(rows: [(Text, T)], id: Str, name: Str, name_of: fn(
   key = key_of(name)
   if rows.any(((other_id, other)) => other_id != id and key_of(name_of(other)) == key) {
     fail calls.invalid("That name is already on the list.", field: "name")
+  }
+}
+
+// The same for both names of something that applicants read about. Earlier builds saved Nepali
+// names that clash, so this isn't one of the store's invariants.
+pub fn check_names_are_free<T>(
+  rows: [(Text, T)],
+  id: Str,
+  row: T,
+  names_of: fn(T) -> (Text, Text),
+) {
+  (name, nepali_name) = names_of(row)
+  check_name_is_free(rows, id, name, other => names_of(other).0)
+
+  key = key_of(in_nepali(name, nepali_name))
+  for (other_id, other) in rows {
+    (other_name, other_nepali_name) = names_of(other)
+    if other_id != id and key_of(in_nepali(other_name, other_nepali_name)) == key {
+      fail calls.invalid(
+        "A Nepali page would name this the same as “{other_name}”. Give it a Nepali name of its own.",
+        field: "nepali_name",
+      )
+    }
   }
 }
 

@@ -26,13 +26,15 @@ fn faulty_copy(step: Step) -> List<Text> {
 }
 
 // The names of the papers that the applicant already has, and will be asked to show on the way.
+// Two papers may have one name, so they're told apart by their ids.
 fn to_take_along(steps: [Step], in_hand: [DocumentId], at_home: [DocumentId]) -> List<Text> {
-  var names = List<Text>()
+  var names = List<Text>(), seen = Set<DocumentId>()
   for step in steps {
     names += faulty_copy(step)
     for shown in step.show {
-      if in_hand.has(shown.id) { names.push_unique(name_of(shown.details)) }
-      if at_home.has(shown.id) { names.push_unique(say(:at_home(name_of(shown.details)))) }
+      if not seen.add(shown.id) { continue }
+      if in_hand.has(shown.id) { names.push(name_of(shown.details)) }
+      if at_home.has(shown.id) { names.push(say(:at_home(name_of(shown.details)))) }
     }
   }
 

@@ -3,6 +3,7 @@ import messages
 // The words that applicants read, which site/catalogs/ne.json has in Nepali.
 import icons { Icon }
 import locale
+import /share/words { in_nepali }
 
 pub table Say                              | text: Literal? {
   stop(number: Int)                        | `Stop {number}`
@@ -50,9 +51,9 @@ pub Say is translated
 
 fn is_nepali() -> Bool { locale.language().starts_with("ne") }
 
-// Chooses between the two names that the chief officer gave something. The second may be blank.
+// Chooses between the two names that the chief officer gave something.
 pub fn named(name: Str, nepali_name: Str) -> Text {
-  if is_nepali() and not nepali_name.is_blank() { nepali_name } else { name }
+  if is_nepali() { in_nepali(name, nepali_name) } else { name }
 }
 
 // The heading of a slip, which may have no steps.
