@@ -1,7 +1,7 @@
 # Notes
 
 ## Open questions
-- What if something that's got elsewhere needs a document from this office, as when a bank asks to see the citizenship certificate? The office can't then be only the last stop, and we kept the rule of order. Just the documents that have to come earlier do, and the rest still go at the end, so the office may be two stops or more. Would you prefer the rest to be got on the earlier visit too? It never happens in the sample.
+None.
 
 ## Rules that always hold
 
@@ -23,6 +23,7 @@
 - Nobody is sent for a document that they don't need, or that's marked as at home.
 - "Take these with you" has one entry for each paper, in either language, even if two have the same name.
 - The choice of which place is this office never adds a document to a journey, drops one from it, or changes where one is got.
+- A document from this office comes before the last stop only if a step elsewhere has to follow it, directly or through other steps. The rest still go at the end, so the office may be two stops or more.
 - A slip never changes once it's issued, even if the catalog or that choice does.
 - No document needs itself, through any mix of issuing and correcting.
 
@@ -72,7 +73,6 @@
 - The public guide only issues documents, so corrections make no difference to it.
 - The chief officer may choose one of the places as **this office**, and change or clear that. The other staff can see it, and the list of places shows it. It stays chosen if it's renamed, and can't be removed while it's chosen. The sample chooses "District office".
 - What's issued or corrected at this office goes at the end of a journey, together, as the last stop. A correction goes by where it's corrected. That holds for a draft, which follows the choice at once, for a slip as it's issued, and for the public guide. No stop is added just for handing the papers in.
-- A document from this office comes before the last stop only if a step elsewhere has to follow it, directly or through other steps.
 - Otherwise a journey keeps one place's documents together where it can, but doesn't promise the fewest possible stops.
 - No two places, documents, services or desks have the same name, whatever their capitals and spacing.
 - A document, place or service isn't saved if a Nepali page would name it the same as another of its kind, whatever the capitals and spacing. One with no Nepali name goes by its other name there. A pair that an earlier build saved stays, but neither can be saved again until they differ.
