@@ -135,6 +135,8 @@ pub fn take_in(edit file: CaseFile, papers: [DocumentId], at: Moment) {
     last_asked,
     at_home: file.at_home.filter(id => not papers.has(id)),
   }
+
+  prove every id: DocumentId { file.new_papers.has(id) == papers.has(id) }
 }
 
 pub fn complete(edit file: CaseFile, at: Moment) {
