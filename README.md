@@ -15,10 +15,10 @@ NOTES.md has the rules.
 
 Sign in at http://127.0.0.1:8081 as the chief officer. "Start from a sample" loads a catalog and seats you at each of its desks, so that you can take a file from start to end. The sample is an illustration, and not the law. Until mail is set up, invitations are printed in the terminal.
 
-To check a change, run `stet prove --thorough` and `stet test --thorough --scripts`. Running and testing need Node 22.15 or later.
+To check a change, run `stet prove --thorough` and `stet test --thorough --scripts`. Running and testing need Node 22.15 or later, and the tests of where boxes are drawn need Chromium.
 
 ## What's proved
-These rules are proved of the server. A *step* is a document that a slip says to get, and a *mark* is a clerk's note that a document is at home.
+These rules are proved of the server. A *step* is a document that a slip says to get, and a *mark* is a clerk's note that a document is at home. If the file has that paper too, the mark is for another, good copy.
 
 ### A file
 These hold for every change that the server saves, even by code that's added later (src/state.stet and src/file_rules.stet).
@@ -28,7 +28,7 @@ These hold for every change that the server saves, even by code that's added lat
 - A slip has every desk's objections and no others, leaving out only those that needed consent and were refused it. A file is completed only if that leaves none.
 - A file that comes back starts with no answers and no consent. It keeps each desk's objections on its last slip. That the desk's form starts with the unmet ones is only tested.
 - A file keeps the papers of earlier visits. Only this visit's can be changed.
-- Marks change only while the file is in the office, or when a marked paper is handed in. Marking changes no paper, answer or consent.
+- A mark is put on or taken off by itself only while the file is in the office, and that changes no paper, answer or consent. Any other change removes just the marks of the papers that it newly records as handed in.
 - Only someone seated at a desk changes its answer, and only while the file is in the office.
 - Only a clerk or a chief officer opens a file, records its papers or marks, returns it, takes it back in or closes it.
 - Only a chief officer changes the catalog, or which place is this office.
@@ -44,6 +44,7 @@ These too hold for code that's added later (src/slip_rules.stet).
 - It lists only what's objected to, and what a step requires and the file lacks.
 - It counts on a paper only if it's marked, or is in the file with no objection on this slip. So a paper that an earlier slip called faulty counts as sound once that objection has ended.
 - It has no step for a marked document. What it says to bring from home is marked and objected to.
+- It counts on the copy at home of a marked paper that's in the file just when there's an objection to it on this slip. That the slip otherwise reads as if there were no mark is only tested.
 - So whoever follows it has all that the catalog asks for at each counter, including the faulty copy for a correction, and ends with every document objected to. This also rests on the checks on every slip, below.
 
 ### Working out a journey
@@ -58,6 +59,7 @@ Nothing is proved about the number of stops, and a journey can visit a place twi
 ### Saving what the staff do
 These hold for today's code (src/counter.stet, src/answers.stet, src/consent.stet and src/progress.stet).
 - The papers handed in, a mark, a desk's objections and a chief officer's decision are saved as they were sent, apart from stray spaces.
+- A desk's form sends what it said about consent for each objection, and the answer is saved only if that's what then holds. That the form sends what it showed, and that a form which is up to date isn't stopped, are only tested. A page from an earlier build sends nothing of the kind, and isn't checked.
 - The slip that's saved is the one that the clerk was shown. It's worked out as above, with the place that's then chosen as this office.
 - Once every desk has answered and no objection awaits a decision, a clerk can return the file, or complete it if no objection stands. Marks make no difference to that. The proof supposes that the file's documents and desks are in the catalog. It doesn't rule out a crash, a failure of the checks below, or a slip that's too large to send (see Limits).
 
@@ -75,13 +77,13 @@ These hold for today's code (src/access.stet, src/privacy.stet, src/tracking.ste
 - They're about the changes that this build makes, and not what an earlier one saved.
 
 ## What's checked as it runs
-- On every save: that no document needs itself through any mix of issuing and correcting, that nothing which is referred to has been removed, that no paper is both in a file and marked, and that only a chief officer sets someone else's name.
+- On every save: that no document needs itself through any mix of issuing and correcting, that nothing which is referred to has been removed, and that only a chief officer sets someone else's name.
 - On every slip, whichever code makes it: that it lists each document once, lists every one that it objects to, and has whatever a step requires earlier, in hand or at home.
 
 ## What's only tested
-Everything else: what a receipt says, including its date and that it leaves marks out, that a journey keeps the other places' documents together, that the public guide asks for the right journey and follows the choice of this office, which rows each list shows, the report's figures, the rest of what a code reveals, unique names, that a service has at least one desk, that nobody who is disabled has a seat, accounts and invitations, and the page.
+Everything else: what a receipt says, including its date and that it leaves marks out, that a journey keeps the other places' documents together, that the public guide asks for the right journey and follows the choice of this office, which rows each list shows, the report's figures, the rest of what a code reveals, unique names in both languages, that a paper in the file can be marked, that a service has at least one desk, that nobody who is disabled has a seat, accounts and invitations, and the page. That includes asking before a desk's form is left, and keeping the "At home" boxes in place.
 
-src/routes.tests takes a file through generated visits, and compares the server with a plain model. src/procedure.tests follows slips through generated catalogs, with corrections and marks, and compares their last stop with a plain model. src/unmet.tests follows a slip's objections through generated answers, corrections and decisions. src/access.tests tries every route for leaks, including those through a list or a count. Other tests cover screens that are out of date, forms that are open while a colleague saves, lost replies, crashes and people acting at once. The gate tries each race in only a few orders, and `stet test --for 5m` tries more.
+src/routes.tests takes a file through generated visits, and compares the server with a plain model. src/procedure.tests follows slips through generated catalogs, with corrections and marks, and compares their last stop with a plain model. src/unmet.tests follows a slip's objections through generated answers, corrections and decisions. src/consent.tests compares what a desk's form says with what happens, through generated decisions. src/access.tests tries every route for leaks, including those through a list or a count. Other tests cover screens that are out of date, forms that are open while a colleague saves, lost replies, crashes and people acting at once. The gate tries each race in only a few orders, and `stet test --for 5m` tries more.
 
 ## Limits
 - No Nepali speaker has reviewed site/catalogs/ne.json or the sample's names, and the Nepali pages haven't been seen in a Devanagari font. The staff's screens are in English.
@@ -99,6 +101,8 @@ They still open, and their receipts have the right date. Where they lack what a 
 A catalog from before there were corrections has none, even if it came from the sample, so the chief officer has to add them. Until then a faulty paper reads "Get a new one". Slips that were already issued read as they did. src/fixtures/ has data that such a build saved, which a scene starts on.
 
 Data from before this office could be chosen has no place chosen, even if it came from the sample. Journeys stay as they were until the chief officer chooses one, under Catalog and then Office.
+
+Data in which two documents, places or services have the same Nepali name still opens, and its slips list both papers. The chief officer is asked to change that name when they next save either.
 
 An earlier build won't start on data that this one has added to, so back it up before you upgrade.
 
