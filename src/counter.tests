@@ -360,3 +360,15 @@ test "the boxes stay where they are in the window, as the draft shrinks and grow
     }
   })
 }
+
+test "the menu opens clear of the boxes, where there's room beside them" with test_tabs {
+  play(() => {
+    team = staffed_office()
+    tab = team.clerk.open_tab("/files/{misspelt_citizenship(team)}")
+    tab.resize(1280, 1300)
+    boxes = tab.bounding_boxes(css(".at-home label"))
+    tab.click("Mark a document…")
+    menu = tab.bounding_box(role(:menu))
+    expect boxes.size == 6 and boxes.all(box => not box.overlaps(menu))
+  })
+}

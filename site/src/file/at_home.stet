@@ -1,4 +1,5 @@
 // The documents that an applicant is said to have at home.
+import widgets/floating { Placement }
 import widgets/menus
 import /share/entries { DocumentId }
 import /src/catalog
@@ -55,7 +56,8 @@ view Boxes(file: FileView) {
   <fieldset class="checklist">
     <legend class="sr-only">"At home"</legend>
     if not @documents.is_empty() {
-      <menus.Menu class="link" type="button">
+      // It opens at the side, so that a double click on an item doesn't land on a box.
+      <menus.Menu class="link" type="button" placement={Placement { side: :right, gap: 48 }}>
         view label() { "Mark a document…" }
         for document in @documents {
           <menus.MenuItem on.click={mark(document.id, true)}>
