@@ -6,7 +6,7 @@ import /share/applicant { Applicant }
 import /share/entries { Desk, Document, Entry, Ids, Place, Service }
 import /share/objections { Slip }
 import ./account { signed_in }
-import ./answers { answer, answering }
+import ./answers { Basis, answer, answering }
 import ./sample { Team, staffed_office }
 import ./files { returning, take_in, viewed }
 import ./history { correct_applicant }
@@ -110,6 +110,7 @@ fn send_hard_calls(chief: TestClient, outsiders: [TestClient]) {
   code = chief.send(Server.printouts.receipt(1)).heading.code
   slip = Slip { objections: [], in_hand: [], steps: [] }
   question = Question { round, objection: missing("photos"), standing: :stands, rewordings: [] }
+  basis = Basis { round, desk: "records", earlier: none, carried: [], refused: [] }
   for outsider in outsiders {
     _ = outsider.post_call(Server.tracking.find(code))
     _ = outsider.post_call(Server.services.add(Service { name: "Visa", desks: ["records"] }))
@@ -120,6 +121,7 @@ fn send_hard_calls(chief: TestClient, outsiders: [TestClient]) {
       Server.counter.take_in(Seen.of(round), []),
       Server.counter.complete(Seen.of(round)),
       Server.consent.decide(Seen.of(question), true),
+      Server.answers.give(Seen.of(basis), [missing("photos")], told: [:stands]),
     ] {
       _ = outsider.post_call(call)
     }
@@ -191,5 +193,6 @@ fn open_file(clerk: TestClient, service: Entry<Service>, name: Str) -> Int {
 fn object_to(officer: TestClient, number: Int) {
   shown = officer.send(Server.files.get(number))
   objections = [missing(shown.papers[0].id), faulty(shown.papers[1].id)]
-  officer.send(answering(officer, number, shown.desks[0].id, objections))
+  sheet = officer.send(Server.answers.sheet(number, shown.desks[0].id))
+  officer.send(Server.answers.give(Seen.of(sheet.basis), objections, told: [:stands, :stands]))
 }
