@@ -10,7 +10,6 @@ import ./answers { Basis, answer, answering }
 import ./sample { Team, staffed_office }
 import ./files { returning, take_in, viewed }
 import ./history { correct_applicant }
-import ./procedure { faulty, missing }
 import ./main { play }
 import ./people { invited }
 import ./places
@@ -21,6 +20,7 @@ import ./counter { Returning }
 import ./consent { Question }
 import ./tracking
 import ./printouts
+import ./testing/values { faulty, missing }
 
 // This fails if a desk officer can see or change another desk's file, or if anyone can use what's
 // for a higher role. It finds each export by itself.

@@ -6,8 +6,8 @@ import /share/objections { Fault }
 import ./account { signed_in }
 import ./counter { open_file }
 import ./main { play }
-import ./procedure { faulty, missing }
 import ./sample { seated, staffed_office }
+import ./testing/values { faulty, missing }
 
 with scenarios
 

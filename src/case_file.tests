@@ -10,9 +10,9 @@ import ./files { all_four, complete, returning, take_in, viewed }
 import ./main { play, play_on }
 import ./places
 import ./printouts
-import ./procedure { faulty, missing, needs_new }
 import ./reset
 import ./sample { Team, staffed_office }
+import ./testing/values { faulty, missing, needs_new }
 
 with scenarios, test_tabs
 

@@ -7,8 +7,8 @@ import ./files {
   viewed,
 }
 import ./main { play }
-import ./procedure { faulty, missing, needs_new }
 import ./sample { Team, staffed_office }
+import ./testing/values { faulty, missing, needs_new }
 
 with scenarios
 

@@ -8,10 +8,9 @@ import ./catalog
 import ./files { correct_papers, objected_file, returning, take_in, viewed }
 import ./main { play }
 import ./printouts
-import ./procedure { faulty }
-import ./requirements { ids }
 import ./sample { Team, staffed_office }
 import ./desks
+import ./testing/values { faulty, ids }
 
 with scenarios
 

@@ -1,39 +1,12 @@
 // These tests break each rule on purpose. The mutations never do, so nothing else would notice if a
 // rule were weakened.
 import server/private_rows { Private }
-import /share/applicant { Applicant }
 import ./case_file { Answer, Ruling, Status }
-import ./procedure { answered, faulty, missing, new_file, returned, second_round }
-import ./requirements { ids }
-import ./state { Cover, Event, broken_rule, small_office, the_office }
-
-const at = Moment.epoch()
-
-fn event_by(by: Str) -> Event {
-  Event { summary: "Changed it", details: [], by, by_name: small_office().names.get(by), at }
-}
-
-fn cover_for(name: Str) -> Private<Cover> {
-  Private(the_office, Cover { applicant: Applicant { name }, code: "1111 2222 3333 4444" })
-}
-
-fn office_with(file: CaseFile) -> State {
-  var db = small_office()
-  db.files.put(1, file)
-  db.applicants.put(1, cover_for("Sita"))
-  db.history.put((1, 0), event_by("clerk"))
-  db
-}
-
-// Returns the name of the rule that's broken if this user replaces the file, or "" if none is.
-pub fn verdict(user_id: Str, was: CaseFile, now: CaseFile) -> Text {
-  broken = broken_rule(office_with(was), user_id, db => {
-    db.files.put(1, now)
-    db.history.put((1, 1), event_by(user_id))
-  })
-
-  broken else ""
-}
+import ./procedure
+import ./state { Cover, Event, the_office }
+import ./testing/small_office { answered, at, new_file, returned, second_round, small_office }
+import ./testing/values { faulty, ids, missing }
+import ./testing/verdicts { broken_rule, cover_for, event_by, office_with, verdict }
 
 fn objected() -> CaseFile { answered(new_file(), [missing("letter")]) }
 

@@ -9,9 +9,8 @@ import ./answers { answer, answering }
 import ./catalog
 import ./counter { Returning, open_file }
 import ./main { play }
-import ./procedure { faulty, missing, needs_new }
-import ./requirements { ids }
 import ./sample { Team, staffed_office }
+import ./testing/values { faulty, ids, missing, needs_new }
 
 with scenarios
 

@@ -10,10 +10,11 @@ import ./counter { open_file }
 import ./files { all_four, returning, take_in, viewed }
 import ./main { play }
 import ./people { invited, set_name }
-import ./procedure { faulty, missing, second_round }
 import ./sample { seat, staffed_office }
-import ./state { Cover, small_office, the_office }
+import ./state { Cover, the_office }
 import ./printouts
+import ./testing/small_office { at, second_round, small_office }
+import ./testing/values { faulty, missing }
 
 with scenarios
 
@@ -128,16 +129,14 @@ test "a receipt's date is found in lines that an earlier build saved" {
     "The applicant came back",
     "Completed the file",
   ] {
-    at = Moment.epoch() + 1h * hours
-    db.history.put((1, hours), Event { summary, details: [], by: "clerk", at })
-    expect last_arrival(db, 1) == Moment.epoch() + if hours < 2 { 0h } else { 2h }
+    db.history.put((1, hours), Event { summary, details: [], by: "clerk", at: at + 1h * hours })
+    expect last_arrival(db, 1) == at + if hours < 2 { 0h } else { 2h }
   }
 }
 
 // An earlier build's rows are read with each newer field at its default, as these have them.
 test "a file that an earlier build took back in keeps its answers, and shows today's names" {
   var db = small_office(), file = CaseFile { ..second_round(""), last_asked: Map() }
-  at = Moment.epoch()
   file.answers["accounts"] = Answer { objections: [], new_papers: [], by: "anu", at }
   db.files.put(1, file)
   db.applicants.put(1, Private(the_office, Cover {

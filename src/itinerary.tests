@@ -1,5 +1,5 @@
 import /share/entries { Correction, Document }
-import ./requirements { documents_of, ids }
+import ./testing/values { documents_of, ids }
 
 fn planned(
   documents: Documents,

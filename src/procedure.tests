@@ -1,56 +1,7 @@
 import /share/entries { Correction, Document, Service }
 import /share/steps { Step }
-import ./requirements { ids }
-import ./state { small_office }
-
-const at = Moment.epoch()
-
-pub fn missing(document: Str) -> Objection { Objection { document, fault: :missing } }
-
-pub fn faulty(document: Str, reason: Str = "Torn") -> Objection {
-  Objection { document, fault: :faulty, reason }
-}
-
-pub fn needs_new(document: Str, reason: Str = "Torn") -> Objection {
-  Objection { ..faulty(document, reason), needs_new: true }
-}
-
-// A file for the desks "records" and "accounts", with a birth certificate in it.
-pub fn new_file() -> CaseFile {
-  service = Service { name: "Card", documents: ids("birth letter"), desks: ids("records accounts") }
-  CaseFile { service, since: at, new_papers: ids("birth") }
-}
-
-// Records makes these objections, and Accounts clears the file.
-pub fn answered(take file: CaseFile, objections: [Objection]) -> CaseFile {
-  answer(edit file, "records", objections, "ram", "Ram", at)
-  answer(edit file, "accounts", [], "anu", "Anu", at)
-  file
-}
-
-pub fn returned(take file: CaseFile) -> CaseFile {
-  db = small_office()
-  _ = send_back(
-    edit file,
-    db.documents.all().to_map(),
-    db.places.all().to_map(),
-    db.office.place,
-    "clerk",
-    "Clerk",
-    at,
-  )
-  file
-}
-
-fn back_with(take file: CaseFile, papers: Str) -> CaseFile {
-  take_in(edit file, ids(papers), at)
-  file
-}
-
-// A file that was returned for a missing letter, and has come back with these papers.
-pub fn second_round(papers: Str) -> CaseFile {
-  back_with(returned(answered(new_file(), [missing("letter")])), papers)
-}
+import ./testing/small_office { answered, at, back_with, new_file, returned, second_round }
+import ./testing/values { faulty, ids, missing, needs_new }
 
 fn to_fetch(file: CaseFile) -> List<Text> {
   (returned(file).slips.last() else never).slip.steps.map(step => step.id)

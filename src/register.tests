@@ -5,8 +5,8 @@ import ./answers { answer }
 import ./counter { open_file }
 import ./files { complete, objected_file, returning, take_in }
 import ./main { play }
-import ./procedure { faulty, missing }
 import ./sample { Team, staffed_office }
+import ./testing/values { faulty, missing }
 
 with scenarios
 

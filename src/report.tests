@@ -3,8 +3,8 @@ import server/scenarios
 import ./answers { answer }
 import ./files { complete, returning, take_in }
 import ./main { play }
-import ./procedure { missing }
 import ./register { busy_office }
+import ./testing/values { missing }
 
 test "the report counts each file once, and is only for the chief officer"
     with scenarios, test_tabs {

@@ -1,13 +1,4 @@
-// Each row is a document's id, which is also its name, its place, and the ids that it requires.
-pub fn documents_of(rows: [(Str, Str, Str)]) -> Documents {
-  Map.of(rows, ((id, place, requires)) => {
-    (Text(id), Document { name: id, place, requires: ids(requires) })
-  })
-}
-
-pub fn ids(words: Str) -> List<DocumentId> {
-  words.split(' ').list().filter(word => not word.is_empty()).map(word => Text(word))
-}
+import ./testing/values { documents_of, ids }
 
 fn chain() -> Documents {
   documents_of([("a", "ward", "b c"), ("b", "ward", "d"), ("c", "ward", "d"), ("d", "ward", "")])

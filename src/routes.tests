@@ -12,8 +12,8 @@ import ./counter { mark, open_file }
 import ./files { EventView, complete, returning, take_in, viewed }
 import ./main { play }
 import ./people { set_name }
-import ./procedure { faulty, missing, needs_new }
 import ./sample { Team, staffed_office }
+import ./testing/values { faulty, missing, needs_new }
 
 // In the sample, each of these is required for the next, and the letter also takes photos. The last
 // two can be corrected, and that takes a school certificate for the birth certificate.

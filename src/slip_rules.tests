@@ -2,10 +2,9 @@
 import /share/objections { Objection }
 import /share/steps { Step }
 import ./case_file { IssuedSlip }
-import ./file_rules { verdict }
-import ./procedure { answered, faulty, missing, needs_new, new_file, returned }
-import ./requirements { ids }
-import ./state { small_office }
+import ./testing/small_office { answered, at, new_file, returned, small_office }
+import ./testing/values { faulty, ids, missing, needs_new }
+import ./testing/verdicts { verdict }
 
 fn file_with(papers: Str, objections: [Objection]) -> CaseFile {
   answered(CaseFile { ..new_file(), new_papers: ids(papers) }, objections)
@@ -18,7 +17,7 @@ fn step_for(id: Str) -> Step {
 }
 
 fn verdict_on(file: CaseFile, slip: Slip) -> Text {
-  issued = IssuedSlip { slip, by: "clerk", by_name: "Clerk", at: Moment.epoch() }
+  issued = IssuedSlip { slip, by: "clerk", by_name: "Clerk", at }
   verdict("clerk", file, CaseFile { ..file, status: :returned, slips: [issued] })
 }
 

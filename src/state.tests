@@ -1,39 +1,8 @@
 // These tests break each rule in `State.rules` on purpose. The mutations never do, so nothing else
 // would notice if a rule were weakened or removed.
 import /share/entries { Correction }
-
-pub fn small_office() -> State {
-  var db = State {}
-  db.places.put("ward", Place { name: "Ward office" })
-  db.documents.put("birth", Document { name: "Birth", place: "ward" })
-  db.documents.put("letter", Document { name: "Letter", place: "ward", requires: ["birth"] })
-  db.documents.put("permit", Document { name: "Permit", place: "ward", requires: ["letter"] })
-  db.documents.put("photo", Document { name: "Photo", place: "ward" })
-  correction = Correction { place: "ward", requires: ["letter"], advice: "Ask for the clerk." }
-  db.documents.put("visa", Document { name: "Visa", place: "ward", correction })
-  for name in ["Ram", "Anu", "Clerk", "Chief"] { db.names.put(name.lower_ascii(), name) }
-  for (desk, officer) in [("records", "ram"), ("accounts", "anu")] {
-    db.desks.put(desk, Desk { name: desk, officers: [officer] })
-  }
-
-  db.services.put("card", Service {
-    name: "Card",
-    documents: ["letter"],
-    desks: ["records", "accounts"],
-  })
-
-  db
-}
-
-// Returns the name of the first rule that this edit breaks. The users "chief" and "clerk" have
-// those roles, and anyone else is a desk officer.
-pub fn broken_rule(before: State, user_id: Str, make_edit: fn(edit State)) -> Text? {
-  role = Role.from_name(user_id) else Role.officer
-  var after = copy before, tx = saved_state.fake_tx(user_id, Moment.epoch(), role.rank())
-  make_edit(edit after)
-  saved_state.run_rules(before, after, edit tx)
-  tx.broken_rule.map(rule => "{rule.text()}")
-}
+import ./testing/small_office { small_office }
+import ./testing/verdicts { broken_rule }
 
 fn broken_by(user_id: Str, make_edit: fn(edit State)) -> Text? {
   broken_rule(small_office(), user_id, make_edit)

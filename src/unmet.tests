@@ -8,9 +8,9 @@ import ./consent { first_question, question_about }
 import ./counter { open_file }
 import ./files { all_four, correct_papers, returning, take_in, viewed }
 import ./main { play }
-import ./procedure { faulty, missing, needs_new }
 import ./sample { Team, staffed_office }
 import ./printouts
+import ./testing/values { faulty, missing, needs_new }
 
 with scenarios
 

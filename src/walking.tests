@@ -9,10 +9,10 @@ import ./documents { set_correction }
 import ./files { move_document, returning, viewed }
 import ./main { play, play_on }
 import ./places { choose_office }
-import ./procedure { faulty, missing }
 import ./sample { Team, staffed_office }
 import ./tracking { code_of, news_for }
 import ./catalog
+import ./testing/values { faulty, missing }
 
 with scenarios, test_tabs
 
