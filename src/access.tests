@@ -5,13 +5,12 @@ import server/two_worlds
 import /share/applicant { Applicant }
 import /share/entries { Desk, Document, Entry, Ids, Place, Service }
 import /share/objections { Slip }
-import ./account { signed_in }
 import ./answers { Basis, answer, answering }
-import ./sample { Team, staffed_office }
+import ./sample
 import ./files { returning, take_in, viewed }
 import ./history { correct_applicant }
 import ./main { play }
-import ./people { invited }
+import ./people
 import ./places
 import ./documents
 import ./desks
@@ -20,6 +19,8 @@ import ./counter { Returning }
 import ./consent { Question }
 import ./tracking
 import ./printouts
+import ./testing/accounts { invited, signed_in }
+import ./testing/office { staffed_office }
 import ./testing/values { faulty, missing }
 
 // This fails if a desk officer can see or change another desk's file, or if anyone can use what's

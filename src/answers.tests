@@ -3,10 +3,9 @@ import tasks
 import test_tabs { BrowserTab, css }
 import server/scenarios { TestClient, wait }
 import /share/objections { Fault }
-import ./account { signed_in }
 import ./counter { open_file }
 import ./main { play }
-import ./sample { seated, staffed_office }
+import ./testing/office { chief_with_sample, seated, staffed_office }
 import ./testing/values { faulty, missing }
 
 with scenarios
@@ -135,8 +134,7 @@ test "whatever a colleague saves meanwhile, an officer sees it, and replaces onl
 ) with test_tabs {
   set_time_limit(5m)
   play(() => {
-    chief = signed_in("chief")
-    chief.send(Server.sample.load())
+    chief = chief_with_sample()
     number = open_file(chief, "Sita", "passport", "citizenship voucher")
     answer(chief, number, "records", objections_by("Earlier", at_first))
     tab = chief.open_tab("/files/1/desks/records")
@@ -254,8 +252,7 @@ test "leaving a desk's form asks just when something would be lost, and staying 
 ) with test_tabs {
   set_time_limit(5m)
   play(() => {
-    chief = signed_in("chief")
-    chief.send(Server.sample.load())
+    chief = chief_with_sample()
     number = open_file(chief, "Sita", "passport", "citizenship voucher")
     saved = objections_by("Earlier", at_first)
     answer(chief, number, "records", saved)

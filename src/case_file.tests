@@ -2,16 +2,14 @@
 import test_tabs { BrowserTab, css, open_tab }
 import server/scenarios { TestClient, anonymous, checkpoint }
 import /share/entries { Correction }
-import ./account { mailed_code, signed_in }
 import ./answers { answer }
 import ./counter { mark, marks_on, open_file }
-import ./documents { set_correction }
 import ./files { all_four, complete, returning, take_in, viewed }
 import ./main { play, play_on }
 import ./places
 import ./printouts
-import ./reset
-import ./sample { Team, staffed_office }
+import ./testing/accounts { earlier_chief }
+import ./testing/office { Team, earlier_data, set_correction, staffed_office }
 import ./testing/values { faulty, missing, needs_new }
 
 with scenarios, test_tabs
@@ -360,18 +358,6 @@ test "a mark outlasts corrections of the papers, until one records that its own 
       expect marks_on(team.clerk, number).is_empty() == is_unmarked
     }
   })
-}
-
-// The last build without corrections saved these. Its chief officer loaded the sample, opened a
-// file for a duplicate with all four papers, found no seal on the recommendation, and returned it.
-pub const earlier_data = embed "fixtures/before_corrections/"
-
-// A scene can't check a password that was hashed outside it, so this resets it first.
-pub fn earlier_chief() -> TestClient {
-  since = checkpoint()
-  anonymous().send(Server.reset.send_link("chief@example.com"))
-  anonymous().send(Server.reset.set_password(mailed_code("chief", since), "a-password"))
-  signed_in("chief")
 }
 
 test "a slip from before there were corrections reads as it did, and its objection is repeated" {

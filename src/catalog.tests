@@ -1,19 +1,17 @@
 import test_tabs { css }
 import server/scenarios { TestClient }
-import ./account { signed_in }
-import ./case_file { earlier_chief }
 import ./main { play, play_on }
 import ./places
-import ./sample
-import ./documents { entry_for }
+import ./documents
 import ./desks
 import ./services
+import ./testing/accounts { earlier_chief }
+import ./testing/office { chief_with_sample, edit_document }
 
 test "no two documents, desks or services have the same name, whatever their capitals"
     with scenarios {
   play(() => {
-    chief = signed_in("chief")
-    chief.send(Server.sample.load())
+    chief = chief_with_sample()
     for adding in [
       Server.documents.add(Document { name: "FEE VOUCHER", place: "ward" }),
       Server.desks.add(Desk { name: "records" }),
@@ -31,8 +29,7 @@ test "no two documents, desks or services have the same name, whatever their cap
 
 test "a second space in a name doesn't make it another document" with scenarios {
   play(() => {
-    chief = signed_in("chief")
-    chief.send(Server.sample.load())
+    chief = chief_with_sample()
     adding = Server.documents.add(Document { name: "Fee  voucher", place: "bank" })
     expect chief.send(adding) fails e and e.message == "That name is already on the list."
   })
@@ -72,15 +69,13 @@ test "two names clash just when they have the same words" (first: Typed, second:
 }
 
 fn rename(chief: TestClient, id: Str, name: Str, nepali_name: Str) {
-  was = entry_for(chief, id).details
-  _ = chief.send(Server.documents.update(id, Edit.of(was, Document { ..was, name, nepali_name })))
+  edit_document(chief, id, it => { it = Document { ..it, name, nepali_name } })
 }
 
 test "a name that a Nepali page gives to another of its kind is refused, and explained"
     with scenarios, test_tabs {
   play(() => {
-    chief = signed_in("chief")
-    chief.send(Server.sample.load())
+    chief = chief_with_sample()
     rename(chief, "letter", "Ward recommendation", "सिफारिस")
     tab = chief.open_tab("/catalog/documents")
     tab.click("Edit School certificate")
@@ -140,8 +135,7 @@ test "something is refused just when a page in either language has one of its ki
 ) with scenarios {
   set_time_limit(5m)
   play(() => {
-    chief = signed_in("chief")
-    chief.send(Server.sample.load())
+    chief = chief_with_sample()
     for kind in Kind.all {
       var in_english = List<Word>(), in_nepali = List<Word>()
       for naming in namings {

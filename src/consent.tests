@@ -7,7 +7,7 @@ import ./files {
   viewed,
 }
 import ./main { play }
-import ./sample { Team, staffed_office }
+import ./testing/office { Team, staffed_office }
 import ./testing/values { faulty, missing, needs_new }
 
 with scenarios

@@ -8,8 +8,8 @@ import ./catalog
 import ./files { correct_papers, objected_file, returning, take_in, viewed }
 import ./main { play }
 import ./printouts
-import ./sample { Team, staffed_office }
 import ./desks
+import ./testing/office { Team, staffed_office }
 import ./testing/values { faulty, ids }
 
 with scenarios

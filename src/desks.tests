@@ -1,9 +1,9 @@
 import tasks
 import server/scenarios
-import ./account { signed_in }
 import ./catalog
 import ./main { play }
-import ./people { invited }
+import ./people
+import ./testing/accounts { invited, signed_in }
 
 with scenarios
 

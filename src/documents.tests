@@ -1,13 +1,12 @@
 import test_tabs { BrowserTab, css, role }
 import server/scenarios { TestClient, wait }
 import /share/entries { Correction, Place }
-import ./account { signed_in }
 import ./counter { open_file }
 import ./files { objected_file, returning }
 import ./main { play }
-import ./people { invited }
 import ./places
-import ./sample { staffed_office }
+import ./testing/accounts { invited, signed_in }
+import ./testing/office { chief_with_sample, entry_for, set_correction, staffed_office }
 
 with scenarios
 
@@ -67,22 +66,12 @@ test "a document or a place is removed only when nothing needs it" {
   })
 }
 
-pub fn entry_for(chief: TestClient, id: Str) -> Entry<Document> {
-  chief.send(Server.catalog.all()).documents.first_where(it => it.id == id) else never
-}
-
-pub fn set_correction(chief: TestClient, id: Str, correction: Correction?) {
-  was = entry_for(chief, id).details
-  _ = chief.send(Server.documents.update(id, Edit.of(was, Document { ..was, correction })))
-}
-
 // What the list says about correcting the birth certificate, the birth report and citizenship.
 fn first_corrections(tab: BrowserTab) -> List<Text> { tab.texts(css("tbody td:nth-child(4)"))[..3] }
 
 test "the chief officer gives a document a correction, changes it and removes it" with test_tabs {
   play(() => {
-    chief = signed_in("chief")
-    chief.send(Server.sample.load())
+    chief = chief_with_sample()
     tab = chief.open_tab("/catalog/documents")
     expect first_corrections(tab) == [
       "Ward office, showing School certificate",
@@ -113,8 +102,7 @@ test "the chief officer gives a document a correction, changes it and removes it
 
 test "no document may need itself, through any mix of issuing and correcting" {
   play(() => {
-    chief = signed_in("chief")
-    chief.send(Server.sample.load())
+    chief = chief_with_sample()
     expect set_correction(chief, "birth", Correction { place: "ward", requires: ["birth"] }) fails e
       and e.message.contains("its own correction")
     expect set_correction(chief, "birth", Correction {
@@ -140,8 +128,7 @@ test "no document may need itself, through any mix of issuing and correcting" {
 
 test "a correction names only what's listed, which then can't be removed" {
   play(() => {
-    chief = signed_in("chief")
-    chief.send(Server.sample.load())
+    chief = chief_with_sample()
     (town, deed) = (Place { name: "Municipality" }, Document { name: "Deed", place: "ward" })
     place = Entry { id: chief.send(Server.places.add(town)), details: town }
     document = Entry { id: chief.send(Server.documents.add(deed)), details: deed }
@@ -187,8 +174,7 @@ fn choose_and_remove(chief: TestClient, choose: fn()) {
 test "a clerk can untick a paper that's been removed from the catalog, and open the file"
     with test_tabs {
   play(() => {
-    chief = signed_in("chief")
-    chief.send(Server.sample.load())
+    chief = chief_with_sample()
     tab = chief.open_tab("/files/new")
     tab.type("Applicant's name", "Sita")
     tab.type("Applying for", "Passport")

@@ -3,13 +3,10 @@ import calls { Edit, ExportCall, Seen }
 import tasks
 import test_tabs { css }
 import server/scenarios { TestClient, becomes_true, wait }
-import /share/entries { Document }
-import ./account { signed_in }
 import ./answers { answer, answering }
-import ./catalog
 import ./counter { Returning, open_file }
 import ./main { play }
-import ./sample { Team, staffed_office }
+import ./testing/office { Team, chief_with_sample, edit_document, staffed_office }
 import ./testing/values { faulty, ids, missing, needs_new }
 
 with scenarios
@@ -46,12 +43,6 @@ pub fn complete(clerk: TestClient, number: Int) {
   clerk.send(Server.counter.complete(Seen.of(viewed(clerk, number).round)))
 }
 
-pub fn move_document(chief: TestClient, id: Str, place: Str) {
-  was = (chief.send(Server.catalog.all()).documents.first_where(it => it.id == id)
-    else never).details
-  _ = chief.send(Server.documents.update(id, Edit.of(was, Document { ..was, place })))
-}
-
 test "every desk's objections become one slip, in the order that they can be fetched"
     with test_tabs {
   play(() => {
@@ -78,7 +69,7 @@ test "every desk's objections become one slip, in the order that they can be fet
 test "a place that has to be visited twice is drawn as two stops" with test_tabs {
   play(() => {
     team = staffed_office()
-    move_document(team.chief, "photos", "police")
+    edit_document(team.chief, "photos", it => { it.place = "police" })
     tab = team.clerk.open_tab("/files/{objected_file(team)}")
     expect tab.texts(css(".stop h3"))[1..]
       == ["Stop 2: Area police office", "Stop 3: Ward office", "Stop 4: Area police office"]
@@ -116,7 +107,7 @@ test "a clerk can't issue a slip that has changed since they read it" {
     if each(true, false) {
       answer(team.anu, 1, "accounts")
     } else {
-      move_document(team.chief, "photos", "ward")
+      edit_document(team.chief, "photos", it => { it.place = "ward" })
     }
 
     expect team.clerk.send(stale) fails e and e.code == "changed_elsewhere"
@@ -142,8 +133,7 @@ test "of two returns and a late objection that are sent at once, just one gets t
 
 test "papers that are corrected as the file is returned are either refused or hold up the slip" {
   play(() => {
-    chief = signed_in("chief")
-    chief.send(Server.sample.load())
+    chief = chief_with_sample()
     number = open_file(chief, "Sita", "duplicate", "")
     for desk in ["records", "accounts"] { answer(chief, number, desk, [missing("voucher")]) }
     sent = [
@@ -288,8 +278,7 @@ test "of two corrections of the papers that overlap, neither is lost" (
 ) with test_tabs {
   set_time_limit(5m)
   play(() => {
-    chief = signed_in("chief")
-    chief.send(Server.sample.load())
+    chief = chief_with_sample()
     number = open_file(chief, "Sita", "passport", ids_of(at_first).join(" "))
     tab = chief.open_tab("/files/1")
     tab.click("More")

@@ -1,9 +1,7 @@
 import test_tabs { css, open_tab }
 import server/scenarios
-import ./account { signed_in }
-import ./documents { set_correction }
 import ./main { play }
-import ./sample
+import ./testing/office { chief_with_sample, set_correction }
 
 test "a visitor ticks what they have, and is shown how to get the rest" with scenarios, test_tabs {
   play(() => {
@@ -11,7 +9,7 @@ test "a visitor ticks what they have, and is shown how to get the rest" with sce
     tab.click("What to bring")
     expect tab.is_visible("The office hasn't listed its services yet.")
 
-    signed_in("chief").send(Server.sample.load())
+    _ = chief_with_sample()
     tab.reload()
     tab.click("Passport")
     expect tab.count(css(".step")) == 9
@@ -26,8 +24,7 @@ test "a visitor ticks what they have, and is shown how to get the rest" with sce
 
 test "corrections make no difference to the guide" with scenarios {
   play(() => {
-    chief = signed_in("chief")
-    chief.send(Server.sample.load())
+    chief = chief_with_sample()
     with_corrections = chief.send(Server.guide.advice("passport", []))
     for id in ["letter", "birth", "citizenship"] { set_correction(chief, id, none) }
     expect chief.send(Server.guide.advice("passport", [])) == with_corrections

@@ -3,16 +3,15 @@ import calls { Edit }
 import test_tabs { css, open_tab }
 import server/scenarios { TestClient }
 import /share/applicant { Applicant }
-import ./account { signed_in }
 import ./answers { answer }
 import ./case_file { Answer }
 import ./counter { open_file }
 import ./files { all_four, returning, take_in, viewed }
 import ./main { play }
-import ./people { invited, set_name }
-import ./sample { seat, staffed_office }
 import ./state { Cover, the_office }
 import ./printouts
+import ./testing/accounts { invited, set_name }
+import ./testing/office { chief_with_sample, seat, staffed_office }
 import ./testing/small_office { at, second_round, small_office }
 import ./testing/values { faulty, missing }
 
@@ -20,8 +19,7 @@ with scenarios
 
 test "the history, an answer and a slip keep the name that someone had at the time" with test_tabs {
   play(() => {
-    (chief, (kamala, id)) = (signed_in("chief"), invited("kamala", :clerk))
-    chief.send(Server.sample.load())
+    (chief, (kamala, id)) = (chief_with_sample(), invited("kamala", :clerk))
     seat(chief, id, "accounts")
     set_name(chief, "kamala", "Kamala")
     number = open_file(kamala, "Sita", "duplicate", "letter police_report photos")
@@ -100,8 +98,7 @@ test "the history gives each detail that a correction changed, before and after,
 ) {
   set_time_limit(5m)
   play(() => {
-    chief = signed_in("chief")
-    chief.send(Server.sample.load())
+    chief = chief_with_sample()
     number = chief.send(Server.counter.open(applicant_for(at_first), "duplicate", []))
     var wanted: List<List<Text>> = [["Nothing was handed in."]]
     for picks in corrections {

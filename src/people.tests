@@ -1,30 +1,9 @@
 import test_tabs { open_tab }
 import server/scenarios { TestClient, anonymous, checkpoint }
-import ./account { mailed_code, signed_in }
+import ./account
 import ./main { play }
 import ./people
-import ./reset
-import /share/roles { Role }
-
-// Returns someone whom the chief officer has invited, and their account's id.
-pub fn invited(name: Str, role: Role = :officer) -> (TestClient, Text) {
-  (chief, since) = (signed_in("chief"), checkpoint())
-  chief.send(Server.people.invite(name, "{name}@example.com", role))
-  anonymous().send(Server.reset.set_password(mailed_code(name, since), "a-password"))
-  (signed_in(name), id_of(chief, name))
-}
-
-// Renames whoever signs in as `login`.
-pub fn set_name(chief: TestClient, login: Str, name: Str) {
-  everyone = chief.send(Server.people.list())
-  person = everyone.first_where(it => it.email == "{login}@example.com") else panic("not listed")
-  _ = chief.send(Server.people.rename(person.id, Edit.of(person.name, name)))
-}
-
-fn id_of(staff: TestClient, name: Str) -> Text {
-  everyone = staff.send(Server.people.list())
-  copy (everyone.first_where(it => it.email == "{name}@example.com") else panic("not listed")).id
-}
+import ./testing/accounts { account_of, invited, signed_in, signed_in_by_link }
 
 test "the chief officer invites someone, renames them, changes their role and disables them"
     with scenarios, test_tabs {
@@ -35,9 +14,8 @@ test "the chief officer invites someone, renames them, changes their role and di
     tab.type("Their email", "ann@example.com")
     tab.type("Their role", "Chief officer")
     tab.click("Invite")
-    anonymous().send(Server.reset.set_password(mailed_code("ann", since), "a-password"))
 
-    ann = signed_in("ann")
+    ann = signed_in_by_link("ann", since)
     expect ann.send(Server.people.list()).size == 2
     tab.click("Manage ann@example.com")
     tab.click("Rename")
@@ -66,7 +44,7 @@ test "a clerk can't invite anyone, or change an account" with scenarios {
 test "a chief officer can disable another, even the first, but not themselves" with scenarios {
   play(() => {
     ((ann, ann_id), first) = (invited("ann", :chief), signed_in("chief"))
-    ann.send(Server.people.set_disabled(id_of(ann, "chief"), true))
+    ann.send(Server.people.set_disabled(account_of(ann, "chief").id, true))
     expect first.send(Server.people.list()) fails e and e.kind is :signed_out
     expect ann.send(Server.people.set_disabled(ann_id, true)) fails e and e.kind is :forbidden
   })

@@ -2,10 +2,9 @@ import tasks
 import test_tabs { BrowserTab, css }
 import server/scenarios { TestClient, wait }
 import /share/entries { Office }
-import ./account { signed_in }
 import ./main { play }
-import ./people { invited }
-import ./sample { staffed_office }
+import ./testing/accounts { invited, signed_in }
+import ./testing/office { chief_with_sample, choose_office, choosing, staffed_office }
 
 with scenarios
 
@@ -39,13 +38,6 @@ test "nobody else adds a place" {
   })
 }
 
-fn choosing(client: TestClient, place: Text?) -> calls.ExportCall<Office> {
-  was = client.send(Server.catalog.all()).office
-  Server.catalog.update_office(Edit.of(was, Office { ..was, place }))
-}
-
-pub fn choose_office(client: TestClient, place: Text?) { _ = client.send(choosing(client, place)) }
-
 const choice = "Which place is this office"
 
 fn choose_on_screen(tab: BrowserTab, name: Str) {
@@ -63,8 +55,7 @@ fn shown_as_office(tab: BrowserTab) -> List<Text> {
 test "the chosen place is shown, keeps the choice when it's renamed, and can't be removed"
     with test_tabs {
   play(() => {
-    chief = signed_in("chief")
-    chief.send(Server.sample.load())
+    chief = chief_with_sample()
     tab = chief.open_tab("/catalog/places")
     expect shown_as_office(tab) == ["District office"]
     tab.click("Add a place")

@@ -1,9 +1,9 @@
 import test_tabs { css }
 import server/scenarios { TestClient, move_clock, wait }
 import ./answers { answer }
-import ./files { complete, correct_papers, move_document, objected_file, returning, take_in }
+import ./files { complete, correct_papers, objected_file, returning, take_in }
 import ./main { play }
-import ./sample { staffed_office }
+import ./testing/office { edit_document, staffed_office }
 
 with scenarios
 
@@ -72,7 +72,7 @@ test "an old slip is printed as it was issued, and marked as old" with test_tabs
     team = staffed_office()
     team.clerk.send(returning(team.clerk, objected_file(team)))
     wait(48h)
-    move_document(team.chief, "voucher", "ward")
+    edit_document(team.chief, "voucher", it => { it.place = "ward" })
     take_in(team.clerk, 1, "")
     tab = team.clerk.open_tab("/files/1")
     tab.click("Slip 1")

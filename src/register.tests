@@ -5,7 +5,7 @@ import ./answers { answer }
 import ./counter { open_file }
 import ./files { complete, objected_file, returning, take_in }
 import ./main { play }
-import ./sample { Team, staffed_office }
+import ./testing/office { Team, staffed_office }
 import ./testing/values { faulty, missing }
 
 with scenarios

@@ -11,15 +11,14 @@ import ./consent { Question }
 import ./counter { mark, open_file }
 import ./files { EventView, complete, returning, take_in, viewed }
 import ./main { play }
-import ./people { set_name }
-import ./sample { Team, staffed_office }
+import ./testing/accounts { set_name }
+import ./testing/office { Seat, Team, officer_at, staffed_office }
 import ./testing/values { faulty, missing, needs_new }
 
 // In the sample, each of these is required for the next, and the letter also takes photos. The last
 // two can be corrected, and that takes a school certificate for the birth certificate.
 type Paper = birth_report | birth | letter
 type Finding = sound | absent | torn | ruined
-type Seat = records | accounts
 
 type Action =
   | answer(Seat, [Finding; 3])
@@ -138,10 +137,6 @@ fn Model.apply(edit self, action: Action) {
     :withdraw => @away = :withdrawn
     :crash | :rename_everyone => {}
   }
-}
-
-fn officer_at(team: Team, seat: Seat) -> TestClient {
-  if seat is :records { team.rita } else { team.anu }
 }
 
 fn send(team: Team, model: Model, action: Action) {

@@ -1,12 +1,12 @@
 import test_tabs { css }
 import server/scenarios
 import /share/entries { Desk }
-import ./account { signed_in }
 import ./desks
 import ./documents { pick }
 import ./main { play }
-import ./people { invited }
+import ./people
 import ./register
+import ./testing/accounts { invited, signed_in }
 
 with scenarios
 

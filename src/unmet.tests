@@ -8,8 +8,8 @@ import ./consent { first_question, question_about }
 import ./counter { open_file }
 import ./files { all_four, correct_papers, returning, take_in, viewed }
 import ./main { play }
-import ./sample { Team, staffed_office }
 import ./printouts
+import ./testing/office { Seat, Team, officer_at, staffed_office }
 import ./testing/values { faulty, missing, needs_new }
 
 with scenarios
@@ -206,11 +206,6 @@ test "a refusal can't end another desk's objection without the chief officer's b
   })
 }
 
-table Seat | title: Str | officer: Str {
-  records  | "Records"  | "rita"
-  accounts | "Accounts" | "anu"
-}
-
 // With so few, a desk often picks the other's words, or some that have been refused.
 type Words = unsealed | unsigned | torn | torn_and_ticked
 
@@ -221,10 +216,6 @@ fn objection_in(words: Words) -> Objection {
 type Step = send_untouched(Seat) | say(Seat, Words?) | tick([Bool; 2]) | decide(Seat, Bool)
 type Steps = List<Step> where it.size <= 8
 type Visits = List<Steps> where 1 <= it.size <= 3
-
-fn officer_at(team: Team, seat: Seat) -> TestClient {
-  if seat is :records { team.rita } else { team.anu }
-}
 
 fn form_starts_with(team: Team, seat: Seat) -> List<Objection> {
   basis = officer_at(team, seat).send(Server.answers.sheet(1, seat.name)).basis

@@ -3,15 +3,16 @@ import test_tabs { BrowserTab, css, open_tab }
 import server/scenarios { becomes_true }
 import /share/entries { Correction }
 import /share/objections { Objection }
-import ./case_file { answered_file, earlier_chief, earlier_data, slip_lines }
+import ./case_file { answered_file, slip_lines }
 import ./counter { mark }
-import ./documents { set_correction }
-import ./files { move_document, returning, viewed }
+import ./files { returning, viewed }
 import ./main { play, play_on }
-import ./places { choose_office }
-import ./sample { Team, staffed_office }
 import ./tracking { code_of, news_for }
 import ./catalog
+import ./testing/accounts { earlier_chief }
+import ./testing/office {
+  Team, choose_office, earlier_data, edit_document, set_correction, staffed_office,
+}
 import ./testing/values { faulty, missing }
 
 with scenarios, test_tabs
@@ -132,7 +133,7 @@ test "a draft follows a change of the choice at once, and an issued slip doesn't
 test "a slip that has to start at this office is still issued, and comes back for the rest" {
   play(() => {
     team = staffed_office()
-    move_document(team.chief, "photos", "district")
+    edit_document(team.chief, "photos", it => { it.place = "district" })
     objections = [missing("photos"), missing("letter"), faulty("citizenship")]
     number = answered_file(team, "passport", "citizenship birth schooling", objections)
     team.clerk.send(returning(team.clerk, number))
