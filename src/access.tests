@@ -5,23 +5,24 @@ import server/two_worlds
 import /share/applicant { Applicant }
 import /share/entries { Desk, Document, Entry, Ids, Place, Service }
 import /share/objections { Slip }
-import ./answers { Basis, answer, answering }
-import ./sample
-import ./files { returning, take_in, viewed }
-import ./history { correct_applicant }
+import ./answers { Basis }
+import ./consent { Question }
+import ./counter { Returning }
+import ./desks
+import ./documents
+import ./files
 import ./main { play }
 import ./people
 import ./places
-import ./documents
-import ./desks
+import ./sample
 import ./services
-import ./counter { Returning }
-import ./consent { Question }
 import ./tracking
-import ./printouts
 import ./testing/accounts { invited, signed_in }
 import ./testing/office { staffed_office }
 import ./testing/values { faulty, missing }
+import ./testing/visits {
+  answer, answering, code_of, correct_applicant, open_file, returning, take_in, viewed,
+}
 
 // This fails if a desk officer can see or change another desk's file, or if anyone can use what's
 // for a higher role. It finds each export by itself.
@@ -73,7 +74,7 @@ test "until a slip is issued, neither another desk nor a visitor can tell what a
   set_time_limit(5m)
   two_worlds.run(play, worlds => {
     team = staffed_office()
-    number = counter.open_file(team.clerk, "Sita", "new_citizenship", "")
+    number = open_file(team.clerk, "Sita", "new_citizenship", "")
     answer(team.vinod, number, "verification")
     objecting = answering(team.rita, number, "records", [missing("photos")])
     clearing = answering(team.rita, number, "records", [])
@@ -100,7 +101,7 @@ test "only the chief officer can tell what someone's email address is" with scen
     )
 
     chief.send(Server.sample.load())
-    _ = counter.open_file(chief, "Sita", "passport", "")
+    _ = open_file(chief, "Sita", "passport", "")
     send_hard_calls(chief, [bo, anonymous()])
   })
 }
@@ -108,7 +109,7 @@ test "only the chief officer can tell what someone's email address is" with scen
 // Has each outsider send the calls whose arguments two_worlds can't make up, about the first file.
 fn send_hard_calls(chief: TestClient, outsiders: [TestClient]) {
   round = viewed(chief, 1).round
-  code = chief.send(Server.printouts.receipt(1)).heading.code
+  code = code_of(chief, 1)
   slip = Slip { objections: [], in_hand: [], steps: [] }
   question = Question { round, objection: missing("photos"), standing: :stands, rewordings: [] }
   basis = Basis { round, desk: "records", earlier: none, carried: [], refused: [] }
@@ -146,8 +147,8 @@ fn set_up_users(name: Str) -> Customer {
     (invited("clerk-{name}", :clerk), invited("left-{name}", :clerk))
 
   service = add_service(chief, name, [officer_id, leaver_id])
-  number = open_file(chief, service, "Sita {name}")
   sita = Applicant { name: "Sita {name}" }
+  number = chief.send(Server.counter.open(sita, service.id, service.details.documents))
   phoned = Edit.of(sita, Applicant { ..sita, phone: "Ask for {name}" })
   _ = chief.send(Server.counter.correct_applicant(number, phoned))
   object_to(officer, number)
@@ -185,10 +186,6 @@ fn add_service(chief: TestClient, name: Str, officers: Ids) -> Entry<Service> {
 
   details = Service { name: "Card {name}", documents: papers, desks: [desk] }
   Entry { id: chief.send(Server.services.add(details)), details }
-}
-
-fn open_file(clerk: TestClient, service: Entry<Service>, name: Str) -> Int {
-  clerk.send(Server.counter.open(Applicant { name }, service.id, service.details.documents))
 }
 
 fn object_to(officer: TestClient, number: Int) {

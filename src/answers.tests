@@ -1,28 +1,13 @@
-import calls { ExportCall }
 import tasks
 import test_tabs { BrowserTab, css }
-import server/scenarios { TestClient, wait }
+import server/scenarios { wait }
 import /share/objections { Fault }
-import ./counter { open_file }
 import ./main { play }
 import ./testing/office { chief_with_sample, seated, staffed_office }
 import ./testing/values { faulty, missing }
+import ./testing/visits { answer, answering, open_file }
 
 with scenarios
-
-// The call that an officer's page would make if they opened the form now.
-pub fn answering(
-  officer: TestClient,
-  number: Int,
-  desk: Str,
-  objections: [Objection],
-) -> ExportCall<()> {
-  Server.answers.give(Seen.of(officer.send(Server.answers.sheet(number, desk)).basis), objections)
-}
-
-pub fn answer(officer: TestClient, number: Int, desk: Str, objections: [Objection] = []) {
-  officer.send(answering(officer, number, desk, objections))
-}
 
 test "a desk names what's missing and faulty, and later changes its mind" with test_tabs {
   play(() => {

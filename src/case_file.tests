@@ -1,42 +1,17 @@
 // Scenes that read the slip which a file's answers add up to.
-import test_tabs { BrowserTab, css, open_tab }
-import server/scenarios { TestClient, anonymous, checkpoint }
+import test_tabs { css }
+import server/scenarios
 import /share/entries { Correction }
-import ./answers { answer }
-import ./counter { mark, marks_on, open_file }
-import ./files { all_four, complete, returning, take_in, viewed }
 import ./main { play, play_on }
 import ./places
-import ./printouts
 import ./testing/accounts { earlier_chief }
 import ./testing/office { Team, earlier_data, set_correction, staffed_office }
+import ./testing/ready_files { all_four, answered_file, misspelt_citizenship }
+import ./testing/screens { draft_lines, slip_lines, tracked }
 import ./testing/values { faulty, missing, needs_new }
+import ./testing/visits { answer, complete, mark, marks_on, returning, take_in, viewed }
 
 with scenarios, test_tabs
-
-// Opens a file to which Records and Accounts make these objections. Any other desk clears it.
-pub fn answered_file(
-  team: Team,
-  service: Str,
-  papers: Str,
-  records: [Objection],
-  accounts: [Objection] = [],
-) -> Int {
-  number = open_file(team.clerk, "Sita", service, papers)
-  answer(team.rita, number, "records", records)
-  if service != "duplicate" { answer(team.vinod, number, "verification") }
-  if service != "new_citizenship" { answer(team.anu, number, "accounts", accounts) }
-  number
-}
-
-// All that a slip tells the applicant, apart from the places' directions.
-pub fn slip_lines(tab: BrowserTab) -> List<Text> {
-  tab.texts(css(".take-along, .stop h3, .from-home h3, .step h4, .step p"))
-}
-
-fn draft_lines(team: Team, number: Int) -> List<Text> {
-  slip_lines(team.clerk.open_tab("/files/{number}"))
-}
 
 fn no_seal() -> List<Objection> { [faulty("letter", "No seal")] }
 
@@ -88,9 +63,7 @@ test "two objections that differ only in the tick are read once" {
 test "what a correction shows is fetched first, and what it takes to issue the document isn't" {
   play(() => {
     team = staffed_office()
-    _ = answered_file(team, "passport", "citizenship national_id voucher", [
-      faulty("citizenship", "Name misspelt"),
-    ])
+    _ = misspelt_citizenship(team)
     expect (viewed(team.clerk, 1).slip else never).steps.map(step => step.id)
       == ["birth_report", "photos", "birth", "letter", "schooling", "citizenship"]
   })
@@ -144,20 +117,10 @@ test "a draft follows a correction that's moved, and an issued slip doesn't" {
   })
 }
 
-// The page on which the applicant has typed their code.
-fn tracked(team: Team, number: Int, address: Str = "/track") -> BrowserTab {
-  tab = open_tab(address, browser: "phone")
-  tab.type(css("input"), team.clerk.send(Server.printouts.receipt(number)).heading.code)
-  tab.click(css("form button"))
-  tab
-}
-
 test "nothing is fetched for what's at home, and the applicant is told to take it along" {
   play(() => {
     team = staffed_office()
-    number = answered_file(team, "passport", "citizenship national_id voucher", [
-      faulty("citizenship", "Name misspelt"),
-    ])
+    number = misspelt_citizenship(team)
     stale = returning(team.clerk, number)
     tab = team.clerk.open_tab("/files/1")
     for name in ["Birth certificate", "Passport photos", "School certificate"] {

@@ -1,9 +1,9 @@
 import test_tabs { css }
 import server/scenarios { TestClient }
+import ./desks
+import ./documents
 import ./main { play, play_on }
 import ./places
-import ./documents
-import ./desks
 import ./services
 import ./testing/accounts { earlier_chief }
 import ./testing/office { chief_with_sample, edit_document }

@@ -1,14 +1,12 @@
 import test_tabs { BrowserTab, css }
-import server/scenarios { TestClient, becomes_true, kill, start, wait }
-import ./answers { answer }
-import ./case_file { answered_file }
-import ./files {
-  FileView, ObjectionView, all_four, complete, correct_papers, objected_file, returning, take_in,
-  viewed,
-}
+import server/scenarios { becomes_true, kill, start, wait }
 import ./main { play }
 import ./testing/office { Team, staffed_office }
+import ./testing/ready_files { all_four, answered_file, objected_file }
 import ./testing/values { faulty, missing, needs_new }
+import ./testing/visits {
+  answer, complete, correct_papers, first_question, returning, take_in, viewed,
+}
 
 with scenarios
 
@@ -25,20 +23,6 @@ fn with_late_objection() -> Team {
   answer(team.rita, 1, "records", [faulty("birth")])
   answer(team.anu, 1, "accounts")
   team
-}
-
-pub fn question_about(file: FileView, raised: ObjectionView) -> Seen<Question> {
-  Seen.of(Question {
-    round: file.round,
-    objection: raised.objection,
-    standing: raised.standing,
-    rewordings: file.rewordings.filter(it => it.now == raised.objection),
-  })
-}
-
-pub fn first_question(chief: TestClient, number: Int) -> Seen<Question> {
-  file = viewed(chief, number)
-  question_about(file, file.desks.flat_map(desk => desk.objections)[0])
 }
 
 test "a desk is told which objections will need consent, and can repeat one without it"

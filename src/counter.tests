@@ -1,25 +1,20 @@
 import tasks
 import test_tabs { BrowserTab, css, role }
-import server/scenarios { TestClient, anonymous, kill, start, wait }
+import server/scenarios { anonymous, kill, start, wait }
 import /share/entries { Document, Entry }
-import ./answers { answer }
-import ./case_file { answered_file }
+import ./answers
 import ./catalog
-import ./files { correct_papers, objected_file, returning, take_in, viewed }
+import ./desks
 import ./main { play }
 import ./printouts
-import ./desks
-import ./testing/office { Team, staffed_office }
+import ./testing/office { staffed_office }
+import ./testing/ready_files { misspelt_citizenship, objected_file }
 import ./testing/values { faulty, ids }
+import ./testing/visits {
+  answer, correct_papers, mark, marks_on, open_file, returning, take_in, viewed,
+}
 
 with scenarios
-
-// "new_citizenship" goes to Vinod and Rita, "duplicate" to Rita and Anu, and "passport" to all
-// three.
-pub fn open_file(clerk: TestClient, name: Str, service: Str, papers: Str) -> Int {
-  applicant = Applicant { name, address: "Sinja 3, Jumla", phone: "9841000111" }
-  clerk.send(Server.counter.open(applicant, service, ids(papers)))
-}
 
 test "only a clerk opens a file, and only its desks can see it" {
   play(() => {
@@ -108,14 +103,6 @@ test "a clerk opens a file, though a reply is lost, and corrects a name" with te
     // The scene starts at 09:00 UTC, and Nepal is five and three quarter hours ahead.
     expect tab.texts(css(".history small"))[1].starts_with("kamala · Mar 1, 2027, 2:45")
   })
-}
-
-pub fn mark(clerk: TestClient, number: Int, document: Str, is_at_home: Bool = true) {
-  clerk.send(Server.counter.set_at_home(number, document, is_at_home))
-}
-
-pub fn marks_on(clerk: TestClient, number: Int) -> List<Text> {
-  viewed(clerk, number).at_home.map(paper => paper.id).sorted()
 }
 
 test "a clerk marks and unmarks what's at home, and the history has each change" with test_tabs {
@@ -241,14 +228,6 @@ test "when two clerks mark documents as one is handed in, its mark stays only if
     expect marks_on(team.clerk, 1)
       == ids(if marked_at > handed_in_at { "photos voucher" } else { "photos" })
   })
-}
-
-// Its draft has the birth report, the photos, the birth certificate, the recommendation, the school
-// certificate and the correction.
-fn misspelt_citizenship(team: Team) -> Int {
-  answered_file(team, "passport", "citizenship national_id voucher", [
-    faulty("citizenship", "Name misspelt"),
-  ])
 }
 
 test "a click that's aimed at the photos marks them, though a slow reply comes first"

@@ -1,6 +1,5 @@
 import tasks
 import server/scenarios
-import ./catalog
 import ./main { play }
 import ./people
 import ./testing/accounts { invited, signed_in }

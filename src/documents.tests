@@ -1,20 +1,15 @@
-import test_tabs { BrowserTab, css, role }
+import test_tabs { BrowserTab, css }
 import server/scenarios { TestClient, wait }
 import /share/entries { Correction, Place }
-import ./counter { open_file }
-import ./files { objected_file, returning }
 import ./main { play }
 import ./places
 import ./testing/accounts { invited, signed_in }
 import ./testing/office { chief_with_sample, entry_for, set_correction, staffed_office }
+import ./testing/ready_files { objected_file }
+import ./testing/screens { pick }
+import ./testing/visits { open_file, returning }
 
 with scenarios
-
-pub fn pick(tab: BrowserTab, field: Str, option: Str) {
-  tab.type(field, option)
-  tab.click(role(:option, option))
-  tab.press("tab")
-}
 
 test "the chief officer lists a document, its place and what's needed to get it" with test_tabs {
   play(() => {

@@ -3,7 +3,7 @@
 import server/private_rows { Private }
 import ./case_file { Answer, Ruling, Status }
 import ./procedure
-import ./state { Cover, Event, the_office }
+import ./state { Cover, Event }
 import ./testing/small_office { answered, at, new_file, returned, second_round, small_office }
 import ./testing/values { faulty, ids, missing }
 import ./testing/verdicts { broken_rule, cover_for, event_by, office_with, verdict }

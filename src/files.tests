@@ -1,47 +1,19 @@
 // Scenes that follow a file from the desks to the applicant, and back.
-import calls { Edit, ExportCall, Seen }
+import calls { Edit, Seen }
 import tasks
 import test_tabs { css }
-import server/scenarios { TestClient, becomes_true, wait }
-import ./answers { answer, answering }
-import ./counter { Returning, open_file }
+import server/scenarios { becomes_true, wait }
+import ./answers
+import ./counter
 import ./main { play }
-import ./testing/office { Team, chief_with_sample, edit_document, staffed_office }
-import ./testing/values { faulty, ids, missing, needs_new }
+import ./testing/office { chief_with_sample, edit_document, staffed_office }
+import ./testing/ready_files { all_four, objected_file }
+import ./testing/values { faulty, missing }
+import ./testing/visits {
+  answer, answering, complete, correct_papers, open_file, returning, take_in, viewed,
+}
 
 with scenarios
-
-// The papers that a duplicate takes.
-pub const all_four = "letter police_report photos voucher"
-
-pub fn viewed(client: TestClient, number: Int) -> FileView { client.send(Server.files.get(number)) }
-
-// The call that a clerk's page would make if they looked at the file now.
-pub fn returning(clerk: TestClient, number: Int) -> ExportCall<()> {
-  file = viewed(clerk, number)
-  slip = file.slip else Slip { objections: [], in_hand: [], steps: [] }
-  Server.counter.send_back(Seen.of(Returning { round: file.round, slip }))
-}
-
-// Sita wants a duplicate. Both desks miss her police report, and each has one other objection.
-pub fn objected_file(team: Team) -> Int {
-  number = open_file(team.clerk, "Sita Budha", "duplicate", "birth letter")
-  answer(team.rita, number, "records", [missing("police_report"), needs_new("letter", "No seal")])
-  answer(team.anu, number, "accounts", [missing("voucher"), missing("police_report")])
-  number
-}
-
-pub fn take_in(clerk: TestClient, number: Int, papers: Str) {
-  clerk.send(Server.counter.take_in(Seen.of(viewed(clerk, number).round), ids(papers)))
-}
-
-pub fn correct_papers(clerk: TestClient, number: Int, papers: Str) {
-  clerk.send(Server.counter.correct_papers(Seen.of(viewed(clerk, number).round), ids(papers)))
-}
-
-pub fn complete(clerk: TestClient, number: Int) {
-  clerk.send(Server.counter.complete(Seen.of(viewed(clerk, number).round)))
-}
 
 test "every desk's objections become one slip, in the order that they can be fetched"
     with test_tabs {

@@ -1,19 +1,20 @@
 // What a file's record says stays as it was written.
-import calls { Edit }
-import test_tabs { css, open_tab }
-import server/scenarios { TestClient }
+import test_tabs { css }
+import server/scenarios
 import /share/applicant { Applicant }
-import ./answers { answer }
+import ./answers
 import ./case_file { Answer }
-import ./counter { open_file }
-import ./files { all_four, returning, take_in, viewed }
+import ./counter
+import ./files
 import ./main { play }
 import ./state { Cover, the_office }
-import ./printouts
 import ./testing/accounts { invited, set_name }
 import ./testing/office { chief_with_sample, seat, staffed_office }
+import ./testing/ready_files { all_four }
+import ./testing/screens { tracked }
 import ./testing/small_office { at, second_round, small_office }
 import ./testing/values { faulty, missing }
+import ./testing/visits { answer, correct_applicant, open_file, returning, take_in, viewed }
 
 with scenarios
 
@@ -42,11 +43,6 @@ test "the history, an answer and a slip keep the name that someone had at the ti
   })
 }
 
-pub fn correct_applicant(clerk: TestClient, number: Int, applicant: Applicant) {
-  change = Edit.of(viewed(clerk, number).applicant, applicant)
-  _ = clerk.send(Server.counter.correct_applicant(number, change))
-}
-
 test "the history shows whose a file was, but only to those who may see the file" with test_tabs {
   play(() => {
     team = staffed_office()
@@ -61,10 +57,7 @@ test "the history shows whose a file was, but only to those who may see the file
       == ["Name changed from “Sita” to “Gita”"]
     expect team.clerk.open_tab("/files/1/slips/1").texts(css(".particulars strong"))[0] == "Gita"
 
-    (visitor, vinod) = (open_tab("/track", browser: "phone"), team.vinod.open_tab("/files"))
-    code = team.clerk.send(Server.printouts.receipt(number)).heading.code
-    visitor.type("The code on your receipt or slip", code)
-    visitor.click("Check")
+    (visitor, vinod) = (tracked(team, number), team.vinod.open_tab("/files"))
     expect visitor.is_visible("Ward recommendation")
     vinod.visit("/files/1")
     for name in ["Sita", "Gita"] {

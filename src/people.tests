@@ -1,8 +1,6 @@
-import test_tabs { open_tab }
-import server/scenarios { TestClient, anonymous, checkpoint }
-import ./account
+import test_tabs
+import server/scenarios { checkpoint }
 import ./main { play }
-import ./people
 import ./testing/accounts { account_of, invited, signed_in, signed_in_by_link }
 
 test "the chief officer invites someone, renames them, changes their role and disables them"

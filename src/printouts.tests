@@ -1,9 +1,9 @@
 import test_tabs { css }
 import server/scenarios { TestClient, move_clock, wait }
-import ./answers { answer }
-import ./files { complete, correct_papers, objected_file, returning, take_in }
 import ./main { play }
 import ./testing/office { edit_document, staffed_office }
+import ./testing/ready_files { objected_file }
+import ./testing/visits { answer, complete, correct_papers, returning, take_in }
 
 with scenarios
 

@@ -1,4 +1,4 @@
-import /share/entries { Correction, Document, Service }
+import /share/entries { Correction, Document }
 import /share/steps { Step }
 import ./testing/small_office { answered, at, back_with, new_file, returned, second_round }
 import ./testing/values { faulty, ids, missing, needs_new }

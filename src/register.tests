@@ -1,42 +1,12 @@
 import test_tabs { BrowserTab, css }
 import server/scenarios { wait }
 import /share/applicant { Applicant }
-import ./answers { answer }
-import ./counter { open_file }
-import ./files { complete, objected_file, returning, take_in }
+import ./counter
 import ./main { play }
-import ./testing/office { Team, staffed_office }
-import ./testing/values { faulty, missing }
+import ./testing/office { staffed_office }
+import ./testing/ready_files { busy_office }
 
 with scenarios
-
-// 1. Sita came back last of all. Records has a late objection, and Accounts hasn't answered.
-// 2. Hari is with all three desks.
-// 3. Pema is ready to return, and hers is the only open file that doesn't go to Accounts.
-// 4. Dil has been returned.
-// 5. Maya's file is completed.
-pub fn busy_office() -> Team {
-  team = staffed_office()
-  team.clerk.send(returning(team.clerk, objected_file(team)))
-  _ = open_file(team.clerk, "Hari Prasad Neupane", "passport", "citizenship voucher")
-  for name in ["Pema Lama", "Dil Bahadur Rokaya", "Maya Shahi"] {
-    number = open_file(team.clerk, name, "new_citizenship", "schooling")
-    answer(team.vinod, number, "verification")
-    answer(
-      team.rita,
-      number,
-      "records",
-      if number < 5 { [missing("letter"), missing("kinship")] } else { [] },
-    )
-  }
-
-  team.clerk.send(returning(team.clerk, 4))
-  complete(team.clerk, 5)
-  wait(1m)
-  take_in(team.clerk, 1, "letter police_report")
-  answer(team.rita, 1, "records", [faulty("birth")])
-  team
-}
 
 fn queue(tab: BrowserTab, title: Str) -> List<Text> {
   tab.texts(css("section[aria-label='{title}'] a"))

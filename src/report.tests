@@ -1,10 +1,9 @@
 import test_tabs { css }
 import server/scenarios
-import ./answers { answer }
-import ./files { complete, returning, take_in }
 import ./main { play }
-import ./register { busy_office }
+import ./testing/ready_files { busy_office }
 import ./testing/values { missing }
+import ./testing/visits { answer, complete, returning, take_in }
 
 test "the report counts each file once, and is only for the chief officer"
     with scenarios, test_tabs {

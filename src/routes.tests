@@ -3,17 +3,16 @@
 // and the record.
 import calls { Seen }
 import extra/data_table { Query }
-import server/scenarios { TestClient, anonymous, kill, start }
+import server/scenarios { anonymous, kill, start }
 import /share/objections { Objection }
 import /share/stages { Stage }
-import ./answers { answer }
 import ./consent { Question }
-import ./counter { mark, open_file }
-import ./files { EventView, complete, returning, take_in, viewed }
+import ./files { EventView }
 import ./main { play }
 import ./testing/accounts { set_name }
 import ./testing/office { Seat, Team, officer_at, staffed_office }
 import ./testing/values { faulty, missing, needs_new }
+import ./testing/visits { answer, code_of, complete, mark, open_file, returning, take_in, viewed }
 
 // In the sample, each of these is required for the next, and the letter also takes photos. The last
 // two can be corrected, and that takes a school certificate for the birth certificate.
@@ -304,7 +303,7 @@ test "the server agrees with a plain model of a file" (first: [Bool; 3], visits:
     team = staffed_office()
     var model = Model { brought: ticked(first) }
     _ = open_file(team.clerk, "Sita", "duplicate", model.brought.join(" "))
-    code = team.clerk.send(Server.printouts.receipt(1)).heading.code
+    code = code_of(team.clerk, 1)
     for action in visits.flat_map(visit => visit.actions()) + last_visit() {
       if model.allows(action) {
         before = record_of(team)

@@ -1,6 +1,6 @@
 import calls { Edit }
 import test_tabs { css }
-import server/scenarios { TestClient }
+import server/scenarios
 import /share/entries { Office }
 import ./catalog
 import ./main { play }

@@ -2,11 +2,11 @@ import test_tabs { css }
 import server/scenarios
 import /share/entries { Desk }
 import ./desks
-import ./documents { pick }
 import ./main { play }
 import ./people
 import ./register
 import ./testing/accounts { invited, signed_in }
+import ./testing/screens { pick }
 
 with scenarios
 

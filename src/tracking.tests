@@ -1,19 +1,14 @@
 import test_tabs { BrowserTab, css, open_tab }
-import server/scenarios { TestClient }
-import ./answers { answer }
+import server/scenarios
 import ./main { play }
-import ./printouts
-import ./register { busy_office }
+import ./testing/ready_files { busy_office }
+import ./testing/screens { type_code }
+import ./testing/visits { answer, code_of }
 
 with scenarios
 
-pub fn code_of(clerk: TestClient, number: Int) -> Text {
-  clerk.send(Server.printouts.receipt(number)).heading.code
-}
-
-pub fn news_for(tab: BrowserTab, code: Str) -> List<Text> {
-  tab.type("The code on your receipt or slip", code)
-  tab.click("Check")
+fn news_for(tab: BrowserTab, code: Str) -> List<Text> {
+  type_code(tab, code)
   tab.texts(css(".card .alert"))
 }
 
@@ -23,6 +18,7 @@ test "an applicant's code shows where their own file stands, and nothing persona
     answer(team.anu, 2, "accounts")
     (clerk, tab) = (team.clerk, open_tab("/"))
     tab.click("Check your file")
+    expect tab.is_visible("The code on your receipt or slip") and tab.is_visible("Check")
     expect news_for(tab, code_of(clerk, 2))
       == ["Your file is being checked. Desks that have answered: 1 of 3."]
     expect news_for(tab, code_of(clerk, 5))

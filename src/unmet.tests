@@ -1,16 +1,17 @@
 // An objection on the last slip is unmet while its document hasn't been handed in on this visit.
-import calls { Seen }
 import test_tabs { BrowserTab, css }
-import server/scenarios { TestClient }
+import server/scenarios
 import /share/objections { Objection }
-import ./answers { answer }
-import ./consent { first_question, question_about }
-import ./counter { open_file }
-import ./files { all_four, correct_papers, returning, take_in, viewed }
+import ./answers
+import ./consent
 import ./main { play }
 import ./printouts
 import ./testing/office { Seat, Team, officer_at, staffed_office }
+import ./testing/ready_files { all_four }
 import ./testing/values { faulty, missing, needs_new }
+import ./testing/visits {
+  answer, correct_papers, first_question, open_file, question_about, returning, take_in, viewed,
+}
 
 with scenarios
 

@@ -3,17 +3,16 @@ import test_tabs { BrowserTab, css, open_tab }
 import server/scenarios { becomes_true }
 import /share/entries { Correction }
 import /share/objections { Objection }
-import ./case_file { answered_file, slip_lines }
-import ./counter { mark }
-import ./files { returning, viewed }
-import ./main { play, play_on }
-import ./tracking { code_of, news_for }
 import ./catalog
+import ./main { play, play_on }
 import ./testing/accounts { earlier_chief }
 import ./testing/office {
   Team, choose_office, earlier_data, edit_document, set_correction, staffed_office,
 }
+import ./testing/ready_files { answered_file }
+import ./testing/screens { slip_lines, tracked }
 import ./testing/values { faulty, missing }
+import ./testing/visits { mark, returning, viewed }
 
 with scenarios, test_tabs
 
@@ -50,10 +49,7 @@ test "the bank comes before our own counter, on the draft, the slip and the appl
     tab.click("Return with slip")
     tab.click("Issue the slip")
     expect tab.address() == "/files/1/slips/1" and slip_lines(tab) == draft
-
-    visitor = open_tab("/track", browser: "phone")
-    _ = news_for(visitor, code_of(team.clerk, 1))
-    expect slip_lines(visitor) == draft
+    expect slip_lines(tracked(team, 1)) == draft
   })
 }
 
@@ -120,10 +116,7 @@ test "a draft follows a change of the choice at once, and an issued slip doesn't
 
     tab.click("Issue the slip")
     expect viewed(team.clerk, 2).stage is :ready_to_return
-
-    visitor = open_tab("/track", browser: "phone")
-    _ = news_for(visitor, code_of(team.clerk, 1))
-    expect journey(visitor) == bank_first
+    expect journey(tracked(team, 1)) == bank_first
     for address in ["/files/1", "/files/1/slips/1"] {
       expect journey(team.clerk.open_tab(address)) == bank_first
     }
