@@ -1,7 +1,9 @@
 import tasks
 import server/scenarios
+import /share/entries { Service }
 import ./main { play }
 import ./people
+import ./services
 import ./testing/accounts { invited, signed_in }
 
 with scenarios
@@ -63,5 +65,23 @@ test "someone who is seated and disabled at once is left with no seat" {
     }))
 
     expect chief.send(Server.catalog.all()).desks.all(desk => desk.details.officers.is_empty())
+  })
+}
+
+test "a desk is removed only when no service uses it, and can't be chosen after that" {
+  play(() => {
+    chief = signed_in("chief")
+    desk = chief.send(Server.desks.add(Desk { name: "Records" }))
+    passport = Service { name: "Passport", desks: [desk] }
+    _ = chief.send(Server.services.add(passport))
+    listed = chief.send(Server.catalog.all())
+    removing = Server.desks.remove(Seen.of(listed.desks[0]))
+    expect chief.send(removing) fails e
+      and e.message == "It can't be removed, since files for “Passport” go to it."
+
+    chief.send(Server.services.remove(Seen.of(listed.services[0])))
+    chief.send(removing)
+    expect chief.send(Server.services.add(passport)) fails e
+      and e.message == "One of those desks has been removed."
   })
 }

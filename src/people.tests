@@ -1,5 +1,7 @@
 import test_tabs
 import server/scenarios { checkpoint }
+import /share/entries { Desk }
+import ./catalog
 import ./main { play }
 import ./testing/accounts { account_of, invited, signed_in, signed_in_by_link }
 
@@ -45,5 +47,16 @@ test "a chief officer can disable another, even the first, but not themselves" w
     ann.send(Server.people.set_disabled(account_of(ann, "chief").id, true))
     expect first.send(Server.people.list()) fails e and e.kind is :signed_out
     expect ann.send(Server.people.set_disabled(ann_id, true)) fails e and e.kind is :forbidden
+  })
+}
+
+test "withdrawing an invitation frees that person's seat" with scenarios {
+  play(() => {
+    chief = signed_in("chief")
+    chief.send(Server.people.invite("Anu", "anu@example.com", :officer))
+    anu = chief.send(Server.catalog.all()).staff[0].id
+    _ = chief.send(Server.desks.add(Desk { name: "Accounts", officers: [anu] }))
+    chief.send(Server.people.withdraw(anu))
+    expect chief.send(Server.catalog.all()).desks[0].details.officers.is_empty()
   })
 }

@@ -1,7 +1,5 @@
 import test_tabs { css }
 import server/scenarios
-import /share/entries { Desk }
-import ./desks
 import ./main { play }
 import ./people
 import ./register
@@ -34,34 +32,5 @@ test "the chief officer seats someone at a desk, and sends a service's files the
     expect tab.is_visible("Nobody sits here")
     chief.send(Server.people.set_disabled(ram_id, false))
     expect signed_in("ram").send(Server.register.my_work()).desks.is_empty()
-  })
-}
-
-test "a desk is removed only when no service uses it, and can't be chosen after that" {
-  play(() => {
-    chief = signed_in("chief")
-    desk = chief.send(Server.desks.add(Desk { name: "Records" }))
-    passport = Service { name: "Passport", desks: [desk] }
-    _ = chief.send(Server.services.add(passport))
-    listed = chief.send(Server.catalog.all())
-    removing = Server.desks.remove(Seen.of(listed.desks[0]))
-    expect chief.send(removing) fails e
-      and e.message == "It can't be removed, since files for “Passport” go to it."
-
-    chief.send(Server.services.remove(Seen.of(listed.services[0])))
-    chief.send(removing)
-    expect chief.send(Server.services.add(passport)) fails e
-      and e.message == "One of those desks has been removed."
-  })
-}
-
-test "withdrawing an invitation frees that person's seat" {
-  play(() => {
-    chief = signed_in("chief")
-    chief.send(Server.people.invite("Anu", "anu@example.com", :officer))
-    anu = chief.send(Server.catalog.all()).staff[0].id
-    _ = chief.send(Server.desks.add(Desk { name: "Accounts", officers: [anu] }))
-    chief.send(Server.people.withdraw(anu))
-    expect chief.send(Server.catalog.all()).desks[0].details.officers.is_empty()
   })
 }

@@ -1,20 +1,122 @@
-// Scenes that read the stops of a journey that ends at our own office.
+// Choosing which place is this office, and the journeys that then end there.
+import calls { Seen }
+import tasks
 import test_tabs { BrowserTab, css, open_tab }
-import server/scenarios { becomes_true }
-import /share/entries { Correction }
+import server/scenarios { TestClient, becomes_true, wait }
+import /share/entries { Correction, Entry, Office, Place }
 import /share/objections { Objection }
-import ./catalog
-import ./main { play, play_on }
-import ./testing/accounts { earlier_chief }
-import ./testing/office {
-  Team, choose_office, earlier_data, edit_document, set_correction, staffed_office,
+import ../catalog
+import ../main { play, play_on }
+import ../places
+import ../testing/accounts { earlier_chief, signed_in }
+import ../testing/office {
+  Team, chief_with_sample, choose_office, choosing, earlier_data, edit_document, set_correction,
+  staffed_office,
 }
-import ./testing/ready_files { answered_file }
-import ./testing/screens { slip_lines, tracked }
-import ./testing/values { faulty, missing }
-import ./testing/visits { mark, returning, viewed }
+import ../testing/ready_files { answered_file }
+import ../testing/screens { slip_lines, tracked }
+import ../testing/values { faulty, missing }
+import ../testing/visits { mark, returning, viewed }
 
 with scenarios, test_tabs
+
+const choice = "Which place is this office"
+
+fn choose_on_screen(tab: BrowserTab, name: Str) {
+  tab.visit("/catalog/office")
+  tab.type(choice, name)
+  tab.click("Save")
+  tab.click("Places")
+}
+
+fn shown_as_office(tab: BrowserTab) -> List<Text> {
+  rows = tab.texts(css("li")).filter(row => row.ends_with("This office"))
+  tab.texts(css("li strong")).filter(name => rows.any(row => row.starts_with(name)))
+}
+
+test "the chosen place is shown, keeps the choice when it's renamed, and can't be removed" {
+  play(() => {
+    chief = chief_with_sample()
+    tab = chief.open_tab("/catalog/places")
+    expect shown_as_office(tab) == ["District office"]
+    tab.click("Add a place")
+    tab.type("Name", "Area office")
+    tab.click("Save")
+    choose_on_screen(tab, "Area office")
+    expect shown_as_office(tab) == ["Area office"]
+
+    tab.click("Remove Area office")
+    tab.click("Remove")
+    expect tab.is_visible("It can't be removed, since it's chosen as this office.")
+    tab.click("Edit Area office")
+    tab.type("Name", "Area administration office")
+    tab.click("Save")
+    expect shown_as_office(tab) == ["Area administration office"]
+
+    choose_on_screen(tab, "District office")
+    tab.click("Remove Area administration office")
+    tab.click("Remove")
+    expect shown_as_office(tab) == ["District office"] and tab.count(css("li strong")) == 7
+
+    choose_on_screen(tab, "None")
+    expect shown_as_office(tab).is_empty() and chief.send(Server.catalog.all()).office.place is none
+  })
+}
+
+test "other staff see which place is this office, and can't change it" {
+  play(() => {
+    team = staffed_office()
+    for other in [copy team.clerk, copy team.rita] {
+      tab = other.open_tab("/catalog/office")
+      expect tab.value(choice) == "district" and tab.is_disabled(choice)
+      tab.click("Places")
+      expect shown_as_office(tab) == ["District office"]
+      expect choose_office(other, "ward") fails e and e.kind is :forbidden
+    }
+  })
+}
+
+fn add_area_office(chief: TestClient) -> Entry<Place> {
+  details = Place { name: "Area office" }
+  Entry { id: chief.send(Server.places.add(details)), details }
+}
+
+test "a place that's removed while the office's form is open can't be chosen" {
+  play(() => {
+    chief = signed_in("chief")
+    area = add_area_office(chief)
+    tab = chief.open_tab("/catalog/office")
+    tab.type(choice, "Area office")
+    tab.type("Phone", "087-520012")
+    chief.send(Server.places.remove(Seen.of(area)))
+    expect choose_office(chief, area.id) fails e
+      and e.message == "Choose a place that's on the list."
+
+    wait(20s)
+    tab.click("Save")
+    expect tab.texts(css("option")) == ["None", "No longer listed"]
+    expect tab.is_visible("Choose a place that's on the list.")
+    tab.type(choice, "None")
+    tab.click("Save")
+    expect chief.send(Server.catalog.all()).office == Office { phone: "087-520012" }
+  })
+}
+
+test "when a place is chosen and removed at once, just one of those gets through" {
+  play(() => {
+    chief = signed_in("chief")
+    area = add_area_office(chief)
+    (choose, remove) = (choosing(chief, area.id), Server.places.remove(Seen.of(area)))
+    replies = simulate(only: [], () => tasks.map_index(2, i => {
+      if i == 0 { chief.post_call(choose) } else { chief.post_call(remove) }
+    }))
+
+    listed = chief.send(Server.catalog.all())
+    is_chosen = listed.office.place == area.id
+    expect replies.map(reply => reply.status()) == if is_chosen { [200, 400] } else { [400, 200] }
+    expect listed.places.has(area) == is_chosen
+  })
+}
 
 fn journey(tab: BrowserTab) -> List<Text> { tab.texts(css(".stop h3, .from-home h3, .step h4")) }
 
