@@ -20,7 +20,9 @@ import ./tracking
 import ./testing/accounts { invited, signed_in }
 import ./testing/office { staffed_office }
 import ./testing/values { faulty, missing }
-import ./testing/visits { answer, answering, code_of, correct_applicant, open_file, returning, take_in, viewed }
+import ./testing/visits {
+  answer, answering, code_of, correct_applicant, open_file, returning, take_in, viewed,
+}
 
 // This fails if a desk officer can see or change another desk's file, or if anyone can use what's
 // for a higher role. It finds each export by itself.

@@ -4,7 +4,9 @@ import ./main { play }
 import ./testing/office { Team, staffed_office }
 import ./testing/ready_files { all_four, answered_file, objected_file }
 import ./testing/values { faulty, missing, needs_new }
-import ./testing/visits { answer, complete, correct_papers, first_question, returning, take_in, viewed }
+import ./testing/visits {
+  answer, complete, correct_papers, first_question, returning, take_in, viewed,
+}
 
 with scenarios
 

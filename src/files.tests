@@ -9,7 +9,9 @@ import ./main { play }
 import ./testing/office { chief_with_sample, edit_document, staffed_office }
 import ./testing/ready_files { all_four, objected_file }
 import ./testing/values { faulty, missing }
-import ./testing/visits { answer, answering, complete, correct_papers, open_file, returning, take_in, viewed }
+import ./testing/visits {
+  answer, answering, complete, correct_papers, open_file, returning, take_in, viewed,
+}
 
 with scenarios
 

@@ -1,4 +1,5 @@
-import ./testing/values { documents_of, ids }
+import ./testing/journeys { documents_of }
+import ./testing/values { ids }
 
 fn chain() -> Documents {
   documents_of([("a", "ward", "b c"), ("b", "ward", "d"), ("c", "ward", "d"), ("d", "ward", "")])

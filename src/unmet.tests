@@ -9,7 +9,9 @@ import ./printouts
 import ./testing/office { Seat, Team, officer_at, staffed_office }
 import ./testing/ready_files { all_four }
 import ./testing/values { faulty, missing, needs_new }
-import ./testing/visits { answer, correct_papers, first_question, open_file, question_about, returning, take_in, viewed }
+import ./testing/visits {
+  answer, correct_papers, first_question, open_file, question_about, returning, take_in, viewed,
+}
 
 with scenarios
 

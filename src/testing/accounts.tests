@@ -1,7 +1,9 @@
 // Signing in, and inviting people. Someone called NAME has the address NAME@example.com.
 import calls { Edit }
 import test_tabs { BrowserTab }
-import server/scenarios { Checkpoint, TestClient, anonymous, as_user, becomes_true, checkpoint, last_as_reply }
+import server/scenarios {
+  Checkpoint, TestClient, anonymous, as_user, becomes_true, checkpoint, last_as_reply,
+}
 import /share/roles { Role }
 import ../account
 import ../people { Person }

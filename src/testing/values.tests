@@ -1,17 +1,9 @@
-// Short ways to write ids, objections and catalogs.
-import /share/entries { Document, DocumentId }
+// Short ways to write ids and objections.
+import /share/entries { DocumentId }
 import /share/objections { Objection }
-import ../requirements { Documents }
 
 pub fn ids(words: Str) -> List<DocumentId> {
   words.split(' ').list().filter(word => not word.is_empty()).map(word => Text(word))
-}
-
-// Each row is a document's id, which is also its name, its place, and the ids that it requires.
-pub fn documents_of(rows: [(Str, Str, Str)]) -> Documents {
-  Map.of(rows, ((id, place, requires)) => {
-    (Text(id), Document { name: id, place, requires: ids(requires) })
-  })
 }
 
 pub fn missing(document: Str) -> Objection { Objection { document, fault: :missing } }
