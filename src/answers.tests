@@ -4,7 +4,8 @@ import server/scenarios { wait }
 import /share/objections { Fault }
 import ./main { play }
 import ./testing/office { chief_with_sample, seated, staffed_office }
-import ./testing/values { faulty, missing }
+import ./testing/ready_files { all_four, answered_file }
+import ./testing/values { faulty, missing, needs_new }
 import ./testing/visits { answer, answering, open_file }
 
 with scenarios
@@ -39,6 +40,25 @@ test "a desk names what's missing and faulty, and later changes its mind" with t
     tab.visit("/files/1")
     expect tab.texts(css(".desk small"))[1].starts_with("Cleared · rita")
     expect tab.count(css(".objection")) == 0
+  })
+}
+
+test "a form says what a new note replaces, and takes 300 characters of it, without the spaces"
+    with test_tabs {
+  play(() => {
+    team = staffed_office()
+    number = answered_file(team, "duplicate", all_four, [needs_new("letter", "No seal")])
+    form = team.rita.open_tab("/files/1/desks/records")
+    form.type("Note on Ward recommendation", "क".repeat(301))
+    expect form.texts(css("p.below"))
+      == ["This replaces your desk's objection that it's faulty and needs a new one. “No seal”"]
+    form.click("Send 1 objection")
+    expect form.is_visible("Keep the note on “Ward recommendation” to 300 characters.")
+
+    form.type("Note on Ward recommendation", " {"क".repeat(300)} ")
+    form.click("Send 1 objection")
+    expect team.rita.send(Server.answers.sheet(number, "records")).basis.earlier
+      == some([needs_new("letter", "क".repeat(300))])
   })
 }
 

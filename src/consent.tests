@@ -114,6 +114,26 @@ fn with_late_voucher(team: Team) -> Int {
   number
 }
 
+test "consent that's given and then refused takes an objection off the slip, and both are recorded"
+    with test_tabs {
+  play(() => {
+    team = staffed_office()
+    answer(team.anu, with_late_voucher(team), "accounts")
+    (tab, badge) = (team.chief.open_tab("/files/1"), css(".objection .badge"))
+    expect tab.texts(badge) == ["Needs consent"]
+
+    tab.click("Consent")
+    expect tab.texts(badge) == ["Consent given"] and tab.is_visible("Ready to return")
+    expect tab.texts(css(".step h4")) == ["Fee voucher"]
+
+    tab.click("Refuse after all")
+    expect tab.texts(badge) == ["Consent refused"] and tab.is_visible("Ready to complete")
+    expect viewed(team.chief, 1).slip is none and tab.count(css(".step")) == 0
+    expect tab.texts(css(".history strong"))[..2].reversed()
+      == ["Consented to a new objection", "Refused a new objection"]
+  })
+}
+
 test "a desk is told that another's objection was refused, and that other words need consent"
     with test_tabs {
   play(() => {

@@ -7,10 +7,11 @@ import ./answers
 import ./counter
 import ./main { play }
 import ./testing/office { chief_with_sample, edit_document, staffed_office }
-import ./testing/ready_files { all_four, objected_file }
+import ./testing/ready_files { all_four, answered_file, objected_file }
+import ./testing/screens { tracked }
 import ./testing/values { faulty, missing }
 import ./testing/visits {
-  answer, answering, complete, correct_papers, open_file, returning, take_in, viewed,
+  answer, answering, complete, correct_papers, mark, open_file, returning, take_in, viewed,
 }
 
 with scenarios
@@ -300,6 +301,54 @@ test "a clerk withdraws a file, with a reason, and nobody can change it after th
       Server.counter.correct_applicant(1, Edit.of(file.applicant, Applicant { name: "Gita" }))
     expect team.chief.send(renaming) fails e and e.message == "This file has been withdrawn."
     expect answer(team.rita, 1, "records") fails e and e.message == "This file has been withdrawn."
+  })
+}
+
+test "a withdrawn file has no slip, and shows what was at home and which desks didn't answer"
+    with test_tabs {
+  play(() => {
+    team = staffed_office()
+    number = open_file(team.clerk, "Sita", "passport", "citizenship national_id")
+    mark(team.clerk, number, "photos")
+    answer(team.anu, number, "accounts", [missing("voucher")])
+    tab = team.clerk.open_tab("/files/1")
+    expect tab.texts(css(".columns h2")) == ["At home", "The slip so far"]
+
+    tab.click("More")
+    tab.click("Withdraw the file")
+    tab.type("Reason", "Moved away")
+    tab.click("Withdraw")
+    expect tab.texts(css(".columns h2")) == ["At home"] and tab.count(css(".step")) == 0
+    expect tab.texts(css(".desk h3"))[..2] == ["Verification", "Records"]
+    expect tab.texts(css(".desk small"))[..2] == ["Didn't answer", "Didn't answer"]
+    expect tab.texts(css(".at-home li")) == ["Passport photos"]
+    expect tab.count(css(".at-home input")) == 0
+
+    applicant = tracked(team, number)
+    expect applicant.is_visible("This file has been withdrawn.")
+    expect applicant.count(css(".step")) == 0
+  })
+}
+
+test "completing a file asks first about absent papers, and a mark doesn't put one on the receipt"
+    with test_tabs {
+  play(() => {
+    team = staffed_office()
+    number = answered_file(team, "duplicate", "letter police_report", [])
+    mark(team.clerk, number, "photos")
+    tab = team.clerk.open_tab("/files/1")
+    tab.click("Complete the file")
+    expect tab.is_visible(
+      "Not in the file, and not being asked for: Passport photos, Fee voucher. A completed file can't be reopened."
+    )
+    tab.click("Cancel")
+    expect viewed(team.clerk, number).stage is :ready_to_complete
+
+    tab.click("Complete the file")
+    tab.click("Complete")
+    expect viewed(team.clerk, number).stage is :completed
+    tab.click("Receipt")
+    expect tab.texts(css(".printout li")) == ["Ward recommendation", "Police report"]
   })
 }
 

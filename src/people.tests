@@ -1,9 +1,12 @@
-import test_tabs
+import test_tabs { css, open_tab }
 import server/scenarios { checkpoint }
 import /share/entries { Desk }
 import ./catalog
 import ./main { play }
-import ./testing/accounts { account_of, invited, signed_in, signed_in_by_link }
+import ./testing/accounts { account_of, invited, mailed_code, signed_in, signed_in_by_link }
+import ./testing/office { chief_with_sample, seat }
+import ./testing/ready_files { all_four }
+import ./testing/visits { open_file }
 
 test "the chief officer invites someone, renames them, changes their role and disables them"
     with scenarios, test_tabs {
@@ -58,5 +61,30 @@ test "withdrawing an invitation frees that person's seat" with scenarios {
     _ = chief.send(Server.desks.add(Desk { name: "Accounts", officers: [anu] }))
     chief.send(Server.people.withdraw(anu))
     expect chief.send(Server.catalog.all()).desks[0].details.officers.is_empty()
+  })
+}
+
+test "a withdrawn invitation leaves a desk with nobody, and its link no longer works"
+    with scenarios, test_tabs {
+  play(() => {
+    (chief, since) = (chief_with_sample(), checkpoint())
+    chief.send(Server.people.invite("Ravi", "ravi@example.com", :officer))
+    code = mailed_code("ravi", since)
+    seat(chief, account_of(chief, "ravi").id, "records")
+    tab = chief.open_tab("/files/{open_file(chief, "Sita", "duplicate", all_four)}")
+    records = css(".desk[aria-label=Records] small")
+    expect tab.texts(records) == ["Waiting for Ravi"]
+
+    tab.click("People")
+    tab.click("Manage ravi@example.com")
+    tab.click("Withdraw the invitation")
+    expect tab.texts(css("li strong")) == ["Chief officer"]
+    tab.visit("/files/1")
+    expect tab.texts(records) == ["Nobody sits here. Ask the chief officer to seat someone."]
+
+    ravi = open_tab("/reset#{code}", browser: "phone")
+    ravi.type("Password", "a-password")
+    ravi.click("Set password")
+    expect ravi.is_visible("This link has been used or has expired.")
   })
 }

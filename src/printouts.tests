@@ -3,7 +3,7 @@ import server/scenarios { TestClient, move_clock, wait }
 import ./main { play }
 import ./testing/office { edit_document, staffed_office }
 import ./testing/ready_files { objected_file }
-import ./testing/visits { answer, complete, correct_papers, returning, take_in }
+import ./testing/visits { answer, code_of, complete, correct_papers, open_file, returning, take_in }
 
 with scenarios
 
@@ -92,5 +92,27 @@ test "a slip can be printed in Nepali" with test_tabs {
       == ["राजस्व भौचर", "पासपोर्ट साइजको फोटो", "वडाको सिफारिस", "प्रहरी प्रतिवेदन"]
     tab.click("English")
     expect tab.texts(css("h4"))[0] == "Fee voucher"
+  })
+}
+
+test "a receipt keeps its code, and ends with the address and phone that the office has now"
+    with test_tabs {
+  play(() => {
+    team = staffed_office()
+    number = open_file(team.clerk, "Sita", "passport", "")
+    code = code_of(team.clerk, number)
+    receipt = team.clerk.open_tab("/files/1/receipt")
+    expect receipt.texts(css("h2")) == ["The office has received no papers yet"]
+    expect receipt.count(css(".printout li")) == 0
+    expect receipt.texts(css(".printout"))[0].ends_with(code)
+
+    form = team.chief.open_tab("/catalog/office")
+    form.type("Phone", "087-520012")
+    form.type("This app's address, for applicants", "files.example.org")
+    form.click("Save")
+    receipt.reload()
+    expect receipt.texts(css(".tracking p"))[1..]
+      == [code, "files.example.org", "Phone: 087-520012"]
+    expect receipt.texts(css(".printout"))[0].ends_with("Phone: 087-520012")
   })
 }
