@@ -244,7 +244,7 @@ fn contents_of(form: BrowserTab) -> (List<Text>, List<Text>, List<Bool>) {
   notes = Held.all.map(paper => "Note on {paper.title}").filter(it => form.is_visible(it))
   ticks = Held.all.map(paper => "{paper.title}: needs a new one").filter(it => form.is_visible(it))
   (
-    form.texts(css(".mark strong, [aria-pressed=true], form button.primary")),
+    form.texts(css(".paper strong, [aria-pressed=true], form button.primary")),
     notes.map(it => form.value(it)),
     ticks.map(it => form.is_checked(it)),
   )
