@@ -15,14 +15,19 @@ import ./procedure
 import ./state { State, documents_named }
 import ./unmet
 
-// What an answer depends on. Other desks' answers aren't in it, so desks can work at the same time.
-// The form starts with the objections in `earlier` and `carried`.
+// What an answer depends on, so a change to any of it stops the next press. Other desks' answers
+// aren't in it, so desks can work at the same time. The form starts with the objections in
+// `earlier` and `carried`.
 pub data Basis {
   round: Round,
   desk: DeskId,
   earlier: List<Objection>?,
   carried: List<Objection>,
-  refused: List<Objection>,  // words that would end an unmet objection, if they took its place
+
+  // The refused words for papers to which this desk has an unmet objection. Sending them would end
+  // that objection, and the form warns of it. `Sheet.rulings` has them too, but doesn't say whose
+  // objection they'd end, and stops no press.
+  refused: List<Objection>,
 }
 
 // An earlier objection is left out if a clerk has since corrected whether its paper came.
@@ -49,7 +54,10 @@ pub data Sheet {
   papers: List<Paper>,
   other_documents: List<Paper>,
   on_last_slip: List<Objection>,
-  rulings: List<Ruling>,  // on any desk's objections
+
+  // Every decision on this visit, from which the form says what will become of any objection. They
+  // aren't in the basis, where one on some other desk's objection would stop this desk too.
+  rulings: List<Ruling>,
 }
 
 export query sheet(user: User, db: State, number: Int, desk: DeskId) -> Sheet {
@@ -69,8 +77,8 @@ export query sheet(user: User, db: State, number: Int, desk: DeskId) -> Sheet {
   }
 }
 
-// `told` is what the form said about consent for each objection. It isn't in the basis, where a
-// decision on some other objection would stop the desk too.
+// `told` is what the form said about consent for each objection. A page that's still open from
+// before forms sent that leaves it out, and its answer is taken without the check.
 export mutation give(
   user: User,
   edit db: State,
@@ -101,9 +109,7 @@ export mutation give(
   tidy = tidied(objections)
   changes = changes_to_unmet(db, file, desk, tidy)
   procedure.answer(edit file, desk, tidy, user.id, name_of(db, user.id), tx.now)
-  if told is some(standings) {
-    Seen.of(standings).check_unchanged(tidy.map(it => file.standing(it)))
-  }
+  if told is some(standings) { check_told_rightly(file, tidy, standings) }
 
   verdict = if tidy.is_empty() { "cleared the file" } else { "objected" }
   summary = "{desks.find(db, desk).name} {verdict}"
@@ -118,6 +124,12 @@ spec fn says_the_same(saved: [Objection], sent: [Objection]) -> Bool {
       and saved[i].needs_new == sent[i].needs_new
       and saved[i].reason == unicode.trim(sent[i].reason)
   }
+}
+
+// Refuses an answer whose form has missed a decision. Going through `Seen` gives the same refusal as
+// a basis that's out of date, so the page asks the officer to look again in the same way.
+fn check_told_rightly(file: CaseFile, objections: [Objection], told: List<Standing>) {
+  Seen.of(told).check_unchanged(objections.map(it => file.standing(it)))
 }
 
 // A stray space mustn't make a repeated objection count as a new one.
