@@ -126,8 +126,8 @@ spec fn says_the_same(saved: [Objection], sent: [Objection]) -> Bool {
   }
 }
 
-// Refuses an answer whose form has missed a decision. Going through `Seen` gives the same refusal as
-// a basis that's out of date, so the page asks the officer to look again in the same way.
+// Refuses an answer whose form has missed a decision. Going through `Seen` gives the same refusal
+// as a basis that's out of date, so the page asks the officer to look again in the same way.
 fn check_told_rightly(file: CaseFile, objections: [Objection], told: List<Standing>) {
   Seen.of(told).check_unchanged(objections.map(it => file.standing(it)))
 }

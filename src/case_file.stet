@@ -1,11 +1,11 @@
 // An applicant's file, and what follows from the desks' answers. A *round* lasts from when the file
 // is opened or brought back until it's brought back again.
-import /share/entries { DeskId, Document, DocumentId, Entry, Place, PlaceId, Service }
+import /share/entries { DeskId, Document, DocumentId, Entry, Service }
 import /share/objections { Objection, Slip, Standing }
 import /share/stages { Stage }
-import ./itinerary
+import ./itinerary { Sources }
 import ./readiness
-import ./requirements { Documents, follows, leads_to }
+import ./requirements { follows, leads_to }
 
 pub type Status = in_office | returned | completed | withdrawn
 
@@ -150,12 +150,7 @@ pub fn CaseFile.correctable(self, objections: [Objection]) -> List<DocumentId> {
 }
 
 // The slip that the answers so far add up to.
-pub fn CaseFile.draft_slip(
-  self,
-  documents: Documents,
-  places: Map<PlaceId, Place>,
-  office: PlaceId?,
-) -> Slip {
+pub fn CaseFile.draft_slip(self, sources: Sources) -> Slip {
   claim result.objections == @upheld()
 
   // Every objection on it was made by one of the file's desks.
@@ -191,19 +186,19 @@ pub fn CaseFile.draft_slip(
   claim every entry in result.from_home {
     @at_home.has(entry.id)
       and (any objection in result.objections { objection.document == entry.id })
-      and documents.get(entry.id) is some(listed)
+      and sources.documents.get(entry.id) is some(listed)
       and entry.details == Document { ..listed, correction: none }
   }
 
   claim if readiness.is_ready_to_return(self) { not result.objections.is_empty() }
   claim every step in result.steps {
-    itinerary.is_from_catalog(documents, places, @correctable(result.objections), step)
+    itinerary.is_from_catalog(sources, @correctable(result.objections), step)
   }
 
   claim every i in 0..result.steps.size {
     every j in i..result.steps.size {
       not follows(
-        documents,
+        sources.documents,
         @correctable(result.objections),
         result.steps[i].id,
         result.steps[j].id,
@@ -214,14 +209,14 @@ pub fn CaseFile.draft_slip(
   claim every i in 0..result.steps.size {
     if result.steps[i].method == :correct {
       every j in i..result.steps.size {
-        not leads_to(documents, result.steps[i].document.requires, result.steps[j].id)
+        not leads_to(sources.documents, result.steps[i].document.requires, result.steps[j].id)
       }
     }
   }
 
   claim itinerary.ends_at_office(
-    documents,
-    office,
+    sources.documents,
+    sources.office,
     @correctable(result.objections),
     result.steps.map(step => step.id),
   )
@@ -235,9 +230,7 @@ pub fn CaseFile.draft_slip(
     objections,
     in_hand,
     steps: itinerary.plan(
-      documents,
-      places,
-      office,
+      sources,
       wanted,
       in_hand + at_home,
       correctable: @correctable(objections),
@@ -245,6 +238,6 @@ pub fn CaseFile.draft_slip(
     at_home,
     from_home: at_home
       .filter(id => objected.has(id))
-      .map(id => Entry { id, details: itinerary.copy_of(documents, id) }),
+      .map(id => Entry { id, details: itinerary.copy_of(sources.documents, id) }),
   }
 }

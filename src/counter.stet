@@ -150,16 +150,7 @@ export mutation send_back(user: User, edit db: State, edit tx: Tx, seen: Seen<Re
   number = seen.value.round.number
   var file = access.file_to(db, user, :work_counter, number)
   round = Round(number, file)
-  (listed, places) = (db.documents.all().to_map(), db.places.all().to_map())
-  slip = procedure.send_back(
-    edit file,
-    listed,
-    places,
-    db.office.place,
-    user.id,
-    name_of(db, user.id),
-    tx.now,
-  )
+  slip = procedure.send_back(edit file, db.sources(), user.id, name_of(db, user.id), tx.now)
   seen.check_unchanged(Returning { round, slip })
 
   details = line_of("To fetch", slip.steps.map(step => step.document.name))

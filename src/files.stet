@@ -121,9 +121,7 @@ export query get(user: User, db: State, number: Int) -> FileView {
 
 // Whether a screen that shows this round and this draft of a slip is up to date.
 pub spec fn is_current(db: State, file: CaseFile, round: Round, slip: Slip) -> Bool {
-  round == Round(round.number, file)
-    and slip
-      == file.draft_slip(db.documents.all().to_map(), db.places.all().to_map(), db.office.place)
+  round == Round(round.number, file) and slip == file.draft_slip(db.sources())
 }
 
 // `State.invariants` checks this of every saved file.
@@ -138,7 +136,7 @@ fn current_slip(db: State, file: CaseFile) -> Slip? {
   if file.status is :returned { return file.slips.last()?.slip }
   if file.is_closed() { return none }
 
-  draft = file.draft_slip(db.documents.all().to_map(), db.places.all().to_map(), db.office.place)
+  draft = file.draft_slip(db.sources())
   if draft.objections.is_empty() { none } else { draft }
 }
 

@@ -21,13 +21,13 @@ pub data Advice {
 
 export query advice(_user: User?, db: State, service: Text, in_hand: Ids) -> Advice by anyone {
   asked = services.find(db, service).documents
-  (listed, places) = (db.documents.all().to_map(), db.places.all().to_map())
-  involved = requirements.needed(listed, :issuing, asked, [])
-    .map(id => Entry { id, details: itinerary.copy_of(listed, id) })
+  sources = db.sources()
+  involved = requirements.needed(sources.documents, :issuing, asked, [])
+    .map(id => Entry { id, details: itinerary.copy_of(sources.documents, id) })
   lacking = asked.filter(id => not in_hand.has(id))
   Advice {
     to_bring: involved.filter(entry => asked.has(entry.id)),
     on_the_way: involved.filter(entry => not asked.has(entry.id)),
-    steps: itinerary.plan(listed, places, db.office.place, lacking, in_hand),
+    steps: itinerary.plan(sources, lacking, in_hand),
   }
 }

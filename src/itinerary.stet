@@ -4,13 +4,19 @@ import /share/steps { Step, can_be_followed, lists_each_once }
 import ./requirements { Documents, Way, correction_for, direct, follows, rests_on }
 import ./walking { Errands, where_got }
 
-// The journey that gets `wanted` for someone who holds `in_hand`, and faulty copies of those that
-// are `correctable`. What's got at `office` is saved for the end. It panics on a catalog that has a
-// circle or a loose reference, which catalog_rules.stet doesn't let anyone save.
-pub fn plan(
+// Where documents come from. It's all that a journey needs of the catalog, and `State.sources`
+// gathers it.
+pub data Sources {
   documents: Documents,
   places: Map<PlaceId, Place>,
-  office: PlaceId?,
+  office: PlaceId?,  // which of the places is this office
+}
+
+// The journey that gets `wanted` for someone who holds `in_hand`, and faulty copies of those that
+// are `correctable`. What's got at this office is saved for the end. It panics on a catalog that
+// has a circle or a loose reference, which catalog_rules.stet doesn't let anyone save.
+pub fn plan(
+  sources: Sources,
   wanted: [DocumentId],
   in_hand: [DocumentId],
   correctable: [DocumentId] = [],
@@ -20,7 +26,7 @@ pub fn plan(
     any step in result { step.id == id }
   }
 
-  claim every step in result { is_from_catalog(documents, places, correctable, step) }
+  claim every step in result { is_from_catalog(sources, correctable, step) }
 
   // No document comes before one that's required to obtain it.
   claim every i in 0..result.size {
@@ -30,7 +36,7 @@ pub fn plan(
   // Nor before one that it or its correction rests on through others, even if those are in hand.
   claim every i in 0..result.size {
     every j in i..result.size {
-      not follows(documents, correctable, result[i].id, result[j].id)
+      not follows(sources.documents, correctable, result[i].id, result[j].id)
     }
   }
 
@@ -41,25 +47,26 @@ pub fn plan(
       or (not in_hand.has(step.id) and any other in result { other.document.requires.has(step.id) })
   }
 
-  claim ends_at_office(documents, office, correctable, result.map(step => step.id))
+  claim ends_at_office(sources.documents, sources.office, correctable, result.map(step => step.id))
   claim every step in result {
-    where_got(documents, correctable, step.id) == step.document.place
+    where_got(sources.documents, correctable, step.id) == step.document.place
   }
 
   // The choice of office adds no document and drops none. Nor does it move one, as each step is
   // from the catalog.
   claim every id: DocumentId {
     (any step in result { step.id == id })
-      == requirements.needed(documents, :correcting(correctable), wanted, in_hand).has(id)
+      == requirements.needed(sources.documents, :correcting(correctable), wanted, in_hand).has(id)
   }
 
+  documents = sources.documents
   way = Way.correcting(correctable)
   needed = requirements.needed(documents, way, wanted, in_hand)
   prove if requirements.is_enough(documents, way, documents.keys(), wanted) {
     every id in needed { documents.has(id) }
   }
 
-  ids = in_order(documents, office, correctable, needed)
+  ids = in_order(documents, sources.office, correctable, needed)
   prove every i in 0..ids.size {
     every j in i..ids.size { not direct(documents, way, ids[i]).has(ids[j]) }
   }
@@ -70,7 +77,7 @@ pub fn plan(
     }
   }
 
-  steps = steps_for(documents, places, correctable, ids)
+  steps = steps_for(sources, correctable, ids)
   prove steps.map(step => step.id) == ids
   prove every i in 0..ids.size {
     steps[i].id == ids[i] and steps[i].document.requires == direct(documents, way, ids[i])
@@ -93,13 +100,8 @@ pub fn plan(
   steps
 }
 
-pub spec fn is_from_catalog(
-  documents: Documents,
-  places: Map<PlaceId, Place>,
-  correctable: [DocumentId],
-  step: Step,
-) -> Bool {
-  documents.get(step.id) is some(listed)
+pub spec fn is_from_catalog(sources: Sources, correctable: [DocumentId], step: Step) -> Bool {
+  sources.documents.get(step.id) is some(listed)
     and (if correctable.has(step.id) and listed.correction is some(correction) {
       step.method == :correct
         and step.document == Document {
@@ -112,10 +114,10 @@ pub spec fn is_from_catalog(
     } else {
       step.method == :issue and step.document == Document { ..listed, correction: none }
     })
-    and places.get(step.document.place) == step.place
+    and sources.places.get(step.document.place) == step.place
     and step.show.map(shown => shown.id) == step.document.requires
     and every shown in step.show {
-      documents.get(shown.id) is some(other)
+      sources.documents.get(shown.id) is some(other)
         and shown.details == Document { ..other, correction: none }
     }
 }
@@ -220,30 +222,21 @@ fn due_next(left: [DocumentId], last: [DocumentId]) -> List<DocumentId> {
   if earlier.is_empty() { left } else { earlier }
 }
 
-fn steps_for(
-  documents: Documents,
-  places: Map<PlaceId, Place>,
-  correctable: [DocumentId],
-  ids: [DocumentId],
-) -> List<Step> {
+fn steps_for(sources: Sources, correctable: [DocumentId], ids: [DocumentId]) -> List<Step> {
   claim result.size == ids.size
   claim every i in 0..ids.size {
-    result[i].id == ids[i] and is_from_catalog(documents, places, correctable, result[i])
+    result[i].id == ids[i] and is_from_catalog(sources, correctable, result[i])
   }
 
   var steps = List<Step>()
-  for id in ids { steps.push(step_for(documents, places, correctable, id)) }
+  for id in ids { steps.push(step_for(sources, correctable, id)) }
   steps
 }
 
-fn step_for(
-  documents: Documents,
-  places: Map<PlaceId, Place>,
-  correctable: [DocumentId],
-  id: Str,
-) -> Step {
-  claim result.id == id and is_from_catalog(documents, places, correctable, result)
+fn step_for(sources: Sources, correctable: [DocumentId], id: Str) -> Step {
+  claim result.id == id and is_from_catalog(sources, correctable, result)
 
+  documents = sources.documents
   correction = correction_for(documents, correctable, id)
   document = if correction is some(it) {
     Document { ..copy_of(documents, id), place: it.place, requires: it.requires, advice: it.advice }
@@ -254,7 +247,7 @@ fn step_for(
   Step {
     id,
     document,
-    place: places.get(document.place) else panic("a document's place is listed"),
+    place: sources.places.get(document.place) else panic("a document's place is listed"),
     show: document.requires.map(required => Entry {
       id: required,
       details: copy_of(documents, required),
@@ -277,20 +270,19 @@ spec fn has_no_circle(documents: Documents) -> Bool {
 // `plan`'s claims say nothing of a call that panics. This proves that none does, on a catalog that
 // has no circle and no loose reference. Nothing calls it.
 pub fn always_has_a_plan(
-  documents: Documents,
-  places: Map<PlaceId, Place>,
-  office: PlaceId?,
+  sources: Sources,
   wanted: [DocumentId],
   in_hand: [DocumentId],
   correctable: [DocumentId],
 ) {
+  spec documents = sources.documents
   proved require every id in wanted { documents.has(id) }
   proved require every id: DocumentId {
     if documents.get(id) is some(document) {
-      places.has(document.place)
+      sources.places.has(document.place)
         and not rests_on(documents, :either, id, id)
         and (every required in direct(documents, :either, id) { documents.has(required) })
-        and if document.correction is some(correction) { places.has(correction.place) }
+        and if document.correction is some(correction) { sources.places.has(correction.place) }
     }
   }
 
@@ -298,5 +290,5 @@ pub fn always_has_a_plan(
 
   prove requirements.is_enough(documents, :correcting(correctable), documents.keys(), wanted)
   prove has_no_circle(documents)
-  _ = plan(documents, places, office, wanted, in_hand, correctable: correctable)
+  _ = plan(sources, wanted, in_hand, correctable: correctable)
 }

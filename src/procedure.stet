@@ -1,11 +1,11 @@
 // The steps that a file goes through. Each refuses, in words for the staff, if it's out of turn.
 import calls
-import /share/entries { DocumentId, Place, PlaceId }
+import /share/entries { DocumentId }
 import /share/objections { Objection, Slip }
 import /share/stages { Stage }
 import ./case_file { Answer, CaseFile, IssuedSlip, Ruling }
 import ./file_rules { is_late }
-import ./requirements { Documents }
+import ./itinerary { Sources }
 
 table why_not(stage: Stage) -> Str {
   :with_desks        => "Not every desk has answered yet."
@@ -89,17 +89,9 @@ pub fn decide(edit file: CaseFile, objection: Objection, has_consent: Bool) {
   file.rulings.push(Ruling { objection, has_consent })
 }
 
-pub fn send_back(
-  edit file: CaseFile,
-  documents: Documents,
-  places: Map<PlaceId, Place>,
-  office: PlaceId?,
-  by: Str,
-  by_name: Str,
-  at: Moment,
-) -> Slip {
+pub fn send_back(edit file: CaseFile, sources: Sources, by: Str, by_name: Str, at: Moment) -> Slip {
   check_stage(file, :ready_to_return)
-  slip = file.draft_slip(documents, places, office)
+  slip = file.draft_slip(sources)
   prove every objection in slip.objections {
     not is_late(file, objection) or file.rulings.has(Ruling { objection, has_consent: true })
   }

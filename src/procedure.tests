@@ -1,5 +1,6 @@
-import /share/entries { Correction, Document }
+import /share/entries { Correction, Document, Place, PlaceId }
 import /share/steps { Step }
+import ./requirements { Documents }
 import ./testing/small_office { answered, at, back_with, new_file, returned, second_round }
 import ./testing/values { faulty, ids, missing, needs_new }
 
@@ -151,8 +152,9 @@ fn catalog_of(drawn: [Drawn; 6]) -> Documents {
   documents
 }
 
-fn three_places() -> Map<PlaceId, Place> {
-  Map.of(ids("0 1 2"), id => (copy id, Place { name: id }))
+fn sources_of(drawn: [Drawn; 6], office: PlaceId? = none) -> Sources {
+  places = Map.of(ids("0 1 2"), id => (copy id, Place { name: id }))
+  Sources { documents: catalog_of(drawn), places, office }
 }
 
 fn file_of(drawn: [Drawn; 6]) -> CaseFile {
@@ -190,7 +192,7 @@ test "whoever follows a slip is served at each counter, and ends with all that's
   office: Few?,
 ) {
   (documents, file) = (catalog_of(drawn), file_of(drawn))
-  slip = file.draft_slip(documents, three_places(), office.map(n => "{n % 3}"))
+  slip = file.draft_slip(sources_of(drawn, office: office.map(n => "{n % 3}")))
   objected = file.objections().map(it => it.document)
 
   var bag = file.new_papers.filter(id => not objected.has(id)) + file.at_home
@@ -231,8 +233,8 @@ test "a marked paper counts as the file's own until it's objected to, and then a
     }
   }
 
-  slip = file_of(drawn).draft_slip(catalog_of(drawn), three_places(), none)
-  wanted = file_of(plain).draft_slip(catalog_of(drawn), three_places(), none)
+  slip = file_of(drawn).draft_slip(sources_of(drawn))
+  wanted = file_of(plain).draft_slip(sources_of(drawn))
   expect by_id(slip.steps) == by_id(wanted.steps)
   expect (slip.in_hand, slip.at_home, slip.from_home)
     == (wanted.in_hand, wanted.at_home, wanted.from_home)
@@ -267,8 +269,8 @@ test "choosing this office changes only the order, and leaves for the end all th
   drawn: [Drawn; 6],
 ) {
   (documents, file, office) = (catalog_of(drawn), file_of(drawn), each(ids("0 1 2")))
-  plain = file.draft_slip(documents, three_places(), none)
-  slip = file.draft_slip(documents, three_places(), office)
+  plain = file.draft_slip(sources_of(drawn))
+  slip = file.draft_slip(sources_of(drawn, office: office))
   expect by_id(slip.steps) == by_id(plain.steps) and Slip { ..slip, steps: plain.steps } == plain
 
   var early = List<Step>()

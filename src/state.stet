@@ -13,6 +13,7 @@ import ./account { name_of }
 import ./case_file { CaseFile }
 import ./catalog_rules
 import ./file_rules { each_change }
+import ./itinerary { Sources }
 import ./slip_rules { each_new_slip }
 
 pub type State {
@@ -33,6 +34,15 @@ pub type State {
 }
 
 pub State is store.Tables
+
+// The parts of the catalog that a journey is planned from.
+pub fn State.sources(self) -> Sources {
+  Sources {
+    documents: @documents.all().to_map(),
+    places: @places.all().to_map(),
+    office: @office.place,
+  }
+}
 
 // The private part of a file: who it's for, and the code with which they can follow it.
 pub data Cover { applicant: Applicant, code: Text }

@@ -1,6 +1,6 @@
 // Small catalogs, and the journeys that are planned through them.
 import /share/entries { Correction, Document, DocumentId, Place, PlaceId }
-import ../itinerary { plan }
+import ../itinerary { Sources, plan }
 import ../requirements { Documents }
 import ./values { ids }
 
@@ -38,5 +38,6 @@ pub fn planned(
 ) -> List<DocumentId> {
   var places = Map<PlaceId, Place>()
   for _, document in documents { places[document.place] = Place { name: document.place } }
-  plan(documents, places, office, wanted, in_hand, correctable: correctable).map(step => step.id)
+  sources = Sources { documents, places, office }
+  plan(sources, wanted, in_hand, correctable: correctable).map(step => step.id)
 }

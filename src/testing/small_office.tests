@@ -45,16 +45,7 @@ pub fn answered(take file: CaseFile, objections: [Objection]) -> CaseFile {
 }
 
 pub fn returned(take file: CaseFile) -> CaseFile {
-  db = small_office()
-  _ = procedure.send_back(
-    edit file,
-    db.documents.all().to_map(),
-    db.places.all().to_map(),
-    db.office.place,
-    "clerk",
-    "Clerk",
-    at,
-  )
+  _ = procedure.send_back(edit file, small_office().sources(), "clerk", "Clerk", at)
   file
 }
 
