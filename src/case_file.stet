@@ -209,7 +209,7 @@ pub fn CaseFile.draft_slip(self, sources: Sources) -> Slip {
   claim every i in 0..result.steps.size {
     if result.steps[i].method == :correct {
       every j in i..result.steps.size {
-        not leads_to(sources.documents, result.steps[i].document.requires, result.steps[j].id)
+        not leads_to(sources.documents, :either, result.steps[i].document.requires, result.steps[j].id)
       }
     }
   }

@@ -1,6 +1,8 @@
 // Which documents it takes to obtain others.
 import /share/entries { Correction, Document, DocumentId }
 
+part proofs/requirements
+
 pub type Documents = Map<DocumentId, Document>
 
 // Whose requirements count: those for issuing each document, those for correcting some of them
@@ -35,13 +37,18 @@ pub fn direct(documents: Documents, way: Way, id: Str) -> List<DocumentId> {
   }
 }
 
-// Whether `other` has to be obtained on the way to `id`, directly or through any others. That's so
-// if nobody who starts with nothing could gather what `id` requires without it.
-pub spec fn rests_on(documents: Documents, way: Way, id: Str, other: Str) -> Bool {
+// Whether `other` is one of `wanted`, or is on the way to them through any others. That's so if
+// nobody who starts with nothing could gather them without it.
+pub spec fn leads_to(documents: Documents, way: Way, wanted: [DocumentId], other: Str) -> Bool {
   opaque
   every gathered: List<DocumentId> {
-    if is_enough(documents, way, gathered, direct(documents, way, id)) { gathered.has(other) }
+    if is_enough(documents, way, gathered, wanted) { gathered.has(other) }
   }
+}
+
+// Whether `other` has to be obtained on the way to `id`, directly or through any others.
+pub spec fn rests_on(documents: Documents, way: Way, id: Str, other: Str) -> Bool {
+  leads_to(documents, way, direct(documents, way, id), other)
 }
 
 // Whether `gathered` has all that's wanted, and all that any of its own documents requires.
@@ -54,15 +61,6 @@ pub spec fn is_enough(
   (every id in wanted { gathered.has(id) }) and every id in gathered {
     every required in direct(documents, way, id) { gathered.has(required) }
   }
-}
-
-// A check on that definition: the first of a chain rests on the last, if each requires the next.
-pub proof fn follows_every_chain(documents: Documents, way: Way, chain: [DocumentId]) {
-  require chain.size >= 2
-  require every i in 1..chain.size { direct(documents, way, chain[i - 1]).has(chain[i]) }
-  claim rests_on(documents, way, chain[0], chain[chain.size - 1])
-
-  if chain.size > 2 { follows_every_chain(documents, way, chain[..chain.size - 1]) }
 }
 
 // Returns `wanted`, and all that someone who holds `in_hand` has to obtain on the way to them.
@@ -98,13 +96,20 @@ pub fn needed(
   }
 }
 
-// All that it takes to obtain this document, starting with nothing.
+// Returns `wanted`, and all that it takes to obtain them, starting with nothing.
+pub fn all_it_takes(documents: Documents, way: Way, wanted: [DocumentId]) -> List<DocumentId> {
+  claim every other: DocumentId { result.has(other) == leads_to(documents, way, wanted, other) }
+
+  found = needed(documents, way, wanted, [])
+  prove is_enough(documents, way, found, wanted)
+  found
+}
+
+// All that this document rests on.
 pub fn all_for(documents: Documents, way: Way, id: Str) -> List<DocumentId> {
   claim every other: DocumentId { result.has(other) == rests_on(documents, way, id, other) }
 
-  found = needed(documents, way, direct(documents, way, id), [])
-  prove is_enough(documents, way, found, direct(documents, way, id))
-  found
+  all_it_takes(documents, way, direct(documents, way, id))
 }
 
 // Whether a step for `id` has to come after one for `other`. It does if issuing it rests on
@@ -113,23 +118,7 @@ pub fn all_for(documents: Documents, way: Way, id: Str) -> List<DocumentId> {
 pub spec fn follows(documents: Documents, correctable: [DocumentId], id: Str, other: Str) -> Bool {
   rests_on(documents, :issuing, id, other)
     or (correction_for(documents, correctable, id) is some(correction)
-      and leads_to(documents, correction.requires, other))
-}
-
-pub spec fn leads_to(documents: Documents, wanted: [DocumentId], other: Str) -> Bool {
-  opaque
-  every gathered: List<DocumentId> {
-    if is_enough(documents, :either, gathered, wanted) { gathered.has(other) }
-  }
-}
-
-// The documents that a correction shows, and all that they need in any way.
-pub fn all_to_correct(documents: Documents, to_show: [DocumentId]) -> List<DocumentId> {
-  claim every other: DocumentId { result.has(other) == leads_to(documents, to_show, other) }
-
-  found = needed(documents, :either, to_show, [])
-  prove is_enough(documents, :either, found, to_show)
-  found
+      and leads_to(documents, :either, correction.requires, other))
 }
 
 // All that a step for this document has to come after.
@@ -140,66 +129,9 @@ pub fn all_before(documents: Documents, correctable: [DocumentId], id: Str) -> L
 
   to_issue = all_for(documents, :issuing, id)
   correction = correction_for(documents, correctable, id) else return to_issue
-  to_issue + all_to_correct(documents, correction.requires)
-}
-
-// A catalog with no circle can always be put in order.
-pub proof fn one_is_ready(documents: Documents, correctable: [DocumentId], left: [DocumentId]) {
-  require not left.is_empty()
-  require every id in left { not rests_on(documents, :either, id, id) }
-  claim any first in left {
-    every other in left { not follows(documents, correctable, first, other) }
-  }
-
-  one_comes_first(documents, :either, left)
-  prove every first in left {
-    every other in left {
-      if follows(documents, correctable, first, other) {
-        rests_on(documents, :either, first, other)
-      }
-    }
-  } by {
-    follows_only_what_it_rests_on(documents, correctable, first, other)
-  }
-}
-
-proof fn follows_only_what_it_rests_on(
-  documents: Documents,
-  correctable: [DocumentId],
-  id: Str,
-  other: Str,
-) {
-  claim if follows(documents, correctable, id, other) { rests_on(documents, :either, id, other) }
+  to_issue + all_it_takes(documents, :either, correction.requires)
 }
 
 pub fn requires_itself(documents: Documents, id: Str) -> Bool {
   all_for(documents, :either, id).has(id)
-}
-
-// In a catalog with no circle, this finds one of `left` that rests on none of them.
-proof fn one_comes_first(documents: Documents, way: Way, left: [DocumentId]) {
-  require not left.is_empty()
-  require every id in left { not rests_on(documents, way, id, id) }
-  claim any first in left {
-    every other in left { not rests_on(documents, way, first, other) }
-  }
-
-  if left.size > 1 {
-    one_comes_first(documents, way, left[1..])
-    prove every first in left[1..] {
-      every other in left {
-        if rests_on(documents, way, first, left[0]) and rests_on(documents, way, left[0], other) {
-          rests_on(documents, way, first, other)
-        }
-      }
-    } by {
-      is_transitive(documents, way, first, left[0], other)
-    }
-  }
-}
-
-proof fn is_transitive(documents: Documents, way: Way, last: Str, middle: Str, first: Str) {
-  claim if rests_on(documents, way, last, middle) and rests_on(documents, way, middle, first) {
-    rests_on(documents, way, last, first)
-  }
 }

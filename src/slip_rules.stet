@@ -97,7 +97,7 @@ pub fn has_corrections_in_order(db: State, slip: Slip) -> Bool {
 }
 
 fn is_after_all_it_needs(documents: Documents, steps: [Step], position: Int) -> Bool {
-  earlier = requirements.all_to_correct(documents, steps[position].document.requires)
+  earlier = requirements.all_it_takes(documents, :either, steps[position].document.requires)
   every j in position..steps.size { not earlier.has(steps[j].id) }
 }
 
