@@ -1,11 +1,11 @@
 // An applicant's file, and what follows from the desks' answers. A *round* lasts from when the file
 // is opened or brought back until it's brought back again.
-import /share/entries { DeskId, Document, DocumentId, Entry, Service }
+import /share/entries { DeskId, DocumentId, Entry, Service }
 import /share/objections { Objection, Slip, Standing }
 import /share/stages { Stage }
 import ./itinerary { Sources }
 import ./readiness
-import ./requirements { follows, leads_to }
+import ./slip_promises
 
 pub type Status = in_office | returned | completed | withdrawn
 
@@ -152,80 +152,27 @@ pub fn CaseFile.correctable(self, objections: [Objection]) -> List<DocumentId> {
 // The slip that the answers so far add up to.
 pub fn CaseFile.draft_slip(self, sources: Sources) -> Slip {
   claim result.objections == @upheld()
+  claim slip_promises.comes_from_the_desks(self, result)
+  claim slip_promises.has_sound_papers_in_hand(self, result)
+  claim slip_promises.fetches_nothing_needless(self, result)
+  claim slip_promises.counts_on_what_is_at_home(self, result)
+  claim slip_promises.brings_only_what_is_asked(sources.documents, self, result)
+  claim slip_promises.has_a_proper_journey(sources, self, result)
 
-  // Every objection on it was made by one of the file's desks.
-  claim every objection in result.objections {
-    any desk in @service.desks {
-      @answers.get(desk) is some(answer) and answer.objections.has(objection)
-    }
-  }
-
-  // Nobody is told to rely on a paper that they don't have, or on one that's been found faulty.
-  claim every id in result.in_hand {
-    (@old_papers.has(id) or @new_papers.has(id))
-      and every objection in result.objections { objection.document != id }
-  }
-
-  // Unless there's an objection to it, nobody is sent for a paper that they have or can't use.
-  claim every step in result.steps {
-    if every objection in result.objections { objection.document != step.id } {
-      not @old_papers.has(step.id)
-        and not @new_papers.has(step.id)
-        and any other in result.steps { other.document.requires.has(step.id) }
-    }
-  }
-
-  // What's at home is never fetched, and is to be brought if there's an objection to it.
-  claim every id: DocumentId {
-    result.at_home.has(id)
-      == (@at_home.has(id)
-        and (not @holds(id) or any objection in result.objections { objection.document == id }))
-  }
-
-  claim every step in result.steps { not @at_home.has(step.id) }
-  claim every entry in result.from_home {
-    @at_home.has(entry.id)
-      and (any objection in result.objections { objection.document == entry.id })
-      and sources.documents.get(entry.id) is some(listed)
-      and entry.details == Document { ..listed, correction: none }
-  }
-
+  // This one is only here for the proof that a ready file can be returned, in progress.stet.
   claim if readiness.is_ready_to_return(self) { not result.objections.is_empty() }
-  claim every step in result.steps {
-    itinerary.is_from_catalog(sources, @correctable(result.objections), step)
-  }
-
-  claim every i in 0..result.steps.size {
-    every j in i..result.steps.size {
-      not follows(
-        sources.documents,
-        @correctable(result.objections),
-        result.steps[i].id,
-        result.steps[j].id,
-      )
-    }
-  }
-
-  claim every i in 0..result.steps.size {
-    if result.steps[i].method == :correct {
-      every j in i..result.steps.size {
-        not leads_to(sources.documents, :either, result.steps[i].document.requires, result.steps[j].id)
-      }
-    }
-  }
-
-  claim itinerary.ends_at_office(
-    sources.documents,
-    sources.office,
-    @correctable(result.objections),
-    result.steps.map(step => step.id),
-  )
 
   objections = @upheld()
   objected = objections.map(objection => objection.document)
   wanted = objected.filter(id => not @at_home.has(id))
   in_hand = (@old_papers + @new_papers).filter(id => not objected.has(id))
   at_home = @at_home.filter(id => not in_hand.has(id))
+
+  // This is a hint to the prover, and saves it a minute.
+  prove every id: DocumentId {
+    objected.has(id) == any objection in objections { objection.document == id }
+  }
+
   Slip {
     objections,
     in_hand,

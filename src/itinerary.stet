@@ -4,6 +4,8 @@ import /share/steps { Step, can_be_followed, lists_each_once }
 import ./requirements { Documents, Way, correction_for, direct, follows, rests_on }
 import ./walking { Errands, where_got }
 
+part proofs/itinerary
+
 // Where documents come from. It's all that a journey needs of the catalog, and `State.sources`
 // gathers it.
 pub data Sources {
@@ -27,18 +29,7 @@ pub fn plan(
   }
 
   claim every step in result { is_from_catalog(sources, correctable, step) }
-
-  // No document comes before one that's required to obtain it.
-  claim every i in 0..result.size {
-    every j in i..result.size { not result[i].document.requires.has(result[j].id) }
-  }
-
-  // Nor before one that it or its correction rests on through others, even if those are in hand.
-  claim every i in 0..result.size {
-    every j in i..result.size {
-      not follows(sources.documents, correctable, result[i].id, result[j].id)
-    }
-  }
+  claim is_in_order(sources.documents, correctable, result)
 
   // Nobody is turned away from a counter on the way, or sent for something that's of no use.
   claim can_be_followed(result, in_hand)
@@ -48,6 +39,8 @@ pub fn plan(
   }
 
   claim ends_at_office(sources.documents, sources.office, correctable, result.map(step => step.id))
+
+  // `ends_at_office` goes by `where_got`, and that's the place which each step names.
   claim every step in result {
     where_got(sources.documents, correctable, step.id) == step.document.place
   }
@@ -59,44 +52,16 @@ pub fn plan(
       == requirements.needed(sources.documents, :correcting(correctable), wanted, in_hand).has(id)
   }
 
-  documents = sources.documents
-  way = Way.correcting(correctable)
+  (documents, way) = (sources.documents, Way.correcting(correctable))
   needed = requirements.needed(documents, way, wanted, in_hand)
-  prove if requirements.is_enough(documents, way, documents.keys(), wanted) {
-    every id in needed { documents.has(id) }
-  }
 
+  // Each `proof` and `prove` line in this file is a hint to the prover, and promises nothing.
+  proof needs_only_listed(documents, way, wanted, needed)
   ids = in_order(documents, sources.office, correctable, needed)
-  prove every i in 0..ids.size {
-    every j in i..ids.size { not direct(documents, way, ids[i]).has(ids[j]) }
-  }
-
-  prove if requirements.is_enough(documents, way, documents.keys(), wanted) {
-    every id in ids {
-      documents.has(id) and every required in direct(documents, way, id) { documents.has(required) }
-    }
-  }
-
+  proof needs_only_listed(documents, way, wanted, ids)
   steps = steps_for(sources, correctable, ids)
   prove steps.map(step => step.id) == ids
-  prove every i in 0..ids.size {
-    steps[i].id == ids[i] and steps[i].document.requires == direct(documents, way, ids[i])
-  }
-
-  prove every i in 0..ids.size {
-    every required in steps[i].document.requires { in_hand.has(required) or ids.has(required) }
-  }
-
-  prove every i in 0..ids.size {
-    every required in steps[i].document.requires {
-      in_hand.has(required) or any j in 0..i { steps[j].id == required }
-    }
-  }
-
-  prove every i in 0..ids.size {
-    wanted.has(ids[i]) or any j in 0..ids.size { steps[j].document.requires.has(ids[i]) }
-  }
-
+  proof meets_each_counter(sources, correctable, wanted, in_hand, ids, steps)
   steps
 }
 
@@ -120,6 +85,16 @@ pub spec fn is_from_catalog(sources: Sources, correctable: [DocumentId], step: S
       sources.documents.get(shown.id) is some(other)
         and shown.details == Document { ..other, correction: none }
     }
+}
+
+// No document comes before one that it or its correction rests on, directly or through others, even
+// if those are in hand. `order_covers_what_is_shown` draws out what that means at each counter.
+pub spec fn is_in_order(documents: Documents, correctable: [DocumentId], steps: [Step]) -> Bool {
+  every i in 0..steps.size {
+    every j in i..steps.size {
+      not follows(documents, correctable, steps[i].id, steps[j].id)
+    }
+  }
 }
 
 // The steps from some point on are all at this office. Any earlier one there has to be followed by

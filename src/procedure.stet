@@ -92,6 +92,9 @@ pub fn decide(edit file: CaseFile, objection: Objection, has_consent: Bool) {
 pub fn send_back(edit file: CaseFile, sources: Sources, by: Str, by_name: Str, at: Moment) -> Slip {
   check_stage(file, :ready_to_return)
   slip = file.draft_slip(sources)
+
+  // These hints are for the proofs of the store's rules on order, consent and lost objections.
+  proof itinerary.order_covers_what_is_shown(sources, file.correctable(slip.objections), slip.steps)
   prove every objection in slip.objections {
     not is_late(file, objection) or file.rulings.has(Ruling { objection, has_consent: true })
   }
@@ -128,6 +131,7 @@ pub fn take_in(edit file: CaseFile, papers: [DocumentId], at: Moment) {
     at_home: file.at_home.filter(id => not papers.has(id)),
   }
 
+  // This hint is for the proof of the store's rule on marks.
   prove every id: DocumentId { file.new_papers.has(id) == papers.has(id) }
 }
 
