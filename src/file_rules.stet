@@ -1,8 +1,89 @@
-// The rules about how a file may change, which state.stet applies to every change. They call none
-// of CaseFile's methods, so that a mistake in one of those isn't made here too.
+// The store's checks of "The file" in NOTES.md. They call none of CaseFile's methods, so that a
+// mistake in one of those isn't made here too. These of its rules have no check here:
+// - That a file is returned only if an objection stands: `CaseFile.stage` and progress.stet have
+//   the claims.
+// - What a desk's form says about consent: `answers.give` has the claim.
+// - That the history says who ended an objection: this is only tested, in unmet.tests.
+// - That a mark isn't on the receipt: this is only tested, in scenes/marks.tests.
+import server/saved_state { Tx }
 import /share/objections { Objection }
 import ./case_file { Answer, CaseFile, Ruling }
 import ./state { State }
+
+// What a file starts with, and what it never loses.
+pub fn check_contents(before: State, after: State, edit tx: Tx) {
+  kept_opening = tx.keeps_rule(
+    "a file is opened for an applicant, with a listed service and all of its desks",
+    opens_with_its_service(before, after),
+  )
+  proved require kept_opening
+
+  kept_past = tx.keeps_rule(
+    "a file's desks and slips never change, and nor does a closed file",
+    each_change(before, after, keeps_the_past),
+  )
+  proved require kept_past
+
+  kept_applicants = tx.keeps_rule(
+    "an applicant's details are never removed, or changed once their file is closed",
+    keeps_applicants(before, after),
+  )
+  proved require kept_applicants
+}
+
+// When it may move on, and what becomes of its answers, papers and marks.
+pub fn check_visits(before: State, after: State, edit tx: Tx) {
+  kept_desks = tx.keeps_rule(
+    "a file isn't returned or completed until every desk has answered",
+    each_change(before, after, waits_for_every_desk),
+  )
+  proved require kept_desks
+
+  kept_corrections = tx.keeps_rule(
+    "every desk answers again once the papers have changed",
+    each_change(before, after, revives_no_answer),
+  )
+  proved require kept_corrections
+
+  kept_rounds = tx.keeps_rule(
+    "a file that comes back needs new answers and new consent",
+    each_change(before, after, starts_each_round_afresh),
+  )
+  proved require kept_rounds
+
+  kept_papers = tx.keeps_rule(
+    "a file keeps the papers of earlier visits, and gains no others",
+    each_change(before, after, keeps_its_papers),
+  )
+  proved require kept_papers
+
+  kept_marks = tx.keeps_rule(
+    "a mark changes only by itself in the office, or when its paper is handed in",
+    each_change(before, after, keeps_marks_apart),
+  )
+  proved require kept_marks
+}
+
+// Which objections reach a slip, and are remembered after it.
+pub fn check_objections(before: State, after: State, edit tx: Tx) {
+  kept_consent = tx.keeps_rule(
+    "a new objection to an unchanged document needs consent",
+    each_change(before, after, has_consent_for_new_objections),
+  )
+  proved require kept_consent
+
+  kept_objections = tx.keeps_rule(
+    "every objection reaches the slip, unless the chief officer refuses it",
+    each_change(before, after, loses_no_objection),
+  )
+  proved require kept_objections
+
+  kept_askers = tx.keeps_rule(
+    "a file that comes back keeps each desk's objections on its last slip",
+    each_change(before, after, remembers_who_asked),
+  )
+  proved require kept_askers
+}
 
 // Tests each file that has changed. A new one is compared with an empty file.
 pub fn each_change(before: State, after: State, rule: fn(CaseFile, CaseFile) -> Bool) -> Bool {
@@ -13,21 +94,21 @@ pub fn each_change(before: State, after: State, rule: fn(CaseFile, CaseFile) -> 
 }
 
 // Otherwise a file could skip a desk by being opened without it.
-pub fn opens_with_its_service(before: State, after: State) -> Bool {
+fn opens_with_its_service(before: State, after: State) -> Bool {
   after.files.all_changes(before.files, (number, old_file, new_file) => {
     (none, some(now)) = (old_file, new_file) else return true
     after.applicants.has(number) and before.services.all().values().has(now.service)
   })
 }
 
-pub fn keeps_the_past(was: CaseFile, now: CaseFile) -> Bool {
+fn keeps_the_past(was: CaseFile, now: CaseFile) -> Bool {
   was.status is :in_office | :returned
     and now.service == was.service
     and now.slips.size == was.slips.size + (if is_return(was, now) { 1 } else { 0 })
     and every i in 0..was.slips.size { now.slips[i] == was.slips[i] }
 }
 
-pub fn waits_for_every_desk(was: CaseFile, now: CaseFile) -> Bool {
+fn waits_for_every_desk(was: CaseFile, now: CaseFile) -> Bool {
   if not is_return(was, now) and now.status != :completed { return true }
 
   was.status == :in_office and was.service.desks.all(desk => {
@@ -36,7 +117,7 @@ pub fn waits_for_every_desk(was: CaseFile, now: CaseFile) -> Bool {
 }
 
 // A change of papers ends every answer, and nothing but a new one makes a desk count again.
-pub fn revives_no_answer(was: CaseFile, now: CaseFile) -> Bool {
+fn revives_no_answer(was: CaseFile, now: CaseFile) -> Bool {
   now.service.desks.all(desk => {
     answer = now.answers.get(desk) else return true
     not is_current(answer, now)
@@ -45,12 +126,12 @@ pub fn revives_no_answer(was: CaseFile, now: CaseFile) -> Bool {
   })
 }
 
-pub fn starts_each_round_afresh(was: CaseFile, now: CaseFile) -> Bool {
+fn starts_each_round_afresh(was: CaseFile, now: CaseFile) -> Bool {
   not is_coming_back(was, now) or (now.answers.size == 0 and now.rulings.is_empty())
 }
 
 // Only this visit's papers can be corrected, and only while the file is in the office.
-pub fn keeps_its_papers(was: CaseFile, now: CaseFile) -> Bool {
+fn keeps_its_papers(was: CaseFile, now: CaseFile) -> Bool {
   if is_coming_back(was, now) {
     return now.old_papers.all(id => holds(was, id))
       and was.old_papers.all(id => now.old_papers.has(id))
@@ -63,7 +144,7 @@ pub fn keeps_its_papers(was: CaseFile, now: CaseFile) -> Bool {
 
 // A change to the marks leaves all else alone, so it can't hand in a paper, or end an answer or a
 // consent. Any other change keeps just the marks whose papers it doesn't hand in.
-pub fn keeps_marks_apart(was: CaseFile, now: CaseFile) -> Bool {
+fn keeps_marks_apart(was: CaseFile, now: CaseFile) -> Bool {
   if stays_in_office(was, now)
       and CaseFile { ..now, at_home: [] } == CaseFile { ..was, at_home: [] } {
     return true
@@ -78,14 +159,14 @@ fn hands_in(was: CaseFile, now: CaseFile, document: Str) -> Bool {
   now.new_papers.has(document) and (is_coming_back(was, now) or not was.new_papers.has(document))
 }
 
-pub fn has_consent_for_new_objections(was: CaseFile, now: CaseFile) -> Bool {
+fn has_consent_for_new_objections(was: CaseFile, now: CaseFile) -> Bool {
   on_new_slip(was, now).all(objection => {
     not is_late(was, objection) or was.rulings.has(Ruling { objection, has_consent: true })
   })
 }
 
 // An objection that's lost on the way to the slip would cost the applicant another journey.
-pub fn loses_no_objection(was: CaseFile, now: CaseFile) -> Bool {
+fn loses_no_objection(was: CaseFile, now: CaseFile) -> Bool {
   if not is_return(was, now) and now.status != :completed { return true }
 
   was.service.desks.all(desk => {
@@ -98,7 +179,7 @@ pub fn loses_no_objection(was: CaseFile, now: CaseFile) -> Bool {
 }
 
 // Otherwise a desk's form could start without an objection that the applicant hasn't met.
-pub fn remembers_who_asked(was: CaseFile, now: CaseFile) -> Bool {
+fn remembers_who_asked(was: CaseFile, now: CaseFile) -> Bool {
   if not is_coming_back(was, now) { return now.last_asked == was.last_asked }
 
   last = was.slips.last() else return true
@@ -110,58 +191,10 @@ pub fn remembers_who_asked(was: CaseFile, now: CaseFile) -> Bool {
   })
 }
 
-pub fn has_only_own_answers(db: State, user_id: Str, was: CaseFile, now: CaseFile) -> Bool {
-  is_coming_back(was, now) or now.service.desks.all(desk => {
-    now.answers.get(desk) == was.answers.get(desk)
-      or (db.desks.get(desk) is some(seats) and seats.officers.has(user_id))
-  })
-}
-
-pub fn has_fresh_answers(user_id: Str, name: Str, was: CaseFile, now: CaseFile) -> Bool {
-  is_coming_back(was, now) or now.service.desks.all(desk => {
-    now.answers.get(desk) == was.answers.get(desk)
-      or (stays_in_office(was, now)
-        and now.answers.get(desk) is some(answer)
-        and is_current(answer, now)
-        and answer.by == user_id
-        and answer.by_name == name)
-  })
-}
-
-pub fn has_own_slip(user_id: Str, name: Str, was: CaseFile, now: CaseFile) -> Bool {
-  issued = now.slips.get(was.slips.size) else return true
-  issued.by == user_id and issued.by_name == name
-}
-
-pub fn has_same_rulings(was: CaseFile, now: CaseFile) -> Bool {
-  is_coming_back(was, now) or now.rulings == was.rulings
-}
-
-// Opening a file, moving it on, and recording its papers, marks or applicant are the counter's
-// work.
-pub fn has_no_counter_work(before: State, after: State) -> Bool {
-  after.applicants.all_changes(before.applicants, (_, _, _) => false)
-    and after.files.all_changes(before.files, (_, old_file, new_file) => {
-      (some(was), some(now)) = (old_file, new_file) else return false
-      now.status == was.status
-        and now.old_papers == was.old_papers
-        and now.new_papers == was.new_papers
-        and now.at_home == was.at_home
-    })
-}
-
-pub fn keeps_applicants(before: State, after: State) -> Bool {
+fn keeps_applicants(before: State, after: State) -> Bool {
   after.applicants.all_changes(before.applicants, (number, _, now) => {
     now is not none and before.files.get(number)?.status is none | some(:in_office | :returned)
   })
-}
-
-pub fn is_recorded(before: State, after: State) -> Bool {
-  after.files.all_changes(before.files, (number, _, _) => has_new_event(before, after, number))
-    and after.applicants.all_changes(
-      before.applicants,
-      (number, _, _) => has_new_event(before, after, number),
-    )
 }
 
 // A reference can be broken by saving a file, or by removing what one refers to.
@@ -188,10 +221,6 @@ pub fn references_exist(before: State, after: State) -> Bool {
     )
 }
 
-fn has_new_event(before: State, after: State, number: Int) -> Bool {
-  after.history.count_under(number) > before.history.count_under(number)
-}
-
 // Whether it's a new objection to an unchanged document.
 pub fn is_late(file: CaseFile, objection: Objection) -> Bool {
   file.slips.last() is some(last)
@@ -207,7 +236,7 @@ pub fn is_current(answer: Answer, file: CaseFile) -> Bool {
   answer.new_papers == file.new_papers and answer.corrections == file.corrections
 }
 
-fn stays_in_office(was: CaseFile, now: CaseFile) -> Bool {
+pub fn stays_in_office(was: CaseFile, now: CaseFile) -> Bool {
   was.status == :in_office and now.status == :in_office
 }
 
@@ -215,7 +244,7 @@ fn is_return(was: CaseFile, now: CaseFile) -> Bool {
   was.status != :returned and now.status == :returned
 }
 
-fn is_coming_back(was: CaseFile, now: CaseFile) -> Bool {
+pub fn is_coming_back(was: CaseFile, now: CaseFile) -> Bool {
   was.status == :returned and now.status == :in_office
 }
 

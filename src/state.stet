@@ -9,12 +9,13 @@ import /share/applicant { Applicant }
 import /share/entries { Desk, DeskId, Document, DocumentId, Office, Place, PlaceId, Service }
 import /share/words { Name }
 import /share/roles { Role }
-import ./account { name_of }
+import ./access_rules
 import ./case_file { CaseFile }
 import ./catalog_rules
-import ./file_rules { each_change }
+import ./file_rules
+import ./history_rules
 import ./itinerary { Sources }
-import ./slip_rules { each_new_slip }
+import ./slip_rules
 
 pub type State {
   // By user id. Show these to others, and not email addresses.
@@ -129,11 +130,12 @@ pub State is saved_state.Stored {
   staff_role = Role.chief.rank()  // The lowest rank for an export that takes `Staff`.
 
   // This runs after every change, whichever mutation made it. If a rule is broken, nothing is
-  // saved. Each `proved require` shows that no mutation ever breaks that rule.
+  // saved. Each of these modules has the checks for one heading in NOTES.md, and begins by saying
+  // which rules there have none. A `proved require` shows that no mutation ever breaks that rule.
   fn rules(before: State, after: State, edit tx: saved_state.Tx) {
     // A new table won't compile until it's listed here, as a reminder to give it a rule.
     State {
-      names,
+      names: _,
       office: _,
       places: _,
       documents: _,
@@ -141,201 +143,28 @@ pub State is saved_state.Stored {
       services: _,
       files: _,
       applicants: _,
-      history,
+      history: _,
     } = after
 
-    is_chief = tx.role >= Role.chief.rank()
-    name = name_of(before, tx.user_id)
+    access_rules.check_roles(before, after, edit tx)
+    access_rules.check_seats(before, after, edit tx)
+    file_rules.check_contents(before, after, edit tx)
+    file_rules.check_visits(before, after, edit tx)
+    file_rules.check_objections(before, after, edit tx)
+    slip_rules.check_needs(before, after, edit tx)
+    slip_rules.check_steps(before, after, edit tx)
+    history_rules.check(before, after, edit tx)
 
-    only_own_name = names.all_changes(before.names, (member_id, _, _) => member_id == tx.user_id)
-    tx.guard_rule("only the chief officer can set someone else's name", only_own_name or is_chief)
-
-    kept_catalog = tx.keeps_rule(
-      "only the chief officer changes the catalog",
-      is_chief or catalog_rules.is_unchanged(before, after),
-    )
-    proved require kept_catalog
-
-    kept_rulings = tx.keeps_rule(
-      "only the chief officer gives or refuses consent",
-      is_chief or each_change(before, after, file_rules.has_same_rulings),
-    )
-    proved require kept_rulings
-
-    kept_counter = tx.keeps_rule(
-      "only a clerk does the counter's work",
-      tx.role >= Role.clerk.rank() or file_rules.has_no_counter_work(before, after),
-    )
-    proved require kept_counter
-
-    kept_seats = tx.keeps_rule(
-      "nobody answers for a desk unless they sit at it",
-      each_change(
-        before,
-        after,
-        (was, now) => file_rules.has_only_own_answers(before, tx.user_id, was, now),
-      ),
-    )
-    proved require kept_seats
-
-    kept_answers = tx.keeps_rule(
-      "a desk answers in the caller's name, about the present papers of a file in the office",
-      each_change(
-        before,
-        after,
-        (was, now) => file_rules.has_fresh_answers(tx.user_id, name, was, now),
-      ),
-    )
-    proved require kept_answers
-
-    kept_opening = tx.keeps_rule(
-      "a file is opened for an applicant, with a listed service and all of its desks",
-      file_rules.opens_with_its_service(before, after),
-    )
-    proved require kept_opening
-
-    kept_past = tx.keeps_rule(
-      "a file's desks and slips never change, and nor does a closed file",
-      each_change(before, after, file_rules.keeps_the_past),
-    )
-    proved require kept_past
-
-    kept_applicants = tx.keeps_rule(
-      "an applicant's details are never removed, or changed once their file is closed",
-      file_rules.keeps_applicants(before, after),
-    )
-    proved require kept_applicants
-
-    kept_desks = tx.keeps_rule(
-      "a file isn't returned or completed until every desk has answered",
-      each_change(before, after, file_rules.waits_for_every_desk),
-    )
-    proved require kept_desks
-
-    kept_corrections = tx.keeps_rule(
-      "every desk answers again once the papers have changed",
-      each_change(before, after, file_rules.revives_no_answer),
-    )
-    proved require kept_corrections
-
-    kept_rounds = tx.keeps_rule(
-      "a file that comes back needs new answers and new consent",
-      each_change(before, after, file_rules.starts_each_round_afresh),
-    )
-    proved require kept_rounds
-
-    kept_papers = tx.keeps_rule(
-      "a file keeps the papers of earlier visits, and gains no others",
-      each_change(before, after, file_rules.keeps_its_papers),
-    )
-    proved require kept_papers
-
-    kept_marks = tx.keeps_rule(
-      "a mark changes only by itself in the office, or when its paper is handed in",
-      each_change(before, after, file_rules.keeps_marks_apart),
-    )
-    proved require kept_marks
-
-    kept_consent = tx.keeps_rule(
-      "a new objection to an unchanged document needs consent",
-      each_change(before, after, file_rules.has_consent_for_new_objections),
-    )
-    proved require kept_consent
-
-    kept_objections = tx.keeps_rule(
-      "every objection reaches the slip, unless the chief officer refuses it",
-      each_change(before, after, file_rules.loses_no_objection),
-    )
-    proved require kept_objections
-
-    kept_askers = tx.keeps_rule(
-      "a file that comes back keeps each desk's objections on its last slip",
-      each_change(before, after, file_rules.remembers_who_asked),
-    )
-    proved require kept_askers
-
-    kept_sources = tx.keeps_rule(
-      "every objection on a slip was made by one of the file's desks",
-      each_new_slip(before, after, slip_rules.invents_no_objection),
-    )
-    proved require kept_sources
-
-    kept_in_hand = tx.keeps_rule(
-      "a slip relies only on sound papers that are in the file",
-      each_new_slip(before, after, slip_rules.relies_on_sound_papers),
-    )
-    proved require kept_in_hand
-
-    kept_needs = tx.keeps_rule(
-      "nobody is sent for a document that they don't need",
-      each_new_slip(before, after, slip_rules.lists_only_what_is_needed),
-    )
-    proved require kept_needs
-
-    kept_at_home = tx.keeps_rule(
-      "a slip sends nobody for what's at home, and relies on nothing else being there",
-      each_new_slip(
-        before,
-        after,
-        (file, slip) => slip_rules.follows_the_marks(before, file, slip),
-      ),
-    )
-    proved require kept_at_home
-
-    kept_methods = tx.keeps_rule(
-      "a paper is corrected just when the catalog and every objection to it allow that",
-      each_new_slip(
-        before,
-        after,
-        (file, slip) => slip_rules.corrects_what_it_may(before, file, slip),
-      ),
-    )
-    proved require kept_methods
-
-    kept_copies = tx.keeps_rule(
-      "a slip says what the catalog does",
-      each_new_slip(before, after, (_, slip) => slip_rules.matches_catalog(before, slip)),
-    )
-    proved require kept_copies
-
-    kept_order = tx.keeps_rule(
-      "a slip lists no document before one that it takes to obtain it",
-      each_new_slip(before, after, (_, slip) => slip_rules.is_in_order(before, slip)),
-    )
-    proved require kept_order
-
-    kept_correction_order = tx.keeps_rule(
-      "a slip lists no correction before a document that it needs",
-      each_new_slip(before, after, (_, slip) => slip_rules.has_corrections_in_order(before, slip)),
-    )
-    proved require kept_correction_order
-
-    kept_issuers = tx.keeps_rule(
-      "a slip is issued in the caller's name",
-      each_change(before, after, (was, now) => file_rules.has_own_slip(tx.user_id, name, was, now)),
-    )
-    proved require kept_issuers
-
-    kept_record = tx.keeps_rule(
-      "every change to a file is in its history",
-      file_rules.is_recorded(before, after),
-    )
-    proved require kept_record
-
+    // One rule has to stay here. Without a `proved require` of its own, this function would have to
+    // prove those above of any two States, in place of passing them on to each mutation.
     kept_history = tx.keeps_rule(
       "the history is never rewritten, or written in another's name",
-      history.all_changes(
-        before.history,
-        (_, was, now) => was is none
-          and now is some(line)
-          and line.by == tx.user_id
-          and line.by_name == name,
-      ),
+      history_rules.only_gains_own_lines(before, after, tx.user_id),
     )
     proved require kept_history
   }
 
-  // This also runs on all the rows when a new release starts.
+  // These check "The catalog" in NOTES.md. They also run on all the rows when a new release starts.
   fn invariants(before: State, after: State, edit checks: saved_state.Checks) {
     catalog_rules.check_whole(before, after, edit checks)
     checks.guard_rule(
