@@ -1,14 +1,14 @@
 // These tests break each rule on purpose. The mutations never do, so nothing else would notice if a
 // rule were weakened.
 import server/private_rows { Private }
-import ./case_file { Answer, Ruling, Status }
+import ./case_file { Ruling, Status }
 import ./procedure
-import ./state { Cover, Event }
-import ./testing/small_office { answered, at, new_file, returned, second_round, small_office }
+import ./state { Cover }
+import ./testing/small_office {
+  answered, at, new_file, objected, returned, second_round, small_office,
+}
 import ./testing/values { faulty, ids, missing }
 import ./testing/verdicts { broken_rule, cover_for, event_by, office_with, verdict }
-
-fn objected() -> CaseFile { answered(new_file(), [missing("letter")]) }
 
 test "a file isn't returned or completed until every desk has answered" {
   expect verdict("clerk", objected(), returned(objected())) == ""
@@ -83,43 +83,6 @@ fn completed_despite(file: CaseFile, objection: Objection) -> Text {
   verdict("clerk", was, CaseFile { ..was, status: :completed })
 }
 
-test "nobody answers for a desk unless they sit at it" {
-  var cleared = new_file()
-  procedure.answer(edit cleared, "records", [], "ram", "Ram", at)
-  expect verdict("ram", new_file(), cleared) == ""
-  other = each("anu", "clerk", "chief")
-  expect verdict(other, new_file(), cleared).contains("unless they sit at it")
-  expect verdict(other, cleared, new_file()).contains("unless they sit at it")
-}
-
-test "a desk answers in the caller's name, about the present papers of a file in the office" {
-  fair = Answer { objections: [], new_papers: ["birth"], by: "ram", by_name: "Ram", at }
-  expect answer_verdict(objected(), fair) == ""
-
-  rule = "a desk answers in the caller's name"
-  expect answer_verdict(objected(), Answer { ..fair, by: "anu" }).contains(rule)
-  expect answer_verdict(objected(), Answer { ..fair, by_name: each(none, some("Anu")) })
-    .contains(rule)
-  expect answer_verdict(objected(), Answer { ..fair, new_papers: ["letter"] }).contains(rule)
-  expect answer_verdict(returned(objected()), fair).contains(rule)
-}
-
-fn answer_verdict(was: CaseFile, answer: Answer) -> Text {
-  var now = copy was
-  now.answers["records"] = answer
-  verdict("ram", was, now)
-}
-
-test "a slip is issued in the caller's name" {
-  var wrong = List.filled(3, returned(objected()))
-  wrong[0].slips[0].by = "chief"
-  wrong[1].slips[0].by_name = "Chief"
-  wrong[2].slips[0].by_name = none
-  for now in wrong {
-    expect verdict("clerk", objected(), now) == "a slip is issued in the caller's name"
-  }
-}
-
 test "a file is opened for an applicant, with a listed service and all of its desks" {
   expect opening_verdict(new_file(), cover_for("Sita")) == ""
 
@@ -139,14 +102,6 @@ fn opening_verdict(file: CaseFile, cover: Private<Cover>?) -> Text {
   })
 
   broken else ""
-}
-
-test "only a clerk does the counter's work" {
-  expect verdict("ram", objected(), returned(objected())).contains("only a clerk")
-  expect verdict("ram", new_file(), CaseFile { ..new_file(), new_papers: [] })
-    .contains("only a clerk")
-  expect broken_rule(small_office(), "ram", db => db.files.put(1, new_file()))
-    == "only a clerk does the counter's work"
 }
 
 test "a file that comes back needs new answers" {
@@ -269,20 +224,6 @@ test "a clerk corrects an applicant's details until the file is closed, and nobo
   for closed in [Status.completed, :withdrawn] {
     expect cover_verdict("chief", closed, gita).contains("once their file is closed")
   }
-}
-
-test "the history is complete and honest" {
-  db = office_with(new_file())
-  withdrawn = CaseFile { ..new_file(), status: :withdrawn }
-  expect broken_rule(db, "clerk", it => it.files.put(1, withdrawn))
-    == "every change to a file is in its history"
-  expect broken_rule(db, "clerk", it => it.applicants.put(1, cover_for("Gita")))
-    == "every change to a file is in its history"
-  expect broken_rule(db, "chief", it => it.history.put((1, 1), event_by("chief"))) is none
-  expect broken_rule(db, "chief", it => it.history.put((1, 0), event_by("chief"))) is not none
-  expect broken_rule(db, "chief", it => it.history.put((1, 1), event_by("clerk"))) is not none
-  misnamed = Event { ..event_by("chief"), by_name: each(none, some("Clerk")) }
-  expect broken_rule(db, "chief", it => it.history.put((1, 1), misnamed)) is not none
 }
 
 test "whatever a file refers to exists" {

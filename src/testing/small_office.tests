@@ -44,6 +44,8 @@ pub fn answered(take file: CaseFile, objections: [Objection]) -> CaseFile {
   file
 }
 
+pub fn objected() -> CaseFile { answered(new_file(), [missing("letter")]) }
+
 pub fn returned(take file: CaseFile) -> CaseFile {
   _ = procedure.send_back(edit file, small_office().sources(), "clerk", "Clerk", at)
   file
@@ -55,6 +57,4 @@ pub fn back_with(take file: CaseFile, papers: Str) -> CaseFile {
 }
 
 // A file that was returned for a missing letter, and has come back with these papers.
-pub fn second_round(papers: Str) -> CaseFile {
-  back_with(returned(answered(new_file(), [missing("letter")])), papers)
-}
+pub fn second_round(papers: Str) -> CaseFile { back_with(returned(objected()), papers) }

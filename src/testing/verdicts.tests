@@ -17,6 +17,11 @@ pub fn broken_rule(before: State, user_id: Str, make_edit: fn(edit State)) -> Te
   tx.broken_rule.map(rule => "{rule.text()}")
 }
 
+// The same, starting from the small office.
+pub fn broken_by(user_id: Str, make_edit: fn(edit State)) -> Text? {
+  broken_rule(small_office(), user_id, make_edit)
+}
+
 pub fn event_by(by: Str) -> Event {
   Event { summary: "Changed it", details: [], by, by_name: small_office().names.get(by), at }
 }
