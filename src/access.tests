@@ -108,20 +108,20 @@ test "only the chief officer can tell what someone's email address is" with scen
 
 // Has each outsider send the calls whose arguments two_worlds can't make up, about the first file.
 fn send_hard_calls(chief: TestClient, outsiders: [TestClient]) {
-  round = viewed(chief, 1).round
+  visit = viewed(chief, 1).visit
   code = code_of(chief, 1)
   slip = Slip { objections: [], in_hand: [], steps: [] }
-  question = Question { round, objection: missing("photos"), standing: :stands, rewordings: [] }
-  basis = Basis { round, desk: "records", earlier: none, carried: [], refused: [] }
+  question = Question { visit, objection: missing("photos"), standing: :stands, rewordings: [] }
+  basis = Basis { visit, desk: "records", earlier: none, carried: [], refused: [] }
   for outsider in outsiders {
     _ = outsider.post_call(Server.tracking.find(code))
     _ = outsider.post_call(Server.services.add(Service { name: "Visa", desks: ["records"] }))
     for call in [
       Server.sample.load(),
-      Server.counter.correct_papers(Seen.of(round), ["photos"]),
-      Server.counter.send_back(Seen.of(Returning { round, slip })),
-      Server.counter.take_in(Seen.of(round), []),
-      Server.counter.complete(Seen.of(round)),
+      Server.counter.correct_papers(Seen.of(visit), ["photos"]),
+      Server.counter.send_back(Seen.of(Returning { visit, slip })),
+      Server.counter.take_in(Seen.of(visit), []),
+      Server.counter.complete(Seen.of(visit)),
       Server.consent.decide(Seen.of(question), true),
       Server.answers.give(Seen.of(basis), [missing("photos")], told: [:stands]),
     ] {

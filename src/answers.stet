@@ -1,5 +1,6 @@
 // A desk's answer: it clears a file, or names the documents that are missing or faulty.
 import calls { Seen }
+import json { Json }
 import unicode
 import server/backend { Tx, User }
 import /share/entries { DeskId }
@@ -9,7 +10,7 @@ import ./account { name_of }
 import ./case_file { CaseFile, Ruling }
 import ./desks
 import ./documents
-import ./files { Paper, Round }
+import ./files { Paper, Visit }
 import ./history
 import ./procedure
 import ./state { State, documents_named }
@@ -19,7 +20,7 @@ import ./unmet
 // aren't in it, so desks can work at the same time. The form starts with the objections in
 // `earlier` and `carried`.
 pub data Basis {
-  round: Round,
+  visit: Visit,
   desk: DeskId,
   earlier: List<Objection>?,
   carried: List<Objection>,
@@ -29,6 +30,8 @@ pub data Basis {
   // objection they'd end, and stops no press.
   refused: List<Objection>,
 }
+
+pub Basis is Json { visit as "round" }  // as `Visit` explains
 
 // An earlier objection is left out if a clerk has since corrected whether its paper came.
 fn Basis.new(number: Int, file: CaseFile, desk: Str) -> Basis {
@@ -42,7 +45,7 @@ fn Basis.new(number: Int, file: CaseFile, desk: Str) -> Basis {
   refused = file.rulings
     .filter(ruling => not ruling.has_consent and unmet_documents.has(ruling.objection.document))
     .map(ruling => ruling.objection)
-  Basis { round: Round(number, file), desk, earlier, carried: unmet.carried(file, desk), refused }
+  Basis { visit: Visit(number, file), desk, earlier, carried: unmet.carried(file, desk), refused }
 }
 
 // All that a desk needs in order to answer.
@@ -89,19 +92,19 @@ export mutation give(
 ) {
   // The store's rules follow an objection from the saved answer to the slip. This gets it that far.
   claim if succeeds {
-    db.files.row(seen.value.round.number) is some(now)
+    db.files.row(seen.value.visit.number) is some(now)
       and now.answers.get(seen.value.desk) is some(answer)
       and says_the_same(answer.objections, objections)
   }
 
   // What the form said about consent is what happens.
   claim if succeeds and told is some(standings) {
-    db.files.row(seen.value.round.number) is some(now)
+    db.files.row(seen.value.visit.number) is some(now)
       and now.answers.get(seen.value.desk) is some(answer)
       and answer.objections.map(it => now.standing(it)) == standings
   }
 
-  (number, desk) = (seen.value.round.number, seen.value.desk)
+  (number, desk) = (seen.value.visit.number, seen.value.desk)
   var file = access.file_at_desk(db, user, number, desk)
   procedure.check_in_office(file)
   seen.check_unchanged(Basis(number, file, desk))

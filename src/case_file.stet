@@ -1,4 +1,4 @@
-// An applicant's file, and what follows from the desks' answers. A *round* lasts from when the file
+// An applicant's file, and what follows from the desks' answers. A *visit* lasts from when the file
 // is opened or brought back until it's brought back again.
 import /share/entries { DeskId, DocumentId, Entry, Service }
 import /share/objections { Objection, Slip, Standing }
@@ -9,8 +9,8 @@ import ./slip_promises
 
 pub type Status = in_office | returned | completed | withdrawn
 
-// An answer with no objections clears the file. It's about the `new_papers` that the desk saw,
-// after that many `corrections` of them.
+// An answer with no objections clears the file. It's about the papers that the desk saw, so it
+// has the file's `new_papers` and `corrections` as they were then.
 pub data Answer {
   objections: List<Objection>,
   new_papers: List<DocumentId>,
@@ -28,15 +28,19 @@ pub data IssuedSlip { slip: Slip, by: Text, by_name: Text? = none, at: Moment }
 pub data CaseFile {
   service: Service,  // as it was when the file was opened
   status: Status = :in_office,
-  since: Moment,                         // when it got that status
-  old_papers: List<DocumentId> = [],     // handed in before this round
-  new_papers: List<DocumentId> = [],     // handed in or replaced in this round, sorted
-  corrections: Int = 0,                  // how often `new_papers` has changed in this round
-  answers: Map<DeskId, Answer> = Map(),  // in this round
-  rulings: List<Ruling> = [],            // in this round
+  since: Moment,                      // when it got that status
+  old_papers: List<DocumentId> = [],  // handed in before this visit
+  new_papers: List<DocumentId> = [],  // handed in or replaced on this visit, sorted
+
+  // How often a clerk has changed `new_papers` on this visit. It has nothing to do with a
+  // document's `Correction`, and keeps its name because files and answers are saved under it.
+  corrections: Int = 0,
+
+  answers: Map<DeskId, Answer> = Map(),  // on this visit
+  rulings: List<Ruling> = [],            // on this visit
   slips: List<IssuedSlip> = [],
 
-  // Each desk's objections on the slip that the applicant took away before this round.
+  // Each desk's objections on the slip that the applicant took away before this visit.
   last_asked: Map<DeskId, List<Objection>> = Map(),
 
   // What the applicant is said to have at home. A mark isn't a paper, so only a slip uses these.

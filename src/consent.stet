@@ -1,22 +1,25 @@
 // The chief officer's decision on a new objection to an unchanged document.
 import calls { Seen }
+import json { Json }
 import server/backend { Tx, User }
 import /share/objections { Objection, Standing }
 import ./access
 import ./answers
 import ./case_file { Ruling }
-import ./files { Rewording, Round }
+import ./files { Rewording, Visit }
 import ./history
 import ./procedure
 import ./state { State }
 
 // What the chief officer is looking at when they decide.
 pub data Question {
-  round: Round,
+  visit: Visit,
   objection: Objection,
   standing: Standing,
   rewordings: List<Rewording>,
 }
+
+pub Question is Json { visit as "round" }  // as `Visit` explains
 
 export mutation decide(
   user: User,
@@ -27,8 +30,8 @@ export mutation decide(
 ) {
   // What's saved is the decision that was made, and it changes none about another objection.
   claim if succeeds {
-    (old db).files.row(seen.value.round.number) is some(was)
-      and db.files.row(seen.value.round.number) is some(now)
+    (old db).files.row(seen.value.visit.number) is some(was)
+      and db.files.row(seen.value.visit.number) is some(now)
       and every ruling: Ruling {
         now.rulings.has(ruling)
           == if ruling.objection == seen.value.objection {
@@ -39,12 +42,12 @@ export mutation decide(
       }
   }
 
-  (number, objection) = (seen.value.round.number, seen.value.objection)
+  (number, objection) = (seen.value.visit.number, seen.value.objection)
   var file = access.file_to(db, user, :give_consent, number)
   procedure.check_in_office(file)
   rewordings = files.rewordings(db, file).filter(it => it.now == objection)
   seen.check_unchanged(Question {
-    round: Round(number, file),
+    visit: Visit(number, file),
     objection,
     standing: file.standing(objection),
     rewordings,

@@ -11,7 +11,7 @@ import ./testing/visits {
 with scenarios
 
 // Sita is back with all but her voucher. Her birth certificate has been in the file all along.
-fn second_visit() -> Team {
+fn back_without_voucher() -> Team {
   team = staffed_office()
   team.clerk.send(returning(team.clerk, objected_file(team)))
   take_in(team.clerk, 1, "letter police_report photos")
@@ -19,7 +19,7 @@ fn second_visit() -> Team {
 }
 
 fn with_late_objection() -> Team {
-  team = second_visit()
+  team = back_without_voucher()
   answer(team.rita, 1, "records", [faulty("birth")])
   answer(team.anu, 1, "accounts")
   team
@@ -28,7 +28,7 @@ fn with_late_objection() -> Team {
 test "a desk is told which objections will need consent, and can repeat one without it"
     with test_tabs {
   play(() => {
-    team = second_visit()
+    team = back_without_voucher()
     (tab, warning) = (team.anu.open_tab("/files/1/desks/accounts"), css("p.warning"))
     tab.click("Fee voucher: no objection")
     tab.click("Ask again for Fee voucher")

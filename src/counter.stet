@@ -1,5 +1,6 @@
 // What a clerk does to a file.
 import calls { Edit, Seen }
+import json { Json }
 import unicode
 import server/backend { After, Tx, User }
 import server/private_rows { Private }
@@ -12,7 +13,7 @@ import ./account { name_of }
 import ./case_file { CaseFile }
 import ./codes
 import ./documents
-import ./files { Round }
+import ./files { Visit }
 import ./history
 import ./procedure
 import ./services
@@ -102,7 +103,7 @@ export mutation correct_papers(
   user: User,
   edit db: State,
   edit tx: Tx,
-  seen: Seen<Round>,
+  seen: Seen<Visit>,
   papers: Ids,
 ) {
   claim if succeeds { has_new_papers(db, seen.value.number, papers) }
@@ -143,22 +144,24 @@ export mutation set_at_home(
 }
 
 // What a clerk is looking at when they return a file.
-pub data Returning { round: Round, slip: Slip }
+pub data Returning { visit: Visit, slip: Slip }
+
+pub Returning is Json { visit as "round" }  // as `Visit` explains
 
 // allow(mass-assignment): it's only compared.
 export mutation send_back(user: User, edit db: State, edit tx: Tx, seen: Seen<Returning>) {
-  number = seen.value.round.number
+  number = seen.value.visit.number
   var file = access.file_to(db, user, :work_counter, number)
-  round = Round(number, file)
+  visit = Visit(number, file)
   slip = procedure.send_back(edit file, db.sources(), user.id, name_of(db, user.id), tx.now)
-  seen.check_unchanged(Returning { round, slip })
+  seen.check_unchanged(Returning { visit, slip })
 
   details = line_of("To fetch", slip.steps.map(step => step.document.name))
     + line_of("To bring from home", slip.from_home.map(entry => entry.details.name))
   history.save(edit db, tx, number, file, "Returned with slip {file.slips.size}", details)
 }
 
-export mutation take_in(user: User, edit db: State, edit tx: Tx, seen: Seen<Round>, papers: Ids) {
+export mutation take_in(user: User, edit db: State, edit tx: Tx, seen: Seen<Visit>, papers: Ids) {
   claim if succeeds { has_new_papers(db, seen.value.number, papers) }
 
   var file = seen_file(db, user, seen)
@@ -168,13 +171,13 @@ export mutation take_in(user: User, edit db: State, edit tx: Tx, seen: Seen<Roun
   history.save(edit db, tx, seen.value.number, file, history.came_back, details)
 }
 
-export mutation complete(user: User, edit db: State, edit tx: Tx, seen: Seen<Round>) {
+export mutation complete(user: User, edit db: State, edit tx: Tx, seen: Seen<Visit>) {
   var file = seen_file(db, user, seen)
   procedure.complete(edit file, tx.now)
   history.save(edit db, tx, seen.value.number, file, "Completed the file")
 }
 
-export mutation withdraw(user: User, edit db: State, edit tx: Tx, seen: Seen<Round>, reason: Note) {
+export mutation withdraw(user: User, edit db: State, edit tx: Tx, seen: Seen<Visit>, reason: Note) {
   var file = seen_file(db, user, seen)
   if unicode.trim(reason).is_empty() {
     fail calls.invalid("Say why it's being withdrawn.", field: "reason")
@@ -191,10 +194,10 @@ spec fn has_new_papers(db: State, number: Int, papers: [DocumentId]) -> Bool {
 }
 
 // Returns an open file, if the user is a clerk whose screen wasn't out of date.
-fn seen_file(db: State, user: User, seen: Seen<Round>) -> CaseFile {
+fn seen_file(db: State, user: User, seen: Seen<Visit>) -> CaseFile {
   file = access.file_to(db, user, :work_counter, seen.value.number)
   procedure.check_open(file)
-  seen.check_unchanged(Round(seen.value.number, file))
+  seen.check_unchanged(Visit(seen.value.number, file))
   file
 }
 

@@ -39,17 +39,17 @@ pub fn check_visits(before: State, after: State, edit tx: Tx) {
   )
   proved require kept_desks
 
-  kept_corrections = tx.keeps_rule(
+  kept_fresh_answers = tx.keeps_rule(
     "every desk answers again once the papers have changed",
     each_change(before, after, revives_no_answer),
   )
-  proved require kept_corrections
+  proved require kept_fresh_answers
 
-  kept_rounds = tx.keeps_rule(
+  kept_visits = tx.keeps_rule(
     "a file that comes back needs new answers and new consent",
-    each_change(before, after, starts_each_round_afresh),
+    each_change(before, after, starts_each_visit_afresh),
   )
-  proved require kept_rounds
+  proved require kept_visits
 
   kept_papers = tx.keeps_rule(
     "a file keeps the papers of earlier visits, and gains no others",
@@ -126,7 +126,7 @@ fn revives_no_answer(was: CaseFile, now: CaseFile) -> Bool {
   })
 }
 
-fn starts_each_round_afresh(was: CaseFile, now: CaseFile) -> Bool {
+fn starts_each_visit_afresh(was: CaseFile, now: CaseFile) -> Bool {
   not is_coming_back(was, now) or (now.answers.size == 0 and now.rulings.is_empty())
 }
 

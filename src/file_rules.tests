@@ -5,7 +5,7 @@ import ./case_file { Ruling, Status }
 import ./procedure
 import ./state { Cover }
 import ./testing/small_office {
-  answered, at, new_file, objected, returned, second_round, small_office,
+  answered, at, new_file, objected, returned, second_visit, small_office,
 }
 import ./testing/values { faulty, ids, missing }
 import ./testing/verdicts { broken_rule, cover_for, event_by, office_with, verdict }
@@ -40,7 +40,7 @@ test "no answer outlives a change of papers, or counts again when they're put ba
 }
 
 test "a new objection to an unchanged document needs consent, which only the chief officer gives" {
-  waiting = answered(second_round("letter"), [faulty("birth")])
+  waiting = answered(second_visit("letter"), [faulty("birth")])
   allowed = CaseFile {
     ..waiting,
     rulings: [Ruling { objection: faulty("birth"), has_consent: true }],
@@ -68,12 +68,12 @@ test "every objection reaches the slip" {
 }
 
 test "a refusal excuses only an objection that needs consent" {
-  expect completed_despite(second_round(""), faulty("birth")) == ""
+  expect completed_despite(second_visit(""), faulty("birth")) == ""
 
   lost = "every objection reaches the slip"
   expect completed_despite(new_file(), missing("letter")).contains(lost)
-  expect completed_despite(second_round(""), missing("letter")).contains(lost)
-  expect completed_despite(second_round("birth"), faulty("birth")).contains(lost)
+  expect completed_despite(second_visit(""), missing("letter")).contains(lost)
+  expect completed_despite(second_visit("birth"), faulty("birth")).contains(lost)
 }
 
 // The verdict on completing a file whose one objection has been refused.
@@ -110,7 +110,7 @@ test "a file that comes back needs new answers" {
 }
 
 test "a file that comes back keeps each desk's objections on its last slip, and no others" {
-  var away = answered(second_round(""), [missing("letter"), missing("photo")])
+  var away = answered(second_visit(""), [missing("letter"), missing("photo")])
   procedure.decide(edit away, missing("photo"), false)
   away = returned(away)
   var back = copy away
@@ -128,7 +128,7 @@ test "a file that comes back keeps each desk's objections on its last slip, and 
 }
 
 test "a file keeps the papers of earlier visits, and gains no others" {
-  away = returned(answered(second_round("letter"), [faulty("letter")]))
+  away = returned(answered(second_visit("letter"), [faulty("letter")]))
   var back = copy away
   procedure.take_in(edit back, [], at)
   expect back.old_papers == ids("birth letter") and verdict("clerk", away, back) == ""
@@ -193,12 +193,12 @@ test "a mark refers to a document that exists" {
 }
 
 test "a file's past is kept" {
-  var fewer_desks = new_file(), other_slip = second_round("")
+  var fewer_desks = new_file(), other_slip = second_visit("")
   fewer_desks.service.desks = ["records"]
   other_slip.slips[0].by = "ram"
   closed = CaseFile { ..new_file(), status: each(Status.completed, Status.withdrawn) }
   expect verdict("chief", new_file(), fewer_desks).contains("never change")
-  expect verdict("chief", second_round(""), other_slip).contains("never change")
+  expect verdict("chief", second_visit(""), other_slip).contains("never change")
   expect verdict("chief", closed, new_file()).contains("never change")
   expect broken_rule(office_with(closed), "chief", db => db.files.remove(1)) is not none
 }

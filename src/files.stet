@@ -1,4 +1,5 @@
 // One file, as the staff see it.
+import json { Json }
 import server/backend { User }
 import /share/applicant { Applicant }
 import /share/entries { DeskId, DocumentId }
@@ -19,7 +20,7 @@ pub data FileView {
   service: Text,
   stage: Stage,
   since: Moment,
-  round: Round,
+  visit: Visit,
   slip: Slip?,
   papers: List<Paper>,
   at_home: List<Paper>,
@@ -28,6 +29,8 @@ pub data FileView {
   history: List<EventView>,  // newest first
   may_work_counter: Bool,
 }
+
+pub FileView is Json { visit as "round" }  // as `Visit` explains
 
 // A document that the file has or should have. One that's both old and new has been replaced.
 pub data Paper { key id: DocumentId, name: Text, is_old: Bool, is_new: Bool, is_unchanged: Bool }
@@ -42,11 +45,13 @@ pub fn Paper.new(db: State, file: CaseFile, id: Str) -> Paper {
   }
 }
 
-// Which visit, and which papers, someone was looking at when they acted.
-pub data Round { number: Int, slip_count: Int, new_papers: List<DocumentId>, corrections: Int }
+// Which visit, and which papers, someone was looking at when they acted. A call's JSON names this
+// "round", as earlier builds did, so that a page which is open during an upgrade goes on working.
+// `corrections` is the file's count of that name, and has nothing to do with the catalog's.
+pub data Visit { number: Int, slip_count: Int, new_papers: List<DocumentId>, corrections: Int }
 
-pub fn Round.new(number: Int, file: CaseFile) -> Round {
-  Round {
+pub fn Visit.new(number: Int, file: CaseFile) -> Visit {
+  Visit {
     number,
     slip_count: file.slips.size,
     new_papers: file.new_papers,
@@ -96,9 +101,9 @@ export query get(user: User, db: State, number: Int) -> FileView {
 
   claim if succeeds and db.files.row(number) is some(saved) and is_ready_to_return(saved) {
     result.stage is :ready_to_return
-      and result.round.number == number
+      and result.visit.number == number
       and result.slip is some(slip)
-      and is_current(db, saved, result.round, slip)
+      and is_current(db, saved, result.visit, slip)
   }
 
   file = access.file(db, user, number)
@@ -108,7 +113,7 @@ export query get(user: User, db: State, number: Int) -> FileView {
     service: file.service.name,
     stage: file.stage(),
     since: file.since,
-    round: Round(number, file),
+    visit: Visit(number, file),
     slip: current_slip(db, file),
     papers: documents_named(file).map(id => Paper(db, file, id)),
     at_home: file.at_home.map(id => Paper(db, file, id)),
@@ -119,9 +124,9 @@ export query get(user: User, db: State, number: Int) -> FileView {
   }
 }
 
-// Whether a screen that shows this round and this draft of a slip is up to date.
-pub spec fn is_current(db: State, file: CaseFile, round: Round, slip: Slip) -> Bool {
-  round == Round(round.number, file) and slip == file.draft_slip(db.sources())
+// Whether a screen that shows this visit and this draft of a slip is up to date.
+pub spec fn is_current(db: State, file: CaseFile, visit: Visit, slip: Slip) -> Bool {
+  visit == Visit(visit.number, file) and slip == file.draft_slip(db.sources())
 }
 
 // `State.invariants` checks this of every saved file.

@@ -4,14 +4,15 @@ import tasks
 import test_tabs { css }
 import server/scenarios { becomes_true, wait }
 import ./answers
-import ./counter
+import ./counter { Returning }
 import ./main { play }
 import ./testing/office { chief_with_sample, edit_document, staffed_office }
 import ./testing/ready_files { all_four, answered_file, objected_file }
 import ./testing/screens { tracked }
 import ./testing/values { faulty, missing }
 import ./testing/visits {
-  answer, answering, complete, correct_papers, mark, open_file, returning, take_in, viewed,
+  answer, answering, complete, correct_papers, first_question, mark, open_file, returning, take_in,
+  viewed,
 }
 
 with scenarios
@@ -99,7 +100,7 @@ test "of two returns and a late objection that are sent at once, just one gets t
     ]
     replies = simulate(only: [], () => tasks.map_index(3, i => senders[i].post_call(sent[i])))
     expect replies.count(reply => reply.status() == 200) == 1
-    expect viewed(team.clerk, number).round.slip_count
+    expect viewed(team.clerk, number).visit.slip_count
       == if replies[2].status() == 200 { 0 } else { 1 }
   })
 }
@@ -111,16 +112,16 @@ test "papers that are corrected as the file is returned are either refused or ho
     for desk in ["records", "accounts"] { answer(chief, number, desk, [missing("voucher")]) }
     sent = [
       returning(chief, number),
-      Server.counter.correct_papers(Seen.of(viewed(chief, number).round), ["voucher"]),
+      Server.counter.correct_papers(Seen.of(viewed(chief, number).visit), ["voucher"]),
     ]
     replies = simulate(only: [], () => tasks.map_index(2, i => chief.post_call(sent[i])))
     file = viewed(chief, number)
     if replies[0].status() == 200 {
       expect replies[1].status() == 400
-      expect file.stage is :with_applicant and file.round.new_papers.is_empty()
+      expect file.stage is :with_applicant and file.visit.new_papers.is_empty()
     } else {
       expect replies.map(reply => reply.status()) == [400, 200]
-      expect file.stage is :with_desks and file.round.new_papers == ["voucher"]
+      expect file.stage is :with_desks and file.visit.new_papers == ["voucher"]
     }
   })
 }
@@ -134,7 +135,7 @@ test "one slip is issued, even if the server crashes or its disk fails" {
     _ = simulate(() => same_call.post_call(call))
     same_call.send(call)
     file = viewed(team.clerk, 1)
-    expect file.round.slip_count == 1 and file.history.size == 4
+    expect file.visit.slip_count == 1 and file.history.size == 4
   })
 }
 
@@ -198,7 +199,7 @@ test "every desk answers again after a correction, even if the next one puts the
     number = open_file(team.clerk, "Sita", "duplicate", all_four)
     answer(team.rita, number, "records")
     answer(team.anu, number, "accounts")
-    stale_completion = Server.counter.complete(Seen.of(viewed(team.clerk, number).round))
+    stale_completion = Server.counter.complete(Seen.of(viewed(team.clerk, number).visit))
     stale_answer = answering(team.rita, number, "records", [])
     correct_papers(team.clerk, number, all_four)
     expect viewed(team.clerk, number).stage is :ready_to_complete
@@ -219,7 +220,7 @@ test "every desk answers again after a correction, even if the next one puts the
 test "a clerk's ticks are kept when another corrects the papers meanwhile" with test_tabs {
   play(() => {
     team = staffed_office()
-    seen = Seen.of(viewed(team.clerk, open_file(team.clerk, "Sita", "passport", "")).round)
+    seen = Seen.of(viewed(team.clerk, open_file(team.clerk, "Sita", "passport", "")).visit)
     tab = team.clerk.open_tab("/files/1")
     tab.click("More")
     tab.click("Correct the papers")
@@ -231,7 +232,7 @@ test "a clerk's ticks are kept when another corrects the papers meanwhile" with 
     tab.click("Save")
     expect tab.has_text(css(".form-error"), "this has changed since you opened it")
     tab.click("Save")
-    expect viewed(team.clerk, 1).round.new_papers == ["citizenship", "voucher"]
+    expect viewed(team.clerk, 1).visit.new_papers == ["citizenship", "voucher"]
   })
 }
 
@@ -264,11 +265,11 @@ test "of two corrections of the papers that overlap, neither is lost" (
       }
     }
 
-    chief.send(Server.counter.correct_papers(Seen.of(viewed(chief, number).round), ids_of(theirs)))
+    chief.send(Server.counter.correct_papers(Seen.of(viewed(chief, number).visit), ids_of(theirs)))
     wait(20s)
     tab.click("Save")
     if tab.is_visible("Save") { tab.click("Save") }  // They were asked to look again.
-    expect viewed(chief, number).round.new_papers == ids_of(wanted)
+    expect viewed(chief, number).visit.new_papers == ids_of(wanted)
   })
 }
 
@@ -288,7 +289,7 @@ test "a clerk withdraws a file, with a reason, and nobody can change it after th
   play(() => {
     team = staffed_office()
     file = viewed(team.clerk, objected_file(team))
-    expect team.clerk.send(Server.counter.withdraw(Seen.of(file.round), " ")) fails e
+    expect team.clerk.send(Server.counter.withdraw(Seen.of(file.visit), " ")) fails e
       and e.message == "Say why it's being withdrawn."
     tab = team.clerk.open_tab("/files/1")
     tab.click("More")
@@ -356,7 +357,7 @@ test "a desk officer can do none of the counter's work, even on a file that they
   play(() => {
     team = staffed_office()
     file = viewed(team.rita, objected_file(team))
-    seen = Seen.of(file.round)
+    seen = Seen.of(file.visit)
     for call in [
       Server.counter.correct_papers(seen, ["voucher"]),
       Server.counter.take_in(seen, []),
@@ -368,5 +369,20 @@ test "a desk officer can do none of the counter's work, even on a file that they
     renaming = Edit.of(file.applicant, Applicant { name: "Gita" })
     expect team.rita.send(Server.counter.correct_applicant(1, renaming)) fails e
       and e.kind is :forbidden
+  })
+}
+
+test "a visit is sent under the name that an earlier build's page knows it by" {
+  play(() => {
+    team = staffed_office()
+    file = viewed(team.clerk, objected_file(team))
+    for sent in [
+      json.encode(file),
+      json.encode(team.rita.send(Server.answers.sheet(1, "records")).basis),
+      json.encode(first_question(team.chief, 1).value),
+      json.encode(Returning { visit: file.visit, slip: file.slip else never }),
+    ] {
+      expect sent.contains(`"round":{"number":1,"slip_count":0,`)
+    }
   })
 }

@@ -12,7 +12,7 @@ import ./testing/accounts { invited, set_name }
 import ./testing/office { chief_with_sample, seat, staffed_office }
 import ./testing/ready_files { all_four }
 import ./testing/screens { tracked }
-import ./testing/small_office { at, second_round, small_office }
+import ./testing/small_office { at, second_visit, small_office }
 import ./testing/values { faulty, missing }
 import ./testing/visits { answer, correct_applicant, open_file, returning, take_in, viewed }
 
@@ -126,7 +126,7 @@ test "a receipt's date is found in lines that an earlier build saved" {
 
 // An earlier build's rows are read with each newer field at its default, as these have them.
 test "a file that an earlier build took back in keeps its answers, and shows today's names" {
-  var db = small_office(), file = CaseFile { ..second_round(""), last_asked: Map() }
+  var db = small_office(), file = CaseFile { ..second_visit(""), last_asked: Map() }
   file.answers["accounts"] = Answer { objections: [], new_papers: [], by: "anu", at }
   db.files.put(1, file)
   db.applicants.put(1, Private(the_office, Cover {

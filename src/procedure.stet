@@ -110,7 +110,7 @@ pub fn send_back(edit file: CaseFile, sources: Sources, by: Str, by_name: Str, a
   slip
 }
 
-// Begins a new round, with the papers that the applicant has brought.
+// Begins a new visit, with the papers that the applicant has brought.
 pub fn take_in(edit file: CaseFile, papers: [DocumentId], at: Moment) {
   check_open(file)
   if file.status != :returned { fail calls.invalid("This file is already in the office.") }

@@ -1,7 +1,7 @@
 import /share/entries { Correction, Document, Place, PlaceId }
 import /share/steps { Step }
 import ./requirements { Documents }
-import ./testing/small_office { answered, at, back_with, new_file, returned, second_round }
+import ./testing/small_office { answered, at, back_with, new_file, returned, second_visit }
 import ./testing/values { faulty, ids, missing, needs_new }
 
 fn to_fetch(file: CaseFile) -> List<Text> {
@@ -9,7 +9,7 @@ fn to_fetch(file: CaseFile) -> List<Text> {
 }
 
 test "a file is neither returned nor completed until every desk has answered" {
-  var file = if each(true, false) { new_file() } else { second_round("") }
+  var file = if each(true, false) { new_file() } else { second_visit("") }
   answer(edit file, "records", [missing("letter")], "ram", "Ram", at)
   expect returned(file) fails e and e.message == "Not every desk has answered yet."
   answer(edit file, "records", [], "ram", "Ram", at)
@@ -20,7 +20,7 @@ test "a file is neither returned nor completed until every desk has answered" {
 }
 
 test "correcting the papers sends the file to every desk again, but their order doesn't matter" {
-  var file = answered(second_round("letter photo"), [])
+  var file = answered(second_visit("letter photo"), [])
   correct_papers(edit file, ids("photo letter"))
   expect file.stage() is :ready_to_complete
   correct_papers(edit file, ids("photo"))
@@ -61,14 +61,14 @@ test "a document that isn't in the file can't be faulty" {
 }
 
 test "a repeated objection needs no consent, and nor does one to a paper that has just come" {
-  expect second_round("").standing(missing("letter")) is :stands
-  expect second_round("letter").standing(faulty("letter")) is :stands
-  expect second_round("birth").standing(faulty("birth")) is :stands
+  expect second_visit("").standing(missing("letter")) is :stands
+  expect second_visit("letter").standing(faulty("letter")) is :stands
+  expect second_visit("birth").standing(faulty("birth")) is :stands
 }
 
 test "a new objection to an unchanged document waits for the chief officer" {
   late = each(faulty("birth"), missing("birth"), missing("photo"))
-  var file = answered(second_round("letter"), [late])
+  var file = answered(second_visit("letter"), [late])
   expect returned(file) fails e and e.message.contains("waiting for the chief officer")
   expect complete(edit file, at) fails e and e.message.contains("waiting for the chief officer")
   decide(edit file, late, false)
@@ -78,7 +78,7 @@ test "a new objection to an unchanged document waits for the chief officer" {
 }
 
 test "consent doesn't carry over to other words, and a refusal survives answering again" {
-  var file = answered(second_round("letter"), [faulty("birth"), missing("photo")])
+  var file = answered(second_visit("letter"), [faulty("birth"), missing("photo")])
   decide(edit file, faulty("birth"), true)
   decide(edit file, missing("photo"), false)
   expect to_fetch(answered(file, [missing("photo"), faulty("birth")])) == ids("birth")
@@ -86,7 +86,7 @@ test "consent doesn't carry over to other words, and a refusal survives answerin
 }
 
 test "a refusal lapses if it turns out that a new copy was handed in" {
-  var file = answered(second_round("letter"), [faulty("birth")])
+  var file = answered(second_visit("letter"), [faulty("birth")])
   decide(edit file, faulty("birth"), false)
   correct_papers(edit file, ids("birth letter"))
   expect to_fetch(answered(file, [faulty("birth")])) == ids("birth")
@@ -104,8 +104,8 @@ test "putting the tick on or taking it off makes an objection new" {
   expect file.standing(was) is :stands and file.standing(now) is :awaits_consent
 }
 
-test "in a third round, only the last slip and the latest papers count" {
-  file = back_with(returned(answered(second_round("birth photo"), [faulty("photo")])), "photo")
+test "on a third visit, only the last slip and the latest papers count" {
+  file = back_with(returned(answered(second_visit("birth photo"), [faulty("photo")])), "photo")
   expect file.standing(each(missing("letter"), faulty("birth"))) is :awaits_consent
   expect file.standing(faulty("photo", "Blurred")) is :stands
 }
@@ -254,9 +254,9 @@ fn must_follow(documents: Documents, step: Step, other: Step) -> Bool {
 fn by_id(steps: [Step]) -> List<Step> { steps.sorted_by(step => step.id) }
 
 // Whether one stop at each place would do, in some order.
-fn fits_one_round(documents: Documents, steps: [Step]) -> Bool {
-  ["012", "021", "102", "120", "201", "210"].any(round => {
-    ordered = steps.sorted_by(step => round.find_bytes(step.place.name) else never)
+fn needs_one_stop_each(documents: Documents, steps: [Step]) -> Bool {
+  ["012", "021", "102", "120", "201", "210"].any(order => {
+    ordered = steps.sorted_by(step => order.find_bytes(step.place.name) else never)
     every i in 0..ordered.size {
       ordered[i..].all(
         later => later.place == ordered[i].place or not must_follow(documents, ordered[i], later)
@@ -283,7 +283,7 @@ test "choosing this office changes only the order, and leaves for the end all th
   on_the_way = slip.steps[..early.size]
   expect by_id(on_the_way) == by_id(early)
   if early.size == plain.steps.size { expect slip == plain }
-  if fits_one_round(documents, early) {
+  if needs_one_stop_each(documents, early) {
     for i in 1..on_the_way.size {
       place = on_the_way[i].place
       expect place == on_the_way[i - 1].place or on_the_way[..i].all(step => step.place != place)

@@ -19,7 +19,7 @@ pub fn ready_file_is_returned(user: User, edit db: State, edit tx: Tx, number: I
 
   shown = files.get(user, db, number)
   if shown.stage is :ready_to_return and shown.slip is some(slip) {
-    send_back(user, edit db, edit tx, Seen.of(Returning { round: shown.round, slip }))
+    send_back(user, edit db, edit tx, Seen.of(Returning { visit: shown.visit, slip }))
   }
 }
 
@@ -34,7 +34,7 @@ pub fn ready_file_is_completed(user: User, edit db: State, edit tx: Tx, number: 
 
   shown = files.get(user, db, number)
   if shown.stage is :ready_to_complete {
-    counter.complete(user, edit db, edit tx, Seen.of(shown.round))
+    counter.complete(user, edit db, edit tx, Seen.of(shown.visit))
   }
 }
 
@@ -42,13 +42,13 @@ pub fn ready_file_is_completed(user: User, edit db: State, edit tx: Tx, number: 
 // on them in place of its code.
 fn send_back(user: User, edit db: State, edit tx: Tx, seen: Seen<Returning>) {
   spec shown = seen.value
-  claim if access.may(user, :work_counter) and (old db).files.row(shown.round.number) is some(was) {
-    succeeds == (is_ready_to_return(was) and files.is_current(old db, was, shown.round, shown.slip))
+  claim if access.may(user, :work_counter) and (old db).files.row(shown.visit.number) is some(was) {
+    succeeds == (is_ready_to_return(was) and files.is_current(old db, was, shown.visit, shown.slip))
   }
 
   // The slip that's saved is the one that the clerk read.
   claim if succeeds {
-    db.files.row(shown.round.number) is some(now)
+    db.files.row(shown.visit.number) is some(now)
       and now.status == :returned
       and now.slips.last()?.slip == shown.slip
   }

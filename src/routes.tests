@@ -140,7 +140,7 @@ fn Model.apply(edit self, action: Action) {
 
 fn send(team: Team, model: Model, action: Action) {
   shown = viewed(team.clerk, 1)
-  seen = Seen.of(shown.round)
+  seen = Seen.of(shown.visit)
   match action {
     :answer(seat, findings) =>
       answer(officer_at(team, seat), 1, seat.name, objections_for(findings))
@@ -149,7 +149,7 @@ fn send(team: Team, model: Model, action: Action) {
       raised = shown.desks.flat_map(desk => desk.objections)
       standing = raised.first_where(it => it.objection == objection)?.standing else :awaits_consent
       rewordings = shown.rewordings.filter(it => it.now == objection)
-      question = Question { round: shown.round, objection, standing, rewordings }
+      question = Question { visit: shown.visit, objection, standing, rewordings }
       team.chief.send(Server.consent.decide(Seen.of(question), has_consent))
     }
     :correct(ticks) => team.clerk.send(Server.counter.correct_papers(seen, ticked(ticks)))
@@ -233,7 +233,7 @@ fn record_of(team: Team) -> Record {
     lines: shown.history.reversed(),
     answered_by: shown.desks.map(desk => desk.answer?.by),
     issued_by: List.filled_by(
-      shown.round.slip_count,
+      shown.visit.slip_count,
       i => team.clerk.send(Server.printouts.slip(1, u32(i + 1))).issued_by,
     ),
     receipt_date: team.clerk.send(Server.printouts.receipt(1)).heading.at,
@@ -273,7 +273,7 @@ fn one_if(condition: Bool) -> Int {
 // order, with a few others in the middle.
 type Interruptions = List<Action> where it.size <= 3
 
-data Visit {
+data DrawnVisit {
   findings: [[Finding; 3]; 2],
   consents: [Bool; 3],
   mark: (Paper, Bool),
@@ -281,9 +281,9 @@ data Visit {
   fetched: [Bool; 3],
 }
 
-type Visits = List<Visit> where 1 <= it.size <= 3
+type Visits = List<DrawnVisit> where 1 <= it.size <= 3
 
-fn Visit.actions(self) -> List<Action> {
+fn DrawnVisit.actions(self) -> List<Action> {
   Seat.all.map(seat => Action.answer(seat, @findings[Int(seat)]))
     + Paper.all.map(paper => Action.decide(paper, @consents[Int(paper)]))
     + [:mark(@mark.0, @mark.1)]

@@ -261,7 +261,7 @@ fn remarks(team: Team) -> List<(Text, Text)> {
 
 fn expect_accounted_for(team: Team, seat: Seat, asked: Objection) {
   upheld = upheld_for(team, seat)
-  if upheld == asked or viewed(team.clerk, 1).round.new_papers.has("letter") { return }
+  if upheld == asked or viewed(team.clerk, 1).visit.new_papers.has("letter") { return }
 
   last_word = remarks(team).first_where(it => it.1.contains(seat.title))
   (by, remark) = last_word else ("nobody", "nothing")

@@ -103,7 +103,7 @@ test "only a clerk changes a mark, and only while the file is in the office" wit
     expect mark(team.chief, 1, document, is_at_home) fails e and e.message.contains("been returned")
     expect team.clerk.open_tab("/files/1").texts(css(".at-home li")) == ["Passport photos"]
 
-    team.clerk.send(Server.counter.withdraw(Seen.of(viewed(team.clerk, 1).round), "Moved away"))
+    team.clerk.send(Server.counter.withdraw(Seen.of(viewed(team.clerk, 1).visit), "Moved away"))
     expect mark(team.chief, 1, document, is_at_home) fails e
       and e.message.contains("been withdrawn")
   })
@@ -127,7 +127,7 @@ test "a marked document can't be removed from the catalog, or a removed one mark
 test "when two clerks mark documents as one is handed in, its mark stays only if it came later" {
   play(() => {
     team = staffed_office()
-    seen = Seen.of(viewed(team.clerk, objected_file(team)).round)
+    seen = Seen.of(viewed(team.clerk, objected_file(team)).visit)
     senders = [copy team.clerk, copy team.chief, copy team.clerk]
     sent = [
       Server.counter.set_at_home(1, "photos", true),

@@ -57,4 +57,4 @@ pub fn back_with(take file: CaseFile, papers: Str) -> CaseFile {
 }
 
 // A file that was returned for a missing letter, and has come back with these papers.
-pub fn second_round(papers: Str) -> CaseFile { back_with(returned(objected()), papers) }
+pub fn second_visit(papers: Str) -> CaseFile { back_with(returned(objected()), papers) }

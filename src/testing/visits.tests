@@ -40,7 +40,7 @@ pub fn answer(officer: TestClient, number: Int, desk: Str, objections: [Objectio
 
 pub fn question_about(file: FileView, raised: ObjectionView) -> Seen<Question> {
   Seen.of(Question {
-    round: file.round,
+    visit: file.visit,
     objection: raised.objection,
     standing: raised.standing,
     rewordings: file.rewordings.filter(it => it.now == raised.objection),
@@ -66,20 +66,20 @@ pub fn correct_applicant(clerk: TestClient, number: Int, applicant: Applicant) {
 }
 
 pub fn correct_papers(clerk: TestClient, number: Int, papers: Str) {
-  clerk.send(Server.counter.correct_papers(Seen.of(viewed(clerk, number).round), ids(papers)))
+  clerk.send(Server.counter.correct_papers(Seen.of(viewed(clerk, number).visit), ids(papers)))
 }
 
 // The call that a clerk's page would make if they looked at the file now.
 pub fn returning(clerk: TestClient, number: Int) -> ExportCall<()> {
   file = viewed(clerk, number)
   slip = file.slip else Slip { objections: [], in_hand: [], steps: [] }
-  Server.counter.send_back(Seen.of(Returning { round: file.round, slip }))
+  Server.counter.send_back(Seen.of(Returning { visit: file.visit, slip }))
 }
 
 pub fn take_in(clerk: TestClient, number: Int, papers: Str) {
-  clerk.send(Server.counter.take_in(Seen.of(viewed(clerk, number).round), ids(papers)))
+  clerk.send(Server.counter.take_in(Seen.of(viewed(clerk, number).visit), ids(papers)))
 }
 
 pub fn complete(clerk: TestClient, number: Int) {
-  clerk.send(Server.counter.complete(Seen.of(viewed(clerk, number).round)))
+  clerk.send(Server.counter.complete(Seen.of(viewed(clerk, number).visit)))
 }

@@ -19,13 +19,13 @@ view AnswerScreen(number: Int, desk: Text) at "/files/{number}/desks/{desk}" in 
     <p><a href="/files/{number}">"File {number}"</a> " · {@sheet.applicant} · {@sheet.service}"</p>
   </hgroup>
   <p class="alert primary">
-    if @sheet.basis.round.slip_count == 0 {
+    if @sheet.basis.visit.slip_count == 0 {
       "Name everything now. Once the file has been returned, a new objection to an unchanged document needs the chief officer's consent."
     } else {
       "This applicant has been sent back before. A new objection to an unchanged document needs the chief officer's consent."
     }
   </p>
-  <AnswerForm key={@sheet.basis.round.slip_count} sheet={@sheet}/>
+  <AnswerForm key={@sheet.basis.visit.slip_count} sheet={@sheet}/>
 }
 
 fn laid_over(
@@ -63,7 +63,7 @@ view AnswerForm(sheet: Sheet) {
     told =
       @objected.filter_map(paper => forecast_for(sheet, paper, try @entries.get(paper.id)).standing)
     await Server.answers.give(@decision.seen, objections, told: told)
-    toasts.show("Your answer on file {sheet.basis.round.number} is saved.", kind: :success)
+    toasts.show("Your answer on file {sheet.basis.visit.number} is saved.", kind: :success)
     router.push("/")
   }
 
@@ -99,7 +99,7 @@ view AnswerForm(sheet: Sheet) {
           "Send {@objected.size.with_noun("objection", "objections")}"
         }
       }
-      on.cancel={router.push("/files/{sheet.basis.round.number}")}
+      on.cancel={router.push("/files/{sheet.basis.visit.number}")}
     />
   </form>
 }

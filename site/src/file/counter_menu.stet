@@ -60,9 +60,9 @@ view ApplicantDialog(file: FileView, on.close) {
 
 // This keeps only the clerk's own changes, so that a colleague's correction comes in beside them.
 view PapersDialog(file: FileView, on.close) {
-  live decision = calls.deciding_on(file.round)
+  live decision = calls.deciding_on(file.visit)
   live held = file.papers.filter(paper => paper.is_old).map(paper => paper.id)
-  live saved = file.round.new_papers
+  live saved = file.visit.new_papers
   var added = List<DocumentId>()
   var removed = List<DocumentId>()
   live papers = without(@saved, @removed) + without(@added, @saved)
@@ -88,7 +88,7 @@ view PapersDialog(file: FileView, on.close) {
 }
 
 view WithdrawDialog(file: FileView, on.close) {
-  live decision = calls.deciding_on(file.round)
+  live decision = calls.deciding_on(file.visit)
 
   <dialog.AlertDialog aria-label="Withdraw this file?" on.close={on.close()}>
     <h2>"Withdraw this file?"</h2>

@@ -3,10 +3,10 @@ import calls
 import icons { Icon }
 import /share/objections { finding }
 import /src/consent { Question }
-import /src/files { DeskView, ObjectionView, Rewording, Round }
+import /src/files { DeskView, ObjectionView, Rewording, Visit }
 import ../display { day_and_time }
 
-pub view DeskCard(round: Round, desk: DeskView, rewordings: [Rewording]) {
+pub view DeskCard(visit: Visit, desk: DeskView, rewordings: [Rewording]) {
   <article class="card desk" aria-label={desk.name}>
     <div class="row">
       <Verdict desk={desk}/>
@@ -18,7 +18,7 @@ pub view DeskCard(round: Round, desk: DeskView, rewordings: [Rewording]) {
         <a
           class="button"
           class.primary={desk.answer is none}
-          href="/files/{round.number}/desks/{desk.id}"
+          href="/files/{visit.number}/desks/{desk.id}"
           aria-label="Answer for {desk.name}"
         >
           if desk.answer is none { "Answer" } else { "Change answer" }
@@ -27,7 +27,7 @@ pub view DeskCard(round: Round, desk: DeskView, rewordings: [Rewording]) {
     </div>
     for raised in desk.objections key raised.objection.document {
       <ObjectionRow
-        round={round}
+        visit={visit}
         raised={raised}
         rewordings={rewordings.filter(it => it.now == raised.objection)}
       />
@@ -60,7 +60,7 @@ view Verdict(desk: DeskView) {
 }
 
 // A decision covers every desk that uses these words, so `rewordings` may be another desk's.
-view ObjectionRow(round: Round, raised: ObjectionView, rewordings: [Rewording]) {
+view ObjectionRow(visit: Visit, raised: ObjectionView, rewordings: [Rewording]) {
   <div class="objection">
     <p class.refused={raised.standing is :refused}>
       <strong>
@@ -77,7 +77,7 @@ view ObjectionRow(round: Round, raised: ObjectionView, rewordings: [Rewording]) 
     if raised.may_decide {
       <ConsentButtons
         question={Question {
-          round,
+          visit,
           objection: raised.objection,
           standing: raised.standing,
           rewordings,

@@ -29,7 +29,7 @@ view FileScreen(number: Int) at "/files/{number}" in StaffLayout {
       <section class="stack" aria-label="Desks">
         <h2>"Desks"</h2>
         for desk in @file.desks {
-          <DeskCard round={@file.round} desk={desk} rewordings={@file.rewordings}/>
+          <DeskCard visit={@file.visit} desk={desk} rewordings={@file.rewordings}/>
         }
       </section>
       <div class="columns">
@@ -39,7 +39,7 @@ view FileScreen(number: Int) at "/files/{number}" in StaffLayout {
     </div>
     <aside class="sections">
       if @file.may_work_counter {
-        <Printouts number={number} slip_count={@file.round.slip_count}/>
+        <Printouts number={number} slip_count={@file.visit.slip_count}/>
       }
       <Papers papers={@file.papers}/>
       <History events={@file.history}/>

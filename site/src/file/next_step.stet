@@ -47,7 +47,7 @@ fn warning_of_absent_papers(file: FileView) -> Text {
 }
 
 view ReturnButton(file: FileView, slip: Slip) {
-  live decision = calls.deciding_on(Returning { round: file.round, slip })
+  live decision = calls.deciding_on(Returning { visit: file.visit, slip })
 
   fn send_back() {
     detail = "{warning_of_absent_papers(file)}The slip can't be changed afterward."
@@ -55,7 +55,7 @@ view ReturnButton(file: FileView, slip: Slip) {
       return
     }
 
-    slip_number = file.round.slip_count + 1
+    slip_number = file.visit.slip_count + 1
     await Server.counter.send_back(@decision.seen)
     router.push("/files/{file.number}/slips/{slip_number}")
   }
@@ -64,7 +64,7 @@ view ReturnButton(file: FileView, slip: Slip) {
 }
 
 view CompleteButton(file: FileView) {
-  live decision = calls.deciding_on(file.round)
+  live decision = calls.deciding_on(file.visit)
 
   fn complete() {
     detail = "{warning_of_absent_papers(file)}A completed file can't be reopened."
@@ -77,7 +77,7 @@ view CompleteButton(file: FileView) {
 }
 
 view TakeInButton(file: FileView) {
-  live decision = calls.deciding_on(file.round)
+  live decision = calls.deciding_on(file.visit)
   live expected = file.slip?.listed() else []
   live held = file.papers.filter(paper => paper.is_old or paper.is_new).map(paper => paper.id)
   var is_open = false
