@@ -8,7 +8,7 @@ import /share/roles { Role }
 import ./account { name_of }
 import ./case_file { CaseFile }
 import ./catalog_rules
-import ./file_rules { each_change, is_coming_back, is_current, stays_in_office }
+import ./file_rules { each_change, is_about_papers_of, is_coming_back, stays_in_office }
 import ./state { State }
 
 pub fn check_roles(before: State, after: State, edit tx: Tx) {
@@ -82,7 +82,7 @@ fn has_fresh_answers(user_id: Str, name: Str, was: CaseFile, now: CaseFile) -> B
     now.answers.get(desk) == was.answers.get(desk)
       or (stays_in_office(was, now)
         and now.answers.get(desk) is some(answer)
-        and is_current(answer, now)
+        and is_about_papers_of(answer, now)
         and answer.by == user_id
         and answer.by_name == name)
   })

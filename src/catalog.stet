@@ -55,9 +55,9 @@ pub fn check_name_is_free<T>(rows: [(Text, T)], id: Str, name: Str, name_of: fn(
   }
 }
 
-// The same for both names of something that applicants read about. Earlier builds saved Nepali
-// names that clash, so this isn't one of the store's invariants.
-pub fn check_names_are_free<T>(
+// The same for something that applicants read about, which has a Nepali name too. Earlier builds
+// saved Nepali names that clash, so this isn't one of the store's invariants.
+pub fn check_free_in_both_languages<T>(
   rows: [(Text, T)],
   id: Str,
   row: T,

@@ -3,7 +3,7 @@ import calls { Edit, Seen }
 import server/backend { Tx, User }
 import /share/entries { Document, Entry }
 import ./access
-import ./catalog { check_names_are_free }
+import ./catalog { check_free_in_both_languages }
 import ./requirements
 import ./state { State }
 
@@ -43,7 +43,7 @@ pub fn check_all_exist(db: State, ids: [Text]) {
 }
 
 fn save(edit db: State, id: Str, document: Document) {
-  check_names_are_free(db.documents.all().to_list(), id, document, it => (it.name, it.nepali_name))
+  check_free_in_both_languages(db.documents.all().to_list(), id, document, it => (it.name, it.nepali_name))
   if not db.places.has(document.place) {
     fail calls.invalid("Choose a place that's on the list.", field: "place")
   }

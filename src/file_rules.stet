@@ -112,7 +112,7 @@ fn waits_for_every_desk(was: CaseFile, now: CaseFile) -> Bool {
   if not is_return(was, now) and now.status != :completed { return true }
 
   was.status == :in_office and was.service.desks.all(desk => {
-    was.answers.get(desk) is some(answer) and is_current(answer, now)
+    was.answers.get(desk) is some(answer) and is_about_papers_of(answer, now)
   })
 }
 
@@ -120,9 +120,9 @@ fn waits_for_every_desk(was: CaseFile, now: CaseFile) -> Bool {
 fn revives_no_answer(was: CaseFile, now: CaseFile) -> Bool {
   now.service.desks.all(desk => {
     answer = now.answers.get(desk) else return true
-    not is_current(answer, now)
+    not is_about_papers_of(answer, now)
       or (now.new_papers == was.new_papers
-        and (was.answers.get(desk) != answer or is_current(answer, was)))
+        and (was.answers.get(desk) != answer or is_about_papers_of(answer, was)))
   })
 }
 
@@ -232,7 +232,8 @@ pub fn holds(file: CaseFile, document: Str) -> Bool {
   file.old_papers.has(document) or file.new_papers.has(document)
 }
 
-pub fn is_current(answer: Answer, file: CaseFile) -> Bool {
+// Whether the desk saw the papers that the file has now, with no change to them since.
+pub fn is_about_papers_of(answer: Answer, file: CaseFile) -> Bool {
   answer.new_papers == file.new_papers and answer.corrections == file.corrections
 }
 

@@ -103,7 +103,7 @@ export query get(user: User, db: State, number: Int) -> FileView {
     result.stage is :ready_to_return
       and result.visit.number == number
       and result.slip is some(slip)
-      and is_current(db, saved, result.visit, slip)
+      and is_up_to_date(db, saved, result.visit, slip)
   }
 
   file = access.file(db, user, number)
@@ -125,7 +125,7 @@ export query get(user: User, db: State, number: Int) -> FileView {
 }
 
 // Whether a screen that shows this visit and this draft of a slip is up to date.
-pub spec fn is_current(db: State, file: CaseFile, visit: Visit, slip: Slip) -> Bool {
+pub spec fn is_up_to_date(db: State, file: CaseFile, visit: Visit, slip: Slip) -> Bool {
   visit == Visit(visit.number, file) and slip == file.draft_slip(db.sources())
 }
 

@@ -3,7 +3,7 @@ import calls { Edit, Seen }
 import server/backend { Tx, User }
 import /share/entries { Entry, Place }
 import ./access
-import ./catalog { check_names_are_free }
+import ./catalog { check_free_in_both_languages }
 import ./state { State }
 
 // allow(mass-assignment): the chief officer sets every field.
@@ -47,6 +47,6 @@ fn find(db: State, id: Str) -> Place {
 }
 
 fn save(edit db: State, id: Str, place: Place) {
-  check_names_are_free(db.places.all().to_list(), id, place, it => (it.name, it.nepali_name))
+  check_free_in_both_languages(db.places.all().to_list(), id, place, it => (it.name, it.nepali_name))
   db.places.put(id, place)
 }

@@ -1,7 +1,7 @@
 {
   "site/src/wording.Say.stop: Stop {number}": "ठाउँ {number}",
   "site/src/wording.Say.missing: Missing": "छुटेको",
-  "site/src/wording.Say.faulty: Get it corrected": "सच्याएर ल्याउनुहोस्",
+  "site/src/wording.Say.get_corrected: Get it corrected": "सच्याएर ल्याउनुहोस्",
   "site/src/wording.Say.get_new: Get a new one": "नयाँ बनाएर ल्याउनुहोस्",
   "site/src/wording.Say.faulty_in_file: The copy in your file is faulty": "तपाईंको फाइलमा भएको प्रतिमा त्रुटि छ",
   "site/src/wording.Say.faulty_copy: {name} (faulty copy)": "{name} (त्रुटि भएको प्रति)",

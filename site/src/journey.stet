@@ -121,7 +121,7 @@ view StepItem(step: Step, steps: [Step], objections: [Objection]) {
   live to_show = faulty_copy(step) + step.show.map(it => name_of(it.details))
 
   // A slip from before there were corrections has no method, and keeps its words.
-  live if_faulty = if step.method == :issue { Say.get_new } else { Say.faulty }
+  live if_faulty = if step.method == :issue { Say.get_new } else { Say.get_corrected }
 
   <li class="step">
     <h4>{name_of(step.document)}</h4>

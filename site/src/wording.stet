@@ -8,7 +8,7 @@ import /share/words { in_nepali }
 pub table Say                              | text: Literal? {
   stop(number: Int)                        | `Stop {number}`
   missing                                  | `Missing`
-  faulty                                   | `Get it corrected`
+  get_corrected                            | `Get it corrected`
   get_new                                  | `Get a new one`
   faulty_in_file                           | `The copy in your file is faulty`
   faulty_copy(name: Text)                  | `{name} (faulty copy)`
