@@ -5,6 +5,7 @@ import server/backend { User }
 import /share/entries { Desk, Document, Entry, Office, Place, Service }
 import /share/words { Name, in_nepali }
 import ./access
+import ./places
 import ./state { State }
 
 // Each list is in alphabetical order.
@@ -34,10 +35,7 @@ export query all(user: User, db: State) -> Catalog {
 export mutation update_office(user: User, edit db: State, change: Edit<Office>) -> Office {
   access.permit(user, :edit_catalog)
   office = change.over(db.office)
-  if office.place is some(id) and not db.places.has(id) {
-    fail calls.invalid("Choose a place that's on the list.", field: "place")
-  }
-
+  if office.place is some(id) { places.check_is_listed(db, id, "place") }
   db.office = office
   db.office
 }

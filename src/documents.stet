@@ -4,6 +4,7 @@ import server/backend { Tx, User }
 import /share/entries { Document, Entry }
 import ./access
 import ./catalog { check_free_in_both_languages }
+import ./places
 import ./requirements
 import ./state { State }
 
@@ -43,17 +44,16 @@ pub fn check_all_exist(db: State, ids: [Text]) {
 }
 
 fn save(edit db: State, id: Str, document: Document) {
-  check_free_in_both_languages(db.documents.all().to_list(), id, document, it => (it.name, it.nepali_name))
-  if not db.places.has(document.place) {
-    fail calls.invalid("Choose a place that's on the list.", field: "place")
-  }
-
+  check_free_in_both_languages(
+    db.documents.all().to_list(),
+    id,
+    document,
+    it => (it.name, it.nepali_name),
+  )
+  places.check_is_listed(db, document.place, "place")
   check_all_exist(db, document.requires)
   if document.correction is some(correction) {
-    if not db.places.has(correction.place) {
-      fail calls.invalid("Choose a place that's on the list.", field: "correction.place")
-    }
-
+    places.check_is_listed(db, correction.place, "correction.place")
     check_all_exist(db, correction.requires)
   }
 

@@ -42,11 +42,23 @@ export mutation remove(user: User, edit db: State, seen: Seen<Entry<Place>>) {
   db.places.remove(id)
 }
 
+// `field` is the one in the form where the place was chosen.
+pub fn check_is_listed(db: State, id: Str, field: Str) {
+  if not db.places.has(id) {
+    fail calls.invalid("Choose a place that's on the list.", field: field)
+  }
+}
+
 fn find(db: State, id: Str) -> Place {
   db.places.get(id) else fail calls.not_found("That place has been removed.")
 }
 
 fn save(edit db: State, id: Str, place: Place) {
-  check_free_in_both_languages(db.places.all().to_list(), id, place, it => (it.name, it.nepali_name))
+  check_free_in_both_languages(
+    db.places.all().to_list(),
+    id,
+    place,
+    it => (it.name, it.nepali_name),
+  )
   db.places.put(id, place)
 }

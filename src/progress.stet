@@ -43,7 +43,8 @@ pub fn ready_file_is_completed(user: User, edit db: State, edit tx: Tx, number: 
 fn send_back(user: User, edit db: State, edit tx: Tx, seen: Seen<Returning>) {
   spec shown = seen.value
   claim if access.may(user, :work_counter) and (old db).files.row(shown.visit.number) is some(was) {
-    succeeds == (is_ready_to_return(was) and files.is_up_to_date(old db, was, shown.visit, shown.slip))
+    succeeds
+      == (is_ready_to_return(was) and files.is_up_to_date(old db, was, shown.visit, shown.slip))
   }
 
   // The slip that's saved is the one that the clerk read.

@@ -37,7 +37,12 @@ pub fn find(db: State, id: Str) -> Service {
 }
 
 fn save(edit db: State, id: Str, service: Service) {
-  check_free_in_both_languages(db.services.all().to_list(), id, service, it => (it.name, it.nepali_name))
+  check_free_in_both_languages(
+    db.services.all().to_list(),
+    id,
+    service,
+    it => (it.name, it.nepali_name),
+  )
   documents.check_all_exist(db, service.documents)
   if service.desks.is_empty() {
     fail calls.invalid("Choose at least one desk.", field: "desks")

@@ -5,6 +5,7 @@ import /share/entries { DocumentId }
 import /src/catalog
 import /src/counter
 import /src/files { FileView }
+import ./papers { is_held }
 
 pub view AtHome(file: FileView) {
   live may_mark =
@@ -27,8 +28,8 @@ pub view AtHome(file: FileView) {
 }
 
 fn label_for(file: FileView, id: Str, name: Str) -> Text {
-  is_held = file.papers.any(it => it.id == id and (it.is_old or it.is_new))
-  if is_held { "{name} (another, good copy)" } else { name }
+  has_copy = file.papers.any(it => it.id == id and is_held(it))
+  if has_copy { "{name} (another, good copy)" } else { name }
 }
 
 // There's a box for each mark and each step, and a menu for the whole catalog. Each tick is saved

@@ -10,6 +10,7 @@ import ./at_home { AtHome }
 import ./counter_menu { CounterMenu }
 import ./desk_card { DeskCard }
 import ./next_step { NextStep }
+import ./papers { is_held, whereabouts }
 
 view FileScreen(number: Int) at "/files/{number}" in StaffLayout {
   live file = await Server.files.get(number)
@@ -87,22 +88,14 @@ view Papers(papers: [Paper]) {
     <h2>"Papers"</h2>
     <ul class="papers">
       for paper in papers {
-        is_held = paper.is_old or paper.is_new
-        <li class.muted={not is_held}>
-          <Icon name={if is_held { icons.file_text } else { icons.circle_dashed }}/>
+        <li class.muted={not is_held(paper)}>
+          <Icon name={if is_held(paper) { icons.file_text } else { icons.circle_dashed }}/>
           <span>{paper.name}</span>
-          <small>{whereabouts(paper.is_old, paper.is_new)}</small>
+          <small>{whereabouts(paper)}</small>
         </li>
       }
     </ul>
   </section>
-}
-
-pub table whereabouts(is_old: Bool, is_new: Bool) -> Str {
-  false | false => "Not in the file"
-  false | true  => "Handed in"
-  true  | true  => "New copy"
-  true  | false => "Unchanged"
 }
 
 view History(events: [EventView]) {

@@ -9,6 +9,7 @@ import /src/files { FileView }
 import ../display { day }
 import ../forms { FormButtons }
 import ./paper_checklist { PaperChecklist }
+import ./papers { is_held }
 
 pub view NextStep(file: FileView) {
   <div class="card next-step">
@@ -41,7 +42,7 @@ fn explanation(file: FileView) -> Text {
 // This is the last chance to notice an absent paper without its costing another journey.
 fn warning_of_absent_papers(file: FileView) -> Text {
   on_slip = file.slip?.listed() else []
-  absent = file.papers.filter(it => not it.is_old and not it.is_new and not on_slip.has(it.id))
+  absent = file.papers.filter(it => not is_held(it) and not on_slip.has(it.id))
   if absent.is_empty() { return "" }
   "Not in the file, and not being asked for: {absent.map(paper => paper.name).join(", ")}. "
 }
@@ -79,7 +80,7 @@ view CompleteButton(file: FileView) {
 view TakeInButton(file: FileView) {
   live decision = calls.deciding_on(file.visit)
   live expected = file.slip?.listed() else []
-  live held = file.papers.filter(paper => paper.is_old or paper.is_new).map(paper => paper.id)
+  live held = file.papers.filter(is_held).map(paper => paper.id)
   var is_open = false
   var papers = List<Text>()
 

@@ -2,7 +2,7 @@
 import /share/objections { Fault, finding }
 import /src/files { Paper }
 import ./entered { Entered, Forecast }
-import ./file_screen { whereabouts }
+import ./papers { is_held, whereabouts }
 
 // `saved` is what the row started with, and `unmet` is what the last slip said of this paper.
 pub view PaperRow(
@@ -13,18 +13,16 @@ pub view PaperRow(
   unmet: [Entered],
   on.enter: Entered,
 ) {
-  live is_held = paper.is_old or paper.is_new
-
   <li class="paper">
     <div>
       <strong>{paper.name}</strong>
       <small>
-        <span class.danger={not @is_held}>{whereabouts(paper.is_old, paper.is_new)}</span>
+        <span class.danger={not is_held(paper)}>{whereabouts(paper)}</span>
       </small>
     </div>
     <FaultButtons
       name={paper.name}
-      is_held={@is_held}
+      may_be_faulty={is_held(paper)}
       fault={entered.fault}
       on.choose={on.enter(Entered { ..entered, fault: value })}
     />
@@ -41,7 +39,7 @@ pub view PaperRow(
   </li>
 }
 
-view FaultButtons(name: Str, is_held: Bool, fault: Fault?, on.choose: Fault?) {
+view FaultButtons(name: Str, may_be_faulty: Bool, fault: Fault?, on.choose: Fault?) {
   <div class="segmented" role="group" aria-label={name}>
     <button
       type="button"
@@ -65,7 +63,7 @@ view FaultButtons(name: Str, is_held: Bool, fault: Fault?, on.choose: Fault?) {
       class="objects"
       aria-label="{name}: faulty"
       aria-pressed={fault is some(:faulty)}
-      disabled={not is_held}
+      disabled={not may_be_faulty}
       on.click={on.choose(:faulty)}
     >
       "Faulty"
