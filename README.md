@@ -1,117 +1,91 @@
 # District office application files
 
-Reaching a district office in Nepal can take a day, so being sent back twice is costly. This app gathers every desk's objections into one return slip, which says what to fetch, from where and in what order.
+Reaching a district office in Nepal can take a day, so being sent back twice is costly. This app gathers every desk's objections to an applicant's file into one return slip, which says what to fetch, from where and in what order.
 
-- **The chief officer** lists the documents and how each is issued or corrected, and the places, services and desks. They say which place is this office, so that journeys end there. They also invite the staff, decide on late objections, and see why people are sent back.
+- **The chief officer** keeps the catalog, which lists the documents, where each is issued or corrected and what that takes, and the office's services and desks. They also invite the staff, and decide whether a desk may raise something new once an applicant has been sent back.
 - **Clerks** open files, mark what an applicant has at home, print receipts and slips, and take files back in.
-- **Desk officers** clear the files in their queue, or name what's missing or faulty, and whether it needs a new one.
+- **Desk officers** clear the files in their queue, or name the documents that are missing or faulty.
 - **Applicants** need no account. They can look up what to bring, and check their file with the code on their receipt, in English or Nepali.
 
-NOTES.md has the rules.
+NOTES.md has the rules in full.
 
-## Starting it
+## From starting it to a printed slip
+You need Stet, and Node 22.15 or later. Start the server in this folder:
 
     ADMIN_EMAIL=you@example.com ADMIN_PASSWORD=choose-a-password stet run --watch
 
-Sign in at http://127.0.0.1:8081 as the chief officer. "Start from a sample" loads a catalog and seats you at each of its desks, so that you can take a file from start to end. The sample is an illustration, and not the law. Until mail is set up, invitations are printed in the terminal.
+1. Open http://127.0.0.1:8081, and sign in with that address and password. You are the chief officer.
+2. Press "Start from a sample". That loads a catalog, and seats you at every desk so that you can play each part. The sample is an illustration, and not the law.
+3. Go to "Today", and press "Open a file". Enter the name Sita Budha, and choose "Duplicate citizenship". Tick every paper but the fee voucher, and press "Send to the desks".
+4. Press "Answer" beside Records. Choose "Faulty" for the ward recommendation, type the note "No seal", and press "Send 1 objection".
+5. Under "At your desk: Accounts", open Sita's file. Choose "Missing" for the fee voucher, and press "Send 1 objection".
+6. Under "At the counter", open her file again. Press "Return with slip", then "Issue the slip", and then "Print".
 
-To check a change, run `stet prove --thorough` and `stet test --thorough --scripts`. Running and testing need Node 22.15 or later, and the tests of where boxes are drawn need Chromium.
+The slip begins with the office, her name and the date, and ends with the code for checking her file. In between, it says:
 
-## What's proved
-These rules are proved of the server. A *step* is a document that a slip says to get, and a *mark* is a clerk's note that a document is at home. If the file has that paper too, the mark is for another, good copy.
+    Fetch these 2 documents, in this order
+    Take these with you: Ward recommendation (faulty copy)
 
-### A file
-These hold for every change that the server saves, even by code that's added later (src/state.stet and src/file_rules.stet).
-- A file is opened with all the desks of a listed service. That it's the service the clerk chose is only tested.
-- It isn't returned or completed until every desk has answered since its papers last changed, even if they were then put back.
-- A new objection to an unchanged document reaches a slip only with a chief officer's consent.
-- A slip has every desk's objections and no others, leaving out only those that needed consent and were refused it. A file is completed only if that leaves none.
-- A file that comes back starts with no answers and no consent. It keeps each desk's objections on its last slip. That the desk's form starts with the unmet ones is only tested.
-- A file keeps the papers of earlier visits. Only this visit's can be changed.
-- A mark is put on or taken off by itself only while the file is in the office, and that changes no paper, answer or consent. Any other change removes just the marks of the papers that it newly records as handed in.
-- Only someone seated at a desk changes its answer, and only while the file is in the office.
-- Only a clerk or a chief officer opens a file, records its papers or marks, returns it, takes it back in or closes it.
-- Only a chief officer changes the catalog, or which place is this office.
-- A file is never deleted, and its desks and issued slips never change. A printed slip's heading isn't part of the slip, and has today's details of the applicant and the office.
-- Once a file is closed, neither it nor its applicant's details change.
-- Each change to a file adds a line to its history, and no line is ever rewritten. Each line, answer and slip is saved under the name that its author had at the time. What a line says, such as who ended an objection, and that the saved name is the one shown, are only tested.
+    Stop 1: Rastriya Banijya Bank
+    Any branch, before 3.
+        Fee voucher
+        Missing
+        Keep the bank's stamped copy.
 
-### An issued slip
-These too hold for code that's added later (src/slip_rules.stet).
-- It never lists a document before another that's needed to issue it, or a correction before a document that it needs. That holds through any chain of documents, even if the rest of the chain is in the file or at home.
-- It says to get a paper corrected when the catalog has a correction for it, the file has a copy, and every objection to it is "faulty" without "needs a new one". Any other step is for a new copy.
-- Each step has the place, the requirements and the advice that the catalog had when the slip was issued.
-- It lists only what's objected to, and what a step requires and the file lacks.
-- It counts on a paper only if it's marked, or is in the file with no objection on this slip. So a paper that an earlier slip called faulty counts as sound once that objection has ended.
-- It has no step for a marked document. What it says to bring from home is marked and objected to.
-- It counts on the copy at home of a marked paper that's in the file just when there's an objection to it on this slip. That the slip otherwise reads as if there were no mark is only tested.
-- So whoever follows it has all that the catalog asks for at each counter, including the faulty copy for a correction, and ends with every document objected to. This also rests on the checks on every slip, below.
+    Stop 2: Ward office
+    In your own ward. Sunday to Friday, 10 to 5.
+        Ward recommendation
+        Get it corrected: No seal
+        Show there: Ward recommendation (faulty copy)
 
-### Working out a journey
-These hold for today's code (src/itinerary.stet).
-- A journey lists each document once, and leaves out none that was asked for. Whatever a step requires comes earlier, or is something that the applicant starts out with.
-- What's issued or corrected at this office comes last, together. A step here comes sooner only if one elsewhere has to follow it, directly or through other steps.
-- Which place is this office makes no difference to which documents are listed, or to where each is got. That the order is as before when no place is chosen, or there's nothing to get here, is only tested.
-- Working it out never crashes, if the catalog has every document and place that it refers to, and no document needs itself. That it finishes is only tested.
+When she returns, press "The applicant is back" on her file, and the desks answer again. You can invite staff under "People". Until mail is set up, their invitations are printed in the terminal.
 
-Nothing is proved about the number of stops, and a journey can visit a place twice where once would do.
+## What's proved, and what's only tested
+To check a change, run `stet prove --thorough` and then `stet test --thorough --scripts`. A few of the tests need Chromium.
 
-### Saving what the staff do
-These hold for today's code (src/counter.stet, src/answers.stet, src/consent.stet and src/progress.stet).
-- The papers handed in, a mark, a desk's objections and a chief officer's decision are saved as they were sent, apart from stray spaces.
-- A desk's form sends what it said about consent for each objection, and the answer is saved only if that's what then holds. That the form sends what it showed, and that a form which is up to date isn't stopped, are only tested. A page from an earlier build sends nothing of the kind, and isn't checked.
-- The slip that's saved is the one that the clerk was shown. It's worked out as above, with the place that's then chosen as this office.
-- Once every desk has answered and no objection awaits a decision, a clerk can return the file, or complete it if no objection stands. Marks make no difference to that. The proof supposes that the file's documents and desks are in the catalog. It doesn't rule out a crash, a failure of the checks below, or a slip that's too large to send (see Limits).
+**These are proved of every change that the server saves,** even by code that's added later:
+- A file isn't returned or completed until every desk has answered since its papers last changed.
+- A slip has every desk's objections and no others. The exception is a new objection to a document that hasn't changed since the last slip, which is on it only if a chief officer consents. A file is completed only if that leaves none.
+- A slip never lists a document before another that it takes to issue or correct it. It lists only what's objected to and what's lacking to get that, and sends nobody for what's marked as at home.
+- Only someone seated at a desk answers for it. Only a clerk or a chief officer opens, returns or closes a file, or records its papers. Only a chief officer changes the catalog or gives consent.
+- A file is never deleted, and a closed file or an issued slip never changes. Each change to a file adds a line to its history, under its author's name, and no line is rewritten.
 
-### Who sees what
-These hold for today's code (src/access.stet, src/privacy.stet, src/tracking.stet and src/report.stet).
-- An applicant's saved name, address, phone number and code can be read only by clerks, chief officers and those seated at one of the file's desks. So can the earlier details that the history keeps. That opening a file or correcting those details copies them nowhere else is only tested.
-- Anyone else who asks for the file, its answer form, its receipt or a slip is refused just as if it didn't exist. The proof covers those four requests, and not how long they take.
-- A code shows a slip only while its file is returned, and then shows the last one issued. That it finds the right file is only tested.
-- Only a chief officer gets the report.
+**These are proved of today's code:**
+- A slip lists each document once, and whoever follows it has all that the catalog asks for at each counter. What's got at this office comes last, unless a step elsewhere has to follow it.
+- The papers, marks, objections and decisions that the staff send are saved as they were sent, apart from stray spaces. The slip that's saved is the one that the clerk was shown.
+- Once every desk has answered and nothing awaits consent, a clerk isn't refused for returning the file, or for completing it if no objection stands. That supposes that the catalog has its documents and desks, and doesn't rule out a crash or a slip that's too large to send.
+- An applicant's saved details can be read only by clerks, chief officers and those seated at one of the file's desks. A code shows a slip only while its file is returned, and only a chief officer gets the report.
 
-### What all of these leave out
-- They take a clerk's word for what was handed in and what's at home. A document that's ticked as a new copy isn't "unchanged", so an objection to it needs no consent.
-- They trust Stet's store and sign-in. That only a chief officer gives someone an account or a role is only tested.
-- They stop at the server. That the page sends what was ticked and draws what it's sent is only tested. So is "Take these with you", which the page works out.
-- They're about the changes that this build makes, and not what an earlier one saved.
+The proofs stop at the server, trust Stet's store and sign-in, and say nothing of what an earlier build saved. They take a clerk's word for what was handed in, so an objection to a paper that's ticked as a new copy needs no consent. A paper that an earlier slip called faulty counts as sound once that objection has ended.
 
-## What's checked as it runs
-- On every save: that no document needs itself through any mix of issuing and correcting, that nothing which is referred to has been removed, and that only a chief officer sets someone else's name.
-- On every slip, whichever code makes it: that it lists each document once, lists every one that it objects to, and has whatever a step requires earlier, in hand or at home.
+**These are checked on every save:** no document needs itself, nothing that's referred to is removed, and only a chief officer sets someone else's name.
 
-## What's only tested
-Everything else: what a receipt says, including its date and that it leaves marks out, that a journey keeps the other places' documents together, that the public guide asks for the right journey and follows the choice of this office, which rows each list shows, the report's figures, the rest of what a code reveals, unique names in both languages, that a paper in the file can be marked, that a service has at least one desk, that nobody who is disabled has a seat, accounts and invitations, and the page. That includes asking before a desk's form is left, and keeping the "At home" boxes in place.
-
-src/routes.tests takes a file through generated visits, and compares the server with a plain model. src/procedure.tests follows slips through generated catalogs, with corrections and marks, and compares their last stop with a plain model. src/unmet.tests follows a slip's objections through generated answers, corrections and decisions. src/consent.tests compares what a desk's form says with what happens, through generated decisions. src/access.tests tries every route for leaks, including those through a list or a count. Other tests cover screens that are out of date, forms that are open while a colleague saves, lost replies, crashes and people acting at once. The gate tries each race in only a few orders, and `stet test --for 5m` tries more.
+**Everything else is only tested.** That includes the whole page, with "Take these with you" and the objections that a desk's form starts with. It also includes receipts, the public guide, the lists, the report's figures, the words of the history, accounts and invitations, that a code finds the right file, that an applicant's details are copied nowhere else, and that planning a journey comes to an end. The tests compare the server with plain models on generated cases, try every route for leaks, and cover crashes, lost replies and people acting at once.
 
 ## Limits
+These faults are known:
+- With no signal, the guide can go on saying "You have everything", and warns only in English.
+- Pressing "Nepali" on an invitation's page spoils the link, until it's opened again from the mail.
+- Two staff with one name look alike in "Who sits here".
+- A paper that was ticked by mistake stays in the file once it has been returned.
+- On a phone, a double tap in "Mark a document…" can tick the box beneath.
+
+It also has these limits:
+- A journey keeps one place's documents together where it can, but may still visit a place twice where once would do.
 - No Nepali speaker has reviewed site/catalogs/ne.json or the sample's names, and the Nepali pages haven't been seen in a Devanagari font. The staff's screens are in English.
 - The register reads every file on the chosen tab. With 19,000 closed files, that took about 0.2 seconds.
 - Returning a file sends its whole slip, and a request is limited to 2 MB. With the longest advice in Nepali, a slip of 100 documents that each require 10 others fits, and one where each requires all before it doesn't. Any of the staff can also send a made-up slip that takes the server's limit of 10 seconds to check.
 - Files are numbered in order, so a desk officer can tell how many others were opened between two of theirs.
 - Any chief officer can demote or disable another.
 
-## Files that an earlier build saved
-They still open, and their receipts have the right date. Where they lack what a rule needs, they behave as they did:
-- A file that was already back in the office doesn't say which desk made each objection on its last slip. For that visit, forms point out an unmet objection but start at "No objection", and neither the history nor the chief officer is told that one ends. A file that was still with the applicant follows the rules in full.
+## Upgrading
+An earlier build may refuse to start on data that this one has added to, so back it up before you upgrade. Data that an earlier build saved still opens. Where it lacks something, it behaves as it did:
+- The first builds didn't record which desk made each objection on a slip. If such a file was already back in the office, then for that visit a desk's form points out what hasn't come, but starts at "No objection". Neither the history nor the chief officer is told if that ends an objection.
 - An answer that had come to count again, because the papers were put back, counts until they next change.
 - Older lines of history, answers and slips show today's names, and older corrections to an applicant don't say what changed.
-
-A catalog from before there were corrections has none, even if it came from the sample, so the chief officer has to add them. Until then a faulty paper reads "Get a new one". Slips that were already issued read as they did. src/fixtures/ has data that such a build saved, which a scene starts on.
-
-Data from before this office could be chosen has no place chosen, even if it came from the sample. Journeys stay as they were until the chief officer chooses one, under Catalog and then Office.
-
-Data in which two documents, places or services have the same Nepali name still opens, and its slips list both papers. The chief officer is asked to change that name when they next save either.
-
-An earlier build won't start on data that this one has added to, so back it up before you upgrade.
-
-## Finding your way
-- src/ is the server. Start with case_file.stet and procedure.stet, which have a file and its steps. unmet.stet follows an objection from one visit to the next, and itinerary.stet works out a slip's steps.
-- share/ has the types that the server and the page both use.
-- site/ is the page, which starts in site/src/app.stet.
-
-The page uses Stet's look, data table, dialogs, menus, tabs, toasts, combobox and icons. It leaves out the tree view, which would repeat a document that several others require, and the sortable list, since a slip's order is worked out and not chosen. Tooltips and shortcuts would add little to so few controls.
+- An older catalog, even the sample, doesn't say how any document is corrected. A faulty paper reads "Get a new one" until the chief officer adds that. Slips that were already issued read as they did.
+- An older catalog has no place chosen as this office. Journeys stay as they were until the chief officer chooses one, under Catalog and then Office.
+- Two documents, places or services may have been saved with the same Nepali name. Slips list both papers, and the chief officer is asked to change that name when they next save either.
 
 ## Putting it online
 Stet's pages are experimental, and `stet doc KNOWN.pages` lists their known bugs.
@@ -122,3 +96,11 @@ For a hosting service, run `stet release --verify --target x86_64-linux-gnu` and
 - DATA is the folder that it saves in, which has to be on a disk that lasts. After the first start, set DATA_THERE=1, so that it won't start empty if that disk is missing. Back it up with `out/backup --from FOLDER --to NEW_FOLDER`, and never with cp.
 - ADMIN_EMAIL and ADMIN_PASSWORD add a chief officer. Use an address that's yours, since its mail can reset the password. If no chief officer can sign in, a new address adds another.
 - SMTP is the mail relay's HOST:PORT, and SMTP_LOGIN is user:password@HOST if it needs a login. MAIL_FROM is the sender's address, and SITE_URL is where a mail's links lead.
+
+## Finding your way
+- src/ is the server. Start with case_file.stet and procedure.stet, which have a file and its steps. itinerary.stet plans a slip's journey, and state.stet has the tables and leads to the rules that every change has to pass.
+- share/ has the types that the server and the page both use.
+- site/ is the page, which starts in site/src/app.stet.
+- A module's tests are beside it. src/scenes/ has the tests of features that span several modules, src/testing/ has the helpers that tests share, and src/fixtures/ has data that earlier builds saved.
+
+The page uses Stet's look, data table, dialogs, menus, tabs, toasts, combobox and icons. It leaves out the tree view, which would repeat a document that several others require, and the sortable list, since a slip's order is worked out and not chosen. Tooltips and shortcuts would add little to so few controls.
