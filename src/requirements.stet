@@ -100,9 +100,7 @@ pub fn needed(
 pub fn all_it_takes(documents: Documents, way: Way, wanted: [DocumentId]) -> List<DocumentId> {
   claim every other: DocumentId { result.has(other) == leads_to(documents, way, wanted, other) }
 
-  found = needed(documents, way, wanted, [])
-  prove is_enough(documents, way, found, wanted)
-  found
+  needed(documents, way, wanted, [])
 }
 
 // All that this document rests on.

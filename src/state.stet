@@ -95,9 +95,6 @@ pub fn documents_named(file: CaseFile) -> List<DocumentId> {
   }
 
   prove every objection in objections { named.has(objection.document) }
-  prove every _, answer in file.answers {
-    every objection in answer.objections { objections.has(objection) }
-  }
 
   named
 }

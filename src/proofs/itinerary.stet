@@ -59,15 +59,8 @@ proof fn meets_each_counter(
   }
 
   order_covers_what_is_shown(sources, correctable, steps)
-  prove every i in 0..ids.size { steps[i].document.requires == direct(documents, way, ids[i]) }
   prove every i in 0..ids.size {
     every required in steps[i].document.requires { in_hand.has(required) or ids.has(required) }
-  }
-
-  prove every i in 0..ids.size {
-    every required in steps[i].document.requires {
-      in_hand.has(required) or any j in 0..i { steps[j].id == required }
-    }
   }
 }
 

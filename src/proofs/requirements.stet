@@ -57,6 +57,7 @@ proof fn one_comes_first(documents: Documents, way: Way, left: [DocumentId]) {
         }
       }
     } by {
+      // So if the first of the rest has to wait for this one, this one waits for none of them.
       is_transitive(documents, way, first, left[0], other)
     }
   }
