@@ -48,13 +48,13 @@ None.
 - A file awaits consent as soon as one objection does, even if other desks have yet to answer. A chief officer may consent to their own objection, as a separate step.
 - A decision covers every desk that uses those words, and lasts until the file is next returned. A refused objection counts as not made, unless a clerk then records that a new copy of its document came.
 - A desk's form says of each such objection that it will need consent, has it, or has been refused, and shows a decision as it comes. If it has missed one on an objection that it's sending, that press is stopped.
-- An objection on the last slip is **unmet** while its document hasn't been handed in on this visit. The form of each desk that made it starts with it repeated, and other desks' forms point it out. Every desk still has to answer.
+- An objection on the last slip is **unmet** while its document hasn't been handed in on this visit. The form of each desk that made it starts with it repeated until that desk answers, and other desks' forms point it out. Every desk still has to answer.
 - A desk ends its unmet objection by choosing "No objection", or by putting it in words that were already refused on this visit, of which its form warns. Other new words need consent, and the chief officer sees both wordings, and is told that refusing ends the objection altogether. The history quotes the old words each time.
 
 ### Marks
 - While a file is in the office, a clerk can mark or unmark any document, and each change is saved at once. A mark lasts from visit to visit, until a copy is newly recorded as handed in, and that line of history says so. Unticking a paper neither removes a mark nor brings one back. A mark adds no row to the file's papers or to a desk's form.
-- A mark on a paper that's in the file means that another, good copy is at home, and the screen says so. That includes a mark that arrives just after a colleague records the paper. While no objection to the paper stands, the file's copy serves.
-- A marked document with a standing objection is listed under "Bring from home", after the stops, where a faulty one reads "The copy in your file is faulty". So a slip may have no stops. "Take these with you" says which papers are at home, and which are faulty copies.
+- A mark on a paper that's in the file means that another, good copy is at home, and the screen says so. That includes a mark that arrives just after a colleague records the paper. While no objection to the paper stands, the file's copy serves, and the slip reads as if there were no mark.
+- A marked document with a standing objection is listed under "Bring from home", after the stops, where a faulty one reads "The copy in your file is faulty". A step that shows it counts on the copy at home, and a slip may have no stops. "Take these with you" says which papers are at home, and which are faulty copies.
 - A file's screen has an "At home" box for each mark and each step. While it's open, a change of marks never moves or removes a box, and a new one goes after the rest. The menu above them always lists the whole catalog.
 
 ### Journeys

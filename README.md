@@ -51,16 +51,16 @@ To check a change, run `stet prove --thorough` and then `stet test --thorough --
 - A file is never deleted, and a closed file or an issued slip never changes. Each change to a file adds a line to its history, under its author's name, and no line is rewritten.
 
 **These are proved of today's code:**
-- A slip lists each document once, and whoever follows it has all that the catalog asks for at each counter. What's got at this office comes last, unless a step elsewhere has to follow it.
+- A planned journey lists each document once, and whatever a step requires comes earlier or is something that the applicant starts out with. What's got at this office comes last, unless a step elsewhere has to follow it.
 - The papers, marks, objections and decisions that the staff send are saved as they were sent, apart from stray spaces. The slip that's saved is the one that the clerk was shown.
-- Once every desk has answered and nothing awaits consent, a clerk isn't refused for returning the file, or for completing it if no objection stands. That supposes that the catalog has its documents and desks, and doesn't rule out a crash or a slip that's too large to send.
+- Once every desk has answered and nothing awaits consent, a clerk isn't refused for returning the file, or for completing it if no objection stands. That supposes that the catalog has its documents and desks, and doesn't rule out a crash, a failure of the checks below, or a slip that's too large to send.
 - An applicant's saved details can be read only by clerks, chief officers and those seated at one of the file's desks. A code shows a slip only while its file is returned, and only a chief officer gets the report.
 
 The proofs stop at the server, trust Stet's store and sign-in, and say nothing of what an earlier build saved. They take a clerk's word for what was handed in, so an objection to a paper that's ticked as a new copy needs no consent. A paper that an earlier slip called faulty counts as sound once that objection has ended.
 
-**These are checked on every save:** no document needs itself, nothing that's referred to is removed, and only a chief officer sets someone else's name.
+**These are checked as it runs:** no document needs itself, nothing that's referred to is removed, and only a chief officer sets someone else's name. Every slip is also checked to list each document once, to list all that it objects to, and to have what each step requires by then.
 
-**Everything else is only tested.** That includes the whole page, with "Take these with you" and the objections that a desk's form starts with. It also includes receipts, the public guide, the lists, the report's figures, the words of the history, accounts and invitations, that a code finds the right file, that an applicant's details are copied nowhere else, and that planning a journey comes to an end. The tests compare the server with plain models on generated cases, try every route for leaks, and cover crashes, lost replies and people acting at once.
+**Whatever has no claim is only tested,** and `stet prove --list-claims` prints every claim. What's only tested includes the whole page, with "Take these with you" and the objections that a desk's form starts with. It also includes receipts, the public guide, the lists, the report's figures, the words of the history, accounts and invitations, that a code finds the right file, that an applicant's details are copied nowhere else, and that planning a journey comes to an end. The tests compare the server with plain models on generated cases, try every route for leaks, and cover crashes, lost replies and people acting at once.
 
 ## Limits
 These faults are known:
